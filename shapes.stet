@@ -1,0 +1,51 @@
+// The shapes of images, and the windows that slide over them.
+
+// A network file has 16 bits for each of these numbers.
+pub const max_extent = 65_535
+
+pub type Extent = Int where 1 <= it <= max_extent
+pub type Padding = Int where 0 <= it <= max_extent
+
+// An image's values are stored channel by channel, and row by row within a channel.
+pub data Shape { channels: Extent, height: Extent, width: Extent }
+
+Shape is Shown {
+  fn text(self) -> Text { "{@channels}x{@height}x{@width}" }
+}
+
+// The number of values in one channel.
+pub fn Shape.pixels(self) -> Size { @height * @width }
+
+// The number of values in the whole image.
+pub fn Shape.size(self) -> Size { @channels * @pixels() }
+
+// How a window moves in one direction. The padding is added at both ends.
+pub data Axis { kernel: Extent, padding: Padding = 0, stride: Extent = 1 }
+
+// The number of places where the kernel fits on a line of `extent` values, which may be 0.
+pub fn Axis.places(self, extent: Extent) -> Size {
+  spec padded = extent + 2 * @padding
+
+  claim result == if @kernel <= padded { (padded - @kernel) / @stride + 1 } else { 0 }
+
+  // No window hangs over the end of the padding, and there's no room for another.
+  claim result == 0 or (result - 1) * @stride + @kernel <= padded
+  claim result * @stride + @kernel > padded
+
+  room = extent + 2 * @padding - @kernel
+  if room < 0 { 0 } else { room / @stride + 1 }
+}
+
+// Where the window begins in the given place. That's negative if it begins in the padding.
+pub fn Axis.start(self, place: u16) -> Int { Int(place) * @stride - @padding }
+
+pub data Window { down: Axis, across: Axis }
+
+// A window that's the same in both directions.
+pub fn Window.square(kernel: Extent, padding: Padding = 0, stride: Extent = 1) -> Window {
+  axis = Axis { kernel, padding, stride }
+  Window { down: axis, across: axis }
+}
+
+// The number of values that the window covers in one channel.
+pub fn Window.area(self) -> Size { @down.kernel * @across.kernel }
