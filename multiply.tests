@@ -1,0 +1,54 @@
+import random
+import ./helpers { halves, model_dot, random_halves }
+
+// Multiplies by a matrix whose columns are all `column`.
+fn dot(factors: [F32], column: [F32], interval: Interval) -> F32 {
+  matrix = halves(column).flat_map(value => List.filled(lanes, value))
+  totals = multiply(halves(factors), matrix, lanes, interval)
+  expect totals.all(total => total == totals[0])
+  totals[0]
+}
+
+test "a short interval limits drift" {
+  // In half precision, 2048 + 1 is 2048.
+  ones = List.filled(3000, F32(1))
+  expect dot(ones, ones, 3000) == 2048.0
+  expect dot(ones, ones, 2500) == 2548.0
+  expect dot(ones, ones, 16) == 3000.0
+}
+
+test "a multiply-add is rounded once" {
+  // 33 * 63 is 2079, which is halfway between two halves. Rounding it first would give 2080, and
+  // so would rounding the sum to single precision on the way.
+  expect dot([-0.00001, 33.0], [1.0, 63.0], 2) == 2078.0
+}
+
+test "a partial sum can overflow where the total doesn't" {
+  expect dot([40_000.0, 40_000.0], [1.0, 1.0], 2) == F32.infinity()
+  expect dot([40_000.0, 40_000.0], [1.0, 1.0], 1) == 80_000.0
+}
+
+fn expect_model(factors: [F16], matrix: [F16], stride: u16, interval: Interval) {
+  for lane, total in multiply(factors, matrix, stride, interval) {
+    column = List.filled_by(factors.size, i => matrix[i * stride + lane])
+    expect total.bits() == model_dot(factors, column, interval).bits()
+  }
+}
+
+test "each lane has the model's bits" (seed: u64) {
+  var rng = random.new(seed)
+  (count, stride) = (rng.below(50), rng.below(40))
+  factors = random_halves(edit rng, count)
+  matrix = random_halves(edit rng, count * stride + lanes)
+  expect_model(factors, matrix, u16(stride), 1 + rng.below(20))
+}
+
+test "so do infinities, NaNs, zeros and subnormals" (bits: [u16; 3], seed: u64) {
+  var rng = random.new(seed)
+  special: [u16; 8] = [0, 0x8000, 1, 0x83ff, 0x7bff, 0x7c00, 0xfc00, 0x7e01]
+  matrix = List.filled_by(3 * lanes, _ => {
+    F16.from_bits(if rng.below(4) == 0 { special[rng.below(8)] } else { u16(rng.below(1 << 16)) })
+  })
+
+  expect_model(bits.map(each => F16.from_bits(each)), matrix, lanes, 1 + rng.below(3))
+}
