@@ -1,5 +1,7 @@
 import half { F16 }
 import random
+import ./convolution { Convolution }
+import ./shapes { Axis, Extent, Shape, Window }
 
 pub fn halves(numbers: [F32]) -> List<F16> { numbers.map(number => F16.from_f32(number)) }
 
@@ -10,18 +12,23 @@ pub fn random_halves(edit rng: random.Rng, count: Size) -> List<F16> {
   List.filled_by(count, _ => F16.from_f64(2.0 * rng.float() - 1.0))
 }
 
-// A dot product as SPEC.md describes it, with no pairs. An F64 holds the product of two halves
-// exactly, and only rounds the sum where one term is too small to change the nearest half.
-pub fn model_dot(a: [F16], b: [F16], interval: Int) -> F32 {
-  var total = F32(0)
-  for start in 0..a.size by interval {
-    var partial = F16.from_f32(0.0)
-    for i in start..min(start + interval, a.size) {
-      partial = F16.from_f64(F64(a[i].to_f32()) * F64(b[i].to_f32()) + F64(partial.to_f32()))
-    }
+pub fn random_axis(edit rng: random.Rng, extent: Extent) -> Axis {
+  padding = rng.below(3)
+  Axis { kernel: 1 + rng.below(min(4, extent + 2 * padding)), padding, stride: 1 + rng.below(3) }
+}
 
-    total += partial.to_f32()
-  }
+// Returns a window that fits the shape.
+pub fn random_window(edit rng: random.Rng, shape: Shape) -> Window {
+  Window { down: random_axis(edit rng, shape.height), across: random_axis(edit rng, shape.width) }
+}
 
-  total
+pub fn random_shape(edit rng: random.Rng) -> Shape {
+  Shape { channels: 1 + rng.below(3), height: 1 + rng.below(9), width: 1 + rng.below(9) }
+}
+
+pub fn random_convolution(edit rng: random.Rng, shape: Shape) -> Convolution {
+  (window, filters) = (random_window(edit rng, shape), 1 + rng.below(3))
+  weights = random_halves(edit rng, filters * shape.channels * window.area())
+  biases = random_halves(edit rng, filters)
+  Convolution { channels: shape.channels, filters, window, weights, biases }
 }

@@ -1,5 +1,6 @@
 import random
-import ./helpers { halves, model_dot, random_halves }
+import ./helpers { halves, random_halves }
+import ./model { model_dot }
 
 // Multiplies by a matrix whose columns are all `column`.
 fn dot(factors: [F32], column: [F32], interval: Interval) -> F32 {
