@@ -14,10 +14,10 @@ pub data Convolution {
 } where weights.size == filters * channels * window.area() and biases.size == filters
 
 // The number of values that `apply` needs for its columns.
-pub fn Convolution.columns_size(self) -> Size { @channels * @window.area() * lanes }
+internal fn Convolution.columns_size(self) -> Size { @channels * @window.area() * lanes }
 
 // Each lane is a pixel of the output, since a small network has many more of those than filters.
-pub fn Convolution.apply(
+internal fn Convolution.apply(
   self,
   input: [F16],
   input_shape: Shape,

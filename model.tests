@@ -65,3 +65,12 @@ pub fn model_convolution(layer: Convolution, image: Image, interval: Int) -> Ima
 
   Image { shape: Shape { channels: layer.filters, height, width }, values }
 }
+
+pub fn model_dense(weights: [F16], biases: [F16], image: Image, interval: Int) -> Image {
+  rows = weights.chunks(image.values.size).list()
+  values = List.filled_by(biases.size, output => {
+    F16.from_f32(model_dot(rows[output], image.values, interval) + biases[output].to_f32())
+  })
+
+  Image { shape: Shape { channels: biases.size, height: 1, width: 1 }, values }
+}

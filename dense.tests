@@ -1,0 +1,28 @@
+import random
+import ./helpers { halves, random_halves, singles }
+import ./model { Image, model_dense }
+import ./shapes { Shape }
+
+test "a dense layer, worked by hand" {
+  layer = Dense.new(3, 2, halves([1.0, 2.0, 3.0, 4.0, 5.0, 6.0]), halves([0.5, -0.5]))
+  var output = halves([0.0, 0.0])
+  layer.apply(halves([1.0, 10.0, 100.0]), edit output, 16)
+  expect singles(output) == [321.5, 653.5]
+}
+
+test "a dense layer has the model's bits, however its outputs fill the lanes" (seed: u64) {
+  var rng = random.new(seed)
+  (inputs, interval) = (1 + rng.below(20), 1 + rng.below(20))
+  outputs = each(1, 2, lanes - 1, lanes, lanes + 1, 2 * lanes + 5)
+  weights = random_halves(edit rng, outputs * inputs)
+  biases = random_halves(edit rng, outputs)
+  values = random_halves(edit rng, inputs)
+
+  layer = Dense.new(inputs, outputs, weights, biases)
+  var output = random_halves(edit rng, outputs)
+  layer.apply(values, edit output, interval)
+
+  image = Image { shape: Shape { channels: inputs, height: 1, width: 1 }, values }
+  expect output == model_dense(weights, biases, image, interval).values
+  expect List.filled_by(weights.size, i => layer.weight(i / inputs, i % inputs)) == weights
+}
