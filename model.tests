@@ -74,3 +74,20 @@ pub fn model_dense(weights: [F16], biases: [F16], image: Image, interval: Int) -
 
   Image { shape: Shape { channels: biases.size, height: 1, width: 1 }, values }
 }
+
+pub fn model_pool(is_max: Bool, window: Window, image: Image) -> Image {
+  by_channel = List.filled_by(image.shape.channels, channel => patches(image, channel, window))
+  var values = List<F16>()
+  for patch in by_channel.flat_map(rows => rows.flat_map(row => row)) {
+    var largest = -F32.infinity(), sum = F32(0)
+    for value in patch.filter_map(value => value) {
+      if value.to_f32() > largest { largest = value.to_f32() }
+      sum += value.to_f32()
+    }
+
+    values.push(F16.from_f32(if is_max { largest } else { sum / F32(patch.size) }))
+  }
+
+  (height, width) = (by_channel[0].size, by_channel[0][0].size)
+  Image { shape: Shape { channels: image.shape.channels, height, width }, values }
+}
