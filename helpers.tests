@@ -1,6 +1,8 @@
 import half { F16 }
 import random
 import ./convolution { Convolution }
+import ./dense { Dense, InputCount }
+import ./layers { Layer }
 import ./shapes { Axis, Extent, Shape, Window }
 
 pub fn halves(numbers: [F32]) -> List<F16> { numbers.map(number => F16.from_f32(number)) }
@@ -31,4 +33,20 @@ pub fn random_convolution(edit rng: random.Rng, shape: Shape) -> Convolution {
   weights = random_halves(edit rng, filters * shape.channels * window.area())
   biases = random_halves(edit rng, filters)
   Convolution { channels: shape.channels, filters, window, weights, biases }
+}
+
+pub fn shape_of(channels: Extent, height: Extent, width: Extent) -> Shape {
+  Shape { channels, height, width }
+}
+
+pub fn blank_convolution(channels: Extent, filters: Extent, window: Window) -> Layer {
+  weights = halves(List.filled(filters * channels * window.area(), F32(0)))
+  biases = halves(List.filled(filters, F32(0)))
+  :convolution(Convolution { channels, filters, window, weights, biases })
+}
+
+// A dense layer whose weights are all the same, and whose biases are 0.
+pub fn even_dense(inputs: InputCount, outputs: Extent, weight: F32 = 1.0) -> Layer {
+  weights = halves(List.filled(outputs * inputs, weight))
+  :dense(Dense.new(inputs, outputs, weights, halves(List.filled(outputs, F32(0)))))
 }

@@ -1,0 +1,83 @@
+// The kinds of layer, and the shape that each one makes of its input.
+import ./convolution { Convolution }
+import ./dense { Dense }
+import ./pooling { Pooling }
+import ./shapes { Axis, Extent, Shape, Window, max_extent }
+
+pub type Layer = convolution(Convolution) | relu | pool(Pooling, Window) | dense(Dense)
+
+// Why a layer can't take an input.
+pub table MisfitReason | description: Str {
+  wrong_channels       | "it was made for another number of channels"
+  wrong_inputs         | "it was made for another number of inputs"
+  kernel_too_large     | "its kernel is larger than the padded input"
+  padding_too_large    | "max pooling needs less padding than its kernel's size"
+  output_too_large     | "its output would have more than 65,535 rows or columns"
+}
+
+internal fn Layer.output_shape(self, input: Shape) -> Shape fails MisfitReason {
+  claim expected_shape(self, input) == if succeeds { some(result) } else { none }
+
+  match self {
+    :convolution(layer) => {
+      if layer.channels != input.channels { fail :wrong_channels }
+      slide(layer.window, input, layer.filters)
+    }
+    :relu => input
+    :pool(pooling, window) => {
+      // A window that's all padding would have no largest value.
+      if pooling is :max and not (reaches_image(window.down) and reaches_image(window.across)) {
+        fail :padding_too_large
+      }
+
+      slide(window, input, input.channels)
+    }
+    :dense(layer) => {
+      if layer.inputs != input.size() { fail :wrong_inputs }
+      Shape { channels: layer.outputs, height: 1, width: 1 }
+    }
+  }
+}
+
+fn reaches_image(axis: Axis) -> Bool { axis.padding < axis.kernel }
+
+fn slide(window: Window, input: Shape, channels: Extent) -> Shape fails MisfitReason {
+  (height, width) = (window.down.places(input.height), window.across.places(input.width))
+  if height == 0 or width == 0 { fail :kernel_too_large }
+  if height > max_extent or width > max_extent { fail :output_too_large }
+  Shape { channels, height, width }
+}
+
+// The shape of a layer's output, or none if the layer doesn't fit its input.
+pub spec fn expected_shape(layer: Layer, input: Shape) -> Shape? {
+  match layer {
+    :convolution(filters) if filters.channels == input.channels => {
+      usual_shape(filters.window, input, filters.filters)
+    }
+    :relu => input
+    :pool(:average, window) => usual_shape(window, input, input.channels)
+    :pool(:max, window)
+        if window.down.padding < window.down.kernel
+          and window.across.padding < window.across.kernel => {
+      usual_shape(window, input, input.channels)
+    }
+    :dense(dense) if dense.inputs == input.channels * input.height * input.width => {
+      Shape { channels: dense.outputs, height: 1, width: 1 }
+    }
+    else => none
+  }
+}
+
+spec fn usual_shape(window: Window, input: Shape, channels: Extent) -> Shape? {
+  (height, width) =
+    (usual_extent(window.down, input.height), usual_extent(window.across, input.width))
+  if 1 <= height <= 65_535 and 1 <= width <= 65_535 {
+    Shape { channels, height, width }
+  } else {
+    none
+  }
+}
+
+spec fn usual_extent(axis: Axis, extent: Int) -> Int {
+  (extent + 2 * axis.padding - axis.kernel).floor_div(axis.stride) + 1
+}

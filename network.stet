@@ -1,0 +1,65 @@
+// A network whose shapes are known to chain.
+import ./layers { Layer, MisfitReason, expected_shape }
+import ./shapes { Shape }
+
+// Layer `i` turns `shapes[i]` into `shapes[i + 1]`.
+pub type Network { pub readonly layers: List<Layer>, pub readonly shapes: List<Shape> }
+  where shapes.size == layers.size + 1
+  claim every i, layer in @layers { expected_shape(layer, @shapes[i]) == @shapes[i + 1] }
+
+// A layer can't take the output of the one before it. Layers are counted from 0.
+pub data Misfit { layer: Size, input: Shape, reason: MisfitReason }
+
+Misfit is Shown {
+  fn text(self) -> Text {
+    "layer {@layer} can't take a {@input} input: {@reason.description}"
+  }
+}
+
+pub data NoFinalDense {}
+
+NoFinalDense is Shown {
+  fn text(self) -> Text { "a network has to end with a dense layer" }
+}
+
+pub fn Network.new(input: Shape, take layers: List<Layer>) -> Network fails Misfit | NoFinalDense {
+  claim succeeds
+    == (shape_after(input, old layers, (old layers).size) is not none
+      and (old layers).last() is some(:dense(_)))
+
+  claim if succeeds {
+    result.input_shape() == input and identical(result.layers, old layers)
+  }
+
+  var shapes: List<Shape> = [input]
+  for i, layer in layers {
+    invariant shapes.size == i + 1
+      and shapes[0] == input
+      and shape_after(input, layers, i) == shapes[i]
+    invariant every done in 0..i {
+      expected_shape(layers[done], shapes[done]) == shapes[done + 1]
+    }
+
+    output = layer.output_shape(shapes[i]) catch reason {
+      prove every count in i + 1..layers.size + 1 { shape_after(input, layers, count) is none }
+      fail Misfit { layer: i, input: shapes[i], reason }
+    }
+
+    shapes.push(output)
+  }
+
+  if layers.last() is not some(:dense(_)) { fail NoFinalDense {} }
+  Network { layers, shapes }
+}
+
+pub fn Network.input_shape(self) -> Shape { @shapes[0] }
+
+pub fn Network.output_shape(self) -> Shape { @shapes[@layers.size] }
+
+// The shape that comes out of the first `count` layers, or none if they don't chain.
+spec fn shape_after(input: Shape, layers: [Layer], count: Int) -> Shape? {
+  require 0 <= count <= layers.size
+
+  if count == 0 { return input }
+  expected_shape(layers[count - 1], try shape_after(input, layers, count - 1))
+}
