@@ -3,6 +3,7 @@ import random
 import ./convolution { Convolution }
 import ./dense { Dense, InputCount }
 import ./layers { Layer }
+import ./network { Network }
 import ./shapes { Axis, Extent, Shape, Window }
 
 pub fn halves(numbers: [F32]) -> List<F16> { numbers.map(number => F16.from_f32(number)) }
@@ -49,4 +50,35 @@ pub fn blank_convolution(channels: Extent, filters: Extent, window: Window) -> L
 pub fn even_dense(inputs: InputCount, outputs: Extent, weight: F32 = 1.0) -> Layer {
   weights = halves(List.filled(outputs * inputs, weight))
   :dense(Dense.new(inputs, outputs, weights, halves(List.filled(outputs, F32(0)))))
+}
+
+fn random_dense(edit rng: random.Rng, shape: Shape) -> Layer {
+  outputs = 1 + rng.below(4)
+  weights = random_halves(edit rng, outputs * shape.size())
+  :dense(Dense.new(shape.size(), outputs, weights, random_halves(edit rng, outputs)))
+}
+
+// Returns a network with up to four layers of any kind, and then a dense one.
+pub fn random_network(edit rng: random.Rng) -> Network {
+  input = random_shape(edit rng)
+  var layers = List<Layer>(), shape = input
+  for _ in 0..rng.below(5) {
+    layer: Layer = match rng.below(8) {
+      0..=2 => :convolution(random_convolution(edit rng, shape))
+      3 => :relu
+      4 | 5 => :pool(:max, random_window(edit rng, shape))
+      6 => :pool(:average, random_window(edit rng, shape))
+      else => random_dense(edit rng, shape)
+    }
+
+    shape = layer.output_shape(shape) catch :padding_too_large { continue }
+    layers.push(layer)
+  }
+
+  layers.push(random_dense(edit rng, shape))
+  Network.new(input, layers)
+}
+
+pub fn random_image(edit rng: random.Rng, network: Network) -> List<F16> {
+  random_halves(edit rng, network.input_shape().size())
 }

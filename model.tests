@@ -2,6 +2,7 @@
 // and takes only types from the package.
 import half { F16 }
 import ./convolution { Convolution }
+import ./layers { Layer }
 import ./shapes { Shape, Window }
 
 pub data Image { shape: Shape, values: List<F16> }
@@ -90,4 +91,23 @@ pub fn model_pool(is_max: Bool, window: Window, image: Image) -> Image {
 
   (height, width) = (by_channel[0].size, by_channel[0][0].size)
   Image { shape: Shape { channels: image.shape.channels, height, width }, values }
+}
+
+pub fn model_layer(layer: Layer, image: Image, interval: Int) -> Image {
+  match layer {
+    :convolution(filters) => model_convolution(filters, image, interval)
+    :relu => {
+      values =
+        image.values.map(value => if value.to_f32() <= 0.0 { F16.from_bits(0) } else { value })
+      Image { ..image, values }
+    }
+    :pool(pooling, window) => model_pool(pooling is :max, window, image)
+    :dense(dense) => {
+      weights = List.filled_by(dense.outputs * dense.inputs, i => {
+        dense.weight(i / dense.inputs, i % dense.inputs)
+      })
+
+      model_dense(weights, dense.biases, image, interval)
+    }
+  }
 }
