@@ -19,6 +19,23 @@ pub fn Shape.pixels(self) -> Size { @height * @width }
 // The number of values in the whole image.
 pub fn Shape.size(self) -> Size { @channels * @pixels() }
 
+// Where a value is in an image, counting from 0.
+pub data Position { channel: Size, row: Size, column: Size }
+
+Position is Shown {
+  fn text(self) -> Text { "channel {@channel}, row {@row}, column {@column}" }
+}
+
+pub fn Shape.position(self, index: Size) -> Position {
+  require index < @size()
+
+  claim result.channel < @channels and result.row < @height and result.column < @width
+  claim (result.channel * @height + result.row) * @width + result.column == index
+
+  line = index / @width
+  Position { channel: line / @height, row: line % @height, column: index % @width }
+}
+
 // How a window moves in one direction. The padding is added at both ends.
 pub data Axis { kernel: Extent, padding: Padding = 0, stride: Extent = 1 }
 
