@@ -1,0 +1,190 @@
+// Runs a network in half and in single precision side by side, and compares every layer's outputs.
+import half { F16 }
+import ./inference { BufferError, Workspace, default_interval }
+import ./multiply { Interval }
+import ./network { Network }
+import ./reference
+import ./shapes { Position, Shape }
+
+// An output may differ from its reference by `absolute + relative * |reference|`.
+pub data Tolerance { absolute: F64 = 0.0, relative: F64 = 0.0 }
+  where absolute >= 0.0 and absolute.is_finite() and relative >= 0.0 and relative.is_finite()
+
+// One output of a layer, from both paths.
+pub data Output { position: Position, half: F32, single: F32 }
+
+// How far apart the paths are. It's infinite if either has an infinity or a NaN.
+pub fn Output.difference(self) -> F64 { distance(@half, @single) }
+
+Output is Shown {
+  fn text(self) -> Text { "{@half} against {@single} at {@position}" }
+}
+
+// The output with the largest difference, and the first that's outside the tolerance. With a
+// relative tolerance, the largest may pass where a smaller one doesn't.
+pub data LayerReport { shape: Shape, largest: Output, first_outside: Output? }
+
+// A check that passes gives the scores. One that fails names the first layer that's outside the
+// tolerance, counting from 0, and the first such output in it.
+pub type Verdict = passed(List<F16>) | failed(Size, Output)
+
+pub data Report { layers: List<LayerReport>, verdict: Verdict }
+
+Report is Shown {
+  fn text(self) -> Text {
+    var lines = ""
+    for index, layer in @layers {
+      difference = layer.largest.difference().to_fixed(6)
+      lines.add("layer {index} ({layer.shape}): off by {difference} at {layer.largest.position}\n")
+    }
+
+    lines + match @verdict {
+      :passed(_) => "every output is within the tolerance"
+      :failed(layer, output) => "layer {layer} is outside the tolerance: {output}"
+    }
+  }
+}
+
+// Each path feeds on its own outputs, so a layer's difference includes the drift before it. Unlike
+// `Workspace.run`, this allocates.
+pub fn check(
+  network: Network,
+  image: [F16],
+  tolerance: Tolerance,
+  interval: Interval = default_interval,
+) -> Report fails BufferError {
+  claim succeeds == (image.size == network.input_shape().size())
+  claim if succeeds { result.layers.size == network.layers.size }
+  claim if succeeds {
+    match result.verdict {
+      :passed(_) => every layer in result.layers { layer.first_outside is none }
+      :failed(at, output) => at < result.layers.size
+        and identical(result.layers[at].first_outside, some(output))
+        and every earlier in 0..at { result.layers[earlier].first_outside is none }
+    }
+  }
+
+  var workspace = Workspace.new(network)
+  workspace.start(network, image)
+  var singles = image.map(value => value.to_f32()), layers = List<LayerReport>()
+  for index, layer in network.layers {
+    shape = network.shapes[index + 1]
+    workspace.advance(network, index, interval)
+    singles = reference.apply(layer, singles, network.shapes[index], shape)
+    layers.push(compare(workspace.activations(shape), singles, shape, tolerance))
+  }
+
+  Report { verdict: verdict(layers, workspace.activations(network.output_shape())), layers }
+}
+
+fn verdict(layers: [LayerReport], scores: [F16]) -> Verdict {
+  for index, layer in layers {
+    if layer.first_outside is some(output) { return :failed(index, output) }
+  }
+
+  :passed(copy scores)
+}
+
+fn compare(halves: [F16], singles: [F32], shape: Shape, tolerance: Tolerance) -> LayerReport {
+  require halves.size == shape.size(), singles.size == shape.size()
+
+  claim (result.first_outside is none)
+    == every i in 0..halves.size { is_within(halves[i].to_f32(), singles[i], tolerance) }
+
+  claim if result.first_outside is some(output) {
+    is_output(output, halves, singles, shape)
+      and not is_within(output.half, output.single, tolerance)
+  }
+
+  claim is_output(result.largest, halves, singles, shape)
+  claim every i in 0..halves.size {
+    distance(halves[i].to_f32(), singles[i]) <= result.largest.difference()
+  }
+
+  first_outside = first_outside_at(halves, singles, tolerance)
+  LayerReport {
+    shape,
+    largest: output_at(largest_at(halves, singles), halves, singles, shape),
+    first_outside: first_outside.map(index => output_at(index, halves, singles, shape)),
+  }
+}
+
+fn first_outside_at(halves: [F16], singles: [F32], tolerance: Tolerance) -> Size? {
+  require singles.size == halves.size
+
+  claim every i in 0..(result else halves.size) {
+    i < halves.size and is_within(halves[i].to_f32(), singles[i], tolerance)
+  }
+
+  claim if result is some(at) {
+    at < halves.size and not is_within(halves[at].to_f32(), singles[at], tolerance)
+  }
+
+  for index, value in halves {
+    if not tolerance.allows(value.to_f32(), singles[index]) { return index }
+  }
+
+  none
+}
+
+fn largest_at(halves: [F16], singles: [F32]) -> Size {
+  require singles.size == halves.size, halves.size > 0
+
+  claim result < halves.size
+  claim every i in 0..halves.size {
+    distance(halves[i].to_f32(), singles[i]) <= distance(halves[result].to_f32(), singles[result])
+  }
+
+  var found: Size = 0, largest = distance(halves[0].to_f32(), singles[0])
+  for index, value in halves {
+    invariant identical(largest, distance(halves[found].to_f32(), singles[found]))
+      and largest >= 0.0
+    invariant every i in 0..index { distance(halves[i].to_f32(), singles[i]) <= largest }
+
+    difference = distance(value.to_f32(), singles[index])
+    if difference > largest { (found, largest) = (index, difference) }
+  }
+
+  found
+}
+
+fn output_at(index: Size, halves: [F16], singles: [F32], shape: Shape) -> Output {
+  Output { position: shape.position(index), half: halves[index].to_f32(), single: singles[index] }
+}
+
+fn distance(half: F32, single: F32) -> F64 {
+  claim result >= 0.0
+  claim result.is_finite() == (half.is_finite() and single.is_finite())
+
+  if half.is_finite() and single.is_finite() {
+    (F64(half) - F64(single)).abs()
+  } else {
+    F64.infinity()
+  }
+}
+
+fn Tolerance.allows(self, half: F32, single: F32) -> Bool {
+  claim result == is_within(half, single, self)
+
+  if not half.is_finite() or not single.is_finite() { return false }
+  distance(half, single) <= @absolute + @relative * F64(single).abs()
+}
+
+spec fn is_within(half: F32, single: F32, tolerance: Tolerance) -> Bool {
+  half.is_finite()
+    and single.is_finite()
+    and (F64(half) - F64(single)).abs()
+      <= tolerance.absolute + tolerance.relative * F64(single).abs()
+}
+
+// Whether `output` has what both paths gave at its position.
+spec fn is_output(output: Output, halves: [F16], singles: [F32], shape: Shape) -> Bool {
+  at = output.position
+  index = (at.channel * shape.height + at.row) * shape.width + at.column
+  at.row < shape.height
+    and at.column < shape.width
+    and index < halves.size
+    and index < singles.size
+    and identical(output.half, halves[index].to_f32())
+    and identical(output.single, singles[index])
+}

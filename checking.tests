@@ -1,0 +1,74 @@
+import random
+import ./convolution { Convolution }
+import ./helpers { even_dense, halves, random_image, random_network, shape_of, singles }
+import ./layers { Layer }
+import ./shapes { Window }
+
+// Layer 1 copies the image to its first channel, and adds 1 to it in the second. That's lost from
+// 2048 up, where halves are 2 apart. The last layer averages everything.
+fn lossy_network() -> Network {
+  (weights, biases) = (halves([1.0, 1.0]), halves([0.0, 1.0]))
+  add_one = Convolution { channels: 1, filters: 2, window: Window.square(1), weights, biases }
+  layers: List<Layer> = [:relu, :convolution(add_one), even_dense(12, 1, 0.0625)]
+  Network.new(shape_of(1, 2, 3), layers)
+}
+
+fn lossy_report(tolerance: Tolerance) -> Report {
+  check(lossy_network(), halves([0.0, 0.0, 0.0, 0.0, 0.0, 2048.0]), tolerance, 1)
+}
+
+test "the layer and the position that lose accuracy are reported" {
+  expect "{lossy_report(Tolerance { absolute: 0.99 })}" == """
+    layer 0 (1x2x3): off by 0.000000 at channel 0, row 0, column 0
+    layer 1 (2x2x3): off by 1.000000 at channel 1, row 1, column 2
+    layer 2 (1x1x1): off by 0.125000 at channel 0, row 0, column 0
+    layer 1 is outside the tolerance: 2048 against 2049 at channel 1, row 1, column 2
+    """
+}
+
+test "a difference of exactly the tolerance passes" {
+  expect lossy_report(Tolerance { absolute: 1.0 }).verdict == :passed(halves([256.25]))
+}
+
+test "the relative tolerance is added to the absolute one" {
+  expect lossy_report(Tolerance { absolute: 0.5, relative: 0.00025 }).verdict is :passed(_)
+  expect lossy_report(Tolerance { absolute: 0.5, relative: 0.00024 }).verdict is :failed(1, _)
+}
+
+test "the first of several failing layers is named" {
+  report = lossy_report(Tolerance {})
+  expect report.verdict is :failed(1, _) and report.layers[2].first_outside is not none
+}
+
+test "a small output can fail where the largest difference passes" {
+  report =
+    compare(halves([1000.0, 1.0]), [1001.0, 1.5], shape_of(2, 1, 1), Tolerance { relative: 0.01 })
+  expect report.largest.position.channel == 0 and report.first_outside?.position.channel == 1
+}
+
+test "no tolerance lets an overflow or a NaN pass" {
+  network = Network.new(shape_of(1, 1, 2), [even_dense(2, 1)])
+  image = halves([60_000.0, each(60_000.0, F32.infinity(), F32.nan())])
+  report = check(network, image, Tolerance { absolute: F64.max_value(), relative: 1.0 })
+  expect report.verdict is :failed(0, _) and report.layers[0].largest.difference() == F64.infinity()
+}
+
+test "the check shows what a long interval costs" {
+  network = Network.new(shape_of(1, 50, 60), [even_dense(3000, 1)])
+  image = halves(List.filled(3000, F32(1)))
+  expect check(network, image, Tolerance {}).verdict is :passed(_)
+  expect check(network, image, Tolerance {}, 3000).layers[0].largest.difference() == 952.0
+}
+
+test "a check that passes gives the scores of a plain run" (seed: u64) {
+  var rng = random.new(seed)
+  network = random_network(edit rng)
+  (image, interval) = (random_image(edit rng, network), 1 + rng.below(20))
+  var workspace = Workspace.new(network)
+  var scores = halves(List.filled(network.output_shape().size(), F32(0)))
+  workspace.run(network, image, edit scores, interval)
+  tolerance = Tolerance { absolute: 0.25, relative: 0.01 }
+  expect check(network, image, tolerance, interval).verdict == :passed(scores)
+}
+
+expect check(lossy_network(), [], Tolerance {}) fails :wrong_image_size(6)
