@@ -45,8 +45,6 @@ Report is Shown {
   }
 }
 
-// Each path feeds on its own outputs, so a layer's difference includes the drift before it. Unlike
-// `Workspace.run`, this allocates.
 pub fn check(
   network: Network,
   image: [F16],

@@ -34,7 +34,6 @@ FormatError is Shown {
   fn text(self) -> Text { "byte {@offset}: {@damage.description}" }
 }
 
-// Reads a network file. It only allocates in proportion to the file's size.
 pub fn load(bytes: [u8]) -> Network fails FormatError | Misfit | NoFinalDense {
   claim never panics
   claim terminates
@@ -124,7 +123,6 @@ fn read_halves(edit file: Cursor, rows: Extent, row_size: Size) -> List<F16> {
   List.filled_by(rows * row_size, i => F16.from_bits(bytes.load_le16(2 * i)))
 }
 
-// Returns the bytes of a file that `load` reads as the same network.
 pub fn encode(network: Network) -> List<u8> {
   var out = copy magic.bytes
   input = network.input_shape()

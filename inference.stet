@@ -33,8 +33,6 @@ pub fn Workspace.new(network: Network) -> Workspace {
   Workspace { values: List.filled(sizes.values, zero), columns: List.filled(sizes.columns, zero) }
 }
 
-// The memory that `Workspace.new` would allocate. A small file can describe a huge image, so look
-// at this first if you don't trust the network.
 pub fn workspace_bytes(network: Network) -> Int {
   sizes = buffer_sizes(network)
   2 * (sizes.values + sizes.columns)
