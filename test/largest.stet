@@ -1,0 +1,62 @@
+// Takes each of the format's 16-bit sizes to its limit, through a file and the checking mode.
+import convnet { Axis, Convolution, Dense, Layer, Network, Shape, Tolerance, Window }
+import half { F16 }
+
+const most = 65_535
+
+fn filled(count: Size, value: F32) -> List<F16> { List.filled(count, F16.from_f32(value)) }
+
+fn convolution(channels: Int, filters: Int, window: Window) -> Layer {
+  weights = filled(filters * channels * window.area(), 0.5)
+  :convolution(Convolution { channels, filters, window, weights, biases: filled(filters, 0.0) })
+}
+
+fn dense(inputs: Int, outputs: Int) -> Layer {
+  :dense(Dense.new(inputs, outputs, filled(outputs * inputs, 0.5), filled(outputs, 0.0)))
+}
+
+// The image is all ones and the weights are all 0.5, so the score that's expected is easy to find.
+fn expect_score(name: Str, input: Shape, layers: List<Layer>, expected: F32) {
+  network = convnet.load(convnet.encode(Network.new(input, layers)))
+  report = convnet.check(network, filled(input.size(), 1.0), Tolerance { relative: 0.001 })
+  :passed(scores) = report.verdict else panic("{name}:\n{report}")
+  if scores.any(score => score != F16.from_f32(expected)) { panic("{name}: got {scores[0]}") }
+}
+
+fn main() {
+  (one, long, leap) =
+    (Axis { kernel: 1 }, Axis { kernel: most }, Axis { kernel: 1, padding: most, stride: most })
+  pixel = Shape { channels: 1, height: 1, width: 1 }
+  (wide, tall, deep) = (
+    Shape { ..pixel, width: most },
+    Shape { ..pixel, height: most },
+    Shape { ..pixel, channels: most },
+  )
+  for input in [wide, tall] {
+    expect_score(
+      "{input}",
+      input,
+      [convolution(1, 2, Window.square(1)), dense(2 * most, 1)],
+      32_767.5,
+    )
+  }
+
+  expect_score("channels", deep, [convolution(most, 1, Window.square(1)), dense(1, 1)], 16_383.75)
+  expect_score(
+    "filters",
+    pixel,
+    [convolution(1, most, Window.square(1)), dense(most, 1)],
+    16_383.75,
+  )
+  expect_score("outputs", pixel, [dense(1, most)], 0.5)
+
+  row = Window { down: one, across: long }
+  expect_score("kernel", wide, [convolution(1, 1, row), dense(1, 1)], 16_383.75)
+  for pooling in convnet.Pooling.all {
+    expect_score("{pooling} pooling", wide, [:pool(pooling, row), dense(1, 1)], 0.5)
+  }
+
+  // Only the middle one of the nine windows lands on the image.
+  sparse = Window { down: leap, across: leap }
+  expect_score("padding and stride", pixel, [convolution(1, 1, sparse), dense(9, 1)], 0.25)
+}
