@@ -49,6 +49,12 @@ internal fn Convolution.apply(
 fn corners(window: Window, output: Shape, first: Size, count: Size) -> [Corner; lanes] {
   require count <= lanes, first + count <= output.pixels()
 
+  claim every lane in 0..count {
+    result[lane].top == (first + lane) / output.width * window.down.stride - window.down.padding
+      and result[lane].left
+        == (first + lane) % output.width * window.across.stride - window.across.padding
+  }
+
   var found = [Corner { top: 0, left: 0 }; lanes]
   for lane in 0..count {
     (y, x) = ((first + lane) / output.width, (first + lane) % output.width)
