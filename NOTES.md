@@ -18,3 +18,15 @@
 5. Once I have my work buffers, running an image never allocates or frees memory.
 6. An image's scores don't depend on the images that went through the buffers before it.
 7. A damaged network file can't crash the loader.
+
+## Other rules
+- Layers and positions are counted from 0.
+- A bias is added to the single-precision total, which is then rounded to half precision once.
+- An average is summed in single precision.
+- ReLU and pooling pass a NaN on. Weights that aren't finite are loaded, and left for a check to find.
+- A layer's difference in a check includes the drift from the layers before it.
+- A check that fails names the first output that's outside the tolerance, which needn't be the one
+  with the largest difference. It still reports every layer.
+- A workspace serves any network that it's large enough for.
+- A file with bytes after its last layer is refused. There's no checksum, so a damaged weight isn't
+  noticed.
