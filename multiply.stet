@@ -84,8 +84,6 @@ inline fn add_products(edit partials: [F16Pair; pairs], row: [F16], factor: F16)
       lane_of(partials, lane) == multiply_add(row[lane], factor, lane_of(old partials, lane))
     }
 
-    invariant every later in k..pairs { partials[later] == (old partials)[later] }
-
     partials[k] = paired_multiply_add(F16Pair.load(row, 2 * k), factor, partials[k])
   }
 }

@@ -36,9 +36,6 @@ pub fn Network.new(input: Shape, take layers: List<Layer>) -> Network fails Misf
     invariant shapes.size == i + 1
       and shapes[0] == input
       and shape_after(input, layers, i) == shapes[i]
-    invariant every done in 0..i {
-      expected_shape(layers[done], shapes[done]) == shapes[done + 1]
-    }
 
     output = layer.output_shape(shapes[i]) catch reason {
       prove every count in i + 1..layers.size + 1 { shape_after(input, layers, count) is none }
