@@ -1,5 +1,7 @@
 import half { F16 }
-import ./multiply { Interval, lanes, multiply }
+import ./matrix { Matrix, peak_of }
+import ./multiply { Interval }
+import ./pairs { Method, Row, add_products, is_safe, lanes, method_for, sums_of, zeros }
 import ./shapes { Extent }
 
 // A network file has 32 bits for this number.
@@ -9,10 +11,9 @@ pub type InputCount = Int where 1 <= it <= 0xffff_ffff
 pub type Dense {
   pub readonly inputs: InputCount,
   pub readonly outputs: Extent,
-  // A row for each input, and then some zeros, since `multiply` reads past the end of a short row.
-  matrix: List<F16>,
+  matrix: Matrix,
   pub readonly biases: List<F16>,
-} where matrix.size == inputs * outputs + lanes and biases.size == outputs
+} where matrix.inputs == inputs and matrix.outputs == outputs and biases.size == outputs
 
 // The weights are in PyTorch's order: all of the first output's, then the second's, and so on.
 pub fn Dense.new(
@@ -23,21 +24,17 @@ pub fn Dense.new(
 ) -> Dense {
   require weights.size == outputs * inputs, biases.size == outputs
 
-  var matrix = List.filled(inputs * outputs + lanes, F16.from_bits(0))
-  for input in 0..inputs {
-    for output in 0..outputs {
-      matrix[input * outputs + output] = weights[output * inputs + input]
-    }
-  }
-
-  Dense { inputs, outputs, matrix, biases }
+  Dense { inputs, outputs, matrix: Matrix.new(inputs, outputs, weights), biases }
 }
 
 pub fn Dense.weight(self, output: Size, input: Size) -> F16 {
   require output < @outputs, input < @inputs
 
-  @matrix[input * @outputs + output]
+  @matrix.weight(output, input)
 }
+
+// Each multiply-add waits for the one before it, so this many rows of sums are worked on in turn.
+const chains = 16
 
 // Each lane is one of the outputs.
 internal fn Dense.apply(self, input: [F16], edit output: [F16], interval: Interval) {
@@ -45,10 +42,84 @@ internal fn Dense.apply(self, input: [F16], edit output: [F16], interval: Interv
 
   claim never panics
 
-  for first in 0..@outputs by lanes {
-    totals = multiply(input, @matrix[first..], u16(@outputs), interval)
-    for at in first..min(first + lanes, @outputs) {
-      output[at] = F16.from_f32(totals[at - first] + @biases[at].to_f32())
+  for first in 0..@outputs by chains * lanes {
+    count = min(chains * lanes, @outputs - first)
+    totals = multiply(@matrix, input, first, count.ceil_div(lanes), min(interval, @inputs))
+    store(totals, @biases[first..][..count], edit output[first..][..count])
+  }
+}
+
+// Returns the totals for `rows` rows of outputs, from `first` on. Chains that those rows leave
+// free take the next intervals.
+simd fn multiply(
+  matrix: Matrix,
+  input: [F16],
+  first: Size,
+  rows: Size,
+  interval: InputCount,
+) -> [Row; chains] {
+  require input.size == matrix.inputs,
+    1 <= rows <= chains,
+    first + (rows - 1) * lanes < matrix.outputs
+
+  safe = is_safe(peak_of(input).to_f32() * matrix.peak.to_f32(), interval)
+  at_once = chains / rows
+  var totals = [zeros; chains], partials = [zeros; chains]
+  for start in 0..input.size by at_once * interval {
+    for step in 0..interval {
+      for slot in 0..at_once {
+        at = start + slot * interval + step
+        if at >= input.size { break }
+
+        // After a ReLU, about half of the inputs are zeros, which change no sum.
+        if safe and input[at].bits() == 0 { continue }
+        value = input[at].to_f32()
+        edit sums = partials[slot * rows..][..rows]
+        match method_for(value.abs() * matrix.peaks[at].to_f32(), safe) {
+          :quick => add_input(:quick, matrix, at, first, value, edit sums)
+          :careful => add_input(:careful, matrix, at, first, value, edit sums)
+          :general => add_input(:general, matrix, at, first, value, edit sums)
+        }
+      }
     }
+
+    for slot in 0..at_once {
+      for row in 0..rows {
+        totals[row] = plus(totals[row], sums_of(partials[slot * rows + row]))
+        partials[slot * rows + row] = zeros
+      }
+    }
+  }
+
+  totals
+}
+
+inline fn add_input(
+  method: Method,
+  matrix: Matrix,
+  at: Size,
+  first: Size,
+  value: F32,
+  edit partials: [Row],
+) {
+  require at < matrix.inputs, first + (partials.size - 1) * lanes < matrix.outputs
+
+  for row in 0..partials.size {
+    weights = matrix.row(at, first + row * lanes)
+    partials[row] = add_products(method, weights, [value; lanes], partials[row])
+  }
+}
+
+inline fn plus(a: Row, b: Row) -> Row {
+  var sum = zeros
+  for lane in 0..lanes { sum[lane] = a[lane] + b[lane] }
+  sum
+}
+
+simd fn store(totals: [Row; chains], biases: [F16], edit output: [F16]) {
+  require output.size == biases.size, output.size <= chains * lanes
+
+  for at, bias in biases {
+    output[at] = F16.from_f32(totals[at / lanes][at % lanes] + bias.to_f32())
   }
 }

@@ -1,5 +1,5 @@
 import random
-import ./helpers { halves, random_halves, singles }
+import ./helpers { Values, halves, random_halves, random_values, singles }
 import ./model { Image, model_dense }
 import ./shapes { Shape }
 
@@ -10,13 +10,16 @@ test "a dense layer, worked by hand" {
   expect singles(output) == [321.5, 653.5]
 }
 
-test "a dense layer has the model's bits, however its outputs fill the lanes" (seed: u64) {
+test "a dense layer has the model's bits, however its outputs fill the lanes" (
+  kind: Values,
+  seed: u64,
+) {
   var rng = random.new(seed)
   (inputs, interval) = (1 + rng.below(20), 1 + rng.below(20))
-  outputs = each(1, 2, lanes - 1, lanes, lanes + 1, 2 * lanes + 5)
-  weights = random_halves(edit rng, outputs * inputs)
-  biases = random_halves(edit rng, outputs)
-  values = random_halves(edit rng, inputs)
+  outputs = each(1, 2, lanes - 1, lanes, lanes + 1, 2 * lanes + 5, chains * lanes + 1)
+  weights = random_values(edit rng, kind, outputs * inputs)
+  biases = random_values(edit rng, kind, outputs)
+  values = random_values(edit rng, kind, inputs)
 
   layer = Dense.new(inputs, outputs, weights, biases)
   var output = random_halves(edit rng, outputs)
@@ -25,4 +28,11 @@ test "a dense layer has the model's bits, however its outputs fill the lanes" (s
   image = Image { shape: Shape { channels: inputs, height: 1, width: 1 }, values }
   expect output == model_dense(weights, biases, image, interval).values
   expect List.filled_by(weights.size, i => layer.weight(i / inputs, i % inputs)) == weights
+}
+
+test "a zero times an infinite weight is a NaN" {
+  layer = Dense.new(2, 1, halves([F32.infinity(), 1.0]), halves([0.0]))
+  var output = halves([0.0])
+  layer.apply(halves([0.0, 1.0]), edit output, 16)
+  expect output[0].to_f32().is_nan()
 }

@@ -15,6 +15,31 @@ pub fn random_halves(edit rng: random.Rng, count: Size) -> List<F16> {
   List.filled_by(count, _ => F16.from_f64(2.0 * rng.float() - 1.0))
 }
 
+// Returns a finite half of any size. It often has few bits or nearly all, which makes for ties.
+pub fn tricky_half(edit rng: random.Rng) -> F16 {
+  exponent = if rng.below(3) == 0 { rng.below(31) } else { 9 + rng.below(8) }
+  fraction = match rng.below(4) {
+    0 => rng.below(4) << rng.below(9)
+    1 => 1023 - rng.below(4)
+    else => rng.below(1024)
+  }
+
+  F16.from_bits(u16((rng.below(2) << 15) | (exponent << 10) | fraction))
+}
+
+// What a test's weights and images are made of. Between them, they need every method.
+pub type Values = ordinary | sparse | tricky | not_finite
+
+pub fn random_values(edit rng: random.Rng, kind: Values, count: Size) -> List<F16> {
+  special: [u16; 6] = [0, 0x8000, 0x7bff, 0x7c00, 0xfc00, 0x7e01]
+  List.filled_by(count, _ => match kind {
+    :ordinary => F16.from_f64(2.0 * rng.float() - 1.0)
+    :sparse => F16.from_f64(if rng.below(2) == 0 { 0.0 } else { 6.0 * rng.float() - 3.0 })
+    :not_finite if rng.below(count) == 0 => F16.from_bits(special[rng.below(6)])
+    :tricky | :not_finite => tricky_half(edit rng)
+  })
+}
+
 pub fn random_axis(edit rng: random.Rng, extent: Extent) -> Axis {
   padding = rng.below(3)
   Axis { kernel: 1 + rng.below(min(4, extent + 2 * padding)), padding, stride: 1 + rng.below(3) }

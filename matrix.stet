@@ -1,0 +1,59 @@
+// A layer's weights, with a row for each input, so that one load has a weight for 16 outputs.
+import half { F16 }
+import ./pairs { Row, lanes, zeros }
+import ./shapes { Extent }
+
+pub type Matrix {
+  pub readonly inputs: Size,
+  pub readonly outputs: Extent,
+  // The rows, and then some zeros, since `row` reads past the end of a short one.
+  weights: List<F16>,
+  // The size of each row's largest weight, and of the largest of all.
+  pub readonly peaks: List<F16>,
+  pub readonly peak: F16,
+} where weights.size == inputs * outputs + lanes and peaks.size == inputs
+
+// The weights are given by output: all of the first one's, then the second's, and so on.
+pub fn Matrix.new(inputs: Size, outputs: Extent, by_output: [F16]) -> Matrix {
+  require by_output.size == outputs * inputs
+
+  claim result.inputs == inputs and result.outputs == outputs
+
+  var weights = List.filled(inputs * outputs + lanes, F16.from_bits(0))
+  for input in 0..inputs {
+    for output in 0..outputs {
+      weights[input * outputs + output] = by_output[output * inputs + input]
+    }
+  }
+
+  peaks = List.filled_by(inputs, input => peak_of(weights[input * outputs..][..outputs]))
+  Matrix { inputs, outputs, weights, peak: peak_of(peaks), peaks }
+}
+
+pub fn Matrix.weight(self, output: Size, input: Size) -> F16 {
+  require output < @outputs, input < @inputs
+
+  @weights[input * @outputs + output]
+}
+
+// An input's weights for the outputs from `first` on. Lanes past the last output hold junk.
+pub inline fn Matrix.row(self, input: Size, first: Size) -> Row {
+  require input < @inputs, first < @outputs
+
+  widen(@weights[input * @outputs + first..][..lanes])
+}
+
+pub inline fn widen(halves: [F16]) -> Row {
+  require halves.size == lanes
+
+  var row = zeros
+  for lane in 0..lanes { row[lane] = halves[lane].to_f32() }
+  row
+}
+
+// The size of the largest value, or a NaN if there is one.
+pub simd fn peak_of(values: [F16]) -> F16 {
+  var peak: u16 = 0
+  for value in values { peak = max(peak, value.bits() & 0x7fff) }
+  F16.from_bits(peak)
+}

@@ -1,0 +1,99 @@
+// The paired half-precision multiply-add, for a row of eight pairs.
+//
+// A CPU has to emulate `F16Pair.mul_add`, which takes about 70 vector instructions for a row. If
+// the sum can't overflow, the same bits can be had in single precision for 7 or 11.
+import half { F16, F16Pair }
+
+// Eight pairs of singles fill a 64-byte vector.
+const pairs = 8
+pub const lanes = 2 * pairs
+
+pub type Row = [F32; lanes]
+pub const zeros: Row = [0.0; lanes]
+
+// How to emulate a multiply-add. They all give the same bits, where they apply.
+// - `quick` needs products that are less than 1 in size, and sums that don't overflow.
+// - `careful` only needs sums that don't overflow.
+// - `general` takes anything, even infinities and NaNs.
+pub type Method = quick | careful | general
+
+// Whether any sum of `count` products stays finite, if none is larger than `product`. A product
+// moves a sum by at most twice its size, since the sum could round to where it was.
+pub fn is_safe(product: F32, count: Size) -> Bool { product * F32(count) <= 30_000.0 }
+
+// The fastest method for products that are no larger than `product`.
+pub inline fn method_for(product: F32, is_safe: Bool) -> Method {
+  if not is_safe { :general } else if product < 1.0 { :quick } else { :careful }
+}
+
+// A partial sum is a half, but is held as a single that's 2^40 times as large. A new one is 0.
+const scale: F32 = 1_099_511_627_776.0
+
+// The singles near this number are 2^-24 apart, as the subnormal halves are.
+const offset: F32 = 0.75
+
+// The halves that a row of partial sums stands for.
+pub inline fn sums_of(partials: Row) -> Row {
+  var sums = zeros
+  for lane in 0..lanes { sums[lane] = with_offset(partials[lane]) - offset }
+  sums
+}
+
+// Adds `a * b` to each partial sum, and rounds it once. The factors have to be halves.
+pub inline fn add_products(method: Method, a: Row, b: Row, partials: Row) -> Row {
+  var next = zeros
+  for pair in 0..pairs {
+    (first, second) = (2 * pair, 2 * pair + 1)
+    (next[first], next[second]) = paired_multiply_add(
+      method,
+      (a[first], a[second]),
+      (b[first], b[second]),
+      (partials[first], partials[second]),
+    )
+  }
+
+  next
+}
+
+type Pair = (F32, F32)
+
+inline fn paired_multiply_add(method: Method, a: Pair, b: Pair, c: Pair) -> Pair {
+  match method {
+    :quick => (quick(a.0, b.0, c.0), quick(a.1, b.1, c.1))
+    :careful => (careful(a.0, b.0, c.0), careful(a.1, b.1, c.1))
+    :general => {
+      partials = F16Pair.from_f32(c.0 * (1.0 / scale), c.1 * (1.0 / scale))
+      sums = F16Pair.from_f32(a.0, a.1).mul_add(F16Pair.from_f32(b.0, b.1), partials)
+      (sums.first().to_f32() * scale, sums.second().to_f32() * scale)
+    }
+  }
+}
+
+// The rough sum has the right half as its nearest, unless it's a tie between two. Then what it
+// lost says which way to go. `partial - rough` is exact, as it's a multiple of 2^-24 below 1.
+inline fn quick(a: F32, b: F32, partial: F32) -> F32 {
+  minus_rough = minus_rough_sum(a, b, partial)
+  round(minus_rough, a.mul_add(b, partial.mul_add(1.0 / scale, minus_rough)))
+}
+
+// Next to a product of 1 or more, a tiny partial sum can vanish from `partial - rough`. So this
+// works out what was lost in both orders. One is exact, and the other is 0 or has the same sign.
+inline fn careful(a: F32, b: F32, partial: F32) -> F32 {
+  (minus_rough, c) = (minus_rough_sum(a, b, partial), with_offset(partial) - offset)
+  round(minus_rough, a.mul_add(b, c + minus_rough) + (a.mul_add(b, minus_rough) + c))
+}
+
+// The rough sum is `a * b + partial`, rounded to a single and to a multiple of 2^-24. Below 2^-13
+// that's the answer already. It's negated, since that saves its users an instruction.
+inline fn minus_rough_sum(a: F32, b: F32, partial: F32) -> F32 {
+  offset - a.mul_add(b, with_offset(partial))
+}
+
+// Rounds the rough sum to 11 bits, by adding 2^13 times itself and taking that away again
+// (Veltkamp's splitting). `lost` isn't scaled up, so it's too small to do more than break a tie.
+// If the rough sum is 0, `lost` is what's returned, and adding the offset clears that away.
+inline fn round(minus_rough: F32, lost: F32) -> F32 {
+  minus_rough.mul_add(-8192.0 * scale, minus_rough.mul_add(8191.0 * scale, lost))
+}
+
+inline fn with_offset(partial: F32) -> F32 { partial.mul_add(1.0 / scale, offset) }
