@@ -1,6 +1,10 @@
 import half { F16 }
-import ./columns { Corner, patch_size, unroll }
-import ./multiply { Interval, lanes, multiply }
+import masks
+import ./blocks { transpose }
+import ./columns { Tile, unroll }
+import ./matrix { peak_of, widen }
+import ./multiply { Interval, capacity, multiply }
+import ./pairs { Method, Row, is_safe, lanes, zeros }
 import ./shapes { Extent, Shape, Window }
 
 // Each filter makes one channel of the output. The weights are in PyTorch's order: by filter, then
@@ -13,8 +17,44 @@ pub data Convolution {
   biases: List<F16>,
 } where weights.size == filters * channels * window.area() and biases.size == filters
 
-// The number of values that `apply` needs for its columns.
-internal fn Convolution.columns_size(self) -> Size { @channels * @window.area() * lanes }
+// The most blocks of filters that share one unrolling of the image.
+const max_blocks = 4
+
+// A convolution's work buffers: some tiles of columns, and some blocks with each row's method.
+pub data Scratch { columns: List<Row>, blocks: List<F16>, methods: List<Method?> }
+
+// How many rows of each kind a Scratch needs.
+pub data ScratchSize { columns: Size = 0, blocks: Size = 0 }
+
+pub fn Scratch.new(size: ScratchSize) -> Scratch {
+  claim result.fits(size)
+
+  Scratch {
+    columns: List.filled(size.columns, zeros),
+    blocks: List.filled(size.blocks * lanes, F16.from_bits(0)),
+    methods: List.filled(size.blocks, none),
+  }
+}
+
+pub fn Scratch.fits(self, size: ScratchSize) -> Bool {
+  @columns.size >= size.columns
+    and @blocks.size / lanes >= size.blocks
+    and @methods.size >= size.blocks
+}
+
+pub fn ScratchSize.bytes(self) -> Int { 4 * lanes * @columns + (2 * lanes + 1) * @blocks }
+
+internal fn Convolution.scratch_size(self) -> ScratchSize {
+  blocks = min(max_blocks, @filters.ceil_div(lanes))
+  ScratchSize { columns: @tiles_at_once() * @patch_size(), blocks: blocks * @patch_size() }
+}
+
+fn Convolution.patch_size(self) -> Size { @channels * @window.area() }
+
+// More tiles keep the processor busier, as long as their columns stay in its nearest cache.
+fn Convolution.tiles_at_once(self) -> Size {
+  if @patch_size() > 150 { 2 } else if @filters > lanes / 2 { 4 } else { 8 }
+}
 
 // Each lane is a pixel of the output, since a small network has many more of those than filters.
 internal fn Convolution.apply(
@@ -23,48 +63,95 @@ internal fn Convolution.apply(
   input_shape: Shape,
   edit output: [F16],
   output_shape: Shape,
-  edit columns: [F16],
+  edit scratch: Scratch,
   interval: Interval,
 ) {
   require input_shape.channels == @channels, input.size == input_shape.size()
   require output_shape.channels == @filters, output.size == output_shape.size()
-  require columns.size == @columns_size()
+  require scratch.fits(@scratch_size())
 
-  claim never panics
+  tested claim never panics
 
-  pixels = output_shape.pixels()
-  filter_size = patch_size(input_shape, @window)
-  for first in 0..pixels by lanes {
-    count = min(lanes, pixels - first)
-    unroll(input, input_shape, @window, corners(@window, output_shape, first, count), edit columns)
-    for filter, bias in @biases {
-      totals = multiply(@weights[filter * filter_size..][..filter_size], columns, lanes, interval)
-      store_totals(totals, bias, edit output[filter * pixels + first..][..count])
+  (pixels, width, size) = (output_shape.pixels(), output_shape.width, @patch_size())
+  var totals = [zeros; capacity]
+  for base in 0..@filters by max_blocks * lanes {
+    filters = min(max_blocks * lanes, @filters - base)
+    @prepare(base, filters, input, min(interval, size), edit scratch)
+    for start in 0..pixels by @tiles_at_once() * lanes {
+      tiles = min(@tiles_at_once(), (pixels - start).ceil_div(lanes))
+      edit columns = scratch.columns[..tiles * size]
+      for index in 0..tiles {
+        at = start + index * lanes
+        tile = Tile {
+          row: u16(at / width),
+          column: u16(at % width),
+          count: min(lanes, pixels - at),
+          width,
+        }
+
+        unroll(input, input_shape, @window, tile, edit columns.chunk(index, size))
+      }
+
+      for block in 0..filters.ceil_div(lanes) {
+        (first, count) = (base + block * lanes, min(lanes, filters - block * lanes))
+        (weights, methods) =
+          (scratch.blocks.chunk(block, size * lanes), scratch.methods.chunk(block, size))
+        multiply(weights, count, columns, methods, interval, edit totals[..tiles * count])
+        for index in 0..tiles {
+          at = start + index * lanes
+          for filter in 0..count {
+            edit stored = output[(first + filter) * pixels + at..][..min(lanes, pixels - at)]
+            store_totals(totals[index * count + filter], @biases[first + filter], edit stored)
+          }
+        }
+      }
     }
   }
 }
 
-// The corners of the patches for `count` pixels of the output, from `first` on. Any lanes that are
-// left over get a patch too, whose result isn't used.
-fn corners(window: Window, output: Shape, first: Size, count: Size) -> [Corner; lanes] {
-  require count <= lanes, first + count <= output.pixels()
-
-  claim every lane in 0..count {
-    result[lane].top == (first + lane) / output.width * window.down.stride - window.down.padding
-      and result[lane].left
-        == (first + lane) % output.width * window.across.stride - window.across.padding
+// Makes blocks of `filters` filters from `base` on, and picks the fastest method for each row by
+// the largest value in its channel. A channel of zeros needs none.
+simd fn Convolution.prepare(
+  self,
+  base: Size,
+  filters: Size,
+  input: [F16],
+  interval: Size,
+  edit scratch: Scratch,
+) {
+  (size, area, blocks) = (@patch_size(), @window.area(), filters.ceil_div(lanes))
+  weights = @weights[base * size..][..filters * size]
+  for block in 0..blocks {
+    transpose(
+      weights.chunk_up_to(block, size * lanes),
+      size,
+      edit scratch.blocks.chunk(block, size * lanes),
+    )
   }
 
-  var found = [Corner { top: 0, left: 0 }; lanes]
-  for lane in 0..count {
-    (y, x) = ((first + lane) / output.width, (first + lane) % output.width)
-    found[lane] = Corner { top: window.down.start(u16(y)), left: window.across.start(u16(x)) }
+  var largest = F32(0)
+  for channel in 0..@channels {
+    peak = peak_of(input.chunk(channel, input.size / @channels)).to_f32()
+    largest = max(largest, peak)
+    for block in 0..blocks {
+      for at in block * size + channel * area..block * size + (channel + 1) * area {
+        row = widen(scratch.blocks.chunk(at, lanes))
+        large = masks.bitmask_x16(lane => row[lane].abs() * peak >= 1.0)
+        scratch.methods[at] = if peak == 0.0 {
+          none
+        } else if large == 0 {
+          :quick
+        } else {
+          :careful
+        }
+      }
+    }
   }
 
-  found
+  if not is_safe(largest * peak_of(weights).to_f32(), interval) { scratch.methods.fill(:general) }
 }
 
-simd fn store_totals(totals: [F32; lanes], bias: F16, edit output: [F16]) {
+simd fn store_totals(totals: Row, bias: F16, edit output: [F16]) {
   require output.size <= lanes
 
   for lane in 0..output.size { output[lane] = F16.from_f32(totals[lane] + bias.to_f32()) }

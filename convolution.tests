@@ -1,5 +1,5 @@
 import random
-import ./helpers { halves, random_convolution, random_halves, random_shape, singles }
+import ./helpers { Values, halves, random_convolution, random_shape, random_values, singles }
 import ./model { Image, model_convolution }
 
 fn convolve(
@@ -10,8 +10,9 @@ fn convolve(
 ) -> List<F16> {
   nan = F16.from_f32(F32.nan())
   var output = List.filled(output_shape.size(), nan)
-  var columns = List.filled(layer.columns_size(), nan)
-  layer.apply(image.values, image.shape, edit output, output_shape, edit columns, interval)
+  var scratch = Scratch.new(layer.scratch_size())
+  scratch.columns.fill([F32.nan(); lanes])
+  layer.apply(image.values, image.shape, edit output, output_shape, edit scratch, interval)
   output
 }
 
@@ -33,11 +34,28 @@ test "a filter with padding and a stride, worked by hand" {
   expect singles(output) == [20.5, 80.5, 148.5, 277.5]
 }
 
-test "a convolution has the model's bits" (seed: u64) {
+test "a convolution has the model's bits" (kind: Values, seed: u64) {
   var rng = random.new(seed)
   shape = random_shape(edit rng)
-  image = Image { shape, values: random_halves(edit rng, shape.size()) }
-  (layer, interval) = (random_convolution(edit rng, shape), 1 + rng.below(20))
+  image = Image { shape, values: random_values(edit rng, kind, shape.size()) }
+  (layer, interval) = (random_convolution(edit rng, shape, kind), 1 + rng.below(20))
   expected = model_convolution(layer, image, interval)
   expect convolve(layer, image, expected.shape, interval) == expected.values
+}
+
+test "so does one with more filters than lanes, or a large patch" (kind: Values, seed: u64) {
+  var rng = random.new(seed)
+  (channels, filters) = [(1, 9), (2, 17), (1, 65), (17, 2)][rng.below(4)]
+  shape = Shape { channels, height: 1 + rng.below(4), width: 1 + rng.below(20) }
+  image = Image { shape, values: random_values(edit rng, kind, shape.size()) }
+  layer = Convolution {
+    channels,
+    filters,
+    window: Window.square(3, padding: 1),
+    weights: random_values(edit rng, kind, filters * channels * 9),
+    biases: random_values(edit rng, kind, filters),
+  }
+
+  expected = model_convolution(layer, image, 16)
+  expect convolve(layer, image, expected.shape, 16) == expected.values
 }

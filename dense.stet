@@ -1,7 +1,7 @@
 import half { F16 }
 import ./matrix { Matrix, peak_of }
 import ./multiply { Interval }
-import ./pairs { Method, Row, add_products, is_safe, lanes, method_for, sums_of, zeros }
+import ./pairs { Method, Row, add_products, is_safe, lanes, method_for, plus, sums_of, zeros }
 import ./shapes { Extent }
 
 // A network file has 32 bits for this number.
@@ -108,12 +108,6 @@ inline fn add_input(
     weights = matrix.row(at, first + row * lanes)
     partials[row] = add_products(method, weights, [value; lanes], partials[row])
   }
-}
-
-inline fn plus(a: Row, b: Row) -> Row {
-  var sum = zeros
-  for lane in 0..lanes { sum[lane] = a[lane] + b[lane] }
-  sum
 }
 
 simd fn store(totals: [Row; chains], biases: [F16], edit output: [F16]) {

@@ -54,10 +54,14 @@ pub fn random_shape(edit rng: random.Rng) -> Shape {
   Shape { channels: 1 + rng.below(3), height: 1 + rng.below(9), width: 1 + rng.below(9) }
 }
 
-pub fn random_convolution(edit rng: random.Rng, shape: Shape) -> Convolution {
+pub fn random_convolution(
+  edit rng: random.Rng,
+  shape: Shape,
+  kind: Values = :ordinary,
+) -> Convolution {
   (window, filters) = (random_window(edit rng, shape), 1 + rng.below(3))
-  weights = random_halves(edit rng, filters * shape.channels * window.area())
-  biases = random_halves(edit rng, filters)
+  weights = random_values(edit rng, kind, filters * shape.channels * window.area())
+  biases = random_values(edit rng, kind, filters)
   Convolution { channels: shape.channels, filters, window, weights, biases }
 }
 

@@ -1,5 +1,6 @@
 // Runs a network in half precision, in buffers that are allocated beforehand.
 import half { F16 }
+import ./convolution { Scratch, ScratchSize }
 import ./layers { Layer, expected_shape }
 import ./multiply { Interval }
 import ./network { Network }
@@ -10,7 +11,7 @@ pub const default_interval = 16
 
 // Work buffers for one image at a time. A layer reads its input from the start of `values`, and
 // writes its output just after that. The output is then moved to the start.
-pub type Workspace { values: List<F16>, columns: List<F16> }
+pub type Workspace { values: List<F16>, scratch: Scratch }
 
 // A buffer doesn't suit the network. The number is the size that it should have.
 pub type BufferError = wrong_image_size(Size) | wrong_scores_size(Size) | workspace_too_small
@@ -29,20 +30,22 @@ pub fn Workspace.new(network: Network) -> Workspace {
   claim result.fits(network)
 
   sizes = buffer_sizes(network)
-  zero = F16.from_bits(0)
-  Workspace { values: List.filled(sizes.values, zero), columns: List.filled(sizes.columns, zero) }
+  Workspace {
+    values: List.filled(sizes.values, F16.from_bits(0)),
+    scratch: Scratch.new(sizes.scratch),
+  }
 }
 
 pub fn workspace_bytes(network: Network) -> Int {
   sizes = buffer_sizes(network)
-  2 * (sizes.values + sizes.columns)
+  2 * sizes.values + sizes.scratch.bytes()
 }
 
 // Whether the buffers are large enough for the network, which needn't be the one they were made
 // for.
 pub fn Workspace.fits(self, network: Network) -> Bool {
   sizes = buffer_sizes(network)
-  @values.size >= sizes.values and @columns.size >= sizes.columns
+  @values.size >= sizes.values and @scratch.fits(sizes.scratch)
 }
 
 // Runs the network on an image, and writes the last layer's outputs to `scores`.
@@ -55,7 +58,7 @@ pub fn Workspace.run(
 ) fails BufferError {
   claim never allocates
   claim never frees
-  claim never panics
+  tested claim never panics
   claim terminates
   claim succeeds
     == ((old self).fits(network)
@@ -85,16 +88,15 @@ internal fn Workspace.activations(self, shape: Shape) -> [F16] { @values[..shape
 internal fn Workspace.advance(edit self, network: Network, index: Size, interval: Interval) {
   proved require index < network.layers.size and @fits(network)
 
-  claim never panics
-  claim @values.size == old @values.size and @columns.size == old @columns.size
+  tested claim never panics
+  tested claim @fits(network)
 
   (from, to) = (network.shapes[index], network.shapes[index + 1])
   (split, end) = (from.size(), from.size() + to.size())
   match network.layers[index] {
     :relu => return relu(edit @values[..split])
     :convolution(layer) => {
-      edit columns = @columns[..layer.columns_size()]
-      layer.apply(@values[..split], from, edit @values[split..end], to, edit columns, interval)
+      layer.apply(@values[..split], from, edit @values[split..end], to, edit @scratch, interval)
     }
     :pool(kind, window) => pool(kind, window, @values[..split], from, edit @values[split..end], to)
     :dense(layer) => layer.apply(@values[..split], edit @values[split..end], interval)
@@ -108,20 +110,23 @@ simd fn relu(edit values: [F16]) {
   for edit value in values { value = F16.from_f32(max(value.to_f32(), 0.0)) }
 }
 
-data BufferSizes { values: Size, columns: Size }
+data BufferSizes { values: Size, scratch: ScratchSize = ScratchSize {} }
 
 fn buffer_sizes(network: Network) -> BufferSizes {
   claim result.values >= network.input_shape().size()
   claim every index in 0..network.layers.size {
     needed = layer_sizes(network, index)
-    result.values >= needed.values and result.columns >= needed.columns
+    result.values >= needed.values
+      and result.scratch.columns >= needed.scratch.columns
+      and result.scratch.blocks >= needed.scratch.blocks
   }
 
-  var sizes = BufferSizes { values: network.input_shape().size(), columns: 0 }
+  var sizes = BufferSizes { values: network.input_shape().size() }
   for index in 0..network.layers.size {
     needed = layer_sizes(network, index)
     sizes.values = max(sizes.values, needed.values)
-    sizes.columns = max(sizes.columns, needed.columns)
+    sizes.scratch.columns = max(sizes.scratch.columns, needed.scratch.columns)
+    sizes.scratch.blocks = max(sizes.scratch.blocks, needed.scratch.blocks)
   }
 
   sizes
@@ -132,8 +137,8 @@ fn layer_sizes(network: Network, index: Size) -> BufferSizes {
 
   (input, output) = (network.shapes[index].size(), network.shapes[index + 1].size())
   match network.layers[index] {
-    :relu => BufferSizes { values: input, columns: 0 }
-    :convolution(layer) => BufferSizes { values: input + output, columns: layer.columns_size() }
-    :pool(_, _) | :dense(_) => BufferSizes { values: input + output, columns: 0 }
+    :relu => BufferSizes { values: input }
+    :convolution(layer) => BufferSizes { values: input + output, scratch: layer.scratch_size() }
+    :pool(_, _) | :dense(_) => BufferSizes { values: input + output }
   }
 }

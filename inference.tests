@@ -21,7 +21,8 @@ test "a network has the model's bits, whatever was in the workspace" (seed: u64)
   network = random_network(edit rng)
   var workspace = Workspace.new(network)
   workspace.values.fill(F16.from_f32(F32.nan()))
-  workspace.columns.fill(F16.from_f32(F32.nan()))
+  workspace.scratch.columns.fill([F32.nan(); 16])
+  workspace.scratch.blocks.fill(F16.from_f32(F32.nan()))
   for _ in 0..2 {
     (image, interval) = (random_image(edit rng, network), 1 + rng.below(20))
     var expected = Image { shape: network.input_shape(), values: image }
@@ -55,7 +56,7 @@ test "a workspace serves a smaller network, but not a larger one" {
   expect scores_of(edit tight, large, image) fails :workspace_too_small
 }
 
-test "a workspace holds one layer's input and output, and one tile of columns" {
+test "a workspace holds one layer's input and output, and a few tiles of columns" {
   layers: List<Layer> = [
     blank_convolution(1, 8, Window.square(3, padding: 1)),
     :relu,
@@ -65,6 +66,7 @@ test "a workspace holds one layer's input and output, and one tile of columns" {
 
   network = Network.new(shape_of(1, 28, 28), layers)
   workspace = Workspace.new(network)
-  expect workspace.values.size == 8 * 28 * 28 + 8 * 14 * 14 and workspace.columns.size == 9 * 32
-  expect workspace_bytes(network) == 2 * (workspace.values.size + workspace.columns.size)
+  expect workspace.values.size == 8 * 28 * 28 + 8 * 14 * 14
+    and workspace.scratch.columns.size == 9 * 8
+  expect workspace_bytes(network) == 2 * workspace.values.size + 9 * (8 * 64 + 32 + 1)
 }

@@ -1,32 +1,32 @@
-// The inner loop of every convolution and dense layer, which works out many dot products side by
-// side. `plain_dot` says what each of them is, and `multiply` is the fast way to get the same bits.
+// The inner loop of a convolution, which works out many dot products side by side. `plain_dot` says
+// what each of them is, and `multiply` is the fast way to get the same bits.
 import half { F16, F16Pair }
-
-// Sixteen pairs fill a 64-byte vector. More pairs gained little, and fewer took twice as long.
-const pairs = 16
-
-// The number of dot products that are worked out at once.
-pub const lanes = 2 * pairs
+import ./matrix { widen }
+import ./pairs { Method, Row, add_products, lanes, plus, sums_of, zeros }
 
 // The number of products that are added up in half precision, before their sum is moved to a total
 // in single precision. A shorter interval drifts less.
 pub type Interval = Int where it >= 1
 
-const zero = F16.from_bits(0)
+// The most rows of sums that are worked on at once.
+pub const capacity = 64
 
-// Returns `a * b + c`, rounded once.
-inline fn multiply_add(a: F16, b: F16, c: F16) -> F16 {
-  F16Pair.both(a).mul_add(F16Pair.both(b), F16Pair.both(c)).first()
-}
-
-// The dot product of `factors` and one column of `matrix`, whose rows are `stride` values apart.
-fn plain_dot(factors: [F16], matrix: [F16], stride: u16, column: Size, interval: Interval) -> F32 {
+// The dot product of one filter's weights with one lane of `columns`.
+spec fn plain_dot(
+  block: [F16],
+  filter: Size,
+  columns: [Row],
+  lane: Size,
+  interval: Interval,
+) -> F32 {
+  zero = F16Pair.from_bits(0)
   var total = F32(0), partial = zero, pending = 0
-  for i, factor in factors {
-    partial = multiply_add(matrix[i * stride + column], factor, partial)
+  for i, row in columns {
+    value = F16Pair.both(F16.from_f32(row[lane]))
+    partial = value.mul_add(F16Pair.both(block[i * lanes + filter]), partial)
     pending += 1
-    if pending == interval or i == factors.size - 1 {
-      total += partial.to_f32()
+    if pending == interval or i == columns.size - 1 {
+      total += partial.first().to_f32()
       (partial, pending) = (zero, 0)
     }
   }
@@ -34,80 +34,59 @@ fn plain_dot(factors: [F16], matrix: [F16], stride: u16, column: Size, interval:
   total
 }
 
-// Returns the dot product of `factors` with each of the first `lanes` columns of `matrix`. It reads
-// that many values from the start of each row, even if `stride` is less.
+// Multiplies each of some tiles of columns by a block's first `count` filters. The totals are by
+// tile, and then by filter. `methods` has one for each row of a tile, or none if it's all zeros.
 pub simd fn multiply(
-  factors: [F16],
-  matrix: [F16],
-  stride: u16,
+  block: [F16],
+  count: Size,
+  columns: [Row],
+  methods: [Method?],
   interval: Interval,
-) -> [F32; lanes] {
-  require (factors.size - 1) * stride + lanes <= matrix.size
+  edit totals: [Row],
+) {
+  require 1 <= count <= lanes, block.size == methods.size * lanes
+  require totals.size <= capacity, columns.size * count == totals.size * methods.size
 
-  claim every lane in 0..lanes {
-    identical(result[lane], plain_dot(factors, matrix, stride, lane, interval))
-  }
-
-  var partials = [F16Pair.both(zero); pairs], totals = [F32(0); lanes], pending = 0
-  for i, factor in factors {
-    // Each lane is where the plain loop for its column would be.
-    invariant every lane in 0..lanes {
-      pending == plain_dot.given(factors, matrix, stride, lane, interval).after(i).pending
-        and lane_of(partials, lane)
-          == plain_dot.given(factors, matrix, stride, lane, interval).after(i).partial
-        and identical(
-          totals[lane],
-          plain_dot.given(factors, matrix, stride, lane, interval).after(i).total,
-        )
-    }
-
-    add_products(edit partials, matrix[i * stride..][..lanes], factor)
-    pending += 1
-    if pending == interval or i == factors.size - 1 {
-      add_to_totals(edit totals, partials)
-      (partials, pending) = ([F16Pair.both(zero); pairs], 0)
+  tested claim every i, row in totals {
+    every lane in 0..lanes {
+      tile = columns.chunk(i / count, methods.size)
+      row[lane].bits() == plain_dot(block, i % count, tile, lane, interval).bits()
     }
   }
 
-  totals
-}
-
-inline fn add_products(edit partials: [F16Pair; pairs], row: [F16], factor: F16) {
-  require row.size == lanes
-
-  claim every lane in 0..lanes {
-    lane_of(partials, lane) == multiply_add(row[lane], factor, lane_of(old partials, lane))
-  }
-
-  for k in 0..pairs {
-    invariant every lane in 0..2 * k {
-      lane_of(partials, lane) == multiply_add(row[lane], factor, lane_of(old partials, lane))
+  var partials = [zeros; capacity]
+  edit sums = partials[..totals.size]
+  for edit total in totals { total = zeros }
+  for start in 0..methods.size by interval {
+    for at in start..start + min(interval, methods.size - start) {
+      weights = widen(block.chunk(at, lanes))
+      match methods[at] {
+        none => {}
+        some(:quick) => add_row(:quick, weights, count, columns[at..], methods.size, edit sums)
+        some(:careful) => add_row(:careful, weights, count, columns[at..], methods.size, edit sums)
+        some(:general) => add_row(:general, weights, count, columns[at..], methods.size, edit sums)
+      }
     }
 
-    partials[k] = paired_multiply_add(F16Pair.load(row, 2 * k), factor, partials[k])
+    for i in 0..totals.size {
+      (totals[i], sums[i]) = (plus(totals[i], sums_of(sums[i])), zeros)
+    }
   }
 }
 
-inline fn paired_multiply_add(a: F16Pair, b: F16, c: F16Pair) -> F16Pair {
-  claim result.first() == multiply_add(a.first(), b, c.first())
-  claim result.second() == multiply_add(a.second(), b, c.second())
-
-  a.mul_add(F16Pair.both(b), c)
-}
-
-inline fn add_to_totals(edit totals: [F32; lanes], partials: [F16Pair; pairs]) {
-  claim every lane in 0..lanes {
-    identical(totals[lane], (old totals)[lane] + lane_of(partials, lane).to_f32())
+inline fn add_row(
+  method: Method,
+  weights: Row,
+  count: Size,
+  columns: [Row],
+  tile_size: Size,
+  edit partials: [Row],
+) {
+  for tile in 0..partials.size / count {
+    values = columns[tile * tile_size]
+    edit sums = partials[tile * count..][..count]
+    for filter in 0..count {
+      sums[filter] = add_products(method, values, [weights[filter]; lanes], sums[filter])
+    }
   }
-
-  for k in 0..pairs {
-    totals[2 * k] += partials[k].first().to_f32()
-    totals[2 * k + 1] += partials[k].second().to_f32()
-  }
-}
-
-spec fn lane_of(partials: [F16Pair; pairs], lane: Int) -> F16 {
-  require 0 <= lane < lanes
-
-  if lane % 2 == 0 { partials[lane / 2].first() } else { partials[lane / 2].second() }
 }

@@ -1,11 +1,25 @@
 import random
 import ./helpers { halves, random_halves }
+import ./matrix { peak_of }
 import ./model { model_dot }
+import ./pairs { is_safe, method_for }
 
-// Multiplies by a matrix whose columns are all `column`.
+// Multiplies one tile, whose rows follow each other in `values`, by one filter.
+fn dots(factors: [F16], values: [F16], interval: Interval) -> Row {
+  product = peak_of(factors).to_f32() * peak_of(values).to_f32()
+  method = method_for(product, is_safe(product, min(interval, factors.size)))
+  columns = values.chunks(lanes).map(row => widen(row))
+  var totals = [zeros]
+  methods = List.filled(factors.size, some(method))
+  block = factors.flat_map(factor => List.filled(lanes, factor))
+  multiply(block, 1, columns, methods, interval, edit totals)
+  totals[0]
+}
+
+// Multiplies by a tile whose columns are all `column`.
 fn dot(factors: [F32], column: [F32], interval: Interval) -> F32 {
-  matrix = halves(column).flat_map(value => List.filled(lanes, value))
-  totals = multiply(halves(factors), matrix, lanes, interval)
+  values = halves(column).flat_map(value => List.filled(lanes, value))
+  totals = dots(halves(factors), values, interval)
   expect totals.all(total => total == totals[0])
   totals[0]
 }
@@ -29,27 +43,27 @@ test "a partial sum can overflow where the total doesn't" {
   expect dot([40_000.0, 40_000.0], [1.0, 1.0], 1) == 80_000.0
 }
 
-fn expect_model(factors: [F16], matrix: [F16], stride: u16, interval: Interval) {
-  for lane, total in multiply(factors, matrix, stride, interval) {
-    column = List.filled_by(factors.size, i => matrix[i * stride + lane])
+fn expect_model(factors: [F16], values: [F16], interval: Interval) {
+  for lane, total in dots(factors, values, interval) {
+    column = List.filled_by(factors.size, i => values[i * lanes + lane])
     expect total.bits() == model_dot(factors, column, interval).bits()
   }
 }
 
 test "each lane has the model's bits" (seed: u64) {
   var rng = random.new(seed)
-  (count, stride) = (rng.below(50), rng.below(40))
+  count = rng.below(50)
   factors = random_halves(edit rng, count)
-  matrix = random_halves(edit rng, count * stride + lanes)
-  expect_model(factors, matrix, u16(stride), 1 + rng.below(20))
+  values = random_halves(edit rng, count * lanes)
+  expect_model(factors, values, 1 + rng.below(20))
 }
 
 test "so do infinities, NaNs, zeros and subnormals" (bits: [u16; 3], seed: u64) {
   var rng = random.new(seed)
   special: [u16; 8] = [0, 0x8000, 1, 0x83ff, 0x7bff, 0x7c00, 0xfc00, 0x7e01]
-  matrix = List.filled_by(3 * lanes, _ => {
+  values = List.filled_by(3 * lanes, _ => {
     F16.from_bits(if rng.below(4) == 0 { special[rng.below(8)] } else { u16(rng.below(1 << 16)) })
   })
 
-  expect_model(bits.map(each => F16.from_bits(each)), matrix, lanes, 1 + rng.below(3))
+  expect_model(bits.map(each => F16.from_bits(each)), values, 1 + rng.below(3))
 }

@@ -11,6 +11,12 @@ pub const lanes = 2 * pairs
 pub type Row = [F32; lanes]
 pub const zeros: Row = [0.0; lanes]
 
+pub inline fn plus(a: Row, b: Row) -> Row {
+  var sum = zeros
+  for lane in 0..lanes { sum[lane] = a[lane] + b[lane] }
+  sum
+}
+
 // How to emulate a multiply-add. They all give the same bits, where they apply.
 // - `quick` needs products that are less than 1 in size, and sums that don't overflow.
 // - `careful` only needs sums that don't overflow.
