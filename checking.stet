@@ -1,10 +1,12 @@
 // Runs a network in half and in single precision side by side, and compares every layer's outputs.
 import half { F16 }
-import ./inference { BufferError, Workspace, default_interval }
+import ./convolution { Scratch }
+import ./inference { BufferError, default_interval }
 import ./multiply { Interval }
 import ./network { Network }
 import ./reference
 import ./shapes { Position, Shape }
+import ./stages { Stage, relu, scratch_size }
 
 // An output may differ from its reference by `absolute + relative * |reference|`.
 pub data Tolerance { absolute: F64 = 0.0, relative: F64 = 0.0 }
@@ -62,17 +64,40 @@ pub fn check(
     }
   }
 
-  var workspace = Workspace.new(network)
-  workspace.start(network, image)
-  var singles = image.map(value => value.to_f32()), layers = List<LayerReport>()
+  inputs = network.input_shape().size()
+  if image.size != inputs { fail BufferError.wrong_image_size(inputs) }
+  var halves = copy image, singles = image.map(value => value.to_f32())
+  var layers = List<LayerReport>()
   for index, layer in network.layers {
     shape = network.shapes[index + 1]
-    workspace.advance(network, index, interval)
+    halves = half_outputs(network, index, halves, interval)
     singles = reference.apply(layer, singles, network.shapes[index], shape)
-    layers.push(compare(workspace.activations(shape), singles, shape, tolerance))
+    layers.push(compare(halves, singles, shape, tolerance))
   }
 
-  Report { verdict: verdict(layers, workspace.activations(network.output_shape())), layers }
+  Report { verdict: verdict(layers, halves), layers }
+}
+
+// Runs one layer by itself, since a check needs the outputs that a longer stage would skip.
+fn half_outputs(
+  network: Network,
+  index: Size,
+  take input: List<F16>,
+  interval: Interval,
+) -> List<F16> {
+  require index < network.layers.size, input.size == network.shapes[index].size()
+
+  claim result.size == network.shapes[index + 1].size()
+
+  if network.layers[index] is :relu {
+    relu(edit input)
+    return input
+  }
+
+  var output = List.filled(network.shapes[index + 1].size(), F16.from_bits(0))
+  var scratch = Scratch.new(scratch_size(network.layers[index]))
+  Stage { start: index, end: index + 1 }.apply(network, input, edit output, edit scratch, interval)
+  output
 }
 
 fn verdict(layers: [LayerReport], scores: [F16]) -> Verdict {

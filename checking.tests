@@ -1,6 +1,7 @@
 import random
 import ./convolution { Convolution }
 import ./helpers { even_dense, halves, random_image, random_network, shape_of, singles }
+import ./inference { Workspace }
 import ./layers { Layer }
 import ./shapes { Window }
 

@@ -6,8 +6,8 @@ import ./pairs { Row, lanes, zeros }
 import ./shapes { Extent, Shape, Window }
 
 // Up to `lanes` pixels of a convolution's output, which is `width` wide. They begin at `row` and
-// `column`, and go on to the right, and then from the start of the next row.
-pub data Tile { row: u16, column: u16, count: Size, width: Extent }
+// `column`, and go on to the right, and then from the start of the row that's `step` rows down.
+pub data Tile { row: u16, column: u16, count: Size, width: Extent, step: Extent = 1 }
   where count <= lanes and column < width
 
 // The number of values in a patch, which covers every channel.
@@ -43,7 +43,7 @@ pub simd fn unroll(image: [F16], shape: Shape, window: Window, tile: Tile, edit 
       else => unroll_run(image, shape, window, window.across.stride, run, edit columns)
     }
 
-    (lane, row, column) = (end, row + 1, 0)
+    (lane, row, column) = (end, row + tile.step, 0)
   }
 }
 
@@ -117,7 +117,8 @@ spec fn patch_value(
 ) -> F16 {
   require image.size == shape.size(), 0 <= lane < lanes, 0 <= at < patch_size(shape, window)
 
-  (row, column) = (tile.row + (tile.column + lane) / tile.width, (tile.column + lane) % tile.width)
+  row = tile.row + (tile.column + lane) / tile.width * tile.step
+  column = (tile.column + lane) % tile.width
   y = row * window.down.stride - window.down.padding + at % window.area() / window.across.kernel
   x = column * window.across.stride - window.across.padding + at % window.across.kernel
   if lane >= tile.count or y < 0 or y >= shape.height or x < 0 or x >= shape.width {

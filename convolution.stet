@@ -1,7 +1,8 @@
 import half { F16 }
 import masks
 import ./blocks { transpose }
-import ./columns { Tile, unroll }
+import ./columns { unroll }
+import ./finish { Finish }
 import ./matrix { peak_of, widen }
 import ./multiply { Interval, capacity, multiply }
 import ./pairs { Method, Row, is_safe, lanes, zeros }
@@ -57,8 +58,10 @@ fn Convolution.tiles_at_once(self) -> Size {
 }
 
 // Each lane is a pixel of the output, since a small network has many more of those than filters.
+// `output_shape` is the shape after any pooling.
 internal fn Convolution.apply(
   self,
+  finish: Finish,
   input: [F16],
   input_shape: Shape,
   edit output: [F16],
@@ -72,37 +75,28 @@ internal fn Convolution.apply(
 
   tested claim never panics
 
-  (pixels, width, size) = (output_shape.pixels(), output_shape.width, @patch_size())
+  (pixels, size) = (output_shape.pixels(), @patch_size())
   var totals = [zeros; capacity]
   for base in 0..@filters by max_blocks * lanes {
     filters = min(max_blocks * lanes, @filters - base)
     @prepare(base, filters, input, min(interval, size), edit scratch)
-    for start in 0..pixels by @tiles_at_once() * lanes {
-      tiles = min(@tiles_at_once(), (pixels - start).ceil_div(lanes))
+    for start in 0..finish.tile_count(output_shape) by @tiles_at_once() {
+      tiles = min(@tiles_at_once(), finish.tile_count(output_shape) - start)
       edit columns = scratch.columns[..tiles * size]
       for index in 0..tiles {
-        at = start + index * lanes
-        tile = Tile {
-          row: u16(at / width),
-          column: u16(at % width),
-          count: min(lanes, pixels - at),
-          width,
-        }
-
+        tile = finish.tile(output_shape, start + index)
         unroll(input, input_shape, @window, tile, edit columns.chunk(index, size))
       }
 
       for block in 0..filters.ceil_div(lanes) {
         (first, count) = (base + block * lanes, min(lanes, filters - block * lanes))
-        (weights, methods) =
-          (scratch.blocks.chunk(block, size * lanes), scratch.methods.chunk(block, size))
+        weights = scratch.blocks.chunk(block, size * lanes)
+        methods = scratch.methods.chunk(block, size)
         multiply(weights, count, columns, methods, interval, edit totals[..tiles * count])
-        for index in 0..tiles {
-          at = start + index * lanes
-          for filter in 0..count {
-            edit stored = output[(first + filter) * pixels + at..][..min(lanes, pixels - at)]
-            store_totals(totals[index * count + filter], @biases[first + filter], edit stored)
-          }
+        edit channels = output[first * pixels..][..count * pixels]
+        for index in 0..tiles by finish.side() {
+          rows = totals[index * count..][..finish.side() * count]
+          finish.store(rows, @biases[first..][..count], start + index, edit channels)
         }
       }
     }
@@ -149,10 +143,4 @@ simd fn Convolution.prepare(
   }
 
   if not is_safe(largest * peak_of(weights).to_f32(), interval) { scratch.methods.fill(:general) }
-}
-
-simd fn store_totals(totals: Row, bias: F16, edit output: [F16]) {
-  require output.size <= lanes
-
-  for lane in 0..output.size { output[lane] = F16.from_f32(totals[lane] + bias.to_f32()) }
 }

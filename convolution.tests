@@ -1,18 +1,19 @@
 import random
 import ./helpers { Values, halves, random_convolution, random_shape, random_values, singles }
-import ./model { Image, model_convolution }
+import ./model { Image, model_convolution, model_layer }
 
 fn convolve(
   layer: Convolution,
   image: Image,
   output_shape: Shape,
   interval: Interval,
+  finish: Finish = Finish {},
 ) -> List<F16> {
   nan = F16.from_f32(F32.nan())
   var output = List.filled(output_shape.size(), nan)
   var scratch = Scratch.new(layer.scratch_size())
   scratch.columns.fill([F32.nan(); lanes])
-  layer.apply(image.values, image.shape, edit output, output_shape, edit scratch, interval)
+  layer.apply(finish, image.values, image.shape, edit output, output_shape, edit scratch, interval)
   output
 }
 
@@ -43,7 +44,11 @@ test "a convolution has the model's bits" (kind: Values, seed: u64) {
   expect convolve(layer, image, expected.shape, interval) == expected.values
 }
 
-test "so does one with more filters than lanes, or a large patch" (kind: Values, seed: u64) {
+test "so does one with more filters than lanes, or a large patch" (
+  finish: Finish,
+  kind: Values,
+  seed: u64,
+) {
   var rng = random.new(seed)
   (channels, filters) = [(1, 9), (2, 17), (1, 65), (17, 2)][rng.below(4)]
   shape = Shape { channels, height: 1 + rng.below(4), width: 1 + rng.below(20) }
@@ -56,6 +61,29 @@ test "so does one with more filters than lanes, or a large patch" (kind: Values,
     biases: random_values(edit rng, kind, filters),
   }
 
-  expected = model_convolution(layer, image, 16)
-  expect convolve(layer, image, expected.shape, 16) == expected.values
+  expect_finish(layer, finish, image, 16)
+}
+
+test "ReLU and pooling give the same bits as part of a convolution" (
+  finish: Finish,
+  kind: Values,
+  seed: u64,
+) {
+  var rng = random.new(seed)
+  shape = Shape { channels: 1 + rng.below(2), height: 1 + rng.below(7), width: 1 + rng.below(24) }
+  image = Image { shape, values: random_values(edit rng, kind, shape.size()) }
+  (layer, interval) = (random_convolution(edit rng, shape, kind), 1 + rng.below(20))
+  expect_finish(layer, finish, image, interval)
+}
+
+fn expect_finish(layer: Convolution, finish: Finish, image: Image, interval: Interval) {
+  var expected = model_convolution(layer, image, interval)
+  has_pooling = finish.has_pooling and min(expected.shape.height, expected.shape.width) >= 2
+  if finish.has_relu { expected = model_layer(:relu, expected, interval) }
+  if has_pooling {
+    expected = model_layer(:pool(:max, Window.square(2, stride: 2)), expected, interval)
+  }
+
+  expect convolve(layer, image, expected.shape, interval, Finish { ..finish, has_pooling })
+    == expected.values
 }

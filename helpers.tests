@@ -81,33 +81,34 @@ pub fn even_dense(inputs: InputCount, outputs: Extent, weight: F32 = 1.0) -> Lay
   :dense(Dense.new(inputs, outputs, weights, halves(List.filled(outputs, F32(0)))))
 }
 
-fn random_dense(edit rng: random.Rng, shape: Shape) -> Layer {
+fn random_dense(edit rng: random.Rng, shape: Shape, kind: Values) -> Layer {
   outputs = 1 + rng.below(4)
-  weights = random_halves(edit rng, outputs * shape.size())
-  :dense(Dense.new(shape.size(), outputs, weights, random_halves(edit rng, outputs)))
+  weights = random_values(edit rng, kind, outputs * shape.size())
+  :dense(Dense.new(shape.size(), outputs, weights, random_values(edit rng, kind, outputs)))
 }
 
 // Returns a network with up to four layers of any kind, and then a dense one.
-pub fn random_network(edit rng: random.Rng) -> Network {
+pub fn random_network(edit rng: random.Rng, kind: Values = :ordinary) -> Network {
   input = random_shape(edit rng)
   var layers = List<Layer>(), shape = input
   for _ in 0..rng.below(5) {
-    layer: Layer = match rng.below(8) {
-      0..=2 => :convolution(random_convolution(edit rng, shape))
-      3 => :relu
+    layer: Layer = match rng.below(11) {
+      0..=2 => :convolution(random_convolution(edit rng, shape, kind))
+      3 | 7 => :relu
+      8 | 9 if min(shape.height, shape.width) >= 2 => :pool(:max, Window.square(2, stride: 2))
       4 | 5 => :pool(:max, random_window(edit rng, shape))
       6 => :pool(:average, random_window(edit rng, shape))
-      else => random_dense(edit rng, shape)
+      else => random_dense(edit rng, shape, kind)
     }
 
     shape = layer.output_shape(shape) catch :padding_too_large { continue }
     layers.push(layer)
   }
 
-  layers.push(random_dense(edit rng, shape))
+  layers.push(random_dense(edit rng, shape, kind))
   Network.new(input, layers)
 }
 
-pub fn random_image(edit rng: random.Rng, network: Network) -> List<F16> {
-  random_halves(edit rng, network.input_shape().size())
+pub fn random_image(edit rng: random.Rng, network: Network, kind: Values = :ordinary) -> List<F16> {
+  random_values(edit rng, kind, network.input_shape().size())
 }

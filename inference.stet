@@ -1,16 +1,14 @@
 // Runs a network in half precision, in buffers that are allocated beforehand.
 import half { F16 }
 import ./convolution { Scratch, ScratchSize }
-import ./layers { Layer, expected_shape }
 import ./multiply { Interval }
 import ./network { Network }
-import ./pooling { pool }
-import ./shapes { Shape }
+import ./stages { scratch_size, stage_at }
 
 pub const default_interval = 16
 
-// Work buffers for one image at a time. A layer reads its input from the start of `values`, and
-// writes its output just after that. The output is then moved to the start.
+// Work buffers for one image at a time. A stage reads its input from one end of `values`, and
+// writes its output to the other. The first one reads the caller's image.
 pub type Workspace { values: List<F16>, scratch: Scratch }
 
 // A buffer doesn't suit the network. The number is the size that it should have.
@@ -66,79 +64,44 @@ pub fn Workspace.run(
       and scores.size == network.output_shape().size())
   claim if (old self).fits(network) { @fits(network) }
 
-  outputs = network.output_shape().size()
+  (inputs, outputs) = (network.input_shape().size(), network.output_shape().size())
   if scores.size != outputs { fail :wrong_scores_size(outputs) }
-  @start(network, image)
-  for index in 0..network.layers.size { @advance(network, index, interval) }
-  scores.copy_from(@activations(network.output_shape()))
-}
-
-// Makes the image the input of the first layer.
-internal fn Workspace.start(edit self, network: Network, image: [F16]) fails BufferError {
-  inputs = network.input_shape().size()
   if image.size != inputs { fail :wrong_image_size(inputs) }
   if not @fits(network) { fail :workspace_too_small }
-  @values[..inputs].copy_from(image)
-}
 
-// The output of the latest layer, which has the given shape.
-internal fn Workspace.activations(self, shape: Shape) -> [F16] { @values[..shape.size()] }
-
-// Replaces the activations with what one layer makes of them.
-internal fn Workspace.advance(edit self, network: Network, index: Size, interval: Interval) {
-  proved require index < network.layers.size and @fits(network)
-
-  tested claim never panics
-  tested claim @fits(network)
-
-  (from, to) = (network.shapes[index], network.shapes[index + 1])
-  (split, end) = (from.size(), from.size() + to.size())
-  match network.layers[index] {
-    :relu => return relu(edit @values[..split])
-    :convolution(layer) => {
-      layer.apply(@values[..split], from, edit @values[split..end], to, edit @scratch, interval)
+  // `is_low` says whether the latest output is at the start of `values`.
+  var start: Size = 0, is_low = false
+  while start < network.layers.size {
+    stage = stage_at(network, start)
+    (from, to) = (network.shapes[start].size(), network.shapes[stage.end].size())
+    if start == 0 {
+      stage.apply(network, image, edit @values[..to], edit @scratch, interval)
+    } else if is_low {
+      split = @values.size - to
+      stage.apply(network, @values[..split][..from], edit @values[split..], edit @scratch, interval)
+    } else {
+      split = @values.size - from
+      stage.apply(network, @values[split..], edit @values[..split][..to], edit @scratch, interval)
     }
-    :pool(kind, window) => pool(kind, window, @values[..split], from, edit @values[split..end], to)
-    :dense(layer) => layer.apply(@values[..split], edit @values[split..end], interval)
+
+    (start, is_low) = (stage.end, not is_low)
   }
 
-  @values.copy_items(split, 0, to.size())
+  scores.copy_from(if is_low { @values[..outputs] } else { @values[@values.size - outputs..] })
 }
 
-// A NaN stays a NaN, so that an overflow isn't hidden.
-simd fn relu(edit values: [F16]) {
-  for edit value in values { value = F16.from_f32(max(value.to_f32(), 0.0)) }
-}
-
-data BufferSizes { values: Size, scratch: ScratchSize = ScratchSize {} }
+data BufferSizes { values: Size = 0, scratch: ScratchSize = ScratchSize {} }
 
 fn buffer_sizes(network: Network) -> BufferSizes {
-  claim result.values >= network.input_shape().size()
-  claim every index in 0..network.layers.size {
-    needed = layer_sizes(network, index)
-    result.values >= needed.values
-      and result.scratch.columns >= needed.scratch.columns
-      and result.scratch.blocks >= needed.scratch.blocks
-  }
-
-  var sizes = BufferSizes { values: network.input_shape().size() }
-  for index in 0..network.layers.size {
-    needed = layer_sizes(network, index)
-    sizes.values = max(sizes.values, needed.values)
-    sizes.scratch.columns = max(sizes.scratch.columns, needed.scratch.columns)
-    sizes.scratch.blocks = max(sizes.scratch.blocks, needed.scratch.blocks)
+  var sizes = BufferSizes {}, start: Size = 0
+  while start < network.layers.size {
+    (end, scratch) = (stage_at(network, start).end, scratch_size(network.layers[start]))
+    input = if start == 0 { 0 } else { network.shapes[start].size() }
+    sizes.values = max(sizes.values, input + network.shapes[end].size())
+    sizes.scratch.columns = max(sizes.scratch.columns, scratch.columns)
+    sizes.scratch.blocks = max(sizes.scratch.blocks, scratch.blocks)
+    start = end
   }
 
   sizes
-}
-
-fn layer_sizes(network: Network, index: Size) -> BufferSizes {
-  require index < network.layers.size
-
-  (input, output) = (network.shapes[index].size(), network.shapes[index + 1].size())
-  match network.layers[index] {
-    :relu => BufferSizes { values: input }
-    :convolution(layer) => BufferSizes { values: input + output, scratch: layer.scratch_size() }
-    :pool(_, _) | :dense(_) => BufferSizes { values: input + output }
-  }
 }

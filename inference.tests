@@ -1,9 +1,11 @@
 import random
 import ./helpers {
-  blank_convolution, even_dense, halves, random_image, random_network, shape_of, singles,
+  Values, blank_convolution, even_dense, halves, random_image, random_network, shape_of, singles,
 }
+import ./layers { Layer }
 import ./model { Image, model_layer }
 import ./shapes { Window }
+import ./stages { relu }
 
 fn scores_of(
   edit workspace: Workspace,
@@ -16,15 +18,15 @@ fn scores_of(
   scores
 }
 
-test "a network has the model's bits, whatever was in the workspace" (seed: u64) {
+test "a network has the model's bits, whatever was in the workspace" (kind: Values, seed: u64) {
   var rng = random.new(seed)
-  network = random_network(edit rng)
+  network = random_network(edit rng, kind)
   var workspace = Workspace.new(network)
   workspace.values.fill(F16.from_f32(F32.nan()))
   workspace.scratch.columns.fill([F32.nan(); 16])
   workspace.scratch.blocks.fill(F16.from_f32(F32.nan()))
   for _ in 0..2 {
-    (image, interval) = (random_image(edit rng, network), 1 + rng.below(20))
+    (image, interval) = (random_image(edit rng, network, kind), 1 + rng.below(20))
     var expected = Image { shape: network.input_shape(), values: image }
     for layer in network.layers { expected = model_layer(layer, expected, interval) }
     expect scores_of(edit workspace, network, image, interval) == expected.values
@@ -56,7 +58,7 @@ test "a workspace serves a smaller network, but not a larger one" {
   expect scores_of(edit tight, large, image) fails :workspace_too_small
 }
 
-test "a workspace holds one layer's input and output, and a few tiles of columns" {
+test "a workspace holds one stage's input and output, and a few tiles of columns" {
   layers: List<Layer> = [
     blank_convolution(1, 8, Window.square(3, padding: 1)),
     :relu,
@@ -66,7 +68,6 @@ test "a workspace holds one layer's input and output, and a few tiles of columns
 
   network = Network.new(shape_of(1, 28, 28), layers)
   workspace = Workspace.new(network)
-  expect workspace.values.size == 8 * 28 * 28 + 8 * 14 * 14
-    and workspace.scratch.columns.size == 9 * 8
+  expect workspace.values.size == 8 * 14 * 14 + 1 and workspace.scratch.columns.size == 9 * 8
   expect workspace_bytes(network) == 2 * workspace.values.size + 9 * (8 * 64 + 32 + 1)
 }

@@ -82,7 +82,7 @@ pub fn model_pool(is_max: Bool, window: Window, image: Image) -> Image {
   for patch in by_channel.flat_map(rows => rows.flat_map(row => row)) {
     var largest = -F32.infinity(), sum = F32(0)
     for value in patch.filter_map(value => value) {
-      if value.to_f32() > largest { largest = value.to_f32() }
+      largest = max(largest, value.to_f32())
       sum += value.to_f32()
     }
 
@@ -97,8 +97,10 @@ pub fn model_layer(layer: Layer, image: Image, interval: Int) -> Image {
   match layer {
     :convolution(filters) => model_convolution(filters, image, interval)
     :relu => {
-      values =
-        image.values.map(value => if value.to_f32() <= 0.0 { F16.from_bits(0) } else { value })
+      values = image.values.map(value => {
+        F16.from_f32(if value.to_f32() <= 0.0 { 0.0 } else { value.to_f32() })
+      })
+
       Image { ..image, values }
     }
     :pool(pooling, window) => model_pool(pooling is :max, window, image)
