@@ -1,6 +1,7 @@
 // Unrolls an image's patches into columns (im2col), so that a convolution becomes a matrix product.
 // Only a few tiles of `lanes` patches are unrolled at a time, so that doesn't grow with the image.
 import half { F16, F16Pair }
+import hint
 import ./matrix { widen }
 import ./pairs { Row, lanes, zeros }
 import ./shapes { Extent, Shape, Window }
@@ -8,7 +9,7 @@ import ./shapes { Extent, Shape, Window }
 // Up to `lanes` pixels of a convolution's output, which is `width` wide. They begin at `row` and
 // `column`, and go on to the right, and then from the start of the row that's `step` rows down.
 pub data Tile { row: u16, column: u16, count: Size, width: Extent, step: Extent = 1 }
-  where count <= lanes and column < width
+  where 1 <= count <= lanes and column < width
 
 // The number of values in a patch, which covers every channel.
 pub fn patch_size(shape: Shape, window: Window) -> Size { shape.channels * window.area() }
@@ -26,7 +27,6 @@ pub simd fn unroll(image: [F16], shape: Shape, window: Window, tile: Tile, edit 
     }
   }
 
-  for edit row in columns { row = zeros }
   var lane: Size = 0, row = Int(tile.row), column = Int(tile.column)
   while lane < tile.count {
     end = min(tile.count, lane + tile.width - column)
@@ -37,10 +37,12 @@ pub simd fn unroll(image: [F16], shape: Shape, window: Window, tile: Tile, edit 
       left: (column - lane) * window.across.stride - window.across.padding,
     }
 
-    match window.across.stride {
-      1 => unroll_run(image, shape, window, 1, run, edit columns)
-      2 => unroll_run(image, shape, window, 2, run, edit columns)
-      else => unroll_run(image, shape, window, window.across.stride, run, edit columns)
+    // Each of these calls gets its own copy of the loops.
+    match (window.across.stride, lane) {
+      (1, 0) => unroll_run(image, shape, window, 1, true, run, edit columns)
+      (1, _) => unroll_run(image, shape, window, 1, false, run, edit columns)
+      (2, 0) => unroll_run(image, shape, window, 2, true, run, edit columns)
+      (stride, _) => unroll_run(image, shape, window, stride, lane == 0, run, edit columns)
     }
 
     (lane, row, column) = (end, row + tile.step, 0)
@@ -52,47 +54,65 @@ pub simd fn unroll(image: [F16], shape: Shape, window: Window, tile: Tile, edit 
 data Run { start: Size, end: Size, top: Int, left: Int }
   where start < end <= lanes and top.abs() < 1 << 40 and left.abs() < 1 << 40
 
+// The first run zeroes every other lane, and a later one leaves them alone.
 inline fn unroll_run(
   image: [F16],
   shape: Shape,
   window: Window,
   stride: Extent,
+  is_first: Bool,
   run: Run,
   edit columns: [Row],
 ) {
-  (down, across) = (window.down.kernel, window.across.kernel)
-  (first_y, end_y) = (max(0, -run.top), min(down, shape.height - run.top))
-  for x in 0..across {
-    // These lanes aren't in the padding.
-    left = run.left + x
-    start = max(run.start, (stride - 1 - left) / stride)
-    end = min(run.end, (shape.width - left + stride - 1) / stride)
-    if start >= end { continue }
+  // Each lane's column of the image. It wraps in the left padding, so one comparison finds that.
+  var lefts = [u32(0); lanes]
+  for lane in 0..lanes {
+    is_in_run = (u32(run.start) <= u32(lane)) & (u32(lane) < u32(run.end))
+    lefts[lane] = if is_in_run { u32.wrap(run.left) +% u32(lane) * u32(stride) } else { 1 << 31 }
+  }
 
-    var is_inside = [u32(0); lanes]
-    for lane in 0..lanes {
-      is_inside[lane] = u32(u32(start) <= u32(lane) and u32(lane) < u32(end))
-    }
-
-    for channel in 0..shape.channels {
-      for y in first_y..end_y {
-        from = (channel * shape.height + run.top + y) * shape.width + left
-        to = (channel * down + y) * across + x
-
-        // Loading all the lanes at once takes in some of the neighboring rows, so it can't be
-        // done at the very start or end of the image.
-        if stride <= 2 and 0 <= from <= image.size - stride * lanes {
-          values = load(image[from..][..stride * lanes], stride)
-          var row = columns[to]
+  (across, width) = (window.across.kernel, u32(shape.width))
+  var to: Size = 0
+  for channel in 0..shape.channels {
+    var from = channel * shape.pixels() + run.top * shape.width + run.left
+    for y in run.top..run.top + window.down.kernel {
+      edit rows = columns[to..][..across]
+      if y < 0 or y >= shape.height {
+        if is_first {
+          for x in 0..across { rows[x] = zeros }
+        }
+      } else if stride <= 2 and 0 <= from <= image.size - across - stride * lanes {
+        // Loading every lane takes in some of the neighboring rows, which are then left out.
+        line = image[from..][..across + stride * lanes]
+        var at = copy lefts
+        for x in 0..across {
+          values = load(line[x..][..stride * lanes], stride)
+          var row = if is_first { zeros } else { rows[x] }
           for lane in 0..lanes {
-            row[lane] = if is_inside[lane] != 0 { values[lane] } else { row[lane] }
+            row[lane] = if at[lane] < width { values[lane] } else { row[lane] }
+            at[lane] = at[lane] +% 1
           }
 
-          columns[to] = row
-        } else {
-          for lane in start..end { columns[to][lane] = image[from + lane * stride].to_f32() }
+          rows[x] = row
         }
+      } else {
+        line = image[(channel * shape.height + y) * shape.width..][..shape.width]
+        unroll_line(line, stride, is_first, run, edit rows)
       }
+
+      (from, to) = (from + shape.width, to + across)
+    }
+  }
+}
+
+// Unrolls one row of the image a value at a time, for a long stride or at either end of the image.
+simd fn unroll_line(line: [F16], stride: Extent, is_first: Bool, run: Run, edit rows: [Row]) {
+  hint.no_inline()
+  if is_first { rows.fill(zeros) }
+  for lane in run.start..run.end {
+    left = run.left + lane * stride
+    for x in max(0, -left)..min(rows.size, line.size - left) {
+      rows[x][lane] = line[left + x].to_f32()
     }
   }
 }

@@ -30,7 +30,7 @@ test "any tile is unrolled as `unroll` claims" (seed: u64) {
   window = random_window(edit rng, shape)
   (height, width) = (window.down.places(shape.height), window.across.places(shape.width))
   (row, column) = (u16(rng.below(height)), u16(rng.below(width)))
-  tile = Tile { row, column, count: rng.below(lanes + 1), width, step: 1 + rng.below(2) }
+  tile = Tile { row, column, count: 1 + rng.below(lanes), width, step: 1 + rng.below(2) }
   found = patches(random_halves(edit rng, shape.size()), shape, window, tile)
   expect found.all(patch => not patch.has(9.0))
 }

@@ -2,7 +2,7 @@
 // here too, so that the outputs before them never need a buffer.
 import half { F16 }
 import ./columns { Tile }
-import ./pairs { Row, lanes }
+import ./pairs { Row, lanes, zeros }
 import ./shapes { Shape }
 
 pub data Finish { has_relu: Bool = false, has_pooling: Bool = false }
@@ -32,7 +32,8 @@ pub fn Finish.tile(self, output: Shape, index: Size) -> Tile {
 }
 
 // Writes the outputs of tile `index`, and with pooling of the one below it too. `totals` has a row
-// for each filter of each of those tiles, and `output` has a channel for each filter.
+// for each filter of each of those tiles, and `output` has a channel for each filter. Tiles have
+// to be stored in order.
 pub simd fn Finish.store(self, totals: [Row], biases: [F16], index: Size, edit output: [F16]) {
   require totals.size == biases.size * @side(), biases.size >= 1
 
@@ -40,32 +41,29 @@ pub simd fn Finish.store(self, totals: [Row], biases: [F16], index: Size, edit o
   floor = if @has_relu { 0.0 } else { -F32.infinity() }
   (pixels, start) = (output.size / biases.size, index * lanes / (@side() * @side()))
   for filter, half_bias in biases {
-    (bias, row) = (half_bias.to_f32(), totals[filter])
-    edit stored = output[filter * pixels + start..(filter + 1) * pixels]
-    if @has_pooling {
-      var larger = totals[biases.size + filter], halves = [F16.from_bits(0); lanes / 2]
-      for lane in 0..lanes {
-        larger[lane] = max(max(row[lane] + bias, larger[lane] + bias), floor)
-      }
+    bias = half_bias.to_f32()
+    var row = copy totals[filter]
+    for lane in 0..lanes { row[lane] += bias }
+    if @has_pooling { row = pooled(row, totals[biases.size + filter], bias) }
 
-      for i in 0..lanes / 2 {
-        halves[i] = F16.from_f32(max(larger[2 * i], larger[2 * i + 1]))
-      }
-
-      put(halves, edit stored)
+    // With pooling, half of these are junk, which the next tiles overwrite.
+    edit rest = output[filter * pixels + start..(filter + 1) * pixels]
+    if rest.size >= lanes {
+      edit stored = rest[..lanes]
+      for lane in 0..lanes { stored[lane] = F16.from_f32(max(row[lane], floor)) }
     } else {
-      var halves = [F16.from_bits(0); lanes]
-      for lane in 0..lanes { halves[lane] = F16.from_f32(max(row[lane] + bias, floor)) }
-      put(halves, edit stored)
+      for lane in 0..rest.size { rest[lane] = F16.from_f32(max(row[lane], floor)) }
     }
   }
 }
 
-// Copies as many values as there's room for.
-inline fn put<n>(values: [F16; n], edit output: [F16]) {
-  if output.size >= n {
-    for i in 0..n { output[i] = values[i] }
-  } else {
-    for i in 0..output.size { output[i] = values[i] }
+// The largest of each window, in the first half of the lanes. Only `below` still needs the bias.
+inline fn pooled(above: Row, below: Row, bias: F32) -> Row {
+  var larger = zeros, row = zeros
+  for lane in 0..lanes { larger[lane] = max(above[lane], below[lane] + bias) }
+  for lane in 0..lanes {
+    row[lane] = max(larger[2 * lane % lanes], larger[2 * lane % lanes + 1])
   }
+
+  row
 }
