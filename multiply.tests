@@ -12,7 +12,8 @@ fn dots(factors: [F16], values: [F16], interval: Interval) -> Row {
   var totals = [zeros]
   methods = List.filled(factors.size, some(method))
   block = factors.flat_map(factor => List.filled(lanes, factor))
-  multiply(block, 1, columns, methods, interval, edit totals)
+  var sums = Sums.new()
+  multiply(block, 1, columns, methods, interval, [0xffff], edit sums, edit totals)
   totals[0]
 }
 
