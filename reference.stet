@@ -6,33 +6,89 @@ import ./layers { Layer }
 import ./pooling { Pooling }
 import ./shapes { Position, Shape, Window }
 
+// This many filters are summed side by side, each in the order that it would be alone.
+const group = 16
+
 // Returns a layer's outputs. `from` and `to` are the shapes of its input and its output.
-pub fn apply(layer: Layer, input: [F32], from: Shape, to: Shape) -> List<F32> {
-  require input.size == from.size()
+pub simd fn apply(layer: Layer, take input: List<F32>, from: Shape, to: Shape) -> List<F32> {
+  require input.size == from.size(), layer is not :relu or from == to
 
-  claim result.size == to.size()
+  tested claim result.size == to.size()
 
-  List.filled_by(to.size(), index => match layer {
-    :convolution(filters) => convolved(filters, input, from, to.position(index))
-    :relu => max(input[index], 0.0)
-    :pool(pooling, window) => pooled(pooling, window, input, from, to.position(index))
-    :dense(dense) => weighted_sum(dense, input, index)
-  })
-}
-
-fn convolved(layer: Convolution, input: [F32], shape: Shape, at: Position) -> F32 {
-  var sum = F32(0), next_weight = at.channel * layer.channels * layer.window.area()
-  for channel in 0..layer.channels {
-    each_in_window(layer.window, input, shape, Position { ..at, channel }, value => {
-      sum += layer.weights[next_weight].to_f32() * (value else 0.0)
-      next_weight += 1
-    })
+  if layer is :relu {
+    for edit value in input { value = max(value, 0.0) }
+    return input
   }
 
-  sum + layer.biases[at.channel].to_f32()
+  var output = List.filled(to.size(), F32(0))
+  match layer {
+    :convolution(filters) => {
+      for first in 0..filters.filters by group {
+        convolve(filters, first, input, from, edit output, to)
+      }
+    }
+    :relu => {}
+    :pool(pooling, window) => {
+      for channel in 0..to.channels {
+        edit plane = output.chunk(channel, to.pixels())
+        for row in 0..to.height {
+          for column in 0..to.width {
+            plane[row * to.width + column] =
+              pooled(pooling, window, input, from, Position { channel, row, column })
+          }
+        }
+      }
+    }
+    :dense(dense) => weighted_sums(dense, input, edit output)
+  }
+
+  output
 }
 
-fn pooled(pooling: Pooling, window: Window, input: [F32], shape: Shape, at: Position) -> F32 {
+// Writes the channels of one group of filters, from `first` on.
+simd fn convolve(
+  layer: Convolution,
+  first: Size,
+  input: [F32],
+  from: Shape,
+  edit output: [F32],
+  to: Shape,
+) {
+  (count, size) = (min(group, layer.filters - first), layer.channels * layer.window.area())
+  var weights = List.filled(size, [F32(0); group])
+  for filter in 0..count {
+    for at, weight in layer.weights.chunk(first + filter, size) {
+      weights[at][filter] = weight.to_f32()
+    }
+  }
+
+  for row in 0..to.height {
+    for column in 0..to.width {
+      var sums = [F32(0); group], next: Size = 0
+      for channel in 0..layer.channels {
+        each_in_window(layer.window, input, from, Position { channel, row, column }, value => {
+          (factors, number) = (weights[next], value else 0.0)
+          for filter in 0..group { sums[filter] += factors[filter] * number }
+          next += 1
+        })
+      }
+
+      done = sums
+      for filter in 0..count {
+        at = (first + filter) * to.pixels() + row * to.width + column
+        output[at] = done[filter] + layer.biases[first + filter].to_f32()
+      }
+    }
+  }
+}
+
+inline fn pooled(
+  pooling: Pooling,
+  window: Window,
+  input: [F32],
+  shape: Shape,
+  at: Position,
+) -> F32 {
   var largest = -F32.infinity(), sum = F32(0)
   each_in_window(window, input, shape, at, value => {
     if value is some(number) { (largest, sum) = (max(largest, number), sum + number) }
@@ -44,14 +100,24 @@ fn pooled(pooling: Pooling, window: Window, input: [F32], shape: Shape, at: Posi
   }
 }
 
-fn weighted_sum(layer: Dense, input: [F32], output: Size) -> F32 {
-  var sum = F32(0)
-  for index, value in input { sum += layer.weight(output, index).to_f32() * value }
-  sum + layer.biases[output].to_f32()
+simd fn weighted_sums(layer: Dense, input: [F32], edit sums: [F32]) {
+  require input.size == layer.inputs, sums.size == layer.outputs
+
+  for index, value in input {
+    for output in 0..sums.size { sums[output] += layer.weight(output, index).to_f32() * value }
+  }
+
+  for output, bias in layer.biases { sums[output] += bias.to_f32() }
 }
 
 // Visits the values that the window covers for an output's position, with none for the padding.
-fn each_in_window(window: Window, input: [F32], shape: Shape, at: Position, visit: fn(F32?)) {
+inline fn each_in_window(
+  window: Window,
+  input: [F32],
+  shape: Shape,
+  at: Position,
+  visit: fn(F32?),
+) {
   top = at.row * window.down.stride - window.down.padding
   left = at.column * window.across.stride - window.across.padding
   for y in top..top + window.down.kernel {

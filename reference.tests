@@ -1,8 +1,10 @@
 import half { F16 }
 import random
 import ./helpers {
-  even_dense, random_convolution, random_image, random_network, random_shape, shape_of, singles,
+  Values, even_dense, random_values, random_convolution, random_image, random_network, random_shape,
+  shape_of, singles,
 }
+import ./plain_reference { plain_reference }
 import ./model { Image, model_layer }
 
 test "the reference keeps what half precision would round away" {
@@ -47,4 +49,35 @@ test "on whole numbers, a convolution gives exactly the model's outputs" (seed: 
 
 fn whole_numbers(edit rng: random.Rng, count: Size) -> List<F16> {
   List.filled_by(count, _ => F16.from_f32(F32(rng.below(11) - 5)))
+}
+
+fn expect_plain(layer: Layer, input: List<F32>, from: Shape, to: Shape) -> List<F32> {
+  outputs = apply(layer, input, from, to)
+  expect outputs.map(value => value.bits())
+    == plain_reference(layer, input, from, to).map(value => value.bits())
+  outputs
+}
+
+test "each layer has the plain reference's bits" (kind: Values, seed: u64) {
+  var rng = random.new(seed)
+  network = random_network(edit rng, kind)
+  var values = singles(random_image(edit rng, network, kind))
+  for index, layer in network.layers {
+    values = expect_plain(layer, values, network.shapes[index], network.shapes[index + 1])
+  }
+}
+
+test "so does a convolution with several groups of filters" (kind: Values, seed: u64) {
+  var rng = random.new(seed)
+  filters = each(group, 2 * group + 1)
+  layer = Convolution {
+    channels: 2,
+    filters,
+    window: Window.square(2, padding: 1),
+    weights: random_values(edit rng, kind, filters * 8),
+    biases: random_values(edit rng, kind, filters),
+  }
+
+  input = singles(random_values(edit rng, kind, 4))
+  _ = expect_plain(:convolution(layer), input, shape_of(2, 1, 2), shape_of(filters, 2, 3))
 }
