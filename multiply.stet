@@ -54,6 +54,9 @@ spec fn methods_apply(
   }
 }
 
+// Taking this many rows at a time saves loads and stores. With more, too few sums are under way.
+const stretch = 2
+
 // What `multiply` works in. It's kept between calls, as it takes a while to clear.
 pub type Sums { bundles: Bundles, partials: [Row; capacity], totals: [Row; capacity] }
 
@@ -93,15 +96,21 @@ pub simd fn multiply(
   count = sums.bundles.count
   for i in 0..count { (sums.partials[i], sums.totals[i]) = (zeros, zeros) }
   for start in 0..methods.size by interval {
-    for at in start..start + min(interval, methods.size - start) {
-      weights = widen(block.chunk(at, lanes))
-      match methods[at] {
-        none => {}
-        some(:quick) => add_row(:quick, weights, columns[at..], sums.bundles, edit sums.partials)
-        some(:careful) =>
-          add_row(:careful, weights, columns[at..], sums.bundles, edit sums.partials)
-        some(:general) =>
-          add_row(:general, weights, columns[at..], sums.bundles, edit sums.partials)
+    var at = start, end = start + min(interval, methods.size - start)
+    while at < end {
+      (weights, values) = (block[at * lanes..], columns[at..])
+      if at + stretch <= end and methods[at..][..stretch].all(method => method == some(:quick)) {
+        sums.add<stretch>(:quick, weights, values)
+        at += stretch
+      } else {
+        match methods[at] {
+          none => {}
+          some(:quick) => sums.add<1>(:quick, weights, values)
+          some(:careful) => sums.add<1>(:careful, weights, values)
+          some(:general) => sums.add<1>(:general, weights, values)
+        }
+
+        at += 1
       }
     }
 
@@ -114,21 +123,29 @@ pub simd fn multiply(
   sums.bundles.unpack(sums.totals, edit totals)
 }
 
-inline fn add_row(
-  method: Method,
-  weights: Row,
-  columns: [Row],
-  bundles: Bundles,
-  edit partials: [Row; capacity],
-) {
-  for i in 0..bundles.whole {
-    weight = weights[bundles.filters[i][0] % lanes]
-    partials[i] = add_products(method, columns[bundles.starts[i]], [weight; lanes], partials[i])
+// Adds the products of the first `n` rows of the block, and of each tile, to every bundle.
+inline fn Sums.add<n>(edit self, method: Method, block: [F16], columns: [Row]) {
+  var weights = [zeros; n]
+  for at in 0..n { weights[at] = widen(block.chunk(at, lanes)) }
+  for i in 0..@bundles.whole {
+    (rows, filter) = (columns[@bundles.starts[i]..][..n], @bundles.filters[i][0] % lanes)
+    var partial = copy @partials[i]
+    for at in 0..n {
+      partial = add_products(method, rows[at], [weights[at][filter]; lanes], partial)
+    }
+
+    @partials[i] = partial
   }
 
-  for i in bundles.whole..bundles.count {
-    values = pick(columns[bundles.starts[i]], bundles.places[i])
-    partials[i] = add_products(method, values, pick(weights, bundles.filters[i]), partials[i])
+  for i in @bundles.whole..@bundles.count {
+    (rows, pixels, filters) =
+      (columns[@bundles.starts[i]..][..n], @bundles.places[i], @bundles.filters[i])
+    var partial = copy @partials[i]
+    for at in 0..n {
+      partial = add_products(method, pick(rows[at], pixels), pick(weights[at], filters), partial)
+    }
+
+    @partials[i] = partial
   }
 }
 
