@@ -40,21 +40,18 @@ const each_byte: u64 = 0x0101_0101_0101_0101
 pub simd fn Bundles.pack(edit self, wanted: [u16], filters: Size, tile_size: Size) {
   require 1 <= filters <= lanes, wanted.size <= capacity
 
-  (@whole, @count) = (0, 0)
-  var whole = [u8(0); capacity + 1], count: Size = 0
-  for row, bits in wanted {
-    whole[count] = u8(row)
-    count += Int(bits.count_ones() >= nearly_all)
+  // Each row is written down, and kept by counting it, which takes no branch.
+  var whole: Size = 0
+  for tile in 0..wanted.size / filters {
+    for filter, bits in wanted.chunk(tile, filters) {
+      @starts[whole] = tile * tile_size
+      @places[whole][0] = u32((tile * filters + filter) * lanes)
+      @filters[whole][0] = u32(filter)
+      whole += Int(bits.count_ones() >= nearly_all)
+    }
   }
 
-  for i in 0..count {
-    row = u32(whole[i])
-    @starts[i] = row / u32(filters) * tile_size
-    @places[i][0] = row * lanes
-    @filters[i][0] = row % u32(filters)
-  }
-
-  (@whole, @count) = (count, count)
+  (@whole, @count) = (whole, whole)
 
   // A code is a filter and a pixel, in four bits each.
   var codes = [u8(0); lanes * lanes + lanes]
@@ -91,13 +88,10 @@ inline fn Bundles.push(edit self, codes: [u8], start: Size, first_row: u8) {
 }
 
 // Moves each bundle's sums to where they belong, and makes the other totals minus infinity.
-pub simd fn Bundles.unpack(self, sums: [Row; capacity], edit totals: [Row]) {
-  for edit row in totals { row = [-F32.infinity(); lanes] }
-  for i in 0..@whole { totals[@places[i][0] / lanes] = sums[i] }
+pub simd fn Bundles.unpack(self, sums: [Row; capacity], edit totals: [F32]) {
+  for edit total in totals { total = -F32.infinity() }
+  for i in 0..@whole { totals[@places[i][0]..][..lanes].copy_from(sums[i]) }
   for i in @whole..@count {
-    for lane in 0..lanes {
-      place = @places[i][lane]
-      totals[place / lanes][place % lanes] = sums[i][lane]
-    }
+    for lane in 0..lanes { totals[@places[i][lane]] = sums[i][lane] }
   }
 }

@@ -12,7 +12,7 @@ test "each wanted total is in a bundle, with its own tile, filter and pixel" (se
   bundles.pack(wanted, filters, 100)
 
   // Each sum says where its factors came from.
-  var sums = [[F32(0); lanes]; capacity], totals = List.filled(wanted.size, [F32(0); lanes])
+  var sums = [[F32(0); lanes]; capacity], totals = List.filled(wanted.size * lanes, F32(0))
   for i in 0..bundles.count {
     for lane in 0..lanes {
       pixel = if i < bundles.whole { lane } else { bundles.places[i][lane] % lanes }
@@ -25,7 +25,8 @@ test "each wanted total is in a bundle, with its own tile, filter and pixel" (se
   for row, bits in wanted {
     for lane in 0..lanes {
       is_there = (bits >> lane) & 1 == 1 or bits.count_ones() >= nearly_all
-      expect totals[row][lane] == if is_there { F32(row * lanes + lane) } else { -F32.infinity() }
+      expect totals[row * lanes + lane]
+        == if is_there { F32(row * lanes + lane) } else { -F32.infinity() }
     }
   }
 }

@@ -132,7 +132,7 @@ fn compare(halves: [F16], singles: [F32], shape: Shape, tolerance: Tolerance) ->
   }
 }
 
-fn first_outside_at(halves: [F16], singles: [F32], tolerance: Tolerance) -> Size? {
+simd fn first_outside_at(halves: [F16], singles: [F32], tolerance: Tolerance) -> Size? {
   require singles.size == halves.size
 
   claim every i in 0..(result else halves.size) {
@@ -150,7 +150,7 @@ fn first_outside_at(halves: [F16], singles: [F32], tolerance: Tolerance) -> Size
   none
 }
 
-fn largest_at(halves: [F16], singles: [F32]) -> Size {
+simd fn largest_at(halves: [F16], singles: [F32]) -> Size {
   require singles.size == halves.size, halves.size > 0
 
   claim result < halves.size

@@ -61,7 +61,7 @@ fn Convolution.tiles_at_once(self) -> Size {
 
 // Each lane is a pixel of the output, since a small network has many more of those than filters.
 // `output_shape` is the shape after any pooling.
-internal fn Convolution.apply(
+internal simd fn Convolution.apply(
   self,
   finish: Finish,
   input: [F16],
@@ -79,7 +79,7 @@ internal fn Convolution.apply(
 
   (pixels, size) = (output_shape.pixels(), @patch_size())
   (tile_count, steps) = (finish.tile_count(output_shape), min(interval, size))
-  var sums = Sums.new(), totals = [zeros; capacity], wanted = [u16(0); capacity]
+  var sums = Sums.new(), totals = [F32(0); capacity * lanes], wanted = [u16(0); capacity]
   for base in 0..@filters by max_blocks * lanes {
     filters = min(max_blocks * lanes, @filters - base)
     spreads = @prepare(finish, base, filters, input, steps, edit scratch)
@@ -111,12 +111,12 @@ internal fn Convolution.apply(
           interval,
           bits,
           edit sums,
-          edit totals[..bits.size],
+          edit totals[..bits.size * lanes],
         )
         edit channels = output[first * pixels..][..count * pixels]
         for index in 0..tiles by finish.side() {
           finish.store(
-            totals[index * count..][..finish.side() * count],
+            totals[index * count * lanes..][..finish.side() * count * lanes],
             biases,
             start + index,
             edit channels,

@@ -59,6 +59,9 @@ inline fn roots(squares: Row) -> Row {
 // This many filters' sums for two tiles fit in the processor's registers.
 const group = 8
 
+// This many rows of weights are widened before any is used, so that the sums don't wait for them.
+const ahead = 32
+
 // Clears the bits in `wanted` of the totals that can't matter. It has a bit for each pixel, of each
 // filter, of each tile of the columns.
 pub simd fn rule_out(
@@ -72,27 +75,33 @@ pub simd fn rule_out(
   require 1 <= biases.size <= lanes, block.size >= lanes
 
   (size, filters, tiles) = (block.size / lanes, biases.size, wanted.size / biases.size)
+  var weights = [[F32(0); group]; ahead]
   for tile in 0..tiles by 2 {
     // With pooling, this is the tile below. Without it, an odd tile is paired with itself.
     other = min(tile + 1, tiles - 1)
     (first, second) = (columns.chunk(tile, size), columns.chunk(other, size))
     var lengths = [zeros; 2]
     for start in 0..filters by group {
-      var sums = [[zeros; group]; 2]
-      if start == 0 {
-        var squares = [zeros; 2]
-        for at in 0..size {
-          add_row(block[at * lanes..][..group], first[at], second[at], edit sums)
-          squares = [plus_squares(squares[0], first[at]), plus_squares(squares[1], second[at])]
+      var sums = [[zeros; group]; 2], squares = [zeros; 2]
+      for from in 0..size by ahead {
+        count = min(ahead, size - from)
+        (firsts, seconds) = (first[from..][..count], second[from..][..count])
+        for at in 0..count {
+          halves = block[(from + at) * lanes + start..][..group]
+          for i in 0..group { weights[at][i] = halves[i].to_f32() }
         }
 
-        lengths = [roots(squares[0]), roots(squares[1])]
-      } else {
-        for at in 0..size {
-          add_row(block[at * lanes + start..][..group], first[at], second[at], edit sums)
+        if start == 0 {
+          for at in 0..count {
+            add_row(weights[at], firsts[at], seconds[at], edit sums)
+            squares = [plus_squares(squares[0], firsts[at]), plus_squares(squares[1], seconds[at])]
+          }
+        } else {
+          for at in 0..count { add_row(weights[at], firsts[at], seconds[at], edit sums) }
         }
       }
 
+      if start == 0 { lengths = [roots(squares[0]), roots(squares[1])] }
       for i in 0..group {
         filter = start + i
         if filter < filters {
@@ -141,11 +150,7 @@ inline fn contenders(
   )
 }
 
-inline fn add_row(halves: [F16], first: Row, second: Row, edit sums: [[Row; group]; 2]) {
-  require halves.size == group
-
-  var weights = [F32(0); group]
-  for i in 0..group { weights[i] = halves[i].to_f32() }
+inline fn add_row(weights: [F32; group], first: Row, second: Row, edit sums: [[Row; group]; 2]) {
   for i in 0..group {
     for lane in 0..lanes {
       sums[0][i][lane] = first[lane].mul_add(weights[i], sums[0][i][lane])

@@ -34,17 +34,18 @@ pub fn Finish.tile(self, output: Shape, index: Size) -> Tile {
 // Writes the outputs of tile `index`, and with pooling of the one below it too. `totals` has a row
 // for each filter of each of those tiles, and `output` has a channel for each filter. Tiles have
 // to be stored in order.
-pub simd fn Finish.store(self, totals: [Row], biases: [F16], index: Size, edit output: [F16]) {
-  require totals.size == biases.size * @side(), biases.size >= 1
+pub simd fn Finish.store(self, totals: [F32], biases: [F16], index: Size, edit output: [F16]) {
+  require totals.size == biases.size * @side() * lanes, biases.size >= 1
 
   // Rounding keeps numbers in order, so it can come last. `max` passes a NaN on.
   floor = if @has_relu { 0.0 } else { -F32.infinity() }
   (pixels, start) = (output.size / biases.size, index * lanes / (@side() * @side()))
   for filter, half_bias in biases {
     bias = half_bias.to_f32()
-    var row = copy totals[filter]
-    for lane in 0..lanes { row[lane] += bias }
-    if @has_pooling { row = pooled(row, totals[biases.size + filter], bias) }
+    var row = with_bias(totals.chunk(filter, lanes), bias)
+    if @has_pooling {
+      row = pooled(row, with_bias(totals.chunk(biases.size + filter, lanes), bias))
+    }
 
     // With pooling, half of these are junk, which the next tiles overwrite.
     edit rest = output[filter * pixels + start..(filter + 1) * pixels]
@@ -57,10 +58,18 @@ pub simd fn Finish.store(self, totals: [Row], biases: [F16], index: Size, edit o
   }
 }
 
-// The largest of each window, in the first half of the lanes. Only `below` still needs the bias.
-inline fn pooled(above: Row, below: Row, bias: F32) -> Row {
+inline fn with_bias(totals: [F32], bias: F32) -> Row {
+  require totals.size == lanes
+
+  var row = zeros
+  for lane in 0..lanes { row[lane] = totals[lane] + bias }
+  row
+}
+
+// The largest of each window, in the first half of the lanes.
+inline fn pooled(above: Row, below: Row) -> Row {
   var larger = zeros, row = zeros
-  for lane in 0..lanes { larger[lane] = max(above[lane], below[lane] + bias) }
+  for lane in 0..lanes { larger[lane] = max(above[lane], below[lane]) }
   for lane in 0..lanes {
     row[lane] = max(larger[2 * lane % lanes], larger[2 * lane % lanes + 1])
   }

@@ -76,18 +76,21 @@ pub simd fn multiply(
   interval: Interval,
   wanted: [u16],
   edit sums: Sums,
-  edit totals: [Row],
+  edit totals: [F32],
 ) {
-  require 1 <= filters <= lanes, block.size == methods.size * lanes, wanted.size == totals.size
-  require totals.size <= capacity, columns.size * filters == totals.size * methods.size
-  require totals.size % filters == 0
+  require 1 <= filters <= lanes,
+    block.size == methods.size * lanes,
+    totals.size == wanted.size * lanes
+  require wanted.size <= capacity, columns.size * filters == wanted.size * methods.size
+  require wanted.size % filters == 0
 
   tested claim if methods_apply(block, columns, methods, interval) {
-    every i, row in totals {
+    every i, bits in wanted {
       every lane in 0..lanes {
         tile = columns.chunk(i / filters, methods.size)
-        row[lane].bits() == plain_dot(block, i % filters, tile, lane, interval).bits()
-          or (row[lane] == -F32.infinity() and (wanted[i] >> lane) & 1 == 0)
+        totals[i * lanes + lane].bits()
+            == plain_dot(block, i % filters, tile, lane, interval).bits()
+          or (totals[i * lanes + lane] == -F32.infinity() and (bits >> lane) & 1 == 0)
       }
     }
   }

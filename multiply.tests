@@ -9,12 +9,12 @@ fn dots(factors: [F16], values: [F16], interval: Interval) -> Row {
   product = peak_of(factors).to_f32() * peak_of(values).to_f32()
   method = method_for(product, is_safe(product, min(interval, factors.size)))
   columns = values.chunks(lanes).map(row => widen(row))
-  var totals = [zeros]
+  var totals = zeros
   methods = List.filled(factors.size, some(method))
   block = factors.flat_map(factor => List.filled(lanes, factor))
   var sums = Sums.new()
   multiply(block, 1, columns, methods, interval, [0xffff], edit sums, edit totals)
-  totals[0]
+  totals
 }
 
 // Multiplies by a tile whose columns are all `column`.
