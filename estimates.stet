@@ -60,6 +60,7 @@ inline fn roots(squares: Row) -> Row {
 const group = 8
 
 // This many rows of weights are widened before any is used, so that the sums don't wait for them.
+// They're in a flat array, as the compiler would unroll the loops over an array of rows.
 const ahead = 32
 
 // Clears the bits in `wanted` of the totals that can't matter. It has a bit for each pixel, of each
@@ -75,7 +76,7 @@ pub simd fn rule_out(
   require 1 <= biases.size <= lanes, block.size >= lanes
 
   (size, filters, tiles) = (block.size / lanes, biases.size, wanted.size / biases.size)
-  var weights = [[F32(0); group]; ahead]
+  var weights = [F32(0); ahead * group]
   for tile in 0..tiles by 2 {
     // With pooling, this is the tile below. Without it, an odd tile is paired with itself.
     other = min(tile + 1, tiles - 1)
@@ -88,16 +89,18 @@ pub simd fn rule_out(
         (firsts, seconds) = (first[from..][..count], second[from..][..count])
         for at in 0..count {
           halves = block[(from + at) * lanes + start..][..group]
-          for i in 0..group { weights[at][i] = halves[i].to_f32() }
+          for i in 0..group { weights[at * group + i] = halves[i].to_f32() }
         }
 
         if start == 0 {
           for at in 0..count {
-            add_row(weights[at], firsts[at], seconds[at], edit sums)
+            add_row(weights[at * group..][..group], firsts[at], seconds[at], edit sums)
             squares = [plus_squares(squares[0], firsts[at]), plus_squares(squares[1], seconds[at])]
           }
         } else {
-          for at in 0..count { add_row(weights[at], firsts[at], seconds[at], edit sums) }
+          for at in 0..count {
+            add_row(weights[at * group..][..group], firsts[at], seconds[at], edit sums)
+          }
         }
       }
 
@@ -150,7 +153,9 @@ inline fn contenders(
   )
 }
 
-inline fn add_row(weights: [F32; group], first: Row, second: Row, edit sums: [[Row; group]; 2]) {
+inline fn add_row(weights: [F32], first: Row, second: Row, edit sums: [[Row; group]; 2]) {
+  require weights.size == group
+
   for i in 0..group {
     for lane in 0..lanes {
       sums[0][i][lane] = first[lane].mul_add(weights[i], sums[0][i][lane])
