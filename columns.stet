@@ -20,7 +20,7 @@ pub fn patch_size(shape: Shape, window: Window) -> Size { shape.channels * windo
 pub simd fn unroll(image: [F16], shape: Shape, window: Window, tile: Tile, edit columns: [Row]) {
   require image.size == shape.size(), columns.size == patch_size(shape, window)
 
-  tested claim never panics
+  claim never panics
   tested claim every at in 0..columns.size {
     every lane in 0..lanes {
       columns[at][lane].bits() == patch_value(image, shape, window, tile, lane, at).to_f32().bits()
@@ -74,8 +74,12 @@ inline fn unroll_run(
   (across, width) = (window.across.kernel, u32(shape.width))
   var to: Size = 0
   for channel in 0..shape.channels {
+    invariant to == channel * window.down.kernel * across
+
     var from = channel * shape.pixels() + run.top * shape.width + run.left
     for y in run.top..run.top + window.down.kernel {
+      invariant to == (channel * window.down.kernel + y - run.top) * across
+
       edit rows = columns[to..][..across]
       if y < 0 or y >= shape.height {
         if is_first {

@@ -17,6 +17,8 @@ spec fn plain_dot(
   lane: Size,
   interval: Interval,
 ) -> F32 {
+  require filter < lanes, lane < lanes, block.size == columns.size * lanes
+
   zero = F16Pair.from_bits(0)
   var total = F32(0), partial = zero, pending = 0
   for i, row in columns {

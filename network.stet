@@ -4,7 +4,7 @@ import ./shapes { Shape }
 
 // Layer `i` turns `shapes[i]` into `shapes[i + 1]`.
 pub type Network { pub readonly layers: List<Layer>, pub readonly shapes: List<Shape> }
-  where shapes.size == layers.size + 1
+  where layers.size >= 1 and shapes.size == layers.size + 1
   claim every i, layer in @layers { expected_shape(layer, @shapes[i]) == @shapes[i + 1] }
 
 // A layer can't take the output of the one before it. Layers are counted from 0.

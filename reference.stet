@@ -13,7 +13,7 @@ const group = 16
 pub simd fn apply(layer: Layer, take input: List<F32>, from: Shape, to: Shape) -> List<F32> {
   require input.size == from.size(), layer is not :relu or from == to
 
-  tested claim result.size == to.size()
+  claim result.size == to.size()
 
   if layer is :relu {
     for edit value in input { value = max(value, 0.0) }
