@@ -1,7 +1,6 @@
 // Unrolls an image's patches into columns (im2col), so that a convolution becomes a matrix product.
 // Only a few tiles of `lanes` patches are unrolled at a time, so that doesn't grow with the image.
 import half { F16, F16Pair }
-import hint
 import ./matrix { widen }
 import ./pairs { Row, lanes, zeros }
 import ./shapes { Extent, Shape, Window }
@@ -111,7 +110,6 @@ inline fn unroll_run(
 
 // Unrolls one row of the image a value at a time, for a long stride or at either end of the image.
 simd fn unroll_line(line: [F16], stride: Extent, is_first: Bool, run: Run, edit rows: [Row]) {
-  hint.no_inline()
   if is_first { rows.fill(zeros) }
   for lane in run.start..run.end {
     left = run.left + lane * stride

@@ -1,72 +1,11 @@
 // Times a caller that classifies digits, photos and surface scans, and checks every hundredth one.
 // `load save DIR` writes the three network files, and `load run DIR` uses them. It prints a digest
 // of every score and report, so that two builds can be compared, and logs the times.
-import convnet { Network, Shape, Tolerance, Window, Workspace }
+import convnet { Network, Tolerance, Workspace }
 import half { F16 }
 import io
 import random
-import ./networks { Step, network_of }
-
-data Job { name: Str, input: Shape, steps: List<Step>, images: Int }
-
-fn jobs() -> List<Job> {
-  same = Window.square(3, padding: 1)
-  [
-    Job {
-      name: "digits",
-      input: Shape { channels: 1, height: 28, width: 28 },
-      steps: [
-        :convolution(6, Window.square(5, padding: 2)),
-        :relu,
-        :max_pool,
-        :convolution(16, Window.square(5)),
-        :relu,
-        :max_pool,
-        :dense(120),
-        :relu,
-        :dense(84),
-        :relu,
-        :dense(10),
-      ],
-      images: 2000,
-    },
-    Job {
-      name: "photos",
-      input: Shape { channels: 3, height: 32, width: 32 },
-      steps: [
-        :convolution(16, same),
-        :relu,
-        :max_pool,
-        :convolution(32, same),
-        :relu,
-        :max_pool,
-        :convolution(64, same),
-        :relu,
-        :max_pool,
-        :dense(10),
-      ],
-      images: 300,
-    },
-    Job {
-      name: "scans",
-      input: Shape { channels: 1, height: 128, width: 128 },
-      steps: [
-        :convolution(16, Window.square(5, padding: 2, stride: 2)),
-        :relu,
-        :convolution(32, Window.square(3, padding: 1, stride: 2)),
-        :relu,
-        :max_pool,
-        :convolution(32, same),
-        :relu,
-        :average_pool(16),
-        :dense(2),
-      ],
-      images: 100,
-    },
-  ]
-}
-
-fn mix(digest: u64, number: u64) -> u64 { (digest ^ number) *% 0x100_0000_01b3 }
+import ./networks { Job, jobs, mix, network_of }
 
 fn classify(edit rng: random.Rng, job: Job, network: Network) {
   var workspace = Workspace.new(network)

@@ -6,6 +6,69 @@ import random
 // A layer without its weights.
 pub type Step = convolution(Int, Window) | relu | max_pool | average_pool(Int) | dense(Int)
 
+// A network, and how many images it gets.
+pub data Job { name: Str, input: Shape, steps: List<Step>, images: Int }
+
+pub fn jobs() -> List<Job> {
+  same = Window.square(3, padding: 1)
+  [
+    Job {
+      name: "digits",
+      input: Shape { channels: 1, height: 28, width: 28 },
+      steps: [
+        :convolution(6, Window.square(5, padding: 2)),
+        :relu,
+        :max_pool,
+        :convolution(16, Window.square(5)),
+        :relu,
+        :max_pool,
+        :dense(120),
+        :relu,
+        :dense(84),
+        :relu,
+        :dense(10),
+      ],
+      images: 2000,
+    },
+    Job {
+      name: "photos",
+      input: Shape { channels: 3, height: 32, width: 32 },
+      steps: [
+        :convolution(16, same),
+        :relu,
+        :max_pool,
+        :convolution(32, same),
+        :relu,
+        :max_pool,
+        :convolution(64, same),
+        :relu,
+        :max_pool,
+        :dense(10),
+      ],
+      images: 300,
+    },
+    Job {
+      name: "scans",
+      input: Shape { channels: 1, height: 128, width: 128 },
+      steps: [
+        :convolution(16, Window.square(5, padding: 2, stride: 2)),
+        :relu,
+        :convolution(32, Window.square(3, padding: 1, stride: 2)),
+        :relu,
+        :max_pool,
+        :convolution(32, same),
+        :relu,
+        :average_pool(16),
+        :dense(2),
+      ],
+      images: 100,
+    },
+  ]
+}
+
+// Adds a number to a digest.
+pub fn mix(digest: u64, number: u64) -> u64 { (digest ^ number) *% 0x100_0000_01b3 }
+
 pub fn network_of(edit rng: random.Rng, input: Shape, steps: [Step]) -> Network {
   var layers = List<Layer>(), shape = input
   for step in steps {

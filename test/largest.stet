@@ -1,5 +1,5 @@
-// Takes each of the format's 16-bit sizes to its limit, through a file and the checking mode.
-import convnet { Axis, Convolution, Dense, Layer, Network, Shape, Tolerance, Window }
+// Takes each of the format's 16-bit sizes to its limit, through a file, a check and a run.
+import convnet { Axis, Convolution, Dense, Layer, Network, Shape, Tolerance, Window, Workspace }
 import half { F16 }
 
 const most = 65_535
@@ -21,6 +21,9 @@ fn expect_score(name: Str, input: Shape, layers: List<Layer>, expected: F32) {
   report = convnet.check(network, filled(input.size(), 1.0), Tolerance { relative: 0.001 })
   :passed(scores) = report.verdict else panic("{name}:\n{report}")
   if scores.any(score => score != F16.from_f32(expected)) { panic("{name}: got {scores[0]}") }
+  var workspace = Workspace.new(network), ran = filled(scores.size, 0.0)
+  workspace.run(network, filled(input.size(), 1.0), edit ran)
+  if ran != scores { panic("{name}: a run got {ran[0]}") }
 }
 
 fn main() {
@@ -54,6 +57,13 @@ fn main() {
   expect_score("kernel", wide, [convolution(1, 1, row), dense(1, 1)], 16_383.75)
   for pooling in convnet.Pooling.all {
     expect_score("{pooling} pooling", wide, [:pool(pooling, row), dense(1, 1)], 0.5)
+  }
+
+  // A stage that pools has two tiles of columns for each row of its output.
+  halving: Layer = :pool(:max, Window.square(2, stride: 2))
+  for input in [Shape { ..wide, height: 2 }, Shape { ..tall, width: 2 }] {
+    layers = [convolution(1, 1, Window.square(1)), :relu, halving, dense(most / 2, 1)]
+    expect_score("pooled {input}", input, layers, 8191.75)
   }
 
   // Only the middle one of the nine windows lands on the image.
