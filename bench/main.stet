@@ -1,39 +1,25 @@
 // Times networks of three sizes with random weights, and says how far they drift.
-import convnet { Convolution, Dense, Layer, Network, Shape, Tolerance, Window, Workspace }
+import convnet { Network, Shape, Tolerance, Window, Workspace }
 import half { F16 }
 import random
-
-fn random_halves(edit rng: random.Rng, count: Size, scale: F64) -> List<F16> {
-  List.filled_by(count, _ => F16.from_f64(scale * (2.0 * rng.float() - 1.0)))
-}
+import ./networks { Step, network_of, random_halves }
 
 // For each count of filters, a 3x3 convolution, ReLU and 2x2 max pooling. Then ten outputs.
 fn classifier(edit rng: random.Rng, input: Shape, filter_counts: [Int]) -> Network {
-  var layers = List<Layer>(), shape = input
+  var steps = List<Step>()
   for filters in filter_counts {
-    patch = 9 * shape.channels
-    convolution = Convolution {
-      channels: shape.channels,
-      filters,
-      window: Window.square(3, padding: 1),
-      weights: random_halves(edit rng, filters * patch, (6.0 / F64(patch)).sqrt()),
-      biases: random_halves(edit rng, filters, 0.1),
-    }
-
-    layers.append([:convolution(convolution), :relu, :pool(:max, Window.square(2, stride: 2))])
-    shape = Shape { channels: filters, height: shape.height / 2, width: shape.width / 2 }
+    steps.append([:convolution(filters, Window.square(3, padding: 1)), :relu, :max_pool])
   }
 
-  weights = random_halves(edit rng, 10 * shape.size(), (3.0 / F64(shape.size())).sqrt())
-  layers.push(:dense(Dense.new(shape.size(), 10, weights, random_halves(edit rng, 10, 0.1))))
-  Network.new(input, layers)
+  steps.push(:dense(10))
+  network_of(edit rng, input, steps)
 }
 
 fn measure(input: Shape, filter_counts: [Int], runs: Int) {
   var rng = random.new(1)
   file = convnet.encode(classifier(edit rng, input, filter_counts))
   network = convnet.load(file)
-  image = random_halves(edit rng, input.size(), 1.0)
+  image = random_halves(edit rng, input.size(), -1.0, 1.0)
   var workspace = Workspace.new(network), scores = List.filled(10, F16.from_f32(0.0))
 
   start = Clock.monotonic()
@@ -51,7 +37,7 @@ fn measure(input: Shape, filter_counts: [Int], runs: Int) {
 }
 
 fn main() {
-  measure(Shape { channels: 1, height: 28, width: 28 }, [8, 16], 1000)
-  measure(Shape { channels: 3, height: 32, width: 32 }, [16, 32, 64], 100)
-  measure(Shape { channels: 3, height: 224, width: 224 }, [16, 32, 64, 64], 3)
+  measure(Shape { channels: 1, height: 28, width: 28 }, [8, 16], 10_000)
+  measure(Shape { channels: 3, height: 32, width: 32 }, [16, 32, 64], 1000)
+  measure(Shape { channels: 3, height: 224, width: 224 }, [16, 32, 64, 64], 30)
 }
