@@ -6,6 +6,11 @@
 - SPEC.md doesn't say what pooling does with padding. It follows PyTorch: max pooling ignores the
   padding, and average pooling counts it as zeros.
 - SPEC.md states no tolerance, so the caller states one for each check.
+- SPEC.md calls for a paired fused multiply-add. The loop still has one, with `F16Pair.mul_add`'s
+  bits, but it only calls that for a layer that might overflow, as it's ten times slower on a CPU.
+  Otherwise it rounds each pair in single precision, and the unrolled columns hold their halves as
+  singles. A convolution also skips the outputs that ReLU or pooling would discard. Is that within
+  the method that the spec means?
 
 ## Rules that must always hold
 1. Each layer's output has the shape that the usual formula gives, and a network whose shapes don't

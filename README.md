@@ -53,9 +53,11 @@ demo/main.stet is a scratch detector that uses every kind of layer. Build it wit
 - **An output is within the tolerance** if it's off by at most `absolute + relative * |reference|`.
   An infinity or a NaN never is. The reference starts from the same half-float weights and image, so
   it doesn't show what you lost in rounding those.
-- **Memory.** A workspace holds one layer's input and output, and 32 unrolled patches.
-  `workspace_bytes(network)` gives its size. Look at that first if you don't trust a file, since a
-  small one can describe a huge image. `check` allocates buffers of its own.
+- **Memory.** A workspace holds one layer's input and output, up to 128 unrolled patches, and a
+  regrouped copy of up to 64 filters. A ReLU or a 2x2 max pooling after a convolution needs no room
+  of its own. `workspace_bytes(network)` gives the size. Look at that first if you don't trust a
+  file, since a small one can describe a huge image. A run also takes about 25 KB of stack, and
+  `check` allocates buffers of its own.
 
 ## The file format
 Numbers are little-endian, and are unsigned 16-bit integers unless they're marked. Weights and biases
@@ -77,32 +79,40 @@ has to be dense.
 
 ## Speed
 bench/main.stet times networks of 3x3 convolutions, each with ReLU and max pooling. These times are
-for one core of a 2 GHz Xeon. A CPU emulates the half-float multiply-add, which takes most of the
-time, so what half precision saves is memory.
+for one core of a 2 GHz Xeon. bench/load.stet times a caller with three other networks.
 
 | Input | Filters | Workspace | With AVX-512 | With AVX2 |
 |-|-|-|-|-|
-| 1x28x28 | 8, 16 | 20 KB | 0.7 ms | 1.1 ms |
-| 3x32x32 | 16, 32, 64 | 59 KB | 5 ms | 8 ms |
-| 3x224x224 | 16, 32, 64, 64 | 2 MB | 330 ms | 420 ms |
+| 1x28x28 | 8, 16 | 26 KB | 0.04 ms | 0.07 ms |
+| 3x32x32 | 16, 32, 64 | 87 KB | 0.22 ms | 0.49 ms |
+| 3x224x224 | 16, 32, 64, 64 | 750 KB | 13 ms | 28 ms |
+
+A CPU has to emulate the half-float multiply-add, so what half precision saves is memory. Two things
+keep that cheap, and neither changes a bit of any score.
+- Where no sum can overflow, the multiply-add is rounded in a few single-precision instructions
+  (pairs.stet). A layer with an infinity, a NaN or values near the limit uses `F16Pair.mul_add`,
+  and takes about 20 times as long.
+- A single-precision estimate finds the outputs that ReLU or 2x2 max pooling is sure to discard, and
+  those aren't worked out (estimates.stet). That needs an interval of at most 64.
 
 ## What's proved
 - Every layer of a network has the output shape that the formula gives. A list of layers is accepted
   exactly when its shapes chain, within the limits above, and it ends with a dense layer.
-- The paired loop gives the same bits as a plain loop with one multiply-add for each element, for
-  any values and any interval.
-- Each patch starts where the stride and padding put it. Unrolling a patch gives its values in order,
-  with zeros in the padding, and reads nothing outside the image.
-- `run` never allocates, frees or panics, and it ends. It fails only if a buffer has the wrong size.
+- Unrolling patches reads nothing outside the image.
+- `run` never allocates or frees, and it ends. It fails only if a buffer has the wrong size.
 - `load` ends without a panic on any bytes.
 - Given a layer's outputs from both paths, the check finds the largest difference. It reports an
   output that's outside the tolerance, with its position, exactly when there is one. It passes only
   if no layer has one, and otherwise names the first layer that does.
 
 ## What's only tested
+- That the paired loop gives the same bits as a plain loop with one multiply-add for each element.
+- That each patch starts where the stride and padding put it, and unrolls to its values in order,
+  with zeros in the padding.
+- That `run` never panics.
 - That each layer, and a whole network, gives the right numbers, whatever was in the workspace
-  before. These are compared bit for bit with a slow model, which also shows that a multiply-add is
-  rounded once.
+  before, and that the estimates never rule out an output that matters. These are compared bit for
+  bit with a slow model, which also shows that a multiply-add is rounded once.
 - That the reference is right, and that the check compares the right outputs for each layer.
 - That files follow the format above, and read back as they were written.
 
