@@ -60,9 +60,9 @@ fn main() {
   }
 
   // A stage that pools has two tiles of columns for each row of its output.
-  halving: Layer = :pool(:max, Window.square(2, stride: 2))
+  halving = Window.square(2, stride: 2)
   for input in [Shape { ..wide, height: 2 }, Shape { ..tall, width: 2 }] {
-    layers = [convolution(1, 1, Window.square(1)), :relu, halving, dense(most / 2, 1)]
+    layers = [convolution(1, 1, Window.square(1)), :relu, :pool(:max, halving), dense(most / 2, 1)]
     expect_score("pooled {input}", input, layers, 8191.75)
   }
 
