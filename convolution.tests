@@ -1,6 +1,9 @@
 import random
-import ./helpers { Values, halves, random_convolution, random_shape, random_values, singles }
+import ./helpers {
+  Values, halves, random_convolution, random_shape, random_values, shape_of, singles,
+}
 import ./model { Image, model_convolution, model_layer }
+import ./shapes { Axis }
 
 fn convolve(
   layer: Convolution,
@@ -86,4 +89,43 @@ fn expect_finish(layer: Convolution, finish: Finish, image: Image, interval: Int
 
   expect convolve(layer, image, expected.shape, interval, Finish { ..finish, has_pooling })
     == expected.values
+}
+
+// A layer whose filters cover a whole row of pixels. They're all zeros, apart from the last one.
+fn last_filter(filters: Extent, weights: [F32], bias: F32, pixels: [F32], finish: Finish) -> F32 {
+  layer = Convolution {
+    channels: 1,
+    filters,
+    window: Window { down: Axis { kernel: 1 }, across: Axis { kernel: pixels.size } },
+    weights: halves(List.filled((filters - 1) * pixels.size, F32(0)) + weights),
+    biases: halves(List.filled(filters - 1, F32(0)) + [bias]),
+  }
+
+  image = Image { shape: shape_of(1, 1, pixels.size), values: halves(pixels) }
+  convolve(layer, image, shape_of(filters, 1, 1), pixels.size, finish)[filters - 1].to_f32()
+}
+
+// The first, second and last block of one unrolling, and then those of the next.
+const filter_counts: [Extent; 5] = [1, 17, 64, 65, 81]
+
+// The product is halfway between two halves. The quick method would lose the first sum.
+test "a tiny sum tips a large product's tie, in any block" {
+  (filters, sign) = (each(filter_counts), each(F32(1), -1.0))
+  pixels = [-sign / 16_777_216.0, sign * 33.0]
+  expect last_filter(filters, [1.0, 63.0 / 64.0], 0.0, pixels, Finish {}) == sign * 32.46875
+}
+
+// Each of the small products is just over half of a step, so it adds a whole one.
+test "an output that only drift lifts above zero gets through ReLU, in any block" {
+  factors = [F32(1)] + List.filled(15, F32(23.0 / 1024.0))
+  output = last_filter(each(filter_counts), factors, -1.0 - 14.0 / 1024.0, factors, Finish {
+    has_relu: true,
+  })
+
+  expect output == 1.0 / 1024.0
+}
+
+test "a sum that only drift takes past the largest half is infinite" {
+  (ones, pixels) = (List.filled(3500, F32(1)), List.filled(3500, F32(16.25)))
+  expect last_filter(1, ones, -60_000.0, pixels, Finish {}) == F32.infinity()
 }

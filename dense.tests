@@ -36,3 +36,24 @@ test "a zero times an infinite weight is a NaN" {
   layer.apply(halves([0.0, 1.0]), edit output, 16)
   expect output[0].to_f32().is_nan()
 }
+
+fn one_output(weights: [F32], bias: F32, input: [F32], interval: Interval) -> F32 {
+  var output = halves([0.0])
+  Dense.new(input.size, 1, halves(weights), halves([bias]))
+    .apply(halves(input), edit output, interval)
+  output[0].to_f32()
+}
+
+// 33 * 63 is 2079, which is halfway between two halves. The quick method would lose the first sum.
+test "a tiny sum tips a large product's tie, whatever their signs" {
+  (sign, weight_sign) = (each(F32(1), -1.0), each(F32(1), -1.0))
+  input = [-sign / 16_777_216.0, sign * 33.0]
+  expect one_output([weight_sign, weight_sign * 63.0], 0.0, input, 16)
+    == sign * weight_sign * 2078.0
+}
+
+// From 32,768 up, halves are 32 apart, so each 16.25 adds 32.
+test "a sum that only drift takes past the largest half is infinite" {
+  (ones, input) = (List.filled(3500, F32(1)), List.filled(3500, F32(16.25)))
+  expect one_output(ones, -60_000.0, input, 3500) == F32.infinity()
+}
