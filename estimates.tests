@@ -64,3 +64,39 @@ test "the largest total of a window is kept, however close the others are" (
     expect largest_kept == largest
   }
 }
+
+// Each small product is a tie for the total, which stays at -1024. It's a little more than that for
+// the estimate, which ends at -1026.
+test "a total that single precision's rounding keeps above zero is kept" {
+  set_time_limit(120s)
+  weights = halves([F32(-32)] + List.filled(16_383, F32(-1025.0 / 131_072.0)))
+  column = halves([F32(32)] + List.filled(16_383, F32(2047.0 / 262_144.0)))
+  expect model_dot(weights, column, 1) == -1024.0
+
+  values = (column + column).flat_map(value => List.filled(lanes, value))
+  expect kept(Finish { has_relu: true }, weights, 1025.0, values, 1) == [0xffff, 0xffff]
+}
+
+// The textbook bound on what rounding does to a product, as a share of its size. It's in `steps`
+// sums of halves, and then in up to `size` sums of singles, for the total and for the estimate.
+fn worst_share(steps: Int, size: Int) -> F64 {
+  (halves_grow, singles_grow) =
+    ((1.0 + 1.0 / 2048.0).powi(steps), (1.0 + F64(F32.epsilon()) / 2.0).powi(size))
+  halves_grow * singles_grow - 1.0 + singles_grow - 1.0
+}
+
+// No input is known to come this close, so a test of outputs wouldn't miss the slack.
+test "wherever estimates are used, a spread covers the worst that rounding could do" {
+  set_time_limit(120s)
+  size = each(1, 2, 64, 65, 1000, 16_384, 16_385, 1 << 19)
+  interval = min(size, each(1, 2, 63, 64, 65, 200, 1000, 100_000))
+  if not can_estimate(Finish { has_relu: true }, size, interval, halves([0.0])) { return }
+
+  // The length of a filter and that of a patch are each a root of `size` rounded sums.
+  lengths_shrink = (1.0 - F64(F32.epsilon()) / 2.0).powi(size + 8)
+  at = each(0, interval - 1, size - 1)
+  var block = halves(List.filled(size * lanes, F32(0)))
+  block[at * lanes] = F16.from_f32(1.0)
+  expect F64(spreads_of(block, interval)[0]) * lengths_shrink
+    >= worst_share(interval - at % interval, size)
+}
