@@ -33,7 +33,7 @@ pub inline fn method_for(product: F32, is_safe: Bool) -> Method {
 }
 
 // A partial sum is a half, but is held as a single that's 2^40 times as large. A new one is 0.
-const scale: F32 = 1_099_511_627_776.0
+pub const scale: F32 = 1_099_511_627_776.0
 
 // The singles near this number are 2^-24 apart, as the subnormal halves are.
 const offset: F32 = 0.75
@@ -41,9 +41,11 @@ const offset: F32 = 0.75
 // The halves that a row of partial sums stands for.
 pub inline fn sums_of(partials: Row) -> Row {
   var sums = zeros
-  for lane in 0..lanes { sums[lane] = with_offset(partials[lane]) - offset }
+  for lane in 0..lanes { sums[lane] = sum_of(partials[lane]) }
   sums
 }
+
+pub inline fn sum_of(partial: F32) -> F32 { with_offset(partial) - offset }
 
 // Adds `a * b` to each partial sum, and rounds it once. The factors have to be halves.
 pub inline fn add_products(method: Method, a: Row, b: Row, partials: Row) -> Row {
@@ -77,15 +79,15 @@ inline fn paired_multiply_add(method: Method, a: Pair, b: Pair, c: Pair) -> Pair
 
 // The rough sum has the right half as its nearest, unless it's a tie between two. Then what it
 // lost says which way to go. `partial - rough` is exact, as it's a multiple of 2^-24 below 1.
-inline fn quick(a: F32, b: F32, partial: F32) -> F32 {
+pub inline fn quick(a: F32, b: F32, partial: F32) -> F32 {
   minus_rough = minus_rough_sum(a, b, partial)
   round(minus_rough, a.mul_add(b, partial.mul_add(1.0 / scale, minus_rough)))
 }
 
 // Next to a product of 1 or more, a tiny partial sum can vanish from `partial - rough`. So this
 // works out what was lost in both orders. One is exact, and the other is 0 or has the same sign.
-inline fn careful(a: F32, b: F32, partial: F32) -> F32 {
-  (minus_rough, c) = (minus_rough_sum(a, b, partial), with_offset(partial) - offset)
+pub inline fn careful(a: F32, b: F32, partial: F32) -> F32 {
+  (minus_rough, c) = (minus_rough_sum(a, b, partial), sum_of(partial))
   round(minus_rough, a.mul_add(b, c + minus_rough) + (a.mul_add(b, minus_rough) + c))
 }
 
