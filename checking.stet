@@ -6,7 +6,7 @@ import ./multiply { Interval }
 import ./network { Network }
 import ./reference
 import ./shapes { Position, Shape }
-import ./stages { Stage, relu, scratch_size }
+import ./stages { Stage, scratch_size, stage_at }
 
 // An output may differ from its reference by `absolute + relative * |reference|`.
 pub data Tolerance { absolute: F64 = 0.0, relative: F64 = 0.0 }
@@ -67,10 +67,20 @@ pub fn check(
   inputs = network.input_shape().size()
   if image.size != inputs { fail BufferError.wrong_image_size(inputs) }
   var halves = copy image, singles = image.map(value => value.to_f32())
-  var layers = List<LayerReport>()
+  var layers = List<LayerReport>(), stage = stage_at(network, 0), stage_input = copy image
   for index, layer in network.layers {
+    // A run skips the outputs inside a stage, so those layers are run alone. The last one's outputs
+    // come from the whole stage, so that they're the ones that a run goes on with.
+    if index + 1 < stage.end {
+      halves = half_outputs(network, Stage { start: index, end: index + 1 }, halves, interval)
+    } else {
+      halves = half_outputs(network, stage, stage_input, interval)
+      if stage.end < network.layers.size {
+        (stage, stage_input) = (stage_at(network, stage.end), halves)
+      }
+    }
+
     shape = network.shapes[index + 1]
-    halves = half_outputs(network, index, halves, interval)
     singles = reference.apply(layer, singles, network.shapes[index], shape)
     layers.push(compare(halves, singles, shape, tolerance))
   }
@@ -78,25 +88,14 @@ pub fn check(
   Report { verdict: verdict(layers, halves), layers }
 }
 
-// Runs one layer by itself, since a check needs the outputs that a longer stage would skip.
-fn half_outputs(
-  network: Network,
-  index: Size,
-  take input: List<F16>,
-  interval: Interval,
-) -> List<F16> {
-  require index < network.layers.size, input.size == network.shapes[index].size()
+fn half_outputs(network: Network, stage: Stage, input: [F16], interval: Interval) -> List<F16> {
+  require stage.end <= network.layers.size, input.size == network.shapes[stage.start].size()
 
-  claim result.size == network.shapes[index + 1].size()
+  claim result.size == network.shapes[stage.end].size()
 
-  if network.layers[index] is :relu {
-    relu(edit input)
-    return input
-  }
-
-  var output = List.filled(network.shapes[index + 1].size(), F16.from_bits(0))
-  var scratch = Scratch.new(scratch_size(network.layers[index]))
-  Stage { start: index, end: index + 1 }.apply(network, input, edit output, edit scratch, interval)
+  var output = List.filled(network.shapes[stage.end].size(), F16.from_bits(0))
+  var scratch = Scratch.new(scratch_size(network.layers[stage.start]))
+  stage.apply(network, input, edit output, edit scratch, interval)
   output
 }
 

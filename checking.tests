@@ -1,8 +1,10 @@
 import random
 import ./convolution { Convolution }
-import ./helpers { even_dense, halves, random_image, random_network, shape_of, singles }
+import ./helpers { Values, even_dense, halves, random_image, random_network, shape_of, singles }
 import ./inference { Workspace }
 import ./layers { Layer }
+import ./model { Image, model_layer }
+import ./plain_reference { plain_reference }
 import ./shapes { Window }
 
 // Layer 1 copies the image to its first channel, and adds 1 to it in the second. That's lost from
@@ -70,6 +72,29 @@ test "a check that passes gives the scores of a plain run" (seed: u64) {
   workspace.run(network, image, edit scores, interval)
   tolerance = Tolerance { absolute: 0.25, relative: 0.01 }
   expect check(network, image, tolerance, interval).verdict == :passed(scores)
+}
+
+test "each layer's report names the first output where the slow models differ" (
+  kind: Values,
+  seed: u64,
+) {
+  var rng = random.new(seed)
+  network = random_network(edit rng, kind)
+  (image, interval) = (random_image(edit rng, network, kind), 1 + rng.below(20))
+  report = check(network, image, Tolerance {}, interval)
+  var half = Image { shape: network.input_shape(), values: image }, single = singles(image)
+  for index, layer in network.layers {
+    single = plain_reference(layer, single, half.shape, network.shapes[index + 1])
+    half = model_layer(layer, half, interval)
+    outside = List.filled_by(single.size, at => at).first_where(at => {
+      not single[at].is_finite() or half.values[at].to_f32() != single[at]
+    })
+
+    found = report.layers[index].first_outside
+    expect found?.position == outside.map(at => half.shape.position(at))
+    expect found?.half.bits() == outside.map(at => half.values[at].to_f32().bits())
+    expect found?.single.bits() == outside.map(at => single[at].bits())
+  }
 }
 
 expect check(lossy_network(), [], Tolerance {}) fails :wrong_image_size(6)
