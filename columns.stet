@@ -3,12 +3,36 @@
 import half { F16, F16Pair }
 import ./matrix { widen }
 import ./pairs { Row, lanes, zeros }
-import ./shapes { Extent, Shape, Window }
+import ./shapes { Extent, Shape, Window, max_extent }
+import ./plain { padded_value, window_order, window_value }
 
 // Up to `lanes` pixels of a convolution's output, which is `width` wide. They begin at `row` and
 // `column`, and go on to the right, and then from the start of the row that's `step` rows down.
 pub data Tile { row: u16, column: u16, count: Size, width: Extent, step: Extent = 1 }
   where 1 <= count <= lanes and column < width
+
+// Where a lane's pixel is in the output.
+pub spec fn Tile.row_of(self, lane: Int) -> Int { @row + (@column + lane) / @width * @step }
+pub spec fn Tile.column_of(self, lane: Int) -> Int { (@column + lane) % @width }
+
+// Value number `at` of a lane's patch.
+pub spec fn Tile.patch_value(
+  self,
+  image: [F16],
+  shape: Shape,
+  window: Window,
+  lane: Int,
+  at: Int,
+) -> F32 {
+  window_value(
+    image,
+    shape,
+    window,
+    window.down.corner(@row_of(lane)),
+    window.across.corner(@column_of(lane)),
+    at,
+  )
+}
 
 // The number of values in a patch, which covers every channel.
 pub fn patch_size(shape: Shape, window: Window) -> Size { shape.channels * window.area() }
@@ -20,14 +44,28 @@ pub simd fn unroll(image: [F16], shape: Shape, window: Window, tile: Tile, edit 
   require image.size == shape.size(), columns.size == patch_size(shape, window)
 
   claim never panics
-  tested claim every at in 0..columns.size {
+  claim every at in 0..columns.size {
     every lane in 0..lanes {
-      columns[at][lane].bits() == patch_value(image, shape, window, tile, lane, at).to_f32().bits()
+      identical(
+        columns[at][lane],
+        if lane < tile.count { tile.patch_value(image, shape, window, lane, at) } else { 0.0 },
+      )
     }
   }
 
   var lane: Size = 0, row = Int(tile.row), column = Int(tile.column)
   while lane < tile.count {
+    invariant lane <= tile.count and 0 <= column < tile.width
+    invariant lane == tile.count or (row == tile.row_of(lane) and column == tile.column_of(lane))
+    invariant lane == 0 or every at in 0..columns.size {
+      every each in 0..lanes {
+        identical(
+          columns[at][each],
+          if each < lane { tile.patch_value(image, shape, window, each, at) } else { 0.0 },
+        )
+      }
+    }
+
     end = min(tile.count, lane + tile.width - column)
     run = Run {
       start: lane,
@@ -35,6 +73,15 @@ pub simd fn unroll(image: [F16], shape: Shape, window: Window, tile: Tile, edit 
       top: row * window.down.stride - window.down.padding,
       left: (column - lane) * window.across.stride - window.across.padding,
     }
+
+    prove every each in lane..end {
+      run.top == window.down.corner(tile.row_of(each))
+        and run.left + each * window.across.stride == window.across.corner(tile.column_of(each))
+    } by {
+      along_row(tile, lane, each)
+    }
+
+    proof along_row(tile, lane, end)
 
     // Each of these calls gets its own copy of the loops.
     match (window.across.stride, lane) {
@@ -63,44 +110,75 @@ inline fn unroll_run(
   run: Run,
   edit columns: [Row],
 ) {
+  proved require image.size == shape.size(), columns.size == patch_size(shape, window)
+  proved require stride > 2 or run.left.abs() < 1 << 20
+  proved require is_first or every at in 0..columns.size {
+    every lane in run.start..run.end { identical(columns[at][lane], 0.0) }
+  }
+
+  claim is_unrolled(image, shape, window, stride, is_first, run, old columns, columns, columns.size)
+
   // Each lane's column of the image. It wraps in the left padding, so one comparison finds that.
   var lefts = [u32(0); lanes]
   for lane in 0..lanes {
+    invariant stride > 2 or every each in 0..lane { is_left(lefts[each], run, stride, each) }
+
     is_in_run = (u32(run.start) <= u32(lane)) & (u32(lane) < u32(run.end))
     lefts[lane] = if is_in_run { u32.wrap(run.left) +% u32(lane) * u32(stride) } else { 1 << 31 }
   }
 
-  (across, width) = (window.across.kernel, u32(shape.width))
+  across = window.across.kernel
   var to: Size = 0
   for channel in 0..shape.channels {
     invariant to == channel * window.down.kernel * across
+    invariant is_unrolled(image, shape, window, stride, is_first, run, old columns, columns, to)
 
     var from = channel * shape.pixels() + run.top * shape.width + run.left
     for y in run.top..run.top + window.down.kernel {
       invariant to == (channel * window.down.kernel + y - run.top) * across
+      invariant from == (channel * shape.height + y) * shape.width + run.left
+      invariant is_unrolled(image, shape, window, stride, is_first, run, old columns, columns, to)
 
+      spec before = columns
       edit rows = columns[to..][..across]
       if y < 0 or y >= shape.height {
         if is_first {
           for x in 0..across { rows[x] = zeros }
         }
       } else if stride <= 2 and 0 <= from <= image.size - across - stride * lanes {
-        // Loading every lane takes in some of the neighboring rows, which are then left out.
         line = image[from..][..across + stride * lanes]
-        var at = copy lefts
-        for x in 0..across {
-          values = load(line[x..][..stride * lanes], stride)
-          var row = if is_first { zeros } else { rows[x] }
-          for lane in 0..lanes {
-            row[lane] = if at[lane] < width { values[lane] } else { row[lane] }
-            at[lane] = at[lane] +% 1
-          }
-
-          rows[x] = row
-        }
+        load_line(line, u32(shape.width), stride, is_first, lefts, edit rows)
       } else {
         line = image[(channel * shape.height + y) * shape.width..][..shape.width]
         unroll_line(line, stride, is_first, run, edit rows)
+      }
+
+      prove every x in 0..across {
+        every lane in 0..lanes {
+          identical(
+            columns[to + x][lane],
+            if run.has(lane) {
+              padded_value(image, shape, channel, y, run.left + lane * stride + x)
+            } else if is_first {
+              0.0
+            } else {
+              before[to + x][lane]
+            },
+          )
+        }
+      }
+
+      prove every at in to..to + across {
+        every lane in 0..lanes {
+          left = run.left + lane * stride
+          identical(
+            window_value(image, shape, window, run.top, left, at),
+            padded_value(image, shape, channel, y, left + at - to),
+          )
+        }
+      } by {
+        left_edge = run.left + lane * stride
+        window_order(image, shape, window, run.top, left_edge, channel, y - run.top, at - to)
       }
 
       (from, to) = (from + shape.width, to + across)
@@ -108,13 +186,151 @@ inline fn unroll_run(
   }
 }
 
+spec fn Run.has(self, lane: Int) -> Bool { @start <= lane < @end }
+
+spec fn is_left(left: u32, run: Run, stride: Int, lane: Int) -> Bool {
+  column = run.left + lane * stride
+  left == if not run.has(lane) { 1 << 31 } else if column < 0 { column + (1 << 32) } else { column }
+}
+
+// Whether a run has been unrolled into the first `count` rows, and the others are as they were.
+spec fn is_unrolled(
+  image: [F16],
+  shape: Shape,
+  window: Window,
+  stride: Int,
+  is_first: Bool,
+  run: Run,
+  before: [Row],
+  columns: [Row],
+  count: Int,
+) -> Bool {
+  before.size == columns.size and every at in 0..columns.size {
+    every lane in 0..lanes {
+      identical(
+        columns[at][lane],
+        if at < count and run.has(lane) {
+          window_value(image, shape, window, run.top, run.left + lane * stride, at)
+        } else if at < count and is_first {
+          0.0
+        } else {
+          before[at][lane]
+        },
+      )
+    }
+  }
+}
+
+// Unrolls one row of the image a vector at a time. Loading every lane takes in some of the
+// neighboring rows, which are then left out.
+inline fn load_line(
+  line: [F16],
+  width: u32,
+  stride: Extent,
+  is_first: Bool,
+  lefts: [u32; lanes],
+  edit rows: [Row],
+) {
+  proved require stride <= 2, rows.size <= max_extent, line.size == rows.size + stride * lanes
+
+  claim every x in 0..rows.size {
+    every lane in 0..lanes {
+      identical(
+        rows[x][lane],
+        if lefts[lane] +% u32(x) < width {
+          line[x + lane * stride].to_f32()
+        } else if is_first {
+          0.0
+        } else {
+          (old rows)[x][lane]
+        },
+      )
+    }
+  }
+
+  var at = copy lefts
+  for x in 0..rows.size {
+    invariant every lane in 0..lanes { at[lane] == lefts[lane] +% u32(x) }
+    invariant every done in 0..x {
+      every lane in 0..lanes {
+        identical(
+          rows[done][lane],
+          if lefts[lane] +% u32(done) < width {
+            line[done + lane * stride].to_f32()
+          } else if is_first {
+            0.0
+          } else {
+            (old rows)[done][lane]
+          },
+        )
+      }
+    }
+
+    values = load(line[x..][..stride * lanes], stride)
+    var row = if is_first { zeros } else { rows[x] }
+    for lane in 0..lanes {
+      row[lane] = if at[lane] < width { values[lane] } else { row[lane] }
+      at[lane] = at[lane] +% 1
+    }
+
+    rows[x] = row
+  }
+}
+
 // Unrolls one row of the image a value at a time, for a long stride or at either end of the image.
 simd fn unroll_line(line: [F16], stride: Extent, is_first: Bool, run: Run, edit rows: [Row]) {
+  claim every x in 0..rows.size {
+    every lane in 0..lanes {
+      identical(
+        rows[x][lane],
+        if run.reads(lane, stride, x, line.size) {
+          line[run.left + lane * stride + x].to_f32()
+        } else if is_first {
+          0.0
+        } else {
+          (old rows)[x][lane]
+        },
+      )
+    }
+  }
+
   if is_first { rows.fill(zeros) }
+  spec cleared = rows
   for lane in run.start..run.end {
+    invariant is_copied(line, stride, run, cleared, rows, lane, 0)
+
     left = run.left + lane * stride
     for x in max(0, -left)..min(rows.size, line.size - left) {
+      invariant is_copied(line, stride, run, cleared, rows, lane, x)
+
       rows[x][lane] = line[left + x].to_f32()
+    }
+  }
+}
+
+// Whether a lane's value in column `x` of the window is inside the image.
+spec fn Run.reads(self, lane: Int, stride: Int, x: Int, width: Int) -> Bool {
+  @has(lane) and 0 <= @left + lane * stride + x < width
+}
+
+// Whether the line has been copied to the lanes before `next`, and to `count` rows of that one.
+spec fn is_copied(
+  line: [F16],
+  stride: Int,
+  run: Run,
+  before: [Row],
+  rows: [Row],
+  next: Int,
+  count: Int,
+) -> Bool {
+  before.size == rows.size and every x in 0..rows.size {
+    every lane in 0..lanes {
+      is_done =
+        (lane < next or (lane == next and x < count)) and run.reads(lane, stride, x, line.size)
+      identical(
+        rows[x][lane],
+        if is_done { line[run.left + lane * stride + x].to_f32() } else { before[x][lane] },
+      )
     }
   }
 }
@@ -122,30 +338,25 @@ simd fn unroll_line(line: [F16], stride: Extent, is_first: Bool, run: Run, edit 
 inline fn load(values: [F16], stride: Int) -> Row {
   require 1 <= stride <= 2, values.size == stride * lanes
 
+  claim every lane in 0..lanes { identical(result[lane], values[lane * stride].to_f32()) }
+
   if stride == 1 { return widen(values) }
   var row = zeros
   for lane in 0..lanes { row[lane] = F16Pair.load(values, 2 * lane).first().to_f32() }
   row
 }
 
-// Value number `at` of a lane's patch, in an image that's surrounded by zeros.
-spec fn patch_value(
-  image: [F16],
-  shape: Shape,
-  window: Window,
-  tile: Tile,
-  lane: Int,
-  at: Int,
-) -> F16 {
-  require image.size == shape.size(), 0 <= lane < lanes, 0 <= at < patch_size(shape, window)
+// A pixel `each - lane` lanes further on is in the same row, or at the start of the next.
+proof fn along_row(tile: Tile, lane: Int, each: Int) {
+  column = tile.column_of(lane) + each - lane
 
-  row = tile.row + (tile.column + lane) / tile.width * tile.step
-  column = (tile.column + lane) % tile.width
-  y = row * window.down.stride - window.down.padding + at % window.area() / window.across.kernel
-  x = column * window.across.stride - window.across.padding + at % window.across.kernel
-  if lane >= tile.count or y < 0 or y >= shape.height or x < 0 or x >= shape.width {
-    return F16.from_bits(0)
+  require 0 <= lane <= each
+
+  claim if column < tile.width {
+    tile.row_of(each) == tile.row_of(lane) and tile.column_of(each) == column
   }
 
-  image[(at / window.area() * shape.height + y) * shape.width + x]
+  claim if column == tile.width {
+    tile.row_of(each) == tile.row_of(lane) + tile.step and tile.column_of(each) == 0
+  }
 }

@@ -24,7 +24,7 @@ test "a patch has each channel in turn, with zeros where it hangs over an edge" 
   expect patches(image, shape, Window.square(2, padding: 50), far)[0] == List.filled(8, F32(0))
 }
 
-test "any tile is unrolled as `unroll` claims" (seed: u64) {
+test "any tile overwrites what was in the columns" (seed: u64) {
   var rng = random.new(seed)
   shape = Shape { channels: 1 + rng.below(3), height: 1 + rng.below(6), width: 1 + rng.below(40) }
   window = random_window(edit rng, shape)

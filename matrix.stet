@@ -46,6 +46,8 @@ pub inline fn Matrix.row(self, input: Size, first: Size) -> Row {
 pub inline fn widen(halves: [F16]) -> Row {
   require halves.size == lanes
 
+  claim every lane in 0..lanes { identical(result[lane], halves[lane].to_f32()) }
+
   var row = zeros
   for lane in 0..lanes { row[lane] = halves[lane].to_f32() }
   row

@@ -56,6 +56,9 @@ pub fn Axis.places(self, extent: Extent) -> Size {
 // Where the window begins in the given place. That's negative if it begins in the padding.
 pub fn Axis.start(self, place: u16) -> Int { Int(place) * @stride - @padding }
 
+// The same for claims, which count places without a limit.
+pub spec fn Axis.corner(self, place: Int) -> Int { place * @stride - @padding }
+
 pub data Window { down: Axis, across: Axis }
 
 // A window that's the same in both directions.
