@@ -53,6 +53,7 @@ pub inline fn converts_exactly(half: F16) -> Bool {
   x = half.to_f32()
   is_half(x)
     and is_same(x * scale * (1.0 / scale), x)
+    and (x * scale == 0.0) == (x == 0.0)
     and (sum_of(x * scale) == x or (x.is_nan() and sum_of(x * scale).is_nan()))
     and (x.abs() <= 65_504.0 or not x.is_finite())
 }

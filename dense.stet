@@ -1,7 +1,15 @@
+part proofs/dense
+
 import half { F16 }
+import ./arithmetic { arithmetic_holds }
+import ./dots { Dot, after }
 import ./matrix { Matrix, peak_of }
 import ./multiply { Interval }
-import ./pairs { Method, Row, add_products, is_safe, lanes, method_for, plus, sums_of, zeros }
+import ./pairs {
+  Method, Row, add_products, is_safe, lanes, method_for, plus, sums_of, zeros, add_product, sum_of,
+}
+import ./peaks { covers, is_covered, method_applies, no_bits_are_zero }
+import ./plain { interval_is_capped, plain_dot, singles_of }
 import ./shapes { Extent }
 
 // A network file has 32 bits for this number.
@@ -33,6 +41,14 @@ pub fn Dense.weight(self, output: Size, input: Size) -> F16 {
   @matrix.weight(output, input)
 }
 
+// What an output is: the plain loop's total and the bias, rounded once.
+pub spec fn Dense.plain_output(self, input: [F16], output: Size, interval: Interval) -> F16 {
+  require input.size == @inputs, output < @outputs
+
+  total = plain_dot(@matrix.weights_of(output), singles_of(input), interval)
+  F16.from_f32(total + @biases[output].to_f32())
+}
+
 // Each multiply-add waits for the one before it, so this many rows of sums are worked on in turn.
 const chains = 16
 
@@ -41,11 +57,28 @@ internal fn Dense.apply(self, input: [F16], edit output: [F16], interval: Interv
   require input.size == @inputs, output.size == @outputs
 
   claim never panics
+  claim if arithmetic_holds() {
+    every at in 0..@outputs { output[at] == @plain_output(input, at, interval) }
+  }
 
   for first in 0..@outputs by chains * lanes {
+    invariant if arithmetic_holds() {
+      every at in 0..first { output[at] == @plain_output(input, at, interval) }
+    }
+
     count = min(chains * lanes, @outputs - first)
     totals = multiply(@matrix, input, first, count.ceil_div(lanes), min(interval, @inputs))
     store(totals, @biases[first..][..count], edit output[first..][..count])
+    prove if arithmetic_holds() {
+      every at in first..first + count { output[at] == @plain_output(input, at, interval) }
+    } by {
+      prove every at in first..first + count {
+        output[at] == @plain_output(input, at, interval)
+      } by {
+        interval_is_capped(@matrix.weights_of(at), singles_of(input), interval)
+        prove first + (at - first) / lanes * lanes + (at - first) % lanes == at
+      }
+    }
   }
 }
 
@@ -61,37 +94,139 @@ simd fn multiply(
   require input.size == matrix.inputs,
     1 <= rows <= chains,
     first + (rows - 1) * lanes < matrix.outputs
+  proved require interval <= input.size <= 0xffff_ffff
 
-  safe = is_safe(peak_of(input).to_f32() * matrix.peak.to_f32(), interval)
+  // The paired loop has the plain loop's bits.
+  claim if arithmetic_holds() {
+    every row in 0..rows {
+      every lane in 0..min(lanes, matrix.outputs - first - row * lanes) {
+        weights = matrix.weights_of(first + row * lanes + lane)
+        identical(result[row][lane], plain_dot(weights, singles_of(input), interval))
+      }
+    }
+  }
+
+  peak = peak_of(input)
+  safe = is_safe(peak.to_f32() * matrix.peak.to_f32(), interval)
+  spec work = Work { matrix, input, first, rows, interval, is_safe: safe }
+
   at_once = chains / rows
   var totals = [zeros; chains], partials = [zeros; chains]
-  for start in 0..input.size by at_once * interval {
+  proof work.begins(totals[..rows])
+  var start: Size = 0
+  while start < input.size {
+    invariant work.has_totals(totals[..rows], start)
+    invariant every slot in 0..at_once { are_zeros(chain(partials, slot, rows)) }
+
+    prove every slot in 0..at_once {
+      work.has_partials(chain(partials, slot, rows), start + slot * interval, 0)
+    } by {
+      work.begins_interval(chain(partials, slot, rows), start + slot * interval)
+    }
+
     for step in 0..interval {
+      invariant every slot in 0..at_once {
+        work.has_partials(chain(partials, slot, rows), start + slot * interval, step)
+      }
+
       for slot in 0..at_once {
+        invariant every each in 0..at_once {
+          work.has_partials(
+            chain(partials, each, rows),
+            start + each * interval,
+            if each < slot { step + 1 } else { step },
+          )
+        }
+
         at = start + slot * interval + step
-        if at >= input.size { break }
+        if at >= input.size {
+          prove every each in slot..at_once {
+            work.has_partials(chain(partials, each, rows), start + each * interval, step + 1)
+          } by {
+            work.rests(chain(partials, each, rows), start + each * interval, step)
+          }
+
+          break
+        }
 
         // After a ReLU, about half of the inputs are zeros, which change no sum.
-        if safe and input[at].bits() == 0 { continue }
+        spec before = partials
+        if safe and input[at].bits() == 0 {
+          proof work.adds(
+            peak,
+            none,
+            chain(before, slot, rows),
+            chain(before, slot, rows),
+            start + slot * interval,
+            step,
+          )
+          continue
+        }
+
         value = input[at].to_f32()
         edit sums = partials[slot * rows..][..rows]
-        match method_for(value.abs() * matrix.peaks[at].to_f32(), safe) {
+        method = method_for(value.abs() * matrix.peaks[at].to_f32(), safe)
+        match method {
           :quick => add_input(:quick, matrix, at, first, value, edit sums)
           :careful => add_input(:careful, matrix, at, first, value, edit sums)
           :general => add_input(:general, matrix, at, first, value, edit sums)
+        }
+
+        proof work.adds(
+          peak,
+          method,
+          chain(before, slot, rows),
+          chain(partials, slot, rows),
+          start + slot * interval,
+          step,
+        )
+        prove every each in 0..at_once {
+          each == slot or identical(chain(partials, each, rows), chain(before, each, rows))
         }
       }
     }
 
     for slot in 0..at_once {
-      for row in 0..rows {
-        totals[row] = plus(totals[row], sums_of(partials[slot * rows + row]))
-        partials[slot * rows + row] = zeros
+      invariant work.has_totals(totals[..rows], start + slot * interval)
+      invariant every each in 0..slot { are_zeros(chain(partials, each, rows)) }
+      invariant every each in slot..at_once {
+        work.has_partials(chain(partials, each, rows), start + each * interval, interval)
       }
+
+      spec (totals_before, before) = (totals, partials)
+      move_to_totals(edit partials[slot * rows..][..rows], edit totals[..rows])
+      proof work.ends_interval(
+        totals_before[..rows],
+        chain(before, slot, rows),
+        totals[..rows],
+        start + slot * interval,
+      )
+      prove every each in 0..at_once {
+        each == slot or identical(chain(partials, each, rows), chain(before, each, rows))
+      }
+    }
+
+    start += at_once * interval
+  }
+
+  proof work.ends(totals[..rows], start)
+  totals
+}
+
+inline fn move_to_totals(edit partials: [Row], edit totals: [Row]) {
+  require totals.size == partials.size
+
+  claim are_zeros(partials)
+  claim every row in 0..totals.size {
+    every lane in 0..lanes {
+      identical(totals[row][lane], (old totals)[row][lane] + sum_of((old partials)[row][lane]))
     }
   }
 
-  totals
+  for row in 0..partials.size {
+    totals[row] = plus(totals[row], sums_of(partials[row]))
+    partials[row] = zeros
+  }
 }
 
 inline fn add_input(
@@ -104,6 +239,8 @@ inline fn add_input(
 ) {
   require at < matrix.inputs, first + (partials.size - 1) * lanes < matrix.outputs
 
+  claim is_added(method, matrix, at, first, value, old partials, partials)
+
   for row in 0..partials.size {
     weights = matrix.row(at, first + row * lanes)
     partials[row] = add_products(method, weights, [value; lanes], partials[row])
@@ -112,6 +249,10 @@ inline fn add_input(
 
 simd fn store(totals: [Row; chains], biases: [F16], edit output: [F16]) {
   require output.size == biases.size, output.size <= chains * lanes
+
+  claim every at, bias in biases {
+    output[at] == F16.from_f32(totals[at / lanes][at % lanes] + bias.to_f32())
+  }
 
   for at, bias in biases {
     output[at] = F16.from_f32(totals[at / lanes][at % lanes] + bias.to_f32())

@@ -1,6 +1,7 @@
 // A layer's weights, with a row for each input, so that one load has a weight for 16 outputs.
 import half { F16 }
 import ./pairs { Row, lanes, zeros }
+import ./peaks { covers }
 import ./shapes { Extent }
 
 pub type Matrix {
@@ -12,6 +13,10 @@ pub type Matrix {
   pub readonly peaks: List<F16>,
   pub readonly peak: F16,
 } where weights.size == inputs * outputs + lanes and peaks.size == inputs
+  claim every input in 0..@inputs {
+    covers(@peak, @peaks[input])
+      and every output in 0..@outputs { covers(@peaks[input], @weights[input * @outputs + output]) }
+  }
 
 // The weights are given by output: all of the first one's, then the second's, and so on.
 pub fn Matrix.new(inputs: Size, outputs: Extent, by_output: [F16]) -> Matrix {
@@ -36,9 +41,32 @@ pub fn Matrix.weight(self, output: Size, input: Size) -> F16 {
   @weights[input * @outputs + output]
 }
 
+// One output's weights, as singles.
+pub spec fn Matrix.weights_of(self, output: Size) -> [F32] {
+  opaque
+
+  require output < @outputs
+
+  claim result.size == @inputs
+  claim every input in 0..@inputs { identical(result[input], @weight(output, input).to_f32()) }
+
+  range_list(0, @inputs).map(input => @weight(output, input).to_f32())
+}
+
+pub proof fn Matrix.has_peaks(self, output: Size, input: Size) {
+  require output < @outputs, input < @inputs
+
+  claim covers(@peaks[input], @weight(output, input)) and covers(@peak, @weight(output, input))
+  claim @inputs * @outputs <= 1 << 48
+}
+
 // An input's weights for the outputs from `first` on. Lanes past the last output hold junk.
 pub inline fn Matrix.row(self, input: Size, first: Size) -> Row {
   require input < @inputs, first < @outputs
+
+  claim every lane in 0..min(lanes, @outputs - first) {
+    identical(result[lane], @weights_of(first + lane)[input])
+  }
 
   widen(@weights[input * @outputs + first..][..lanes])
 }
@@ -55,6 +83,8 @@ pub inline fn widen(halves: [F16]) -> Row {
 
 // The size of the largest value, or a NaN if there is one.
 pub simd fn peak_of(values: [F16]) -> F16 {
+  claim result.bits() <= 0x7fff and every value in values { covers(result, value) }
+
   var peak: u16 = 0
   for value in values { peak = max(peak, value.bits() & 0x7fff) }
   F16.from_bits(peak)

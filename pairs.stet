@@ -3,6 +3,7 @@
 // A CPU has to emulate `F16Pair.mul_add`, which takes about 70 vector instructions for a row. If
 // the sum can't overflow, the same bits can be had in single precision for 7 or 11.
 import half { F16, F16Pair }
+import ./arithmetic { fused }
 
 // Eight pairs of singles fill a 64-byte vector.
 const pairs = 8
@@ -12,6 +13,8 @@ pub type Row = [F32; lanes]
 pub const zeros: Row = [0.0; lanes]
 
 pub inline fn plus(a: Row, b: Row) -> Row {
+  claim every lane in 0..lanes { identical(result[lane], a[lane] + b[lane]) }
+
   var sum = zeros
   for lane in 0..lanes { sum[lane] = a[lane] + b[lane] }
   sum
@@ -40,6 +43,8 @@ const offset: F32 = 0.75
 
 // The halves that a row of partial sums stands for.
 pub inline fn sums_of(partials: Row) -> Row {
+  claim every lane in 0..lanes { identical(result[lane], sum_of(partials[lane])) }
+
   var sums = zeros
   for lane in 0..lanes { sums[lane] = sum_of(partials[lane]) }
   sums
@@ -49,8 +54,16 @@ pub inline fn sum_of(partial: F32) -> F32 { with_offset(partial) - offset }
 
 // Adds `a * b` to each partial sum, and rounds it once. The factors have to be halves.
 pub inline fn add_products(method: Method, a: Row, b: Row, partials: Row) -> Row {
+  claim every lane in 0..lanes {
+    identical(result[lane], add_product(method, a[lane], b[lane], partials[lane]))
+  }
+
   var next = zeros
   for pair in 0..pairs {
+    invariant every lane in 0..2 * pair {
+      identical(next[lane], add_product(method, a[lane], b[lane], partials[lane]))
+    }
+
     (first, second) = (2 * pair, 2 * pair + 1)
     (next[first], next[second]) = paired_multiply_add(
       method,
@@ -63,9 +76,32 @@ pub inline fn add_products(method: Method, a: Row, b: Row, partials: Row) -> Row
   next
 }
 
+// What happens in one lane, whichever half of a pair it is.
+pub spec fn add_product(method: Method, a: F32, b: F32, partial: F32) -> F32 {
+  opaque
+
+  match method {
+    :quick => quick(a, b, partial)
+    :careful => careful(a, b, partial)
+    :general => fused(a, b, partial * (1.0 / scale)) * scale
+  }
+}
+
+pub proof fn factors_commute(method: Method, a: F32, b: F32, partial: F32) {
+  claim identical(add_product(method, a, b, partial), add_product(method, b, a, partial))
+
+  unfold add_product(method, a, b, partial)
+  unfold add_product(method, b, a, partial)
+}
+
 type Pair = (F32, F32)
 
 inline fn paired_multiply_add(method: Method, a: Pair, b: Pair, c: Pair) -> Pair {
+  claim identical(result.0, add_product(method, a.0, b.0, c.0))
+  claim identical(result.1, add_product(method, a.1, b.1, c.1))
+
+  proof unfold add_product(method, a.0, b.0, c.0)
+  proof unfold add_product(method, a.1, b.1, c.1)
   match method {
     :quick => (quick(a.0, b.0, c.0), quick(a.1, b.1, c.1))
     :careful => (careful(a.0, b.0, c.0), careful(a.1, b.1, c.1))

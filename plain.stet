@@ -1,6 +1,86 @@
 // What the layers work out, in the plainest terms. Claims use these, and no run does.
 import half { F16 }
+import ./arithmetic { fused }
 import ./shapes { Shape, Window }
+
+// One half-precision multiply-add, rounded once.
+pub spec fn multiply_add(a: F32, b: F32, sum: F32) -> F32 {
+  opaque
+
+  fused(a, b, sum)
+}
+
+// The plain loop, which does one multiply-add for each element. Its halves are held as singles.
+pub spec fn plain_dot(weights: [F32], values: [F32], interval: Int) -> F32 {
+  opaque
+
+  require weights.size == values.size, interval >= 1
+
+  claim identical(result, total_from(weights, values, interval, 0, 0.0))
+
+  var total = F32(0), partial = F32(0), start = 0
+  for i, value in values {
+    invariant 0 <= start <= i < start + interval and (start == i or i < values.size)
+    invariant identical(partial, partial_sum(weights, values, start, i))
+    invariant identical(
+      total_from(weights, values, interval, start, total),
+      total_from(weights, values, interval, 0, 0.0),
+    )
+
+    partial = multiply_add(weights[i], value, partial)
+    if i + 1 - start == interval or i + 1 == values.size {
+      (total, partial, start) = (total + partial, 0.0, i + 1)
+    }
+  }
+
+  total
+}
+
+// The half-precision sum of the products from `start` up to `end`.
+pub spec fn partial_sum(weights: [F32], values: [F32], start: Int, end: Int) -> F32 {
+  require weights.size == values.size, start >= 0, end <= max(start, values.size)
+  decreases max(0, end - start)
+
+  if end <= start { return 0.0 }
+  multiply_add(weights[end - 1], values[end - 1], partial_sum(weights, values, start, end - 1))
+}
+
+// What the plain loop ends with, if its total is `total` as it comes to `start`.
+pub spec fn total_from(
+  weights: [F32],
+  values: [F32],
+  interval: Int,
+  start: Int,
+  total: F32,
+) -> F32 {
+  require weights.size == values.size, interval >= 1, start >= 0
+  decreases max(0, values.size - start)
+
+  if start >= values.size { return total }
+  partial = partial_sum(weights, values, start, min(start + interval, values.size))
+  total_from(weights, values, interval, start + interval, total + partial)
+}
+
+// An interval that's longer than the dot product makes no difference.
+pub proof fn interval_is_capped(weights: [F32], values: [F32], interval: Int) {
+  steps = min(interval, values.size)
+
+  require weights.size == values.size, steps >= 1
+
+  claim identical(plain_dot(weights, values, steps), plain_dot(weights, values, interval))
+
+  unfold total_from(weights, values, interval, 0, 0.0) 2
+  unfold total_from(weights, values, steps, 0, 0.0) 2
+}
+
+pub spec fn singles_of(halves: [F16]) -> [F32] {
+  opaque
+
+  claim result.size == halves.size
+  claim every at in 0..halves.size { identical(result[at], halves[at].to_f32()) }
+
+  halves.map(half => half.to_f32())
+}
 
 // A value of an image that's surrounded by zeros.
 pub spec fn padded_value(image: [F16], shape: Shape, channel: Int, y: Int, x: Int) -> F32 {

@@ -1,0 +1,284 @@
+// Follows one lane of a paired loop, to show that it keeps the plain loop's sums. A convolution and
+// a dense layer both use these lemmas. Nothing here is part of a run.
+import half { F16, F16Pair }
+import ./arithmetic {
+  arithmetic_holds, converts_exactly, fused, is_half, short_roundings_agree, stands_for,
+}
+import ./pairs { Method, add_product, scale, sum_of }
+import ./plain { multiply_add, partial_sum, plain_dot, total_from }
+
+// The dot product that a lane works out. It's safe if none of its sums can overflow.
+pub spec data Dot { weights: List<F32>, values: List<F32>, interval: Int, is_safe: Bool }
+  where weights.size == values.size and weights.size <= 1 << 44 and interval >= 1
+
+// The most products that one partial sum has.
+pub spec fn Dot.steps(self) -> Int { max(1, min(@interval, @values.size)) }
+
+// The size that each product can have, if there are `steps` of them.
+pub spec fn product_limit(steps: Int) -> F64 {
+  opaque
+
+  require 1 <= steps <= 1 << 44
+
+  30_010.0 / F64(steps)
+}
+
+// Whether a method can take the product of `a` and `b`. With none, the product is skipped.
+pub spec fn applies(method: Method?, a: F32, b: F32, steps: Int, is_safe: Bool) -> Bool {
+  opaque
+
+  require 1 <= steps <= 1 << 44
+
+  product = a.abs() * b.abs()
+  is_half(a) and is_half(b) and match method {
+    some(:general) => not is_safe
+    some(:careful) => is_safe and F64(product) <= product_limit(steps)
+    some(:quick) => is_safe and F64(product) <= product_limit(steps) and product < 1.0
+    none => is_safe and F64(product) <= product_limit(steps) and product == 0.0
+  }
+}
+
+pub spec fn Dot.allows(self, method: Method?, at: Int) -> Bool {
+  0 <= at < @values.size and applies(method, @weights[at], @values[at], @steps(), @is_safe)
+}
+
+// Whether `partial` holds the plain loop's sum of `count` products from `start` on, or of as many
+// as there are.
+pub spec fn Dot.has_partial(self, partial: F32, start: Int, count: Int) -> Bool {
+  opaque
+
+  done = max(0, min(count, @values.size - start))
+  start >= 0
+    and done <= @steps()
+    and holds(
+      partial,
+      partial_sum(@weights, @values, start, start + done),
+      done,
+      @steps(),
+      @is_safe,
+    )
+}
+
+// Whether `total` is the plain loop's, once it has added the products before `start`.
+pub spec fn Dot.has_total(self, total: F32, start: Int) -> Bool {
+  opaque
+
+  start >= 0
+    and not identical(total, -0.0)
+    and identical(
+      total_from(@weights, @values, @interval, start, total),
+      plain_dot(@weights, @values, @interval),
+    )
+}
+
+// Whether `partial` holds `sum`. A safe one is also far enough from overflow, after `count`
+// products.
+spec fn holds(partial: F32, sum: F32, count: Int, steps: Int, is_safe: Bool) -> Bool {
+  opaque
+
+  require 0 <= count <= steps, 1 <= steps <= 1 << 44
+
+  is_half(sum)
+    and if is_safe {
+      stands_for(partial, sum)
+        and sum.abs() <= 65_504.0
+        and F64(sum.abs()) <= 2.1 * F64(count) * product_limit(steps)
+    } else {
+      identical(partial, sum * scale)
+    }
+}
+
+pub proof fn Dot.begins(self) {
+  claim @has_total(0.0, 0)
+
+  unfold @has_total(0.0, 0)
+}
+
+pub proof fn Dot.begins_interval(self, start: Int) {
+  require start >= 0
+
+  claim @has_partial(0.0, start, 0)
+
+  zero_holds(@steps(), @is_safe)
+  unfold @has_partial(0.0, start, 0)
+}
+
+pub proof fn Dot.adds(self, method: Method?, partial: F32, start: Int, count: Int) {
+  at = start + count
+
+  require arithmetic_holds(), 0 <= count < @interval
+  require @has_partial(partial, start, count), @allows(method, at)
+
+  claim @has_partial(after(method, @weights[at], @values[at], partial), start, count + 1)
+
+  unfold @has_partial(partial, start, count)
+  step_holds(
+    method,
+    @weights[at],
+    @values[at],
+    partial,
+    partial_sum(@weights, @values, start, at),
+    count,
+    @steps(),
+    @is_safe,
+  )
+  unfold @has_partial(after(method, @weights[at], @values[at], partial), start, count + 1)
+}
+
+// There's nothing to add after the last product.
+pub proof fn Dot.rests(self, partial: F32, start: Int, count: Int, later: Int) {
+  require @has_partial(partial, start, count), start + count >= @values.size, later >= count
+
+  claim @has_partial(partial, start, later)
+
+  unfold @has_partial(partial, start, count)
+  unfold @has_partial(partial, start, later)
+}
+
+pub proof fn Dot.ends_interval(self, total: F32, partial: F32, start: Int) {
+  require arithmetic_holds(), @has_total(total, start), @has_partial(partial, start, @interval)
+
+  claim @has_total(total + sum_of(partial), start + @interval)
+
+  unfold @has_partial(partial, start, @interval)
+  unfold @has_total(total, start)
+  done = max(0, min(@interval, @values.size - start))
+  sum = partial_sum(@weights, @values, start, start + done)
+  sum_is_read(partial, sum, done, @steps(), @is_safe, total)
+  prove if done == 0 { identical(total + sum, total) }
+  unfold @has_total(total + sum_of(partial), start + @interval)
+}
+
+pub proof fn Dot.ends(self, total: F32, start: Int) {
+  require @has_total(total, start), start >= @values.size
+
+  claim identical(total, plain_dot(@weights, @values, @interval))
+
+  unfold @has_total(total, start)
+}
+
+// A partial sum after a method has added a product, or none has.
+pub spec fn after(method: Method?, a: F32, b: F32, partial: F32) -> F32 {
+  if method is some(chosen) { add_product(chosen, a, b, partial) } else { partial }
+}
+
+proof fn zero_holds(steps: Int, is_safe: Bool) {
+  require 1 <= steps <= 1 << 44
+
+  claim holds(0.0, 0.0, 0, steps, is_safe)
+
+  unfold product_limit(steps)
+  unfold holds(0.0, 0.0, 0, steps, is_safe)
+}
+
+proof fn step_holds(
+  method: Method?,
+  a: F32,
+  b: F32,
+  partial: F32,
+  sum: F32,
+  count: Int,
+  steps: Int,
+  is_safe: Bool,
+) {
+  require arithmetic_holds(), 0 <= count < steps <= 1 << 44
+  require applies(method, a, b, steps, is_safe), holds(partial, sum, count, steps, is_safe)
+
+  claim holds(after(method, a, b, partial), multiply_add(a, b, sum), count + 1, steps, is_safe)
+
+  next = multiply_add(a, b, sum)
+  unfold applies(method, a, b, steps, is_safe)
+  unfold holds(partial, sum, count, steps, is_safe)
+  gives_a_half(a, b, sum)
+  if is_safe {
+    product = a.abs() * b.abs()
+    prove product >= 0.0
+    stays_in_range(sum.abs(), product, count, steps)
+    short_step(a, b, sum, partial)
+    prove stands_for(after(method, a, b, partial), next)
+    prove next.abs() <= 65_504.0
+  } else {
+    general_step(a, b, sum)
+  }
+
+  unfold holds(after(method, a, b, partial), next, count + 1, steps, is_safe)
+}
+
+// The limit on products leaves room for each of them to move a sum by twice its size.
+proof fn stays_in_range(size: F32, product: F32, count: Int, steps: Int) {
+  require 0 <= count < steps <= 1 << 44, 0.0 <= size <= 65_504.0, product >= 0.0
+  require F64(product) <= product_limit(steps), F64(size) <= 2.1 * F64(count) * product_limit(steps)
+
+  claim F64(size) + 2.0 * F64(product) <= 2.1 * F64(count + 1) * product_limit(steps)
+  claim F64(size) + 2.0 * F64(product) <= 65_504.0
+
+  unfold product_limit(steps)
+  prove 1e-9 <= product_limit(steps) <= 30_011.0
+  prove product <= 31_000.0
+  prove 2.1 * F64(count + 1) * product_limit(steps) <= 65_000.0
+}
+
+proof fn short_step(a: F32, b: F32, sum: F32, partial: F32) {
+  (product, next) = (a.abs() * b.abs(), multiply_add(a, b, sum))
+
+  require arithmetic_holds(), is_half(a), is_half(b), is_half(sum), stands_for(partial, sum)
+  require F64(sum.abs()) + 2.0 * F64(product) <= 65_504.0
+
+  claim F64(next.abs()) <= F64(sum.abs()) + 2.0 * F64(product)
+  claim stands_for(add_product(:careful, a, b, partial), next)
+  claim if product < 1.0 { stands_for(add_product(:quick, a, b, partial), next) }
+  claim if product == 0.0 { stands_for(partial, next) }
+
+  unfold arithmetic_holds()
+  prove short_roundings_agree(a, b, sum, partial)
+  unfold multiply_add(a, b, sum)
+  unfold add_product(:careful, a, b, partial)
+  unfold add_product(:quick, a, b, partial)
+}
+
+proof fn general_step(a: F32, b: F32, sum: F32) {
+  require arithmetic_holds(), is_half(sum)
+
+  claim identical(add_product(:general, a, b, sum * scale), multiply_add(a, b, sum) * scale)
+
+  half_converts(sum)
+  unfold multiply_add(a, b, sum)
+  unfold add_product(:general, a, b, sum * scale)
+}
+
+proof fn gives_a_half(a: F32, b: F32, sum: F32) {
+  require arithmetic_holds()
+
+  claim is_half(multiply_add(a, b, sum))
+
+  unfold arithmetic_holds()
+  unfold multiply_add(a, b, sum)
+  prove converts_exactly(
+    F16Pair.from_f32(a, a).mul_add(F16Pair.from_f32(b, b), F16Pair.from_f32(sum, sum)).first()
+  )
+}
+
+proof fn half_converts(x: F32) {
+  require arithmetic_holds(), is_half(x)
+
+  claim identical(x * scale * (1.0 / scale), x) and (x * scale == 0.0) == (x == 0.0)
+  claim sum_of(x * scale) == x or (x.is_nan() and sum_of(x * scale).is_nan())
+
+  unfold arithmetic_holds()
+  prove converts_exactly(F16.from_f32(x))
+  prove identical(F16.from_f32(x).to_f32(), x)
+}
+
+// A partial sum may lose a zero's sign, which no total shows.
+proof fn sum_is_read(partial: F32, sum: F32, count: Int, steps: Int, is_safe: Bool, total: F32) {
+  require arithmetic_holds(), 0 <= count <= steps, 1 <= steps <= 1 << 44
+  require holds(partial, sum, count, steps, is_safe), not identical(total, -0.0)
+
+  claim identical(total + sum_of(partial), total + sum) and not identical(total + sum, -0.0)
+
+  unfold holds(partial, sum, count, steps, is_safe)
+  half_converts(sum)
+  prove if is_safe and sum == 0.0 { sum_of(partial) == 0.0 }
+  prove if is_safe and sum != 0.0 { identical(partial, sum * scale) }
+  prove sum_of(partial) == sum or (sum.is_nan() and sum_of(partial).is_nan())
+}

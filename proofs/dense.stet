@@ -1,0 +1,228 @@
+// Applies the lemmas of dots.stet to every lane of a dense layer's rows.
+part of dense
+
+// What one call of `multiply` works out.
+spec data Work {
+  matrix: Matrix,
+  input: List<F16>,
+  first: Size,
+  rows: Size,
+  interval: Int,
+  is_safe: Bool,
+} where input.size == matrix.inputs and 1 <= interval <= input.size <= 0xffff_ffff
+
+// Lanes past the last output hold junk.
+spec fn Work.is_used(self, row: Int, lane: Int) -> Bool {
+  0 <= row < @rows and 0 <= lane < lanes and @first + row * lanes + lane < @matrix.outputs
+}
+
+spec fn Work.dot(self, row: Int, lane: Int) -> Dot {
+  require @is_used(row, lane)
+
+  weights = @matrix.weights_of(@first + row * lanes + lane)
+  Dot { weights, values: singles_of(@input), interval: @interval, is_safe: @is_safe }
+}
+
+// The partial sums that one slot's interval is added up in.
+spec fn chain(partials: [Row; chains], slot: Int, rows: Int) -> [Row] {
+  require slot >= 0, rows >= 1, slot < chains / rows
+
+  partials[slot * rows..][..rows]
+}
+
+spec fn are_zeros(rows: [Row]) -> Bool {
+  every row in rows { identical(row, zeros) }
+}
+
+spec fn Work.has_partials(self, partials: [Row], start: Int, count: Int) -> Bool {
+  opaque
+
+  partials.size == @rows and every row in 0..@rows {
+    every lane in 0..lanes {
+      if arithmetic_holds() and @is_used(row, lane) {
+        @dot(row, lane).has_partial(partials[row][lane], start, count)
+      }
+    }
+  }
+}
+
+spec fn Work.has_totals(self, totals: [Row], start: Int) -> Bool {
+  opaque
+
+  totals.size == @rows and every row in 0..@rows {
+    every lane in 0..lanes {
+      if arithmetic_holds() and @is_used(row, lane) {
+        @dot(row, lane).has_total(totals[row][lane], start)
+      }
+    }
+  }
+}
+
+// Whether one input's products have been added to the partial sums.
+spec fn is_added(
+  method: Method?,
+  matrix: Matrix,
+  at: Size,
+  first: Size,
+  value: F32,
+  before: [Row],
+  partials: [Row],
+) -> Bool {
+  at < matrix.inputs and partials.size == before.size and every row in 0..partials.size {
+    every lane in 0..min(lanes, matrix.outputs - first - row * lanes) {
+      weight = matrix.weights_of(first + row * lanes + lane)[at]
+      identical(partials[row][lane], after(method, weight, value, before[row][lane]))
+    }
+  }
+}
+
+proof fn Work.begins(self, totals: [Row]) {
+  require totals.size == @rows, are_zeros(totals)
+
+  claim @has_totals(totals, 0)
+
+  prove every row in 0..@rows {
+    every lane in 0..lanes {
+      if @is_used(row, lane) { @dot(row, lane).has_total(totals[row][lane], 0) }
+    }
+  } by {
+    @dot(row, lane).begins()
+  }
+}
+
+proof fn Work.begins_interval(self, partials: [Row], start: Int) {
+  require partials.size == @rows, are_zeros(partials), start >= 0
+
+  claim @has_partials(partials, start, 0)
+
+  prove every row in 0..@rows {
+    every lane in 0..lanes {
+      if @is_used(row, lane) { @dot(row, lane).has_partial(partials[row][lane], start, 0) }
+    }
+  } by {
+    @dot(row, lane).begins_interval(start)
+  }
+}
+
+proof fn Work.rests(self, partials: [Row], start: Int, count: Int) {
+  require @has_partials(partials, start, count), start + count >= @input.size
+
+  claim @has_partials(partials, start, count + 1)
+
+  unfold @has_partials(partials, start, count)
+  prove every row in 0..@rows {
+    every lane in 0..lanes {
+      if arithmetic_holds() and @is_used(row, lane) {
+        @dot(row, lane).has_partial(partials[row][lane], start, count + 1)
+      }
+    }
+  } by {
+    @dot(row, lane).rests(partials[row][lane], start, count, count + 1)
+  }
+}
+
+// The method that `multiply` picks for an input applies to each of its products.
+proof fn Work.picks_well(self, peak: F16, method: Method?, at: Size, row: Int, lane: Int) {
+  require arithmetic_holds(), @is_used(row, lane), @is_picked(peak, method, at)
+
+  claim @dot(row, lane).allows(method, at)
+
+  output = @first + row * lanes + lane
+  (weight, value) = (@matrix.weight(output, at), @input[at])
+  @matrix.has_peaks(output, at)
+  is_covered(@matrix.peaks[at], weight)
+  is_covered(@matrix.peak, weight)
+  is_covered(peak, value)
+  tight = (@matrix.peaks[at].to_f32(), value.to_f32().abs())
+  method_applies(
+    weight.to_f32(),
+    value.to_f32(),
+    tight,
+    (@matrix.peak.to_f32(), peak.to_f32()),
+    @interval,
+  )
+  if value.bits() == 0 { no_bits_are_zero(value) }
+}
+
+spec fn Work.is_picked(self, peak: F16, method: Method?, at: Size) -> Bool {
+  at < @input.size
+    and covers(peak, @input[at])
+    and @is_safe == is_safe(peak.to_f32() * @matrix.peak.to_f32(), @interval)
+    and match method {
+      none => @is_safe and @input[at].bits() == 0
+      some(picked) =>
+        picked == method_for(@input[at].to_f32().abs() * @matrix.peaks[at].to_f32(), @is_safe)
+    }
+}
+
+proof fn Work.adds(
+  self,
+  peak: F16,
+  method: Method?,
+  before: [Row],
+  partials: [Row],
+  start: Size,
+  count: Size,
+) {
+  at = start + count
+
+  require count < @interval,
+    at < @input.size,
+    @is_picked(peak, method, at),
+    @has_partials(before, start, count)
+  require is_added(method, @matrix, at, @first, @input[at].to_f32(), before, partials)
+
+  claim @has_partials(partials, start, count + 1)
+
+  unfold @has_partials(before, start, count)
+  prove every row in 0..@rows {
+    every lane in 0..lanes {
+      if arithmetic_holds() and @is_used(row, lane) {
+        @dot(row, lane).has_partial(partials[row][lane], start, count + 1)
+      }
+    }
+  } by {
+    @picks_well(peak, method, at, row, lane)
+    @dot(row, lane).adds(method, before[row][lane], start, count)
+  }
+}
+
+proof fn Work.ends_interval(self, before: [Row], partials: [Row], totals: [Row], start: Int) {
+  require @has_totals(before, start), @has_partials(partials, start, @interval)
+  require before.size == @rows, partials.size == @rows, totals.size == @rows
+  require every row in 0..@rows {
+    every lane in 0..lanes {
+      identical(totals[row][lane], before[row][lane] + sum_of(partials[row][lane]))
+    }
+  }
+
+  claim @has_totals(totals, start + @interval)
+
+  unfold @has_totals(before, start)
+  unfold @has_partials(partials, start, @interval)
+  prove every row in 0..@rows {
+    every lane in 0..lanes {
+      if arithmetic_holds() and @is_used(row, lane) {
+        @dot(row, lane).has_total(totals[row][lane], start + @interval)
+      }
+    }
+  } by {
+    @dot(row, lane).ends_interval(before[row][lane], partials[row][lane], start)
+  }
+}
+
+proof fn Work.ends(self, totals: [Row], start: Int) {
+  require totals.size == @rows, @has_totals(totals, start), start >= @input.size
+
+  claim every row in 0..@rows {
+    every lane in 0..lanes {
+      if arithmetic_holds() and @is_used(row, lane) {
+        weights = @matrix.weights_of(@first + row * lanes + lane)
+        identical(totals[row][lane], plain_dot(weights, singles_of(@input), @interval))
+      }
+    }
+  } by {
+    unfold @has_totals(totals, start)
+    @dot(row, lane).ends(totals[row][lane], start)
+  }
+}
