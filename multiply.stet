@@ -1,59 +1,78 @@
 // The inner loop of a convolution, which works out many dot products side by side. `plain_dot` says
 // what each of them is, and `multiply` is the fast way to get the same bits.
-import half { F16, F16Pair }
-import ./bundles { Bundles, capacity }
-import ./matrix { peak_of, widen }
-import ./pairs { Method, Row, add_products, is_safe, lanes, plus, sums_of, zeros }
+part proofs/multiply
+
+import half { F16 }
+import ./arithmetic { arithmetic_holds }
+import ./bundles { Bundles, capacity, has_lane, is_row_of }
+import ./dots { Dot, after, applies }
+import ./matrix { widen }
+import ./pairs {
+  Method, Row, add_products, add_product, factors_commute, lanes, plus, sum_of, sums_of, zeros,
+}
+import ./plain { plain_dot }
 
 // The number of products that are added up in half precision, before their sum is moved to a total
 // in single precision. A shorter interval drifts less.
 pub type Interval = Int where it >= 1
 
-// The dot product of one filter's weights with one lane of `columns`.
-spec fn plain_dot(
-  block: [F16],
-  filter: Size,
-  columns: [Row],
-  lane: Size,
-  interval: Interval,
-) -> F32 {
-  require filter < lanes, lane < lanes, block.size == columns.size * lanes
+// One filter's weights in a block.
+pub spec fn filter_in(block: [F16], filter: Int) -> [F32] {
+  opaque
 
-  zero = F16Pair.from_bits(0)
-  var total = F32(0), partial = zero, pending = 0
-  for i, row in columns {
-    value = F16Pair.both(F16.from_f32(row[lane]))
-    partial = value.mul_add(F16Pair.both(block[i * lanes + filter]), partial)
-    pending += 1
-    if pending == interval or i == columns.size - 1 {
-      total += partial.first().to_f32()
-      (partial, pending) = (zero, 0)
-    }
-  }
+  require 0 <= filter < lanes
 
-  total
+  claim result.size == block.size / lanes
+  claim every at in 0..result.size { identical(result[at], block[at * lanes + filter].to_f32()) }
+
+  range_list(0, block.size / lanes).map(at => block[at * lanes + filter].to_f32())
 }
 
-// Whether the columns hold halves, and each row's method can take its products.
-spec fn methods_apply(
+// One lane of the tile that has `size` rows of the columns, from `start` on.
+pub spec fn lane_in(columns: [Row], start: Int, size: Int, lane: Int) -> [F32] {
+  opaque
+
+  require 0 <= lane < lanes, start >= 0, size >= 0, start + size <= columns.size
+
+  claim result.size == size
+  claim every at in 0..size { identical(result[at], columns[start + at][lane]) }
+
+  range_list(0, size).map(at => columns[start + at][lane])
+}
+
+// Whether each row's method can take all of that row's products.
+pub spec fn methods_apply(
   block: [F16],
+  filters: Int,
   columns: [Row],
+  tiles: Int,
   methods: [Method?],
-  interval: Interval,
+  interval: Int,
+  is_safe: Bool,
 ) -> Bool {
-  is_general = methods.all(method => method == some(:general))
-  every i, row in columns {
-    every value in row {
-      product = value.abs() * peak_of(block.chunk(i % methods.size, lanes)).to_f32()
-      F16.from_f32(value).to_f32().bits() == value.bits()
-        and (is_general or is_safe(product, min(interval, methods.size)))
-        and match methods[i % methods.size] {
-          none => product == 0.0
-          some(:quick) => product < 1.0
-          else => true
+  opaque
+
+  size = methods.size
+  block.size == size * lanes
+    and size <= 1 << 44
+    and filters <= lanes
+    and columns.size == tiles * size
+    and every tile in 0..tiles {
+      every at, method in methods {
+        every filter in 0..filters {
+          every lane in 0..lanes {
+            weight = filter_in(block, filter)[at]
+            applies(
+              method,
+              weight,
+              lane_in(columns, tile * size, size, lane)[at],
+              max(1, min(interval, size)),
+              is_safe,
+            )
+          }
         }
+      }
     }
-  }
 }
 
 // Taking this many rows at a time saves loads and stores. With more, too few sums are under way.
@@ -86,26 +105,61 @@ pub simd fn multiply(
   require wanted.size <= capacity, columns.size * filters == wanted.size * methods.size
   require wanted.size % filters == 0
 
-  tested claim if methods_apply(block, columns, methods, interval) {
-    every i, bits in wanted {
-      every lane in 0..lanes {
-        tile = columns.chunk(i / filters, methods.size)
-        totals[i * lanes + lane].bits()
-            == plain_dot(block, i % filters, tile, lane, interval).bits()
-          or (totals[i * lanes + lane] == -F32.infinity() and (bits >> lane) & 1 == 0)
+  spec tiles = wanted.size / filters
+  proved require tiles >= 1
+  proved require if arithmetic_holds() {
+    methods_apply(block, filters, columns, tiles, methods, interval, true)
+      or methods_apply(block, filters, columns, tiles, methods, interval, false)
+  }
+
+  claim never panics
+
+  // The paired loop has the plain loop's bits.
+  claim if arithmetic_holds() {
+    every tile in 0..tiles {
+      every filter in 0..filters {
+        every lane in 0..lanes {
+          (row, size) = (tile * filters + filter, methods.size)
+          total = totals[row * lanes + lane]
+          identical(
+            total,
+            plain_dot(
+              filter_in(block, filter),
+              lane_in(columns, tile * size, size, lane),
+              interval,
+            ),
+          ) or (total == -F32.infinity() and not has_lane(wanted[row], lane))
+        }
       }
     }
   }
 
+  prove columns.size == tiles * methods.size and wanted.size == tiles * filters
   sums.bundles.pack(wanted, filters, methods.size)
   count = sums.bundles.count
+  spec work = Work { block, filters, columns, tiles, methods, interval, bundles: sums.bundles }
+  proof work.is_in_bounds()
+
   for i in 0..count { (sums.partials[i], sums.totals[i]) = (zeros, zeros) }
+  proof work.begins(sums.totals)
+  spec var done = 0
   for start in 0..methods.size by interval {
+    invariant done == start and sums.bundles == work.bundles
+    invariant work.has_totals(sums.totals, start) and are_zeros(sums.partials, count)
+
+    proof work.begins_interval(sums.partials, start)
     var at = start, end = start + min(interval, methods.size - start)
     while at < end {
+      invariant start <= at <= end and work.has_partials(sums.partials, start, at - start)
+      invariant sums.bundles == work.bundles and work.has_totals(sums.totals, start)
+
       (weights, values) = (block[at * lanes..], columns[at..])
+      spec earlier = sums.partials
       if at + stretch <= end and methods[at..][..stretch].all(method => method == some(:quick)) {
         sums.add<stretch>(:quick, weights, values)
+        prove methods[at..][..stretch][0] == some(:quick)
+          and methods[at..][..stretch][1] == some(:quick)
+        proof work.adds(earlier, sums.partials, start, at, stretch)
         at += stretch
       } else {
         match methods[at] {
@@ -115,39 +169,89 @@ pub simd fn multiply(
           some(:general) => sums.add<1>(:general, weights, values)
         }
 
+        proof work.adds(earlier, sums.partials, start, at, 1)
         at += 1
       }
     }
 
-    for i in 0..count {
-      sums.totals[i] = plus(sums.totals[i], sums_of(sums.partials[i]))
-      sums.partials[i] = zeros
-    }
+    spec before = sums
+    sums.move_to_totals()
+    proof work.ends_interval(before.totals, before.partials, sums.totals, start)
+    spec done += interval
   }
 
   sums.bundles.unpack(sums.totals, edit totals)
+  prove every tile in 0..tiles {
+    every filter in 0..filters {
+      every lane in 0..lanes {
+        if arithmetic_holds() { work.is_right(totals, wanted, tile, filter, lane) }
+      }
+    }
+  } by {
+    work.ends(sums.totals, done, totals, wanted, tile, filter, lane)
+  }
+}
+
+inline fn Sums.move_to_totals(edit self) {
+  claim @bundles == old @bundles and are_zeros(@partials, @bundles.count)
+  claim every i in 0..@bundles.count {
+    every lane in 0..lanes {
+      identical(@totals[i][lane], (old @totals)[i][lane] + sum_of((old @partials)[i][lane]))
+    }
+  }
+
+  for i in 0..@bundles.count {
+    @totals[i] = plus(@totals[i], sums_of(@partials[i]))
+    @partials[i] = zeros
+  }
 }
 
 // Adds the products of the first `n` rows of the block, and of each tile, to every bundle.
 inline fn Sums.add<n>(edit self, method: Method, block: [F16], columns: [Row]) {
+  proved require n <= stretch, block.size >= n * lanes, are_in_bounds(@bundles, columns.size - n)
+
+  claim @bundles == old @bundles and identical(@totals, old @totals)
+  claim is_added(@bundles, method, block, columns, n, old @partials, @partials, @bundles.count)
+
   var weights = [zeros; n]
-  for at in 0..n { weights[at] = widen(block.chunk(at, lanes)) }
+  for at in 0..n {
+    invariant every row in 0..at {
+      every lane in 0..lanes {
+        identical(weights[row][lane], block[row * lanes + lane].to_f32())
+      }
+    }
+
+    weights[at] = widen(block.chunk(at, lanes))
+  }
+
   for i in 0..@bundles.whole {
+    invariant is_added(@bundles, method, block, columns, n, old @partials, @partials, i)
+
     (rows, filter) = (columns[@bundles.starts[i]..][..n], @bundles.filters[i][0] % lanes)
     var partial = copy @partials[i]
     for at in 0..n {
+      invariant is_added_to(@bundles, i, method, block, columns, at, @partials[i], partial)
+
+      spec before = partial
       partial = add_products(method, rows[at], [weights[at][filter]; lanes], partial)
+      proof adds_a_row(@bundles, i, method, block, columns, at, @partials[i], before, partial)
     }
 
     @partials[i] = partial
   }
 
   for i in @bundles.whole..@bundles.count {
+    invariant is_added(@bundles, method, block, columns, n, old @partials, @partials, i)
+
     (rows, pixels, filters) =
       (columns[@bundles.starts[i]..][..n], @bundles.places[i], @bundles.filters[i])
     var partial = copy @partials[i]
     for at in 0..n {
+      invariant is_added_to(@bundles, i, method, block, columns, at, @partials[i], partial)
+
+      spec before = partial
       partial = add_products(method, pick(rows[at], pixels), pick(weights[at], filters), partial)
+      proof adds_a_row(@bundles, i, method, block, columns, at, @partials[i], before, partial)
     }
 
     @partials[i] = partial
@@ -155,6 +259,8 @@ inline fn Sums.add<n>(edit self, method: Method, block: [F16], columns: [Row]) {
 }
 
 inline fn pick(row: Row, indexes: [u32; lanes]) -> Row {
+  claim every lane in 0..lanes { identical(result[lane], row[Int(indexes[lane] % lanes)]) }
+
   var picked = zeros
   for lane in 0..lanes { picked[lane] = row[Int(indexes[lane] % lanes)] }
   picked

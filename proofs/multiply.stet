@@ -1,0 +1,422 @@
+// Applies the lemmas of dots.stet to every lane of a convolution's bundles.
+part of multiply
+
+// What one call of `multiply` works out.
+spec type Work {
+  block: List<F16>,
+  filters: Int,
+  columns: List<Row>,
+  tiles: Int,
+  methods: List<Method?>,
+  interval: Int,
+  bundles: Bundles,
+}
+  where 1 <= filters <= lanes
+    and interval >= 1
+    and methods.size <= 1 << 44
+    and tiles >= 1
+    and block.size == methods.size * lanes
+    and columns.size == tiles * methods.size
+  claim @bundles.are_placed(@tiles * @filters, @filters, @methods.size)
+  claim if arithmetic_holds() { @methods_apply(true) or @methods_apply(false) }
+
+spec fn Work.methods_apply(self, is_safe: Bool) -> Bool {
+  methods_apply(@block, @filters, @columns, @tiles, @methods, @interval, is_safe)
+}
+
+// The dot product for the total that belongs in a place.
+spec fn Work.dot(self, place: Int) -> Dot {
+  opaque
+
+  require 0 <= place < @tiles * @filters * lanes
+
+  (tile, filter, size) = (place / lanes / @filters, place / lanes % @filters, @methods.size)
+  prove tile < @tiles and tile * size + size <= @tiles * size
+  values = lane_in(@columns, tile * size, size, place % lanes)
+  Dot {
+    weights: filter_in(@block, filter),
+    values,
+    interval: @interval,
+    is_safe: @methods_apply(true),
+  }
+}
+
+spec fn are_zeros(rows: [Row; capacity], count: Int) -> Bool {
+  every i in 0..min(count, capacity) { identical(rows[i], zeros) }
+}
+
+// Whether each bundle has a filter of the block, and a tile that begins no later than `last`.
+spec fn are_in_bounds(bundles: Bundles, last: Int) -> Bool {
+  every i in 0..bundles.count {
+    bundles.starts[i] <= last and every lane in 0..lanes {
+      bundles.filter(i, lane) < lanes
+        and (i >= bundles.whole or bundles.place(i, lane) % lanes == lane)
+    }
+  }
+}
+
+spec fn Work.has_partials(self, partials: [Row; capacity], start: Int, count: Int) -> Bool {
+  opaque
+
+  every i in 0..@bundles.count {
+    every lane in 0..lanes {
+      if arithmetic_holds() {
+        @dot(@bundles.place(i, lane)).has_partial(partials[i][lane], start, count)
+      }
+    }
+  }
+}
+
+spec fn Work.has_totals(self, totals: [Row; capacity], start: Int) -> Bool {
+  opaque
+
+  every i in 0..@bundles.count {
+    every lane in 0..lanes {
+      if arithmetic_holds() {
+        @dot(@bundles.place(i, lane)).has_total(totals[i][lane], start)
+      }
+    }
+  }
+}
+
+// A lane's partial sum, after it has added the products of the first `count` rows.
+spec fn after_rows(
+  method: Method?,
+  block: [F16],
+  filter: Int,
+  columns: [Row],
+  start: Int,
+  pixel: Int,
+  count: Int,
+  partial: F32,
+) -> F32 {
+  decreases max(0, count)
+
+  if count <= 0 or start < 0 or start + count > columns.size or count * lanes > block.size {
+    return partial
+  }
+
+  if not (0 <= filter < lanes and 0 <= pixel < lanes) { return partial }
+  earlier = after_rows(method, block, filter, columns, start, pixel, count - 1, partial)
+  after(
+    method,
+    block[(count - 1) * lanes + filter].to_f32(),
+    columns[start + count - 1][pixel],
+    earlier,
+  )
+}
+
+// Whether bundle `i` has added `count` rows.
+spec fn is_added_to(
+  bundles: Bundles,
+  i: Int,
+  method: Method?,
+  block: [F16],
+  columns: [Row],
+  count: Int,
+  before: Row,
+  partials: Row,
+) -> Bool {
+  0 <= i < bundles.count and every lane in 0..lanes {
+    (filter, pixel) = (bundles.filter(i, lane), bundles.place(i, lane) % lanes)
+    identical(
+      partials[lane],
+      after_rows(method, block, filter, columns, bundles.starts[i], pixel, count, before[lane]),
+    )
+  }
+}
+
+// Whether the first `done` bundles have, and the others are as they were.
+spec fn is_added(
+  bundles: Bundles,
+  method: Method?,
+  block: [F16],
+  columns: [Row],
+  count: Int,
+  before: [Row; capacity],
+  partials: [Row; capacity],
+  done: Int,
+) -> Bool {
+  every i in 0..bundles.count {
+    if i < done {
+      is_added_to(bundles, i, method, block, columns, count, before[i], partials[i])
+    } else {
+      identical(partials[i], before[i])
+    }
+  }
+}
+
+proof fn adds_a_row(
+  bundles: Bundles,
+  i: Int,
+  method: Method,
+  block: [F16],
+  columns: [Row],
+  at: Int,
+  first: Row,
+  before: Row,
+  partials: Row,
+) {
+  require at >= 0, (at + 1) * lanes <= block.size, are_in_bounds(bundles, columns.size - at - 1)
+  require is_added_to(bundles, i, method, block, columns, at, first, before)
+  require every lane in 0..lanes {
+    value = columns[bundles.starts[i] + at][bundles.place(i, lane) % lanes]
+    weight = block[at * lanes + bundles.filter(i, lane)].to_f32()
+    identical(partials[lane], add_product(method, value, weight, before[lane]))
+  }
+
+  claim is_added_to(bundles, i, method, block, columns, at + 1, first, partials)
+
+  prove every lane in 0..lanes {
+    value = columns[bundles.starts[i] + at][bundles.place(i, lane) % lanes]
+    weight = block[at * lanes + bundles.filter(i, lane)].to_f32()
+    identical(partials[lane], add_product(method, weight, value, before[lane]))
+  } by {
+    factors_commute(
+      method,
+      columns[bundles.starts[i] + at][bundles.place(i, lane) % lanes],
+      block[at * lanes + bundles.filter(i, lane)].to_f32(),
+      before[lane],
+    )
+  }
+}
+
+// A lane has the factors of its place's dot product.
+proof fn Work.has_factors(self, i: Int, lane: Int) {
+  require 0 <= i < @bundles.count, 0 <= lane < lanes
+
+  (place, filter, start) = (@bundles.place(i, lane), @bundles.filter(i, lane), @bundles.starts[i])
+
+  claim filter < @filters
+    and place / lanes / @filters < @tiles
+    and start == place / lanes / @filters * @methods.size
+  claim start + @methods.size <= @columns.size
+  claim identical(@dot(place), Dot {
+    weights: filter_in(@block, filter),
+    values: lane_in(@columns, start, @methods.size, place % lanes),
+    interval: @interval,
+    is_safe: @methods_apply(true),
+  })
+
+  unfold is_row_of(place / lanes, start, filter, @filters, @methods.size)
+  prove place / lanes / @filters < @tiles
+  prove start + @methods.size <= @columns.size
+  unfold @dot(place)
+}
+
+proof fn Work.is_in_bounds(self) {
+  claim are_in_bounds(@bundles, @columns.size - @methods.size)
+
+  prove every i in 0..@bundles.count { @bundles.starts[i] + @methods.size <= @columns.size } by {
+    @has_factors(i, 0)
+  }
+
+  prove every i in 0..@bundles.count {
+    every lane in 0..lanes { @bundles.filter(i, lane) < lanes }
+  } by {
+    @has_factors(i, lane)
+  }
+}
+
+proof fn Work.begins(self, totals: [Row; capacity]) {
+  require are_zeros(totals, @bundles.count)
+
+  claim @has_totals(totals, 0)
+
+  prove every i in 0..@bundles.count {
+    every lane in 0..lanes { @dot(@bundles.place(i, lane)).has_total(totals[i][lane], 0) }
+  } by {
+    @dot(@bundles.place(i, lane)).begins()
+  }
+}
+
+proof fn Work.begins_interval(self, partials: [Row; capacity], start: Int) {
+  require are_zeros(partials, @bundles.count), start >= 0
+
+  claim @has_partials(partials, start, 0)
+
+  prove every i in 0..@bundles.count {
+    every lane in 0..lanes {
+      @dot(@bundles.place(i, lane)).has_partial(partials[i][lane], start, 0)
+    }
+  } by {
+    @dot(@bundles.place(i, lane)).begins_interval(start)
+  }
+}
+
+proof fn Work.allows(self, i: Int, lane: Int, at: Int) {
+  require arithmetic_holds(), 0 <= i < @bundles.count, 0 <= lane < lanes, 0 <= at < @methods.size
+
+  claim @dot(@bundles.place(i, lane)).allows(@methods[at], at)
+
+  (place, is_safe) = (@bundles.place(i, lane), @methods_apply(true))
+  @has_factors(i, lane)
+  prove @methods_apply(is_safe)
+  tile = place / lanes / @filters
+  one_method_applies(self, is_safe, tile, at, @bundles.filter(i, lane), place % lanes)
+}
+
+proof fn one_method_applies(work: Work, is_safe: Bool, tile: Int, at: Int, filter: Int, lane: Int) {
+  size = work.methods.size
+
+  require work.methods_apply(is_safe), 0 <= tile < work.tiles, 0 <= at < size
+  require 0 <= filter < work.filters, 0 <= lane < lanes
+
+  claim applies(
+    work.methods[at],
+    filter_in(work.block, filter)[at],
+    lane_in(work.columns, tile * size, size, lane)[at],
+    max(1, min(work.interval, size)),
+    is_safe,
+  )
+
+  unfold methods_apply(
+    work.block, work.filters, work.columns, work.tiles, work.methods, work.interval, is_safe,
+  )
+}
+
+// One or two rows have been added, from row `at` on, by the method that they share.
+proof fn Work.adds(
+  self,
+  before: [Row; capacity],
+  partials: [Row; capacity],
+  start: Int,
+  at: Int,
+  count: Int,
+) {
+  require 0 <= start <= at, 1 <= count <= 2, at + count <= min(@methods.size, start + @interval)
+  require @methods[at + count - 1] == @methods[at], @has_partials(before, start, at - start)
+  require (@methods[at] is none and identical(partials, before))
+    or is_added(
+      @bundles,
+      @methods[at],
+      @block[at * lanes..],
+      @columns[at..],
+      count,
+      before,
+      partials,
+      @bundles.count,
+    )
+
+  claim @has_partials(partials, start, at - start + count)
+
+  unfold @has_partials(before, start, at - start)
+  prove every i in 0..@bundles.count {
+    every lane in 0..lanes {
+      if arithmetic_holds() {
+        @dot(@bundles.place(i, lane)).has_partial(partials[i][lane], start, at - start + count)
+      }
+    }
+  } by {
+    (dot, method) = (@dot(@bundles.place(i, lane)), @methods[at])
+    @has_factors(i, lane)
+    @allows(i, lane, at)
+    dot.adds(method, before[i][lane], start, at - start)
+    once = after(method, dot.weights[at], dot.values[at], before[i][lane])
+    unfold after_rows(
+      method,
+      @block[at * lanes..],
+      @bundles.filter(i, lane),
+      @columns[at..],
+      @bundles.starts[i],
+      @bundles.place(i, lane) % lanes,
+      count,
+      before[i][lane],
+    ) 3
+    if count == 2 {
+      @allows(i, lane, at + 1)
+      dot.adds(method, once, start, at - start + 1)
+      prove identical(
+        partials[i][lane],
+        after(method, dot.weights[at + 1], dot.values[at + 1], once),
+      )
+    } else {
+      prove identical(partials[i][lane], once)
+    }
+  }
+}
+
+proof fn Work.ends_interval(
+  self,
+  before: [Row; capacity],
+  partials: [Row; capacity],
+  totals: [Row; capacity],
+  start: Int,
+) {
+  count = min(@interval, @methods.size - start)
+
+  require @has_totals(before, start), @has_partials(partials, start, count)
+  require every i in 0..@bundles.count {
+    every lane in 0..lanes {
+      identical(totals[i][lane], before[i][lane] + sum_of(partials[i][lane]))
+    }
+  }
+
+  claim @has_totals(totals, start + @interval)
+
+  unfold @has_totals(before, start)
+  unfold @has_partials(partials, start, count)
+  prove every i in 0..@bundles.count {
+    every lane in 0..lanes {
+      if arithmetic_holds() {
+        @dot(@bundles.place(i, lane)).has_total(totals[i][lane], start + @interval)
+      }
+    }
+  } by {
+    dot = @dot(@bundles.place(i, lane))
+    @has_factors(i, lane)
+    if count < @interval { dot.rests(partials[i][lane], start, count, @interval) }
+    dot.ends_interval(before[i][lane], partials[i][lane], start)
+  }
+}
+
+// What `multiply` claims of one total.
+spec fn Work.is_right(
+  self,
+  totals: [F32],
+  wanted: [u16],
+  tile: Int,
+  filter: Int,
+  lane: Int,
+) -> Bool {
+  require 0 <= tile < @tiles, 0 <= filter < @filters, 0 <= lane < lanes
+  require wanted.size == @tiles * @filters, totals.size == wanted.size * lanes
+
+  (row, size) = (tile * @filters + filter, @methods.size)
+  total = totals[row * lanes + lane]
+  identical(
+    total,
+    plain_dot(filter_in(@block, filter), lane_in(@columns, tile * size, size, lane), @interval),
+  ) or (total == -F32.infinity() and not has_lane(wanted[row], lane))
+}
+
+proof fn Work.ends(
+  self,
+  sums: [Row; capacity],
+  start: Int,
+  totals: [F32],
+  wanted: [u16],
+  tile: Int,
+  filter: Int,
+  lane: Int,
+) {
+  row = tile * @filters + filter
+  place = row * lanes + lane
+
+  require 0 <= tile < @tiles, 0 <= filter < @filters, 0 <= lane < lanes
+  require wanted.size == @tiles * @filters, totals.size == wanted.size * lanes
+  require arithmetic_holds(), @has_totals(sums, start), start >= @methods.size
+  require @bundles.is_unpacked(sums, totals, @bundles.count, 0)
+  require if has_lane(wanted[row], lane) { @bundles.has_place(place) }
+
+  claim @is_right(totals, wanted, tile, filter, lane)
+
+  prove place / lanes == row
+    and place % lanes == lane
+    and row / @filters == tile
+    and row % @filters == filter
+  prove place < totals.size
+  unfold @has_totals(sums, start)
+  unfold @dot(place)
+  if @dot(place).has_total(totals[place], start) { @dot(place).ends(totals[place], start) }
+}
