@@ -3,7 +3,7 @@
 import half { F16 }
 import ./columns { Tile }
 import ./pairs { Row, lanes, zeros }
-import ./shapes { Shape }
+import ./shapes { Shape, max_extent }
 
 pub data Finish { has_relu: Bool = false, has_pooling: Bool = false }
 
@@ -20,6 +20,21 @@ pub fn Finish.tile_count(self, output: Shape) -> Size {
 
 pub fn Finish.tile(self, output: Shape, index: Size) -> Tile {
   require index < @tile_count(output)
+  proved require output.height * @side() <= max_extent, output.width * @side() <= max_extent
+
+  spec first = index / @side() * lanes
+  spec across = output.width * @side()
+
+  claim never panics
+  claim result.count == min(lanes, output.pixels() * @side() - first)
+
+  // Lanes go along the rows of the convolution, or with pooling along every other one.
+  claim every lane in 0..lanes {
+    result.row_of(lane) == (first + lane) / across * @side() + index % @side()
+      and result.column_of(lane) == (first + lane) % across
+  } by {
+    counts_on(first, lane, across)
+  }
 
   (start, width) = (index / @side() * lanes, output.width * @side())
   Tile {
@@ -31,35 +46,139 @@ pub fn Finish.tile(self, output: Shape, index: Size) -> Tile {
   }
 }
 
+// The output for a window of totals, which goes down its left side and then down its right. Without
+// pooling, they're all the same total.
+pub spec fn Finish.output(self, totals: [F32; 4], bias: F32) -> F16 {
+  opaque
+
+  largest = max(max(totals[0] + bias, totals[1] + bias), max(totals[2] + bias, totals[3] + bias))
+  F16.from_f32(max(largest, if @has_relu { 0.0 } else { -F32.infinity() }))
+}
+
+// The window for a filter's output number `at`, among the totals that `store` is given.
+pub spec fn Finish.window(self, totals: [F32], filters: Int, filter: Int, at: Int) -> [F32; 4] {
+  require totals.size == filters * @side() * lanes, 0 <= filter < filters, 0 <= at < lanes / @side()
+
+  if not @has_pooling { return [totals[filter * lanes + at]; 4] }
+  (above, below) = (filter * lanes + 2 * at, (filters + filter) * lanes + 2 * at)
+  [totals[above], totals[below], totals[above + 1], totals[below + 1]]
+}
+
+// Whether a channel has its outputs from `start` on, and the ones before those are as they were.
+pub spec fn Finish.is_stored(
+  self,
+  totals: [F32],
+  biases: [F16],
+  filter: Int,
+  start: Int,
+  before: [F16],
+  channel: [F16],
+) -> Bool {
+  totals.size == biases.size * @side() * lanes
+    and 0 <= filter < biases.size
+    and before.size == channel.size
+    and every pixel in 0..min(channel.size, start + lanes / @side()) {
+      channel[pixel]
+        == if pixel < start {
+          before[pixel]
+        } else {
+          @output(@window(totals, biases.size, filter, pixel - start), biases[filter].to_f32())
+        }
+    }
+}
+
 // Writes the outputs of tile `index`, and with pooling of the one below it too. `totals` has a row
 // for each filter of each of those tiles, and `output` has a channel for each filter. Tiles have
 // to be stored in order.
 pub simd fn Finish.store(self, totals: [F32], biases: [F16], index: Size, edit output: [F16]) {
   require totals.size == biases.size * @side() * lanes, biases.size >= 1
 
-  // Rounding keeps numbers in order, so it can come last. `max` passes a NaN on.
-  floor = if @has_relu { 0.0 } else { -F32.infinity() }
+  spec size = output.size / biases.size
+  spec first = index * lanes / (@side() * @side())
+  proved require output.size == biases.size * size, first <= size
+
+  claim never panics
+  claim every filter in 0..biases.size {
+    @is_stored(
+      totals,
+      biases,
+      filter,
+      first,
+      (old output).chunk(filter, size),
+      output.chunk(filter, size),
+    )
+  }
+
   (pixels, start) = (output.size / biases.size, index * lanes / (@side() * @side()))
-  for filter, half_bias in biases {
-    bias = half_bias.to_f32()
-    var row = with_bias(totals.chunk(filter, lanes), bias)
-    if @has_pooling {
-      row = pooled(row, with_bias(totals.chunk(biases.size + filter, lanes), bias))
+  for filter in 0..biases.size {
+    invariant every done in 0..filter {
+      @is_stored(
+        totals,
+        biases,
+        done,
+        start,
+        (old output).chunk(done, pixels),
+        output.chunk(done, pixels),
+      )
     }
 
-    // With pooling, half of these are junk, which the next tiles overwrite.
-    edit rest = output[filter * pixels + start..(filter + 1) * pixels]
-    if rest.size >= lanes {
-      edit stored = rest[..lanes]
-      for lane in 0..lanes { stored[lane] = F16.from_f32(max(row[lane], floor)) }
-    } else {
-      for lane in 0..rest.size { rest[lane] = F16.from_f32(max(row[lane], floor)) }
-    }
+    invariant output[filter * pixels..] == (old output)[filter * pixels..]
+
+    spec before = output
+    @store_channel(totals, biases, filter, start, edit output.chunk(filter, pixels))
+    prove every done in 0..filter { output.chunk(done, pixels) == before.chunk(done, pixels) }
+    prove before.chunk(filter, pixels) == (old output).chunk(filter, pixels)
+  }
+}
+
+inline fn Finish.store_channel(
+  self,
+  totals: [F32],
+  biases: [F16],
+  filter: Size,
+  start: Size,
+  edit channel: [F16],
+) {
+  proved require totals.size == biases.size * @side() * lanes,
+    filter < biases.size,
+    start <= channel.size
+
+  claim @is_stored(totals, biases, filter, start, old channel, channel)
+
+  // Rounding keeps numbers in order, so it can come last. `max` passes a NaN on.
+  floor = if @has_relu { 0.0 } else { -F32.infinity() }
+  bias = biases[filter].to_f32()
+  var row = with_bias(totals.chunk(filter, lanes), bias)
+  if @has_pooling {
+    row = pooled(row, with_bias(totals.chunk(biases.size + filter, lanes), bias))
+  }
+
+  prove every at in 0..lanes / @side() {
+    F16.from_f32(max(row[at], floor)) == @output(@window(totals, biases.size, filter, at), bias)
+  } by {
+    unfold @output(@window(totals, biases.size, filter, at), bias)
+    cases @has_pooling
+  }
+
+  // With pooling, half of these are junk, which the next tiles overwrite.
+  round_into(row, floor, edit channel[start..])
+}
+
+inline fn round_into(row: Row, floor: F32, edit rest: [F16]) {
+  claim every lane in 0..min(lanes, rest.size) { rest[lane] == F16.from_f32(max(row[lane], floor)) }
+
+  if rest.size >= lanes {
+    edit stored = rest[..lanes]
+    for lane in 0..lanes { stored[lane] = F16.from_f32(max(row[lane], floor)) }
+  } else {
+    for lane in 0..rest.size { rest[lane] = F16.from_f32(max(row[lane], floor)) }
   }
 }
 
 inline fn with_bias(totals: [F32], bias: F32) -> Row {
   require totals.size == lanes
+
+  claim every lane in 0..lanes { identical(result[lane], totals[lane] + bias) }
 
   var row = zeros
   for lane in 0..lanes { row[lane] = totals[lane] + bias }
@@ -68,6 +187,13 @@ inline fn with_bias(totals: [F32], bias: F32) -> Row {
 
 // The largest of each window, in the first half of the lanes.
 inline fn pooled(above: Row, below: Row) -> Row {
+  claim every at in 0..lanes / 2 {
+    identical(
+      result[at],
+      max(max(above[2 * at], below[2 * at]), max(above[2 * at + 1], below[2 * at + 1])),
+    )
+  }
+
   var larger = zeros, row = zeros
   for lane in 0..lanes { larger[lane] = max(above[lane], below[lane]) }
   for lane in 0..lanes {
@@ -75,4 +201,11 @@ inline fn pooled(above: Row, below: Row) -> Row {
   }
 
   row
+}
+
+proof fn counts_on(first: Int, lane: Int, width: Int) {
+  require first >= 0, lane >= 0, width >= 1
+
+  claim (first + lane) / width == first / width + (first % width + lane) / width
+  claim (first + lane) % width == (first % width + lane) % width
 }

@@ -17,10 +17,12 @@ pub spec fn plain_dot(weights: [F32], values: [F32], interval: Int) -> F32 {
   require weights.size == values.size, interval >= 1
 
   claim identical(result, total_from(weights, values, interval, 0, 0.0))
+  claim not identical(result, -0.0)
 
   var total = F32(0), partial = F32(0), start = 0
   for i, value in values {
     invariant 0 <= start <= i < start + interval and (start == i or i < values.size)
+    invariant not identical(total, -0.0)
     invariant identical(partial, partial_sum(weights, values, start, i))
     invariant identical(
       total_from(weights, values, interval, start, total),
