@@ -114,14 +114,7 @@ internal simd fn Convolution.apply(
           edit totals[..bits.size * lanes],
         )
         edit channels = output[first * pixels..][..count * pixels]
-        for index in 0..tiles by finish.side() {
-          finish.store(
-            totals[index * count * lanes..][..finish.side() * count * lanes],
-            biases,
-            start + index,
-            edit channels,
-          )
-        }
+        finish.store_tiles(totals[..bits.size * lanes], biases, start, tiles, edit channels)
       }
     }
   }

@@ -10,7 +10,8 @@ part proofs/estimates
 import half { F16 }
 import masks
 import ./bound {
-  estimate_of, high_of, is_bounded, low_of, margin_of, squares_of, weighted_squares_of,
+  bound_holds, can_bound, estimate_of, high_of, is_bounded, low_of, margin_of, squares_of,
+  weighted_squares_of,
 }
 import ./bundles { has_lane }
 import ./finish { Finish }

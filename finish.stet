@@ -1,5 +1,7 @@
 // What becomes of a convolution's totals. A ReLU and a 2x2 max pooling that follow it are done
 // here too, so that the outputs before them never need a buffer.
+part proofs/finish
+
 import half { F16 }
 import ./columns { Tile }
 import ./pairs { Row, lanes, zeros }
@@ -55,42 +57,101 @@ pub spec fn Finish.output(self, totals: [F32; 4], bias: F32) -> F16 {
   F16.from_f32(max(largest, if @has_relu { 0.0 } else { -F32.infinity() }))
 }
 
-// The window for a filter's output number `at`, among the totals that `store` is given.
-pub spec fn Finish.window(self, totals: [F32], filters: Int, filter: Int, at: Int) -> [F32; 4] {
-  require totals.size == filters * @side() * lanes, 0 <= filter < filters, 0 <= at < lanes / @side()
-
-  if not @has_pooling { return [totals[filter * lanes + at]; 4] }
-  (above, below) = (filter * lanes + 2 * at, (filters + filter) * lanes + 2 * at)
-  [totals[above], totals[below], totals[above + 1], totals[below + 1]]
+// The number of each channel's outputs that come before tile `index`.
+pub spec fn Finish.outputs_before(self, index: Int) -> Int {
+  if @has_pooling { index * lanes / 4 } else { index * lanes }
 }
 
-// Whether a channel has its outputs from `start` on, and the ones before those are as they were.
-pub spec fn Finish.is_stored(
+// A filter's output number `at`, among the totals of several tiles.
+pub spec fn Finish.output_at(self, totals: [F32], biases: [F16], filter: Int, at: Int) -> F16 {
+  opaque
+
+  require 0 <= filter < biases.size, at >= 0
+
+  (row, lane) = if @has_pooling {
+    (at / 8 * 2 * biases.size + filter, at % 8 * 2)
+  } else {
+    (at / lanes * biases.size + filter, at % lanes)
+  }
+
+  (above, below, right) = (row * lanes + lane, (row + biases.size) * lanes + lane, @side() - 1)
+  total = totals.get(above) else 0.0
+  window = if @has_pooling {
+    [
+      total,
+      totals.get(below) else 0.0,
+      totals.get(above + right) else 0.0,
+      totals.get(below + right) else 0.0,
+    ]
+  } else {
+    [total; 4]
+  }
+
+  @output(window, biases[filter].to_f32())
+}
+
+// Whether each channel has the outputs of the tiles from `start` up to `end`, and has kept the ones
+// before those.
+pub spec fn Finish.has_stored(
   self,
   totals: [F32],
   biases: [F16],
-  filter: Int,
   start: Int,
+  end: Int,
+  pixels: Int,
   before: [F16],
-  channel: [F16],
+  output: [F16],
 ) -> Bool {
-  totals.size == biases.size * @side() * lanes
-    and 0 <= filter < biases.size
-    and before.size == channel.size
-    and every pixel in 0..min(channel.size, start + lanes / @side()) {
-      channel[pixel]
-        == if pixel < start {
-          before[pixel]
-        } else {
-          @output(@window(totals, biases.size, filter, pixel - start), biases[filter].to_f32())
-        }
+  before.size == biases.size * pixels
+    and output.size == before.size
+    and every filter in 0..biases.size {
+      every pixel in 0..min(pixels, @outputs_before(end)) {
+        at = pixel - @outputs_before(start)
+        output[filter * pixels + pixel]
+          == if at < 0 {
+            before[filter * pixels + pixel]
+          } else {
+            @output_at(totals, biases, filter, at)
+          }
+      }
     }
+}
+
+// Writes the outputs of `tiles` tiles, from `start` on. `totals` has a row for each filter of each.
+pub inline fn Finish.store_tiles(
+  self,
+  totals: [F32],
+  biases: [F16],
+  start: Size,
+  tiles: Size,
+  edit output: [F16],
+) {
+  spec pixels = (old output).size / biases.size
+  proved require 1 <= biases.size <= lanes, tiles <= 64, totals.size == tiles * biases.size * lanes
+  proved require output.size % biases.size == 0, start % @side() == 0, tiles % @side() == 0
+  proved require @outputs_before(start + tiles - @side()) <= output.size / biases.size
+
+  claim @has_stored(totals, biases, start, start + tiles, pixels, old output, output)
+
+  for index in 0..tiles by @side() {
+    invariant index % @side() == 0
+      and @has_stored(totals, biases, start, start + index, pixels, old output, output)
+
+    spec before = output
+    @store(
+      totals[index * biases.size * lanes..][..@side() * biases.size * lanes],
+      biases,
+      start + index,
+      edit output,
+    )
+    proof @stores_more(totals, biases, start, index, pixels, old output, before, output)
+  }
 }
 
 // Writes the outputs of tile `index`, and with pooling of the one below it too. `totals` has a row
 // for each filter of each of those tiles, and `output` has a channel for each filter. Tiles have
 // to be stored in order.
-pub simd fn Finish.store(self, totals: [F32], biases: [F16], index: Size, edit output: [F16]) {
+simd fn Finish.store(self, totals: [F32], biases: [F16], index: Size, edit output: [F16]) {
   require totals.size == biases.size * @side() * lanes, biases.size >= 1
 
   spec size = output.size / biases.size
@@ -201,11 +262,4 @@ inline fn pooled(above: Row, below: Row) -> Row {
   }
 
   row
-}
-
-proof fn counts_on(first: Int, lane: Int, width: Int) {
-  require first >= 0, lane >= 0, width >= 1
-
-  claim (first + lane) / width == first / width + (first % width + lane) / width
-  claim (first + lane) % width == (first % width + lane) % width
 }

@@ -250,3 +250,81 @@ proof fn Contest.keeps(
   unfold keeps_contenders(self, first, before)
   unfold keeps_contenders(self, first, wanted)
 }
+
+// Whether the bound applies to every total of a filter, and the spread is that filter's.
+pub spec fn Contest.is_fair(self, filter: Int, steps: Int) -> Bool {
+  0 <= filter < @biases.size
+    and 1 <= steps <= 64
+    and @biases[filter].to_f32().is_finite()
+    and identical(
+      @spreads[filter],
+      weighted_squares_of(filter_in(@block, filter), steps, @size()).sqrt(),
+    )
+    and every tile in 0..@tiles {
+      every lane in 0..lanes {
+        can_bound(filter_in(@block, filter), @patch(tile, lane), steps)
+      }
+    }
+}
+
+// Corner `k` of a window, in the order of `Finish.output`.
+pub spec fn Contest.corner(self, tile: Int, lane: Int, k: Int) -> (Int, Int) {
+  if @finish.has_pooling { (tile + k % 2, lane + k / 2) } else { (tile, lane) }
+}
+
+// An output is the same without the totals that aren't contenders.
+pub proof fn Contest.only_drops_losers(
+  self,
+  steps: Int,
+  tile: Int,
+  filter: Int,
+  lane: Int,
+  totals: [F32; 4],
+  kept: [F32; 4],
+) {
+  require bound_holds(), @is_fair(filter, steps), @has(tile, filter, lane)
+  require not @finish.has_pooling or (tile % 2 == 0 and lane % 2 == 0 and tile + 1 < @tiles)
+  require every k in 0..4 {
+    (at, pixel) = @corner(tile, lane, k)
+    identical(totals[k], plain_dot(filter_in(@block, filter), @patch(at, pixel), steps))
+      and (identical(kept[k], totals[k])
+        or (kept[k] == -F32.infinity() and not @is_contender(at, filter, pixel)))
+  }
+
+  claim @finish.output(kept, @biases[filter].to_f32())
+    == @finish.output(totals, @biases[filter].to_f32())
+
+  bias = @biases[filter].to_f32()
+  prove every k in 0..4 {
+    (at, pixel) = @corner(tile, lane, k)
+    @low(at, filter, pixel) <= totals[k] <= @high(at, filter, pixel)
+      and not identical(totals[k], -0.0)
+  } by {
+    @is_in_range(steps, @corner(tile, lane, k).0, filter, @corner(tile, lane, k).1)
+  }
+
+  prove every k in 0..4 {
+    @is_contender(@corner(tile, lane, k).0, filter, @corner(tile, lane, k).1)
+      or (@finish.has_relu and totals[k] < -bias)
+      or totals[k] < totals[0]
+      or totals[k] < totals[1]
+      or totals[k] < totals[2]
+      or totals[k] < totals[3]
+  } by {
+    unfold @is_contender(@corner(tile, lane, k).0, filter, @corner(tile, lane, k).1)
+  }
+
+  @finish.ignores_losers(totals, kept, bias)
+}
+
+proof fn Contest.is_in_range(self, steps: Int, tile: Int, filter: Int, lane: Int) {
+  require bound_holds(), @is_fair(filter, steps), @has(tile, filter, lane)
+
+  claim @low(tile, filter, lane)
+    <= plain_dot(filter_in(@block, filter), @patch(tile, lane), steps)
+    <= @high(tile, filter, lane)
+
+  unfold bound_holds()
+  prove can_bound(filter_in(@block, filter), @patch(tile, lane), steps)
+  prove is_bounded(filter_in(@block, filter), @patch(tile, lane), steps)
+}
