@@ -69,6 +69,8 @@ pub fn check(
   var halves = copy image, singles = image.map(value => value.to_f32())
   var layers = List<LayerReport>(), stage = stage_at(network, 0), stage_input = copy image
   for index, layer in network.layers {
+    invariant stage.is_in(network)
+
     // A run skips the outputs inside a stage, so those layers are run alone. The last one's outputs
     // come from the whole stage, so that they're the ones that a run goes on with.
     if index + 1 < stage.end {
@@ -90,6 +92,7 @@ pub fn check(
 
 fn half_outputs(network: Network, stage: Stage, input: [F16], interval: Interval) -> List<F16> {
   require stage.end <= network.layers.size, input.size == network.shapes[stage.start].size()
+  proved require stage.is_in(network)
 
   claim result.size == network.shapes[stage.end].size()
 

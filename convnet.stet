@@ -15,6 +15,12 @@ import ./multiply
 import ./network as networks
 import ./pooling
 import ./shapes
+import ./finish
+import ./columns
+
+pub type Tile = columns.Tile
+
+pub type Finish = finish.Finish
 
 pub type InputCount = dense.InputCount
 

@@ -1,13 +1,23 @@
+part proofs/preparing, proofs/convolution
+
 import half { F16 }
-import ./blocks { transpose }
-import ./bundles { capacity }
-import ./columns { unroll }
-import ./estimates { can_estimate, rule_out, spreads_of }
+import ./arithmetic { arithmetic_holds }
+import ./blocks { is_moved, transpose }
+import ./bound { bound_holds, can_bound, weighted_squares_of }
+import ./bundles { capacity, has_lane }
+import ./columns { Tile, unroll }
+import ./dots { applies }
+import ./estimates { Contest, can_estimate, keeps_contenders, rule_out, spreads_of }
 import ./finish { Finish }
 import ./matrix { peak_of }
-import ./multiply { Interval, Sums, multiply }
+import ./multiply { Interval, Sums, filter_in, lane_in, methods_apply, multiply }
 import ./pairs { Method, Row, is_safe, lanes, method_for, zeros }
-import ./shapes { Extent, Shape, Window }
+import ./peaks {
+  careful_applies, covers, is_covered, is_under, is_under_the_larger, method_suits,
+  suited_method_applies, suits, zero_is_covered,
+}
+import ./plain { interval_is_capped, patch_of, plain_dot, singles_of, window_value }
+import ./shapes { Extent, Shape, Window, max_extent }
 
 // Each filter makes one channel of the output. The weights are in PyTorch's order: by filter, then
 // channel, then row, then column.
@@ -59,6 +69,66 @@ fn Convolution.tiles_at_once(self) -> Size {
   if @patch_size() > 150 { 2 } else if @filters > lanes / 2 { 4 } else { max_tiles }
 }
 
+spec fn Convolution.weights_of(self, filter: Int) -> [F32] {
+  opaque
+
+  require 0 <= filter < @filters
+
+  claim result.size == @patch_size()
+  claim every at in 0..@patch_size() {
+    identical(result[at], @weights[filter * @patch_size() + at].to_f32())
+  }
+
+  singles_of(@weights[filter * @patch_size()..][..@patch_size()])
+}
+
+// The plain loop's total for a filter, on the patch for this row and column of the convolution.
+pub spec fn Convolution.plain_total(
+  self,
+  input: [F16],
+  shape: Shape,
+  filter: Int,
+  row: Int,
+  column: Int,
+  interval: Interval,
+) -> F32 {
+  require shape.channels == @channels, 0 <= filter < @filters
+
+  plain_dot(@weights_of(filter), patch_of(input, shape, @window, row, column), interval)
+}
+
+// What an output is, in this row and column after any pooling.
+pub spec fn Convolution.plain_output(
+  self,
+  finish: Finish,
+  input: [F16],
+  shape: Shape,
+  filter: Int,
+  row: Int,
+  column: Int,
+  interval: Interval,
+) -> F16 {
+  opaque
+
+  require shape.channels == @channels, 0 <= filter < @filters
+
+  (top, left) = if finish.has_pooling { (2 * row, 2 * column) } else { (row, column) }
+  (bottom, right) = (top + finish.side() - 1, left + finish.side() - 1)
+  totals = [
+    @plain_total(input, shape, filter, top, left, interval),
+    @plain_total(input, shape, filter, bottom, left, interval),
+    @plain_total(input, shape, filter, top, right, interval),
+    @plain_total(input, shape, filter, bottom, right, interval),
+  ]
+
+  finish.output(totals, @biases[filter].to_f32())
+}
+
+// What the proof of a convolution's outputs rests on. Only a ReLU or pooling brings in the bound.
+pub spec fn assumptions_hold(finish: Finish) -> Bool {
+  arithmetic_holds() and (bound_holds() or not (finish.has_relu or finish.has_pooling))
+}
+
 // Each lane is a pixel of the output, since a small network has many more of those than filters.
 // `output_shape` is the shape after any pooling.
 internal simd fn Convolution.apply(
@@ -75,48 +145,157 @@ internal simd fn Convolution.apply(
   require output_shape.channels == @filters, output.size == output_shape.size()
   require scratch.fits(@scratch_size())
 
-  tested claim never panics
+  proved require output_shape.height * finish.side() <= max_extent
+  proved require output_shape.width * finish.side() <= max_extent
+
+  claim never panics
+  claim scratch.columns.size == (old scratch).columns.size
+    and scratch.blocks.size == (old scratch).blocks.size
+    and scratch.methods.size == (old scratch).methods.size
+  claim if assumptions_hold(finish) {
+    every filter in 0..@filters {
+      every pixel in 0..output_shape.pixels() {
+        (row, column) = (pixel / output_shape.width, pixel % output_shape.width)
+        output[filter * output_shape.pixels() + pixel]
+          == @plain_output(finish, input, input_shape, filter, row, column, interval)
+      }
+    }
+  }
 
   (pixels, size) = (output_shape.pixels(), @patch_size())
   (tile_count, steps) = (finish.tile_count(output_shape), min(interval, size))
+  at_once = @tiles_at_once()
+  proof @has_room(scratch)
+  spec job = Job { layer: self, finish, input, input_shape, output_shape, interval }
+
   var sums = Sums.new(), totals = [F32(0); capacity * lanes], wanted = [u16(0); capacity]
+  proof job.begins(output)
   for base in 0..@filters by max_blocks * lanes {
+    invariant job.has_channels(output, base)
+
     filters = min(max_blocks * lanes, @filters - base)
     spreads = @prepare(finish, base, filters, input, steps, edit scratch)
-    for start in 0..tile_count by @tiles_at_once() {
-      tiles = min(@tiles_at_once(), tile_count - start)
+    spec (blocks, all_methods) = (scratch.blocks, scratch.methods)
+    proof job.begins_filters(output, base, filters)
+    for start in 0..tile_count by at_once {
+      invariant start % 2 == 0 and job.has_outputs(output, base, base, base + filters, start, start)
+
+      tiles = min(at_once, tile_count - start)
       edit columns = scratch.columns[..tiles * size]
       var counts = [Size(0); max_tiles]
       for index in 0..tiles {
+        invariant every done in 0..index {
+          job.is_tile(start + done, columns.chunk(done, size))
+            and counts[done] == job.count(start + done)
+        }
+
+        spec before = columns
         tile = finish.tile(output_shape, start + index)
         unroll(input, input_shape, @window, tile, edit columns.chunk(index, size))
         counts[index] = tile.count
+        proof job.unrolls(start + index, tile, columns.chunk(index, size))
+        prove every done in 0..index {
+          identical(columns.chunk(done, size), before.chunk(done, size))
+        }
       }
 
+      spec batch = Batch {
+        job,
+        base,
+        filters,
+        blocks,
+        methods: all_methods,
+        spreads,
+        start,
+        tiles,
+        columns,
+      }
+
+      proof job.begins_tiles(output, base, filters, start, start + tiles)
       for block in 0..filters.ceil_div(lanes) {
+        invariant job.has_outputs(
+          output,
+          base,
+          base + block * lanes,
+          base + filters,
+          start,
+          start + tiles,
+        )
+
         (first, count) = (base + block * lanes, min(lanes, filters - block * lanes))
         (weights, biases) = (scratch.blocks.chunk(block, size * lanes), @biases[first..][..count])
         edit bits = wanted[..tiles * count]
-        for index in 0..tiles { bits.chunk(index, count).fill(u16((1 << counts[index]) - 1)) }
+        want_all(counts[..tiles], count, edit bits)
+        spec all = bits
         if spreads is some(known) {
           rule_out(finish, weights, known[block], biases, columns, edit bits)
         }
 
         methods = scratch.methods.chunk(block, size)
-        multiply(
-          weights,
-          count,
-          columns,
-          methods,
-          interval,
-          bits,
-          edit sums,
-          edit totals[..bits.size * lanes],
+        proof batch.has_methods(block)
+        edit found = totals[..bits.size * lanes]
+        multiply(weights, count, columns, methods, interval, bits, edit sums, edit found)
+
+        spec earlier = output
+        finish.store_tiles(
+          found,
+          biases,
+          start,
+          tiles,
+          edit output[first * pixels..][..count * pixels],
         )
-        edit channels = output[first * pixels..][..count * pixels]
-        finish.store_tiles(totals[..bits.size * lanes], biases, start, tiles, edit channels)
+        proof batch.gives_outputs(block, all, bits, found)
+        proof job.stores(
+          earlier,
+          output,
+          found,
+          base,
+          first,
+          count,
+          base + filters,
+          start,
+          start + tiles,
+        )
+      }
+
+      proof job.ends_tiles(
+        output,
+        base,
+        filters,
+        base + filters.ceil_div(lanes) * lanes,
+        start,
+        start + tiles,
+      )
+    }
+
+    proof job.ends_filters(output, base, filters)
+  }
+
+  proof job.ends(output)
+}
+
+// Sets a bit for each of each tile's pixels, for each of its filters.
+inline fn want_all(counts: [Size], filters: Size, edit bits: [u16]) {
+  proved require filters >= 1,
+    bits.size == counts.size * filters,
+    every count in counts { count <= lanes }
+
+  claim every index, count in counts {
+    every filter in 0..filters {
+      every lane in 0..count { has_lane(bits[index * filters + filter], lane) }
+    }
+  }
+
+  for index, count in counts {
+    invariant every done in 0..index {
+      every filter in 0..filters {
+        every lane in 0..counts[done] { has_lane(bits[done * filters + filter], lane) }
       }
     }
+
+    mask = u16((1 << count) - 1)
+    prove every lane in 0..count { has_lane(mask, lane) } by { cases count }
+    bits.chunk(index, filters).fill(mask)
   }
 }
 
@@ -131,52 +310,141 @@ simd fn Convolution.prepare(
   steps: Size,
   edit scratch: Scratch,
 ) -> [Row; max_blocks]? {
-  (size, area, blocks) = (@patch_size(), @window.area(), filters.ceil_div(lanes))
+  proved require 1 <= filters <= max_blocks * lanes,
+    base + filters <= @filters,
+    1 <= steps <= @patch_size()
+  proved require input.size % @channels == 0,
+    filters.ceil_div(lanes) * @patch_size()
+      <= min(scratch.methods.size, scratch.blocks.size / lanes)
+
+  claim never panics
+  claim scratch.columns.size == (old scratch).columns.size
+    and scratch.blocks.size == (old scratch).blocks.size
+    and scratch.methods.size == (old scratch).methods.size
+  claim @is_prepared(finish, base, filters, input, steps, scratch.blocks, scratch.methods, result)
+
+  (size, blocks) = (@patch_size(), filters.ceil_div(lanes))
+  prove size <= 1 << 44
   weights = @weights[base * size..][..filters * size]
-  for block in 0..blocks {
-    transpose(
-      weights.chunk_up_to(block, size * lanes),
-      size,
-      edit scratch.blocks.chunk(block, size * lanes),
-    )
-  }
+  regroup(weights, filters, size, edit scratch.blocks)
+  proof @has_weights_of(base, filters, weights, scratch.blocks)
 
-  var largest = F32(0), heaviest = peak_of(weights).to_f32()
-  for channel in 0..@channels {
-    peak = peak_of(input.chunk(channel, input.size / @channels)).to_f32()
-    largest = max(largest, peak)
-    for block in 0..blocks {
-      first = block * size + channel * area
-      rows = scratch.blocks[first * lanes..][..area * lanes]
-      choose_methods(rows, heaviest, peak, edit scratch.methods[first..][..area])
-    }
-  }
-
-  if not is_safe(largest * heaviest, steps) {
+  heaviest = peak_of(weights)
+  largest = @choose_all(blocks, input, scratch.blocks, heaviest, edit scratch.methods)
+  if not is_safe(largest * heaviest.to_f32(), steps) {
     scratch.methods.fill(:general)
+    proof @methods_are_good(
+      base, filters, input, steps, scratch.blocks, scratch.methods, heaviest, largest,
+    )
     return none
   }
 
+  proof @methods_are_good(
+    base, filters, input, steps, scratch.blocks, scratch.methods, heaviest, largest,
+  )
   if not can_estimate(finish, size, steps, @biases[base..][..filters]) { return none }
   var spreads = [zeros; max_blocks]
   for block in 0..blocks {
+    invariant every done in 0..block {
+      are_spreads(scratch.blocks.chunk(done, size * lanes), steps, spreads[done])
+    }
+
     spreads[block] = spreads_of(scratch.blocks.chunk(block, size * lanes), steps)
   }
 
   spreads
 }
 
+inline fn regroup(weights: [F16], filters: Size, size: Size, edit blocks: [F16]) {
+  proved require 1 <= filters <= max_blocks * lanes, size >= 1, weights.size == filters * size
+  proved require filters.ceil_div(lanes) * size * lanes <= blocks.size
+
+  claim is_regrouped(weights, size, blocks, filters.ceil_div(lanes))
+
+  for block in 0..filters.ceil_div(lanes) {
+    invariant is_regrouped(weights, size, blocks, block)
+
+    spec before = blocks
+    transpose(
+      weights.chunk_up_to(block, size * lanes),
+      size,
+      edit blocks.chunk(block, size * lanes),
+    )
+    prove every done in 0..block {
+      blocks.chunk(done, size * lanes) == before.chunk(done, size * lanes)
+    }
+  }
+}
+
+// Picks the methods of a layer that's safe, and returns the size of the input's largest value.
+inline fn Convolution.choose_all(
+  self,
+  count: Size,
+  input: [F16],
+  blocks: [F16],
+  heaviest: F16,
+  edit methods: [Method?],
+) -> F32 {
+  proved require count <= max_blocks,
+    input.size % @channels == 0,
+    count * @patch_size() <= min(methods.size, blocks.size / lanes)
+  proved require every at in 0..count * @patch_size() * lanes { covers(heaviest, blocks[at]) }
+
+  claim @has_peak(input, @channels, result)
+  claim every block in 0..count { @has_chosen(input, blocks, methods, block, @channels) }
+
+  (size, area) = (@patch_size(), @window.area())
+  var largest = F32(0)
+  proof @has_no_peak_yet(input)
+  for channel in 0..@channels {
+    invariant @has_peak(input, channel, largest)
+    invariant every block in 0..count { @has_chosen(input, blocks, methods, block, channel) }
+
+    peak = peak_of(input.chunk(channel, input.size / @channels))
+    proof @takes_in_channel(input, channel, largest, peak)
+    largest = max(largest, peak.to_f32())
+    for block in 0..count {
+      invariant every each in 0..count {
+        @has_chosen(input, blocks, methods, each, if each < block { channel + 1 } else { channel })
+      }
+
+      spec before = methods
+      first = block * size + channel * area
+      prove first + area <= count * size
+      rows = blocks[first * lanes..][..area * lanes]
+      choose_methods(rows, heaviest, peak.to_f32(), edit methods[first..][..area])
+      proof @chooses(input, blocks, before, methods, count, block, channel, peak.to_f32())
+    }
+  }
+
+  largest
+}
+
 // Picks a method for each of one channel's rows, given the sizes of the largest weight and of the
 // channel's largest value. A channel of zeros needs none.
-inline fn choose_methods(rows: [F16], heaviest: F32, peak: F32, edit methods: [Method?]) {
+inline fn choose_methods(rows: [F16], heaviest: F16, peak: F32, edit methods: [Method?]) {
   require rows.size == methods.size * lanes
+  proved require every weight in rows { covers(heaviest, weight) }
+
+  claim every at, method in methods { suits_row(method, rows.chunk(at, lanes), peak) }
 
   for at in 0..methods.size {
     methods[at] = if peak == 0.0 { none } else { :quick }
   }
 
-  if method_for(heaviest * peak, true) is :quick { return }
+  if method_for(heaviest.to_f32() * peak, true) is :quick {
+    prove every at, method in methods { suits_row(method, rows.chunk(at, lanes), peak) } by {
+      picks_for_row(rows.chunk(at, lanes), heaviest, peak)
+    }
+
+    return
+  }
+
   for at in 0..methods.size {
-    methods[at] = method_for(peak_of(rows.chunk(at, lanes)).to_f32() * peak, true)
+    invariant every done in 0..at { suits_row(methods[done], rows.chunk(done, lanes), peak) }
+
+    row_peak = peak_of(rows.chunk(at, lanes))
+    methods[at] = method_for(row_peak.to_f32() * peak, true)
+    proof picks_for_row(rows.chunk(at, lanes), row_peak, peak)
   }
 }

@@ -9,6 +9,7 @@ part proofs/estimates
 
 import half { F16 }
 import masks
+import ./arithmetic { arithmetic_holds }
 import ./bound {
   bound_holds, can_bound, estimate_of, high_of, is_bounded, low_of, margin_of, squares_of,
   weighted_squares_of,
@@ -18,11 +19,24 @@ import ./finish { Finish }
 import ./matrix { peak_of, widen }
 import ./multiply { filter_in, lane_in }
 import ./pairs { Row, lanes, zeros }
+import ./peaks { is_finite_under }
 import ./plain { plain_dot }
 
 // Whether estimates can rule anything out, given that no sum overflows. Beyond these sizes the
 // bound would need more slack.
 pub fn can_estimate(finish: Finish, patch_size: Size, interval: Size, biases: [F16]) -> Bool {
+  claim if result {
+    (finish.has_relu or finish.has_pooling) and patch_size <= 16_384 and interval <= 64
+  }
+
+  claim if result and arithmetic_holds() {
+    every bias in biases { bias.to_f32().is_finite() }
+  } by {
+    prove every bias in biases { bias.to_f32().is_finite() } by {
+      is_finite_under(peak_of(biases), bias)
+    }
+  }
+
   (finish.has_relu or finish.has_pooling)
     and patch_size <= 16_384
     and interval <= 64

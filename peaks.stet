@@ -63,6 +63,95 @@ pub proof fn method_applies(a: F32, b: F32, tight: (F32, F32), loose: (F32, F32)
   unfold applies(none, a, b, steps, safe)
 }
 
+// Whether a method of a safe layer can take this product, apart from its being safe.
+pub spec fn suits(method: Method?, weight: F32, value: F32) -> Bool {
+  opaque
+
+  match method {
+    some(:general) => false
+    some(:careful) => true
+    some(:quick) => weight.abs() * value.abs() < 1.0
+    none => value == 0.0
+  }
+}
+
+pub proof fn method_suits(weight: F32, value: F32, weight_peak: F32, peak: F32) {
+  require is_under(weight, weight_peak), is_under(value, peak)
+
+  claim suits(method_for(weight_peak * peak, true), weight, value)
+  claim if peak == 0.0 { suits(none, weight, value) }
+
+  if weight_peak * peak < 1.0 { product_is_under(weight, value, weight_peak, peak) }
+  unfold is_under(value, peak)
+  unfold suits(method_for(weight_peak * peak, true), weight, value)
+  unfold suits(none, weight, value)
+}
+
+pub proof fn suited_method_applies(
+  method: Method?,
+  a: F32,
+  b: F32,
+  a_peak: F32,
+  b_peak: F32,
+  steps: Size,
+) {
+  safe = is_safe(b_peak * a_peak, steps)
+
+  require 1 <= steps <= 1 << 44, is_under(a, a_peak), is_under(b, b_peak)
+
+  claim if safe and suits(method, a, b) { applies(method, a, b, steps, true) }
+  claim applies(:general, a, b, steps, false)
+
+  method_applies(a, b, (a_peak, b_peak), (a_peak, b_peak), steps)
+  unfold is_under(a, a_peak)
+  unfold is_under(b, b_peak)
+  unfold suits(method, a, b)
+  unfold applies(method_for(a_peak * b_peak, safe), a, b, steps, safe)
+  unfold applies(method, a, b, steps, true)
+  unfold applies(:general, a, b, steps, false)
+}
+
+// The careful method takes whatever another safe one does.
+pub proof fn careful_applies(method: Method?, a: F32, b: F32, steps: Size) {
+  require 1 <= steps <= 1 << 44, applies(method, a, b, steps, true)
+
+  claim applies(:careful, a, b, steps, true)
+
+  unfold applies(method, a, b, steps, true)
+  unfold applies(:careful, a, b, steps, true)
+}
+
+pub proof fn is_under_the_larger(x: F32, peak: F32, other: F32) {
+  require is_under(x, peak), is_under(0.0, other)
+
+  claim is_under(x, max(peak, other)) and is_under(x, max(other, peak))
+
+  unfold is_under(x, peak)
+  unfold is_under(0.0, other)
+  unfold is_under(x, max(peak, other))
+  unfold is_under(x, max(other, peak))
+}
+
+pub proof fn zero_is_covered(peak: F16) {
+  require arithmetic_holds(), peak.bits() <= 0x7fff
+
+  claim is_under(0.0, peak.to_f32()) and is_under(0.0, 0.0)
+
+  prove identical(F16.from_bits(0).to_f32(), 0.0)
+
+  is_covered(peak, F16.from_bits(0))
+  is_covered(F16.from_bits(0), F16.from_bits(0))
+}
+
+pub proof fn is_finite_under(peak: F16, value: F16) {
+  require arithmetic_holds(), covers(peak, value), peak.to_f32().is_finite()
+
+  claim value.to_f32().is_finite()
+
+  is_covered(peak, value)
+  unfold is_under(value.to_f32(), peak.to_f32())
+}
+
 proof fn peaks_have_no_sign(a: F32, b: F32, a_peak: F32, b_peak: F32) {
   require is_under(a, a_peak), is_under(b, b_peak)
 
@@ -85,7 +174,7 @@ proof fn is_within_limit(product: F32, steps: Size) {
   unfold product_limit(steps)
 }
 
-proof fn product_is_under(a: F32, b: F32, a_peak: F32, b_peak: F32) {
+pub proof fn product_is_under(a: F32, b: F32, a_peak: F32, b_peak: F32) {
   require is_under(a, a_peak), is_under(b, b_peak), a_peak * b_peak <= 31_000.0
 
   claim a.abs() <= 65_504.0 and b.abs() <= 65_504.0 and a.abs() * b.abs() <= a_peak * b_peak

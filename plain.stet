@@ -107,6 +107,28 @@ pub spec fn window_value(
   padded_value(image, shape, line / window.down.kernel, top + line % window.down.kernel, left + x)
 }
 
+// The values that the window covers, for the output in this row and column.
+pub spec fn patch_of(image: [F16], shape: Shape, window: Window, row: Int, column: Int) -> [F32] {
+  opaque
+  spec (top, left) = (window.down.corner(row), window.across.corner(column))
+
+  claim result.size == shape.channels * window.area()
+  claim every at in 0..result.size {
+    identical(result[at], window_value(image, shape, window, top, left, at))
+  }
+
+  range_list(0, shape.channels * window.area()).map(
+    at => window_value(
+      image,
+      shape,
+      window,
+      window.down.corner(row),
+      window.across.corner(column),
+      at,
+    )
+  )
+}
+
 // A patch goes channel by channel, and row by row.
 pub proof fn window_order(
   image: [F16],

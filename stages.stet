@@ -1,8 +1,10 @@
 // A stage is a layer, or a convolution together with the layers that its Finish stands for.
+part proofs/stages
+
 import half { F16 }
 import ./convolution { Scratch, ScratchSize }
 import ./finish { Finish }
-import ./layers { Layer }
+import ./layers { Layer, expected_shape }
 import ./multiply { Interval }
 import ./network { Network }
 import ./pooling { pool }
@@ -11,14 +13,43 @@ import ./shapes { Window }
 // The layers from `start` up to `end`.
 pub data Stage { start: Size, end: Size, finish: Finish = Finish {} } where start < end
 
+// The Finish that stands for the layers after `start` and before `end`, if there is one.
+spec fn finish_of(network: Network, start: Int, end: Int) -> Finish? {
+  require 0 <= start < end <= network.layers.size
+  decreases end - start
+
+  if end == start + 1 { return Finish {} }
+  finish = try finish_of(network, start, end - 1)
+  match network.layers[end - 1] {
+    :relu => Finish { ..finish, has_relu: true }
+    :pool(:max, window)
+      if window == Window.square(2, stride: 2) and not finish.has_pooling => Finish {
+        ..finish,
+        has_pooling: true,
+      }
+    else => none
+  }
+}
+
+pub spec fn Stage.is_in(self, network: Network) -> Bool {
+  @end <= network.layers.size
+    and finish_of(network, @start, @end) == @finish
+    and (@end == @start + 1 or network.layers[@start] is :convolution(_))
+}
+
 // The longest stage that begins with layer `start`.
 pub fn stage_at(network: Network, start: Size) -> Stage {
   require start < network.layers.size
 
-  claim result.start == start and result.end <= network.layers.size
+  claim never panics
+  claim terminates
+  claim result.start == start and result.end <= network.layers.size and result.is_in(network)
 
   var end = start + 1, finish = Finish {}
   while network.layers[start] is :convolution(_) and end < network.layers.size {
+    invariant start < end <= network.layers.size and finish_of(network, start, end) == finish
+    invariant end == start + 1 or network.layers[start] is :convolution(_)
+
     match network.layers[end] {
       :relu => finish.has_relu = true
       :pool(:max, window) if window == Window.square(2, stride: 2) and not finish.has_pooling => {
@@ -47,11 +78,16 @@ pub fn Stage.apply(
 ) {
   require @end <= network.layers.size, scratch.fits(scratch_size(network.layers[@start]))
   require input.size == network.shapes[@start].size(), output.size == network.shapes[@end].size()
+  proved require @is_in(network)
+
+  claim never panics
 
   (from, to) = (network.shapes[@start], network.shapes[@end])
   match network.layers[@start] {
-    :convolution(layer) =>
+    :convolution(layer) => {
+      proof shrinks_by_pooling(network, @start, @end, @finish)
       layer.apply(@finish, input, from, edit output, to, edit scratch, interval)
+    }
     :relu => {
       output.copy_from(input)
       relu(edit output)

@@ -1,0 +1,725 @@
+// Joins unrolling, the blocks, the estimates, the paired loop and storing into a layer's outputs.
+part of convolution
+
+// One call of `apply`.
+spec data Job {
+  layer: Convolution,
+  finish: Finish,
+  input: List<F16>,
+  input_shape: Shape,
+  output_shape: Shape,
+  interval: Interval,
+}
+  where input_shape.channels == layer.channels
+    and input.size == input_shape.size()
+    and output_shape.channels == layer.filters
+    and layer.patch_size() <= 1 << 44
+
+spec fn Job.size(self) -> Int { @layer.patch_size() }
+spec fn Job.steps(self) -> Int { min(@interval, @size()) }
+
+// The number of a tile's lanes that have a pixel.
+spec fn Job.count(self, tile: Int) -> Int {
+  min(lanes, @output_shape.pixels() * @finish.side() - tile / @finish.side() * lanes)
+}
+
+// The row and the column of the convolution that a tile's lane has.
+spec fn Job.pixel(self, tile: Int, lane: Int) -> (Int, Int) {
+  (at, across) = (tile / @finish.side() * lanes + lane, @output_shape.width * @finish.side())
+  (at / across * @finish.side() + tile % @finish.side(), at % across)
+}
+
+spec fn Job.patch(self, tile: Int, lane: Int) -> [F32] {
+  patch_of(@input, @input_shape, @layer.window, @pixel(tile, lane).0, @pixel(tile, lane).1)
+}
+
+spec fn Job.is_tile(self, tile: Int, rows: [Row]) -> Bool {
+  opaque
+
+  rows.size == @size() and every at in 0..rows.size {
+    every lane in 0..lanes {
+      identical(rows[at][lane], if lane < @count(tile) { @patch(tile, lane)[at] } else { 0.0 })
+    }
+  }
+}
+
+spec fn Job.output(self, filter: Int, pixel: Int) -> F16 {
+  require 0 <= filter < @layer.filters
+
+  (row, column) = (pixel / @output_shape.width, pixel % @output_shape.width)
+  @layer.plain_output(@finish, @input, @input_shape, filter, row, column, @interval)
+}
+
+// Whether every output is there for the filters before `end`.
+spec fn Job.has_channels(self, output: [F16], end: Int) -> Bool {
+  opaque
+
+  output.size == @output_shape.size() and every filter in 0..min(end, @layer.filters) {
+    every pixel in 0..@output_shape.pixels() {
+      if assumptions_hold(@finish) {
+        output[filter * @output_shape.pixels() + pixel] == @output(filter, pixel)
+      }
+    }
+  }
+}
+
+// Whether the filters before `base` have all their outputs, those before `next` have the outputs of
+// the tiles before `later`, and the rest before `end` have those of the tiles before `start`.
+spec fn Job.has_outputs(
+  self,
+  output: [F16],
+  base: Int,
+  next: Int,
+  end: Int,
+  start: Int,
+  later: Int,
+) -> Bool {
+  opaque
+
+  output.size == @output_shape.size() and every filter in 0..min(end, @layer.filters) {
+    every pixel in 0..@output_shape.pixels() {
+      is_done =
+        filter < base or pixel < @finish.outputs_before(if filter < next { later } else { start })
+      if assumptions_hold(@finish) and is_done {
+        output[filter * @output_shape.pixels() + pixel] == @output(filter, pixel)
+      }
+    }
+  }
+}
+
+proof fn Convolution.has_room(self, scratch: Scratch) {
+  require scratch.fits(@scratch_size()), scratch.blocks.size <= 1 << 48
+
+  claim @patch_size() <= 1 << 44
+  claim every count in 1..=min(max_blocks, @filters.ceil_div(lanes)) {
+    count * @patch_size() <= min(scratch.methods.size, scratch.blocks.size / lanes)
+  }
+}
+
+proof fn Job.begins(self, output: [F16]) {
+  require output.size == @output_shape.size()
+
+  claim @has_channels(output, 0)
+}
+
+proof fn Job.begins_filters(self, output: [F16], base: Int, filters: Int) {
+  require @has_channels(output, base)
+
+  claim @has_outputs(output, base, base, base + filters, 0, 0)
+
+  unfold @has_channels(output, base)
+  unfold @has_outputs(output, base, base, base + filters, 0, 0)
+}
+
+proof fn Job.begins_tiles(self, output: [F16], base: Int, filters: Int, start: Int, later: Int) {
+  require @has_outputs(output, base, base, base + filters, start, start)
+
+  claim @has_outputs(output, base, base, base + filters, start, later)
+
+  unfold @has_outputs(output, base, base, base + filters, start, start)
+  unfold @has_outputs(output, base, base, base + filters, start, later)
+}
+
+proof fn Job.ends_tiles(
+  self,
+  output: [F16],
+  base: Int,
+  filters: Int,
+  next: Int,
+  start: Int,
+  later: Int,
+) {
+  require next >= base + filters, @has_outputs(output, base, next, base + filters, start, later)
+
+  claim @has_outputs(output, base, base, base + filters, later, later)
+
+  unfold @has_outputs(output, base, next, base + filters, start, later)
+  unfold @has_outputs(output, base, base, base + filters, later, later)
+}
+
+proof fn Job.ends_filters(self, output: [F16], base: Int, filters: Int) {
+  tiles = @finish.tile_count(@output_shape)
+
+  require @has_outputs(output, base, base, base + filters, tiles, tiles)
+
+  claim @has_channels(output, base + filters)
+
+  prove @finish.outputs_before(tiles) >= @output_shape.pixels() by { cases @finish.has_pooling }
+  unfold @has_outputs(output, base, base, base + filters, tiles, tiles)
+  unfold @has_channels(output, base + filters)
+}
+
+proof fn Job.ends(self, output: [F16]) {
+  require @has_channels(output, @layer.filters)
+
+  claim output.size == @output_shape.size() and every filter in 0..@layer.filters {
+    every pixel in 0..@output_shape.pixels() {
+      if assumptions_hold(@finish) {
+        output[filter * @output_shape.pixels() + pixel] == @output(filter, pixel)
+      }
+    }
+  }
+
+  unfold @has_channels(output, @layer.filters)
+}
+
+proof fn Job.unrolls(self, index: Int, tile: Tile, rows: [Row]) {
+  require rows.size == @size(), tile.count == @count(index)
+  require every lane in 0..lanes {
+    (tile.row_of(lane), tile.column_of(lane)) == @pixel(index, lane)
+  }
+
+  require every at in 0..rows.size {
+    every lane in 0..lanes {
+      identical(
+        rows[at][lane],
+        if lane < tile.count {
+          tile.patch_value(@input, @input_shape, @layer.window, lane, at)
+        } else {
+          0.0
+        },
+      )
+    }
+  }
+
+  claim @is_tile(index, rows)
+
+  unfold @is_tile(index, rows)
+}
+
+// Whether `store_tiles` makes the right outputs of these totals, for `count` filters from `first`
+// on.
+spec fn Job.are_good(self, totals: [F32], first: Int, count: Int, start: Int, later: Int) -> Bool {
+  opaque
+
+  first >= 0 and count >= 0 and first + count <= @layer.filters and every filter in 0..count {
+    every pixel in @finish.outputs_before(start)..min(
+      @output_shape.pixels(),
+      @finish.outputs_before(later),
+    ) {
+      if assumptions_hold(@finish) {
+        @finish.output_at(
+          totals,
+          @layer.biases[first..][..count],
+          filter,
+          pixel - @finish.outputs_before(start),
+        ) == @output(first + filter, pixel)
+      }
+    }
+  }
+}
+
+proof fn Job.stores(
+  self,
+  before: [F16],
+  output: [F16],
+  totals: [F32],
+  base: Int,
+  first: Int,
+  count: Int,
+  end: Int,
+  start: Int,
+  later: Int,
+) {
+  pixels = @output_shape.pixels()
+
+  require 0 <= base <= first < end <= @layer.filters,
+    count == min(lanes, end - first),
+    0 <= start <= later
+  require before.size == @output_shape.size(), output.size == before.size
+  require @has_outputs(before, base, first, end, start, later),
+    @are_good(totals, first, count, start, later)
+  require output[..first * pixels] == before[..first * pixels],
+    output[first * pixels + count * pixels..] == before[first * pixels + count * pixels..]
+  require @finish.has_stored(
+    totals,
+    @layer.biases[first..][..count],
+    start,
+    later,
+    pixels,
+    before[first * pixels..][..count * pixels],
+    output[first * pixels..][..count * pixels],
+  )
+
+  claim @has_outputs(output, base, first + lanes, end, start, later)
+
+  unfold @has_outputs(before, base, first, end, start, later)
+  unfold @are_good(totals, first, count, start, later)
+  prove every filter in 0..end {
+    every pixel in 0..pixels {
+      is_done = filter < base
+        or pixel < @finish.outputs_before(if filter < first + lanes { later } else { start })
+      if assumptions_hold(@finish) and is_done {
+        output[filter * pixels + pixel] == @output(filter, pixel)
+      }
+    }
+  } by {
+    at = filter * pixels + pixel
+    if filter < first {
+      prove output[..first * pixels][at] == before[at]
+    } else if filter >= first + count {
+      prove output[first * pixels + count * pixels..][at - first * pixels - count * pixels]
+        == before[at]
+    } else {
+      prove output[first * pixels..][..count * pixels][(filter - first) * pixels + pixel]
+        == output[at]
+      prove before[first * pixels..][..count * pixels][(filter - first) * pixels + pixel]
+        == before[at]
+      prove output[at]
+        == if pixel < @finish.outputs_before(start) {
+          before[at]
+        } else {
+          @finish.output_at(
+            totals,
+            @layer.biases[first..][..count],
+            filter - first,
+            pixel - @finish.outputs_before(start),
+          )
+        }
+    }
+  }
+
+  unfold @has_outputs(output, base, first + lanes, end, start, later)
+}
+
+// Some prepared filters, and some unrolled tiles.
+spec type Batch {
+  job: Job,
+  base: Size,
+  filters: Size,
+  blocks: List<F16>,
+  methods: List<Method?>,
+  spreads: [Row; max_blocks]?,
+  start: Size,
+  tiles: Size,
+  columns: List<Row>,
+}
+  where 1 <= tiles <= max_tiles
+    and columns.size == tiles * job.layer.patch_size()
+    and start % 2 == 0
+    and (tiles % 2 == 0 or not job.finish.has_pooling)
+    and blocks.size <= 1 << 48
+    and methods.size <= 1 << 48
+    and columns.size <= 1 << 48
+  claim @job.layer.is_prepared(
+    @job.finish,
+    @base,
+    @filters,
+    @job.input,
+    @job.steps(),
+    @blocks,
+    @methods,
+    @spreads,
+  )
+  claim every index in 0..@tiles {
+    @job.is_tile(@start + index, @columns.chunk(index, @job.size()))
+  }
+
+spec fn Batch.has(self, block: Int) -> Bool { 0 <= block < @filters.ceil_div(lanes) }
+spec fn Batch.count(self, block: Int) -> Int { min(lanes, @filters - block * lanes) }
+
+spec fn Batch.block(self, block: Int) -> [F16] {
+  require @has(block)
+
+  @blocks.chunk(block, @job.size() * lanes)
+}
+
+spec fn Batch.lane(self, tile: Int, lane: Int) -> [F32] {
+  require 0 <= tile < @tiles, 0 <= lane < lanes
+
+  lane_in(@columns, tile * @job.size(), @job.size(), lane)
+}
+
+spec fn Batch.is_safe(self) -> Bool {
+  @job.layer.has_methods(@base, @filters, @job.input, @job.steps(), @methods, true)
+}
+
+spec fn Batch.contest(self, block: Int, spreads: Row) -> Contest {
+  require @has(block)
+
+  biases = @job.layer.biases[@base + block * lanes..][..@count(block)]
+  Contest {
+    finish: @job.finish,
+    block: @block(block),
+    spreads,
+    biases,
+    columns: @columns,
+    tiles: @tiles,
+  }
+}
+
+proof fn Batch.has_filter(self, block: Int, filter: Int) {
+  require @has(block), 0 <= filter < @count(block)
+
+  claim identical(
+    filter_in(@block(block), filter),
+    @job.layer.weights_of(@base + block * lanes + filter),
+  )
+
+  unfold @job.layer.has_weights(@base, @filters, @blocks)
+  prove (block * lanes + filter) / lanes == block and (block * lanes + filter) % lanes == filter
+}
+
+proof fn Batch.has_patch(self, tile: Int, lane: Int) {
+  require 0 <= tile < @tiles, 0 <= lane < lanes
+
+  claim if lane < @job.count(@start + tile) {
+    identical(@lane(tile, lane), @job.patch(@start + tile, lane))
+  }
+
+  claim every at in 0..@job.size() {
+    reads(@job.input, @job.layer.channels, at / @job.layer.window.area(), @lane(tile, lane)[at])
+  }
+
+  rows = @columns.chunk(tile, @job.size())
+  prove @job.is_tile(@start + tile, rows)
+  unfold @job.is_tile(@start + tile, rows)
+  prove every at in 0..@job.size() { identical(@lane(tile, lane)[at], rows[at][lane]) }
+  prove every at in 0..@job.size() {
+    reads(@job.input, @job.layer.channels, at / @job.layer.window.area(), rows[at][lane])
+  } by {
+    (window, pixel) = (@job.layer.window, @job.pixel(@start + tile, lane))
+    patch_reads(
+      @job.input,
+      @job.input_shape,
+      window,
+      window.down.corner(pixel.0),
+      window.across.corner(pixel.1),
+      at,
+    )
+  }
+}
+
+proof fn patch_reads(input: [F16], shape: Shape, window: Window, top: Int, left: Int, at: Int) {
+  channel = at / window.area()
+
+  require input.size == shape.size(), 0 <= at < shape.channels * window.area()
+
+  claim reads(input, shape.channels, channel, window_value(input, shape, window, top, left, at))
+  claim reads(input, shape.channels, channel, 0.0)
+
+  (y, x) = (top + at / window.across.kernel % window.down.kernel, left + at % window.across.kernel)
+  prove at / window.across.kernel / window.down.kernel == channel
+  prove input.size / shape.channels == shape.pixels()
+  prove if 0 <= y < shape.height and 0 <= x < shape.width {
+    channel * shape.pixels()
+      <= (channel * shape.height + y) * shape.width + x
+      < channel * shape.pixels() + shape.pixels()
+  }
+
+  unfold window_value(input, shape, window, top, left, at)
+  unfold reads(input, shape.channels, channel, window_value(input, shape, window, top, left, at))
+  unfold reads(input, shape.channels, channel, 0.0)
+}
+
+proof fn Batch.method_applies(self, block: Int, tile: Int, at: Int, filter: Int, lane: Int) {
+  require arithmetic_holds(), @has(block), 0 <= tile < @tiles, 0 <= at < @job.size()
+  require 0 <= filter < @count(block), 0 <= lane < lanes
+
+  claim applies(
+    @methods[block * @job.size() + at],
+    filter_in(@block(block), filter)[at],
+    @lane(tile, lane)[at],
+    @job.steps(),
+    @is_safe(),
+  )
+
+  @has_filter(block, filter)
+  @has_patch(tile, lane)
+  prove @job.layer.has_methods(@base, @filters, @job.input, @job.steps(), @methods, @is_safe())
+  unfold @job.layer.has_methods(@base, @filters, @job.input, @job.steps(), @methods, @is_safe())
+  (number, value) = (block * lanes + filter, @lane(tile, lane)[at])
+  prove reads(@job.input, @job.layer.channels, at / @job.layer.window.area(), value)
+  prove applies(
+    @methods[number / lanes * @job.size() + at],
+    @job.layer.weights_of(@base + number)[at],
+    value,
+    @job.steps(),
+    @is_safe(),
+  )
+  prove number / lanes == block
+}
+
+// Each row of a block has a method that applies, as `multiply` needs.
+proof fn Batch.has_methods(self, block: Int) {
+  require @has(block)
+
+  methods = @methods.chunk(block, @job.size())
+
+  claim if arithmetic_holds() {
+    methods_apply(
+      @block(block),
+      @count(block),
+      @columns,
+      @tiles,
+      methods,
+      @job.interval,
+      @is_safe(),
+    )
+  }
+
+  if arithmetic_holds() {
+    prove every tile in 0..@tiles {
+      every at, method in methods {
+        every filter in 0..@count(block) {
+          every lane in 0..lanes {
+            applies(
+              method,
+              filter_in(@block(block), filter)[at],
+              @lane(tile, lane)[at],
+              @job.steps(),
+              @is_safe(),
+            )
+          }
+        }
+      }
+    } by {
+      @method_applies(block, tile, at, filter, lane)
+    }
+
+    unfold methods_apply(
+      @block(block),
+      @count(block),
+      @columns,
+      @tiles,
+      methods,
+      @job.interval,
+      @is_safe(),
+    )
+  }
+}
+
+// What `rule_out` and `multiply` leave for a block, whose bits were `all` at first.
+spec fn Batch.is_multiplied(self, block: Int, all: [u16], bits: [u16], totals: [F32]) -> Bool {
+  count = @count(block)
+  @has(block)
+    and all.size == @tiles * count
+    and bits.size == all.size
+    and totals.size == all.size * lanes
+    and (if @spreads is some(known) {
+      keeps_contenders(@contest(block, known[block]), all, bits)
+    } else {
+      bits == all
+    })
+    and (every tile in 0..@tiles {
+      every filter in 0..count {
+        every lane in 0..@job.count(@start + tile) { has_lane(all[tile * count + filter], lane) }
+      }
+    })
+    and if arithmetic_holds() {
+      every tile in 0..@tiles {
+        every filter in 0..count {
+          every lane in 0..lanes {
+            total = totals[(tile * count + filter) * lanes + lane]
+            identical(
+              total,
+              plain_dot(filter_in(@block(block), filter), @lane(tile, lane), @job.interval),
+            ) or (total == -F32.infinity() and not has_lane(bits[tile * count + filter], lane))
+          }
+        }
+      }
+    }
+}
+
+// A total is the plain one, unless the estimates have ruled it out.
+proof fn Batch.has_total(
+  self,
+  block: Int,
+  all: [u16],
+  bits: [u16],
+  totals: [F32],
+  tile: Int,
+  filter: Int,
+  lane: Int,
+) {
+  require arithmetic_holds(), @is_multiplied(block, all, bits, totals)
+  require 0 <= tile < @tiles, 0 <= filter < @count(block), 0 <= lane < @job.count(@start + tile)
+
+  (row, pixel) = (tile * @count(block) + filter, @job.pixel(@start + tile, lane))
+  plain = @job.layer.plain_total(
+    @job.input,
+    @job.input_shape,
+    @base + block * lanes + filter,
+    pixel.0,
+    pixel.1,
+    @job.interval,
+  )
+
+  claim identical(
+    plain,
+    plain_dot(filter_in(@block(block), filter), @lane(tile, lane), @job.steps()),
+  )
+  claim identical(totals[row * lanes + lane], plain)
+    or (totals[row * lanes + lane] == -F32.infinity()
+      and @spreads is some(known)
+      and not @contest(block, known[block]).is_contender(tile, filter, lane))
+
+  @has_filter(block, filter)
+  @has_patch(tile, lane)
+  interval_is_capped(filter_in(@block(block), filter), @lane(tile, lane), @job.interval)
+  prove row < all.size and has_lane(all[row], lane)
+  prove row / @count(block) == tile and row % @count(block) == filter
+  if @spreads is some(known) {
+    unfold keeps_contenders(@contest(block, known[block]), all, bits)
+  }
+}
+
+proof fn Batch.is_fair(self, block: Int, known: [Row; max_blocks], filter: Int) {
+  require arithmetic_holds(),
+    identical(@spreads, some(known)),
+    @has(block),
+    0 <= filter < @count(block)
+
+  claim @contest(block, known[block]).is_fair(filter, @job.steps())
+
+  weights = filter_in(@block(block), filter)
+  prove @job.layer.biases[@base..][..@filters][block * lanes + filter].to_f32().is_finite()
+  prove are_spreads(@block(block), @job.steps(), known[block])
+  prove every tile in 0..@tiles {
+    every lane in 0..lanes {
+      every at in 0..@job.size() {
+        applies(:careful, weights[at], @lane(tile, lane)[at], @job.steps(), true)
+      }
+    }
+  } by {
+    @method_applies(block, tile, at, filter, lane)
+    careful_applies(
+      @methods[block * @job.size() + at],
+      weights[at],
+      @lane(tile, lane)[at],
+      @job.steps(),
+    )
+  }
+
+  prove every tile in 0..@tiles {
+    every lane in 0..lanes { can_bound(weights, @lane(tile, lane), @job.steps()) }
+  }
+}
+
+// The lanes of a pooling window are next to each other, in two tiles.
+proof fn Job.has_window(self, tile: Int, lane: Int, pixel: Int) {
+  (row, column) = (pixel / @output_shape.width, pixel % @output_shape.width)
+
+  require tile >= 0, 0 <= lane < lanes, pixel < @output_shape.pixels()
+  require if @finish.has_pooling {
+    tile % 2 == 0 and lane % 2 == 0 and pixel == tile * 4 + lane / 2
+  } else {
+    pixel == tile * lanes + lane
+  }
+
+  claim if not @finish.has_pooling { lane < @count(tile) and @pixel(tile, lane) == (row, column) }
+  claim if @finish.has_pooling {
+    lane + 1 < @count(tile)
+      and @count(tile + 1) == @count(tile)
+      and @pixel(tile, lane) == (2 * row, 2 * column)
+      and @pixel(tile + 1, lane) == (2 * row + 1, 2 * column)
+      and @pixel(tile, lane + 1) == (2 * row, 2 * column + 1)
+      and @pixel(tile + 1, lane + 1) == (2 * row + 1, 2 * column + 1)
+  }
+
+  if @finish.has_pooling {
+    prove tile / 2 * lanes + lane == 2 * pixel and (tile + 1) / 2 == tile / 2
+    prove 2 * pixel / (@output_shape.width * 2) == row
+      and (2 * pixel + 1) / (@output_shape.width * 2) == row
+  }
+}
+
+// A window's totals give the output of its pixel.
+proof fn Batch.gives_output(
+  self,
+  block: Int,
+  all: [u16],
+  bits: [u16],
+  totals: [F32],
+  filter: Int,
+  at: Int,
+) {
+  (finish, count, first) = (@job.finish, @count(block), @base + block * lanes)
+  pixel = finish.outputs_before(@start) + at
+
+  require assumptions_hold(finish), @is_multiplied(block, all, bits, totals), 0 <= filter < count
+  require at >= 0, pixel < min(@job.output_shape.pixels(), finish.outputs_before(@start + @tiles))
+
+  claim finish.output_at(totals, @job.layer.biases[first..][..count], filter, at)
+    == @job.output(first + filter, pixel)
+
+  (tile, lane) = if finish.has_pooling {
+    (at / 8 * 2, at % 8 * 2)
+  } else {
+    (at / lanes, at % lanes)
+  }
+
+  (below, right) = (tile + finish.side() - 1, lane + finish.side() - 1)
+  prove below < @tiles
+  @job.has_window(@start + tile, lane, pixel)
+  @has_total(block, all, bits, totals, tile, filter, lane)
+  @has_total(block, all, bits, totals, below, filter, lane)
+  @has_total(block, all, bits, totals, tile, filter, right)
+  @has_total(block, all, bits, totals, below, filter, right)
+
+  (weights, bias) = (filter_in(@block(block), filter), @job.layer.biases[first + filter].to_f32())
+  plain = [
+    plain_dot(weights, @lane(tile, lane), @job.steps()),
+    plain_dot(weights, @lane(below, lane), @job.steps()),
+    plain_dot(weights, @lane(tile, right), @job.steps()),
+    plain_dot(weights, @lane(below, right), @job.steps()),
+  ]
+
+  (upper, lower) = ((tile * count + filter) * lanes, (below * count + filter) * lanes)
+  prove lower + lanes <= totals.size and upper <= lower
+  kept = [totals[upper + lane], totals[lower + lane], totals[upper + right], totals[lower + right]]
+  prove finish.output_at(totals, @job.layer.biases[first..][..count], filter, at)
+      == finish.output(kept, bias) by {
+    unfold finish.output_at(totals, @job.layer.biases[first..][..count], filter, at)
+    cases finish.has_pooling
+  }
+
+  prove @job.output(first + filter, pixel) == finish.output(plain, bias) by {
+    width = @job.output_shape.width
+    unfold @job.layer.plain_output(
+      finish,
+      @job.input,
+      @job.input_shape,
+      first + filter,
+      pixel / width,
+      pixel % width,
+      @job.interval,
+    )
+    cases finish.has_pooling
+  }
+
+  if @spreads is some(known) {
+    @is_fair(block, known, filter)
+    @contest(block, known[block]).only_drops_losers(@job.steps(), tile, filter, lane, plain, kept)
+  } else {
+    prove identical(kept, plain)
+  }
+}
+
+proof fn Batch.gives_outputs(self, block: Int, all: [u16], bits: [u16], totals: [F32]) {
+  (finish, count, first) = (@job.finish, @count(block), @base + block * lanes)
+
+  require @is_multiplied(block, all, bits, totals)
+
+  claim @job.are_good(totals, first, count, @start, @start + @tiles)
+
+  prove every filter in 0..count {
+    every pixel in finish.outputs_before(@start)..min(
+      @job.output_shape.pixels(),
+      finish.outputs_before(@start + @tiles),
+    ) {
+      if assumptions_hold(finish) {
+        finish.output_at(
+          totals,
+          @job.layer.biases[first..][..count],
+          filter,
+          pixel - finish.outputs_before(@start),
+        ) == @job.output(first + filter, pixel)
+      }
+    }
+  } by {
+    @gives_output(block, all, bits, totals, filter, pixel - finish.outputs_before(@start))
+  }
+
+  unfold @job.are_good(totals, first, count, @start, @start + @tiles)
+}

@@ -1,0 +1,456 @@
+// Why `prepare` leaves each filter's weights in its block, with methods that apply to them.
+part of convolution
+
+// Whether a patch could have `x` among its values from this channel.
+spec fn reads(input: [F16], channels: Extent, channel: Int, x: F32) -> Bool {
+  opaque
+
+  pixels = input.size / channels
+  identical(x, 0.0) or any at in channel * pixels..channel * pixels + pixels {
+    0 <= at < input.size and identical(x, input[at].to_f32())
+  }
+}
+
+// What `prepare` leaves for `filters` filters, from `base` on.
+spec fn Convolution.is_prepared(
+  self,
+  finish: Finish,
+  base: Size,
+  filters: Size,
+  input: [F16],
+  steps: Size,
+  blocks: [F16],
+  methods: [Method?],
+  spreads: [Row; max_blocks]?,
+) -> Bool {
+  (size, count) = (@patch_size(), filters.ceil_div(lanes))
+  1 <= filters <= max_blocks * lanes
+    and base + filters <= @filters
+    and 1 <= steps <= size <= 1 << 44
+    and count * size <= min(methods.size, blocks.size / lanes)
+    and @has_weights(base, filters, blocks)
+    and (@has_methods(base, filters, input, steps, methods, true)
+      or (spreads is none and @has_methods(base, filters, input, steps, methods, false)))
+    and if spreads is some(known) {
+      (finish.has_relu or finish.has_pooling)
+        and size <= 16_384
+        and steps <= 64
+        and (every block in 0..count {
+          are_spreads(blocks.chunk(block, size * lanes), steps, known[block])
+        })
+        and if arithmetic_holds() {
+          every bias in @biases[base..][..filters] { bias.to_f32().is_finite() }
+        }
+    }
+}
+
+spec fn Convolution.has_weights(self, base: Size, filters: Size, blocks: [F16]) -> Bool {
+  opaque
+
+  size = @patch_size()
+  base + filters <= @filters
+    and filters.ceil_div(lanes) * size * lanes <= blocks.size <= 1 << 48
+    and every filter in 0..filters {
+      identical(
+        filter_in(blocks.chunk(filter / lanes, size * lanes), filter % lanes),
+        @weights_of(base + filter),
+      )
+    }
+}
+
+// Whether each weight's method applies to every value that it could be multiplied by.
+spec fn Convolution.has_methods(
+  self,
+  base: Size,
+  filters: Size,
+  input: [F16],
+  steps: Size,
+  methods: [Method?],
+  is_safe: Bool,
+) -> Bool {
+  opaque
+
+  size = @patch_size()
+  base + filters <= @filters
+    and filters.ceil_div(lanes) * size <= methods.size
+    and 1 <= steps <= 1 << 44
+    and every filter in 0..filters {
+      every at in 0..size {
+        every x: F32 {
+          if arithmetic_holds() and reads(input, @channels, at / @window.area(), x) {
+            applies(
+              methods[filter / lanes * size + at],
+              @weights_of(base + filter)[at],
+              x,
+              steps,
+              is_safe,
+            )
+          }
+        }
+      }
+    }
+}
+
+spec fn are_spreads(block: [F16], steps: Size, spreads: Row) -> Bool {
+  1 <= steps <= 1 << 44 and block.size <= 1 << 48 and every lane in 0..lanes {
+    identical(
+      spreads[lane],
+      weighted_squares_of(filter_in(block, lane), steps, block.size / lanes).sqrt(),
+    )
+  }
+}
+
+spec fn is_regrouped(weights: [F16], size: Size, blocks: [F16], count: Size) -> Bool {
+  size >= 1 and count * size * lanes <= blocks.size and every block in 0..count {
+    block * size * lanes < weights.size
+      and is_moved(
+        weights[block * size * lanes..min(weights.size, (block + 1) * size * lanes)],
+        size,
+        blocks.chunk(block, size * lanes),
+        size,
+      )
+  }
+}
+
+proof fn Convolution.has_weights_of(
+  self,
+  base: Size,
+  filters: Size,
+  weights: [F16],
+  blocks: [F16],
+) {
+  (size, count) = (@patch_size(), filters.ceil_div(lanes))
+
+  require 1 <= filters,
+    base + filters <= @filters,
+    weights == @weights[base * size..][..filters * size]
+  require is_regrouped(weights, size, blocks, count)
+
+  claim @has_weights(base, filters, blocks)
+  claim every at in 0..count * size * lanes { weights.has(blocks[at]) }
+
+  prove every filter in 0..filters {
+    identical(
+      filter_in(blocks.chunk(filter / lanes, size * lanes), filter % lanes),
+      @weights_of(base + filter),
+    )
+  } by {
+    prove every at in 0..size {
+      blocks.chunk(filter / lanes, size * lanes)[at * lanes + filter % lanes]
+        == @weights[(base + filter) * size + at]
+    } by {
+      is_in_its_block(weights, filters, size, blocks, filter / lanes, at, filter % lanes)
+    }
+  }
+
+  prove every at in 0..count * size * lanes { weights.has(blocks[at]) } by {
+    (block, row) = (at / lanes / size, at / lanes % size)
+    is_in_its_block(weights, filters, size, blocks, block, row, at % lanes)
+    prove blocks[at] == weights[min(block * lanes + at % lanes, filters - 1) * size + row]
+  }
+}
+
+proof fn is_in_its_block(
+  weights: [F16],
+  filters: Size,
+  size: Size,
+  blocks: [F16],
+  block: Int,
+  at: Int,
+  lane: Int,
+) {
+  require weights.size == filters * size,
+    is_regrouped(weights, size, blocks, filters.ceil_div(lanes))
+  require 0 <= block < filters.ceil_div(lanes), 0 <= at < size, 0 <= lane < lanes
+
+  claim blocks[(block * size + at) * lanes + lane]
+    == weights[min(block * lanes + lane, filters - 1) * size + at]
+
+  part = weights[block * size * lanes..min(weights.size, (block + 1) * size * lanes)]
+  prove is_moved(part, size, blocks.chunk(block, size * lanes), size)
+  prove blocks.chunk(block, size * lanes)[at * lanes + lane]
+    == part[min(lane * size, part.size - size) + at]
+  prove block * size * lanes + min(lane * size, part.size - size)
+      == min(block * lanes + lane, filters - 1) * size by {
+    cases block * lanes + lane < filters
+  }
+}
+
+// Whether a method suits each of a row's weights, on any value that's under the peak.
+spec fn suits_row(method: Method?, row: [F16], peak: F32) -> Bool {
+  opaque
+
+  every weight in row {
+    every x: F32 {
+      if arithmetic_holds() and is_under(x, peak) { suits(method, weight.to_f32(), x) }
+    }
+  }
+}
+
+proof fn picks_for_row(row: [F16], row_peak: F16, peak: F32) {
+  method = method_for(row_peak.to_f32() * peak, true)
+
+  require every weight in row { covers(row_peak, weight) }
+
+  claim suits_row(method, row, peak) and if peak == 0.0 { suits_row(none, row, peak) }
+
+  prove every weight in row {
+    every x: F32 {
+      if arithmetic_holds() and is_under(x, peak) {
+        suits(method, weight.to_f32(), x) and if peak == 0.0 { suits(none, weight.to_f32(), x) }
+      }
+    }
+  } by {
+    is_covered(row_peak, weight)
+    method_suits(weight.to_f32(), x, row_peak.to_f32(), peak)
+  }
+
+  unfold suits_row(method, row, peak)
+  unfold suits_row(none, row, peak)
+}
+
+// Whether the padding, and each value of the first `count` channels, is under the peak.
+spec fn Convolution.has_peak(self, input: [F16], count: Int, peak: F32) -> Bool {
+  opaque
+
+  if arithmetic_holds() {
+    is_under(0.0, peak) and every channel in 0..count {
+      every x: F32 {
+        if reads(input, @channels, channel, x) { is_under(x, peak) }
+      }
+    }
+  }
+}
+
+proof fn Convolution.has_no_peak_yet(self, input: [F16]) {
+  claim @has_peak(input, 0, 0.0)
+
+  if arithmetic_holds() { zero_is_covered(F16.from_bits(0)) }
+  unfold @has_peak(input, 0, 0.0)
+}
+
+proof fn Convolution.takes_in_channel(self, input: [F16], channel: Size, largest: F32, peak: F16) {
+  pixels = input.size / @channels
+
+  require channel < @channels, @has_peak(input, channel, largest), peak.bits() <= 0x7fff
+  require every value in input.chunk(channel, pixels) { covers(peak, value) }
+
+  claim @has_peak(input, channel + 1, max(largest, peak.to_f32()))
+  claim every x: F32 {
+    if arithmetic_holds() and reads(input, @channels, channel, x) { is_under(x, peak.to_f32()) }
+  }
+
+  unfold @has_peak(input, channel, largest)
+  if arithmetic_holds() {
+    zero_is_covered(peak)
+    is_under_the_larger(0.0, largest, peak.to_f32())
+    prove every at in channel * pixels..channel * pixels + pixels {
+      is_under(input[at].to_f32(), peak.to_f32())
+    } by {
+      is_covered(peak, input.chunk(channel, pixels)[at - channel * pixels])
+    }
+
+    prove every x: F32 {
+      if reads(input, @channels, channel, x) { is_under(x, peak.to_f32()) }
+    } by {
+      unfold reads(input, @channels, channel, x)
+    }
+
+    prove every x: F32 {
+      if is_under(x, peak.to_f32()) { is_under(x, max(largest, peak.to_f32())) }
+    } by {
+      is_under_the_larger(x, peak.to_f32(), largest)
+    }
+
+    prove every x: F32 {
+      if is_under(x, largest) { is_under(x, max(largest, peak.to_f32())) }
+    } by {
+      is_under_the_larger(x, largest, peak.to_f32())
+    }
+  }
+
+  unfold @has_peak(input, channel + 1, max(largest, peak.to_f32()))
+}
+
+// Whether a block's methods suit its weights, in the rows for the first `count` channels.
+spec fn Convolution.has_chosen(
+  self,
+  input: [F16],
+  blocks: [F16],
+  methods: [Method?],
+  block: Int,
+  count: Int,
+) -> Bool {
+  size = @patch_size()
+  block >= 0
+    and count <= @channels
+    and block * size + size <= min(methods.size, blocks.size / lanes)
+    and every at in 0..count * @window.area() {
+      suits_channel(
+        methods[block * size + at],
+        blocks.chunk(block * size + at, lanes),
+        input,
+        @channels,
+        at / @window.area(),
+      )
+    }
+}
+
+spec fn suits_channel(
+  method: Method?,
+  row: [F16],
+  input: [F16],
+  channels: Extent,
+  channel: Int,
+) -> Bool {
+  opaque
+
+  every weight in row {
+    every x: F32 {
+      if arithmetic_holds() and reads(input, channels, channel, x) {
+        suits(method, weight.to_f32(), x)
+      }
+    }
+  }
+}
+
+proof fn Convolution.chooses(
+  self,
+  input: [F16],
+  blocks: [F16],
+  before: [Method?],
+  methods: [Method?],
+  count: Size,
+  block: Size,
+  channel: Size,
+  peak: F32,
+) {
+  (size, area) = (@patch_size(), @window.area())
+  first = block * size + channel * area
+
+  require block < count,
+    channel < @channels,
+    methods.size == before.size,
+    first + area <= min(methods.size, blocks.size / lanes)
+  require every each in 0..count {
+    @has_chosen(input, blocks, before, each, if each < block { channel + 1 } else { channel })
+  }
+
+  require every x: F32 {
+    if arithmetic_holds() and reads(input, @channels, channel, x) { is_under(x, peak) }
+  }
+
+  require every at in 0..methods.size { first <= at < first + area or methods[at] == before[at] }
+  require every at in 0..area {
+    suits_row(methods[first + at], blocks[first * lanes..][..area * lanes].chunk(at, lanes), peak)
+  }
+
+  claim every each in 0..count {
+    @has_chosen(input, blocks, methods, each, if each <= block { channel + 1 } else { channel })
+  }
+
+  prove channel * area + area <= size
+  prove every at in channel * area..channel * area + area {
+    suits_channel(
+      methods[block * size + at],
+      blocks.chunk(block * size + at, lanes),
+      input,
+      @channels,
+      at / area,
+    )
+  } by {
+    row = blocks.chunk(block * size + at, lanes)
+    prove at / area == channel
+    prove row == blocks[first * lanes..][..area * lanes].chunk(at - channel * area, lanes)
+    prove suits_row(methods[first + (at - channel * area)], row, peak)
+    unfold suits_row(methods[block * size + at], row, peak)
+    unfold suits_channel(methods[block * size + at], row, input, @channels, channel)
+  }
+
+  prove @has_chosen(input, blocks, before, block, channel)
+  prove @has_chosen(input, blocks, methods, block, channel + 1)
+  prove every each in 0..block { @has_chosen(input, blocks, methods, each, channel + 1) } by {
+    prove each * size + size <= first
+  }
+
+  prove every each in block + 1..count { @has_chosen(input, blocks, methods, each, channel) } by {
+    prove each * size >= first + area
+  }
+}
+
+proof fn Convolution.methods_are_good(
+  self,
+  base: Size,
+  filters: Size,
+  input: [F16],
+  steps: Size,
+  blocks: [F16],
+  methods: [Method?],
+  heaviest: F16,
+  largest: F32,
+) {
+  (size, count) = (@patch_size(), filters.ceil_div(lanes))
+  safe = is_safe(largest * heaviest.to_f32(), steps)
+
+  require 1 <= steps <= 1 << 44,
+    count * size <= min(methods.size, blocks.size / lanes),
+    base + filters <= @filters
+  require @has_weights(base, filters, blocks), @has_peak(input, @channels, largest)
+  require every at in 0..count * size * lanes { covers(heaviest, blocks[at]) }
+  require if safe {
+    every block in 0..count { @has_chosen(input, blocks, methods, block, @channels) }
+  } else {
+    every method in methods { method == some(:general) }
+  }
+
+  claim @has_methods(base, filters, input, steps, methods, safe)
+
+  unfold @has_weights(base, filters, blocks)
+  unfold @has_peak(input, @channels, largest)
+  prove every filter in 0..filters {
+    every at in 0..size {
+      every x: F32 {
+        if arithmetic_holds() and reads(input, @channels, at / @window.area(), x) {
+          applies(
+            methods[filter / lanes * size + at],
+            @weights_of(base + filter)[at],
+            x,
+            steps,
+            safe,
+          )
+        }
+      }
+    }
+  } by {
+    row = filter / lanes * size + at
+    prove row < count * size and at / @window.area() < @channels
+    weight = blocks[row * lanes + filter % lanes]
+    prove identical(
+      filter_in(blocks.chunk(filter / lanes, size * lanes), filter % lanes)[at],
+      weight.to_f32(),
+    )
+    is_covered(heaviest, weight)
+    if safe {
+      prove @has_chosen(input, blocks, methods, filter / lanes, @channels)
+      prove suits_channel(
+        methods[row],
+        blocks.chunk(row, lanes),
+        input,
+        @channels,
+        at / @window.area(),
+      )
+      unfold suits_channel(
+        methods[row],
+        blocks.chunk(row, lanes),
+        input,
+        @channels,
+        at / @window.area(),
+      )
+      prove suits(methods[row], blocks.chunk(row, lanes)[filter % lanes].to_f32(), x)
+    }
+
+    suited_method_applies(methods[row], weight.to_f32(), x, heaviest.to_f32(), largest, steps)
+  }
+
+  unfold @has_methods(base, filters, input, steps, methods, safe)
+}
