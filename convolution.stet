@@ -55,6 +55,12 @@ pub fn Scratch.fits(self, size: ScratchSize) -> Bool {
     and @methods.size >= size.blocks
 }
 
+pub spec fn Scratch.has_sizes_of(self, other: Scratch) -> Bool {
+  @columns.size == other.columns.size
+    and @blocks.size == other.blocks.size
+    and @methods.size == other.methods.size
+}
+
 pub fn ScratchSize.bytes(self) -> Int { 4 * lanes * @columns + (2 * lanes + 1) * @blocks }
 
 internal fn Convolution.scratch_size(self) -> ScratchSize {
@@ -149,9 +155,7 @@ internal simd fn Convolution.apply(
   proved require output_shape.width * finish.side() <= max_extent
 
   claim never panics
-  claim scratch.columns.size == (old scratch).columns.size
-    and scratch.blocks.size == (old scratch).blocks.size
-    and scratch.methods.size == (old scratch).methods.size
+  claim scratch.has_sizes_of(old scratch)
   claim if assumptions_hold(finish) {
     every filter in 0..@filters {
       every pixel in 0..output_shape.pixels() {
@@ -318,9 +322,7 @@ simd fn Convolution.prepare(
       <= min(scratch.methods.size, scratch.blocks.size / lanes)
 
   claim never panics
-  claim scratch.columns.size == (old scratch).columns.size
-    and scratch.blocks.size == (old scratch).blocks.size
-    and scratch.methods.size == (old scratch).methods.size
+  claim scratch.has_sizes_of(old scratch)
   claim @is_prepared(finish, base, filters, input, steps, scratch.blocks, scratch.methods, result)
 
   (size, blocks) = (@patch_size(), filters.ceil_div(lanes))

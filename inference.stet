@@ -56,7 +56,7 @@ pub fn Workspace.run(
 ) fails BufferError {
   claim never allocates
   claim never frees
-  tested claim never panics
+  claim never panics
   claim terminates
   claim succeeds
     == ((old self).fits(network)
@@ -72,6 +72,12 @@ pub fn Workspace.run(
   // `is_low` says whether the latest output is at the start of `values`.
   var start: Size = 0, is_low = false
   while start < network.layers.size {
+    invariant start <= network.layers.size
+      and @values.size == old @values.size
+      and @scratch.has_sizes_of(old @scratch)
+    invariant has_room(network, start, buffer_sizes(network))
+    invariant start == 0 or network.shapes[start].size() <= @values.size
+
     stage = stage_at(network, start)
     (from, to) = (network.shapes[start].size(), network.shapes[stage.end].size())
     if start == 0 {
@@ -93,8 +99,16 @@ pub fn Workspace.run(
 data BufferSizes { values: Size = 0, scratch: ScratchSize = ScratchSize {} }
 
 fn buffer_sizes(network: Network) -> BufferSizes {
+  claim never panics
+  claim terminates
+  claim has_room(network, 0, result)
+
   var sizes = BufferSizes {}, start: Size = 0
   while start < network.layers.size {
+    invariant every larger: BufferSizes {
+      if larger.covers(sizes) and has_room(network, start, larger) { has_room(network, 0, larger) }
+    }
+
     (end, scratch) = (stage_at(network, start).end, scratch_size(network.layers[start]))
     input = if start == 0 { 0 } else { network.shapes[start].size() }
     sizes.values = max(sizes.values, input + network.shapes[end].size())
@@ -104,4 +118,21 @@ fn buffer_sizes(network: Network) -> BufferSizes {
   }
 
   sizes
+}
+
+spec fn BufferSizes.covers(self, other: BufferSizes) -> Bool {
+  @values >= other.values
+    and @scratch.columns >= other.scratch.columns
+    and @scratch.blocks >= other.scratch.blocks
+}
+
+// Whether buffers of these sizes are enough for each stage from layer `start` on.
+spec fn has_room(network: Network, start: Size, sizes: BufferSizes) -> Bool {
+  decreases max(0, network.layers.size - start)
+
+  if start >= network.layers.size { return true }
+  (end, scratch) = (stage_at(network, start).end, scratch_size(network.layers[start]))
+  input = if start == 0 { 0 } else { network.shapes[start].size() }
+  sizes.covers(BufferSizes { values: input + network.shapes[end].size(), scratch })
+    and has_room(network, end, sizes)
 }

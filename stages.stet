@@ -81,6 +81,7 @@ pub fn Stage.apply(
   proved require @is_in(network)
 
   claim never panics
+  claim scratch.has_sizes_of(old scratch)
 
   (from, to) = (network.shapes[@start], network.shapes[@end])
   match network.layers[@start] {
