@@ -103,7 +103,29 @@ pub spec fn Convolution.plain_total(
   plain_dot(@weights_of(filter), patch_of(input, shape, @window, row, column), interval)
 }
 
-// What an output is, in this row and column after any pooling.
+// The totals that go into the output in this row and column, in the order of `Finish.output`.
+pub spec fn Convolution.plain_totals(
+  self,
+  finish: Finish,
+  input: [F16],
+  shape: Shape,
+  filter: Int,
+  row: Int,
+  column: Int,
+  interval: Interval,
+) -> [F32; 4] {
+  require shape.channels == @channels, 0 <= filter < @filters
+
+  (top, left) = if finish.has_pooling { (2 * row, 2 * column) } else { (row, column) }
+  (bottom, right) = (top + finish.side() - 1, left + finish.side() - 1)
+  [
+    @plain_total(input, shape, filter, top, left, interval),
+    @plain_total(input, shape, filter, bottom, left, interval),
+    @plain_total(input, shape, filter, top, right, interval),
+    @plain_total(input, shape, filter, bottom, right, interval),
+  ]
+}
+
 pub spec fn Convolution.plain_output(
   self,
   finish: Finish,
@@ -118,15 +140,7 @@ pub spec fn Convolution.plain_output(
 
   require shape.channels == @channels, 0 <= filter < @filters
 
-  (top, left) = if finish.has_pooling { (2 * row, 2 * column) } else { (row, column) }
-  (bottom, right) = (top + finish.side() - 1, left + finish.side() - 1)
-  totals = [
-    @plain_total(input, shape, filter, top, left, interval),
-    @plain_total(input, shape, filter, bottom, left, interval),
-    @plain_total(input, shape, filter, top, right, interval),
-    @plain_total(input, shape, filter, bottom, right, interval),
-  ]
-
+  totals = @plain_totals(finish, input, shape, filter, row, column, interval)
   finish.output(totals, @biases[filter].to_f32())
 }
 

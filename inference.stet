@@ -1,5 +1,7 @@
 // Runs a network in half precision, in buffers that are allocated beforehand.
 import half { F16 }
+import ./arithmetic { arithmetic_holds }
+import ./bound { bound_holds }
 import ./convolution { Scratch, ScratchSize }
 import ./multiply { Interval }
 import ./network { Network }
@@ -64,6 +66,11 @@ pub fn Workspace.run(
       and scores.size == network.output_shape().size())
   claim if (old self).fits(network) { @fits(network) }
 
+  // The scores are those of the plain layers, so they don't depend on what was in the buffers.
+  claim if succeeds and arithmetic_holds() and bound_holds() {
+    scores == network.plain_outputs(image, 0, network.layers.size, interval)
+  }
+
   (inputs, outputs) = (network.input_shape().size(), network.output_shape().size())
   if scores.size != outputs { fail :wrong_scores_size(outputs) }
   if image.size != inputs { fail :wrong_image_size(inputs) }
@@ -77,6 +84,12 @@ pub fn Workspace.run(
       and @scratch.has_sizes_of(old @scratch)
     invariant has_room(network, start, buffer_sizes(network))
     invariant start == 0 or network.shapes[start].size() <= @values.size
+    invariant (start > 0 or not is_low)
+      and if start > 0 and arithmetic_holds() and bound_holds() {
+        size = network.shapes[start].size()
+        network.plain_outputs(image, 0, start, interval)
+          == if is_low { @values[..size] } else { @values[@values.size - size..] }
+      }
 
     stage = stage_at(network, start)
     (from, to) = (network.shapes[start].size(), network.shapes[stage.end].size())
@@ -90,6 +103,7 @@ pub fn Workspace.run(
       stage.apply(network, @values[split..], edit @values[..split][..to], edit @scratch, interval)
     }
 
+    proof network.goes_on_from(image, start, stage.end, interval)
     (start, is_low) = (stage.end, not is_low)
   }
 

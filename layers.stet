@@ -1,6 +1,9 @@
 // The kinds of layer, and the shape that each one makes of its input.
+import half { F16 }
 import ./convolution { Convolution }
 import ./dense { Dense }
+import ./multiply { Interval }
+import ./plain { padded_value }
 import ./pooling { Pooling }
 import ./shapes { Axis, Extent, Shape, Window, max_extent }
 
@@ -46,6 +49,51 @@ fn slide(window: Window, input: Shape, channels: Extent) -> Shape fails MisfitRe
   if height == 0 or width == 0 { fail :kernel_too_large }
   if height > max_extent or width > max_extent { fail :output_too_large }
   Shape { channels, height, width }
+}
+
+// What a layer gives if it's run by itself, with the plain loop. `from` and `to` are its shapes.
+pub spec fn plain_layer(
+  layer: Layer,
+  input: [F16],
+  from: Shape,
+  to: Shape,
+  interval: Interval,
+) -> [F16] {
+  opaque
+
+  require input.size == from.size(), expected_shape(layer, from) == to
+
+  claim result.size == to.size()
+  claim every at in 0..to.size() {
+    result[at] == plain_output(layer, input, from, to.place_of(at), interval)
+  }
+
+  range_list(0, to.size()).map(at => plain_output(layer, input, from, to.place_of(at), interval))
+}
+
+// The output in one channel, row and column.
+pub spec fn plain_output(
+  layer: Layer,
+  input: [F16],
+  from: Shape,
+  place: (Int, Int, Int),
+  interval: Interval,
+) -> F16 {
+  (channel, row, column) = place
+  match layer {
+    :convolution(filters)
+        if filters.channels == from.channels and 0 <= channel < filters.filters => {
+      total = filters.plain_total(input, from, channel, row, column, interval)
+      F16.from_f32(total + filters.biases[channel].to_f32())
+    }
+    :relu => F16.from_f32(max(padded_value(input, from, channel, row, column), 0.0))
+    :pool(pooling, window) => pooling.plain_output(window, input, from, channel, row, column)
+    :dense(dense) if dense.inputs == input.size and 0 <= channel < dense.outputs =>
+      dense.plain_output(input, channel, interval)
+
+    // The layer doesn't fit, or has no such output.
+    else => F16.from_bits(0)
+  }
 }
 
 // The shape of a layer's output, or none if the layer doesn't fit its input.

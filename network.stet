@@ -1,5 +1,7 @@
 // A network whose shapes are known to chain.
-import ./layers { Layer, MisfitReason, expected_shape }
+import half { F16 }
+import ./layers { Layer, MisfitReason, expected_shape, plain_layer }
+import ./multiply { Interval }
 import ./shapes { Shape }
 
 // Layer `i` turns `shapes[i]` into `shapes[i + 1]`.
@@ -52,6 +54,34 @@ pub fn Network.new(input: Shape, take layers: List<Layer>) -> Network fails Misf
 pub fn Network.input_shape(self) -> Shape { @shapes[0] }
 
 pub fn Network.output_shape(self) -> Shape { @shapes[@layers.size] }
+
+// What the layers from `start` up to `end` give, one after another, with the plain loop.
+pub spec fn Network.plain_outputs(
+  self,
+  input: [F16],
+  start: Int,
+  end: Int,
+  interval: Interval,
+) -> [F16] {
+  require 0 <= start <= end <= @layers.size, input.size == @shapes[start].size()
+  decreases end - start
+
+  claim result.size == @shapes[end].size()
+
+  if end == start { return input }
+  before = @plain_outputs(input, start, end - 1, interval)
+  plain_layer(@layers[end - 1], before, @shapes[end - 1], @shapes[end], interval)
+}
+
+pub proof fn Network.goes_on_from(self, image: [F16], start: Int, end: Int, interval: Interval) {
+  require 0 <= start <= end <= @layers.size, image.size == @shapes[0].size()
+  decreases end - start
+
+  claim @plain_outputs(@plain_outputs(image, 0, start, interval), start, end, interval)
+    == @plain_outputs(image, 0, end, interval)
+
+  if end > start { @goes_on_from(image, start, end - 1, interval) }
+}
 
 // The shape that comes out of the first `count` layers, or none if they don't chain.
 spec fn shape_after(input: Shape, layers: [Layer], count: Int) -> Shape? {

@@ -2,13 +2,15 @@
 part proofs/stages
 
 import half { F16 }
-import ./convolution { Scratch, ScratchSize }
+import ./arithmetic { arithmetic_holds, converts_exactly, rounded, rounding_keeps_order }
+import ./convolution { Convolution, Scratch, ScratchSize, assumptions_hold }
 import ./finish { Finish }
-import ./layers { Layer, expected_shape }
+import ./layers { Layer, expected_shape, plain_layer, plain_output }
 import ./multiply { Interval }
 import ./network { Network }
-import ./pooling { pool }
-import ./shapes { Window }
+import ./plain { padded_value }
+import ./pooling { halving_takes_the_largest, pool }
+import ./shapes { Shape, Window }
 
 // The layers from `start` up to `end`.
 pub data Stage { start: Size, end: Size, finish: Finish = Finish {} } where start < end
@@ -82,23 +84,38 @@ pub fn Stage.apply(
 
   claim never panics
   claim scratch.has_sizes_of(old scratch)
+  claim if assumptions_hold(@finish) {
+    output == network.plain_outputs(input, @start, @end, interval)
+  }
 
   (from, to) = (network.shapes[@start], network.shapes[@end])
   match network.layers[@start] {
     :convolution(layer) => {
       proof shrinks_by_pooling(network, @start, @end, @finish)
       layer.apply(@finish, input, from, edit output, to, edit scratch, interval)
+      proof if assumptions_hold(@finish) {
+        is_its_layers(network, self, layer, input, output, interval)
+      }
     }
     :relu => {
       output.copy_from(input)
       relu(edit output)
+      proof is_its_layer(network, @start, input, output, interval)
     }
-    :pool(kind, window) => pool(kind, window, input, from, edit output, to)
-    :dense(layer) => layer.apply(input, edit output, interval)
+    :pool(kind, window) => {
+      pool(kind, window, input, from, edit output, to)
+      proof is_its_layer(network, @start, input, output, interval)
+    }
+    :dense(layer) => {
+      layer.apply(input, edit output, interval)
+      proof if arithmetic_holds() { is_its_layer(network, @start, input, output, interval) }
+    }
   }
 }
 
 // A NaN stays a NaN, so that an overflow isn't hidden.
 pub simd fn relu(edit values: [F16]) {
+  claim every at, value in old values { values[at] == F16.from_f32(max(value.to_f32(), 0.0)) }
+
   for edit value in values { value = F16.from_f32(max(value.to_f32(), 0.0)) }
 }
