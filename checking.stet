@@ -1,9 +1,12 @@
 // Runs a network in half and in single precision side by side, and compares every layer's outputs.
 import half { F16 }
-import ./convolution { Scratch }
+import ./arithmetic { arithmetic_holds }
+import ./bound { bound_holds }
+import ./convolution { Scratch, assumptions_hold }
 import ./inference { BufferError, default_interval }
 import ./multiply { Interval }
 import ./network { Network }
+import ./plain { singles_of }
 import ./reference
 import ./shapes { Position, Shape }
 import ./stages { Stage, scratch_size, stage_at }
@@ -64,12 +67,33 @@ pub fn check(
     }
   }
 
+  // Each layer's report is of the outputs that `Workspace.run` is proved to give, and the
+  // reference's.
+  claim if succeeds and arithmetic_holds() and bound_holds() {
+    are_reports(result.layers, network, image, tolerance, interval)
+      and if result.verdict is :passed(scores) {
+        scores == network.plain_outputs(image, 0, network.layers.size, interval)
+      }
+  }
+
   inputs = network.input_shape().size()
   if image.size != inputs { fail BufferError.wrong_image_size(inputs) }
   var halves = copy image, singles = image.map(value => value.to_f32())
   var layers = List<LayerReport>(), stage = stage_at(network, 0), stage_input = copy image
-  for index, layer in network.layers {
+  for index in 0..network.layers.size {
     invariant stage.is_in(network)
+      and stage.start <= index
+      and (index < stage.end or index == network.layers.size)
+    invariant layers.size == index
+      and identical(reference_outputs(network, image, index), some(singles))
+    invariant if arithmetic_holds() and bound_holds() {
+      stage_input == network.plain_outputs(image, 0, stage.start, interval)
+        and halves == network.plain_outputs(image, 0, index, interval)
+        and are_reports(layers, network, image, tolerance, interval)
+    }
+
+    proof network.goes_on_from(image, index, index + 1, interval)
+    proof network.goes_on_from(image, stage.start, stage.end, interval)
 
     // A run skips the outputs inside a stage, so those layers are run alone. The last one's outputs
     // come from the whole stage, so that they're the ones that a run goes on with.
@@ -83,7 +107,7 @@ pub fn check(
     }
 
     shape = network.shapes[index + 1]
-    singles = reference.apply(layer, singles, network.shapes[index], shape)
+    singles = reference_step(network, index, singles) else panic("a layer always has outputs")
     layers.push(compare(halves, singles, shape, tolerance))
   }
 
@@ -95,11 +119,22 @@ fn half_outputs(network: Network, stage: Stage, input: [F16], interval: Interval
   proved require stage.is_in(network)
 
   claim result.size == network.shapes[stage.end].size()
+  claim if assumptions_hold(stage.finish) {
+    result == network.plain_outputs(input, stage.start, stage.end, interval)
+  }
 
   var output = List.filled(network.shapes[stage.end].size(), F16.from_bits(0))
   var scratch = Scratch.new(scratch_size(network.layers[stage.start]))
   stage.apply(network, input, edit output, edit scratch, interval)
   output
+}
+
+// The result is optional so that `reference_outputs` can call this, as a proof can't suppose that
+// code which allocates will return.
+fn reference_step(network: Network, index: Size, take input: List<F32>) -> List<F32>? {
+  require index < network.layers.size, input.size == network.shapes[index].size()
+
+  reference.apply(network.layers[index], input, network.shapes[index], network.shapes[index + 1])
 }
 
 fn verdict(layers: [LayerReport], scores: [F16]) -> Verdict {
@@ -113,18 +148,7 @@ fn verdict(layers: [LayerReport], scores: [F16]) -> Verdict {
 fn compare(halves: [F16], singles: [F32], shape: Shape, tolerance: Tolerance) -> LayerReport {
   require halves.size == shape.size(), singles.size == shape.size()
 
-  claim (result.first_outside is none)
-    == every i in 0..halves.size { is_within(halves[i].to_f32(), singles[i], tolerance) }
-
-  claim if result.first_outside is some(output) {
-    is_output(output, halves, singles, shape)
-      and not is_within(output.half, output.single, tolerance)
-  }
-
-  claim is_output(result.largest, halves, singles, shape)
-  claim every i in 0..halves.size {
-    distance(halves[i].to_f32(), singles[i]) <= result.largest.difference()
-  }
+  claim is_report_of(result, halves, singles, shape, tolerance)
 
   first_outside = first_outside_at(halves, singles, tolerance)
   LayerReport {
@@ -202,10 +226,70 @@ spec fn is_within(half: F32, single: F32, tolerance: Tolerance) -> Bool {
       <= tolerance.absolute + tolerance.relative * F64(single).abs()
 }
 
+// Whether the report has the largest difference, and the first output that's outside the tolerance.
+spec fn is_report_of(
+  report: LayerReport,
+  halves: [F16],
+  singles: [F32],
+  shape: Shape,
+  tolerance: Tolerance,
+) -> Bool {
+  opaque
+
+  end = if report.first_outside is some(output) {
+    index_of(output.position, shape)
+  } else {
+    halves.size
+  }
+
+  report.shape == shape
+    and halves.size == shape.size()
+    and singles.size == shape.size()
+    and is_output(report.largest, halves, singles, shape)
+    and (every i in 0..halves.size {
+      distance(halves[i].to_f32(), singles[i]) <= report.largest.difference()
+    })
+    and (if report.first_outside is some(output) {
+      is_output(output, halves, singles, shape)
+        and not is_within(output.half, output.single, tolerance)
+    })
+    and every i in 0..end { is_within(halves[i].to_f32(), singles[i], tolerance) }
+}
+
+// Whether these are the reports of the network's first layers.
+spec fn are_reports(
+  reports: [LayerReport],
+  network: Network,
+  image: [F16],
+  tolerance: Tolerance,
+  interval: Interval,
+) -> Bool {
+  image.size == network.shapes[0].size()
+    and reports.size <= network.layers.size
+    and every index, report in reports {
+      halves = network.plain_outputs(image, 0, index + 1, interval)
+      reference_outputs(network, image, index + 1) is some(singles)
+        and is_report_of(report, halves, singles, network.shapes[index + 1], tolerance)
+    }
+}
+
+// The reference's outputs after `count` layers. They're none only if it runs out of memory.
+spec fn reference_outputs(network: Network, image: [F16], count: Int) -> List<F32>? {
+  require 0 <= count <= network.layers.size
+
+  if count == 0 { return singles_of(image) }
+  input = try reference_outputs(network, image, count - 1)
+  if input.size != network.shapes[count - 1].size() { return none }
+  reference_step(network, count - 1, input)
+}
+
+spec fn index_of(at: Position, shape: Shape) -> Int {
+  (at.channel * shape.height + at.row) * shape.width + at.column
+}
+
 // Whether `output` has what both paths gave at its position.
 spec fn is_output(output: Output, halves: [F16], singles: [F32], shape: Shape) -> Bool {
-  at = output.position
-  index = (at.channel * shape.height + at.row) * shape.width + at.column
+  (at, index) = (output.position, index_of(output.position, shape))
   at.row < shape.height
     and at.column < shape.width
     and index < halves.size
