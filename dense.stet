@@ -32,6 +32,9 @@ pub fn Dense.new(
 ) -> Dense {
   require weights.size == outputs * inputs, biases.size == outputs
 
+  claim result.inputs == inputs and result.outputs == outputs
+  claim result.weights() == weights and result.biases == old biases
+
   Dense { inputs, outputs, matrix: Matrix.new(inputs, outputs, weights), biases }
 }
 
@@ -39,6 +42,42 @@ pub fn Dense.weight(self, output: Size, input: Size) -> F16 {
   require output < @outputs, input < @inputs
 
   @matrix.weight(output, input)
+}
+
+// The weights, in the order that `new` takes them.
+pub spec fn Dense.weights(self) -> [F16] {
+  opaque
+
+  claim result.size == @outputs * @inputs
+  claim every at in 0..result.size { result[at] == @weight(at / @inputs, at % @inputs) }
+
+  range_list(0, @outputs * @inputs).map(at => @weight(at / @inputs, at % @inputs))
+}
+
+pub proof fn Dense.has_weight(self, output: Size, input: Size) {
+  require output < @outputs, input < @inputs
+
+  claim @weights()[output * @inputs + input] == @weight(output, input)
+
+  prove (output * @inputs + input) / @inputs == output
+}
+
+pub proof fn Dense.is_its_weights(self, other: Dense) {
+  require @inputs == other.inputs,
+    @outputs == other.outputs,
+    @weights() == other.weights(),
+    @biases == other.biases
+
+  claim self == other
+
+  prove every at in 0..@inputs * @outputs {
+    @weight(at % @outputs, at / @outputs) == other.weight(at % @outputs, at / @outputs)
+  } by {
+    @has_weight(at % @outputs, at / @outputs)
+    other.has_weight(at % @outputs, at / @outputs)
+  }
+
+  @matrix.is_its_weights(other.matrix)
 }
 
 // What an output is: the plain loop's total and the bias, rounded once.

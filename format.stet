@@ -1,4 +1,6 @@
 // Reads and writes network files. README.md has the layout.
+part proofs/format
+
 import cursor { Cursor }
 import half { F16 }
 import ./convolution { Convolution }
@@ -37,6 +39,11 @@ FormatError is Shown {
 pub fn load(bytes: [u8]) -> Network fails FormatError | Misfit | NoFinalDense {
   claim never panics
   claim terminates
+  claim every network: Network {
+    if network.layers.size < 1 << 32 and bytes == file_bytes(network) {
+      succeeds and result == network
+    }
+  }
 
   if not bytes.starts_with(magic) { fail FormatError { offset: 0, damage: :not_a_network } }
   var file = cursor.new(bytes)
@@ -46,19 +53,19 @@ pub fn load(bytes: [u8]) -> Network fails FormatError | Misfit | NoFinalDense {
 }
 
 fn read_network(edit file: Cursor) -> Network {
+  claim every network: Network {
+    if network.layers.size < 1 << 32 and old file.rest == file_bytes(network) {
+      succeeds and result == network
+    }
+  }
+
   _ = file.bytes(magic.size)
-  if file.le16() != version {
+  if read_field(edit file) != version {
     fail FormatError { offset: magic.size, damage: :unknown_version }
   }
 
-  input = Shape {
-    channels: read_extent(edit file),
-    height: read_extent(edit file),
-    width: read_extent(edit file),
-  }
-
-  var layers = List<Layer>()
-  for _ in 0..Int(file.le32()) { layers.push(read_layer(edit file)) }
+  input = read_shape(edit file)
+  layers = read_layers(edit file)
   if not file.is_at_end() {
     fail FormatError { offset: file.position(), damage: :trailing_bytes }
   }
@@ -66,9 +73,62 @@ fn read_network(edit file: Cursor) -> Network {
   Network.new(input, layers)
 }
 
+fn read_shape(edit file: Cursor) -> Shape {
+  claim every shape: Shape {
+    if (old file.rest).starts_with(shape_bytes(shape)) {
+      succeeds and result == shape and old file.rest == shape_bytes(shape) + file.rest
+    }
+  }
+
+  Shape {
+    channels: read_extent(edit file),
+    height: read_extent(edit file),
+    width: read_extent(edit file),
+  }
+}
+
+fn read_layers(edit file: Cursor) -> List<Layer> {
+  claim every layers: List<Layer> {
+    if layers.size < 1 << 32 and (old file.rest).starts_with(layers_bytes(layers)) {
+      succeeds and result == layers and old file.rest == layers_bytes(layers) + file.rest
+    }
+  }
+
+  count = read_count(edit file)
+  var found = List<Layer>()
+  for i in 0..Int(count) {
+    // This is the claim, for the layers so far.
+    invariant every layers: List<Layer> {
+      if layers.size < 1 << 32 and (old file.rest).starts_with(layers_bytes(layers)) {
+        count == layers.size
+          and found == layers[..i]
+          and old file.rest == count_bytes(count) + layers[..i].flat_map(layer_bytes) + file.rest
+      }
+    }
+
+    prove every layers: List<Layer> {
+      if layers.size < 1 << 32 and (old file.rest).starts_with(layers_bytes(layers)) {
+        file.rest.starts_with(layer_bytes(layers[i]))
+      }
+    } by {
+      comes_next(old file.rest, layers, i, file.rest)
+    }
+
+    found.push(read_layer(edit file))
+  }
+
+  found
+}
+
 fn read_layer(edit file: Cursor) -> Layer {
+  claim every layer: Layer {
+    if (old file.rest).starts_with(layer_bytes(layer)) {
+      succeeds and result == layer and old file.rest == layer_bytes(layer) + file.rest
+    }
+  }
+
   offset = file.position()
-  code = file.le16()
+  code = read_field(edit file)
   kind = LayerKind.all.first_where(kind => kind.code == code)
     else fail FormatError { offset, damage: :unknown_layer }
 
@@ -82,6 +142,12 @@ fn read_layer(edit file: Cursor) -> Layer {
 }
 
 fn read_convolution(edit file: Cursor) -> Convolution {
+  claim every layer: Convolution {
+    if (old file.rest).starts_with(convolution_bytes(layer)) {
+      succeeds and result == layer and old file.rest == convolution_bytes(layer) + file.rest
+    }
+  }
+
   channels = read_extent(edit file)
   filters = read_extent(edit file)
   window = read_window(edit file)
@@ -91,28 +157,93 @@ fn read_convolution(edit file: Cursor) -> Convolution {
 }
 
 fn read_dense(edit file: Cursor) -> Dense {
+  claim every layer: Dense {
+    if (old file.rest).starts_with(dense_bytes(layer)) {
+      succeeds and result == layer and old file.rest == dense_bytes(layer) + file.rest
+    }
+  }
+
   offset = file.position()
-  inputs = InputCount.of(file.le32()) else fail FormatError { offset, damage: :zero_size }
+  inputs = InputCount.of(read_count(edit file)) else fail FormatError { offset, damage: :zero_size }
   outputs = read_extent(edit file)
   weights = read_halves(edit file, outputs, inputs)
-  Dense.new(inputs, outputs, weights, read_halves(edit file, outputs, 1))
+  dense = Dense.new(inputs, outputs, weights, read_halves(edit file, outputs, 1))
+  prove every layer: Dense {
+    if layer.inputs == inputs
+        and layer.outputs == outputs
+        and layer.weights() == weights
+        and layer.biases == dense.biases {
+      dense == layer
+    }
+  } by {
+    dense.is_its_weights(layer)
+  }
+
+  dense
 }
 
 fn read_window(edit file: Cursor) -> Window {
+  claim every window: Window {
+    if (old file.rest).starts_with(window_bytes(window)) {
+      succeeds and result == window and old file.rest == window_bytes(window) + file.rest
+    }
+  }
+
   Window { down: read_axis(edit file), across: read_axis(edit file) }
 }
 
 fn read_axis(edit file: Cursor) -> Axis {
-  Axis { kernel: read_extent(edit file), padding: file.le16(), stride: read_extent(edit file) }
+  claim every axis: Axis {
+    if (old file.rest).starts_with(axis_bytes(axis)) {
+      succeeds and result == axis and old file.rest == axis_bytes(axis) + file.rest
+    }
+  }
+
+  Axis {
+    kernel: read_extent(edit file),
+    padding: read_field(edit file),
+    stride: read_extent(edit file),
+  }
 }
 
 fn read_extent(edit file: Cursor) -> Extent {
+  claim every extent: Extent {
+    if (old file.rest).starts_with(field_bytes(extent)) {
+      succeeds and result == extent and old file.rest == field_bytes(extent) + file.rest
+    }
+  }
+
   offset = file.position()
-  Extent.of(file.le16()) else fail FormatError { offset, damage: :zero_size }
+  Extent.of(read_field(edit file)) else fail FormatError { offset, damage: :zero_size }
+}
+
+fn read_field(edit file: Cursor) -> u16 {
+  claim every field: u16 {
+    if (old file.rest).starts_with(field_bytes(field)) {
+      succeeds and result == field and old file.rest == field_bytes(field) + file.rest
+    }
+  }
+
+  file.le16()
+}
+
+fn read_count(edit file: Cursor) -> u32 {
+  claim every count: u32 {
+    if (old file.rest).starts_with(count_bytes(count)) {
+      succeeds and result == count and old file.rest == count_bytes(count) + file.rest
+    }
+  }
+
+  file.le32()
 }
 
 fn read_halves(edit file: Cursor, rows: Extent, row_size: Size) -> List<F16> {
   claim if succeeds { result.size == rows * row_size }
+  claim every values: List<F16> {
+    if values.size == rows * row_size and (old file.rest).starts_with(halves_bytes(values)) {
+      succeeds and result == values and old file.rest == halves_bytes(values) + file.rest
+    }
+  }
 
   // This divides, since the product of a damaged file's sizes could overflow.
   if row_size > file.remaining() / 2 / rows {
@@ -124,52 +255,114 @@ fn read_halves(edit file: Cursor, rows: Extent, row_size: Size) -> List<F16> {
 }
 
 pub fn encode(network: Network) -> List<u8> {
+  claim network.layers.size < 1 << 32 and result == file_bytes(network)
+
   var out = copy magic.bytes
   input = network.input_shape()
-  put_fields(edit out, [version, input.channels, input.height, input.width])
-  out.put_le32(u32(network.layers.size))
-  for layer in network.layers { put_layer(edit out, layer) }
+  put_field(edit out, version)
+  put_field(edit out, input.channels)
+  put_field(edit out, input.height)
+  put_field(edit out, input.width)
+  put_layers(edit out, network.layers)
   out
 }
 
+// A file reads back as the network that was written. `encode` panics on 2^32 layers or more.
+pub proof fn reads_back(network: Network) {
+  claim if encode(network) returns bytes { load(bytes) == network }
+}
+
+fn put_layers(edit out: List<u8>, layers: [Layer]) {
+  claim layers.size < 1 << 32 and out == old out + layers_bytes(layers)
+
+  put_count(edit out, u32(layers.size))
+  for i, layer in layers {
+    invariant out == old out + count_bytes(layers.size) + layers[..i].flat_map(layer_bytes)
+
+    put_layer(edit out, layer)
+  }
+}
+
 fn put_layer(edit out: List<u8>, layer: Layer) {
+  claim out == old out + layer_bytes(layer)
+
   match layer {
     :convolution(convolution) => {
-      out.put_le16(LayerKind.convolution.code)
-      put_fields(edit out, [convolution.channels, convolution.filters])
+      put_field(edit out, LayerKind.convolution.code)
+      put_field(edit out, convolution.channels)
+      put_field(edit out, convolution.filters)
       put_window(edit out, convolution.window)
       put_halves(edit out, convolution.weights)
       put_halves(edit out, convolution.biases)
     }
-    :relu => out.put_le16(LayerKind.relu.code)
+    :relu => put_field(edit out, LayerKind.relu.code)
     :pool(pooling, window) => {
       kind: LayerKind = if pooling is :max { :max_pool } else { :average_pool }
-      out.put_le16(kind.code)
+      put_field(edit out, kind.code)
       put_window(edit out, window)
     }
     :dense(dense) => {
-      out.put_le16(LayerKind.dense.code)
-      out.put_le32(u32(dense.inputs))
-      out.put_le16(u16(dense.outputs))
-      for output in 0..dense.outputs {
-        for input in 0..dense.inputs { out.put_le16(dense.weight(output, input).bits()) }
-      }
-
+      put_field(edit out, LayerKind.dense.code)
+      put_count(edit out, u32(dense.inputs))
+      put_field(edit out, dense.outputs)
+      put_weights(edit out, dense)
       put_halves(edit out, dense.biases)
     }
   }
 }
 
-fn put_window(edit out: List<u8>, window: Window) {
-  for axis in [window.down, window.across] {
-    put_fields(edit out, [axis.kernel, axis.padding, axis.stride])
+fn put_weights(edit out: List<u8>, dense: Dense) {
+  claim out == old out + halves_bytes(dense.weights())
+
+  for output in 0..dense.outputs {
+    invariant out == old out + halves_bytes(dense.weights()[..output * dense.inputs])
+
+    for input in 0..dense.inputs {
+      invariant out == old out + halves_bytes(dense.weights()[..output * dense.inputs + input])
+
+      proof dense.has_weight(output, input)
+      proof one_more_half(dense.weights(), output * dense.inputs + input)
+      put_field(edit out, dense.weight(output, input).bits())
+    }
   }
 }
 
-fn put_fields(edit out: List<u8>, fields: [Int]) {
-  for field in fields { out.put_le16(u16(field)) }
+fn put_window(edit out: List<u8>, window: Window) {
+  claim out == old out + window_bytes(window)
+
+  put_axis(edit out, window.down)
+  put_axis(edit out, window.across)
+}
+
+fn put_axis(edit out: List<u8>, axis: Axis) {
+  claim out == old out + axis_bytes(axis)
+
+  put_field(edit out, axis.kernel)
+  put_field(edit out, axis.padding)
+  put_field(edit out, axis.stride)
 }
 
 fn put_halves(edit out: List<u8>, values: [F16]) {
-  for value in values { out.put_le16(value.bits()) }
+  claim out == old out + halves_bytes(values)
+
+  for i, value in values {
+    invariant out == old out + halves_bytes(values[..i])
+
+    proof one_more_half(values, i)
+    put_field(edit out, value.bits())
+  }
+}
+
+fn put_field(edit out: List<u8>, field: Int) {
+  require 0 <= field <= 0xffff
+
+  claim out == old out + field_bytes(field)
+
+  out.put_le16(u16(field))
+}
+
+fn put_count(edit out: List<u8>, count: u32) {
+  claim out == old out + count_bytes(count)
+
+  out.put_le32(count)
 }

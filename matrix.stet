@@ -13,16 +13,18 @@ pub type Matrix {
   pub readonly peaks: List<F16>,
   pub readonly peak: F16,
 } where weights.size == inputs * outputs + lanes and peaks.size == inputs
+  claim is_peak(@peak, @peaks)
   claim every input in 0..@inputs {
-    covers(@peak, @peaks[input])
-      and every output in 0..@outputs { covers(@peaks[input], @weights[input * @outputs + output]) }
+    is_peak(@peaks[input], @weights[input * @outputs..][..@outputs])
   }
+  claim every at in @inputs * @outputs..@weights.size { @weights[at].bits() == 0 }
 
 // The weights are given by output: all of the first one's, then the second's, and so on.
 pub fn Matrix.new(inputs: Size, outputs: Extent, by_output: [F16]) -> Matrix {
   require by_output.size == outputs * inputs
 
   claim result.inputs == inputs and result.outputs == outputs
+  claim every at, weight in by_output { result.weight(at / inputs, at % inputs) == weight }
 
   var weights = List.filled(inputs * outputs + lanes, F16.from_bits(0))
   for input in 0..inputs {
@@ -32,6 +34,12 @@ pub fn Matrix.new(inputs: Size, outputs: Extent, by_output: [F16]) -> Matrix {
   }
 
   peaks = List.filled_by(inputs, input => peak_of(weights[input * outputs..][..outputs]))
+  prove every at, weight in by_output {
+    weights[at % inputs * outputs + at / inputs] == weight
+  } by {
+    is_transposed(weights, by_output, inputs, outputs, at / inputs, at % inputs)
+  }
+
   Matrix { inputs, outputs, weights, peak: peak_of(peaks), peaks }
 }
 
@@ -58,6 +66,56 @@ pub proof fn Matrix.has_peaks(self, output: Size, input: Size) {
 
   claim covers(@peaks[input], @weight(output, input)) and covers(@peak, @weight(output, input))
   claim @inputs * @outputs <= 1 << 48
+
+  prove @weights[input * @outputs..][..@outputs][output] == @weight(output, input)
+}
+
+// A matrix holds nothing that its weights don't decide.
+pub proof fn Matrix.is_its_weights(self, other: Matrix) {
+  require @inputs == other.inputs, @outputs == other.outputs
+  require every at in 0..@inputs * @outputs {
+    @weight(at % @outputs, at / @outputs) == other.weight(at % @outputs, at / @outputs)
+  }
+
+  claim self == other
+
+  prove every at in 0..@inputs * @outputs { @weights[at] == other.weights[at] } by {
+    prove at / @outputs * @outputs + at % @outputs == at
+  }
+
+  prove @weights == other.weights
+  prove every input in 0..@inputs { @peaks[input] == other.peaks[input] } by {
+    has_one_peak(@peaks[input], other.peaks[input], @weights[input * @outputs..][..@outputs])
+  }
+
+  prove @peaks == other.peaks
+
+  has_one_peak(@peak, other.peak, @peaks)
+}
+
+proof fn is_transposed(
+  weights: [F16],
+  by_output: [F16],
+  inputs: Size,
+  outputs: Size,
+  output: Int,
+  input: Int,
+) {
+  require weights.size >= inputs * outputs,
+    by_output.size == outputs * inputs,
+    0 <= output < outputs,
+    0 <= input < inputs
+  require every i in 0..inputs {
+    every o in 0..outputs { weights[i * outputs + o] == by_output[o * inputs + i] }
+  }
+
+  claim weights[input * outputs + output] == by_output[output * inputs + input]
+}
+
+proof fn has_one_peak(peak: F16, other: F16, values: [F16]) {
+  require is_peak(peak, values), is_peak(other, values)
+
+  claim peak == other
 }
 
 // An input's weights for the outputs from `first` on. Lanes past the last output hold junk.
@@ -81,9 +139,15 @@ pub inline fn widen(halves: [F16]) -> Row {
   row
 }
 
+pub spec fn is_peak(peak: F16, values: [F16]) -> Bool {
+  peak.bits() <= 0x7fff
+    and (every value in values { covers(peak, value) })
+    and (peak.bits() == 0 or any value in values { value.bits() & 0x7fff == peak.bits() })
+}
+
 // The size of the largest value, or a NaN if there is one.
 pub simd fn peak_of(values: [F16]) -> F16 {
-  claim result.bits() <= 0x7fff and every value in values { covers(result, value) }
+  claim is_peak(result, values)
 
   var peak: u16 = 0
   for value in values { peak = max(peak, value.bits() & 0x7fff) }

@@ -8,6 +8,7 @@ import ./shapes { Shape }
 pub type Network { pub readonly layers: List<Layer>, pub readonly shapes: List<Shape> }
   where layers.size >= 1 and shapes.size == layers.size + 1
   claim every i, layer in @layers { expected_shape(layer, @shapes[i]) == @shapes[i + 1] }
+  claim @layers.last() is some(:dense(_))
 
 // A layer can't take the output of the one before it. Layers are counted from 0.
 pub data Misfit { layer: Size, input: Shape, reason: MisfitReason }
@@ -29,6 +30,13 @@ pub fn Network.new(input: Shape, take layers: List<Layer>) -> Network fails Misf
     == (shape_after(input, old layers, (old layers).size) is not none
       and (old layers).last() is some(:dense(_)))
 
+  // A network's own input shape and layers make the same network.
+  claim every network: Network {
+    if network.input_shape() == input and network.layers == old layers {
+      succeeds and result == network
+    }
+  }
+
   claim if succeeds {
     result.input_shape() == input and identical(result.layers, old layers)
   }
@@ -38,6 +46,11 @@ pub fn Network.new(input: Shape, take layers: List<Layer>) -> Network fails Misf
     invariant shapes.size == i + 1
       and shapes[0] == input
       and shape_after(input, layers, i) == shapes[i]
+    invariant every network: Network {
+      if network.input_shape() == input and network.layers == layers {
+        shapes == network.shapes[..i + 1]
+      }
+    }
 
     output = layer.output_shape(shapes[i]) catch reason {
       prove every count in i + 1..layers.size + 1 { shape_after(input, layers, count) is none }
