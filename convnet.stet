@@ -57,10 +57,18 @@ pub type NoFinalDense = networks.NoFinalDense
 pub type BufferError = inference.BufferError
 
 // Reads a network file. It only allocates in proportion to the file's size.
-pub fn load(bytes: [u8]) -> Network fails FormatError | Misfit | NoFinalDense { format.load(bytes) }
+pub fn load(bytes: [u8]) -> Network fails FormatError | Misfit | NoFinalDense {
+  claim same as format.load
+
+  format.load(bytes)
+}
 
 // Returns the bytes of a file that `load` reads as the same network.
-pub fn encode(network: Network) -> List<u8> { format.encode(network) }
+pub fn encode(network: Network) -> List<u8> {
+  claim same as format.encode
+
+  format.encode(network)
+}
 
 // The memory that `Workspace.new` would allocate. A small file can describe a huge image, so look
 // at this first if you don't trust the network.
@@ -74,5 +82,9 @@ pub fn check(
   tolerance: Tolerance,
   interval: Interval = inference.default_interval,
 ) -> Report fails BufferError {
+  claim if succeeds {
+    identical(result, checking.check(network, image, tolerance, interval))
+  }
+
   checking.check(network, image, tolerance, interval)
 }
