@@ -21,8 +21,6 @@ pub simd fn transpose(weights: [F16], size: Size, edit block: [F16]) {
       invariant has_lanes(weights, size, block, lane, 0)
 
       for at, weight in weights[min(lane * size, last)..][..size] {
-        invariant has_lanes(weights, size, block, lane, at)
-
         block[at * lanes + lane] = weight
       }
     }
@@ -31,8 +29,6 @@ pub simd fn transpose(weights: [F16], size: Size, edit block: [F16]) {
   }
 
   for next in 0..size by span {
-    invariant is_moved(weights, size, block, next)
-
     start = min(next, size - span)
     var rows = [[u16(0); span]; lanes]
     for lane in 0..lanes {
@@ -52,15 +48,6 @@ pub simd fn transpose(weights: [F16], size: Size, edit block: [F16]) {
       every lane in 0..lanes {
         moved[at * lanes + lane] == weight_for(weights, size, lane, start + at)
       }
-    }
-
-    prove every at in start..start + span {
-      every lane in 0..lanes {
-        block[at * lanes + lane] == weight_for(weights, size, lane, at)
-      }
-    } by {
-      prove block[start * lanes..][..span * lanes][(at - start) * lanes + lane]
-        == weight_for(weights, size, lane, start + (at - start))
     }
   }
 }
@@ -114,15 +101,7 @@ inline fn store(rows: [[u16; span]; lanes], edit moved: [F16]) {
   claim every position in 0..span * lanes { moved[position].bits() == item(rows, position) }
 
   for row in 0..lanes {
-    invariant every position in 0..row * span { moved[position].bits() == item(rows, position) }
-
-    for at in 0..span {
-      invariant every position in 0..row * span + at {
-        moved[position].bits() == item(rows, position)
-      }
-
-      moved[row * span + at] = F16.from_bits(rows[row][at])
-    }
+    for at in 0..span { moved[row * span + at] = F16.from_bits(rows[row][at]) }
   }
 }
 
@@ -133,8 +112,6 @@ inline fn riffle(rows: [[u16; span]; lanes]) -> [[u16; span]; lanes] {
 
   var mixed = [[u16(0); span]; lanes]
   for row in 0..lanes {
-    invariant is_riffled(rows, mixed, row * span)
-
     for at in 0..lanes {
       invariant is_riffled(rows, mixed, row * span + 2 * at)
 

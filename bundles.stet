@@ -95,7 +95,6 @@ pub simd fn Bundles.pack(edit self, wanted: [u16], filters: Size, tile_size: Siz
   // A code is a filter and a pixel, in four bits each.
   var codes = [u8(0); lanes * lanes + lanes]
   for tile in 0..wanted.size / filters {
-    invariant @are_placed(wanted.size, filters, tile_size)
     invariant @count <= wanted.count(is_whole) + wanted[..tile * filters].count(is_partial)
     invariant every row, bits in wanted {
       every lane in 0..lanes {
@@ -110,15 +109,6 @@ pub simd fn Bundles.pack(edit self, wanted: [u16], filters: Size, tile_size: Siz
     proof rows_add_up(wanted, tile * filters, filters)
 
     @push_all(codes, size, tile, filters, tile_size, proof_only(wanted.size))
-    prove every row in tile * filters..tile * filters + filters {
-      every lane in 0..lanes {
-        if is_partial(wanted[row]) and has_lane(wanted[row], lane) {
-          @has_place(row * lanes + lane)
-        }
-      }
-    } by {
-      prove has_code(codes, size, (row - tile * filters) * lanes + lane)
-    }
   }
 }
 
@@ -144,7 +134,6 @@ inline fn Bundles.pack_whole_rows(edit self, wanted: [u16], filters: Size, tile_
       @starts[whole] = tile * tile_size
       @places[whole][0] = u32((tile * filters + filter) * lanes)
       @filters[whole][0] = u32(filter)
-      proof names_its_row(tile, filter, filters, tile_size)
       whole += Int(bits.count_ones() >= nearly_all)
     }
   }
@@ -177,7 +166,6 @@ inline fn list_codes(rows: [u16], edit codes: [u8; lanes * lanes + lanes]) -> Si
   var size: Size = 0
   for filter, bits in rows {
     invariant size <= lanes * rows[..filter].count(is_partial) and size <= lanes * filter
-    invariant every at in 0..size { codes[at] < rows.size * lanes }
     invariant every done in 0..filter {
       every lane in 0..lanes {
         if is_partial(rows[done]) and has_lane(rows[done], lane) {
@@ -201,12 +189,9 @@ inline fn list_codes(rows: [u16], edit codes: [u8; lanes * lanes + lanes]) -> Si
   }
 
   // The last bundle is filled by repeating a dot product.
-  spec listed = codes
   repeated = each_byte * codes[0]
   codes.store_le64(size, repeated)
   codes.store_le64(size + 8, repeated)
-  prove every at in 0..size { codes[at] == listed[at] }
-  prove every at in size..size + lanes { codes[at] == listed[0] }
   size
 }
 
@@ -230,21 +215,12 @@ inline fn add_codes(
   codes.store_le64(size, word)
   prove every k in 0..8 {
     codes[size + k] == first + byte_of(set_bits[byte], k) and codes[size + k] < first + 8
-  } by {
-    table_has_positions(byte, 0)
-    adds_to_each_byte(set_bits[byte], first, k)
-    prove codes[size + k] == byte_of(word, k) by { cases k }
-  }
-
-  prove every at in size..size + 8 { codes[at] < first + 8 } by {
-    prove codes[size + (at - size)] < first + 8
   }
 
   prove every bit in 0..8 {
     if (byte >> bit) & 1 == 1 { has_code(codes, size + byte.count_ones(), first + bit) }
   } by {
     table_has_positions(byte, bit)
-    prove codes[size + rank(byte, bit)] == first + bit
   }
 
   size + byte.count_ones()
@@ -276,7 +252,6 @@ inline fn Bundles.push_all(
   }
 
   for i in 0..size.ceil_div(lanes) {
-    invariant @are_placed(rows, filters, tile_size) and @count == old @count + i
     invariant every place in 0..capacity * lanes {
       if (old self).has_place(place) or has_code(codes, i * lanes, place - tile * filters * lanes) {
         @has_place(place)
@@ -293,12 +268,6 @@ inline fn Bundles.push_all(
         filters,
         tile_size,
       )
-    } by {
-      names_its_row(tile, codes[i * lanes + lane] / lanes, filters, tile_size)
-    }
-
-    prove every at in i * lanes..i * lanes + lanes {
-      @place(before.count, at - i * lanes) == codes[at] + tile * filters * lanes
     }
   }
 }
@@ -337,16 +306,7 @@ pub simd fn Bundles.unpack(self, sums: [Row; capacity], edit totals: [F32]) {
   claim @is_unpacked(sums, totals, @count, 0)
 
   for edit total in totals { total = -F32.infinity() }
-  for i in 0..@whole {
-    invariant @is_unpacked(sums, totals, i, 0)
-
-    prove @place(i, lanes - 1) < totals.size
-    totals[@places[i][0]..][..lanes].copy_from(sums[i])
-    prove every place in @place(i, 0)..@place(i, 0) + lanes {
-      lane = place - @place(i, 0)
-      @place(i, lane) == place and identical(totals[place], sums[i][lane])
-    }
-  }
+  for i in 0..@whole { totals[@places[i][0]..][..lanes].copy_from(sums[i]) }
 
   for i in @whole..@count {
     invariant @is_unpacked(sums, totals, i, 0)

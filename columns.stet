@@ -57,7 +57,6 @@ pub simd fn unroll(image: [F16], shape: Shape, window: Window, tile: Tile, edit 
 
   var lane: Size = 0, row = Int(tile.row), column = Int(tile.column)
   while lane < tile.count {
-    invariant lane <= tile.count and 0 <= column < tile.width
     invariant lane == tile.count or (row == tile.row_of(lane) and column == tile.column_of(lane))
     invariant lane == 0 or every at in 0..columns.size {
       every each in 0..lanes {
@@ -82,8 +81,6 @@ pub simd fn unroll(image: [F16], shape: Shape, window: Window, tile: Tile, edit 
     } by {
       along_row(tile, lane, each)
     }
-
-    proof along_row(tile, lane, end)
 
     // Each of these calls gets its own copy of the loops.
     match (window.across.stride, lane) {
@@ -133,7 +130,6 @@ inline fn unroll_run(
   var to: Size = 0
   for channel in 0..shape.channels {
     invariant to == channel * window.down.kernel * across
-    invariant is_unrolled(image, shape, window, stride, is_first, run, old columns, columns, to)
 
     var from = channel * shape.pixels() + run.top * shape.width + run.left
     for y in run.top..run.top + window.down.kernel {
@@ -141,7 +137,6 @@ inline fn unroll_run(
       invariant from == (channel * shape.height + y) * shape.width + run.left
       invariant is_unrolled(image, shape, window, stride, is_first, run, old columns, columns, to)
 
-      spec before = columns
       edit rows = columns[to..][..across]
       if y < 0 or y >= shape.height {
         if is_first {
@@ -153,21 +148,6 @@ inline fn unroll_run(
       } else {
         line = image[(channel * shape.height + y) * shape.width..][..shape.width]
         unroll_line(line, stride, is_first, run, edit rows)
-      }
-
-      prove every x in 0..across {
-        every lane in 0..lanes {
-          identical(
-            columns[to + x][lane],
-            if run.has(lane) {
-              padded_value(image, shape, channel, y, run.left + lane * stride + x)
-            } else if is_first {
-              0.0
-            } else {
-              before[to + x][lane]
-            },
-          )
-        }
       }
 
       prove every at in to..to + across {
@@ -268,8 +248,6 @@ simd fn unroll_line(line: [F16], stride: Extent, is_first: Bool, run: Run, edit 
 
     left = run.left + lane * stride
     for x in max(0, -left)..min(rows.size, line.size - left) {
-      invariant is_copied(line, stride, run, cleared, rows, lane, x)
-
       rows[x][lane] = line[left + x].to_f32()
     }
   }

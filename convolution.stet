@@ -13,8 +13,7 @@ import ./matrix { peak_of }
 import ./multiply { Interval, Sums, filter_in, lane_in, methods_apply, multiply }
 import ./pairs { Method, Row, is_safe, lanes, method_for, zeros }
 import ./peaks {
-  careful_applies, covers, is_covered, is_under, is_under_the_larger, method_suits,
-  suited_method_applies, suits, zero_is_covered,
+  covers, is_covered, is_under, method_suits, suited_method_applies, suits, zero_is_covered,
 }
 import ./plain { interval_is_capped, patch_of, plain_dot, singles_of, window_value }
 import ./shapes { Extent, Shape, Window, max_extent }
@@ -305,14 +304,7 @@ inline fn want_all(counts: [Size], filters: Size, edit bits: [u16]) {
   }
 
   for index, count in counts {
-    invariant every done in 0..index {
-      every filter in 0..filters {
-        every lane in 0..counts[done] { has_lane(bits[done * filters + filter], lane) }
-      }
-    }
-
     mask = u16((1 << count) - 1)
-    prove every lane in 0..count { has_lane(mask, lane) } by { cases count }
     bits.chunk(index, filters).fill(mask)
   }
 }
@@ -380,15 +372,11 @@ inline fn regroup(weights: [F16], filters: Size, size: Size, edit blocks: [F16])
   for block in 0..filters.ceil_div(lanes) {
     invariant is_regrouped(weights, size, blocks, block)
 
-    spec before = blocks
     transpose(
       weights.chunk_up_to(block, size * lanes),
       size,
       edit blocks.chunk(block, size * lanes),
     )
-    prove every done in 0..block {
-      blocks.chunk(done, size * lanes) == before.chunk(done, size * lanes)
-    }
   }
 }
 

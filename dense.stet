@@ -6,7 +6,7 @@ import ./dots { Dot, after }
 import ./matrix { Matrix, peak_of }
 import ./multiply { Interval }
 import ./pairs {
-  Method, Row, add_products, is_safe, lanes, method_for, plus, sums_of, zeros, add_product, sum_of,
+  Method, Row, add_products, is_safe, lanes, method_for, plus, sums_of, zeros, sum_of,
 }
 import ./peaks { covers, is_covered, method_applies, no_bits_are_zero }
 import ./plain { interval_is_capped, plain_dot, singles_of }
@@ -74,7 +74,6 @@ pub proof fn Dense.is_its_weights(self, other: Dense) {
     @weight(at % @outputs, at / @outputs) == other.weight(at % @outputs, at / @outputs)
   } by {
     @has_weight(at % @outputs, at / @outputs)
-    other.has_weight(at % @outputs, at / @outputs)
   }
 
   @matrix.is_its_weights(other.matrix)
@@ -101,10 +100,6 @@ internal fn Dense.apply(self, input: [F16], edit output: [F16], interval: Interv
   }
 
   for first in 0..@outputs by chains * lanes {
-    invariant if arithmetic_holds() {
-      every at in 0..first { output[at] == @plain_output(input, at, interval) }
-    }
-
     count = min(chains * lanes, @outputs - first)
     totals = multiply(@matrix, input, first, count.ceil_div(lanes), min(interval, @inputs))
     store(totals, @biases[first..][..count], edit output[first..][..count])
@@ -115,7 +110,6 @@ internal fn Dense.apply(self, input: [F16], edit output: [F16], interval: Interv
         output[at] == @plain_output(input, at, interval)
       } by {
         interval_is_capped(@matrix.weights_of(at), singles_of(input), interval)
-        prove first + (at - first) / lanes * lanes + (at - first) % lanes == at
       }
     }
   }
@@ -151,7 +145,6 @@ simd fn multiply(
 
   at_once = chains / rows
   var totals = [zeros; chains], partials = [zeros; chains]
-  proof work.begins(totals[..rows])
   var start: Size = 0
   while start < input.size {
     invariant work.has_totals(totals[..rows], start)
@@ -164,6 +157,7 @@ simd fn multiply(
     }
 
     for step in 0..interval {
+      // Each slot has the plain loop's partial sums, for an interval of its own.
       invariant every slot in 0..at_once {
         work.has_partials(chain(partials, slot, rows), start + slot * interval, step)
       }

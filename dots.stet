@@ -1,9 +1,6 @@
 // Follows one lane of a paired loop, to show that it keeps the plain loop's sums. A convolution and
 // a dense layer both use these lemmas. Nothing here is part of a run.
-import half { F16, F16Pair }
-import ./arithmetic {
-  arithmetic_holds, converts_exactly, fused, is_half, short_roundings_agree, stands_for,
-}
+import ./arithmetic { arithmetic_holds, is_half, short_roundings_agree, stands_for }
 import ./pairs { Method, add_product, scale, sum_of }
 import ./plain { multiply_add, partial_sum, plain_dot, total_from }
 
@@ -88,11 +85,7 @@ spec fn holds(partial: F32, sum: F32, count: Int, steps: Int, is_safe: Bool) -> 
     }
 }
 
-pub proof fn Dot.begins(self) {
-  claim @has_total(0.0, 0)
-
-  unfold @has_total(0.0, 0)
-}
+pub proof fn Dot.begins(self) { claim @has_total(0.0, 0) }
 
 pub proof fn Dot.begins_interval(self, start: Int) {
   require start >= 0
@@ -100,7 +93,6 @@ pub proof fn Dot.begins_interval(self, start: Int) {
   claim @has_partial(0.0, start, 0)
 
   zero_holds(@steps(), @is_safe)
-  unfold @has_partial(0.0, start, 0)
 }
 
 pub proof fn Dot.adds(self, method: Method?, partial: F32, start: Int, count: Int) {
@@ -111,7 +103,6 @@ pub proof fn Dot.adds(self, method: Method?, partial: F32, start: Int, count: In
 
   claim @has_partial(after(method, @weights[at], @values[at], partial), start, count + 1)
 
-  unfold @has_partial(partial, start, count)
   step_holds(
     method,
     @weights[at],
@@ -122,7 +113,6 @@ pub proof fn Dot.adds(self, method: Method?, partial: F32, start: Int, count: In
     @steps(),
     @is_safe,
   )
-  unfold @has_partial(after(method, @weights[at], @values[at], partial), start, count + 1)
 }
 
 // There's nothing to add after the last product.
@@ -130,9 +120,6 @@ pub proof fn Dot.rests(self, partial: F32, start: Int, count: Int, later: Int) {
   require @has_partial(partial, start, count), start + count >= @values.size, later >= count
 
   claim @has_partial(partial, start, later)
-
-  unfold @has_partial(partial, start, count)
-  unfold @has_partial(partial, start, later)
 }
 
 pub proof fn Dot.ends_interval(self, total: F32, partial: F32, start: Int) {
@@ -140,21 +127,16 @@ pub proof fn Dot.ends_interval(self, total: F32, partial: F32, start: Int) {
 
   claim @has_total(total + sum_of(partial), start + @interval)
 
-  unfold @has_partial(partial, start, @interval)
-  unfold @has_total(total, start)
   done = max(0, min(@interval, @values.size - start))
   sum = partial_sum(@weights, @values, start, start + done)
   sum_is_read(partial, sum, done, @steps(), @is_safe, total)
   prove if done == 0 { identical(total + sum, total) }
-  unfold @has_total(total + sum_of(partial), start + @interval)
 }
 
 pub proof fn Dot.ends(self, total: F32, start: Int) {
   require @has_total(total, start), start >= @values.size
 
   claim identical(total, plain_dot(@weights, @values, @interval))
-
-  unfold @has_total(total, start)
 }
 
 // A partial sum after a method has added a product, or none has.
@@ -166,9 +148,6 @@ proof fn zero_holds(steps: Int, is_safe: Bool) {
   require 1 <= steps <= 1 << 44
 
   claim holds(0.0, 0.0, 0, steps, is_safe)
-
-  unfold product_limit(steps)
-  unfold holds(0.0, 0.0, 0, steps, is_safe)
 }
 
 proof fn step_holds(
@@ -186,22 +165,13 @@ proof fn step_holds(
 
   claim holds(after(method, a, b, partial), multiply_add(a, b, sum), count + 1, steps, is_safe)
 
-  next = multiply_add(a, b, sum)
-  unfold applies(method, a, b, steps, is_safe)
-  unfold holds(partial, sum, count, steps, is_safe)
-  gives_a_half(a, b, sum)
   if is_safe {
     product = a.abs() * b.abs()
-    prove product >= 0.0
     stays_in_range(sum.abs(), product, count, steps)
     short_step(a, b, sum, partial)
-    prove stands_for(after(method, a, b, partial), next)
-    prove next.abs() <= 65_504.0
   } else {
     general_step(a, b, sum)
   }
-
-  unfold holds(after(method, a, b, partial), next, count + 1, steps, is_safe)
 }
 
 // The limit on products leaves room for each of them to move a sum by twice its size.
@@ -211,11 +181,6 @@ proof fn stays_in_range(size: F32, product: F32, count: Int, steps: Int) {
 
   claim F64(size) + 2.0 * F64(product) <= 2.1 * F64(count + 1) * product_limit(steps)
   claim F64(size) + 2.0 * F64(product) <= 65_504.0
-
-  unfold product_limit(steps)
-  prove 1e-9 <= product_limit(steps) <= 30_011.0
-  prove product <= 31_000.0
-  prove 2.1 * F64(count + 1) * product_limit(steps) <= 65_000.0
 }
 
 proof fn short_step(a: F32, b: F32, sum: F32, partial: F32) {
@@ -229,33 +194,13 @@ proof fn short_step(a: F32, b: F32, sum: F32, partial: F32) {
   claim if product < 1.0 { stands_for(add_product(:quick, a, b, partial), next) }
   claim if product == 0.0 { stands_for(partial, next) }
 
-  unfold arithmetic_holds()
   prove short_roundings_agree(a, b, sum, partial)
-  unfold multiply_add(a, b, sum)
-  unfold add_product(:careful, a, b, partial)
-  unfold add_product(:quick, a, b, partial)
 }
 
 proof fn general_step(a: F32, b: F32, sum: F32) {
   require arithmetic_holds(), is_half(sum)
 
   claim identical(add_product(:general, a, b, sum * scale), multiply_add(a, b, sum) * scale)
-
-  half_converts(sum)
-  unfold multiply_add(a, b, sum)
-  unfold add_product(:general, a, b, sum * scale)
-}
-
-proof fn gives_a_half(a: F32, b: F32, sum: F32) {
-  require arithmetic_holds()
-
-  claim is_half(multiply_add(a, b, sum))
-
-  unfold arithmetic_holds()
-  unfold multiply_add(a, b, sum)
-  prove converts_exactly(
-    F16Pair.from_f32(a, a).mul_add(F16Pair.from_f32(b, b), F16Pair.from_f32(sum, sum)).first()
-  )
 }
 
 proof fn half_converts(x: F32) {
@@ -263,10 +208,6 @@ proof fn half_converts(x: F32) {
 
   claim identical(x * scale * (1.0 / scale), x) and (x * scale == 0.0) == (x == 0.0)
   claim sum_of(x * scale) == x or (x.is_nan() and sum_of(x * scale).is_nan())
-
-  unfold arithmetic_holds()
-  prove converts_exactly(F16.from_f32(x))
-  prove identical(F16.from_f32(x).to_f32(), x)
 }
 
 // A partial sum may lose a zero's sign, which no total shows.

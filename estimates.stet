@@ -11,15 +11,13 @@ import half { F16 }
 import masks
 import ./arithmetic { arithmetic_holds }
 import ./bound {
-  bound_holds, can_bound, estimate_of, high_of, is_bounded, low_of, margin_of, squares_of,
-  weighted_squares_of,
+  bound_holds, can_bound, estimate_of, high_of, low_of, margin_of, squares_of, weighted_squares_of,
 }
 import ./bundles { has_lane }
 import ./finish { Finish }
 import ./matrix { peak_of, widen }
 import ./multiply { filter_in, lane_in }
 import ./pairs { Row, lanes, zeros }
-import ./peaks { is_finite_under }
 import ./plain { plain_dot }
 
 // Whether estimates can rule anything out, given that no sum overflows. Beyond these sizes the
@@ -31,10 +29,6 @@ pub fn can_estimate(finish: Finish, patch_size: Size, interval: Size, biases: [F
 
   claim if result and arithmetic_holds() {
     every bias in biases { bias.to_f32().is_finite() }
-  } by {
-    prove every bias in biases { bias.to_f32().is_finite() } by {
-      is_finite_under(peak_of(biases), bias)
-    }
   }
 
   (finish.has_relu or finish.has_pooling)
@@ -163,29 +157,23 @@ pub simd fn rule_out(
   (size, filters, tiles) = (block.size / lanes, biases.size, wanted.size / biases.size)
   spec contest = Contest { finish, block, spreads, biases, columns, tiles }
 
-  proof contest.begins(wanted)
-
   var weights = [F32(0); ahead * group]
   for tile in 0..tiles by 2 {
+    // Bits are only ever cleared, and never a contender's.
     invariant keeps_contenders(contest, old wanted, wanted)
 
     // With pooling, this is the tile below. Without it, an odd tile is paired with itself.
     other = min(tile + 1, tiles - 1)
     (first, second) = (columns.chunk(tile, size), columns.chunk(other, size))
-    proof contest.has_tile(tile, first)
-    proof contest.has_tile(other, second)
 
     var lengths = [zeros; 2]
     for start in 0..filters by group {
-      invariant keeps_contenders(contest, old wanted, wanted)
       invariant start == 0 or (are_lengths(first, lengths[0]) and are_lengths(second, lengths[1]))
 
       var sums = [[zeros; group]; 2], squares = [zeros; 2]
       estimate_group(block, start, first, second, edit weights, edit sums, edit squares)
       if start == 0 { lengths = [roots(squares[0]), roots(squares[1])] }
       for i in 0..group {
-        invariant keeps_contenders(contest, old wanted, wanted)
-
         filter = start + i
         if filter < filters {
           floor = if finish.has_relu { -biases[filter].to_f32() } else { -F32.infinity() }
@@ -227,8 +215,6 @@ inline fn estimate_group(
 
   size = first.size
   for from in 0..size by ahead {
-    invariant are_estimates(block, start, first, from, sums[0])
-      and are_estimates(block, start, second, from, sums[1])
     invariant start > 0
       or (are_squares(first, from, squares[0]) and are_squares(second, from, squares[1]))
 
@@ -251,7 +237,6 @@ inline fn estimate_group(
         spec before = sums
         add_row(weights[at * group..][..group], firsts[at], seconds[at], edit sums)
         proof adds_a_row(block, start, first, from, at, weights, before[0], sums[0])
-        proof adds_a_row(block, start, second, from, at, weights, before[1], sums[1])
         squares = [plus_squares(squares[0], firsts[at]), plus_squares(squares[1], seconds[at])]
       }
     } else {
@@ -262,7 +247,6 @@ inline fn estimate_group(
         spec before = sums
         add_row(weights[at * group..][..group], firsts[at], seconds[at], edit sums)
         proof adds_a_row(block, start, first, from, at, weights, before[0], sums[0])
-        proof adds_a_row(block, start, second, from, at, weights, before[1], sums[1])
       }
     }
   }

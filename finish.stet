@@ -134,6 +134,7 @@ pub inline fn Finish.store_tiles(
   claim @has_stored(totals, biases, start, start + tiles, pixels, old output, output)
 
   for index in 0..tiles by @side() {
+    // Any junk is past the outputs that are done.
     invariant index % @side() == 0
       and @has_stored(totals, biases, start, start + index, pixels, old output, output)
 
@@ -172,23 +173,7 @@ simd fn Finish.store(self, totals: [F32], biases: [F16], index: Size, edit outpu
 
   (pixels, start) = (output.size / biases.size, index * lanes / (@side() * @side()))
   for filter in 0..biases.size {
-    invariant every done in 0..filter {
-      @is_stored(
-        totals,
-        biases,
-        done,
-        start,
-        (old output).chunk(done, pixels),
-        output.chunk(done, pixels),
-      )
-    }
-
-    invariant output[filter * pixels..] == (old output)[filter * pixels..]
-
-    spec before = output
     @store_channel(totals, biases, filter, start, edit output.chunk(filter, pixels))
-    prove every done in 0..filter { output.chunk(done, pixels) == before.chunk(done, pixels) }
-    prove before.chunk(filter, pixels) == (old output).chunk(filter, pixels)
   }
 }
 
@@ -216,9 +201,6 @@ inline fn Finish.store_channel(
 
   prove every at in 0..lanes / @side() {
     F16.from_f32(max(row[at], floor)) == @output(@window(totals, biases.size, filter, at), bias)
-  } by {
-    unfold @output(@window(totals, biases.size, filter, at), bias)
-    cases @has_pooling
   }
 
   // With pooling, half of these are junk, which the next tiles overwrite.

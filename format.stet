@@ -321,7 +321,6 @@ fn put_weights(edit out: List<u8>, dense: Dense) {
       invariant out == old out + halves_bytes(dense.weights()[..output * dense.inputs + input])
 
       proof dense.has_weight(output, input)
-      proof one_more_half(dense.weights(), output * dense.inputs + input)
       put_field(edit out, dense.weight(output, input).bits())
     }
   }
@@ -345,12 +344,7 @@ fn put_axis(edit out: List<u8>, axis: Axis) {
 fn put_halves(edit out: List<u8>, values: [F16]) {
   claim out == old out + halves_bytes(values)
 
-  for i, value in values {
-    invariant out == old out + halves_bytes(values[..i])
-
-    proof one_more_half(values, i)
-    put_field(edit out, value.bits())
-  }
+  for value in values { put_field(edit out, value.bits()) }
 }
 
 fn put_field(edit out: List<u8>, field: Int) {

@@ -79,9 +79,6 @@ pub fn Workspace.run(
   // `is_low` says whether the latest output is at the start of `values`.
   var start: Size = 0, is_low = false
   while start < network.layers.size {
-    invariant start <= network.layers.size
-      and @values.size == old @values.size
-      and @scratch.has_sizes_of(old @scratch)
     invariant has_room(network, start, buffer_sizes(network))
     invariant start == 0 or network.shapes[start].size() <= @values.size
     invariant (start > 0 or not is_low)

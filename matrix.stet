@@ -66,8 +66,6 @@ pub proof fn Matrix.has_peaks(self, output: Size, input: Size) {
 
   claim covers(@peaks[input], @weight(output, input)) and covers(@peak, @weight(output, input))
   claim @inputs * @outputs <= 1 << 48
-
-  prove @weights[input * @outputs..][..@outputs][output] == @weight(output, input)
 }
 
 // A matrix holds nothing that its weights don't decide.
@@ -79,18 +77,7 @@ pub proof fn Matrix.is_its_weights(self, other: Matrix) {
 
   claim self == other
 
-  prove every at in 0..@inputs * @outputs { @weights[at] == other.weights[at] } by {
-    prove at / @outputs * @outputs + at % @outputs == at
-  }
-
-  prove @weights == other.weights
-  prove every input in 0..@inputs { @peaks[input] == other.peaks[input] } by {
-    has_one_peak(@peaks[input], other.peaks[input], @weights[input * @outputs..][..@outputs])
-  }
-
-  prove @peaks == other.peaks
-
-  has_one_peak(@peak, other.peak, @peaks)
+  prove every at in 0..@inputs * @outputs { @weights[at] == other.weights[at] }
 }
 
 proof fn is_transposed(
@@ -110,12 +97,6 @@ proof fn is_transposed(
   }
 
   claim weights[input * outputs + output] == by_output[output * inputs + input]
-}
-
-proof fn has_one_peak(peak: F16, other: F16, values: [F16]) {
-  require is_peak(peak, values), is_peak(other, values)
-
-  claim peak == other
 }
 
 // An input's weights for the outputs from `first` on. Lanes past the last output hold junk.

@@ -134,7 +134,6 @@ pub simd fn multiply(
     }
   }
 
-  prove columns.size == tiles * methods.size and wanted.size == tiles * filters
   sums.bundles.pack(wanted, filters, methods.size)
   count = sums.bundles.count
   spec work = Work { block, filters, columns, tiles, methods, interval, bundles: sums.bundles }
@@ -145,20 +144,20 @@ pub simd fn multiply(
   spec var done = 0
   for start in 0..methods.size by interval {
     invariant done == start and sums.bundles == work.bundles
+
+    // Each lane has the plain loop's total so far, and is about to begin an interval.
     invariant work.has_totals(sums.totals, start) and are_zeros(sums.partials, count)
 
     proof work.begins_interval(sums.partials, start)
     var at = start, end = start + min(interval, methods.size - start)
     while at < end {
+      // Each lane has the plain loop's partial sum.
       invariant start <= at <= end and work.has_partials(sums.partials, start, at - start)
-      invariant sums.bundles == work.bundles and work.has_totals(sums.totals, start)
 
       (weights, values) = (block[at * lanes..], columns[at..])
       spec earlier = sums.partials
       if at + stretch <= end and methods[at..][..stretch].all(method => method == some(:quick)) {
         sums.add<stretch>(:quick, weights, values)
-        prove methods[at..][..stretch][0] == some(:quick)
-          and methods[at..][..stretch][1] == some(:quick)
         proof work.adds(earlier, sums.partials, start, at, stretch)
         at += stretch
       } else {
@@ -230,8 +229,6 @@ inline fn Sums.add<n>(edit self, method: Method, block: [F16], columns: [Row]) {
     (rows, filter) = (columns[@bundles.starts[i]..][..n], @bundles.filters[i][0] % lanes)
     var partial = copy @partials[i]
     for at in 0..n {
-      invariant is_added_to(@bundles, i, method, block, columns, at, @partials[i], partial)
-
       spec before = partial
       partial = add_products(method, rows[at], [weights[at][filter]; lanes], partial)
       proof adds_a_row(@bundles, i, method, block, columns, at, @partials[i], before, partial)
@@ -249,9 +246,7 @@ inline fn Sums.add<n>(edit self, method: Method, block: [F16], columns: [Row]) {
     for at in 0..n {
       invariant is_added_to(@bundles, i, method, block, columns, at, @partials[i], partial)
 
-      spec before = partial
       partial = add_products(method, pick(rows[at], pixels), pick(weights[at], filters), partial)
-      proof adds_a_row(@bundles, i, method, block, columns, at, @partials[i], before, partial)
     }
 
     @partials[i] = partial

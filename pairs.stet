@@ -60,10 +60,6 @@ pub inline fn add_products(method: Method, a: Row, b: Row, partials: Row) -> Row
 
   var next = zeros
   for pair in 0..pairs {
-    invariant every lane in 0..2 * pair {
-      identical(next[lane], add_product(method, a[lane], b[lane], partials[lane]))
-    }
-
     (first, second) = (2 * pair, 2 * pair + 1)
     (next[first], next[second]) = paired_multiply_add(
       method,
@@ -89,9 +85,6 @@ pub spec fn add_product(method: Method, a: F32, b: F32, partial: F32) -> F32 {
 
 pub proof fn factors_commute(method: Method, a: F32, b: F32, partial: F32) {
   claim identical(add_product(method, a, b, partial), add_product(method, b, a, partial))
-
-  unfold add_product(method, a, b, partial)
-  unfold add_product(method, b, a, partial)
 }
 
 type Pair = (F32, F32)

@@ -1,7 +1,7 @@
 // Why the method that's picked from some peaks applies to each product under them. Nothing here is
 // part of a run.
 import half { F16 }
-import ./arithmetic { arithmetic_holds, bits_order_sizes, converts_exactly, is_half }
+import ./arithmetic { arithmetic_holds, is_half }
 import ./dots { applies, product_limit }
 import ./pairs { Method, is_safe, method_for }
 
@@ -20,11 +20,6 @@ pub proof fn is_covered(peak: F16, value: F16) {
   require arithmetic_holds(), covers(peak, value)
 
   claim is_under(value.to_f32(), peak.to_f32()) and is_under(value.to_f32(), value.to_f32().abs())
-
-  unfold arithmetic_holds()
-  prove converts_exactly(value) and converts_exactly(peak) and bits_order_sizes(value, peak)
-  unfold is_under(value.to_f32(), peak.to_f32())
-  unfold is_under(value.to_f32(), value.to_f32().abs())
 }
 
 pub proof fn no_bits_are_zero(value: F16) {
@@ -48,7 +43,6 @@ pub proof fn method_applies(a: F32, b: F32, tight: (F32, F32), loose: (F32, F32)
     applies(none, a, b, steps, safe)
   }
 
-  unfold is_under(a, tight.0)
   unfold is_under(b, tight.1)
   if safe {
     peaks_have_no_sign(a, b, loose.0, loose.1)
@@ -82,9 +76,6 @@ pub proof fn method_suits(weight: F32, value: F32, weight_peak: F32, peak: F32) 
   claim if peak == 0.0 { suits(none, weight, value) }
 
   if weight_peak * peak < 1.0 { product_is_under(weight, value, weight_peak, peak) }
-  unfold is_under(value, peak)
-  unfold suits(method_for(weight_peak * peak, true), weight, value)
-  unfold suits(none, weight, value)
 }
 
 pub proof fn suited_method_applies(
@@ -103,62 +94,18 @@ pub proof fn suited_method_applies(
   claim applies(:general, a, b, steps, false)
 
   method_applies(a, b, (a_peak, b_peak), (a_peak, b_peak), steps)
-  unfold is_under(a, a_peak)
-  unfold is_under(b, b_peak)
-  unfold suits(method, a, b)
-  unfold applies(method_for(a_peak * b_peak, safe), a, b, steps, safe)
-  unfold applies(method, a, b, steps, true)
-  unfold applies(:general, a, b, steps, false)
-}
-
-// The careful method takes whatever another safe one does.
-pub proof fn careful_applies(method: Method?, a: F32, b: F32, steps: Size) {
-  require 1 <= steps <= 1 << 44, applies(method, a, b, steps, true)
-
-  claim applies(:careful, a, b, steps, true)
-
-  unfold applies(method, a, b, steps, true)
-  unfold applies(:careful, a, b, steps, true)
-}
-
-pub proof fn is_under_the_larger(x: F32, peak: F32, other: F32) {
-  require is_under(x, peak), is_under(0.0, other)
-
-  claim is_under(x, max(peak, other)) and is_under(x, max(other, peak))
-
-  unfold is_under(x, peak)
-  unfold is_under(0.0, other)
-  unfold is_under(x, max(peak, other))
-  unfold is_under(x, max(other, peak))
 }
 
 pub proof fn zero_is_covered(peak: F16) {
   require arithmetic_holds(), peak.bits() <= 0x7fff
 
   claim is_under(0.0, peak.to_f32()) and is_under(0.0, 0.0)
-
-  prove identical(F16.from_bits(0).to_f32(), 0.0)
-
-  is_covered(peak, F16.from_bits(0))
-  is_covered(F16.from_bits(0), F16.from_bits(0))
-}
-
-pub proof fn is_finite_under(peak: F16, value: F16) {
-  require arithmetic_holds(), covers(peak, value), peak.to_f32().is_finite()
-
-  claim value.to_f32().is_finite()
-
-  is_covered(peak, value)
-  unfold is_under(value.to_f32(), peak.to_f32())
 }
 
 proof fn peaks_have_no_sign(a: F32, b: F32, a_peak: F32, b_peak: F32) {
   require is_under(a, a_peak), is_under(b, b_peak)
 
   claim not (a_peak * b_peak < 0.0)
-
-  unfold is_under(a, a_peak)
-  unfold is_under(b, b_peak)
 }
 
 proof fn is_within_limit(product: F32, steps: Size) {
@@ -167,11 +114,6 @@ proof fn is_within_limit(product: F32, steps: Size) {
   claim product <= 31_000.0 and F64(product) <= product_limit(steps)
 
   prove F32(steps) >= 1.0
-  prove product.is_finite()
-  prove product <= 31_000.0
-  prove F64(product) * F64(steps) <= 30_001.0
-
-  unfold product_limit(steps)
 }
 
 pub proof fn product_is_under(a: F32, b: F32, a_peak: F32, b_peak: F32) {

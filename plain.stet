@@ -70,9 +70,6 @@ pub proof fn interval_is_capped(weights: [F32], values: [F32], interval: Int) {
   require weights.size == values.size, steps >= 1
 
   claim identical(plain_dot(weights, values, steps), plain_dot(weights, values, interval))
-
-  unfold total_from(weights, values, interval, 0, 0.0) 2
-  unfold total_from(weights, values, steps, 0, 0.0) 2
 }
 
 pub spec fn singles_of(halves: [F16]) -> [F32] {
@@ -148,8 +145,4 @@ pub proof fn window_order(
     window_value(image, shape, window, top, left, at),
     padded_value(image, shape, channel, top + y, left + x),
   )
-
-  prove at / window.across.kernel == channel * window.down.kernel + y
-    and at % window.across.kernel == x
-  unfold window_value(image, shape, window, top, left, at)
 }

@@ -97,7 +97,6 @@ pub proof fn halving_takes_the_largest(
       )
     )
 
-  unfold Pooling.max.plain_output(Window.square(2, stride: 2), input, shape, channel, row, column)
   columns = Span { start: left, end: left + 2 }
   unfold Pooling.max.of_rows(input, shape, channel, top, top + 2, columns) 3
   above = Pooling.max.with_row(-F32.infinity(), input, shape, channel, top, left, left + 2)
@@ -137,25 +136,7 @@ pub simd fn pool(
 
   (pixels, width) = (output_shape.pixels(), output_shape.width)
   for channel in 0..output_shape.channels {
-    invariant pooling.has_outputs(
-      window,
-      input,
-      input_shape,
-      output,
-      output_shape,
-      channel * pixels,
-    )
-
     for y in 0..output_shape.height {
-      invariant pooling.has_outputs(
-        window,
-        input,
-        input_shape,
-        output,
-        output_shape,
-        channel * pixels + y * width,
-      )
-
       for x in 0..width {
         invariant pooling.has_outputs(
           window,
@@ -201,12 +182,10 @@ inline fn pooled(
       )
 
       value = plane[row * shape.width + column].to_f32()
-      prove identical(value, padded_value(input, shape, channel, row, column))
       found = if pooling is :max { max(found, value) } else { found + value }
     }
   }
 
-  proof unfold pooling.plain_output(window, input, shape, channel, y, x)
   F16.from_f32(if pooling is :average { found / F32(window.area()) } else { found })
 }
 

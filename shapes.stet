@@ -47,9 +47,6 @@ pub proof fn Shape.has_place(self, channel: Int, row: Int, column: Int) {
   require 0 <= channel < @channels, 0 <= row < @height, 0 <= column < @width
 
   claim 0 <= at < @size() and @place_of(at) == (channel, row, column)
-
-  prove row * @width + column < @pixels()
-  prove at / @pixels() == channel and at % @pixels() == row * @width + column
 }
 
 pub proof fn Shape.has_index(self, at: Int) {

@@ -2,7 +2,7 @@
 part proofs/stages
 
 import half { F16 }
-import ./arithmetic { arithmetic_holds, converts_exactly, rounded, rounding_keeps_order }
+import ./arithmetic { arithmetic_holds, rounded, rounding_keeps_order }
 import ./convolution { Convolution, Scratch, ScratchSize, assumptions_hold }
 import ./finish { Finish }
 import ./layers { Layer, expected_shape, plain_layer, plain_output }
@@ -49,9 +49,6 @@ pub fn stage_at(network: Network, start: Size) -> Stage {
 
   var end = start + 1, finish = Finish {}
   while network.layers[start] is :convolution(_) and end < network.layers.size {
-    invariant start < end <= network.layers.size and finish_of(network, start, end) == finish
-    invariant end == start + 1 or network.layers[start] is :convolution(_)
-
     match network.layers[end] {
       :relu => finish.has_relu = true
       :pool(:max, window) if window == Window.square(2, stride: 2) and not finish.has_pooling => {

@@ -48,31 +48,10 @@ spec fn rank(byte: u8, bit: Int) -> Int {
 proof fn table_has_positions(byte: u8, bit: Int) {
   require 0 <= bit < 8
 
-  claim set_bits[byte] & ~(7 * each_byte) == 0 by { cases byte }
+  claim set_bits[byte] & ~(7 * each_byte) == 0
   claim if (byte >> bit) & 1 == 1 {
     0 <= rank(byte, bit) < byte.count_ones() and byte_of(set_bits[byte], rank(byte, bit)) == bit
-  } by {
-    cases bit, byte
   }
-}
-
-proof fn adds_to_each_byte(positions: u64, first: u8, k: Int) {
-  require positions & ~(7 * each_byte) == 0, first % 8 == 0, 0 <= k < 8
-
-  claim byte_of(positions, k) < 8 by { cases k }
-  claim byte_of(positions | u64(each_byte * first), k) == first + byte_of(positions, k) by {
-    cases k
-  }
-}
-
-proof fn names_its_row(tile: Int, filter: Int, filters: Int, tile_size: Int) {
-  require tile >= 0, 0 <= filter < filters
-
-  claim is_row_of(tile * filters + filter, tile * tile_size, filter, filters, tile_size)
-
-  prove (tile * filters + filter) / filters == tile
-
-  unfold is_row_of(tile * filters + filter, tile * tile_size, filter, filters, tile_size)
 }
 
 proof fn rows_add_up(wanted: [u16], start: Size, count: Size) {
@@ -81,6 +60,4 @@ proof fn rows_add_up(wanted: [u16], start: Size, count: Size) {
   claim wanted[..start + count].count(is_partial)
     == wanted[..start].count(is_partial) + wanted[start..][..count].count(is_partial)
   claim wanted.count(is_whole) + wanted[..start + count].count(is_partial) <= wanted.size
-
-  prove wanted.count(is_whole) + wanted.count(is_partial) == wanted.size
 }

@@ -106,18 +106,12 @@ proof fn Job.begins_filters(self, output: [F16], base: Int, filters: Int) {
   require @has_channels(output, base)
 
   claim @has_outputs(output, base, base, base + filters, 0, 0)
-
-  unfold @has_channels(output, base)
-  unfold @has_outputs(output, base, base, base + filters, 0, 0)
 }
 
 proof fn Job.begins_tiles(self, output: [F16], base: Int, filters: Int, start: Int, later: Int) {
   require @has_outputs(output, base, base, base + filters, start, start)
 
   claim @has_outputs(output, base, base, base + filters, start, later)
-
-  unfold @has_outputs(output, base, base, base + filters, start, start)
-  unfold @has_outputs(output, base, base, base + filters, start, later)
 }
 
 proof fn Job.ends_tiles(
@@ -132,9 +126,6 @@ proof fn Job.ends_tiles(
   require next >= base + filters, @has_outputs(output, base, next, base + filters, start, later)
 
   claim @has_outputs(output, base, base, base + filters, later, later)
-
-  unfold @has_outputs(output, base, next, base + filters, start, later)
-  unfold @has_outputs(output, base, base, base + filters, later, later)
 }
 
 proof fn Job.ends_filters(self, output: [F16], base: Int, filters: Int) {
@@ -143,10 +134,6 @@ proof fn Job.ends_filters(self, output: [F16], base: Int, filters: Int) {
   require @has_outputs(output, base, base, base + filters, tiles, tiles)
 
   claim @has_channels(output, base + filters)
-
-  prove @finish.outputs_before(tiles) >= @output_shape.pixels() by { cases @finish.has_pooling }
-  unfold @has_outputs(output, base, base, base + filters, tiles, tiles)
-  unfold @has_channels(output, base + filters)
 }
 
 proof fn Job.ends(self, output: [F16]) {
@@ -159,8 +146,6 @@ proof fn Job.ends(self, output: [F16]) {
       }
     }
   }
-
-  unfold @has_channels(output, @layer.filters)
 }
 
 proof fn Job.unrolls(self, index: Int, tile: Tile, rows: [Row]) {
@@ -183,8 +168,6 @@ proof fn Job.unrolls(self, index: Int, tile: Tile, rows: [Row]) {
   }
 
   claim @is_tile(index, rows)
-
-  unfold @is_tile(index, rows)
 }
 
 // Whether `store_tiles` makes the right outputs of these totals, for `count` filters from `first`
@@ -243,7 +226,6 @@ proof fn Job.stores(
 
   claim @has_outputs(output, base, first + lanes, end, start, later)
 
-  unfold @has_outputs(before, base, first, end, start, later)
   unfold @are_good(totals, first, count, start, later)
   prove every filter in 0..end {
     every pixel in 0..pixels {
@@ -260,26 +242,8 @@ proof fn Job.stores(
     } else if filter >= first + count {
       prove output[first * pixels + count * pixels..][at - first * pixels - count * pixels]
         == before[at]
-    } else {
-      prove output[first * pixels..][..count * pixels][(filter - first) * pixels + pixel]
-        == output[at]
-      prove before[first * pixels..][..count * pixels][(filter - first) * pixels + pixel]
-        == before[at]
-      prove output[at]
-        == if pixel < @finish.outputs_before(start) {
-          before[at]
-        } else {
-          @finish.output_at(
-            totals,
-            @layer.biases[first..][..count],
-            filter - first,
-            pixel - @finish.outputs_before(start),
-          )
-        }
     }
   }
-
-  unfold @has_outputs(output, base, first + lanes, end, start, later)
 }
 
 // Some prepared filters, and some unrolled tiles.
@@ -357,7 +321,6 @@ proof fn Batch.has_filter(self, block: Int, filter: Int) {
   )
 
   unfold @job.layer.has_weights(@base, @filters, @blocks)
-  prove (block * lanes + filter) / lanes == block and (block * lanes + filter) % lanes == filter
 }
 
 proof fn Batch.has_patch(self, tile: Int, lane: Int) {
@@ -372,9 +335,7 @@ proof fn Batch.has_patch(self, tile: Int, lane: Int) {
   }
 
   rows = @columns.chunk(tile, @job.size())
-  prove @job.is_tile(@start + tile, rows)
   unfold @job.is_tile(@start + tile, rows)
-  prove every at in 0..@job.size() { identical(@lane(tile, lane)[at], rows[at][lane]) }
   prove every at in 0..@job.size() {
     reads(@job.input, @job.layer.channels, at / @job.layer.window.area(), rows[at][lane])
   } by {
@@ -398,18 +359,8 @@ proof fn patch_reads(input: [F16], shape: Shape, window: Window, top: Int, left:
   claim reads(input, shape.channels, channel, window_value(input, shape, window, top, left, at))
   claim reads(input, shape.channels, channel, 0.0)
 
-  (y, x) = (top + at / window.across.kernel % window.down.kernel, left + at % window.across.kernel)
   prove at / window.across.kernel / window.down.kernel == channel
   prove input.size / shape.channels == shape.pixels()
-  prove if 0 <= y < shape.height and 0 <= x < shape.width {
-    channel * shape.pixels()
-      <= (channel * shape.height + y) * shape.width + x
-      < channel * shape.pixels() + shape.pixels()
-  }
-
-  unfold window_value(input, shape, window, top, left, at)
-  unfold reads(input, shape.channels, channel, window_value(input, shape, window, top, left, at))
-  unfold reads(input, shape.channels, channel, 0.0)
 }
 
 proof fn Batch.method_applies(self, block: Int, tile: Int, at: Int, filter: Int, lane: Int) {
@@ -437,7 +388,6 @@ proof fn Batch.method_applies(self, block: Int, tile: Int, at: Int, filter: Int,
     @job.steps(),
     @is_safe(),
   )
-  prove number / lanes == block
 }
 
 // Each row of a block has a method that applies, as `multiply` needs.
@@ -559,9 +509,6 @@ proof fn Batch.has_total(
   interval_is_capped(filter_in(@block(block), filter), @lane(tile, lane), @job.interval)
   prove row < all.size and has_lane(all[row], lane)
   prove row / @count(block) == tile and row % @count(block) == filter
-  if @spreads is some(known) {
-    unfold keeps_contenders(@contest(block, known[block]), all, bits)
-  }
 }
 
 proof fn Batch.is_fair(self, block: Int, known: [Row; max_blocks], filter: Int) {
@@ -583,12 +530,6 @@ proof fn Batch.is_fair(self, block: Int, known: [Row; max_blocks], filter: Int) 
     }
   } by {
     @method_applies(block, tile, at, filter, lane)
-    careful_applies(
-      @methods[block * @job.size() + at],
-      weights[at],
-      @lane(tile, lane)[at],
-      @job.steps(),
-    )
   }
 
   prove every tile in 0..@tiles {
@@ -618,7 +559,6 @@ proof fn Job.has_window(self, tile: Int, lane: Int, pixel: Int) {
   }
 
   if @finish.has_pooling {
-    prove tile / 2 * lanes + lane == 2 * pixel and (tile + 1) / 2 == tile / 2
     prove 2 * pixel / (@output_shape.width * 2) == row
       and (2 * pixel + 1) / (@output_shape.width * 2) == row
   }
@@ -720,6 +660,4 @@ proof fn Batch.gives_outputs(self, block: Int, all: [u16], bits: [u16], totals: 
   } by {
     @gives_output(block, all, bits, totals, filter, pixel - finish.outputs_before(@start))
   }
-
-  unfold @job.are_good(totals, first, count, @start, @start + @tiles)
 }

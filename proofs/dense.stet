@@ -76,20 +76,6 @@ spec fn is_added(
   }
 }
 
-proof fn Work.begins(self, totals: [Row]) {
-  require totals.size == @rows, are_zeros(totals)
-
-  claim @has_totals(totals, 0)
-
-  prove every row in 0..@rows {
-    every lane in 0..lanes {
-      if @is_used(row, lane) { @dot(row, lane).has_total(totals[row][lane], 0) }
-    }
-  } by {
-    @dot(row, lane).begins()
-  }
-}
-
 proof fn Work.begins_interval(self, partials: [Row], start: Int) {
   require partials.size == @rows, are_zeros(partials), start >= 0
 
@@ -109,7 +95,6 @@ proof fn Work.rests(self, partials: [Row], start: Int, count: Int) {
 
   claim @has_partials(partials, start, count + 1)
 
-  unfold @has_partials(partials, start, count)
   prove every row in 0..@rows {
     every lane in 0..lanes {
       if arithmetic_holds() and @is_used(row, lane) {
@@ -174,7 +159,6 @@ proof fn Work.adds(
 
   claim @has_partials(partials, start, count + 1)
 
-  unfold @has_partials(before, start, count)
   prove every row in 0..@rows {
     every lane in 0..lanes {
       if arithmetic_holds() and @is_used(row, lane) {
@@ -198,8 +182,6 @@ proof fn Work.ends_interval(self, before: [Row], partials: [Row], totals: [Row],
 
   claim @has_totals(totals, start + @interval)
 
-  unfold @has_totals(before, start)
-  unfold @has_partials(partials, start, @interval)
   prove every row in 0..@rows {
     every lane in 0..lanes {
       if arithmetic_holds() and @is_used(row, lane) {
@@ -222,7 +204,6 @@ proof fn Work.ends(self, totals: [Row], start: Int) {
       }
     }
   } by {
-    unfold @has_totals(totals, start)
     @dot(row, lane).ends(totals[row][lane], start)
   }
 }

@@ -102,21 +102,6 @@ proof fn adds_a_row(
   }
 
   claim are_estimates(block, start, tile, from + at + 1, sums)
-
-  prove every i in 0..group {
-    every lane in 0..lanes {
-      identical(
-        sums[i][lane],
-        estimate_of(filter_in(block, start + i), lane_in(tile, 0, tile.size, lane), from + at + 1),
-      )
-    }
-  } by {
-    unfold estimate_of(
-      filter_in(block, start + i),
-      lane_in(tile, 0, tile.size, lane),
-      from + at + 1,
-    )
-  }
 }
 
 spec fn are_squares(tile: [Row], count: Int, squares: Row) -> Bool {
@@ -163,12 +148,6 @@ spec fn Contest.is_tile(self, tile: Int, rows: [Row]) -> Bool {
   }
 }
 
-proof fn Contest.has_tile(self, tile: Int, rows: [Row]) {
-  require 0 <= tile < @tiles, identical(rows, @columns[tile * @size()..][..@size()])
-
-  claim @is_tile(tile, rows)
-}
-
 proof fn Contest.has_bits(
   self,
   tile: Int,
@@ -206,21 +185,11 @@ proof fn Contest.has_bits(
 
   claim every lane in 0..lanes {
     if @is_contender(tile, filter, lane) { has_lane(bits.0, lane) }
-  } by {
-    unfold @is_contender(tile, filter, lane)
   }
 
   claim every lane in 0..lanes {
     if @is_contender(other, filter, lane) { has_lane(bits.1, lane) }
-  } by {
-    unfold @is_contender(other, filter, lane)
   }
-}
-
-proof fn Contest.begins(self, wanted: [u16]) {
-  require wanted.size == @tiles * @biases.size
-
-  claim keeps_contenders(self, wanted, wanted)
 }
 
 proof fn Contest.keeps(
@@ -241,14 +210,6 @@ proof fn Contest.keeps(
   }
 
   claim keeps_contenders(self, first, wanted)
-
-  prove at / @biases.size == tile and at % @biases.size == filter
-  prove every lane in 0..lanes {
-    if has_lane(before[at], lane) and has_lane(bits, lane) { has_lane(wanted[at], lane) }
-  }
-
-  unfold keeps_contenders(self, first, before)
-  unfold keeps_contenders(self, first, wanted)
 }
 
 // Whether the bound applies to every total of a filter, and the spread is that filter's.
@@ -310,8 +271,6 @@ pub proof fn Contest.only_drops_losers(
       or totals[k] < totals[1]
       or totals[k] < totals[2]
       or totals[k] < totals[3]
-  } by {
-    unfold @is_contender(@corner(tile, lane, k).0, filter, @corner(tile, lane, k).1)
   }
 
   @finish.ignores_losers(totals, kept, bias)
@@ -325,6 +284,4 @@ proof fn Contest.is_in_range(self, steps: Int, tile: Int, filter: Int, lane: Int
     <= @high(tile, filter, lane)
 
   unfold bound_holds()
-  prove can_bound(filter_in(@block, filter), @patch(tile, lane), steps)
-  prove is_bounded(filter_in(@block, filter), @patch(tile, lane), steps)
 }

@@ -72,52 +72,6 @@ proof fn Finish.stores_more(
   }
 
   claim @has_stored(totals, biases, start, start + index + @side(), pixels, first, output)
-
-  prove every filter in 0..filters {
-    every pixel in 0..min(pixels, @outputs_before(start + index + @side())) {
-      output[filter * pixels + pixel]
-        == if pixel < done {
-          before[filter * pixels + pixel]
-        } else {
-          @output_at(totals, biases, filter, pixel - @outputs_before(start))
-        }
-    }
-  } by {
-    prove output[filter * pixels + pixel] == output.chunk(filter, pixels)[pixel]
-    prove before[filter * pixels + pixel] == before.chunk(filter, pixels)[pixel]
-    if pixel >= done {
-      @finds_its_window(totals, biases, index, filter, pixel - done)
-    }
-
-    prove @outputs_before(index) + (pixel - done) == pixel - @outputs_before(start)
-  }
-}
-
-proof fn Finish.finds_its_window(
-  self,
-  totals: [F32],
-  biases: [F16],
-  index: Size,
-  filter: Int,
-  at: Int,
-) {
-  filters = biases.size
-
-  require 0 <= filter < filters, 0 <= at < lanes / @side(), index % @side() == 0
-  require (index + @side()) * filters * lanes <= totals.size
-
-  claim @output_at(totals, biases, filter, @outputs_before(index) + at) == @output(
-    @window(totals[index * filters * lanes..][..@side() * filters * lanes], filters, filter, at),
-    biases[filter].to_f32(),
-  )
-
-  unfold @output_at(totals, biases, filter, @outputs_before(index) + at)
-  if @has_pooling {
-    prove (@outputs_before(index) + at) / 8 * 2 == index and (@outputs_before(index) + at) % 8 == at
-  } else {
-    prove (@outputs_before(index) + at) / lanes == index
-      and (@outputs_before(index) + at) % lanes == at
-  }
 }
 
 // A total makes no difference if ReLU would zero it, or another in its window is larger.
@@ -140,8 +94,6 @@ pub proof fn Finish.ignores_losers(self, totals: [F32; 4], kept: [F32; 4], bias:
   prove best_kept == best or (@has_relu and best_kept <= best and best < -bias)
   prove not identical(best, -0.0) and not identical(best_kept, -0.0)
   prove identical(max(best_kept + bias, floor), max(best + bias, floor))
-  unfold @output(kept, bias)
-  unfold @output(totals, bias)
 }
 
 proof fn bias_keeps_the_best(totals: [F32; 4], bias: F32) {
@@ -168,6 +120,5 @@ proof fn bias_keeps_order(a: F32, b: F32, bias: F32) {
   claim identical(max(a + bias, b + bias), max(a, b) + bias)
   claim not max(a, b).is_nan() and not identical(max(a, b), -0.0)
 
-  prove not identical(a + bias, -0.0) and not identical(b + bias, -0.0)
   prove if a <= b { a + bias <= b + bias } else { b + bias <= a + bias }
 }

@@ -69,15 +69,6 @@ spec fn count_bytes(count: Int) -> List<u8> {
   field_bytes(count) + field_bytes(count.floor_div(65_536))
 }
 
-proof fn one_more_half(values: [F16], count: Int) {
-  require 0 <= count < values.size
-
-  claim halves_bytes(values[..count + 1])
-    == halves_bytes(values[..count]) + field_bytes(values[count].bits())
-
-  unfold halves_bytes(values[..count + 1])
-}
-
 proof fn comes_next(bytes: [u8], layers: [Layer], i: Int, rest: [u8]) {
   require 0 <= i < layers.size, layers_bytes(layers).is_prefix_of(bytes)
   require bytes == count_bytes(layers.size) + layers[..i].flat_map(layer_bytes) + rest

@@ -199,9 +199,6 @@ proof fn Work.has_factors(self, i: Int, lane: Int) {
   })
 
   unfold is_row_of(place / lanes, start, filter, @filters, @methods.size)
-  prove place / lanes / @filters < @tiles
-  prove start + @methods.size <= @columns.size
-  unfold @dot(place)
 }
 
 proof fn Work.is_in_bounds(self) {
@@ -209,12 +206,6 @@ proof fn Work.is_in_bounds(self) {
 
   prove every i in 0..@bundles.count { @bundles.starts[i] + @methods.size <= @columns.size } by {
     @has_factors(i, 0)
-  }
-
-  prove every i in 0..@bundles.count {
-    every lane in 0..lanes { @bundles.filter(i, lane) < lanes }
-  } by {
-    @has_factors(i, lane)
   }
 }
 
@@ -250,8 +241,6 @@ proof fn Work.allows(self, i: Int, lane: Int, at: Int) {
   claim @dot(@bundles.place(i, lane)).allows(@methods[at], at)
 
   (place, is_safe) = (@bundles.place(i, lane), @methods_apply(true))
-  @has_factors(i, lane)
-  prove @methods_apply(is_safe)
   tile = place / lanes / @filters
   one_method_applies(self, is_safe, tile, at, @bundles.filter(i, lane), place % lanes)
 }
@@ -268,10 +257,6 @@ proof fn one_method_applies(work: Work, is_safe: Bool, tile: Int, at: Int, filte
     lane_in(work.columns, tile * size, size, lane)[at],
     max(1, min(work.interval, size)),
     is_safe,
-  )
-
-  unfold methods_apply(
-    work.block, work.filters, work.columns, work.tiles, work.methods, work.interval, is_safe,
   )
 }
 
@@ -300,7 +285,6 @@ proof fn Work.adds(
 
   claim @has_partials(partials, start, at - start + count)
 
-  unfold @has_partials(before, start, at - start)
   prove every i in 0..@bundles.count {
     every lane in 0..lanes {
       if arithmetic_holds() {
@@ -310,7 +294,6 @@ proof fn Work.adds(
   } by {
     (dot, method) = (@dot(@bundles.place(i, lane)), @methods[at])
     @has_factors(i, lane)
-    @allows(i, lane, at)
     dot.adds(method, before[i][lane], start, at - start)
     once = after(method, dot.weights[at], dot.values[at], before[i][lane])
     unfold after_rows(
@@ -326,12 +309,6 @@ proof fn Work.adds(
     if count == 2 {
       @allows(i, lane, at + 1)
       dot.adds(method, once, start, at - start + 1)
-      prove identical(
-        partials[i][lane],
-        after(method, dot.weights[at + 1], dot.values[at + 1], once),
-      )
-    } else {
-      prove identical(partials[i][lane], once)
     }
   }
 }
@@ -354,8 +331,6 @@ proof fn Work.ends_interval(
 
   claim @has_totals(totals, start + @interval)
 
-  unfold @has_totals(before, start)
-  unfold @has_partials(partials, start, count)
   prove every i in 0..@bundles.count {
     every lane in 0..lanes {
       if arithmetic_holds() {
@@ -364,8 +339,6 @@ proof fn Work.ends_interval(
     }
   } by {
     dot = @dot(@bundles.place(i, lane))
-    @has_factors(i, lane)
-    if count < @interval { dot.rests(partials[i][lane], start, count, @interval) }
     dot.ends_interval(before[i][lane], partials[i][lane], start)
   }
 }
@@ -415,8 +388,5 @@ proof fn Work.ends(
     and place % lanes == lane
     and row / @filters == tile
     and row % @filters == filter
-  prove place < totals.size
-  unfold @has_totals(sums, start)
-  unfold @dot(place)
   if @dot(place).has_total(totals[place], start) { @dot(place).ends(totals[place], start) }
 }

@@ -170,10 +170,6 @@ proof fn is_in_its_block(
   prove is_moved(part, size, blocks.chunk(block, size * lanes), size)
   prove blocks.chunk(block, size * lanes)[at * lanes + lane]
     == part[min(lane * size, part.size - size) + at]
-  prove block * size * lanes + min(lane * size, part.size - size)
-      == min(block * lanes + lane, filters - 1) * size by {
-    cases block * lanes + lane < filters
-  }
 }
 
 // Whether a method suits each of a row's weights, on any value that's under the peak.
@@ -201,12 +197,8 @@ proof fn picks_for_row(row: [F16], row_peak: F16, peak: F32) {
       }
     }
   } by {
-    is_covered(row_peak, weight)
     method_suits(weight.to_f32(), x, row_peak.to_f32(), peak)
   }
-
-  unfold suits_row(method, row, peak)
-  unfold suits_row(none, row, peak)
 }
 
 // Whether the padding, and each value of the first `count` channels, is under the peak.
@@ -222,12 +214,7 @@ spec fn Convolution.has_peak(self, input: [F16], count: Int, peak: F32) -> Bool 
   }
 }
 
-proof fn Convolution.has_no_peak_yet(self, input: [F16]) {
-  claim @has_peak(input, 0, 0.0)
-
-  if arithmetic_holds() { zero_is_covered(F16.from_bits(0)) }
-  unfold @has_peak(input, 0, 0.0)
-}
+proof fn Convolution.has_no_peak_yet(self, input: [F16]) { claim @has_peak(input, 0, 0.0) }
 
 proof fn Convolution.takes_in_channel(self, input: [F16], channel: Size, largest: F32, peak: F16) {
   pixels = input.size / @channels
@@ -240,36 +227,14 @@ proof fn Convolution.takes_in_channel(self, input: [F16], channel: Size, largest
     if arithmetic_holds() and reads(input, @channels, channel, x) { is_under(x, peak.to_f32()) }
   }
 
-  unfold @has_peak(input, channel, largest)
   if arithmetic_holds() {
     zero_is_covered(peak)
-    is_under_the_larger(0.0, largest, peak.to_f32())
     prove every at in channel * pixels..channel * pixels + pixels {
       is_under(input[at].to_f32(), peak.to_f32())
     } by {
       is_covered(peak, input.chunk(channel, pixels)[at - channel * pixels])
     }
-
-    prove every x: F32 {
-      if reads(input, @channels, channel, x) { is_under(x, peak.to_f32()) }
-    } by {
-      unfold reads(input, @channels, channel, x)
-    }
-
-    prove every x: F32 {
-      if is_under(x, peak.to_f32()) { is_under(x, max(largest, peak.to_f32())) }
-    } by {
-      is_under_the_larger(x, peak.to_f32(), largest)
-    }
-
-    prove every x: F32 {
-      if is_under(x, largest) { is_under(x, max(largest, peak.to_f32())) }
-    } by {
-      is_under_the_larger(x, largest, peak.to_f32())
-    }
   }
-
-  unfold @has_peak(input, channel + 1, max(largest, peak.to_f32()))
 }
 
 // Whether a block's methods suit its weights, in the rows for the first `count` channels.
@@ -361,21 +326,10 @@ proof fn Convolution.chooses(
   } by {
     row = blocks.chunk(block * size + at, lanes)
     prove at / area == channel
-    prove row == blocks[first * lanes..][..area * lanes].chunk(at - channel * area, lanes)
     prove suits_row(methods[first + (at - channel * area)], row, peak)
-    unfold suits_row(methods[block * size + at], row, peak)
-    unfold suits_channel(methods[block * size + at], row, input, @channels, channel)
   }
 
-  prove @has_chosen(input, blocks, before, block, channel)
-  prove @has_chosen(input, blocks, methods, block, channel + 1)
-  prove every each in 0..block { @has_chosen(input, blocks, methods, each, channel + 1) } by {
-    prove each * size + size <= first
-  }
-
-  prove every each in block + 1..count { @has_chosen(input, blocks, methods, each, channel) } by {
-    prove each * size >= first + area
-  }
+  prove every each in 0..block { @has_chosen(input, blocks, methods, each, channel + 1) }
 }
 
 proof fn Convolution.methods_are_good(
@@ -405,8 +359,6 @@ proof fn Convolution.methods_are_good(
 
   claim @has_methods(base, filters, input, steps, methods, safe)
 
-  unfold @has_weights(base, filters, blocks)
-  unfold @has_peak(input, @channels, largest)
   prove every filter in 0..filters {
     every at in 0..size {
       every x: F32 {
@@ -439,18 +391,8 @@ proof fn Convolution.methods_are_good(
         @channels,
         at / @window.area(),
       )
-      unfold suits_channel(
-        methods[row],
-        blocks.chunk(row, lanes),
-        input,
-        @channels,
-        at / @window.area(),
-      )
-      prove suits(methods[row], blocks.chunk(row, lanes)[filter % lanes].to_f32(), x)
     }
 
     suited_method_applies(methods[row], weight.to_f32(), x, heaviest.to_f32(), largest, steps)
   }
-
-  unfold @has_methods(base, filters, input, steps, methods, safe)
 }

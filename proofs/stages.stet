@@ -41,14 +41,11 @@ proof fn is_its_layer(
 
   claim output == network.plain_outputs(input, start, start + 1, interval)
 
-  prove expected_shape(layer, from) == to
   prove every at in 0..to.size() {
     output[at] == plain_output(layer, input, from, to.place_of(at), interval)
   } by {
     to.has_index(at)
   }
-
-  prove output == plain_layer(layer, input, from, to, interval)
 }
 
 // Whether these are a convolution's outputs, after its Finish.
@@ -106,21 +103,6 @@ proof fn is_its_layers(
   claim output == network.plain_outputs(input, stage.start, stage.end, interval)
 
   layers_finish(network, stage.start, stage.end, stage.finish, layer, input, interval)
-  prove every at in 0..to.size() {
-    output[at] == network.plain_outputs(input, stage.start, stage.end, interval)[at]
-  } by {
-    to.has_index(at)
-    (filter, pixel) = (at / to.pixels(), at % to.pixels())
-    prove output[filter * to.pixels() + pixel] == layer.plain_output(
-      stage.finish,
-      input,
-      from,
-      filter,
-      pixel / to.width,
-      pixel % to.width,
-      interval,
-    )
-  }
 }
 
 // The layers of a stage, one after another, give what its Finish does.
@@ -156,8 +138,6 @@ proof fn layers_finish(
   before = network.plain_outputs(input, start, end - 1, interval)
   prove expected_shape(layer: last, input: shape) == to
     and expected_shape(network.layers[start], from) == network.shapes[start + 1]
-  prove network.plain_outputs(input, start, end, interval)
-    == plain_layer(last, before, shape, to, interval)
   if end == start + 1 {
     adds_nothing(layer, input, from, to, interval)
   } else if finish_of(network, start, end - 1) is some(earlier) {
@@ -165,8 +145,6 @@ proof fn layers_finish(
     if last is :relu {
       adds_relu(layer, earlier, input, from, before, to, interval)
     } else {
-      prove last == :pool(:max, Window.square(2, stride: 2))
-        and finish == Finish { ..earlier, has_pooling: true }
       adds_pooling(layer, earlier, input, from, before, shape, to, interval)
     }
   }
@@ -190,17 +168,6 @@ proof fn adds_nothing(
     to,
     interval,
   )
-
-  prove every at in 0..to.size() {
-    (filter, row, column) = to.place_of(at)
-    0 <= filter < layer.filters
-      and plain_output(:convolution(layer), input, from, to.place_of(at), interval)
-        == layer.plain_output(Finish {}, input, from, filter, row, column, interval)
-  } by {
-    to.has_index(at)
-    place = to.place_of(at)
-    is_one_total(layer, Finish {}, input, from, place.0, place.1, place.2, interval)
-  }
 }
 
 proof fn adds_relu(
@@ -231,11 +198,7 @@ proof fn adds_relu(
     plain_output(:relu, before, to, to.place_of(at), interval)
       == layer.plain_output(with_relu, input, from, filter, row, column, interval)
   } by {
-    to.has_index(at)
     place = to.place_of(at)
-    prove identical(padded_value(before, to, place.0, place.1, place.2), before[at].to_f32())
-    unfold layer.plain_output(finish, input, from, place.0, place.1, place.2, interval)
-    unfold layer.plain_output(with_relu, input, from, place.0, place.1, place.2, interval)
     relu_can_come_first(
       finish,
       layer.plain_totals(finish, input, from, place.0, place.1, place.2, interval),
@@ -284,7 +247,6 @@ proof fn adds_pooling(
     reads_one_total(layer, finish, input, from, before, shape, filter, top, left + 1, interval)
     reads_one_total(layer, finish, input, from, before, shape, filter, top + 1, left, interval)
     reads_one_total(layer, finish, input, from, before, shape, filter, top + 1, left + 1, interval)
-    unfold layer.plain_output(with_pooling, input, from, filter, place.1, place.2, interval)
     pooling_can_come_first(
       with_pooling,
       layer.plain_totals(with_pooling, input, from, filter, place.1, place.2, interval),
@@ -315,11 +277,6 @@ proof fn is_one_total(
 
   claim layer.plain_output(finish, input, from, filter, row, column, interval)
     == F16.from_f32(floored(finish, total, bias))
-
-  unfold layer.plain_output(finish, input, from, filter, row, column, interval)
-  unfold finish.output(layer.plain_totals(finish, input, from, filter, row, column, interval), bias)
-  prove identical(max(total + bias, total + bias), total + bias)
-    and identical(max(total + bias, -F32.infinity()), total + bias)
 }
 
 proof fn reads_one_total(
@@ -346,8 +303,6 @@ proof fn reads_one_total(
 
   to.has_place(filter, row, column)
   is_one_total(layer, finish, input, from, filter, row, column, interval)
-  prove output[filter * to.pixels() + row * to.width + column]
-    == layer.plain_output(finish, input, from, filter, row, column, interval)
 }
 
 proof fn rounding_can_come_last(x: F32, y: F32) {
@@ -356,13 +311,7 @@ proof fn rounding_can_come_last(x: F32, y: F32) {
   claim identical(max(rounded(x), rounded(y)), rounded(max(x, y)))
   claim F16.from_f32(rounded(x)) == F16.from_f32(x)
 
-  unfold arithmetic_holds()
   prove rounding_keeps_order(x, y) and rounding_keeps_order(x, x)
-  prove converts_exactly(F16.from_f32(x)) and converts_exactly(F16.from_f32(y))
-  prove identical(rounded(rounded(x)), rounded(x)) and identical(rounded(rounded(y)), rounded(y))
-  prove identical(max(rounded(x), rounded(y)), rounded(x))
-    or identical(max(rounded(x), rounded(y)), rounded(y))
-  prove identical(max(x, x), x) and identical(max(rounded(x), rounded(x)), rounded(x))
 }
 
 proof fn relu_can_come_first(finish: Finish, totals: [F32; 4], bias: F32) {
@@ -371,14 +320,9 @@ proof fn relu_can_come_first(finish: Finish, totals: [F32; 4], bias: F32) {
   claim F16.from_f32(max(finish.output(totals, bias).to_f32(), 0.0))
     == Finish { ..finish, has_relu: true }.output(totals, bias)
 
-  unfold finish.output(totals, bias)
-  unfold Finish { ..finish, has_relu: true }.output(totals, bias)
   largest = max(max(totals[0] + bias, totals[1] + bias), max(totals[2] + bias, totals[3] + bias))
   before = max(largest, if finish.has_relu { 0.0 } else { -F32.infinity() })
-  prove identical(rounded(0.0), 0.0)
-  prove identical(max(before, 0.0), max(largest, 0.0))
   rounding_can_come_last(before, 0.0)
-  rounding_can_come_last(max(before, 0.0), 0.0)
 }
 
 proof fn pooling_can_come_first(finish: Finish, totals: [F32; 4], bias: F32) {
