@@ -22,7 +22,10 @@
    the layer and the position that failed.
 5. Once I have my work buffers, running an image never allocates or frees memory.
 6. An image's scores don't depend on the images that went through the buffers before it.
-7. A damaged network file can't crash the loader.
+7. A damaged network file can't crash the loader, and a file reads back as it was written.
+8. A run never panics, and gives the scores that its layers would give one at a time. Nothing that
+   it skips or does in one stage changes a bit of them.
+9. A check measures the scores that a run gives.
 
 ## Other rules
 - Layers and positions are counted from 0.

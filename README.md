@@ -96,27 +96,55 @@ keep that cheap, and neither changes a bit of any score.
   those aren't worked out (estimates.stet). That needs an interval of at most 64.
 
 ## What's proved
+These rest on nothing else:
 - Every layer of a network has the output shape that the formula gives. A list of layers is accepted
   exactly when its shapes chain, within the limits above, and it ends with a dense layer.
-- Unrolling patches reads nothing outside the image.
-- `run` never allocates or frees, and it ends. It fails only if a buffer has the wrong size.
+- Each patch starts where the stride and padding put it, and unrolls to its values in order, with
+  zeros in the padding. Nothing is read from outside the image.
+- `run` never panics, allocates or frees, and it ends. It fails only if a buffer has the wrong size.
 - `load` ends without a panic on any bytes.
-- Given a layer's outputs from both paths, the check finds the largest difference. It reports an
-  output that's outside the tolerance, with its position, exactly when there is one. It passes only
-  if no layer has one, and otherwise names the first layer that does.
+- `encode` writes the format above, and `load` reads that back as the same network.
+- Given a layer's outputs from both paths, the check finds the largest difference, and the first
+  output that's outside the tolerance if there is one. It passes only if no layer has one, and
+  otherwise names the first layer that does.
+
+These rest on the two assumptions below:
+- The paired loops of a convolution and of a dense layer have the bits of a plain loop with one
+  multiply-add for each element (`plain_dot` in plain.stet). The method that's picked for each
+  product applies to it, and no sum overflows in a layer that's judged safe. These only need the
+  first assumption, as do the outputs of a convolution with no ReLU or pooling in its stage.
+- `run` gives the scores that the plain layers give, one after another (`plain_output` in
+  layers.stet). So they don't depend on earlier images, or on anything else in the workspace.
+- For each layer, a check compares those same outputs with the reference's. If it passes, its scores
+  are the ones that `run` gives.
+
+## Where the proofs stop
+The prover can't follow these two, so the claims that need them have them as a condition.
+
+1. **Some facts about half floats** (arithmetic.stet): that the short roundings give
+   `F16Pair.mul_add`'s sums, that a product moves a sum by at most twice its size, and that
+   conversions are exact and keep numbers in order. They're tried case by case.
+   - test/arithmetic.stet converts every half, compares every two halves, and rounds every single.
+     It tries one product in a thousand on every sum.
+   - slow/every_product.stet tries every product on every sum. It takes half an hour on four cores,
+     so the gate doesn't run it. **Run it after you change a rounding in pairs.stet,** since the
+     proofs won't notice.
+   - One pair of factors stands for all that have the same product. A sum of 0 can hold a tiny
+     residue, of which only the largest and the smallest are tried.
+2. **The estimates' bound** (bound.stet): that a dot product is within its margin of its estimate.
+   That's tested, on inputs that come within a few percent of it, and against the textbook bound for
+   rounding. It's proved that estimates.stet works out just that margin, uses it only within its
+   limits, and by it rules out nothing that matters. If the bound were wrong, a check would still
+   measure the scores that a run gives, as it runs the same stages.
 
 ## What's only tested
-- That the paired loop gives the same bits as a plain loop with one multiply-add for each element.
-- That each patch starts where the stride and padding put it, and unrolls to its values in order,
-  with zeros in the padding.
-- That `run` never panics.
-- That each layer, and a whole network, gives the right numbers, whatever was in the workspace
-  before, and that the estimates never rule out an output that matters. These are compared bit for
-  bit with a slow model, which also shows that a multiply-add is rounded once.
-- That the reference is right, and that the check compares the right outputs for each layer.
-- That files follow the format above, and read back as they were written.
+- That the plain layers mean what SPEC.md does, and that a multiply-add is rounded once. Each layer,
+  and whole networks, are compared bit for bit with a slow model that was written separately.
+- That the reference is right, and that `check` and `encode` don't panic.
+- That a damaged file is refused for the right reason, at the right offset.
+- That the optimized code gives the untuned package's scores on the benchmark's networks.
 
 No bound on the drift is proved. `check` measures it for the image that you give it.
 
 A `Convolution` or a `Dense` with the wrong number of weights or biases panics where you make it, as
-does a size, an interval or a tolerance that's out of range.
+does a size, an interval or a tolerance that's out of range. Those are checked at run time.
