@@ -69,12 +69,15 @@ pub inline fn rounding_keeps_order(x: F32, y: F32) -> Bool {
   F16.from_f32(max(x, y)) == F16.from_f32(max(rounded(x), rounded(y)))
 }
 
-// A product moves a sum by at most twice its size. If that can't overflow, the careful method gives
-// the multiply-add's sum, and so does the quick one for a product below 1.
+// A product moves a sum by at most twice its size, and the rounding is off by at most half a step.
+// If that can't overflow, the careful method gives the multiply-add's sum, and so does the quick
+// one for a product below 1.
 pub inline fn short_roundings_agree(a: F32, b: F32, sum: F32, partial: F32) -> Bool {
   (product, next) = (a.abs() * b.abs(), fused(a, b, sum))
   reach = F64(sum.abs()) + 2.0 * F64(product)
+  error = (F64(next) - (F64(a) * F64(b) + F64(sum))).abs()
   is_right = (F64(next.abs()) <= reach)
+    & (error <= (F64(sum.abs()) + F64(product)) / 2048.0 + 3e-8)
     & ((product != 0.0) | (next == sum))
     & stands_for(careful(a, b, partial), next)
     & ((product >= 1.0) | stands_for(quick(a, b, partial), next))

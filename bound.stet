@@ -1,8 +1,11 @@
 // The bound on how far an estimate can be from the plain loop's total, for one dot product.
 // estimates.stet says why it should hold. It isn't proved, so claims that need it say so, and
 // bound.tests tries to break it. Nothing here is part of a run.
-import ./dots { applies }
-import ./plain { plain_dot }
+part proofs/sums, proofs/drift, proofs/lengths, proofs/bound
+
+import ./arithmetic { arithmetic_holds }
+import ./dots { applies, has_finite_factors, rounds_closely, stays_finite }
+import ./plain { partial_sum, plain_dot, total_from }
 
 // The condition of every claim about the outputs of a convolution that ReLU or pooling follows.
 pub spec fn bound_holds() -> Bool {

@@ -144,6 +144,63 @@ pub spec fn after(method: Method?, a: F32, b: F32, partial: F32) -> F32 {
   if method is some(chosen) { add_product(chosen, a, b, partial) } else { partial }
 }
 
+// If the careful method applies to each product, a plain partial sum is far from overflow.
+pub proof fn stays_finite(weights: [F32], values: [F32], steps: Int, start: Int, end: Int) {
+  require arithmetic_holds(), weights.size == values.size, 1 <= steps <= 1 << 44
+  require 0 <= start <= end <= min(start + steps, values.size)
+  require every at, value in values { applies(:careful, weights[at], value, steps, true) }
+  decreases end - start
+
+  sum = partial_sum(weights, values, start, end)
+
+  claim is_half(sum)
+    and sum.abs() <= 65_504.0
+    and F64(sum.abs()) <= 2.1 * F64(end - start) * product_limit(steps)
+
+  if end == start {
+    zero_holds(steps, true)
+  } else {
+    stays_finite(weights, values, steps, start, end - 1)
+    rounds_closely(
+      weights[end - 1],
+      values[end - 1],
+      partial_sum(weights, values, start, end - 1),
+      end - 1 - start,
+      steps,
+    )
+  }
+}
+
+pub proof fn rounds_closely(a: F32, b: F32, sum: F32, count: Int, steps: Int) {
+  (product, next) = (a.abs() * b.abs(), multiply_add(a, b, sum))
+
+  require arithmetic_holds(), 0 <= count < steps <= 1 << 44, applies(:careful, a, b, steps, true)
+  require is_half(sum),
+    sum.abs() <= 65_504.0,
+    F64(sum.abs()) <= 2.1 * F64(count) * product_limit(steps)
+
+  claim is_half(next)
+    and next.abs() <= 65_504.0
+    and F64(next.abs()) <= 2.1 * F64(count + 1) * product_limit(steps)
+  claim (F64(next) - (F64(a) * F64(b) + F64(sum))).abs()
+    <= (F64(sum.abs()) + F64(product)) / 2048.0 + 3e-8
+
+  stays_in_range(sum.abs(), product, count, steps)
+  prove stands_for(sum * scale, sum)
+  prove short_roundings_agree(a, b, sum, sum * scale)
+}
+
+pub proof fn has_finite_factors(a: F32, b: F32, steps: Int) {
+  require arithmetic_holds(), 1 <= steps <= 1 << 44, applies(:careful, a, b, steps, true)
+
+  claim a.abs() <= 65_504.0 and b.abs() <= 65_504.0 and 0.0 <= a.abs() * b.abs() <= 31_000.0
+
+  unfold applies(:careful, a, b, steps, true)
+  prove product_limit(steps) <= 30_011.0
+  prove a.abs() * b.abs() <= 31_000.0
+  prove a.is_finite() and b.is_finite()
+}
+
 proof fn zero_holds(steps: Int, is_safe: Bool) {
   require 1 <= steps <= 1 << 44
 
