@@ -108,34 +108,32 @@ These rest on nothing else:
   output that's outside the tolerance if there is one. It passes only if no layer has one, and
   otherwise names the first layer that does.
 
-These rest on the two assumptions below:
+These rest on the facts about half floats that the next section lists:
 - The paired loops of a convolution and of a dense layer have the bits of a plain loop with one
   multiply-add for each element (`plain_dot` in plain.stet). The method that's picked for each
-  product applies to it, and no sum overflows in a layer that's judged safe. These only need the
-  first assumption, as do the outputs of a convolution with no ReLU or pooling in its stage.
+  product applies to it, and no sum overflows in a layer that's judged safe.
+- An estimate is within its margin of the plain loop's total (bound.stet), so the outputs that are
+  skipped are ones that ReLU or pooling would have discarded.
 - `run` gives the scores that the plain layers give, one after another (`plain_output` in
   layers.stet). So they don't depend on earlier images, or on anything else in the workspace.
 - For each layer, a check compares those same outputs with the reference's. If it passes, its scores
   are the ones that `run` gives.
 
 ## Where the proofs stop
-The prover can't follow these two, so the claims that need them have them as a condition.
+The prover can't follow a rounding that has to be exact. So these facts aren't proved, and the claims
+that need them begin with `if arithmetic_holds()` (arithmetic.stet):
+- The short roundings give `F16Pair.mul_add`'s sums.
+- A multiply-add moves a sum by at most twice its product's size, and is off by at most half a step.
+- Converting a half to a single is exact, and rounding keeps numbers in order.
 
-1. **Some facts about half floats** (arithmetic.stet): that the short roundings give
-   `F16Pair.mul_add`'s sums, that a product moves a sum by at most twice its size, and that
-   conversions are exact and keep numbers in order. They're tried case by case.
-   - test/arithmetic.stet converts every half, compares every two halves, and rounds every single.
-     It tries one product in a thousand on every sum.
-   - slow/every_product.stet tries every product on every sum. It takes half an hour on four cores,
-     so the gate doesn't run it. **Run it after you change a rounding in pairs.stet,** since the
-     proofs won't notice.
-   - One pair of factors stands for all that have the same product. A sum of 0 can hold a tiny
-     residue, of which only the largest and the smallest are tried.
-2. **The estimates' bound** (bound.stet): that a dot product is within its margin of its estimate.
-   That's tested, on inputs that come within a few percent of it, and against the textbook bound for
-   rounding. It's proved that estimates.stet works out just that margin, uses it only within its
-   limits, and by it rules out nothing that matters. If the bound were wrong, a check would still
-   measure the scores that a run gives, as it runs the same stages.
+They're tried case by case instead.
+- test/arithmetic.stet converts every half, compares every two halves, and rounds every single. It
+  tries one product in a thousand on every sum.
+- slow/every_product.stet tries every product on every sum. It takes half an hour on four cores, so
+  the gate doesn't run it. **Run it after you change a rounding in pairs.stet,** since the proofs
+  won't notice.
+- In both, one pair of factors stands for all that have the same product. A sum of 0 can hold a tiny
+  residue, of which only the largest and the smallest are tried.
 
 ## What's only tested
 - That the plain layers mean what SPEC.md does, and that a multiply-add is rounded once. Each layer,

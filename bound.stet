@@ -1,24 +1,11 @@
 // The bound on how far an estimate can be from the plain loop's total, for one dot product.
-// estimates.stet says why it should hold. It isn't proved, so claims that need it say so, and
-// bound.tests tries to break it. Nothing here is part of a run.
+// estimates.stet has the idea, and `bound_is_right` in proofs/bound.stet proves it. Nothing here is
+// part of a run.
 part proofs/sums, proofs/drift, proofs/lengths, proofs/bound
 
 import ./arithmetic { arithmetic_holds }
 import ./dots { applies, has_finite_factors, rounds_closely, stays_finite }
 import ./plain { partial_sum, plain_dot, total_from }
-
-// The condition of every claim about the outputs of a convolution that ReLU or pooling follows.
-pub spec fn bound_holds() -> Bool {
-  opaque
-
-  every weights: List<F32> {
-    every values: List<F32> {
-      every steps in 1..=64 {
-        if can_bound(weights, values, steps) { is_bounded(weights, values, steps) }
-      }
-    }
-  }
-}
 
 // The sizes that the bound was worked out for, with products too small to overflow a sum.
 pub spec fn can_bound(weights: [F32], values: [F32], steps: Int) -> Bool {

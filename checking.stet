@@ -1,8 +1,7 @@
 // Runs a network in half and in single precision side by side, and compares every layer's outputs.
 import half { F16 }
 import ./arithmetic { arithmetic_holds }
-import ./bound { bound_holds }
-import ./convolution { Scratch, assumptions_hold }
+import ./convolution { Scratch }
 import ./inference { BufferError, default_interval }
 import ./multiply { Interval }
 import ./network { Network }
@@ -69,7 +68,7 @@ pub fn check(
 
   // Each layer's report is of the outputs that `Workspace.run` is proved to give, and the
   // reference's.
-  claim if succeeds and arithmetic_holds() and bound_holds() {
+  claim if succeeds and arithmetic_holds() {
     are_reports(result.layers, network, image, tolerance, interval)
       and if result.verdict is :passed(scores) {
         scores == network.plain_outputs(image, 0, network.layers.size, interval)
@@ -86,7 +85,7 @@ pub fn check(
       and (index < stage.end or index == network.layers.size)
     invariant layers.size == index
       and identical(reference_outputs(network, image, index), some(singles))
-    invariant if arithmetic_holds() and bound_holds() {
+    invariant if arithmetic_holds() {
       stage_input == network.plain_outputs(image, 0, stage.start, interval)
         and halves == network.plain_outputs(image, 0, index, interval)
         and are_reports(layers, network, image, tolerance, interval)
@@ -119,7 +118,7 @@ fn half_outputs(network: Network, stage: Stage, input: [F16], interval: Interval
   proved require stage.is_in(network)
 
   claim result.size == network.shapes[stage.end].size()
-  claim if assumptions_hold(stage.finish) {
+  claim if arithmetic_holds() {
     result == network.plain_outputs(input, stage.start, stage.end, interval)
   }
 

@@ -3,7 +3,7 @@ part proofs/preparing, proofs/convolution
 import half { F16 }
 import ./arithmetic { arithmetic_holds }
 import ./blocks { is_moved, transpose }
-import ./bound { bound_holds, can_bound, weighted_squares_of }
+import ./bound { can_bound, weighted_squares_of }
 import ./bundles { capacity, has_lane }
 import ./columns { Tile, unroll }
 import ./dots { applies }
@@ -143,11 +143,6 @@ pub spec fn Convolution.plain_output(
   finish.output(totals, @biases[filter].to_f32())
 }
 
-// What the proof of a convolution's outputs rests on. Only a ReLU or pooling brings in the bound.
-pub spec fn assumptions_hold(finish: Finish) -> Bool {
-  arithmetic_holds() and (bound_holds() or not (finish.has_relu or finish.has_pooling))
-}
-
 // Each lane is a pixel of the output, since a small network has many more of those than filters.
 // `output_shape` is the shape after any pooling.
 internal simd fn Convolution.apply(
@@ -169,7 +164,7 @@ internal simd fn Convolution.apply(
 
   claim never panics
   claim scratch.has_sizes_of(old scratch)
-  claim if assumptions_hold(finish) {
+  claim if arithmetic_holds() {
     every filter in 0..@filters {
       every pixel in 0..output_shape.pixels() {
         (row, column) = (pixel / output_shape.width, pixel % output_shape.width)

@@ -11,7 +11,8 @@ import half { F16 }
 import masks
 import ./arithmetic { arithmetic_holds }
 import ./bound {
-  bound_holds, can_bound, estimate_of, high_of, low_of, margin_of, squares_of, weighted_squares_of,
+  bound_is_right, can_bound, estimate_of, high_of, low_of, margin_of, squares_of,
+  weighted_squares_of,
 }
 import ./bundles { has_lane }
 import ./finish { Finish }

@@ -1,7 +1,6 @@
 // Runs a network in half precision, in buffers that are allocated beforehand.
 import half { F16 }
 import ./arithmetic { arithmetic_holds }
-import ./bound { bound_holds }
 import ./convolution { Scratch, ScratchSize }
 import ./multiply { Interval }
 import ./network { Network }
@@ -67,7 +66,7 @@ pub fn Workspace.run(
   claim if (old self).fits(network) { @fits(network) }
 
   // The scores are those of the plain layers, so they don't depend on what was in the buffers.
-  claim if succeeds and arithmetic_holds() and bound_holds() {
+  claim if succeeds and arithmetic_holds() {
     scores == network.plain_outputs(image, 0, network.layers.size, interval)
   }
 
@@ -82,7 +81,7 @@ pub fn Workspace.run(
     invariant has_room(network, start, buffer_sizes(network))
     invariant start == 0 or network.shapes[start].size() <= @values.size
     invariant (start > 0 or not is_low)
-      and if start > 0 and arithmetic_holds() and bound_holds() {
+      and if start > 0 and arithmetic_holds() {
         size = network.shapes[start].size()
         network.plain_outputs(image, 0, start, interval)
           == if is_low { @values[..size] } else { @values[@values.size - size..] }

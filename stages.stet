@@ -3,7 +3,7 @@ part proofs/stages
 
 import half { F16 }
 import ./arithmetic { arithmetic_holds, rounded, rounding_keeps_order }
-import ./convolution { Convolution, Scratch, ScratchSize, assumptions_hold }
+import ./convolution { Convolution, Scratch, ScratchSize }
 import ./finish { Finish }
 import ./layers { Layer, expected_shape, plain_layer, plain_output }
 import ./multiply { Interval }
@@ -81,7 +81,7 @@ pub fn Stage.apply(
 
   claim never panics
   claim scratch.has_sizes_of(old scratch)
-  claim if assumptions_hold(@finish) {
+  claim if arithmetic_holds() {
     output == network.plain_outputs(input, @start, @end, interval)
   }
 
@@ -90,9 +90,7 @@ pub fn Stage.apply(
     :convolution(layer) => {
       proof shrinks_by_pooling(network, @start, @end, @finish)
       layer.apply(@finish, input, from, edit output, to, edit scratch, interval)
-      proof if assumptions_hold(@finish) {
-        is_its_layers(network, self, layer, input, output, interval)
-      }
+      proof if arithmetic_holds() { is_its_layers(network, self, layer, input, output, interval) }
     }
     :relu => {
       output.copy_from(input)

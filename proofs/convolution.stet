@@ -56,7 +56,7 @@ spec fn Job.has_channels(self, output: [F16], end: Int) -> Bool {
 
   output.size == @output_shape.size() and every filter in 0..min(end, @layer.filters) {
     every pixel in 0..@output_shape.pixels() {
-      if assumptions_hold(@finish) {
+      if arithmetic_holds() {
         output[filter * @output_shape.pixels() + pixel] == @output(filter, pixel)
       }
     }
@@ -80,7 +80,7 @@ spec fn Job.has_outputs(
     every pixel in 0..@output_shape.pixels() {
       is_done =
         filter < base or pixel < @finish.outputs_before(if filter < next { later } else { start })
-      if assumptions_hold(@finish) and is_done {
+      if arithmetic_holds() and is_done {
         output[filter * @output_shape.pixels() + pixel] == @output(filter, pixel)
       }
     }
@@ -141,7 +141,7 @@ proof fn Job.ends(self, output: [F16]) {
 
   claim output.size == @output_shape.size() and every filter in 0..@layer.filters {
     every pixel in 0..@output_shape.pixels() {
-      if assumptions_hold(@finish) {
+      if arithmetic_holds() {
         output[filter * @output_shape.pixels() + pixel] == @output(filter, pixel)
       }
     }
@@ -180,7 +180,7 @@ spec fn Job.are_good(self, totals: [F32], first: Int, count: Int, start: Int, la
       @output_shape.pixels(),
       @finish.outputs_before(later),
     ) {
-      if assumptions_hold(@finish) {
+      if arithmetic_holds() {
         @finish.output_at(
           totals,
           @layer.biases[first..][..count],
@@ -231,7 +231,7 @@ proof fn Job.stores(
     every pixel in 0..pixels {
       is_done = filter < base
         or pixel < @finish.outputs_before(if filter < first + lanes { later } else { start })
-      if assumptions_hold(@finish) and is_done {
+      if arithmetic_holds() and is_done {
         output[filter * pixels + pixel] == @output(filter, pixel)
       }
     }
@@ -577,7 +577,7 @@ proof fn Batch.gives_output(
   (finish, count, first) = (@job.finish, @count(block), @base + block * lanes)
   pixel = finish.outputs_before(@start) + at
 
-  require assumptions_hold(finish), @is_multiplied(block, all, bits, totals), 0 <= filter < count
+  require arithmetic_holds(), @is_multiplied(block, all, bits, totals), 0 <= filter < count
   require at >= 0, pixel < min(@job.output_shape.pixels(), finish.outputs_before(@start + @tiles))
 
   claim finish.output_at(totals, @job.layer.biases[first..][..count], filter, at)
@@ -648,7 +648,7 @@ proof fn Batch.gives_outputs(self, block: Int, all: [u16], bits: [u16], totals: 
       @job.output_shape.pixels(),
       finish.outputs_before(@start + @tiles),
     ) {
-      if assumptions_hold(finish) {
+      if arithmetic_holds() {
         finish.output_at(
           totals,
           @job.layer.biases[first..][..count],

@@ -1,4 +1,4 @@
-// The terms and lemmas for proving that, given the bound, no total that matters is ruled out.
+// The terms and lemmas for proving that no total that matters is ruled out.
 part of estimates
 
 pub spec fn Contest.size(self) -> Int { @block.size / lanes }
@@ -243,7 +243,7 @@ pub proof fn Contest.only_drops_losers(
   totals: [F32; 4],
   kept: [F32; 4],
 ) {
-  require bound_holds(), @is_fair(filter, steps), @has(tile, filter, lane)
+  require arithmetic_holds(), @is_fair(filter, steps), @has(tile, filter, lane)
   require not @finish.has_pooling or (tile % 2 == 0 and lane % 2 == 0 and tile + 1 < @tiles)
   require every k in 0..4 {
     (at, pixel) = @corner(tile, lane, k)
@@ -277,11 +277,11 @@ pub proof fn Contest.only_drops_losers(
 }
 
 proof fn Contest.is_in_range(self, steps: Int, tile: Int, filter: Int, lane: Int) {
-  require bound_holds(), @is_fair(filter, steps), @has(tile, filter, lane)
+  require arithmetic_holds(), @is_fair(filter, steps), @has(tile, filter, lane)
 
   claim @low(tile, filter, lane)
     <= plain_dot(filter_in(@block, filter), @patch(tile, lane), steps)
     <= @high(tile, filter, lane)
 
-  unfold bound_holds()
+  bound_is_right(filter_in(@block, filter), @patch(tile, lane), steps)
 }
