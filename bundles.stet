@@ -309,8 +309,6 @@ pub simd fn Bundles.unpack(self, sums: [Row; capacity], edit totals: [F32]) {
   for i in 0..@whole { totals[@places[i][0]..][..lanes].copy_from(sums[i]) }
 
   for i in @whole..@count {
-    invariant @is_unpacked(sums, totals, i, 0)
-
     for lane in 0..lanes {
       invariant @is_unpacked(sums, totals, i, lane)
 

@@ -12,9 +12,7 @@ import ./finish { Finish }
 import ./matrix { peak_of }
 import ./multiply { Interval, Sums, filter_in, lane_in, methods_apply, multiply }
 import ./pairs { Method, Row, is_safe, lanes, method_for, zeros }
-import ./peaks {
-  covers, is_covered, is_under, method_suits, suited_method_applies, suits, zero_is_covered,
-}
+import ./peaks { covers, is_under, method_suits, suited_method_applies, suits, zero_is_covered }
 import ./plain { interval_is_capped, patch_of, plain_dot, singles_of, window_value }
 import ./shapes { Extent, Shape, Window, max_extent }
 

@@ -85,8 +85,6 @@ spec fn holds(partial: F32, sum: F32, count: Int, steps: Int, is_safe: Bool) -> 
     }
 }
 
-pub proof fn Dot.begins(self) { claim @has_total(0.0, 0) }
-
 pub proof fn Dot.begins_interval(self, start: Int) {
   require start >= 0
 
@@ -195,7 +193,6 @@ pub proof fn has_finite_factors(a: F32, b: F32, steps: Int) {
 
   claim a.abs() <= 65_504.0 and b.abs() <= 65_504.0 and 0.0 <= a.abs() * b.abs() <= 31_000.0
 
-  unfold applies(:careful, a, b, steps, true)
   prove product_limit(steps) <= 30_011.0
   prove a.abs() * b.abs() <= 31_000.0
   prove a.is_finite() and b.is_finite()

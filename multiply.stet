@@ -140,7 +140,6 @@ pub simd fn multiply(
   proof work.is_in_bounds()
 
   for i in 0..count { (sums.partials[i], sums.totals[i]) = (zeros, zeros) }
-  proof work.begins(sums.totals)
   spec var done = 0
   for start in 0..methods.size by interval {
     invariant done == start and sums.bundles == work.bundles

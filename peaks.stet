@@ -43,18 +43,13 @@ pub proof fn method_applies(a: F32, b: F32, tight: (F32, F32), loose: (F32, F32)
     applies(none, a, b, steps, safe)
   }
 
-  unfold is_under(b, tight.1)
   if safe {
-    peaks_have_no_sign(a, b, loose.0, loose.1)
     is_within_limit(loose.0 * loose.1, steps)
     product_is_under(a, b, loose.0, loose.1)
     prove F64(a.abs() * b.abs()) <= product_limit(steps)
     if tight.0 * tight.1 < 1.0 { product_is_under(a, b, tight.0, tight.1) }
     prove if a == 0.0 or b == 0.0 { a.abs() * b.abs() == 0.0 }
   }
-
-  unfold applies(method_for(tight.0 * tight.1, safe), a, b, steps, safe)
-  unfold applies(none, a, b, steps, safe)
 }
 
 // Whether a method of a safe layer can take this product, apart from its being safe.
@@ -74,8 +69,6 @@ pub proof fn method_suits(weight: F32, value: F32, weight_peak: F32, peak: F32) 
 
   claim suits(method_for(weight_peak * peak, true), weight, value)
   claim if peak == 0.0 { suits(none, weight, value) }
-
-  if weight_peak * peak < 1.0 { product_is_under(weight, value, weight_peak, peak) }
 }
 
 pub proof fn suited_method_applies(
@@ -100,12 +93,6 @@ pub proof fn zero_is_covered(peak: F16) {
   require arithmetic_holds(), peak.bits() <= 0x7fff
 
   claim is_under(0.0, peak.to_f32()) and is_under(0.0, 0.0)
-}
-
-proof fn peaks_have_no_sign(a: F32, b: F32, a_peak: F32, b_peak: F32) {
-  require is_under(a, a_peak), is_under(b, b_peak)
-
-  claim not (a_peak * b_peak < 0.0)
 }
 
 proof fn is_within_limit(product: F32, steps: Size) {

@@ -47,10 +47,7 @@ proof fn share_is_enough(weight: F32, value: F32, left: Int, size: Int) {
     <= size_of(weight * share) * size_of(value) + 1e-30
 
   prove 0.0005 <= share <= 0.04
-  prove F64(share) >= 1.03999 * (half_error * F64(left) + single_error * F64(2 * size))
-  prove 0.0 <= product <= 31_000.0
   takes_its_share(weight.abs(), value.abs(), share, (weight * share).abs())
-  shares_add(F64(share), F64(left), F64(2 * size), product)
   unfold times(left, product)
   unfold times(2 * size, product)
 }
@@ -63,28 +60,12 @@ proof fn takes_its_share(weight: F32, value: F32, share: F32, error: F32) {
   require F64(weight) * F64(share) <= 1.000001 * F64(error) + 1e-40
 
   claim F64(share) * F64(weight * value) <= 1.00001 * (F64(error) * F64(value)) + 1e-32
-
-  prove (F64(weight) * F64(share)) * F64(value) <= (1.000001 * F64(error) + 1e-40) * F64(value)
-}
-
-proof fn shares_add(share: F64, left: F64, singles: F64, product: F64) {
-  require 0.0 <= product <= 31_000.0, 1.0 <= left <= 64.0, 1.0 <= singles <= 32_768.0
-  require 1.03999 * (half_error * left + single_error * singles) <= share <= 0.05
-
-  claim 1.03998 * (half_error * (left * product) + single_error * (singles * product))
-    <= share * product + 1e-40
-
-  prove (1.03999 * (half_error * left + single_error * singles)) * product <= share * product
 }
 
 proof fn times_a_sum(count: Int, x: F64, y: F64) {
   require 0 <= count <= 32_768, 0.0 <= x <= 1e15, 0.0 <= y <= 1e10
 
   claim times(count, x + y) <= 1.00000000000001 * (times(count, x) + times(count, y)) + 1e-50
-
-  unfold times(count, x + y)
-  unfold times(count, x)
-  unfold times(count, y)
 }
 
 proof fn errors_are_small(weights: [F32], values: [F32], steps: Int) {
@@ -172,11 +153,6 @@ proof fn steps_add_up(size: Int, all: F64, all_repeated: F64) {
     <= 1.02 * single_error * times(2 * size, all)
       + 0.001 * compound_error * all_repeated
       + 3.7e-8 * F64(size)
-
-  unfold times(size, gap_step(all, all_repeated))
-  unfold times(2 * size, all)
-
-  prove F64(size) * all_repeated <= 16_384.0 * all_repeated
 }
 
 proof fn margin_is_enough(spread: F32, length: F32, size: Size) {

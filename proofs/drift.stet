@@ -156,12 +156,7 @@ proof fn room_is_used(left: Int, partial: F64, size: F64, next: F64) {
   require next <= (1.0 + 1.01 * half_error) * (partial + size) + 3.1e-8
 
   claim 1.035 * times(left - 1, next) + 1.001 * (partial + size)
-      <= 1.035 * (times(left, partial) + times(left, size)) + 3e-6 by {
-    unfold times(left - 1, next)
-    unfold times(left, partial)
-    unfold times(left, size)
-    cases left
-  }
+    <= 1.035 * (times(left, partial) + times(left, size)) + 3e-6
 }
 
 proof fn gap_grows(
@@ -551,10 +546,6 @@ proof fn ends_close(weights: [F32], values: [F32], steps: Int) {
   terms = sizes(weights, values)
   have_sizes(weights, values, steps)
   limit_grows(terms, steps, 0)
-  prove times(steps, size_of(0.0)) == 0.0 by { unfold times(steps, size_of(0.0)) }
-  prove has_room(0.0, 0.0, 0.0, steps, limit_of(terms, steps, 0)) by {
-    unfold has_room(0.0, 0.0, 0.0, steps, limit_of(terms, steps, 0))
-  }
 
   stays_close(weights, values, steps, 0, 0, 0.0)
 }

@@ -32,7 +32,6 @@ proof fn squares_are_close(xs: [F32], count: Int) {
   claim 0.0 <= squares <= 2e15
     and (F64(squares) - sum_to(terms, count)).abs() <= times(count, square_step(sum_of(terms)))
 
-  pairs_are_sizes(xs, xs)
   sum_grows(terms, count)
   if count > 0 {
     step = square_step(sum_of(terms))
@@ -60,10 +59,8 @@ proof fn square_rounds_closely(x: F32, squares: F32) {
   require x.abs() <= 65_504.0, 0.0 <= squares <= 2e15
 
   claim 0.0 <= next <= 3e15
-      and (F64(next) - (square + F64(squares))).abs()
-        <= 1.0001 * single_error * (square + F64(squares)) + 1e-42 by {
-    cases x >= 0.0
-  }
+    and (F64(next) - (square + F64(squares))).abs()
+      <= 1.0001 * single_error * (square + F64(squares)) + 1e-42
 }
 
 proof fn squares_grow(
@@ -100,27 +97,8 @@ proof fn length_is_enough(xs: [F32]) {
   claim 0.0 <= squares_of(xs, xs.size).sqrt() <= 4.9e7 and 1e-17 <= length_of(xs) <= 5e7
   claim sum_of(paired(xs, xs)) <= 1.0012 * (length_of(xs) * length_of(xs))
 
-  (squares, all) = (squares_of(xs, xs.size), sum_of(paired(xs, xs)))
-  pairs_are_sizes(xs, xs)
   sum_grows(paired(xs, xs), xs.size)
   squares_are_close(xs, xs.size)
-  one_more(xs.size - 1, square_step(all))
-  prove all <= 1.0011 * F64(squares) + 1e-35
-  root_is_enough(squares)
-}
-
-proof fn root_is_enough(squares: F32) {
-  length = F64(squares.sqrt()) + 1e-16
-
-  require 0.0 <= squares <= 2e15
-
-  claim 0.0 <= squares.sqrt() <= 4.9e7 and 1e-17 <= length <= 5e7
-  claim 1.0011 * F64(squares) + 1e-35 <= 1.0012 * (length * length)
-
-  root = F64(squares.sqrt())
-  prove 0.0 <= root <= 4.9e7
-  prove F64(squares) <= 1.00001 * (root * root) + 1e-36
-  prove root * root + 0.9e-32 <= 1.00001 * (length * length)
 }
 
 spec fn scaled(factor: F64, x: F64) -> F64 {
@@ -138,11 +116,6 @@ proof fn scales_a_sum(factor: F64, x: F64, y: F64, all: F64) {
   claim scaled(factor, x + y) <= 1.00000000000001 * (scaled(factor, x) + scaled(factor, y)) + 1e-50
   claim scaled(factor, x) + scaled(factor, y) <= 1.00000000000001 * scaled(factor, x + y) + 1e-50
   claim scaled(factor, x + y) <= scaled(factor, all)
-
-  unfold scaled(factor, x + y)
-  unfold scaled(factor, x)
-  unfold scaled(factor, y)
-  unfold scaled(factor, all)
 }
 
 // This is (bx - ay)^2 >= 0.
@@ -167,8 +140,6 @@ proof fn mean_of_squares(p: F64, q: F64) {
   require 0.0 <= p <= 1e13, 0.0 <= q <= 1e13
 
   claim 2.0 * (p * q) <= 1.000001 * (p * p + q * q) + 1e-50
-
-  prove (p - q) * (p - q) >= 0.0
 }
 
 proof fn sums_of_squares(xs: [F32], ys: [F32], a: F64, b: F64, count: Int) {
@@ -315,10 +286,6 @@ proof fn scales_a_square(a: F64, b: F64, squares: F64) {
     squares <= 1.0012 * (a * a)
 
   claim scaled(b * b, squares) <= 1.00121 * scaled(a * b, a * b) + 1e-50
-
-  unfold scaled(b * b, squares)
-  unfold scaled(a * b, a * b)
-  prove (b * b) * squares <= (b * b) * (1.0012 * (a * a))
 }
 
 proof fn cancels(factor: F64, x: F64) {
@@ -327,8 +294,4 @@ proof fn cancels(factor: F64, x: F64) {
     scaled(factor, x) <= 1.0013 * scaled(factor, factor) + 1e-41
 
   claim x <= 1.0014 * factor + 2e-9
-
-  unfold scaled(factor, x)
-  unfold scaled(factor, factor)
-  prove if x > 1.0014 * factor + 2e-9 { factor * x >= factor * (1.0014 * factor + 2e-9) }
 }

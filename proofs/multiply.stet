@@ -209,18 +209,6 @@ proof fn Work.is_in_bounds(self) {
   }
 }
 
-proof fn Work.begins(self, totals: [Row; capacity]) {
-  require are_zeros(totals, @bundles.count)
-
-  claim @has_totals(totals, 0)
-
-  prove every i in 0..@bundles.count {
-    every lane in 0..lanes { @dot(@bundles.place(i, lane)).has_total(totals[i][lane], 0) }
-  } by {
-    @dot(@bundles.place(i, lane)).begins()
-  }
-}
-
 proof fn Work.begins_interval(self, partials: [Row; capacity], start: Int) {
   require are_zeros(partials, @bundles.count), start >= 0
 

@@ -231,8 +231,6 @@ proof fn Convolution.takes_in_channel(self, input: [F16], channel: Size, largest
     zero_is_covered(peak)
     prove every at in channel * pixels..channel * pixels + pixels {
       is_under(input[at].to_f32(), peak.to_f32())
-    } by {
-      is_covered(peak, input.chunk(channel, pixels)[at - channel * pixels])
     }
   }
 }
@@ -314,7 +312,6 @@ proof fn Convolution.chooses(
     @has_chosen(input, blocks, methods, each, if each <= block { channel + 1 } else { channel })
   }
 
-  prove channel * area + area <= size
   prove every at in channel * area..channel * area + area {
     suits_channel(
       methods[block * size + at],
@@ -328,8 +325,6 @@ proof fn Convolution.chooses(
     prove at / area == channel
     prove suits_row(methods[first + (at - channel * area)], row, peak)
   }
-
-  prove every each in 0..block { @has_chosen(input, blocks, methods, each, channel + 1) }
 }
 
 proof fn Convolution.methods_are_good(
@@ -381,7 +376,6 @@ proof fn Convolution.methods_are_good(
       filter_in(blocks.chunk(filter / lanes, size * lanes), filter % lanes)[at],
       weight.to_f32(),
     )
-    is_covered(heaviest, weight)
     if safe {
       prove @has_chosen(input, blocks, methods, filter / lanes, @channels)
       prove suits_channel(

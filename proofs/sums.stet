@@ -26,9 +26,6 @@ proof fn one_more(count: Int, allowance: F64) {
 
   claim times(count, allowance) + 0.9999 * allowance <= times(count + 1, allowance)
   claim times(count + 1, allowance) <= 16_385.0 * allowance
-
-  unfold times(count, allowance)
-  unfold times(count + 1, allowance)
 }
 
 spec fn are_sizes(terms: [F64]) -> Bool {
@@ -86,9 +83,7 @@ proof fn is_near_a_sum(x: F64, y: F64, z: F64, error: F64) {
     0.0 <= error <= 1e17,
     (x - (y + z)).abs() <= error
 
-  claim x.abs() <= 1.000000000001 * (y.abs() + z.abs() + error) + 1e-40 by {
-    cases x >= 0.0, y >= 0.0, z >= 0.0
-  }
+  claim x.abs() <= 1.000000000001 * (y.abs() + z.abs() + error) + 1e-40
 }
 
 proof fn size_is_abs(x: F32) {
@@ -101,7 +96,4 @@ proof fn times_at_least_once(count: Int, x: F64) {
   require 1 <= count <= 64, 0.0 <= x <= 1e10
 
   claim x <= times(count, x)
-
-  unfold times(count, x)
-  prove 1.0 * x <= F64(count) * x
 }
