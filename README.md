@@ -127,7 +127,7 @@ that need them begin with `if arithmetic_holds()` (arithmetic.stet):
 - Converting a half to a single is exact, and rounding keeps numbers in order.
 
 They're tried case by case instead.
-- test/arithmetic.stet converts every half, compares every two halves, and rounds every single. It
+- test/arithmetic.sh converts every half, compares every two halves, and rounds every single. It
   tries one product in a thousand on every sum.
 - slow/every_product.stet tries every product on every sum. It takes half an hour on four cores, so
   the gate doesn't run it. **Run it after you change a rounding in pairs.stet,** since the proofs

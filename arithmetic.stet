@@ -1,5 +1,5 @@
 // What the proofs take for granted about half floats. The prover can't follow a rounding that has
-// to be exact, so scripts try these facts case by case instead (test/arithmetic.stet and
+// to be exact, so scripts try these facts case by case instead (test/arithmetic.sh and
 // slow/every_product.stet). Nothing here is part of a run.
 import half { F16, F16Pair }
 import ./pairs { careful, quick, scale, sum_of }

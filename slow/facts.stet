@@ -1,9 +1,9 @@
-// Tries what the proofs take for granted in arithmetic.stet. slow/every_product.stet has the rest
-// of the products.
+// Tries what the proofs take for granted in arithmetic.stet. test/arithmetic.sh runs it, and
+// every_product.stet has the rest of the products.
 import half { F16 }
 import cpu/simd512
 import ../arithmetic { bits_order_sizes, converts_exactly, rounding_keeps_order }
-import ../slow/products { compare_products }
+import ./products { compare_products }
 
 simd fn is_ordered_below(peak: F16, halves: [F16]) -> Bool {
   var misses: u32 = 0
