@@ -1,5 +1,5 @@
 #!/bin/sh
-# Adds the package to a new program, as README.md says, and releases the README's example.
+# Adds the package to new programs, as README.md says, and releases each of them.
 #
 # A program's release proves much of the package again, and that search can fail where the
 # package's own passes. So run this after changing a claim or a proof, from the project's top. It
@@ -9,8 +9,16 @@ package=$PWD
 folder=$(mktemp -d)
 trap 'rm -rf "$folder"' EXIT
 
-cd "$folder"
-stet new . tool empty > /dev/null
-stet add "$package" local/convnet > /dev/null
-sed -n '/^```stet$/,/^```$/p' "$package/README.md" | grep -v '^```' > src/main.stet
-stet release --fresh
+# Releases the program on standard input, in a project with the given name.
+release() {
+  mkdir "$folder/$1"
+  cd "$folder/$1"
+  stet new . tool empty < /dev/null > /dev/null
+  stet add "$package" local/convnet < /dev/null > /dev/null
+  sed 's|^import convnet|import local/convnet|' > src/main.stet
+  stet release --fresh
+}
+
+sed -n '/^```stet$/,/^```$/p' "$package/README.md" | grep -v '^```' | release readme
+release demo < "$package/demo/main.stet"
+release caller < "$package/slow/caller.stet"
