@@ -5,7 +5,8 @@ layers. A checking mode runs the network in single precision too, and shows whic
 accuracy.
 
 ## Using it
-Add the package with `stet add DIR local/convnet`, where DIR is this folder.
+Add the package with `stet add DIR local/convnet`, where DIR is this folder. Your program's first
+`stet prove` or `stet release` takes a minute or two, since it proves much of the package again.
 
 ```stet
 import half { F16 }
@@ -141,6 +142,9 @@ They're tried case by case instead.
 - That the reference is right, and that `check` and `encode` don't panic.
 - That a damaged file is refused for the right reason, at the right offset.
 - That the optimized code gives the untuned package's scores on the benchmark's networks.
+- That a program which imports the package can be released. slow/importers.sh tries three, and takes
+  too long for the gate. **Run it after you change a claim or a proof,** since a proof can pass here
+  and fail there.
 
 No bound on the drift is proved. `check` measures it for the image that you give it.
 

@@ -251,6 +251,33 @@ proof fn errors_add(
 
   claim total + next_partial - next_estimate <= most
     and -most <= total + next_partial - next_estimate
+
+  // In one step, this has too many roundings for the search to be sure of finding it. So it goes
+  // from the new sum to the new estimate by way of the old ones, each with the product added.
+  sum_moves(total, partial, next_partial, product, partial_error)
+  product_cancels(total, partial, estimate, product)
+  distances_add(total + next_partial, product + (total + partial), product + estimate)
+  distances_add(total + next_partial, product + estimate, next_estimate)
+  prove apart(next_estimate, product + estimate) <= estimate_error
+  prove apart(total + partial, estimate) == (total + partial - estimate).abs()
+  prove apart(total + partial, estimate) <= 1.01 * (total.abs() + estimate.abs()) + 1.01e5
+  prove apart(total + next_partial, next_estimate) <= most
+  unfold apart(total + next_partial, next_estimate)
+}
+
+proof fn sum_moves(total: F64, partial: F64, next: F64, product: F64, error: F64) {
+  require total.abs() <= 1e17, partial.abs() <= 1e5, next.abs() <= 1e5, product.abs() <= 1e5
+  require 0.0 <= error <= 1e5, (next - (product + partial)).abs() <= error
+
+  claim apart(total + next, product + (total + partial))
+    <= 1.000001 * error + 1e-14 * total.abs() + 3e-10
+}
+
+proof fn product_cancels(total: F64, partial: F64, estimate: F64, product: F64) {
+  require total.abs() <= 1e17, partial.abs() <= 1e5, estimate.abs() <= 1e16, product.abs() <= 1e5
+
+  claim apart(product + (total + partial), product + estimate)
+    <= apart(total + partial, estimate) + 1e-14 * (total.abs() + estimate.abs()) + 2e-10
 }
 
 proof fn total_is_near(total: F32, partial: F32, estimate: F32) {

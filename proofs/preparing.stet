@@ -101,7 +101,7 @@ spec fn are_spreads(block: [F16], steps: Size, spreads: Row) -> Bool {
 }
 
 spec fn is_regrouped(weights: [F16], size: Size, blocks: [F16], count: Size) -> Bool {
-  size >= 1 and count * size * lanes <= blocks.size and every block in 0..count {
+  size >= 1 and count * size * lanes <= blocks.size <= 1 << 48 and every block in 0..count {
     block * size * lanes < weights.size
       and is_moved(
         weights[block * size * lanes..min(weights.size, (block + 1) * size * lanes)],
@@ -248,6 +248,7 @@ spec fn Convolution.has_chosen(
   block >= 0
     and count <= @channels
     and block * size + size <= min(methods.size, blocks.size / lanes)
+    and blocks.size <= 1 << 48
     and every at in 0..count * @window.area() {
       suits_channel(
         methods[block * size + at],

@@ -86,6 +86,22 @@ proof fn is_near_a_sum(x: F64, y: F64, z: F64, error: F64) {
   claim x.abs() <= 1.000000000001 * (y.abs() + z.abs() + error) + 1e-40
 }
 
+spec fn apart(x: F64, y: F64) -> F64 {
+  opaque
+
+  claim if x.abs() <= 1e18 and y.abs() <= 1e18 { 0.0 <= result <= 3e18 }
+
+  (x - y).abs()
+}
+
+// The same for distances, whichever way round the second one is.
+proof fn distances_add(x: F64, y: F64, z: F64) {
+  require x.abs() <= 1e18, y.abs() <= 1e18, z.abs() <= 1e18
+
+  claim apart(x, z) <= 1.000000000000001 * (apart(x, y) + apart(y, z)) + 1e-40
+  claim apart(x, z) <= 1.000000000000001 * (apart(x, y) + apart(z, y)) + 1e-40
+}
+
 proof fn size_is_abs(x: F32) {
   require x.abs() <= 1e17
 
