@@ -29,6 +29,17 @@ test "the layer and the position that lose accuracy are reported" {
     """
 }
 
+test "a layer that loses its whole output to underflow isn't shown as exact" {
+  layers = [even_dense(1, 1, 0.0001), even_dense(1, 1, 60_000.0)]
+  report =
+    check(Network.new(shape_of(1, 1, 1), layers), halves([0.0002]), Tolerance { absolute: 0.001 })
+  expect "{report}" == """
+    layer 0 (1x1x1): off by 2.0006638e-8 at channel 0, row 0, column 0
+    layer 1 (1x1x1): off by 0.001200 at channel 0, row 0, column 0
+    layer 1 is outside the tolerance: 0 against 0.0012003983 at channel 0, row 0, column 0
+    """
+}
+
 test "a difference of exactly the tolerance passes" {
   expect lossy_report(Tolerance { absolute: 1.0 }).verdict == :passed(halves([256.25]))
 }
