@@ -1,3 +1,4 @@
+import half { F16 }
 import random
 import ./convolution { Convolution }
 import ./helpers { Values, even_dense, halves, random_image, random_network, shape_of, singles }
@@ -38,6 +39,24 @@ test "a layer that loses its whole output to underflow isn't shown as exact" {
     layer 1 (1x1x1): off by 0.001200 at channel 0, row 0, column 0
     layer 1 is outside the tolerance: 0 against 0.0012003983 at channel 0, row 0, column 0
     """
+}
+
+// So only a layer that's exact is shown as off by 0.
+test "a difference of any size is shown to within half of itself" (half_bits: u16, seed: u64) {
+  var rng = random.new(seed)
+  half = F16.from_bits(half_bits)
+  for exponent in 0..255 {
+    single = half.to_f32() + F32.from_bits(u32((exponent << 23) + rng.below(1 << 23)))
+    layer = compare([half], [single], shape_of(1, 1, 1), Tolerance {})
+    text = "{Report { layers: [layer], verdict: :passed([half]) }}"
+    number = text.cut_text("off by ").1?.cut(' ').0 else panic("the line has a difference")
+    difference = (F64(single) - F64(half.to_f32())).abs()
+    if difference.is_finite() {
+      expect number.to_float() is some(shown) and (shown - difference).abs() <= difference / 2.0
+    } else {
+      expect number == "Infinity"
+    }
+  }
 }
 
 test "a difference of exactly the tolerance passes" {
