@@ -33,6 +33,8 @@
 - An average is summed in single precision.
 - ReLU and pooling pass a NaN on. Weights that aren't finite are loaded, and left for a check to find.
 - A layer's difference in a check includes the drift from the layers before it.
+- A report shows each difference to six places, or with an exponent if it's smaller than that. Only
+  an exact layer is off by 0.
 - A check that fails names the first output that's outside the tolerance, which needn't be the one
   with the largest difference. It still reports every layer.
 - A workspace serves any network that it's large enough for.

@@ -38,7 +38,7 @@ Report is Shown {
   fn text(self) -> Text {
     var lines = ""
     for index, layer in @layers {
-      difference = layer.largest.difference().to_fixed(6)
+      difference = difference_text(layer.largest.difference())
       lines.add("layer {index} ({layer.shape}): off by {difference} at {layer.largest.position}\n")
     }
 
@@ -47,6 +47,11 @@ Report is Shown {
       :failed(layer, output) => "layer {layer} is outside the tolerance: {output}"
     }
   }
+}
+
+// Six places would show what's lost to underflow as 0.
+fn difference_text(difference: F64) -> Text {
+  if 0.0 < difference < 0.000001 { "{F32(difference)}" } else { difference.to_fixed(6) }
 }
 
 pub fn check(
