@@ -93,6 +93,14 @@ test "the check shows what a long interval costs" {
   expect check(network, image, Tolerance {}, 3000).layers[0].largest.difference() == 952.0
 }
 
+test "a check doesn't spend minutes on a pooling window's padding" {
+  layer: Layer = :pool(:max, Window.square(65_535, padding: 33_000))
+  network =
+    Network.new(shape_of(1, 2, 2), [layer, :pool(:max, Window.square(468)), even_dense(1, 1)])
+  image = halves(List.filled(4, F32(1)))
+  expect check(network, image, Tolerance {}).verdict == :passed(halves([1.0]))
+}
+
 test "a check that passes gives the scores of a plain run" (seed: u64) {
   var rng = random.new(seed)
   network = random_network(edit rng)
