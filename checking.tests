@@ -1,12 +1,15 @@
 import half { F16 }
 import random
 import ./convolution { Convolution }
-import ./helpers { Values, even_dense, halves, random_image, random_network, shape_of, singles }
+import ./helpers {
+  Values, even_dense, halves, random_image, random_network, random_shape, shape_of, singles,
+}
 import ./inference { Workspace }
 import ./layers { Layer }
 import ./model { Image, model_layer }
 import ./plain_reference { plain_reference }
-import ./shapes { Window }
+import ./pooling { Pooling }
+import ./shapes { Axis, Extent, Window, max_extent }
 
 // Layer 1 copies the image to its first channel, and adds 1 to it in the second. That's lost from
 // 2048 up, where halves are 2 apart. The last layer averages everything.
@@ -99,6 +102,32 @@ test "a check doesn't spend minutes on a pooling window's padding" {
     Network.new(shape_of(1, 2, 2), [layer, :pool(:max, Window.square(468)), even_dense(1, 1)])
   image = halves(List.filled(4, F32(1)))
   expect check(network, image, Tolerance {}).verdict == :passed(halves([1.0]))
+}
+
+// An axis of any size that the format allows, which fits in a few places on a short line.
+fn wide_axis(edit rng: random.Rng, extent: Extent) -> Axis {
+  kernel = 1 + rng.below(max_extent)
+  least = max(0, kernel - extent).ceil_div(2)
+  padding = least + rng.below(kernel - least)
+  Axis { kernel, padding, stride: 1 + kernel / 2 }
+}
+
+test "a check of a small image ends, and passes the pooling, however large the window" (
+  pooling: Pooling,
+  seed: u64,
+) {
+  var rng = random.new(seed)
+  shape = random_shape(edit rng)
+  window = Window {
+    down: wide_axis(edit rng, shape.height),
+    across: wide_axis(edit rng, shape.width),
+  }
+
+  layer: Layer = :pool(pooling, window)
+  network = Network.new(shape, [layer, even_dense(layer.output_shape(shape).size(), 1)])
+  report =
+    check(network, random_image(edit rng, network), Tolerance { absolute: 3e-8, relative: 0.0005 })
+  expect report.layers[0].first_outside is none
 }
 
 test "a check that passes gives the scores of a plain run" (seed: u64) {
