@@ -67,8 +67,8 @@ simd fn convolve(
       var sums = [F32(0); group], next: Size = 0
       for channel in 0..layer.channels {
         each_in_window(layer.window, input, from, Position { channel, row, column }, value => {
-          (factors, number) = (weights[next], value else 0.0)
-          for filter in 0..group { sums[filter] += factors[filter] * number }
+          factors = weights[next]
+          for filter in 0..group { sums[filter] += factors[filter] * value }
           next += 1
         })
       }
@@ -89,10 +89,15 @@ inline fn pooled(
   shape: Shape,
   at: Position,
 ) -> F32 {
+  // This skips the padding, of which even a small file can ask for billions of values.
+  (top, left) = corner(window, at)
   var largest = -F32.infinity(), sum = F32(0)
-  each_in_window(window, input, shape, at, value => {
-    if value is some(number) { (largest, sum) = (max(largest, number), sum + number) }
-  })
+  for y in max(top, 0)..min(top + window.down.kernel, shape.height) {
+    for x in max(left, 0)..min(left + window.across.kernel, shape.width) {
+      value = input[(at.channel * shape.height + y) * shape.width + x]
+      (largest, sum) = (max(largest, value), sum + value)
+    }
+  }
 
   match pooling {
     :max => largest
@@ -110,20 +115,19 @@ simd fn weighted_sums(layer: Dense, input: [F32], edit sums: [F32]) {
   for output, bias in layer.biases { sums[output] += bias.to_f32() }
 }
 
-// Visits the values that the window covers for an output's position, with none for the padding.
-inline fn each_in_window(
-  window: Window,
-  input: [F32],
-  shape: Shape,
-  at: Position,
-  visit: fn(F32?),
-) {
-  top = at.row * window.down.stride - window.down.padding
-  left = at.column * window.across.stride - window.across.padding
+// Visits the values that the window covers for an output's position, with zeros for the padding.
+inline fn each_in_window(window: Window, input: [F32], shape: Shape, at: Position, visit: fn(F32)) {
+  (top, left) = corner(window, at)
   for y in top..top + window.down.kernel {
     for x in left..left + window.across.kernel {
       is_inside = 0 <= y < shape.height and 0 <= x < shape.width
-      visit(if is_inside { input[(at.channel * shape.height + y) * shape.width + x] } else { none })
+      visit(if is_inside { input[(at.channel * shape.height + y) * shape.width + x] } else { 0.0 })
     }
   }
+}
+
+// The row and the column where the window begins, for an output's position.
+inline fn corner(window: Window, at: Position) -> (Int, Int) {
+  (down, across) = (window.down, window.across)
+  (at.row * down.stride - down.padding, at.column * across.stride - across.padding)
 }
