@@ -18,7 +18,15 @@ pub data Tolerance { absolute: F64 = 0.0, relative: F64 = 0.0 }
 pub data Output { position: Position, half: F32, single: F32 }
 
 // How far apart the paths are. It's infinite if either has an infinity or a NaN.
-pub fn Output.difference(self) -> F64 { distance(@half, @single) }
+pub fn Output.difference(self) -> F64 {
+  claim if @half.is_finite() and @single.is_finite() {
+    result == (F64(@half) - F64(@single)).abs()
+  } else {
+    result == F64.infinity()
+  }
+
+  distance(@half, @single)
+}
 
 Output is Shown {
   fn text(self) -> Text { "{@half} against {@single} at {@position}" }

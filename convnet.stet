@@ -72,7 +72,11 @@ pub fn encode(network: Network) -> List<u8> {
 
 // The memory that `Workspace.new` would allocate. A small file can describe a huge image, so look
 // at this first if you don't trust the network.
-pub fn workspace_bytes(network: Network) -> Int { inference.workspace_bytes(network) }
+pub fn workspace_bytes(network: Network) -> Int {
+  claim same as inference.workspace_bytes
+
+  inference.workspace_bytes(network)
+}
 
 // Runs the network in half and in single precision, and compares every layer's outputs. Each path
 // feeds on its own outputs, so a layer's difference includes the drift before it.
@@ -82,6 +86,7 @@ pub fn check(
   tolerance: Tolerance,
   interval: Interval = inference.default_interval,
 ) -> Report fails BufferError {
+  claim succeeds == (image.size == network.input_shape().size())
   claim if succeeds {
     identical(result, checking.check(network, image, tolerance, interval))
   }
