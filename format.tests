@@ -60,7 +60,10 @@ test "a file whose shapes don't chain is refused" {
 
 test "damage is reported with its offset" {
   expect load(sample_with(0, 0)) fails FormatError { offset: 0, damage: :not_a_network }
-  expect load(sample_with(4, 2)) fails FormatError { offset: 4, damage: :unknown_version }
+  for other in [u16(0), 2] {
+    expect load(sample_with(4, other)) fails FormatError { offset: 4, damage: :unknown_version }
+  }
+
   expect load(sample_with(46, 6)) fails FormatError { offset: 46, damage: :unknown_layer }
   expect load(sample() + [0]) fails FormatError { offset: 96, damage: :trailing_bytes }
   for offset in [6, 8, 10, 18, 20, 22, 26, 28, 32, 50, 54, 78, 82] {
@@ -73,9 +76,32 @@ test "damage is reported with its offset" {
   }
 }
 
-test "a file that's cut short anywhere is refused" {
+test "a file that's cut short anywhere is refused, at the field that was cut" {
+  // Where each of the sample's fields begins. A layer's weights are one field, as are its biases.
+  starts = [
+    4, 6, 8, 10, 12, 16, 18, 20, 22, 24, 26, 28, 30, 32, 34, 42, 46, 48, 50, 52, 54, 56, 58, 60, 62,
+    64, 66, 68, 70, 72, 74, 76, 78, 82, 84, 92,
+  ]
+
   for size in 4..sample().size {
-    expect load(sample()[..size]) fails FormatError { damage: :truncated, .. }
+    offset = starts.last_where(start => start <= size) else panic("the first field is at 4")
+    expect refusal(sample()[..size]) == FormatError { offset, damage: :truncated }
+  }
+}
+
+fn refusal(bytes: [u8]) -> FormatError? {
+  _ = load(bytes) catch FormatError(error) { return error }
+  none
+}
+
+test "a file with any one byte changed is refused, or is exactly the network that's loaded" {
+  for offset in 0..sample().size {
+    for byte in 0..256 {
+      var bytes = sample()
+      bytes[offset] = u8(byte)
+      network = load(bytes) catch _ { continue }
+      expect encode(network) == bytes
+    }
   }
 }
 

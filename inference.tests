@@ -47,6 +47,10 @@ test "an image or scores of the wrong size are refused" {
   expect workspace.run(network, halves([1.0]), edit one) fails :wrong_image_size(2)
   expect workspace.run(network, three, edit one) fails :wrong_image_size(2)
   expect workspace.run(network, halves([1.0, 2.0]), edit three) fails :wrong_scores_size(1)
+
+  wider = Network.new(shape_of(1, 1, 2), [even_dense(2, 4)])
+  workspace = Workspace.new(wider)
+  expect workspace.run(wider, halves([1.0, 2.0]), edit three) fails :wrong_scores_size(4)
 }
 
 test "a workspace serves a smaller network, but not a larger one" {
