@@ -54,11 +54,16 @@ demo/main.stet is a scratch detector that uses every kind of layer. Build it wit
 - **An output is within the tolerance** if it's off by at most `absolute + relative * |reference|`.
   An infinity or a NaN never is. The reference starts from the same half-float weights and image, so
   it doesn't show what you lost in rounding those.
+- **Very long sums drift in single precision too,** and a check doesn't show that properly. The
+  average of a flat 1024x1024 image can be off by 1% in both paths, so the check passes. With a dense
+  layer of that many inputs, it may be the reference that's wrong.
 - **Memory.** A workspace holds one layer's input and output, up to 128 unrolled patches, and a
   regrouped copy of up to 64 filters. A ReLU or a 2x2 max pooling after a convolution needs no room
-  of its own. `workspace_bytes(network)` gives the size. Look at that first if you don't trust a
-  file, since a small one can describe a huge image. A run also takes about 25 KB of stack, and
+  of its own. `workspace_bytes(network)` gives the size. A run also takes about 25 KB of stack, and
   `check` allocates buffers of its own.
+- **If you don't trust a file,** look at `network.input_shape()` as well as `workspace_bytes`, which
+  leaves out the image. A file of 46 bytes can ask for a 26 GB image and an 8-byte workspace. Neither
+  number limits the time that pooling with a large window takes.
 
 ## The file format
 Numbers are little-endian, and are unsigned 16-bit integers unless they're marked. Weights and biases
@@ -105,6 +110,7 @@ These rest on nothing else:
 - `run` never panics, allocates or frees, and it ends. It fails only if a buffer has the wrong size.
 - `load` ends without a panic on any bytes.
 - `encode` writes the format above, and `load` reads that back as the same network.
+- `check` fails only if the image has the wrong size.
 - Given a layer's outputs from both paths, the check finds the largest difference, and the first
   output that's outside the tolerance if there is one. It passes only if no layer has one, and
   otherwise names the first layer that does.
@@ -140,7 +146,9 @@ They're tried case by case instead.
 - That the plain layers mean what SPEC.md does, and that a multiply-add is rounded once. Each layer,
   and whole networks, are compared bit for bit with a slow model that was written separately.
 - That the reference is right, and that `check` and `encode` don't panic.
-- That a damaged file is refused for the right reason, at the right offset.
+- That a damaged file is refused, for the right reason and at the right offset.
+- Which layer and reason are named when shapes don't chain, and which buffer when one is wrong.
+- A report's text, and the size that `workspace_bytes` gives.
 - That the optimized code gives the untuned package's scores on the benchmark's networks.
 - That a program which imports the package can be released. slow/importers.sh tries three, and takes
   too long for the gate. **Run it after you change a claim or a proof,** since a proof can pass here
