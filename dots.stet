@@ -193,7 +193,6 @@ pub proof fn has_finite_factors(a: F32, b: F32, steps: Int) {
 
   claim a.abs() <= 65_504.0 and b.abs() <= 65_504.0 and 0.0 <= a.abs() * b.abs() <= 31_000.0
 
-  prove product_limit(steps) <= 30_011.0
   prove a.abs() * b.abs() <= 31_000.0
   prove a.is_finite() and b.is_finite()
 }

@@ -182,9 +182,10 @@ pub simd fn rule_out(
           bits = contenders(estimates, lengths, spreads[filter], size, floor, finish.has_pooling)
           proof contest.has_bits(tile, filter, first, second, estimates, lengths, bits)
 
-          // Each tile of the pair loses only the bits that its own estimates rule out.
           spec before = wanted
           wanted[tile * filters + filter] &= bits.0
+
+          // Each tile of the pair loses only the bits that its own estimates rule out.
           proof contest.keeps(old wanted, before, wanted, tile, filter, bits.0)
 
           spec between = wanted

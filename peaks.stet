@@ -45,7 +45,7 @@ pub proof fn method_applies(a: F32, b: F32, tight: (F32, F32), loose: (F32, F32)
 
   if safe {
     is_within_limit(loose.0 * loose.1, steps)
-    product_is_under(a, b, loose.0, loose.1)
+    product_is_under(a, b, loose.0, loose.1)  // So the limit holds for this product too.
     prove F64(a.abs() * b.abs()) <= product_limit(steps)
     if tight.0 * tight.1 < 1.0 { product_is_under(a, b, tight.0, tight.1) }
     prove if a == 0.0 or b == 0.0 { a.abs() * b.abs() == 0.0 }

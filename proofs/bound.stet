@@ -48,8 +48,6 @@ proof fn share_is_enough(weight: F32, value: F32, left: Int, size: Int) {
 
   prove 0.0005 <= share <= 0.04
   takes_its_share(weight.abs(), value.abs(), share, (weight * share).abs())
-  unfold times(left, product)
-  unfold times(2 * size, product)
 }
 
 proof fn takes_its_share(weight: F32, value: F32, share: F32, error: F32) {

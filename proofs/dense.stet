@@ -114,6 +114,8 @@ proof fn Work.picks_well(self, peak: F16, method: Method?, at: Size, row: Int, l
 
   output = @first + row * lanes + lane
   (weight, value) = (@matrix.weight(output, at), @input[at])
+
+  // The weight is under its row's peak and the matrix's.
   @matrix.has_peaks(output, at)
   is_covered(@matrix.peaks[at], weight)
   is_covered(@matrix.peak, weight)

@@ -146,6 +146,8 @@ proof fn Convolution.has_weights_of(
   prove every at in 0..count * size * lanes { weights.has(blocks[at]) } by {
     (block, row) = (at / lanes / size, at / lanes % size)
     is_in_its_block(weights, filters, size, blocks, block, row, at % lanes)
+
+    // A spare lane repeats the last filter.
     prove blocks[at] == weights[min(block * lanes + at % lanes, filters - 1) * size + row]
   }
 }
