@@ -1,26 +1,13 @@
 # Notes
 
 ## Open questions
-- SPEC.md speaks of "a final dense layer". A network has to end with one, but may have others before
-  it, as LeNet does. Should those be refused?
-- SPEC.md doesn't say what pooling does with padding. It follows PyTorch: max pooling ignores the
-  padding, and average pooling counts it as zeros.
-- SPEC.md states no tolerance, so the caller states one for each check.
-- SPEC.md calls for a paired fused multiply-add. The loop still has one, with `F16Pair.mul_add`'s
-  bits, but it only calls that for a layer that might overflow, as it's ten times slower on a CPU.
-  Otherwise it rounds each pair in single precision, and the unrolled columns hold their halves as
-  singles. A convolution also skips the outputs that ReLU or pooling would discard. Is that within
-  the method that the spec means?
-- SPEC.md has totals and the reference in single precision, so averages are summed that way too. On
-  a flat image of 0.1, a 224x224 average is off by 0.06%, 1024x1024 by 1%, and 5000x5000 by 16%. The
-  reference makes the same error, so a check passes. It also drifts by 1% on a dense layer with a
-  million inputs, and then blames the half path, which was nearer. Should averages and the reference
-  be summed in double precision? That would change the last bit of some of today's scores.
-- A file has no checksum, so one with a damaged weight loads, and a check can pass, since both paths
-  use that weight. Should the format get one, as version 2?
-- A file of 70 bytes can pad an image and then pool it, so that a run takes 9 s in 1.4 MB of
-  workspace. The time grows with the square of that size. If files can come from strangers, should
-  `load` take a limit on a run's work?
+- Converting names the earliest layer that it refuses, but a folded weight depends on the next layer
+  too. If a normalization has a bad number, the weights and biases that are folded without that
+  number are still judged first, so one that's too large is named before the normalization. Should
+  the normalization come first instead?
+- Stet has only one single-precision NaN. A trained file's NaN loads as that one, so writing the
+  network again can change the NaN's sign and payload. Converting refuses it either way. Do those
+  bits have to be kept?
 
 ## Rules that must always hold
 1. Each layer's output has the shape that the usual formula gives, and a network whose shapes don't
@@ -37,9 +24,15 @@
    it skips or does in one stage changes a bit of them.
 9. A check measures the scores that a run gives.
 10. A program that imports the package can be released.
+11. Every converted weight and bias is the finite half nearest its folded value.
+12. An audit measures the very scores that the converted network's run gives, and passes only if
+    every compared output of every image is within the tolerance.
+13. No trained file can crash loading or converting, and one reads back as written.
 
 ## Other rules
 - Layers and positions are counted from 0.
+- Dense layers may come before the last one.
+- Max pooling ignores the padding, and average pooling counts it as zeros.
 - A bias is added to the single-precision total, which is then rounded to half precision once.
 - An average is summed in single precision.
 - ReLU and pooling pass a NaN on. Weights that aren't finite are loaded, and left for a check to find.
@@ -51,3 +44,11 @@
 - A workspace serves any network that each of its buffers is large enough for. `fits` says which
   those are, and comparing `workspace_bytes` doesn't.
 - A file with bytes after its last layer is refused.
+- A normalization that's both out of place and of the wrong channels is refused as out of place.
+- A trained network with numbers that aren't finite can be made, written and loaded. Only converting
+  refuses it.
+- Within a layer, converting refuses a number that isn't finite before anything else, and a weight
+  before a bias. It names the first one, counting through the layer's weights in the file's order.
+- A weight counts as lost only if it wasn't zero after folding, so a scale of 0 loses none. It's
+  counted under its own layer, and not the normalization's. Biases aren't counted.
+- In an audit, 0 and -0 tie for the winner, and an infinite score can win.
