@@ -15,12 +15,6 @@ import ./multiply
 import ./network as networks
 import ./pooling
 import ./shapes
-import ./finish
-import ./columns
-
-pub type Tile = columns.Tile
-
-pub type Finish = finish.Finish
 
 pub type InputCount = dense.InputCount
 

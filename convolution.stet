@@ -101,7 +101,7 @@ pub spec fn Convolution.plain_total(
 }
 
 // The totals that go into the output in this row and column, in the order of `Finish.output`.
-pub spec fn Convolution.plain_totals(
+internal spec fn Convolution.plain_totals(
   self,
   finish: Finish,
   input: [F16],
@@ -123,7 +123,7 @@ pub spec fn Convolution.plain_totals(
   ]
 }
 
-pub spec fn Convolution.plain_output(
+internal spec fn Convolution.plain_output(
   self,
   finish: Finish,
   input: [F16],
