@@ -15,6 +15,7 @@ import ./multiply
 import ./network as networks
 import ./pooling
 import ./shapes
+import ./trained as training
 
 pub type InputCount = dense.InputCount
 
@@ -32,7 +33,14 @@ pub type Dense = dense.Dense
 pub type Layer = layers.Layer
 pub type Network = networks.Network
 
-// Running and checking it.
+// Describing a trained network, which is in single precision.
+pub type TrainedConvolution = training.TrainedConvolution
+pub type TrainedDense = training.TrainedDense
+pub type Normalization = training.Normalization
+pub type TrainedLayer = training.TrainedLayer
+pub type TrainedNetwork = training.TrainedNetwork
+
+// Running and checking a network.
 pub type Workspace = inference.Workspace
 pub type Interval = multiply.Interval
 pub type Tolerance = checking.Tolerance

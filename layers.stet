@@ -16,6 +16,7 @@ pub table MisfitReason | description: Str {
   kernel_too_large     | "its kernel is larger than the padded input"
   padding_too_large    | "max pooling needs less padding than its kernel's size"
   output_too_large     | "its output would have more than 65,535 rows or columns"
+  misplaced            | "a normalization has to directly follow a convolution or a dense layer"
 }
 
 internal fn Layer.output_shape(self, input: Shape) -> Shape fails MisfitReason {
@@ -44,7 +45,7 @@ internal fn Layer.output_shape(self, input: Shape) -> Shape fails MisfitReason {
 
 fn reaches_image(axis: Axis) -> Bool { axis.padding < axis.kernel }
 
-fn slide(window: Window, input: Shape, channels: Extent) -> Shape fails MisfitReason {
+internal fn slide(window: Window, input: Shape, channels: Extent) -> Shape fails MisfitReason {
   (height, width) = (window.down.places(input.height), window.across.places(input.width))
   if height == 0 or width == 0 { fail :kernel_too_large }
   if height > max_extent or width > max_extent { fail :output_too_large }

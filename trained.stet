@@ -1,0 +1,88 @@
+// A network as it was trained: in single precision, and with its batch normalizations.
+import ./dense { InputCount }
+import ./layers { Layer, MisfitReason, slide }
+import ./network { Misfit, NoFinalDense }
+import ./pooling { Pooling }
+import ./shapes { Extent, Shape, Window }
+
+// The weights are in PyTorch's order: by filter, then channel, then row, then column.
+pub data TrainedConvolution {
+  channels: Extent,
+  filters: Extent,
+  window: Window,
+  weights: List<F32>,
+  biases: List<F32>,
+} where weights.size == filters * channels * window.area() and biases.size == filters
+
+// The weights are in PyTorch's order: all of the first output's, then the second's, and so on.
+pub data TrainedDense { inputs: InputCount, outputs: Extent, weights: List<F32>, biases: List<F32> }
+  where weights.size == outputs * inputs and biases.size == outputs
+
+// Turns each value x of a channel into `(x - mean) / sqrt(variance + epsilon) * scale + shift`. A
+// dense layer's outputs are its channels.
+pub data Normalization {
+  channels: Extent,
+  epsilon: F32,
+  scales: List<F32>,
+  shifts: List<F32>,
+  means: List<F32>,
+  variances: List<F32>,
+}
+  where scales.size == channels
+    and shifts.size == channels
+    and means.size == channels
+    and variances.size == channels
+
+pub type TrainedLayer =
+  | convolution(TrainedConvolution)
+  | relu
+  | pool(Pooling, Window)
+  | dense(TrainedDense)
+  | normalization(Normalization)
+
+// Layer `i` turns `shapes[i]` into `shapes[i + 1]`.
+pub type TrainedNetwork {
+  pub readonly layers: List<TrainedLayer>,
+  pub readonly shapes: List<Shape>,
+} where layers.size >= 1 and shapes.size == layers.size + 1
+
+pub fn TrainedNetwork.new(input: Shape, take layers: List<TrainedLayer>) -> TrainedNetwork
+    fails Misfit | NoFinalDense {
+  var shapes: List<Shape> = [input]
+  for i in 0..layers.size {
+    output = shape_out_of(layers, i, shapes[i]) catch reason {
+      fail Misfit { layer: i, input: shapes[i], reason }
+    }
+
+    shapes.push(output)
+  }
+
+  if layers is not ([.., :dense(_)] | [.., :dense(_), :normalization(_)]) { fail NoFinalDense {} }
+  TrainedNetwork { layers, shapes }
+}
+
+pub fn TrainedNetwork.input_shape(self) -> Shape { @shapes[0] }
+
+pub fn TrainedNetwork.output_shape(self) -> Shape { @shapes[@layers.size] }
+
+fn shape_out_of(layers: [TrainedLayer], index: Size, input: Shape) -> Shape fails MisfitReason {
+  require index < layers.size
+
+  match layers[index] {
+    :convolution(layer) => {
+      if layer.channels != input.channels { fail :wrong_channels }
+      slide(layer.window, input, layer.filters)
+    }
+    :relu => input
+    :pool(pooling, window) => Layer.pool(pooling, window).output_shape(input)
+    :dense(layer) => {
+      if layer.inputs != input.size() { fail :wrong_inputs }
+      Shape { channels: layer.outputs, height: 1, width: 1 }
+    }
+    :normalization(layer) => {
+      if index == 0 or layers[index - 1] is not (:convolution(_) | :dense(_)) { fail :misplaced }
+      if layer.channels != input.channels { fail :wrong_channels }
+      input
+    }
+  }
+}
