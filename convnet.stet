@@ -72,6 +72,14 @@ pub fn encode(network: Network) -> List<u8> {
   format.encode(network)
 }
 
+// Reads a trained network's file. It only allocates in proportion to the file's size.
+pub fn load_trained(bytes: [u8]) -> TrainedNetwork fails FormatError | Misfit | NoFinalDense {
+  format.load_trained(bytes)
+}
+
+// Returns the bytes of a file that `load_trained` reads as the same network.
+pub fn encode_trained(trained: TrainedNetwork) -> List<u8> { format.encode_trained(trained) }
+
 // The memory that `Workspace.new` would allocate. A small file can describe a huge image, so look
 // at this first if you don't trust the network.
 pub fn workspace_bytes(network: Network) -> Int {

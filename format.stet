@@ -1,5 +1,5 @@
 // Reads and writes network files. README.md has the layout.
-part proofs/format
+part trained_format, proofs/format
 
 import cursor { Cursor }
 import half { F16 }
@@ -8,6 +8,7 @@ import ./dense { Dense, InputCount }
 import ./layers { Layer }
 import ./network { Misfit, Network, NoFinalDense }
 import ./shapes { Axis, Extent, Shape, Window }
+import ./trained { Normalization, TrainedConvolution, TrainedDense, TrainedLayer, TrainedNetwork }
 
 const magic = "HFCN"
 const version = 1
@@ -18,6 +19,7 @@ table LayerKind | code: u16 {
   max_pool      | 3
   average_pool  | 4
   dense         | 5
+  normalization | 6
 }
 
 pub table Damage  | description: Str {
@@ -27,6 +29,7 @@ pub table Damage  | description: Str {
   zero_size       | "a size or a stride is 0"
   truncated       | "the file ends too soon"
   trailing_bytes  | "the file goes on after its last layer"
+  not_trained     | "this isn't a trained network's file"
 }
 
 // The offset is where the field that couldn't be read begins.
@@ -138,6 +141,7 @@ fn read_layer(edit file: Cursor) -> Layer {
     :max_pool => :pool(:max, read_window(edit file))
     :average_pool => :pool(:average, read_window(edit file))
     :dense => :dense(read_dense(edit file))
+    :normalization => fail FormatError { offset, damage: :unknown_layer }
   }
 }
 

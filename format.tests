@@ -1,6 +1,7 @@
 import codec
 import random
 import ./helpers { halves, random_network, shape_of }
+import ./trained_helpers { dense_of, on_row, random_trained, sample_layers }
 
 // A file with every kind of layer, written by hand from README.md.
 fn sample() -> List<u8> {
@@ -112,3 +113,125 @@ test "a small file can't ask for a huge list of weights" {
 }
 
 expect "{FormatError { offset: 34, damage: :truncated }}" == "byte 34: the file ends too soon"
+
+// The file of `sample_layers`, written by hand.
+fn trained_sample() -> List<u8> {
+  hex = [
+    "48464354 0100 0100 0100 0200 04000000",         // The header, for a 1x1x2 image.
+    "0100 0100 0100 0100 0000 0100 0100 0000 0100",  // At byte 16, a convolution.
+    "00000040 0000803f",
+    "0600 0100 0000803e 00004040 0000003f 00000040 00007040",  // At 42, a normalization.
+    "0200",                                                    // At 66, ReLU.
+    "0500 02000000 0200",                                      // At 68, a dense layer.
+    "0000803f 00000000 00000000 0000803f 00000000 00000000",
+  ]
+
+  codec.from_hex(hex.join("").replace(" ", "")) else panic("the sample is hex")
+}
+
+fn trained_sample_with(offset: Size, field: u16) -> List<u8> {
+  var bytes = trained_sample()
+  bytes.store_le16(offset, field)
+  bytes
+}
+
+fn trained_refusal(bytes: [u8]) -> FormatError? {
+  _ = load_trained(bytes) catch FormatError(error) { return error }
+  none
+}
+
+test "the trained sample is read and written as README.md says" {
+  trained = on_row(2, sample_layers())
+  expect trained_sample().size == 100
+  expect encode_trained(trained) == trained_sample()
+  expect load_trained(trained_sample()) == trained
+}
+
+test "a normalization has all its scales, then its shifts, its means and its variances" {
+  layer = Normalization {
+    channels: 2,
+    epsilon: 1.0,
+    scales: [2.0, 3.0],
+    shifts: [4.0, 5.0],
+    means: [6.0, 7.0],
+    variances: [8.0, 9.0],
+  }
+
+  bytes = encode_trained(on_row(1, [dense_of(1, 2, [0.0, 0.0]), :normalization(layer)]))
+  for i, number in bytes.last_items(36).chunks(4).list() {
+    expect F32.from_bits(number.load_le32(0)) == F32(i + 1)
+  }
+}
+
+test "a trained network reads back the same" (seed: u64) {
+  var rng = random.new(seed)
+  trained = random_trained(edit rng)
+  expect load_trained(encode_trained(trained)) == trained
+}
+
+test "so do -0, the smallest single, an infinity and a NaN" {
+  weights: [F32; 4] = [-0.0, F32.from_bits(1), -F32.infinity(), F32.nan()]
+  trained = load_trained(encode_trained(on_row(4, [dense_of(4, 1, weights)])))
+  :dense(dense) = trained.layers[0] else panic("the layer is dense")
+  expect dense.weights.map(weight => weight.bits()) == weights.map(weight => weight.bits())
+}
+
+test "each loader refuses the other's files" {
+  expect refusal(trained_sample()) == FormatError { offset: 0, damage: :not_a_network }
+  expect trained_refusal(sample()) == FormatError { offset: 0, damage: :not_trained }
+}
+
+test "a trained file whose layers don't fit is refused" {
+  expect load_trained(trained_sample_with(10, 3)) fails Misfit {
+    layer: 3,
+    reason: :wrong_inputs,
+    ..,
+  }
+
+  expect load_trained(trained_sample_with(12, 2)[..66]) fails NoFinalDense {}
+
+  bytes = trained_sample()
+  swapped = concat([bytes[..42], bytes[66..68], bytes[42..66], bytes[68..]])
+  expect load_trained(swapped) fails Misfit { layer: 2, reason: :misplaced, .. }
+}
+
+test "damage to a trained file is reported with its offset" {
+  expect trained_refusal(trained_sample_with(4, each(0, 2)))
+    == FormatError { offset: 4, damage: :unknown_version }
+  expect trained_refusal(trained_sample_with(66, each(0, 7)))
+    == FormatError { offset: 66, damage: :unknown_layer }
+  expect trained_refusal(trained_sample() + [0])
+    == FormatError { offset: 100, damage: :trailing_bytes }
+  for offset in [6, 8, 10, 18, 20, 22, 26, 28, 32, 44, 70, 74] {
+    expect trained_refusal(trained_sample_with(offset, 0))
+      == FormatError { offset, damage: :zero_size }
+  }
+
+  var huge = trained_sample()
+  huge[18..34].fill(0xff)
+  expect trained_refusal(huge) == FormatError { offset: 34, damage: :truncated }
+}
+
+test "a trained file that's cut short anywhere is refused, at the field that was cut" {
+  starts = [
+    0, 4, 6, 8, 10, 12, 16, 18, 20, 22, 24, 26, 28, 30, 32, 34, 38, 42, 44, 46, 50, 54, 58, 62, 66,
+    68, 70, 74, 76, 92,
+  ]
+
+  for size in 0..trained_sample().size {
+    offset = starts.last_where(start => start <= size) else panic("the first field is at 0")
+    damage: Damage = if offset == 0 { :not_trained } else { :truncated }
+    expect trained_refusal(trained_sample()[..size]) == FormatError { offset, damage }
+  }
+}
+
+test "a trained file with any one byte changed is refused, or is the network that's loaded" {
+  for offset in 0..trained_sample().size {
+    for byte in 0..256 {
+      var bytes = trained_sample()
+      bytes[offset] = u8(byte)
+      trained = load_trained(bytes) catch _ { continue }
+      expect encode_trained(trained) == bytes
+    }
+  }
+}

@@ -1,0 +1,144 @@
+// A trained network's file is like an ordinary one, but its numbers are singles, and it can have
+// normalizations.
+part of format
+
+const trained_magic = "HFCT"
+
+pub fn load_trained(bytes: [u8]) -> TrainedNetwork fails FormatError | Misfit | NoFinalDense {
+  if not bytes.starts_with(trained_magic) { fail FormatError { offset: 0, damage: :not_trained } }
+  var file = cursor.new(bytes)
+  read_trained(edit file) catch cursor.Error(e) {
+    fail FormatError { offset: e.offset, damage: :truncated }
+  }
+}
+
+fn read_trained(edit file: Cursor) -> TrainedNetwork {
+  _ = file.bytes(trained_magic.size)
+  if read_field(edit file) != version {
+    fail FormatError { offset: trained_magic.size, damage: :unknown_version }
+  }
+
+  input = read_shape(edit file)
+  layers = read_trained_layers(edit file)
+  if not file.is_at_end() {
+    fail FormatError { offset: file.position(), damage: :trailing_bytes }
+  }
+
+  TrainedNetwork.new(input, layers)
+}
+
+fn read_trained_layers(edit file: Cursor) -> List<TrainedLayer> {
+  count = read_count(edit file)
+  var found = List<TrainedLayer>()
+  for _ in 0..Int(count) { found.push(read_trained_layer(edit file)) }
+  found
+}
+
+fn read_trained_layer(edit file: Cursor) -> TrainedLayer {
+  offset = file.position()
+  code = read_field(edit file)
+  kind = LayerKind.all.first_where(kind => kind.code == code)
+    else fail FormatError { offset, damage: :unknown_layer }
+
+  match kind {
+    :convolution => :convolution(read_trained_convolution(edit file))
+    :relu => :relu
+    :max_pool => :pool(:max, read_window(edit file))
+    :average_pool => :pool(:average, read_window(edit file))
+    :dense => :dense(read_trained_dense(edit file))
+    :normalization => :normalization(read_normalization(edit file))
+  }
+}
+
+fn read_trained_convolution(edit file: Cursor) -> TrainedConvolution {
+  channels = read_extent(edit file)
+  filters = read_extent(edit file)
+  window = read_window(edit file)
+  weights = read_singles(edit file, filters, channels * window.area())
+  biases = read_singles(edit file, filters, 1)
+  TrainedConvolution { channels, filters, window, weights, biases }
+}
+
+fn read_trained_dense(edit file: Cursor) -> TrainedDense {
+  offset = file.position()
+  inputs = InputCount.of(read_count(edit file)) else fail FormatError { offset, damage: :zero_size }
+  outputs = read_extent(edit file)
+  weights = read_singles(edit file, outputs, inputs)
+  biases = read_singles(edit file, outputs, 1)
+  TrainedDense { inputs, outputs, weights, biases }
+}
+
+fn read_normalization(edit file: Cursor) -> Normalization {
+  channels = read_extent(edit file)
+  Normalization {
+    channels,
+    epsilon: read_single(edit file),
+    scales: read_singles(edit file, channels, 1),
+    shifts: read_singles(edit file, channels, 1),
+    means: read_singles(edit file, channels, 1),
+    variances: read_singles(edit file, channels, 1),
+  }
+}
+
+fn read_single(edit file: Cursor) -> F32 { F32.from_bits(read_count(edit file)) }
+
+fn read_singles(edit file: Cursor, rows: Extent, row_size: Size) -> List<F32> {
+  // This divides, since the product of a damaged file's sizes could overflow.
+  if row_size > file.remaining() / 4 / rows {
+    fail FormatError { offset: file.position(), damage: :truncated }
+  }
+
+  bytes = file.bytes(4 * rows * row_size)
+  List.filled_by(rows * row_size, i => F32.from_bits(bytes.load_le32(4 * i)))
+}
+
+pub fn encode_trained(trained: TrainedNetwork) -> List<u8> {
+  var out = copy trained_magic.bytes
+  input = trained.input_shape()
+  put_field(edit out, version)
+  put_field(edit out, input.channels)
+  put_field(edit out, input.height)
+  put_field(edit out, input.width)
+  put_trained_layers(edit out, trained.layers)
+  out
+}
+
+fn put_trained_layers(edit out: List<u8>, layers: [TrainedLayer]) {
+  put_count(edit out, u32(layers.size))
+  for layer in layers { put_trained_layer(edit out, layer) }
+}
+
+fn put_trained_layer(edit out: List<u8>, layer: TrainedLayer) {
+  match layer {
+    :convolution(convolution) => {
+      put_field(edit out, LayerKind.convolution.code)
+      put_field(edit out, convolution.channels)
+      put_field(edit out, convolution.filters)
+      put_window(edit out, convolution.window)
+      put_singles(edit out, convolution.weights)
+      put_singles(edit out, convolution.biases)
+    }
+    :relu => put_layer(edit out, :relu)
+    :pool(pooling, window) => put_layer(edit out, :pool(pooling, window))
+    :dense(dense) => {
+      put_field(edit out, LayerKind.dense.code)
+      put_count(edit out, u32(dense.inputs))
+      put_field(edit out, dense.outputs)
+      put_singles(edit out, dense.weights)
+      put_singles(edit out, dense.biases)
+    }
+    :normalization(normalization) => {
+      put_field(edit out, LayerKind.normalization.code)
+      put_field(edit out, normalization.channels)
+      put_count(edit out, normalization.epsilon.bits())
+      put_singles(edit out, normalization.scales)
+      put_singles(edit out, normalization.shifts)
+      put_singles(edit out, normalization.means)
+      put_singles(edit out, normalization.variances)
+    }
+  }
+}
+
+fn put_singles(edit out: List<u8>, values: [F32]) {
+  for value in values { put_count(edit out, value.bits()) }
+}
