@@ -6,6 +6,7 @@ pub module
 
 import half { F16 }
 import ./checking
+import ./conversion
 import ./convolution
 import ./dense
 import ./format
@@ -39,6 +40,7 @@ pub type TrainedDense = training.TrainedDense
 pub type Normalization = training.Normalization
 pub type TrainedLayer = training.TrainedLayer
 pub type TrainedNetwork = training.TrainedNetwork
+pub type Conversion = conversion.Conversion
 
 // Running and checking a network.
 pub type Workspace = inference.Workspace
@@ -57,6 +59,8 @@ pub type Misfit = networks.Misfit
 pub type MisfitReason = layers.MisfitReason
 pub type NoFinalDense = networks.NoFinalDense
 pub type BufferError = inference.BufferError
+pub type ConversionError = conversion.ConversionError
+pub type Flaw = conversion.Flaw
 
 // Reads a network file. It only allocates in proportion to the file's size.
 pub fn load(bytes: [u8]) -> Network fails FormatError | Misfit | NoFinalDense {
@@ -79,6 +83,11 @@ pub fn load_trained(bytes: [u8]) -> TrainedNetwork fails FormatError | Misfit | 
 
 // Returns the bytes of a file that `load_trained` reads as the same network.
 pub fn encode_trained(trained: TrainedNetwork) -> List<u8> { format.encode_trained(trained) }
+
+// Folds each normalization into the layer before it, and rounds every weight and bias to a half.
+pub fn convert(trained: TrainedNetwork) -> Conversion fails ConversionError {
+  conversion.convert(trained)
+}
 
 // The memory that `Workspace.new` would allocate. A small file can describe a huge image, so look
 // at this first if you don't trust the network.

@@ -1,5 +1,6 @@
 import codec
 import random
+import ./conversion { convert }
 import ./helpers { halves, random_network, shape_of }
 import ./trained_helpers { dense_of, on_row, random_trained, sample_layers }
 
@@ -232,6 +233,10 @@ test "a trained file with any one byte changed is refused, or is the network tha
       bytes[offset] = u8(byte)
       trained = load_trained(bytes) catch _ { continue }
       expect encode_trained(trained) == bytes
+
+      // Converting may refuse it, but mustn't panic.
+      network = convert(trained).network catch _ { continue }
+      expect network.output_shape() == trained.output_shape()
     }
   }
 }

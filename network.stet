@@ -64,6 +64,14 @@ pub fn Network.new(input: Shape, take layers: List<Layer>) -> Network fails Misf
   Network { layers, shapes }
 }
 
+// For layers that are already known to chain, with these shapes.
+internal fn Network.of_chain(take layers: List<Layer>, take shapes: List<Shape>) -> Network {
+  proved require shapes.size == layers.size + 1, layers.last() is some(:dense(_))
+  proved require every i, layer in layers { expected_shape(layer, shapes[i]) == shapes[i + 1] }
+
+  Network { layers, shapes }
+}
+
 pub fn Network.input_shape(self) -> Shape { @shapes[0] }
 
 pub fn Network.output_shape(self) -> Shape { @shapes[@layers.size] }

@@ -65,6 +65,11 @@ pub fn TrainedNetwork.input_shape(self) -> Shape { @shapes[0] }
 
 pub fn TrainedNetwork.output_shape(self) -> Shape { @shapes[@layers.size] }
 
+// The normalization that directly follows a layer, if one does.
+internal fn TrainedNetwork.normalization_after(self, index: Size) -> read Normalization? {
+  if index + 1 < @layers.size and @layers[index + 1] is :normalization(next) { next } else { none }
+}
+
 fn shape_out_of(layers: [TrainedLayer], index: Size, input: Shape) -> Shape fails MisfitReason {
   require index < layers.size
 
