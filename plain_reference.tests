@@ -4,6 +4,7 @@ import ./dense { Dense }
 import ./layers { Layer }
 import ./pooling { Pooling }
 import ./shapes { Position, Shape, Window }
+import ./trained { TrainedLayer }
 
 pub fn plain_reference(layer: Layer, input: [F32], from: Shape, to: Shape) -> List<F32> {
   List.filled_by(to.size(), index => match layer {
@@ -11,6 +12,37 @@ pub fn plain_reference(layer: Layer, input: [F32], from: Shape, to: Shape) -> Li
     :relu => max(input[index], 0.0)
     :pool(pooling, window) => pooled(pooling, window, input, from, to.position(index))
     :dense(dense) => weighted_sum(dense, input, index)
+  })
+}
+
+pub fn plain_trained(layer: TrainedLayer, input: [F32], from: Shape, to: Shape) -> List<F32> {
+  List.filled_by(to.size(), index => {
+    at = to.position(index)
+    var sum = F32(0)
+    match layer {
+      :convolution(filters) => {
+        var next_weight = at.channel * filters.channels * filters.window.area()
+        for channel in 0..filters.channels {
+          each_in_window(filters.window, input, from, Position { ..at, channel }, value => {
+            sum += filters.weights[next_weight] * (value else 0.0)
+            next_weight += 1
+          })
+        }
+
+        sum + filters.biases[at.channel]
+      }
+      :relu => max(input[index], 0.0)
+      :pool(pooling, window) => pooled(pooling, window, input, from, at)
+      :dense(dense) => {
+        for i, value in input { sum += dense.weights[index * dense.inputs + i] * value }
+        sum + dense.biases[index]
+      }
+      :normalization(norm) => {
+        (mean, variance) = (norm.means[at.channel], norm.variances[at.channel])
+        (input[index] - mean) / (variance + norm.epsilon).sqrt() * norm.scales[at.channel]
+          + norm.shifts[at.channel]
+      }
+    }
   })
 }
 

@@ -1,10 +1,12 @@
-// The layers in single precision, as the checking mode's reference. They use the same weights as
-// the half path, but are written directly and share none of its loops.
-import ./convolution { Convolution }
+// The layers in single precision, as the reference for a check or an audit. They're written
+// directly, and share none of the half path's loops. A check's use the same weights as that path,
+// and an audit's use the trained ones.
+import half { F16 }
 import ./dense { Dense }
 import ./layers { Layer }
 import ./pooling { Pooling }
 import ./shapes { Position, Shape, Window }
+import ./trained { Normalization, TrainedNetwork }
 
 // This many filters are summed side by side, each in the order that it would be alone.
 const group = 16
@@ -24,7 +26,17 @@ pub simd fn apply(layer: Layer, take input: List<F32>, from: Shape, to: Shape) -
   match layer {
     :convolution(filters) => {
       for first in 0..filters.filters by group {
-        convolve(filters, first, input, from, edit output, to)
+        convolve(
+          filters.window,
+          filters.weights,
+          filters.biases,
+          F16.to_f32,
+          first,
+          input,
+          from,
+          edit output,
+          to,
+        )
       }
     }
     :relu => {}
@@ -45,28 +57,102 @@ pub simd fn apply(layer: Layer, take input: List<F32>, from: Shape, to: Shape) -
   output
 }
 
-// Writes the channels of one group of filters, from `first` on.
-simd fn convolve(
-  layer: Convolution,
+// A trained network that's ready to be run. `by_input` has each dense layer's weights with a row
+// for each input, so that its outputs can be summed side by side.
+pub type TrainedReference { pub readonly trained: TrainedNetwork, by_input: List<List<F32>> }
+  where by_input.size == trained.layers.size
+
+pub fn TrainedReference.new(take trained: TrainedNetwork) -> TrainedReference {
+  by_input = trained.layers.map(layer => {
+    :dense(dense) = layer else return List<F32>()
+    List.filled_by(dense.weights.size, at => {
+      dense.weights[at % dense.outputs * dense.inputs + at / dense.outputs]
+    })
+  })
+
+  TrainedReference { trained, by_input }
+}
+
+// Returns the outputs of one of its layers.
+pub simd fn TrainedReference.apply(self, index: Size, take input: List<F32>) -> List<F32> {
+  require index < @trained.layers.size, input.size == @trained.shapes[index].size()
+
+  (from, to) = (@trained.shapes[index], @trained.shapes[index + 1])
+  match @trained.layers[index] {
+    :convolution(layer) => {
+      var output = List.filled(to.size(), F32(0))
+      for first in 0..layer.filters by group {
+        convolve(
+          layer.window,
+          layer.weights,
+          layer.biases,
+          x => x,
+          first,
+          input,
+          from,
+          edit output,
+          to,
+        )
+      }
+
+      output
+    }
+    :relu => apply(:relu, input, from, to)
+    :pool(pooling, window) => apply(:pool(pooling, window), input, from, to)
+    :dense(layer) => trained_sums(@by_input[index], layer.biases, input)
+    :normalization(layer) => {
+      normalize(layer, edit input, from)
+      input
+    }
+  }
+}
+
+simd fn trained_sums(by_input: [F32], biases: [F32], input: [F32]) -> List<F32> {
+  var sums = List.filled(biases.size, F32(0))
+  for index, value in input {
+    for output, weight in by_input.chunk(index, sums.size) { sums[output] += weight * value }
+  }
+
+  for output, bias in biases { sums[output] += bias }
+  sums
+}
+
+simd fn normalize(layer: Normalization, edit values: [F32], shape: Shape) {
+  for channel in 0..layer.channels {
+    (mean, scale, shift) = (layer.means[channel], layer.scales[channel], layer.shifts[channel])
+    deviation = (layer.variances[channel] + layer.epsilon).sqrt()
+    for edit value in values.chunk(channel, shape.pixels()) {
+      value = (value - mean) / deviation * scale + shift
+    }
+  }
+}
+
+// Writes the channels of one group of filters, from `first` on. Their numbers are halves or
+// singles.
+simd fn convolve<Stored: Plain>(
+  window: Window,
+  all_weights: [Stored],
+  biases: [Stored],
+  as_single: fn(Stored) -> F32,
   first: Size,
   input: [F32],
   from: Shape,
   edit output: [F32],
   to: Shape,
 ) {
-  (count, size) = (min(group, layer.filters - first), layer.channels * layer.window.area())
+  (count, size) = (min(group, biases.size - first), from.channels * window.area())
   var weights = List.filled(size, [F32(0); group])
   for filter in 0..count {
-    for at, weight in layer.weights.chunk(first + filter, size) {
-      weights[at][filter] = weight.to_f32()
+    for at, weight in all_weights.chunk(first + filter, size) {
+      weights[at][filter] = as_single(weight)
     }
   }
 
   for row in 0..to.height {
     for column in 0..to.width {
       var sums = [F32(0); group], next: Size = 0
-      for channel in 0..layer.channels {
-        each_in_window(layer.window, input, from, Position { channel, row, column }, value => {
+      for channel in 0..from.channels {
+        each_in_window(window, input, from, Position { channel, row, column }, value => {
           factors = weights[next]
           for filter in 0..group { sums[filter] += factors[filter] * value }
           next += 1
@@ -76,7 +162,7 @@ simd fn convolve(
       done = sums
       for filter in 0..count {
         at = (first + filter) * to.pixels() + row * to.width + column
-        output[at] = done[filter] + layer.biases[first + filter].to_f32()
+        output[at] = done[filter] + as_single(biases[first + filter])
       }
     }
   }

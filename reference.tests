@@ -1,11 +1,16 @@
 import half { F16 }
 import random
+import ./convolution { Convolution }
 import ./helpers {
-  Values, even_dense, random_values, random_convolution, random_image, random_network, random_shape,
-  shape_of, singles,
+  Values, blank_convolution, even_dense, random_values, random_convolution, random_image,
+  random_network, random_shape, shape_of, singles,
 }
-import ./plain_reference { plain_reference }
+import ./plain_reference { plain_reference, plain_trained }
 import ./model { Image, model_layer }
+import ./trained { TrainedLayer }
+import ./trained_helpers {
+  on_row, random_normalization, random_singles, random_trained, retrained, sample_layers,
+}
 
 test "the reference keeps what half precision would round away" {
   outputs = apply(even_dense(2, 1), [2048.0, 0.25], shape_of(1, 1, 2), shape_of(1, 1, 1))
@@ -80,4 +85,39 @@ test "so does a convolution with several groups of filters" (kind: Values, seed:
 
   input = singles(random_values(edit rng, kind, 4))
   _ = expect_plain(:convolution(layer), input, shape_of(2, 1, 2), shape_of(filters, 2, 3))
+}
+
+test "a trained network's layers are run one by one, with no folding" {
+  reference = TrainedReference.new(on_row(2, sample_layers()))
+  expect reference.apply(0, [1.0, 0.25]) == [3.0, 1.5]
+  expect reference.apply(1, [3.0, 1.5]) == [2.0, -0.25]
+}
+
+fn expect_plain_trained(edit rng: random.Rng, trained: TrainedNetwork) {
+  reference = TrainedReference.new(trained)
+  var values = random_singles(edit rng, trained.input_shape().size())
+  for index, layer in trained.layers {
+    expected = plain_trained(layer, values, trained.shapes[index], trained.shapes[index + 1])
+    values = reference.apply(index, values)
+    expect values.map(value => value.bits()) == expected.map(value => value.bits())
+  }
+}
+
+test "each trained layer has the plain reference's bits" (seed: u64) {
+  var rng = random.new(seed)
+  trained = random_trained(edit rng)
+  expect_plain_trained(edit rng, trained)
+}
+
+test "so do trained layers with many channels" {
+  var rng = random.new(1)
+  channels = each(group, 2 * group + 1)
+  layers: List<TrainedLayer> = [
+    retrained(edit rng, blank_convolution(2, channels, Window.square(2, padding: 1))),
+    :normalization(random_normalization(edit rng, channels)),
+    retrained(edit rng, even_dense(6 * channels, channels)),
+    :normalization(random_normalization(edit rng, channels)),
+  ]
+
+  expect_plain_trained(edit rng, TrainedNetwork.new(shape_of(2, 1, 2), layers))
 }
