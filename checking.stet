@@ -1,14 +1,13 @@
 // Runs a network in half and in single precision side by side, and compares every layer's outputs.
 import half { F16 }
 import ./arithmetic { arithmetic_holds }
-import ./convolution { Scratch }
+import ./half_path { HalfPath }
 import ./inference { BufferError, default_interval }
 import ./multiply { Interval }
 import ./network { Network }
 import ./plain { singles_of }
 import ./reference
 import ./shapes { Position, Shape }
-import ./stages { Stage, scratch_size, stage_at }
 
 // An output may differ from its reference by `absolute + relative * |reference|`.
 pub data Tolerance { absolute: F64 = 0.0, relative: F64 = 0.0 }
@@ -90,55 +89,24 @@ pub fn check(
 
   inputs = network.input_shape().size()
   if image.size != inputs { fail BufferError.wrong_image_size(inputs) }
-  var halves = copy image, singles = image.map(value => value.to_f32())
-  var layers = List<LayerReport>(), stage = stage_at(network, 0), stage_input = copy image
+  var path = HalfPath.new(network, image), singles = image.map(value => value.to_f32())
+  var layers = List<LayerReport>()
   for index in 0..network.layers.size {
-    invariant stage.is_in(network)
-      and stage.start <= index
-      and (index < stage.end or index == network.layers.size)
+    invariant path.is_on(network, interval) and path.layers_done == index
     invariant layers.size == index
       and identical(reference_outputs(network, image, index), some(singles))
     invariant if arithmetic_holds() {
-      stage_input == network.plain_outputs(image, 0, stage.start, interval)
-        and halves == network.plain_outputs(image, 0, index, interval)
+      path.outputs == network.plain_outputs(image, 0, index, interval)
         and are_reports(layers, network, image, tolerance, interval)
     }
 
     proof network.goes_on_from(image, index, index + 1, interval)
-    proof network.goes_on_from(image, stage.start, stage.end, interval)
-
-    // A run skips the outputs inside a stage, so those layers are run alone. The last one's outputs
-    // come from the whole stage, so that they're the ones that a run goes on with.
-    if index + 1 < stage.end {
-      halves = half_outputs(network, Stage { start: index, end: index + 1 }, halves, interval)
-    } else {
-      halves = half_outputs(network, stage, stage_input, interval)
-      if stage.end < network.layers.size {
-        (stage, stage_input) = (stage_at(network, stage.end), halves)
-      }
-    }
-
-    shape = network.shapes[index + 1]
+    path.advance(network, interval)
     singles = reference_step(network, index, singles) else panic("a layer always has outputs")
-    layers.push(compare(halves, singles, shape, tolerance))
+    layers.push(compare(path.outputs, singles, network.shapes[index + 1], tolerance))
   }
 
-  Report { verdict: verdict(layers, halves), layers }
-}
-
-fn half_outputs(network: Network, stage: Stage, input: [F16], interval: Interval) -> List<F16> {
-  require stage.end <= network.layers.size, input.size == network.shapes[stage.start].size()
-  proved require stage.is_in(network)
-
-  claim result.size == network.shapes[stage.end].size()
-  claim if arithmetic_holds() {
-    result == network.plain_outputs(input, stage.start, stage.end, interval)
-  }
-
-  var output = List.filled(network.shapes[stage.end].size(), F16.from_bits(0))
-  var scratch = Scratch.new(scratch_size(network.layers[stage.start]))
-  stage.apply(network, input, edit output, edit scratch, interval)
-  output
+  Report { verdict: verdict(layers, path.outputs), layers }
 }
 
 // The result is optional so that `reference_outputs` can call this, as a proof can't suppose that
