@@ -125,7 +125,12 @@ fn verdict(layers: [LayerReport], scores: [F16]) -> Verdict {
   :passed(copy scores)
 }
 
-fn compare(halves: [F16], singles: [F32], shape: Shape, tolerance: Tolerance) -> LayerReport {
+internal fn compare(
+  halves: [F16],
+  singles: [F32],
+  shape: Shape,
+  tolerance: Tolerance,
+) -> LayerReport {
   require halves.size == shape.size(), singles.size == shape.size()
 
   claim is_report_of(result, halves, singles, shape, tolerance)

@@ -5,6 +5,8 @@
 pub module
 
 import half { F16 }
+import ./audit
+import ./audit_report
 import ./checking
 import ./conversion
 import ./convolution
@@ -51,6 +53,14 @@ pub type LayerReport = checking.LayerReport
 pub type Verdict = checking.Verdict
 pub type Output = checking.Output
 pub type Position = shapes.Position
+
+// Auditing a conversion.
+pub type Audit = audit.Audit
+pub type AuditReport = audit_report.AuditReport
+pub type AuditedLayer = audit_report.AuditedLayer
+pub type AuditVerdict = audit_report.AuditVerdict
+pub type ImageOutput = audit_report.ImageOutput
+pub type ChangedWinner = audit_report.ChangedWinner
 
 // Failures.
 pub type FormatError = format.FormatError

@@ -1,0 +1,222 @@
+import random
+import ./audit_report { ChangedWinner, ImageOutput }
+import ./checking { Output }
+import ./helpers { halves, shape_of, singles }
+import ./inference { Workspace }
+import ./model { Image, model_layer }
+import ./plain_reference { plain_trained }
+import ./shapes { Position }
+import ./trained_helpers { dense_of, on_row, plain, random_singles, random_trained, sample_layers }
+
+// This rounds to the half 1.
+const above_one: F32 = 1.0 + 1.0 / 4096.0
+
+fn lossy_network() -> TrainedNetwork { on_row(2, [dense_of(2, 2, [1.0, 0.0, 0.0, above_one])]) }
+
+fn lossy_report(absolute: F64) -> AuditReport {
+  var audit = Audit.new(lossy_network(), Tolerance { absolute })
+  images: [[F32; 2]; 4] = [[2.0, 1.0], [1.0, 1.0], [1.0, 4.0], [1.0, 4.0]]
+  for image in images { audit.add(image) }
+  audit.report
+}
+
+fn score(image: Size, channel: Size, half: F32, single: F32) -> ImageOutput {
+  ImageOutput {
+    image,
+    output: Output { position: Position { channel, row: 0, column: 0 }, half, single },
+  }
+}
+
+test "outputs are compared after each layer that no normalization follows" {
+  var audit = Audit.new(on_row(2, sample_layers()), Tolerance {})
+  audit.add([1.0, 0.25])
+  expect audit.report.verdict == :passed
+  expect audit.report.layers.map(layer => layer.layer) == [1, 2, 3]
+  expect audit.report.layers.all(layer => layer.largest?.output.difference() == 0.0)
+}
+
+test "a changed winner is listed, and doesn't fail the audit" {
+  report = lossy_report(0.001)
+  expect report.verdict == :passed and report.images == 4 and report.layers[0].images_outside == 0
+  expect report.layers[0].largest == score(2, 1, 4.0, 4.0009765625)
+  expect report.changed_winners == [ChangedWinner { image: 1, trained: 1, converted: 0 }]
+}
+
+test "the first image outside the tolerance is named, and all of them are counted" {
+  report = lossy_report(0.0005)
+  expect report.layers[0].images_outside == 2
+  expect report.verdict == :failed(0, score(2, 1, 4.0, 4.0009765625))
+}
+
+test "an audit of no images doesn't pass, and an image of the wrong size changes nothing" {
+  var audit = Audit.new(lossy_network(), Tolerance {})
+  before = audit.report
+  expect before.images == 0 and before.verdict == :no_images and before.layers[0].largest is none
+  expect audit.add([1.0, 2.0, 3.0]) fails :wrong_image_size(2)
+  expect audit.add([]) fails :wrong_image_size(2)
+  expect audit.report == before
+
+  // The reference gets the image as it was given.
+  audit.add([above_one, 0.0])
+  first_failure = audit.report.verdict
+  expect first_failure == :failed(0, score(0, 0, 1.0, 1.000244140625))
+  expect audit.report.changed_winners == []
+
+  audit.add([70_000.0, 1.0])
+  expect audit.report.layers[0].largest == score(1, 0, F32.infinity(), 70_000.0)
+  expect audit.report.layers[0].largest?.output.difference() == F64.infinity()
+  expect audit.report.changed_winners == [ChangedWinner { image: 1, trained: 0, converted: none }]
+  expect audit.report.verdict == first_failure
+
+  // A good image doesn't undo a failure.
+  audit.add([1.0, 0.0])
+  expect audit.report.verdict == first_failure and audit.report.layers[0].images_outside == 2
+}
+
+test "having no winner on either side counts as a change" {
+  var audit = Audit.new(lossy_network(), Tolerance { absolute: F64.max_value() })
+  audit.add([1.0, F32.nan()])
+  expect audit.report.changed_winners
+    == [ChangedWinner { image: 0, trained: none, converted: none }]
+  expect audit.report.verdict is :failed(0, _)
+}
+
+expect winner([-0.0, 0.0]) == 0 and winner([1.0, 2.0, 2.0]) == 1
+expect winner([1.0, F32.infinity()]) == 1 and winner([-F32.infinity()]) == 0
+expect winner([F32.nan(), 1.0]) is none and winner([F32.infinity(), F32.nan()]) is none
+
+test "a network that doesn't convert can't be audited" {
+  trained = on_row(1, [dense_of(1, 1, [1.0]), plain(variance: 0.0)])
+  expect Audit.new(trained, Tolerance {}) fails ConversionError {
+    layer: 1,
+    flaw: :variance_too_low,
+  }
+}
+
+test "the interval is a run's, unless one is given" {
+  ones = List.filled(3000, F32(1))
+  trained = on_row(3000, [dense_of(3000, 1, ones), plain()])
+  var usual = Audit.new(trained, Tolerance {}), long = Audit.new(trained, Tolerance {}, 3000)
+  usual.add(ones)
+  long.add(ones)
+  expect usual.report.verdict == :passed
+  expect long.report.verdict == :failed(1, score(0, 0, 2048.0, 3000.0))
+}
+
+// Every output of every compared layer, from the slow models, with the trained layer's number.
+fn model_outputs(
+  trained: TrainedNetwork,
+  image: [F32],
+  interval: Int,
+) -> List<(Size, List<Output>)> {
+  var left = convert(trained).network.layers.reversed(), found = List<(Size, List<Output>)>()
+  var half = Image { shape: trained.input_shape(), values: halves(image) }, single = copy image
+  for index, layer in trained.layers {
+    single = plain_trained(layer, single, trained.shapes[index], trained.shapes[index + 1])
+    if trained.layers.get(index + 1) is some(:normalization(_)) { continue }
+    half = model_layer(left.pop() else panic("too few layers"), half, interval)
+    outputs = List.filled_by(single.size, at => {
+      Output {
+        position: half.shape.position(at),
+        half: half.values[at].to_f32(),
+        single: single[at],
+      }
+    })
+
+    found.push((index, outputs))
+  }
+
+  found
+}
+
+fn is_outside(output: Output, tolerance: Tolerance) -> Bool {
+  limit = tolerance.absolute + tolerance.relative * F64(output.single).abs()
+  not output.difference().is_finite() or output.difference() > limit
+}
+
+fn model_winner(scores: [F32]) -> Size? {
+  scores.find_where(score => scores.all(other => score >= other))
+}
+
+// A NaN doesn't equal itself, so outputs are compared by their bits.
+fn bits_of(found: ImageOutput) -> (Size, Position, u32, u32) {
+  (found.image, found.output.position, found.output.half.bits(), found.output.single.bits())
+}
+
+// Some images repeat, to make ties, and some overflow a half or underflow it.
+fn random_images(edit rng: random.Rng, size: Size) -> List<List<F32>> {
+  var images: List<List<F32>> = [random_singles(edit rng, size)]
+  scales: [F32; 6] = [1.0, 1.0, 1.0, 30.0, 1e-7, 70_000.0]
+  for _ in 0..rng.below(4) {
+    scale = scales[rng.below(6)]
+    fresh = random_singles(edit rng, size).map(value => value * scale)
+    images.push(if rng.below(3) == 0 { images[rng.below(images.size)] } else { fresh })
+  }
+
+  images
+}
+
+test "the report is what the slow models give, with all the images at once" (seed: u64) {
+  var rng = random.new(seed)
+  (trained, interval) = (random_trained(edit rng), 1 + rng.below(20))
+  tolerance = Tolerance { absolute: rng.float() / 100.0, relative: rng.float() / 100.0 }
+  images = random_images(edit rng, trained.input_shape().size())
+  var audit = Audit.new(trained, tolerance, interval)
+  for image in images { audit.add(image) }
+
+  (report, model) = (audit.report, images.map(image => model_outputs(trained, image, interval)))
+  expect report.images == images.size
+  expect report.layers.map(layer => layer.layer) == model[0].map(layer => layer.0)
+  for at, layer in report.layers {
+    all = List
+      .filled_by(images.size, image => {
+        model[image][at].1.map(output => ImageOutput { image, output })
+      })
+      .flat_map(outputs => outputs)
+    most = all.map(found => found.output.difference()).max()
+    expect layer.shape == trained.shapes[layer.layer + 1]
+    expect layer.largest.map(bits_of)
+      == all.first_where(found => found.output.difference() == most).map(bits_of)
+    expect layer.images_outside
+      == model.count(layers => layers[at].1.any(output => is_outside(output, tolerance)))
+  }
+
+  var failures = List<(Size, ImageOutput)>(), changed = List<ChangedWinner>()
+  for image, layers in model {
+    for (layer, outputs) in layers {
+      for output in outputs {
+        if is_outside(output, tolerance) { failures.push((layer, ImageOutput { image, output })) }
+      }
+    }
+
+    scores = layers[layers.size - 1].1
+    (was, now) = (model_winner(scores.map(s => s.single)), model_winner(scores.map(s => s.half)))
+    if was is none or now is none or was != now {
+      changed.push(ChangedWinner { image, trained: was, converted: now })
+    }
+  }
+
+  expect report.changed_winners == changed
+  if failures.first() is some((layer, first)) {
+    expect report.verdict is :failed(named, found)
+      and named == layer
+      and bits_of(found) == bits_of(first)
+  } else {
+    expect report.verdict == :passed
+  }
+}
+
+test "an audit measures the scores of the converted network's run" (seed: u64) {
+  var rng = random.new(seed)
+  (trained, interval) = (random_trained(edit rng), 1 + rng.below(20))
+  (network, image) =
+    (convert(trained).network, random_singles(edit rng, trained.input_shape().size()))
+  var workspace = Workspace.new(network)
+  var scores = halves(List.filled(network.output_shape().size(), F32(0)))
+  workspace.run(network, halves(image), edit scores, interval)
+
+  found = Audit.new(trained, Tolerance {}, interval).paths.measure(image)
+  largest = found.layers[found.layers.size - 1].largest
+  expect largest.half.bits() == scores[largest.position.channel].to_f32().bits()
+  expect found.converted_winner == model_winner(singles(scores))
+}
