@@ -48,6 +48,31 @@ test "the first image outside the tolerance is named, and all of them are counte
   expect report.verdict == :failed(0, score(2, 1, 4.0, 4.0009765625))
 }
 
+test "a report's text has all that its data has" {
+  expect "{lossy_report(0.0005)}" == """
+    4 images
+    layer 0 (2x1x1): off by 0.000977 in image 2 at channel 1, row 0, column 0; 2 images outside the tolerance
+    image 1 changed its winner: 1 as trained, 0 as converted
+    failed: image 2 is outside the tolerance at layer 0: 4 against 4.0009766 at channel 1, row 0, column 0
+    """
+  expect "{lossy_report(0.001)}".ends_with("\npassed: every output is within the tolerance")
+}
+
+test "the text shows an empty audit, a tiny difference and a missing winner" {
+  var audit = Audit.new(on_row(1, [dense_of(1, 1, [1.0]), plain()]), Tolerance { absolute: 0.1 })
+  expect "{audit.report}"
+    == "0 images\nlayer 1 (1x1x1): not measured\nnot passed: there are no images"
+
+  audit.add([1e-9])
+  expect "{audit.report}".starts_with("1 image\nlayer 1 (1x1x1): off by 1e-9 in image 0 at ")
+
+  audit.add([F32.nan()])
+  expect "{audit.report}".lines()[1..3] == [
+    "layer 1 (1x1x1): off by Infinity in image 1 at channel 0, row 0, column 0; 1 image outside the tolerance",
+    "image 1 changed its winner: none as trained, none as converted",
+  ]
+}
+
 test "an audit of no images doesn't pass, and an image of the wrong size changes nothing" {
   var audit = Audit.new(lossy_network(), Tolerance {})
   before = audit.report

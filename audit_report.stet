@@ -1,5 +1,5 @@
 // What an audit has found so far. Images are counted from 0, and layers as in the trained network.
-import ./checking { LayerReport, Output }
+import ./checking { LayerReport, Output, difference_text }
 import ./shapes { Shape }
 
 // An output from both paths, and the image that gave it.
@@ -26,6 +26,38 @@ pub data AuditReport {
   layers: List<AuditedLayer>,
   changed_winners: List<ChangedWinner> = [],
   verdict: AuditVerdict = :no_images,
+}
+
+AuditReport is Shown {
+  fn text(self) -> Text {
+    var lines = "{@images.with_noun("image", "images")}\n"
+    for layer in @layers {
+      lines.add("layer {layer.layer} ({layer.shape}): {summary(layer)}\n")
+    }
+
+    for change in @changed_winners {
+      (was, now) = (winner_text(change.trained), winner_text(change.converted))
+      lines.add("image {change.image} changed its winner: {was} as trained, {now} as converted\n")
+    }
+
+    lines + match @verdict {
+      :no_images => "not passed: there are no images"
+      :passed => "passed: every output is within the tolerance"
+      :failed(layer, first) =>
+        "failed: image {first.image} is outside the tolerance at layer {layer}: {first.output}"
+    }
+  }
+}
+
+fn summary(layer: AuditedLayer) -> Text {
+  ImageOutput { image, output } = layer.largest else return "not measured"
+  difference = difference_text(output.difference())
+  outside = layer.images_outside.with_noun("image", "images")
+  "off by {difference} in image {image} at {output.position}; {outside} outside the tolerance"
+}
+
+fn winner_text(winner: Size?) -> Text {
+  if winner is some(score) { "{score}" } else { "none" }
 }
 
 // Takes in the next image, given the report on each compared layer and both paths' winners.

@@ -57,7 +57,7 @@ Report is Shown {
 }
 
 // Six places would show what's lost to underflow as 0.
-fn difference_text(difference: F64) -> Text {
+internal fn difference_text(difference: F64) -> Text {
   if 0.0 < difference < 0.000001 { "{F32(difference)}" } else { difference.to_fixed(6) }
 }
 
