@@ -117,7 +117,7 @@ pub spec fn expected_shape(layer: Layer, input: Shape) -> Shape? {
   }
 }
 
-spec fn usual_shape(window: Window, input: Shape, channels: Extent) -> Shape? {
+internal spec fn usual_shape(window: Window, input: Shape, channels: Extent) -> Shape? {
   (height, width) =
     (usual_extent(window.down, input.height), usual_extent(window.across, input.width))
   if 1 <= height <= 65_535 and 1 <= width <= 65_535 {

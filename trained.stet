@@ -1,6 +1,6 @@
 // A network as it was trained: in single precision, and with its batch normalizations.
 import ./dense { InputCount }
-import ./layers { Layer, MisfitReason, slide }
+import ./layers { Layer, MisfitReason, expected_shape, slide, usual_shape }
 import ./network { Misfit, NoFinalDense }
 import ./pooling { Pooling }
 import ./shapes { Extent, Shape, Window }
@@ -45,11 +45,37 @@ pub type TrainedNetwork {
   pub readonly layers: List<TrainedLayer>,
   pub readonly shapes: List<Shape>,
 } where layers.size >= 1 and shapes.size == layers.size + 1
+  claim every i, layer in @layers { trained_shape(layer, @shapes[i]) == @shapes[i + 1] }
+  claim every i, layer in @layers {
+    if layer is :normalization(_) { i > 0 and @layers[i - 1] is (:convolution(_) | :dense(_)) }
+  }
+  claim @layers[@layers.size - 1] is :dense(_)
+    or (@layers.size >= 2
+      and @layers[@layers.size - 2] is :dense(_)
+      and @layers[@layers.size - 1] is :normalization(_))
 
 pub fn TrainedNetwork.new(input: Shape, take layers: List<TrainedLayer>) -> TrainedNetwork
     fails Misfit | NoFinalDense {
+  claim if succeeds {
+    result.input_shape() == input and identical(result.layers, old layers)
+  }
+
+  // Layers are only refused if no network that keeps the type's claims has them.
+  claim every trained: TrainedNetwork {
+    if trained.input_shape() == input and identical(trained.layers, old layers) {
+      succeeds and identical(result, trained)
+    }
+  }
+
   var shapes: List<Shape> = [input]
   for i in 0..layers.size {
+    invariant shapes.size == i + 1 and shapes[0] == input
+    invariant every trained: TrainedNetwork {
+      if trained.input_shape() == input and identical(trained.layers, layers) {
+        shapes == trained.shapes[..i + 1]
+      }
+    }
+
     output = shape_out_of(layers, i, shapes[i]) catch reason {
       fail Misfit { layer: i, input: shapes[i], reason }
     }
@@ -73,6 +99,12 @@ internal fn TrainedNetwork.normalization_after(self, index: Size) -> read Normal
 fn shape_out_of(layers: [TrainedLayer], index: Size, input: Shape) -> Shape fails MisfitReason {
   require index < layers.size
 
+  spec is_placed = layers[index] is not :normalization(_)
+    or (index > 0 and layers[index - 1] is (:convolution(_) | :dense(_)))
+
+  claim succeeds == (is_placed and trained_shape(layers[index], input) is not none)
+  claim if succeeds { trained_shape(layers[index], input) == result }
+
   match layers[index] {
     :convolution(layer) => {
       if layer.channels != input.channels { fail :wrong_channels }
@@ -89,5 +121,21 @@ fn shape_out_of(layers: [TrainedLayer], index: Size, input: Shape) -> Shape fail
       if layer.channels != input.channels { fail :wrong_channels }
       input
     }
+  }
+}
+
+// The shape of a layer's output, or none if the layer doesn't fit its input.
+pub spec fn trained_shape(layer: TrainedLayer, input: Shape) -> Shape? {
+  match layer {
+    :convolution(filters) if filters.channels == input.channels => {
+      usual_shape(filters.window, input, filters.filters)
+    }
+    :relu => input
+    :pool(pooling, window) => expected_shape(:pool(pooling, window), input)
+    :dense(dense) if dense.inputs == input.channels * input.height * input.width => {
+      Shape { channels: dense.outputs, height: 1, width: 1 }
+    }
+    :normalization(normalization) if normalization.channels == input.channels => input
+    else => none
   }
 }
