@@ -88,11 +88,17 @@ pub fn encode(network: Network) -> List<u8> {
 
 // Reads a trained network's file. It only allocates in proportion to the file's size.
 pub fn load_trained(bytes: [u8]) -> TrainedNetwork fails FormatError | Misfit | NoFinalDense {
+  claim same as format.load_trained
+
   format.load_trained(bytes)
 }
 
 // Returns the bytes of a file that `load_trained` reads as the same network.
-pub fn encode_trained(trained: TrainedNetwork) -> List<u8> { format.encode_trained(trained) }
+pub fn encode_trained(trained: TrainedNetwork) -> List<u8> {
+  claim same as format.encode_trained
+
+  format.encode_trained(trained)
+}
 
 // Folds each normalization into the layer before it, and rounds every weight and bias to a half.
 pub fn convert(trained: TrainedNetwork) -> Conversion fails ConversionError {

@@ -1,5 +1,5 @@
 // Reads and writes network files. README.md has the layout.
-part trained_format, proofs/format
+part trained_format, proofs/format, proofs/trained_format
 
 import cursor { Cursor }
 import half { F16 }

@@ -5,6 +5,14 @@ part of format
 const trained_magic = "HFCT"
 
 pub fn load_trained(bytes: [u8]) -> TrainedNetwork fails FormatError | Misfit | NoFinalDense {
+  claim never panics
+  claim terminates
+  claim every trained: TrainedNetwork {
+    if trained.layers.size < 1 << 32 and bytes == trained_file_bytes(trained) {
+      succeeds and identical(result, trained)
+    }
+  }
+
   if not bytes.starts_with(trained_magic) { fail FormatError { offset: 0, damage: :not_trained } }
   var file = cursor.new(bytes)
   read_trained(edit file) catch cursor.Error(e) {
@@ -13,6 +21,12 @@ pub fn load_trained(bytes: [u8]) -> TrainedNetwork fails FormatError | Misfit | 
 }
 
 fn read_trained(edit file: Cursor) -> TrainedNetwork {
+  claim every trained: TrainedNetwork {
+    if trained.layers.size < 1 << 32 and old file.rest == trained_file_bytes(trained) {
+      succeeds and identical(result, trained)
+    }
+  }
+
   _ = file.bytes(trained_magic.size)
   if read_field(edit file) != version {
     fail FormatError { offset: trained_magic.size, damage: :unknown_version }
@@ -28,13 +42,50 @@ fn read_trained(edit file: Cursor) -> TrainedNetwork {
 }
 
 fn read_trained_layers(edit file: Cursor) -> List<TrainedLayer> {
+  claim every layers: List<TrainedLayer> {
+    if layers.size < 1 << 32 and (old file.rest).starts_with(trained_layers_bytes(layers)) {
+      succeeds
+        and identical(result, layers)
+        and old file.rest == trained_layers_bytes(layers) + file.rest
+    }
+  }
+
   count = read_count(edit file)
   var found = List<TrainedLayer>()
-  for _ in 0..Int(count) { found.push(read_trained_layer(edit file)) }
+  for i in 0..Int(count) {
+    // This is the claim, for the layers so far.
+    invariant every layers: List<TrainedLayer> {
+      if layers.size < 1 << 32 and (old file.rest).starts_with(trained_layers_bytes(layers)) {
+        count == layers.size
+          and identical(found, layers[..i])
+          and old file.rest
+            == count_bytes(count) + layers[..i].flat_map(trained_layer_bytes) + file.rest
+      }
+    }
+
+    prove every layers: List<TrainedLayer> {
+      if layers.size < 1 << 32 and (old file.rest).starts_with(trained_layers_bytes(layers)) {
+        file.rest.starts_with(trained_layer_bytes(layers[i]))
+      }
+    } by {
+      trained_comes_next(old file.rest, layers, i, file.rest)
+    }
+
+    found.push(read_trained_layer(edit file))
+  }
+
   found
 }
 
 fn read_trained_layer(edit file: Cursor) -> TrainedLayer {
+  claim every layer: TrainedLayer {
+    if (old file.rest).starts_with(trained_layer_bytes(layer)) {
+      succeeds
+        and identical(result, layer)
+        and old file.rest == trained_layer_bytes(layer) + file.rest
+    }
+  }
+
   offset = file.position()
   code = read_field(edit file)
   kind = LayerKind.all.first_where(kind => kind.code == code)
@@ -51,6 +102,14 @@ fn read_trained_layer(edit file: Cursor) -> TrainedLayer {
 }
 
 fn read_trained_convolution(edit file: Cursor) -> TrainedConvolution {
+  claim every layer: TrainedConvolution {
+    if (old file.rest).starts_with(trained_convolution_bytes(layer)) {
+      succeeds
+        and identical(result, layer)
+        and old file.rest == trained_convolution_bytes(layer) + file.rest
+    }
+  }
+
   channels = read_extent(edit file)
   filters = read_extent(edit file)
   window = read_window(edit file)
@@ -60,6 +119,14 @@ fn read_trained_convolution(edit file: Cursor) -> TrainedConvolution {
 }
 
 fn read_trained_dense(edit file: Cursor) -> TrainedDense {
+  claim every layer: TrainedDense {
+    if (old file.rest).starts_with(trained_dense_bytes(layer)) {
+      succeeds
+        and identical(result, layer)
+        and old file.rest == trained_dense_bytes(layer) + file.rest
+    }
+  }
+
   offset = file.position()
   inputs = InputCount.of(read_count(edit file)) else fail FormatError { offset, damage: :zero_size }
   outputs = read_extent(edit file)
@@ -69,6 +136,14 @@ fn read_trained_dense(edit file: Cursor) -> TrainedDense {
 }
 
 fn read_normalization(edit file: Cursor) -> Normalization {
+  claim every layer: Normalization {
+    if (old file.rest).starts_with(normalization_bytes(layer)) {
+      succeeds
+        and identical(result, layer)
+        and old file.rest == normalization_bytes(layer) + file.rest
+    }
+  }
+
   channels = read_extent(edit file)
   Normalization {
     channels,
@@ -80,9 +155,24 @@ fn read_normalization(edit file: Cursor) -> Normalization {
   }
 }
 
-fn read_single(edit file: Cursor) -> F32 { F32.from_bits(read_count(edit file)) }
+fn read_single(edit file: Cursor) -> F32 {
+  claim every value: F32 {
+    if (old file.rest).starts_with(single_bytes(value)) {
+      succeeds and identical(result, value) and old file.rest == single_bytes(value) + file.rest
+    }
+  }
+
+  F32.from_bits(read_count(edit file))
+}
 
 fn read_singles(edit file: Cursor, rows: Extent, row_size: Size) -> List<F32> {
+  claim if succeeds { result.size == rows * row_size }
+  claim every values: List<F32> {
+    if values.size == rows * row_size and (old file.rest).starts_with(singles_bytes(values)) {
+      succeeds and identical(result, values) and old file.rest == singles_bytes(values) + file.rest
+    }
+  }
+
   // This divides, since the product of a damaged file's sizes could overflow.
   if row_size > file.remaining() / 4 / rows {
     fail FormatError { offset: file.position(), damage: :truncated }
@@ -93,6 +183,8 @@ fn read_singles(edit file: Cursor, rows: Extent, row_size: Size) -> List<F32> {
 }
 
 pub fn encode_trained(trained: TrainedNetwork) -> List<u8> {
+  claim trained.layers.size < 1 << 32 and result == trained_file_bytes(trained)
+
   var out = copy trained_magic.bytes
   input = trained.input_shape()
   put_field(edit out, version)
@@ -103,12 +195,25 @@ pub fn encode_trained(trained: TrainedNetwork) -> List<u8> {
   out
 }
 
+// A trained file reads back as the network that was written, bit for bit.
+pub proof fn trained_reads_back(trained: TrainedNetwork) {
+  claim if encode_trained(trained) returns bytes { identical(load_trained(bytes), trained) }
+}
+
 fn put_trained_layers(edit out: List<u8>, layers: [TrainedLayer]) {
+  claim layers.size < 1 << 32 and out == old out + trained_layers_bytes(layers)
+
   put_count(edit out, u32(layers.size))
-  for layer in layers { put_trained_layer(edit out, layer) }
+  for i, layer in layers {
+    invariant out == old out + count_bytes(layers.size) + layers[..i].flat_map(trained_layer_bytes)
+
+    put_trained_layer(edit out, layer)
+  }
 }
 
 fn put_trained_layer(edit out: List<u8>, layer: TrainedLayer) {
+  claim out == old out + trained_layer_bytes(layer)
+
   match layer {
     :convolution(convolution) => {
       put_field(edit out, LayerKind.convolution.code)
@@ -140,5 +245,7 @@ fn put_trained_layer(edit out: List<u8>, layer: TrainedLayer) {
 }
 
 fn put_singles(edit out: List<u8>, values: [F32]) {
+  claim out == old out + singles_bytes(values)
+
   for value in values { put_count(edit out, value.bits()) }
 }
