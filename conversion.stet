@@ -2,10 +2,14 @@
 import half { F16 }
 import ./convolution { Convolution }
 import ./dense { Dense }
-import ./layers { Layer }
+import ./folded {
+  biases_in, has_channels, has_finite_numbers, weights_in, can_convert, folded_biases,
+  folded_weights, has_bad_normalization, is_conversion, is_converted, is_good, lost_count, place,
+}
+import ./layers { Layer, expected_shape }
 import ./network { Network }
 import ./shapes { Shape }
-import ./trained { Normalization, TrainedNetwork }
+import ./trained { Normalization, TrainedLayer, TrainedNetwork }
 
 // For each layer of the trained network, `lost_weights` has the number of its nonzero weights that
 // rounding made zero.
@@ -29,140 +33,202 @@ ConversionError is Shown {
 }
 
 pub fn convert(trained: TrainedNetwork) -> Conversion fails ConversionError {
-  for index in 0..trained.layers.size {
-    if flaw_in(trained, index) is some(flaw) { fail ConversionError { layer: index, flaw } }
+  claim never panics
+  claim terminates
+  claim succeeds == every index in 0..trained.layers.size { can_convert(trained, index) }
+  claim if succeeds { is_conversion(result.network, trained) }
+  claim if succeeds {
+    every layer in result.network.layers { has_finite_numbers(layer) }
+  }
+
+  claim if succeeds {
+    result.lost_weights.size == trained.layers.size
+      and every index, lost in result.lost_weights { lost == lost_count(trained, index) }
   }
 
   var layers = List<Layer>(), shapes: List<Shape> = [trained.input_shape()]
+  var lost_weights = List<Size>()
   for index in 0..trained.layers.size {
-    layers.push(converted(trained, index) else continue)
+    invariant every i in 0..index {
+      can_convert(trained, i) or (i + 1 == index and has_bad_normalization(trained, i))
+    }
+
+    invariant (index > 0 and has_bad_normalization(trained, index - 1))
+      or every done in layers { has_finite_numbers(done) }
+    invariant lost_weights.size == index
+      and every i, lost in lost_weights { lost == lost_count(trained, i) }
+    invariant layers.size == place(trained, index) and shapes.size == layers.size + 1
+    invariant every i in 0..index + 1 {
+      place(trained, i) <= layers.size and shapes[place(trained, i)] == trained.shapes[i]
+    }
+
+    invariant every i, done in layers { expected_shape(done, shapes[i]) == shapes[i + 1] }
+    invariant every i in 0..index {
+      if trained.layers[i] is not :normalization(_) {
+        place(trained, i) < layers.size and is_converted(layers[place(trained, i)], trained, i)
+      }
+    }
+
+    folded = fold(trained, index)
+    if flaw_in(trained, index, folded) is some(flaw) { fail ConversionError { layer: index, flaw } }
+    lost_weights.push(folded.weights.count(weight => weight != 0.0 and rounded(weight) == 0.0))
+    layers.push(converted(trained, index, folded) else continue)
     shapes.push(trained.shapes[index + 1])
   }
 
-  Conversion {
-    network: Network.of_chain(layers, shapes),
-    lost_weights: List.filled_by(trained.layers.size, index => lost_in(trained, index)),
+  spec last = trained.layers.size - if trained.layers.last() is some(:dense(_)) { 1 } else { 2 }
+  prove place(trained, last) + 1 == layers.size by { unfold place(trained, trained.layers.size) 3 }
+  prove layers[place(trained, last)] is :dense(_) by {
+    unfold is_converted(layers[place(trained, last)], trained, last)
+  }
+
+  Conversion { network: Network.of_chain(layers, shapes), lost_weights }
+}
+
+// A layer's numbers, with any normalization that follows it folded in.
+data Folded { weights: List<F64> = [], biases: List<F64> = [] }
+
+spec fn Folded.is_of(self, trained: TrainedNetwork, index: Size) -> Bool {
+  index < trained.layers.size
+    and identical(@weights, folded_weights(trained, index))
+    and identical(@biases, folded_biases(trained, index))
+}
+
+fn fold(trained: TrainedNetwork, index: Size) -> Folded {
+  require index < trained.layers.size
+
+  claim never panics
+  claim result.is_of(trained, index)
+
+  (weights, biases) = numbers_in(trained.layers[index])
+  proof has_channels(trained, index)
+  next = trained.normalization_after(index)
+    else return Folded { weights: weights.map(F64), biases: biases.map(F64) }
+
+  row_size = weights.size / biases.size
+  Folded {
+    weights: List.filled_by(weights.size, at => F64(weights[at]) * factor(next, at / row_size)),
+    biases: List.filled_by(biases.size, at => {
+      (F64(biases[at]) - F64(next.means[at])) * factor(next, at) + F64(next.shifts[at])
+    }),
   }
 }
 
-fn flaw_in(trained: TrainedNetwork, index: Size) -> Flaw? {
-  match trained.layers[index] {
-    :convolution(layer) => folding(trained, index, layer.weights, layer.biases).flaw()
-    :dense(layer) => folding(trained, index, layer.weights, layer.biases).flaw()
-    :normalization(layer) => normalization_flaw(layer)
-    :relu | :pool(_, _) => none
+// A layer's weights and biases. Each channel has one bias, and an equal share of the weights.
+fn numbers_in(layer: TrainedLayer) -> ([F32], [F32]) {
+  claim identical(result.0, weights_in(layer)) and identical(result.1, biases_in(layer))
+
+  match layer {
+    :convolution(filters) => (filters.weights[..], filters.biases[..])
+    :dense(dense) => (dense.weights[..], dense.biases[..])
+    :normalization(_) | :relu | :pool(_, _) => ([], [])
   }
+}
+
+fn factor(layer: Normalization, channel: Size) -> F64 {
+  F64(layer.scales[channel]) / spread(layer, channel).sqrt()
+}
+
+fn spread(layer: Normalization, channel: Size) -> F64 {
+  F64(layer.variances[channel]) + F64(layer.epsilon)
 }
 
 // A normalization has no layer of its own in the converted network.
-fn converted(trained: TrainedNetwork, index: Size) -> Layer? {
+fn converted(trained: TrainedNetwork, index: Size, folded: Folded) -> Layer? {
+  proved require folded.is_of(trained, index)
+
+  claim never panics
+  claim (result is none) == (trained.layers[index] is :normalization(_))
+  claim if result is some(layer) {
+    expected_shape(layer, trained.shapes[index]) == trained.shapes[index + 1]
+      and is_converted(layer, trained, index)
+      and if can_convert(trained, index) { has_finite_numbers(layer) }
+  }
+
+  // Going by way of a single would round twice.
+  (weights, biases) = (folded.weights.map(F16.from_f64), folded.biases.map(F16.from_f64))
   match trained.layers[index] {
     :convolution(layer) => {
-      (weights, biases) = folding(trained, index, layer.weights, layer.biases).halves()
       (channels, filters, window) = (layer.channels, layer.filters, layer.window)
       :convolution(Convolution { channels, filters, window, weights, biases })
     }
-    :dense(layer) => {
-      (weights, biases) = folding(trained, index, layer.weights, layer.biases).halves()
-      :dense(Dense.new(layer.inputs, layer.outputs, weights, biases))
-    }
+    :dense(layer) => :dense(Dense.new(layer.inputs, layer.outputs, weights, biases))
     :normalization(_) => none
     :relu => :relu
     :pool(pooling, window) => :pool(pooling, window)
   }
 }
 
-fn lost_in(trained: TrainedNetwork, index: Size) -> Size {
-  match trained.layers[index] {
-    :convolution(layer) => folding(trained, index, layer.weights, layer.biases).lost()
-    :dense(layer) => folding(trained, index, layer.weights, layer.biases).lost()
-    :normalization(_) | :relu | :pool(_, _) => 0
+fn flaw_in(trained: TrainedNetwork, index: Size, folded: Folded) -> Flaw? {
+  proved require folded.is_of(trained, index)
+
+  claim never panics
+  claim if can_convert(trained, index) { result is none }
+  claim if result is none {
+    can_convert(trained, index) or has_bad_normalization(trained, index)
   }
+
+  if trained.layers[index] is :normalization(layer) { return normalization_flaw(layer) }
+  (weights, biases) = numbers_in(trained.layers[index])
+  proof has_channels(trained, index)
+  if not are_finite(weights) or not are_finite(biases) { return :not_finite }
+
+  // A value that's folded with a bad number isn't judged, as the normalization is refused for that.
+  next = trained.normalization_after(index)
+  for at, weight in folded.weights {
+    invariant has_bad_normalization(trained, index)
+      or every i in 0..at { not overflows(folded.weights[i]) }
+
+    if overflows(weight) and can_scale(next, at / (weights.size / biases.size)) {
+      return :weight_too_large(at)
+    }
+  }
+
+  for at, bias in folded.biases {
+    invariant has_bad_normalization(trained, index)
+      or every i in 0..at { not overflows(folded.biases[i]) }
+
+    if overflows(bias) and can_shift(next, at) { return :bias_too_large(at) }
+  }
+
+  none
 }
 
 fn normalization_flaw(layer: Normalization) -> Flaw? {
+  claim (result is none) == is_good(layer)
+
   is_finite = layer.epsilon.is_finite()
     and are_finite(layer.scales)
     and are_finite(layer.shifts)
     and are_finite(layer.means)
     and are_finite(layer.variances)
   if not is_finite { return :not_finite }
-  if layer.variances.all(variance => F64(variance) + F64(layer.epsilon) > 0.0) { return none }
-  :variance_too_low
-}
-
-fn are_finite(numbers: [F32]) -> Bool { numbers.all(number => number.is_finite()) }
-
-// A layer's weights and biases, and any normalization that follows it. Each channel has one bias,
-// and an equal share of the weights.
-data Folding { weights: [F32], biases: [F32], normalization: read Normalization? }
-
-fn folding(trained: TrainedNetwork, index: Size, weights: [F32], biases: [F32]) -> Folding {
-  Folding { weights, biases, normalization: trained.normalization_after(index) }
-}
-
-fn Folding.channel_of(self, at: Size) -> Size { at / (@weights.size / @biases.size) }
-
-fn Folding.weight(self, at: Size) -> F64 {
-  normalization = @normalization else return F64(@weights[at])
-  F64(@weights[at]) * factor(normalization, @channel_of(at))
-}
-
-fn Folding.bias(self, channel: Size) -> F64 {
-  normalization = @normalization else return F64(@biases[channel])
-  (mean, shift) = (F64(normalization.means[channel]), F64(normalization.shifts[channel]))
-  (F64(@biases[channel]) - mean) * factor(normalization, channel) + shift
-}
-
-fn factor(layer: Normalization, channel: Size) -> F64 {
-  F64(layer.scales[channel]) / (F64(layer.variances[channel]) + F64(layer.epsilon)).sqrt()
-}
-
-// Going by way of a single would round twice.
-fn Folding.halves(self) -> (List<F16>, List<F16>) {
-  weights = List.filled_by(@weights.size, at => F16.from_f64(@weight(at)))
-  (weights, List.filled_by(@biases.size, channel => F16.from_f64(@bias(channel))))
-}
-
-fn Folding.lost(self) -> Size {
-  var count: Size = 0
-  for at in 0..@weights.size {
-    weight = @weight(at)
-    if weight != 0.0 and F16.from_f64(weight).to_f32() == 0.0 { count += 1 }
-  }
-
-  count
-}
-
-// A value that's folded with a bad number isn't judged here, as the normalization is refused for
-// it.
-fn Folding.flaw(self) -> Flaw? {
-  if not are_finite(@weights) or not are_finite(@biases) { return :not_finite }
-  for at in 0..@weights.size {
-    if overflows(@weight(at)) and @can_scale(@channel_of(at)) { return :weight_too_large(at) }
-  }
-
-  for channel in 0..@biases.size {
-    if overflows(@bias(channel)) and @can_shift(channel) { return :bias_too_large(channel) }
+  for channel in 0..layer.channels {
+    if not (spread(layer, channel) > 0.0) { return :variance_too_low }
   }
 
   none
 }
 
-fn overflows(value: F64) -> Bool { not F16.from_f64(value).to_f32().is_finite() }
-
 // Whether the numbers that a channel's weights are folded with are good.
-fn Folding.can_scale(self, channel: Size) -> Bool {
-  layer = @normalization else return true
-  (scale, variance) = (layer.scales[channel], layer.variances[channel])
-  scale.is_finite()
-    and variance.is_finite()
+fn can_scale(normalization: read Normalization?, channel: Size) -> Bool {
+  layer = normalization else return true
+  layer.scales[channel].is_finite()
+    and layer.variances[channel].is_finite()
     and layer.epsilon.is_finite()
-    and F64(variance) + F64(layer.epsilon) > 0.0
+    and spread(layer, channel) > 0.0
 }
 
 // The same for its bias.
-fn Folding.can_shift(self, channel: Size) -> Bool {
-  layer = @normalization else return true
-  @can_scale(channel) and layer.means[channel].is_finite() and layer.shifts[channel].is_finite()
+fn can_shift(normalization: read Normalization?, channel: Size) -> Bool {
+  layer = normalization else return true
+  can_scale(layer, channel)
+    and layer.means[channel].is_finite()
+    and layer.shifts[channel].is_finite()
 }
+
+fn are_finite(numbers: [F32]) -> Bool { numbers.all(number => number.is_finite()) }
+
+fn overflows(value: F64) -> Bool { not rounded(value).is_finite() }
+
+fn rounded(value: F64) -> F32 { F16.from_f64(value).to_f32() }

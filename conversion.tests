@@ -2,7 +2,7 @@ import random
 import ./helpers { halves, shape_of }
 import ./inference { Workspace }
 import ./shapes { Window }
-import ./trained { TrainedConvolution, TrainedDense, TrainedLayer }
+import ./trained { TrainedConvolution, TrainedDense }
 import ./trained_helpers { dense_of, on_row, plain, random_trained, sample_layers }
 
 // A layer's weights in PyTorch's order, and its biases.

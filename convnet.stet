@@ -102,6 +102,8 @@ pub fn encode_trained(trained: TrainedNetwork) -> List<u8> {
 
 // Folds each normalization into the layer before it, and rounds every weight and bias to a half.
 pub fn convert(trained: TrainedNetwork) -> Conversion fails ConversionError {
+  claim same as conversion.convert
+
   conversion.convert(trained)
 }
 
