@@ -64,6 +64,13 @@ fn winner_text(winner: Size?) -> Text {
 internal fn AuditReport.record(edit self, found: [LayerReport], trained: Size?, converted: Size?) {
   require found.size == @layers.size
 
+  claim @images == old @images + 1 and @layers.size == old @layers.size
+  claim every at, layer in @layers { layer.layer == (old @layers)[at].layer }
+  claim @verdict is not :no_images
+  claim (@verdict is :passed)
+    == (old @verdict is not :failed(_, _)
+      and every report in found { report.first_outside is none })
+
   image = @images
   for at, edit layer in @layers { layer.record(image, found[at]) }
   if @verdict is not :failed(_, _) { @verdict = verdict_on(image, @layers, found) }

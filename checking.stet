@@ -212,7 +212,7 @@ spec fn is_within(half: F32, single: F32, tolerance: Tolerance) -> Bool {
 }
 
 // Whether the report has the largest difference, and the first output that's outside the tolerance.
-spec fn is_report_of(
+internal spec fn is_report_of(
   report: LayerReport,
   halves: [F16],
   singles: [F32],
@@ -239,6 +239,25 @@ spec fn is_report_of(
         and not is_within(output.half, output.single, tolerance)
     })
     and every i in 0..end { is_within(halves[i].to_f32(), singles[i], tolerance) }
+}
+
+internal spec fn are_within(halves: [F16], singles: [F32], tolerance: Tolerance) -> Bool {
+  opaque
+
+  halves.size == singles.size
+    and every i, half in halves { is_within(half.to_f32(), singles[i], tolerance) }
+}
+
+internal proof fn report_decides(
+  report: LayerReport,
+  halves: [F16],
+  singles: [F32],
+  shape: Shape,
+  tolerance: Tolerance,
+) {
+  require is_report_of(report, halves, singles, shape, tolerance)
+
+  claim (report.first_outside is none) == are_within(halves, singles, tolerance)
 }
 
 // Whether these are the reports of the network's first layers.

@@ -63,6 +63,8 @@ pub type TrainedReference { pub readonly trained: TrainedNetwork, by_input: List
   where by_input.size == trained.layers.size
 
 pub fn TrainedReference.new(take trained: TrainedNetwork) -> TrainedReference {
+  claim identical(result.trained, old trained)
+
   by_input = trained.layers.map(layer => {
     :dense(dense) = layer else return List<F32>()
     List.filled_by(dense.weights.size, at => {
@@ -76,6 +78,8 @@ pub fn TrainedReference.new(take trained: TrainedNetwork) -> TrainedReference {
 // Returns the outputs of one of its layers.
 pub simd fn TrainedReference.apply(self, index: Size, take input: List<F32>) -> List<F32> {
   require index < @trained.layers.size, input.size == @trained.shapes[index].size()
+
+  claim result.size == @trained.shapes[index + 1].size()
 
   (from, to) = (@trained.shapes[index], @trained.shapes[index + 1])
   match @trained.layers[index] {
