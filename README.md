@@ -2,7 +2,7 @@
 Runs small convolutional networks, such as digit or defect classifiers, with half-float weights and
 activations. It has convolutions with padding and stride, ReLU, max and average pooling, and dense
 layers. A checking mode runs the network in single precision too, and shows which layer loses
-accuracy.
+accuracy. It also converts a network that was trained in single precision, and audits what that lost.
 
 ## Using it
 Add the package with `stet add DIR local/convnet`, where DIR is this folder. Your program's first
@@ -53,7 +53,7 @@ demo/main.stet is a scratch detector that uses every kind of layer. Build it wit
   total. A shorter one drifts less, and is less likely to pass 65,504 and become infinite.
 - **An output is within the tolerance** if it's off by at most `absolute + relative * |reference|`.
   An infinity or a NaN never is. The reference starts from the same half-float weights and image, so
-  it doesn't show what you lost in rounding those.
+  it doesn't show what you lost in rounding those. An audit does.
 - **Very long sums drift in single precision too,** and a check doesn't show that properly. The
   average of a flat 1024x1024 image can be off by 1% in both paths, so the check passes. With a dense
   layer of that many inputs, it may be the reference that's wrong.
@@ -64,6 +64,99 @@ demo/main.stet is a scratch detector that uses every kind of layer. Build it wit
 - **If you don't trust a file,** look at `network.input_shape()` as well as `workspace_bytes`, which
   leaves out the image. A file of 46 bytes can ask for a 26 GB image and an 8-byte workspace. Neither
   number limits the time that pooling with a large window takes.
+
+## Converting a trained network
+A trained network has the same layers in single precision, and batch normalizations. Convert it, audit
+the result on your own images, and then ship the converted network's file.
+
+```stet
+import local/convnet {
+  Audit, Normalization, Shape, Tolerance, TrainedConvolution, TrainedDense, TrainedLayer,
+  TrainedNetwork, Window,
+}
+
+fn main() {
+  // Describe the network as it was trained. `encode_trained` gives the bytes of its file.
+  gain = TrainedConvolution {
+    channels: 1,
+    filters: 1,
+    window: Window.square(1),
+    weights: [2.0],
+    biases: [1.0],
+  }
+
+  normalization = Normalization {
+    channels: 1,
+    epsilon: 0.25,
+    scales: [3.0],
+    shifts: [0.5],
+    means: [2.0],
+    variances: [3.75],
+  }
+
+  votes = TrainedDense {
+    inputs: 2,
+    outputs: 2,
+    weights: [1.0, 1e-9, 0.0, 1.0002],
+    biases: [0.0, 0.0],
+  }
+
+  layers: List<TrainedLayer> = [
+    :convolution(gain),
+    :normalization(normalization),
+    :relu,
+    :dense(votes),
+  ]
+  file =
+    convnet.encode_trained(TrainedNetwork.new(Shape { channels: 1, height: 1, width: 2 }, layers))
+
+  // Load it, fold the normalization, and round to halves.
+  trained = convnet.load_trained(file)
+  conversion = convnet.convert(trained)
+  Console.print("weights lost, by layer: {conversion.lost_weights}")
+
+  // Give the audit its images one at a time. You can read the report after any of them.
+  var audit = Audit.new(trained, Tolerance { absolute: 0.001 })
+  images: List<List<F32>> = [[1.0, 0.25], [1.0, 1.0], [0.5, 0.75]]
+  for image in images { audit.add(image) }
+  Console.print("{audit.report}")
+
+  // This is an ordinary network, to run and load as above.
+  if audit.report.verdict is :passed {
+    Console.print("the converted file has {convnet.encode(conversion.network).size} bytes")
+  }
+}
+```
+
+```text
+weights lost, by layer: [0, 0, 0, 1]
+3 images
+layer 1 (1x1x2): off by 0.000000 in image 0 at channel 0, row 0, column 0; 0 images outside the tolerance
+layer 2 (1x1x2): off by 0.000000 in image 0 at channel 0, row 0, column 0; 0 images outside the tolerance
+layer 3 (2x1x1): off by 0.000400 in image 1 at channel 1, row 0, column 0; 0 images outside the tolerance
+image 1 changed its winner: 1 as trained, 0 as converted
+passed: every output is within the tolerance
+the converted file has 60 bytes
+```
+
+- **A normalization** has to directly follow a convolution or a dense layer, and have its channels. A
+  dense layer's outputs are its channels, and the final one may have a normalization too.
+- **Layers are counted as in the trained network,** in every error and report here. A `check` of the
+  converted network counts its own layers, which have no normalizations.
+- **Folding** uses `k = scale / sqrt(variance + epsilon)`. A weight becomes `weight * k`, and a bias
+  `(bias - mean) * k + shift`. That's done in double precision, and each is then rounded once to the
+  nearest half, with ties to even. `lost_weights` counts the nonzero weights that rounding made zero.
+- **Converting refuses** a number that isn't finite, a variance plus epsilon that isn't above zero,
+  and a weight or a bias that would round to infinity. It names the earliest such layer.
+- **An audit** runs the converted network on each image rounded to halves, and the trained one on the
+  image as you gave it, in single precision. It compares them as a check does, after every layer that
+  no normalization follows. `Audit.new` takes an interval as an optional last argument.
+- **It passes** if it has an image, and every compared output is within the tolerance. Otherwise its
+  verdict is `:no_images`, or the first image, layer and position that failed.
+- **A changed winner doesn't fail an audit,** so look at `changed_winners` too. The winner is the
+  highest score, or the first on a tie. Scores with a NaN have none, which always counts as changed.
+- **Memory.** An audit keeps both networks, and a second copy of the trained dense weights. Only its
+  list of changed winners grows.
 
 ## The file format
 Numbers are little-endian, and are unsigned 16-bit integers unless they're marked. Weights and biases
@@ -83,6 +176,14 @@ each direction, the output's size is `(input + 2 * padding - kernel) / stride + 
 has to be from 1 to 65,535. Max pooling needs less padding than its kernel size, and the last layer
 has to be dense.
 
+A trained network's file has the letters `HFCT`, and its weights and biases are IEEE single-precision
+floats. It can also have layers with code 6, which is a normalization. What follows that code is the
+channels, and then as singles the epsilon, all the scales, all the shifts, all the means and all the
+variances. `load` and `load_trained` refuse each other's files.
+
+**Files have no checksum.** One with a damaged weight still loads, and can pass a check or an audit,
+since both paths use that weight. If a file could be damaged on its way, verify it yourself.
+
 ## Speed
 bench/main.stet times networks of 3x3 convolutions, each with ReLU and max pooling. These times are
 for one core of a 2 GHz Xeon. bench/load.stet times a caller with three other networks.
@@ -92,6 +193,9 @@ for one core of a 2 GHz Xeon. bench/load.stet times a caller with three other ne
 | 1x28x28 | 8, 16 | 26 KB | 0.04 ms | 0.07 ms |
 | 3x32x32 | 16, 32, 64 | 87 KB | 0.22 ms | 0.49 ms |
 | 3x224x224 | 16, 32, 64, 64 | 750 KB | 13 ms | 28 ms |
+
+bench/audit.stet times an audit. An image takes as long as a check, or half as long again if a large
+dense layer is most of the work.
 
 A CPU has to emulate the half-float multiply-add, so what half precision saves is memory. Two things
 keep that cheap, and neither changes a bit of any score.
@@ -114,6 +218,15 @@ These rest on nothing else:
 - Given a layer's outputs from both paths, the check finds the largest difference, and the first
   output that's outside the tolerance if there is one. It passes only if no layer has one, and
   otherwise names the first layer that does.
+- A trained network is accepted exactly when its shapes chain, each normalization has its place and
+  its channels, and it ends with a dense layer or that layer's normalization.
+- `load_trained` ends without a panic on any bytes, and so does `convert` on any trained network.
+- `encode_trained` writes the format above, and `load_trained` reads that back as the same network.
+- `convert` refuses a network exactly when it has one of the faults above. Otherwise it keeps the
+  other layers in order, and each weight and bias is finite, and is what `F16.from_f64` gives for its
+  folded value. The counts of lost weights are right.
+- An audit refuses an image exactly when it has the wrong size, and that changes nothing. It counts
+  the others, doesn't pass with none, and has just the layers that no normalization follows.
 
 These rest on the facts about half floats that the next section lists:
 - The paired loops of a convolution and of a dense layer have the bits of a plain loop with one
@@ -125,6 +238,9 @@ These rest on the facts about half floats that the next section lists:
   layers.stet). So they don't depend on earlier images, or on anything else in the workspace.
 - For each layer, a check compares those same outputs with the reference's. If it passes, its scores
   are the ones that `run` gives.
+- An audit compares the converted network's plain outputs, which end with the scores that `run`
+  gives, with the reference's. It passes exactly when it has an image, and every compared output of
+  every image is within the tolerance. It finds each image's winners from those scores.
 
 ## Where the proofs stop
 The prover can't follow a rounding that has to be exact. So these facts aren't proved, and the claims
@@ -145,16 +261,20 @@ They're tried case by case instead.
 ## What's only tested
 - That the plain layers mean what SPEC.md does, and that a multiply-add is rounded once. Each layer,
   and whole networks, are compared bit for bit with a slow model that was written separately.
-- That the reference is right, and that `check` and `encode` don't panic.
+- That the references are right, and that `check`, an audit and the two encoders don't panic.
+- That `F16.from_f64` gives the nearest half. It's tried on and beside every tie between two halves.
+- Which layer, weight and reason are named when converting is refused.
+- An audit's largest differences, counts outside, first failure and list of changed winners. They're
+  compared with those of the slow models.
 - That a damaged file is refused, for the right reason and at the right offset.
 - Which layer and reason are named when shapes don't chain, and which buffer when one is wrong.
 - A report's text, and the size that `workspace_bytes` gives.
 - That the optimized code gives the untuned package's scores on the benchmark's networks.
-- That a program which imports the package can be released. slow/importers.sh tries three, and takes
+- That a program which imports the package can be released. slow/importers.sh tries four, and takes
   too long for the gate. **Run it after you change a claim or a proof,** since a proof can pass here
   and fail there.
 
-No bound on the drift is proved. `check` measures it for the image that you give it.
+No bound on the drift is proved. A check or an audit measures it for the images that you give it.
 
-A `Convolution` or a `Dense` with the wrong number of weights or biases panics where you make it, as
-does a size, an interval or a tolerance that's out of range. Those are checked at run time.
+A layer with the wrong number of weights, biases or a normalization's numbers panics where you make
+it, as does a size, an interval or a tolerance that's out of range. Those are checked at run time.

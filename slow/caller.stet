@@ -20,6 +20,13 @@ fn network_in(bytes: [u8]) -> Network {
   convnet.load(bytes)
 }
 
+fn converted_from(bytes: [u8]) -> Network {
+  claim never panics
+  claim terminates
+
+  convnet.convert(convnet.load_trained(bytes)).network
+}
+
 fn report_on(network: Network, image: [F16]) -> Report {
   claim if succeeds { result.layers.size == network.layers.size }
 
@@ -27,7 +34,8 @@ fn report_on(network: Network, image: [F16]) -> Report {
 }
 
 fn main() {
-  network = network_in(io.read_stdin())
+  file = io.read_stdin()
+  network = if file.starts_with("HFCT") { converted_from(file) } else { network_in(file) }
   image = List.filled(network.input_shape().size(), F16.from_f32(1.0))
   var workspace = Workspace.new(network)
   var scores = List.filled(network.output_shape().size(), F16.from_f32(0.0))

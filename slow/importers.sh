@@ -19,6 +19,13 @@ release() {
   stet release --fresh
 }
 
-sed -n '/^```stet$/,/^```$/p' "$package/README.md" | grep -v '^```' | release readme
+# Prints one of README.md's examples, counting from 1.
+example() {
+  awk -v wanted="$1" '/^```/ { inside = $0 == "```stet" && ++seen == wanted; next } inside' \
+    "$package/README.md"
+}
+
+example 1 | release readme
+example 2 | release converter
 release demo < "$package/demo/main.stet"
 release caller < "$package/slow/caller.stet"
