@@ -13,7 +13,8 @@ import ./plain { singles_of }
 import ./reference { TrainedReference }
 import ./trained { TrainedNetwork }
 
-// Give it each image with `add`, and read its `report` at any time.
+// Give it each image with `add`, and read its `report` at any time. Only the claims have `images`,
+// which takes no memory.
 pub type Audit {
   paths: Paths,
   pub readonly report: AuditReport,
@@ -101,6 +102,7 @@ fn compared_layers(trained: TrainedNetwork) -> List<Size> {
 
   var compared = List<Size>()
   for index in 0..trained.layers.size {
+    // This is the claim, for the layers so far.
     invariant are_compared(compared, trained, index)
     invariant if trained.layers.get(index) is some(:normalization(_)) {
       compared.size == place(trained, index) - 1
@@ -136,6 +138,7 @@ fn Paths.measure(self, image: [F32]) -> Measurement {
   var path = HalfPath.new(@network, halves)
   var singles = copy image, next: Size = 0, layers = List<LayerReport>()
   for at, last in @compared {
+    // The half path takes one layer for each comparison, and the reference one or two.
     invariant path.is_on(@network, @interval) and path.layers_done == at and layers.size == at
     invariant next == if at == 0 { 0 } else { @compared[at - 1] + 1 }
     invariant identical(@reference_outputs(image, next), some(singles))

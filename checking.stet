@@ -92,6 +92,7 @@ pub fn check(
   var path = HalfPath.new(network, image), singles = image.map(value => value.to_f32())
   var layers = List<LayerReport>()
   for index in 0..network.layers.size {
+    // Both paths have run the layers before this one.
     invariant path.is_on(network, interval) and path.layers_done == index
     invariant layers.size == index
       and identical(reference_outputs(network, image, index), some(singles))

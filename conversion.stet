@@ -3,8 +3,8 @@ import half { F16 }
 import ./convolution { Convolution }
 import ./dense { Dense }
 import ./folded {
-  biases_in, has_channels, has_finite_numbers, weights_in, can_convert, folded_biases,
-  folded_weights, has_bad_normalization, is_conversion, is_converted, is_good, lost_count, place,
+  biases_in, can_convert, folded_biases, folded_weights, has_bad_normalization, has_channels,
+  has_finite_numbers, is_conversion, is_converted, is_good, lost_count, place, weights_in,
 }
 import ./layers { Layer, expected_shape }
 import ./network { Network }
@@ -49,6 +49,7 @@ pub fn convert(trained: TrainedNetwork) -> Conversion fails ConversionError {
   var layers = List<Layer>(), shapes: List<Shape> = [trained.input_shape()]
   var lost_weights = List<Size>()
   for index in 0..trained.layers.size {
+    // A layer that was folded with a bad normalization is let through, as that is refused next.
     invariant every i in 0..index {
       can_convert(trained, i) or (i + 1 == index and has_bad_normalization(trained, i))
     }
@@ -76,6 +77,7 @@ pub fn convert(trained: TrainedNetwork) -> Conversion fails ConversionError {
     shapes.push(trained.shapes[index + 1])
   }
 
+  // The trained network's final dense layer is still the last one.
   spec last = trained.layers.size - if trained.layers.last() is some(:dense(_)) { 1 } else { 2 }
   prove place(trained, last) + 1 == layers.size by { unfold place(trained, trained.layers.size) 3 }
   prove layers[place(trained, last)] is :dense(_) by {

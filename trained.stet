@@ -69,7 +69,6 @@ pub fn TrainedNetwork.new(input: Shape, take layers: List<TrainedLayer>) -> Trai
 
   var shapes: List<Shape> = [input]
   for i in 0..layers.size {
-    invariant shapes.size == i + 1 and shapes[0] == input
     invariant every trained: TrainedNetwork {
       if trained.input_shape() == input and identical(trained.layers, layers) {
         shapes == trained.shapes[..i + 1]
