@@ -1,13 +1,7 @@
 # Notes
 
 ## Open questions
-- Converting names the earliest layer that it refuses, but a folded weight depends on the next layer
-  too. If a normalization has a bad number, the weights and biases that are folded without that
-  number are still judged first, so one that's too large is named before the normalization. Should
-  the normalization come first instead?
-- Stet has only one single-precision NaN. A trained file's NaN loads as that one, so writing the
-  network again can change the NaN's sign and payload. Converting refuses it either way. Do those
-  bits have to be kept?
+None.
 
 ## Rules that must always hold
 1. Each layer's output has the shape that the usual formula gives, and a network whose shapes don't
@@ -28,6 +22,9 @@
 12. An audit measures the very scores that the converted network's run gives, and passes only if
     every compared output of every image is within the tolerance.
 13. No trained file can crash loading or converting, and one reads back as written.
+14. An image given as bytes gets exactly the scores and reports that its values get.
+15. No byte has an infinite or NaN value under a scaling that was accepted.
+16. Taking images as bytes costs no time or memory to callers who keep to halves.
 
 ## Other rules
 - Layers and positions are counted from 0.
@@ -46,9 +43,17 @@
 - A file with bytes after its last layer is refused.
 - A normalization that's both out of place and of the wrong channels is refused as out of place.
 - A trained network with numbers that aren't finite can be made, written and loaded. Only converting
-  refuses it.
+  refuses it. Loading needn't keep a NaN's sign or payload.
 - Within a layer, converting refuses a number that isn't finite before anything else, and a weight
   before a bias. It names the first one, counting through the layer's weights in the file's order.
+- If a normalization has a bad number, the weights and biases that are folded without that number
+  are still judged first. So one that's too large is named before the normalization.
 - A weight counts as lost only if it wasn't zero after folding, so a scale of 0 loses none. It's
   counted under its own layer, and not the normalization's. Biases aren't counted.
 - In an audit, 0 and -0 tie for the winner, and an infinite score can win.
+- Within a channel, a scaling is refused for a number that isn't finite, then for its deviation, and
+  then for a byte's value. Every byte counts, whether or not an image will have it.
+- A scaling with no channels can be made, and suits no network.
+- A run on bytes names a wrong scaling or a wrong number of bytes before any fault in the scores or
+  the workspace.
+- A workspace that was made for halves runs bytes too, if it happens to have the room.
