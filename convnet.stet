@@ -17,6 +17,7 @@ import ./layers
 import ./multiply
 import ./network as networks
 import ./pooling
+import ./scaling as scalings
 import ./shapes
 import ./trained as training
 
@@ -54,6 +55,9 @@ pub type Verdict = checking.Verdict
 pub type Output = checking.Output
 pub type Position = shapes.Position
 
+// Taking an image as a camera's bytes.
+pub type Scaling = scalings.Scaling
+
 // Auditing a conversion.
 pub type Audit = audit.Audit
 pub type AuditReport = audit_report.AuditReport
@@ -71,6 +75,8 @@ pub type NoFinalDense = networks.NoFinalDense
 pub type BufferError = inference.BufferError
 pub type ConversionError = conversion.ConversionError
 pub type Flaw = conversion.Flaw
+pub type ScalingError = scalings.ScalingError
+pub type ScalingFlaw = scalings.ScalingFlaw
 
 // Reads a network file. It only allocates in proportion to the file's size.
 pub fn load(bytes: [u8]) -> Network fails FormatError | Misfit | NoFinalDense {

@@ -1,0 +1,52 @@
+// This is 2^-16.
+const tiny: F32 = 1.0 / 65_536.0
+
+fn with_second(mean: F32, deviation: F32) -> Scaling { Scaling.new([0.0, mean], [1.0, deviation]) }
+
+test "a deviation has to be above zero" {
+  deviation: F32 = each(0.0, -0.0, -1.0)
+  expect with_second(0.0, deviation) fails ScalingError { channel: 1, flaw: :deviation_too_low }
+}
+
+test "a mean and a deviation have to be finite" {
+  bad = each(F32.infinity(), -F32.infinity(), F32.nan())
+  expect with_second(0.0, bad) fails ScalingError { channel: 1, flaw: :not_finite }
+  expect with_second(bad, 1.0) fails ScalingError { channel: 1, flaw: :not_finite }
+}
+
+test "the bytes at both ends have to round to finite halves" {
+  expect with_second(0.0, tiny) fails ScalingError { channel: 1, flaw: :value_too_large }
+  expect with_second(1.0, tiny) fails ScalingError { channel: 1, flaw: :value_too_large }
+
+  scaling = with_second(0.5, tiny)
+  expect scaling.value(1, 0) == -32_768.0 and scaling.value(1, 255) == 32_768.0
+}
+
+test "a value may pass the largest half, as long as it rounds down to it" {
+  expect with_second(-65_518.996, 1.0).value(1, 255) == 65_519.996
+  expect with_second(65_519.996, 1.0).value(1, 0) == -65_519.996
+  expect with_second(-65_519.0, 1.0) fails ScalingError { channel: 1, flaw: :value_too_large }
+  expect with_second(65_520.0, 1.0) fails ScalingError { channel: 1, flaw: :value_too_large }
+}
+
+test "a value that overflows a single is refused" {
+  expect with_second(0.5, F32.from_bits(1)) fails ScalingError {
+    channel: 1,
+    flaw: :value_too_large,
+  }
+}
+
+test "the first channel with any flaw is named" {
+  expect Scaling.new([0.0, 0.0, F32.nan()], [tiny, 0.0, 1.0]) fails ScalingError {
+    channel: 0,
+    flaw: :value_too_large,
+  }
+}
+
+expect "{ScalingError { channel: 2, flaw: :deviation_too_low }}"
+  == "channel 2 can't be scaled: its deviation isn't above zero"
+
+test "no byte's value is infinite or a NaN under an accepted scaling" (mean: F32, deviation: F32) {
+  scaling = Scaling.new([mean], [deviation]) catch _ { return }
+  for byte in 0..256 { expect scaling.value(0, u8(byte)).abs() < 65_520.0 }
+}
