@@ -7,6 +7,7 @@ import ./multiply { Interval }
 import ./network { Network }
 import ./plain { singles_of }
 import ./reference
+import ./scaling { ByteImageError, Scaling }
 import ./shapes { Position, Shape }
 
 // An output may differ from its reference by `absolute + relative * |reference|`.
@@ -108,6 +109,20 @@ pub fn check(
   }
 
   Report { verdict: verdict(layers, path.outputs), layers }
+}
+
+pub fn check_bytes(
+  network: Network,
+  bytes: [u8],
+  scaling: Scaling,
+  tolerance: Tolerance,
+  interval: Interval = default_interval,
+) -> Report fails ByteImageError {
+  shape = network.input_shape()
+  scaling.admit(bytes, shape)
+  var image = List.filled(shape.size(), F16.from_bits(0))
+  scaling.write(bytes, shape, edit image, F16.from_f32)
+  check(network, image, tolerance, interval) catch _ { panic("the image has the network's size") }
 }
 
 // The result is optional so that `reference_outputs` can call this, as a proof can't suppose that

@@ -1,5 +1,6 @@
 import half { F16 }
 import random
+import ./byte_helpers { model_values, narrow_scaling, photo_scaling, random_bytes, random_scaling }
 import ./convolution { Convolution }
 import ./helpers {
   Values, even_dense, halves, random_image, random_network, random_shape, shape_of, singles,
@@ -165,3 +166,42 @@ test "each layer's report names the first output where the slow models differ" (
 }
 
 expect check(lossy_network(), [], Tolerance {}) fails :wrong_image_size(6)
+
+test "a check of bytes starts both paths from their halves" {
+  mix = Convolution {
+    channels: 2,
+    filters: 1,
+    window: Window.square(1),
+    weights: halves([1.0, -2.0]),
+    biases: halves([0.0]),
+  }
+
+  network = Network.new(shape_of(2, 1, 2), [:convolution(mix), :relu, even_dense(2, 1)])
+  scaling = Scaling.new([0.5, 0.0], [0.5, 1.0])
+  report = check_bytes(network, [255, 0, 255, 51], scaling, Tolerance {})
+  expect report.layers[..2].all(layer => layer.largest.difference() == 0.0)
+  expect report.verdict is :failed(2, Output { half, single, .. })
+    and (half, single) == (1.599609375, 1.60009765625)
+  expect report == check(network, halves([1.0, 1.0, 0.0, 0.199951171875]), Tolerance {})
+}
+
+test "bytes get the report that their values get" (seed: u64) {
+  var rng = random.new(seed)
+  (network, interval) = (random_network(edit rng), 1 + rng.below(20))
+  (shape, tolerance) = (network.input_shape(), Tolerance { absolute: rng.float() / 100.0 })
+  (bytes, scaling) = (random_bytes(edit rng, shape), random_scaling(edit rng, shape))
+  expect check_bytes(network, bytes, scaling, tolerance, interval)
+    == check(network, halves(model_values(bytes, scaling, shape)), tolerance, interval)
+}
+
+test "a check refuses a scaling of other channels, and then the wrong number of bytes" {
+  network = Network.new(shape_of(3, 1, 2), [even_dense(6, 1)])
+  bytes = List.filled(each(0..8), u8(1))
+  for scaling in [narrow_scaling(), Scaling.new([], [])] {
+    expect check_bytes(network, bytes, scaling, Tolerance {}) fails :wrong_channel_count(3)
+  }
+
+  if bytes.size != 6 {
+    expect check_bytes(network, bytes, photo_scaling(), Tolerance {}) fails :wrong_byte_count(6)
+  }
+}

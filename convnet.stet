@@ -77,6 +77,7 @@ pub type ConversionError = conversion.ConversionError
 pub type Flaw = conversion.Flaw
 pub type ScalingError = scalings.ScalingError
 pub type ScalingFlaw = scalings.ScalingFlaw
+pub type ByteImageError = scalings.ByteImageError
 
 // Reads a network file. It only allocates in proportion to the file's size.
 pub fn load(bytes: [u8]) -> Network fails FormatError | Misfit | NoFinalDense {
@@ -135,4 +136,15 @@ pub fn check(
   }
 
   checking.check(network, image, tolerance, interval)
+}
+
+// Checks an image that's given as a camera's bytes. Both paths start from its values as halves.
+pub fn check_bytes(
+  network: Network,
+  bytes: [u8],
+  scaling: Scaling,
+  tolerance: Tolerance,
+  interval: Interval = inference.default_interval,
+) -> Report fails ByteImageError {
+  checking.check_bytes(network, bytes, scaling, tolerance, interval)
 }

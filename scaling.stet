@@ -1,5 +1,6 @@
 // Gives a camera's bytes the values that a network was trained on.
 import half { F16 }
+import ./shapes { Shape }
 
 // A mean and a deviation for each channel.
 pub type Scaling { pub readonly means: List<F32>, pub readonly deviations: List<F32> }
@@ -17,6 +18,19 @@ pub data ScalingError { channel: Size, flaw: ScalingFlaw }
 
 ScalingError is Shown {
   fn text(self) -> Text { "channel {@channel} can't be scaled: {@flaw.description}" }
+}
+
+// An image's bytes don't suit the network. The number is the one that the network takes.
+pub type ByteImageError = wrong_channel_count(Size) | wrong_byte_count(Size)
+
+ByteImageError is Shown {
+  fn text(self) -> Text {
+    match self {
+      :wrong_channel_count(count) =>
+        "the network takes a scaling of {count.with_noun("channel", "channels")}"
+      :wrong_byte_count(count) => "the network takes an image of {count.with_noun("byte", "bytes")}"
+    }
+  }
 }
 
 // The means and deviations are for bytes that have been divided by 255, as in training.
@@ -37,6 +51,31 @@ pub fn Scaling.value(self, channel: Size, byte: u8) -> F32 {
   require channel < @channels()
 
   scaled(byte, @means[channel], @deviations[channel])
+}
+
+// Fails unless this scaling and these bytes make an image of the given shape.
+internal fn Scaling.admit(self, bytes: [u8], shape: Shape) fails ByteImageError {
+  if @channels() != shape.channels { fail :wrong_channel_count(shape.channels) }
+  if bytes.size != shape.size() { fail :wrong_byte_count(shape.size()) }
+}
+
+// Writes an image's values, as halves or as singles. Its bytes have a pixel's channels together,
+// and its values have a channel's pixels together.
+internal simd fn Scaling.write<Stored: Plain>(
+  self,
+  bytes: [u8],
+  shape: Shape,
+  edit image: [Stored],
+  as_stored: fn(F32) -> Stored,
+) {
+  require @channels() == shape.channels, bytes.size == shape.size(), image.size == shape.size()
+
+  for channel in 0..shape.channels {
+    (mean, deviation) = (@means[channel], @deviations[channel])
+    for pixel, edit value in image.chunk(channel, shape.pixels()) {
+      value = as_stored(scaled(bytes[pixel * shape.channels + channel], mean, deviation))
+    }
+  }
 }
 
 // Multiplying by a reciprocal would round differently, so both divisions have to stay.

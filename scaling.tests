@@ -1,3 +1,6 @@
+import random
+import ./byte_helpers { model_values, random_scaling }
+
 // This is 2^-16.
 const tiny: F32 = 1.0 / 65_536.0
 
@@ -49,4 +52,17 @@ expect "{ScalingError { channel: 2, flaw: :deviation_too_low }}"
 test "no byte's value is infinite or a NaN under an accepted scaling" (mean: F32, deviation: F32) {
   scaling = Scaling.new([mean], [deviation]) catch _ { return }
   for byte in 0..256 { expect scaling.value(0, u8(byte)).abs() < 65_520.0 }
+}
+
+expect "{ByteImageError.wrong_channel_count(3)}" == "the network takes a scaling of 3 channels"
+expect "{ByteImageError.wrong_byte_count(1)}" == "the network takes an image of 1 byte"
+
+test "every byte in every channel is written with the model's bits" (seed: u64) {
+  var rng = random.new(seed)
+  shape = Shape { channels: 1 + rng.below(5), height: 8, width: 33 }
+  scaling = random_scaling(edit rng, shape)
+  bytes = List.filled_by(shape.size(), at => u8.wrap(at / shape.channels + at % shape.channels))
+  var image = List.filled(shape.size(), F32.nan())
+  scaling.write(bytes, shape, edit image, value => value)
+  expect image.map(F32.bits) == model_values(bytes, scaling, shape).map(F32.bits)
 }
