@@ -11,10 +11,11 @@ import ./multiply { Interval }
 import ./network { Network }
 import ./plain { singles_of }
 import ./reference { TrainedReference }
+import ./scaling { ByteImageError, Scaling }
 import ./trained { TrainedNetwork }
 
-// Give it each image with `add`, and read its `report` at any time. Only the claims have `images`,
-// which takes no memory.
+// Give it each image with `add` or `add_bytes`, and read its `report` at any time. Only the claims
+// have `images`, which takes no memory.
 pub type Audit {
   paths: Paths,
   pub readonly report: AuditReport,
@@ -67,6 +68,15 @@ pub fn Audit.add(edit self, image: [F32]) fails BufferError {
   found = @paths.measure(image)
   @report.record(found.layers, found.trained_winner, found.converted_winner)
   @images = proof_only(@images + [image])
+}
+
+// Adds the single-precision image that a camera's bytes stand for.
+pub fn Audit.add_bytes(edit self, bytes: [u8], scaling: Scaling) fails ByteImageError {
+  shape = @paths.network.input_shape()
+  scaling.admit(bytes, shape)
+  var image = List.filled(shape.size(), F32(0))
+  scaling.write(bytes, shape, edit image, value => value)
+  @add(image) catch _ { panic("the image has the network's size") }
 }
 
 // The converted network's layer `i` is compared with the trained one's layer `compared[i]`.

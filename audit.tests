@@ -1,5 +1,6 @@
 import random
 import ./audit_report { ChangedWinner, ImageOutput }
+import ./byte_helpers { model_values, photo_scaling, random_bytes, random_scaling }
 import ./checking { Output }
 import ./helpers { halves, shape_of, singles }
 import ./inference { Workspace }
@@ -244,4 +245,41 @@ test "an audit measures the scores of the converted network's run" (seed: u64) {
   largest = found.layers[found.layers.size - 1].largest
   expect largest.half.bits() == scores[largest.position.channel].to_f32().bits()
   expect found.converted_winner == model_winner(singles(scores))
+}
+
+test "an audit takes bytes beside singles, and its reference gets their values unrounded" {
+  var audit = Audit.new(on_row(2, [dense_of(2, 2, [1.0, 0.0, 0.0, 1.0])]), Tolerance {})
+  scaling = Scaling.new([0.0], [1.0])
+  audit.add([1.0, 0.0])
+  audit.add_bytes([255, 0], scaling)
+  before = audit.report
+  expect before.verdict == :passed and before.images == 2
+
+  expect audit.add_bytes([1, 2, 3], scaling) fails :wrong_byte_count(2)
+  expect audit.add_bytes(
+    List.filled(each(2, 3), u8(1)),
+    photo_scaling(),
+  ) fails :wrong_channel_count(1)
+  expect audit.report == before
+
+  audit.add_bytes([0, 51], scaling)
+  expect audit.report.verdict == :failed(0, score(2, 1, 0.199951171875, 0.2))
+  expect audit.report.changed_winners == []
+}
+
+test "bytes get the audit that their values get, in any mix with singles" (seed: u64) {
+  var rng = random.new(seed)
+  (trained, interval) = (random_trained(edit rng), 1 + rng.below(20))
+  (shape, tolerance) = (trained.input_shape(), Tolerance { absolute: rng.float() / 100.0 })
+  var mixed = Audit.new(trained, tolerance, interval)
+  var expected = Audit.new(trained, tolerance, interval)
+  for _ in 0..4 {
+    (bytes, scaling) = (random_bytes(edit rng, shape), random_scaling(edit rng, shape))
+    values = model_values(bytes, scaling, shape)
+    if rng.below(3) == 0 { mixed.add(values) } else { mixed.add_bytes(bytes, scaling) }
+    expected.add(values)
+    expect "{mixed.report}" == "{expected.report}"
+    expect mixed.report.layers.map(layer => layer.largest.map(bits_of))
+      == expected.report.layers.map(layer => layer.largest.map(bits_of))
+  }
 }
