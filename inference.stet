@@ -75,23 +75,48 @@ pub fn Workspace.run(
   if image.size != inputs { fail :wrong_image_size(inputs) }
   if not @fits(network) { fail :workspace_too_small }
 
+  stage = stage_at(network, 0)
+  size = network.shapes[stage.end].size()
+  stage.apply(network, image, edit @values[..size], edit @scratch, interval)
+  @run_from(network, stage.end, edit scores, interval)
+  proof network.goes_on_from(image, stage.end, network.layers.size, interval)
+}
+
+// Runs the layers from `first` on. Their input is at the start of `values`.
+fn Workspace.run_from(
+  edit self,
+  network: Network,
+  first: Size,
+  edit scores: [F16],
+  interval: Interval,
+) {
+  proved require 0 < first <= network.layers.size, network.shapes[first].size() <= @values.size
+  proved require @fits(network), has_room(network, first, buffer_sizes(network))
+  proved require scores.size == network.output_shape().size()
+
+  spec input = old @values[..network.shapes[first].size()]
+
+  claim never panics
+  claim terminates
+  claim @fits(network)
+  claim if arithmetic_holds() {
+    scores == network.plain_outputs(input, first, network.layers.size, interval)
+  }
+
   // `is_low` says whether the latest output is at the start of `values`.
-  var start: Size = 0, is_low = false
+  var start = first, is_low = true
   while start < network.layers.size {
     invariant has_room(network, start, buffer_sizes(network))
-    invariant start == 0 or network.shapes[start].size() <= @values.size
-    invariant (start > 0 or not is_low)
-      and if start > 0 and arithmetic_holds() {
-        size = network.shapes[start].size()
-        network.plain_outputs(image, 0, start, interval)
-          == if is_low { @values[..size] } else { @values[@values.size - size..] }
-      }
+    invariant first <= start and network.shapes[start].size() <= @values.size
+    invariant if arithmetic_holds() {
+      size = network.shapes[start].size()
+      network.plain_outputs(input, first, start, interval)
+        == if is_low { @values[..size] } else { @values[@values.size - size..] }
+    }
 
     stage = stage_at(network, start)
     (from, to) = (network.shapes[start].size(), network.shapes[stage.end].size())
-    if start == 0 {
-      stage.apply(network, image, edit @values[..to], edit @scratch, interval)
-    } else if is_low {
+    if is_low {
       split = @values.size - to
       stage.apply(network, @values[..split][..from], edit @values[split..], edit @scratch, interval)
     } else {
@@ -99,10 +124,10 @@ pub fn Workspace.run(
       stage.apply(network, @values[split..], edit @values[..split][..to], edit @scratch, interval)
     }
 
-    proof network.goes_on_from(image, start, stage.end, interval)
     (start, is_low) = (stage.end, not is_low)
   }
 
+  outputs = network.output_shape().size()
   scores.copy_from(if is_low { @values[..outputs] } else { @values[@values.size - outputs..] })
 }
 
