@@ -57,6 +57,7 @@ pub type Position = shapes.Position
 
 // Taking an image as a camera's bytes.
 pub type Scaling = scalings.Scaling
+pub type ImageKind = inference.ImageKind
 
 // Auditing a conversion.
 pub type Audit = audit.Audit
@@ -116,10 +117,10 @@ pub fn convert(trained: TrainedNetwork) -> Conversion fails ConversionError {
 
 // The memory that `Workspace.new` would allocate. A small file can describe a huge image, so look
 // at this first if you don't trust the network.
-pub fn workspace_bytes(network: Network) -> Int {
+pub fn workspace_bytes(network: Network, kind: ImageKind = :halves) -> Int {
   claim same as inference.workspace_bytes
 
-  inference.workspace_bytes(network)
+  inference.workspace_bytes(network, kind)
 }
 
 // Runs the network in half and in single precision, and compares every layer's outputs. Each path

@@ -4,13 +4,17 @@ import ./arithmetic { arithmetic_holds }
 import ./convolution { Scratch, ScratchSize }
 import ./multiply { Interval }
 import ./network { Network }
+import ./scaling { ByteImageError, Scaling }
 import ./stages { scratch_size, stage_at }
 
 pub const default_interval = 16
 
 // Work buffers for one image at a time. A stage reads its input from one end of `values`, and
-// writes its output to the other. The first one reads the caller's image.
+// writes its output to the other. The first one reads the caller's image, if that's in halves.
 pub type Workspace { values: List<F16>, scratch: Scratch }
+
+// How images are given. Bytes need room for their values, so a workspace for them serves both.
+pub type ImageKind = halves | bytes
 
 // A buffer doesn't suit the network. The number is the size that it should have.
 pub type BufferError = wrong_image_size(Size) | wrong_scores_size(Size) | workspace_too_small
@@ -25,25 +29,25 @@ BufferError is Shown {
   }
 }
 
-pub fn Workspace.new(network: Network) -> Workspace {
-  claim result.fits(network)
+pub fn Workspace.new(network: Network, kind: ImageKind = :halves) -> Workspace {
+  claim result.fits(network, kind)
 
-  sizes = buffer_sizes(network)
+  sizes = buffer_sizes(network, kind)
   Workspace {
     values: List.filled(sizes.values, F16.from_bits(0)),
     scratch: Scratch.new(sizes.scratch),
   }
 }
 
-pub fn workspace_bytes(network: Network) -> Int {
-  sizes = buffer_sizes(network)
+pub fn workspace_bytes(network: Network, kind: ImageKind) -> Int {
+  sizes = buffer_sizes(network, kind)
   2 * sizes.values + sizes.scratch.bytes()
 }
 
 // Whether the buffers are large enough for the network, which needn't be the one they were made
 // for.
-pub fn Workspace.fits(self, network: Network) -> Bool {
-  sizes = buffer_sizes(network)
+pub fn Workspace.fits(self, network: Network, kind: ImageKind = :halves) -> Bool {
+  sizes = buffer_sizes(network, kind)
   @values.size >= sizes.values and @scratch.fits(sizes.scratch)
 }
 
@@ -82,6 +86,27 @@ pub fn Workspace.run(
   proof network.goes_on_from(image, stage.end, network.layers.size, interval)
 }
 
+// The same for an image that's given as a camera's bytes. Make the workspace with `:bytes`.
+pub fn Workspace.run_bytes(
+  edit self,
+  network: Network,
+  bytes: [u8],
+  scaling: Scaling,
+  edit scores: [F16],
+  interval: Interval = default_interval,
+) fails ByteImageError | BufferError {
+  (shape, outputs) = (network.input_shape(), network.output_shape().size())
+  scaling.admit(bytes, shape)
+  if scores.size != outputs { fail BufferError.wrong_scores_size(outputs) }
+  if not @fits(network, :bytes) {
+    if @fits(network) { fail ByteImageError.no_room_for_values }
+    fail BufferError.workspace_too_small
+  }
+
+  scaling.write(bytes, shape, edit @values[..shape.size()], F16.from_f32)
+  @run_from(network, 0, edit scores, interval)
+}
+
 // Runs the layers from `first` on. Their input is at the start of `values`.
 fn Workspace.run_from(
   edit self,
@@ -90,15 +115,17 @@ fn Workspace.run_from(
   edit scores: [F16],
   interval: Interval,
 ) {
-  proved require 0 < first <= network.layers.size, network.shapes[first].size() <= @values.size
-  proved require @fits(network), has_room(network, first, buffer_sizes(network))
+  spec kind = if first == 0 { ImageKind.bytes } else { ImageKind.halves }
+
+  proved require first <= network.layers.size, network.shapes[first].size() <= @values.size
+  proved require @fits(network, kind), has_room(network, first, kind, buffer_sizes(network, kind))
   proved require scores.size == network.output_shape().size()
 
   spec input = old @values[..network.shapes[first].size()]
 
   claim never panics
   claim terminates
-  claim @fits(network)
+  claim @values.size == old @values.size and @scratch.has_sizes_of(old @scratch)
   claim if arithmetic_holds() {
     scores == network.plain_outputs(input, first, network.layers.size, interval)
   }
@@ -106,7 +133,7 @@ fn Workspace.run_from(
   // `is_low` says whether the latest output is at the start of `values`.
   var start = first, is_low = true
   while start < network.layers.size {
-    invariant has_room(network, start, buffer_sizes(network))
+    invariant has_room(network, start, kind, buffer_sizes(network, kind))
     invariant first <= start and network.shapes[start].size() <= @values.size
     invariant if arithmetic_holds() {
       size = network.shapes[start].size()
@@ -133,19 +160,21 @@ fn Workspace.run_from(
 
 data BufferSizes { values: Size = 0, scratch: ScratchSize = ScratchSize {} }
 
-fn buffer_sizes(network: Network) -> BufferSizes {
+fn buffer_sizes(network: Network, kind: ImageKind) -> BufferSizes {
   claim never panics
   claim terminates
-  claim has_room(network, 0, result)
+  claim has_room(network, 0, kind, result)
 
   var sizes = BufferSizes {}, start: Size = 0
   while start < network.layers.size {
     invariant every larger: BufferSizes {
-      if larger.covers(sizes) and has_room(network, start, larger) { has_room(network, 0, larger) }
+      if larger.covers(sizes) and has_room(network, start, kind, larger) {
+        has_room(network, 0, kind, larger)
+      }
     }
 
     (end, scratch) = (stage_at(network, start).end, scratch_size(network.layers[start]))
-    input = if start == 0 { 0 } else { network.shapes[start].size() }
+    input = if start == 0 and kind is :halves { 0 } else { network.shapes[start].size() }
     sizes.values = max(sizes.values, input + network.shapes[end].size())
     sizes.scratch.columns = max(sizes.scratch.columns, scratch.columns)
     sizes.scratch.blocks = max(sizes.scratch.blocks, scratch.blocks)
@@ -162,12 +191,12 @@ spec fn BufferSizes.covers(self, other: BufferSizes) -> Bool {
 }
 
 // Whether buffers of these sizes are enough for each stage from layer `start` on.
-spec fn has_room(network: Network, start: Size, sizes: BufferSizes) -> Bool {
+spec fn has_room(network: Network, start: Size, kind: ImageKind, sizes: BufferSizes) -> Bool {
   decreases max(0, network.layers.size - start)
 
   if start >= network.layers.size { return true }
   (end, scratch) = (stage_at(network, start).end, scratch_size(network.layers[start]))
-  input = if start == 0 { 0 } else { network.shapes[start].size() }
+  input = if start == 0 and kind is :halves { 0 } else { network.shapes[start].size() }
   sizes.covers(BufferSizes { values: input + network.shapes[end].size(), scratch })
-    and has_room(network, end, sizes)
+    and has_room(network, end, kind, sizes)
 }

@@ -1,10 +1,13 @@
 import random
+import ./byte_helpers { model_values, narrow_scaling, photo_scaling, random_bytes, random_scaling }
+import ./convolution { Convolution }
+import ./dense { Dense }
 import ./helpers {
   Values, blank_convolution, even_dense, halves, random_image, random_network, shape_of, singles,
 }
 import ./layers { Layer }
 import ./model { Image, model_layer }
-import ./shapes { Window }
+import ./shapes { Shape, Window }
 import ./stages { relu }
 
 fn scores_of(
@@ -73,5 +76,113 @@ test "a workspace holds one stage's input and output, and a few tiles of columns
   network = Network.new(shape_of(1, 28, 28), layers)
   workspace = Workspace.new(network)
   expect workspace.values.size == 8 * 14 * 14 + 1 and workspace.scratch.columns.size == 9 * 8
-  expect workspace_bytes(network) == 2 * workspace.values.size + 9 * (8 * 64 + 32 + 1)
+  expect workspace_bytes(network, :halves) == 2 * workspace.values.size + 9 * (8 * 64 + 32 + 1)
+}
+
+// Its scores are its inputs, in order.
+fn echo(shape: Shape) -> Network {
+  size = shape.size()
+  weights = List.filled_by(size * size, at => if at / size == at % size { F32(1) } else { F32(0) })
+  biases = halves(List.filled(size, F32(0)))
+  Network.new(shape, [:dense(Dense.new(size, size, halves(weights), biases))])
+}
+
+fn byte_scores(network: Network, bytes: [u8], scaling: Scaling) -> List<F32> {
+  var workspace = Workspace.new(network, :bytes)
+  var scores = halves(List.filled(network.output_shape().size(), F32(9)))
+  workspace.run_bytes(network, bytes, scaling, edit scores)
+  singles(scores)
+}
+
+test "a camera's bytes are dealt out to their channels" {
+  scaling = Scaling.new([0.0, 0.0], [1.0 / 255.0, 1.0 / 255.0])
+  expect byte_scores(echo(shape_of(2, 2, 3)), [1, 2, 3, 4, 5, 6, 7, 8, 9, 10, 11, 12], scaling)
+    == [1.0, 3.0, 5.0, 7.0, 9.0, 11.0, 2.0, 4.0, 6.0, 8.0, 10.0, 12.0]
+}
+
+const photo_scores: [F32; 3] = [2.248046875, -2.03515625, 0.0081939697265625]
+
+test "each channel has its own mean and deviation" {
+  expect byte_scores(echo(shape_of(3, 1, 1)), [255, 0, 104], photo_scaling()) == photo_scores
+}
+
+test "each step of scaling is in single precision" {
+  expect byte_scores(echo(shape_of(1, 1, 2)), [51, 52], narrow_scaling()) == [0.0, 0.39208984375]
+}
+
+test "a convolution runs on bytes" {
+  mix = Convolution {
+    channels: 2,
+    filters: 1,
+    window: Window.square(1),
+    weights: halves([1.0, -2.0]),
+    biases: halves([0.0]),
+  }
+
+  network = Network.new(shape_of(2, 1, 2), [:convolution(mix), :relu, even_dense(2, 1)])
+  scaling = Scaling.new([0.5, 0.0], [0.5, 1.0])
+  expect byte_scores(network, [255, 0, 255, 51], scaling) == [1.599609375]
+}
+
+test "bytes that are refused change no score, and don't spoil the next image" {
+  (network, photo, narrow) = (echo(shape_of(3, 1, 1)), photo_scaling(), narrow_scaling())
+  var workspace = Workspace.new(network, :bytes), scores = halves([7.0, 8.0, 9.0])
+  expect workspace.run_bytes(network, [1, 2], photo, edit scores) fails :wrong_byte_count(3)
+  expect workspace.run_bytes(network, [1, 2, 3, 4], photo, edit scores) fails :wrong_byte_count(3)
+  expect workspace.run_bytes(network, [1], narrow, edit scores) fails :wrong_channel_count(3)
+  expect workspace.run_bytes(network, [1, 2, 3], narrow, edit scores) fails :wrong_channel_count(3)
+  expect workspace.run_bytes(network, [1, 2, 3], photo, edit scores[..2]) fails :wrong_scores_size(
+    3
+  )
+  expect workspace.run_bytes(network, [1], photo, edit scores[..2]) fails :wrong_byte_count(3)
+  expect singles(scores) == [7.0, 8.0, 9.0]
+
+  workspace.run_bytes(network, [255, 0, 104], photo, edit scores)
+  expect singles(scores) == photo_scores
+}
+
+test "bytes get their values' scores, whatever was in the workspace" (kind: Values, seed: u64) {
+  var rng = random.new(seed)
+  network = random_network(edit rng, kind)
+  var workspace = Workspace.new(network, :bytes)
+  workspace.values.fill(F16.from_f32(F32.nan()))
+  var scores = halves(List.filled(network.output_shape().size(), F32(9)))
+  for _ in 0..2 {
+    (shape, interval) = (network.input_shape(), 1 + rng.below(20))
+    (bytes, scaling) = (random_bytes(edit rng, shape), random_scaling(edit rng, shape))
+    workspace.run_bytes(network, bytes, scaling, edit scores, interval)
+    image = halves(model_values(bytes, scaling, shape))
+    expect scores == scores_of(edit workspace, network, image, interval)
+  }
+}
+
+test "only a workspace for bytes makes room for the image" {
+  network = Network.new(shape_of(3, 1, 2), [even_dense(6, 1)])
+  expect workspace_bytes(network, :halves) == 2 and workspace_bytes(network, :bytes) == 14
+  expect Workspace.new(network, :bytes).values.size == 7
+
+  var workspace = Workspace.new(network), scores = halves([9.0, 9.0, 9.0])
+  expect workspace.fits(network) and not workspace.fits(network, :bytes)
+  expect workspace.run_bytes(
+    network,
+    [0; 6],
+    photo_scaling(),
+    edit scores[..1],
+  ) fails :no_room_for_values
+  expect workspace.run_bytes(
+    echo(shape_of(3, 1, 1)),
+    [0; 3],
+    photo_scaling(),
+    edit scores,
+  ) fails :workspace_too_small
+  expect singles(scores) == [9.0, 9.0, 9.0]
+}
+
+test "an image's values share the room of the later stages" {
+  network = Network.new(shape_of(1, 1, 2), [even_dense(2, 8), even_dense(8, 3)])
+  expect workspace_bytes(network, :bytes) == workspace_bytes(network, :halves)
+
+  var workspace = Workspace.new(network), scores = halves([9.0, 9.0, 9.0])
+  workspace.run_bytes(network, [255, 255], Scaling.new([0.0], [1.0]), edit scores)
+  expect singles(scores) == [16.0, 16.0, 16.0]
 }

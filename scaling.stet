@@ -20,8 +20,9 @@ ScalingError is Shown {
   fn text(self) -> Text { "channel {@channel} can't be scaled: {@flaw.description}" }
 }
 
-// An image's bytes don't suit the network. The number is the one that the network takes.
-pub type ByteImageError = wrong_channel_count(Size) | wrong_byte_count(Size)
+// Why an image's bytes are refused. The number is the one that the network takes. Only a run can
+// have no room, in a workspace that was made for halves or for another network.
+pub type ByteImageError = wrong_channel_count(Size) | wrong_byte_count(Size) | no_room_for_values
 
 ByteImageError is Shown {
   fn text(self) -> Text {
@@ -29,6 +30,7 @@ ByteImageError is Shown {
       :wrong_channel_count(count) =>
         "the network takes a scaling of {count.with_noun("channel", "channels")}"
       :wrong_byte_count(count) => "the network takes an image of {count.with_noun("byte", "bytes")}"
+      :no_room_for_values => "the workspace wasn't made for this network's images as bytes"
     }
   }
 }
