@@ -5,6 +5,7 @@ import ./shapes { Shape }
 // A mean and a deviation for each channel.
 pub type Scaling { pub readonly means: List<F32>, pub readonly deviations: List<F32> }
   where deviations.size == means.size
+  claim every channel, mean in @means { can_scale(mean, @deviations[channel]) }
 
 // Why a channel can't be scaled.
 pub table ScalingFlaw | description: Str {
@@ -39,6 +40,11 @@ ByteImageError is Shown {
 pub fn Scaling.new(means: [F32], deviations: [F32]) -> Scaling fails ScalingError {
   require deviations.size == means.size
 
+  claim never panics
+  claim terminates
+  claim succeeds == every channel, mean in means { can_scale(mean, deviations[channel]) }
+  claim if succeeds { identical(result.means, means) and identical(result.deviations, deviations) }
+
   for channel, mean in means {
     if flaw_in(mean, deviations[channel]) is some(flaw) { fail ScalingError { channel, flaw } }
   }
@@ -52,11 +58,18 @@ pub fn Scaling.channels(self) -> Size { @means.size }
 pub fn Scaling.value(self, channel: Size, byte: u8) -> F32 {
   require channel < @channels()
 
-  scaled(byte, @means[channel], @deviations[channel])
+  claim identical(result, plain_value(byte, @means[channel], @deviations[channel]))
+  claim result.is_finite() and F16.from_f32(result).to_f32().is_finite()
+
+  value = scaled(byte, @means[channel], @deviations[channel])
+  proof stays_infinite(value)
+  value
 }
 
 // Fails unless this scaling and these bytes make an image of the given shape.
 internal fn Scaling.admit(self, bytes: [u8], shape: Shape) fails ByteImageError {
+  claim succeeds == @suits(bytes, shape)
+
   if @channels() != shape.channels { fail :wrong_channel_count(shape.channels) }
   if bytes.size != shape.size() { fail :wrong_byte_count(shape.size()) }
 }
@@ -68,14 +81,28 @@ internal simd fn Scaling.write<Stored: Plain>(
   bytes: [u8],
   shape: Shape,
   edit image: [Stored],
-  as_stored: fn(F32) -> Stored,
+  as_stored: pure fn(F32) -> Stored,
 ) {
   require @channels() == shape.channels, bytes.size == shape.size(), image.size == shape.size()
 
+  spec values = @plain_values(bytes, shape)
+
+  claim never panics
+  claim terminates
+  claim every at in 0..image.size { identical(image[at], as_stored(values[at])) }
+
   for channel in 0..shape.channels {
+    invariant every at in 0..channel * shape.pixels() { identical(image[at], as_stored(values[at])) }
+
     (mean, deviation) = (@means[channel], @deviations[channel])
-    for pixel, edit value in image.chunk(channel, shape.pixels()) {
-      value = as_stored(scaled(bytes[pixel * shape.channels + channel], mean, deviation))
+    for pixel in 0..shape.pixels() {
+      invariant every at in 0..channel * shape.pixels() + pixel {
+        identical(image[at], as_stored(values[at]))
+      }
+
+      proof @has_value(bytes, shape, channel, pixel)
+      value = scaled(bytes[pixel * shape.channels + channel], mean, deviation)
+      image[channel * shape.pixels() + pixel] = as_stored(value)
     }
   }
 }
@@ -86,6 +113,8 @@ inline fn scaled(byte: u8, mean: F32, deviation: F32) -> F32 {
 }
 
 fn flaw_in(mean: F32, deviation: F32) -> ScalingFlaw? {
+  claim (result is none) == can_scale(mean, deviation)
+
   if not mean.is_finite() or not deviation.is_finite() { return :not_finite }
   if deviation <= 0.0 { return :deviation_too_low }
   for byte in 0..256 {
@@ -94,4 +123,60 @@ fn flaw_in(mean: F32, deviation: F32) -> ScalingFlaw? {
   }
 
   none
+}
+
+spec fn plain_value(byte: u8, mean: F32, deviation: F32) -> F32 {
+  (F32(byte) / 255.0 - mean) / deviation
+}
+
+spec fn can_scale(mean: F32, deviation: F32) -> Bool {
+  mean.is_finite() and deviation.is_finite() and deviation > 0.0 and every byte in 0..256 {
+    F16.from_f32(plain_value(u8(byte), mean, deviation)).to_f32().is_finite()
+  }
+}
+
+pub spec fn Scaling.suits(self, bytes: [u8], shape: Shape) -> Bool {
+  @means.size == shape.channels and bytes.size == shape.size()
+}
+
+// The image that a camera's bytes stand for. They go row by row, with a pixel's channels together.
+pub spec fn Scaling.plain_values(self, bytes: [u8], shape: Shape) -> [F32] {
+  opaque
+
+  require @suits(bytes, shape)
+
+  claim result.size == shape.size()
+  claim every at in 0..shape.size() { identical(result[at], @value_at(bytes, shape, at)) }
+
+  range_list(0, shape.size()).map(at => @value_at(bytes, shape, at))
+}
+
+spec fn Scaling.value_at(self, bytes: [u8], shape: Shape, at: Int) -> F32 {
+  opaque
+
+  require @suits(bytes, shape), 0 <= at < shape.size()
+
+  proof shape.has_index(at)
+  (channel, row, column) = shape.place_of(at)
+  byte = bytes[(row * shape.width + column) * shape.channels + channel]
+  plain_value(byte, @means[channel], @deviations[channel])
+}
+
+proof fn Scaling.has_value(self, bytes: [u8], shape: Shape, channel: Int, pixel: Int) {
+  (at, from) = (channel * shape.pixels() + pixel, pixel * shape.channels + channel)
+
+  require @suits(bytes, shape), 0 <= channel < shape.channels, 0 <= pixel < shape.pixels()
+
+  claim 0 <= at < shape.size() and 0 <= from < shape.size()
+  claim identical(
+    @value_at(bytes, shape, at),
+    plain_value(bytes[from], @means[channel], @deviations[channel]),
+  ) by { unfold @value_at(bytes, shape, at) }
+
+  shape.has_place(channel, pixel / shape.width, pixel % shape.width)
+}
+
+// An infinity or a NaN doesn't round to a finite half.
+proof fn stays_infinite(value: F32) {
+  claim value.is_finite() or not F16.from_f32(value).to_f32().is_finite()
 }
