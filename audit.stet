@@ -9,7 +9,7 @@ import ./half_path { HalfPath }
 import ./inference { BufferError, default_interval }
 import ./multiply { Interval }
 import ./network { Network }
-import ./plain { singles_of }
+import ./plain { halves_of, singles_of }
 import ./reference { TrainedReference }
 import ./scaling { ByteImageError, Scaling }
 import ./trained { TrainedNetwork }
@@ -157,7 +157,7 @@ fn Paths.measure(self, image: [F32]) -> Measurement {
       path.outputs == @half_outputs(image, at) and @are_reports(layers, image)
     }
 
-    proof @network.goes_on_from(halves, at, at + 1, @interval)
+    proof @network.goes_on_from(halves, 0, at, at + 1, @interval)
     path.advance(@network, @interval)
     for index in next..last + 1 {
       invariant identical(@reference_outputs(image, index), some(singles))
@@ -264,14 +264,6 @@ spec fn Paths.half_outputs(self, image: [F32], count: Int) -> [F16] {
   require image.size == @network.input_shape().size(), 0 <= count <= @network.layers.size
 
   @network.plain_outputs(halves_of(image), 0, count, @interval)
-}
-
-spec fn halves_of(image: [F32]) -> [F16] {
-  opaque
-
-  claim result.size == image.size and every at, value in image { result[at] == F16.from_f32(value) }
-
-  image.map(value => F16.from_f32(value))
 }
 
 // The reference's outputs after `count` trained layers. They're none only if it runs out of memory.

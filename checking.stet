@@ -102,7 +102,7 @@ pub fn check(
         and are_reports(layers, network, image, tolerance, interval)
     }
 
-    proof network.goes_on_from(image, index, index + 1, interval)
+    proof network.goes_on_from(image, 0, index, index + 1, interval)
     path.advance(network, interval)
     singles = reference_step(network, index, singles) else panic("a layer always has outputs")
     layers.push(compare(path.outputs, singles, network.shapes[index + 1], tolerance))

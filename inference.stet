@@ -4,6 +4,7 @@ import ./arithmetic { arithmetic_holds }
 import ./convolution { Scratch, ScratchSize }
 import ./multiply { Interval }
 import ./network { Network }
+import ./plain { halves_of }
 import ./scaling { ByteImageError, Scaling }
 import ./stages { scratch_size, stage_at }
 
@@ -30,9 +31,9 @@ BufferError is Shown {
 }
 
 pub fn Workspace.new(network: Network, kind: ImageKind = :halves) -> Workspace {
-  claim result.fits(network, kind)
+  claim result.fits(network) and result.fits(network, kind)
 
-  sizes = buffer_sizes(network, kind)
+  sizes = sizes_for(network, kind)
   Workspace {
     values: List.filled(sizes.values, F16.from_bits(0)),
     scratch: Scratch.new(sizes.scratch),
@@ -40,14 +41,14 @@ pub fn Workspace.new(network: Network, kind: ImageKind = :halves) -> Workspace {
 }
 
 pub fn workspace_bytes(network: Network, kind: ImageKind) -> Int {
-  sizes = buffer_sizes(network, kind)
+  sizes = sizes_for(network, kind)
   2 * sizes.values + sizes.scratch.bytes()
 }
 
 // Whether the buffers are large enough for the network, which needn't be the one they were made
 // for.
 pub fn Workspace.fits(self, network: Network, kind: ImageKind = :halves) -> Bool {
-  sizes = buffer_sizes(network, kind)
+  sizes = sizes_for(network, kind)
   @values.size >= sizes.values and @scratch.fits(sizes.scratch)
 }
 
@@ -67,7 +68,9 @@ pub fn Workspace.run(
     == ((old self).fits(network)
       and image.size == network.input_shape().size()
       and scores.size == network.output_shape().size())
-  claim if (old self).fits(network) { @fits(network) }
+  claim every kind: ImageKind {
+    if (old self).fits(network, kind) { @fits(network, kind) }
+  }
 
   // The scores are those of the plain layers, so they don't depend on what was in the buffers.
   claim if succeeds and arithmetic_holds() {
@@ -83,7 +86,7 @@ pub fn Workspace.run(
   size = network.shapes[stage.end].size()
   stage.apply(network, image, edit @values[..size], edit @scratch, interval)
   @run_from(network, stage.end, edit scores, interval)
-  proof network.goes_on_from(image, stage.end, network.layers.size, interval)
+  proof network.goes_on_from(image, 0, stage.end, network.layers.size, interval)
 }
 
 // The same for an image that's given as a camera's bytes. Make the workspace with `:bytes`.
@@ -95,6 +98,26 @@ pub fn Workspace.run_bytes(
   edit scores: [F16],
   interval: Interval = default_interval,
 ) fails ByteImageError | BufferError {
+  claim never allocates
+  claim never frees
+  claim never panics
+  claim terminates
+  claim succeeds
+    == ((old self).fits(network, :bytes)
+      and scaling.suits(bytes, network.input_shape())
+      and scores.size == network.output_shape().size())
+  claim every kind: ImageKind {
+    if (old self).fits(network, kind) { @fits(network, kind) }
+  }
+
+  claim if fails { scores == old scores }
+
+  // These are the scores that `run` gives for the bytes' values, as halves.
+  claim if succeeds and arithmetic_holds() {
+    image = halves_of(scaling.plain_values(bytes, network.input_shape()))
+    scores == network.plain_outputs(image, 0, network.layers.size, interval)
+  }
+
   (shape, outputs) = (network.input_shape(), network.output_shape().size())
   scaling.admit(bytes, shape)
   if scores.size != outputs { fail BufferError.wrong_scores_size(outputs) }
@@ -104,6 +127,7 @@ pub fn Workspace.run_bytes(
   }
 
   scaling.write(bytes, shape, edit @values[..shape.size()], F16.from_f32)
+  prove @values[..shape.size()] == halves_of(scaling.plain_values(bytes, shape))
   @run_from(network, 0, edit scores, interval)
 }
 
@@ -115,10 +139,9 @@ fn Workspace.run_from(
   edit scores: [F16],
   interval: Interval,
 ) {
-  spec kind = if first == 0 { ImageKind.bytes } else { ImageKind.halves }
-
   proved require first <= network.layers.size, network.shapes[first].size() <= @values.size
-  proved require @fits(network, kind), has_room(network, first, kind, buffer_sizes(network, kind))
+  proved require @fits(network), first > 0 or @fits(network, :bytes)
+  proved require has_room(network, first, buffer_sizes(network))
   proved require scores.size == network.output_shape().size()
 
   spec input = old @values[..network.shapes[first].size()]
@@ -133,7 +156,7 @@ fn Workspace.run_from(
   // `is_low` says whether the latest output is at the start of `values`.
   var start = first, is_low = true
   while start < network.layers.size {
-    invariant has_room(network, start, kind, buffer_sizes(network, kind))
+    invariant has_room(network, start, buffer_sizes(network))
     invariant first <= start and network.shapes[start].size() <= @values.size
     invariant if arithmetic_holds() {
       size = network.shapes[start].size()
@@ -151,6 +174,7 @@ fn Workspace.run_from(
       stage.apply(network, @values[split..], edit @values[..split][..to], edit @scratch, interval)
     }
 
+    proof network.goes_on_from(input, first, start, stage.end, interval)
     (start, is_low) = (stage.end, not is_low)
   }
 
@@ -160,21 +184,33 @@ fn Workspace.run_from(
 
 data BufferSizes { values: Size = 0, scratch: ScratchSize = ScratchSize {} }
 
-fn buffer_sizes(network: Network, kind: ImageKind) -> BufferSizes {
+fn sizes_for(network: Network, kind: ImageKind) -> BufferSizes {
+  var sizes = buffer_sizes(network)
+  if kind is :bytes {
+    sizes.values = max(sizes.values, first_stage_values(network))
+  }
+
+  sizes
+}
+
+// The room that the first stage needs, if its input is in the workspace too.
+fn first_stage_values(network: Network) -> Size {
+  network.input_shape().size() + network.shapes[stage_at(network, 0).end].size()
+}
+
+fn buffer_sizes(network: Network) -> BufferSizes {
   claim never panics
   claim terminates
-  claim has_room(network, 0, kind, result)
+  claim has_room(network, 0, result)
 
   var sizes = BufferSizes {}, start: Size = 0
   while start < network.layers.size {
     invariant every larger: BufferSizes {
-      if larger.covers(sizes) and has_room(network, start, kind, larger) {
-        has_room(network, 0, kind, larger)
-      }
+      if larger.covers(sizes) and has_room(network, start, larger) { has_room(network, 0, larger) }
     }
 
     (end, scratch) = (stage_at(network, start).end, scratch_size(network.layers[start]))
-    input = if start == 0 and kind is :halves { 0 } else { network.shapes[start].size() }
+    input = if start == 0 { 0 } else { network.shapes[start].size() }
     sizes.values = max(sizes.values, input + network.shapes[end].size())
     sizes.scratch.columns = max(sizes.scratch.columns, scratch.columns)
     sizes.scratch.blocks = max(sizes.scratch.blocks, scratch.blocks)
@@ -191,12 +227,12 @@ spec fn BufferSizes.covers(self, other: BufferSizes) -> Bool {
 }
 
 // Whether buffers of these sizes are enough for each stage from layer `start` on.
-spec fn has_room(network: Network, start: Size, kind: ImageKind, sizes: BufferSizes) -> Bool {
+spec fn has_room(network: Network, start: Size, sizes: BufferSizes) -> Bool {
   decreases max(0, network.layers.size - start)
 
   if start >= network.layers.size { return true }
   (end, scratch) = (stage_at(network, start).end, scratch_size(network.layers[start]))
-  input = if start == 0 and kind is :halves { 0 } else { network.shapes[start].size() }
+  input = if start == 0 { 0 } else { network.shapes[start].size() }
   sizes.covers(BufferSizes { values: input + network.shapes[end].size(), scratch })
-    and has_room(network, end, kind, sizes)
+    and has_room(network, end, sizes)
 }

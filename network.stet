@@ -94,14 +94,22 @@ pub spec fn Network.plain_outputs(
   plain_layer(@layers[end - 1], before, @shapes[end - 1], @shapes[end], interval)
 }
 
-pub proof fn Network.goes_on_from(self, image: [F16], start: Int, end: Int, interval: Interval) {
-  require 0 <= start <= end <= @layers.size, image.size == @shapes[0].size()
+// `input` is that of layer `first`.
+pub proof fn Network.goes_on_from(
+  self,
+  input: [F16],
+  first: Int,
+  start: Int,
+  end: Int,
+  interval: Interval,
+) {
+  require 0 <= first <= start <= end <= @layers.size, input.size == @shapes[first].size()
   decreases end - start
 
-  claim @plain_outputs(@plain_outputs(image, 0, start, interval), start, end, interval)
-    == @plain_outputs(image, 0, end, interval)
+  claim @plain_outputs(@plain_outputs(input, first, start, interval), start, end, interval)
+    == @plain_outputs(input, first, end, interval)
 
-  if end > start { @goes_on_from(image, start, end - 1, interval) }
+  if end > start { @goes_on_from(input, first, start, end - 1, interval) }
 }
 
 // The shape that comes out of the first `count` layers, or none if they don't chain.

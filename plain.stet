@@ -81,6 +81,14 @@ pub spec fn singles_of(halves: [F16]) -> [F32] {
   halves.map(half => half.to_f32())
 }
 
+pub spec fn halves_of(image: [F32]) -> [F16] {
+  opaque
+
+  claim result.size == image.size and every at, value in image { result[at] == F16.from_f32(value) }
+
+  image.map(value => F16.from_f32(value))
+}
+
 // A value of an image that's surrounded by zeros.
 pub spec fn padded_value(image: [F16], shape: Shape, channel: Int, y: Int, x: Int) -> F32 {
   if y < 0 or y >= shape.height or x < 0 or x >= shape.width { return 0.0 }

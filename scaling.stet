@@ -43,7 +43,9 @@ pub fn Scaling.new(means: [F32], deviations: [F32]) -> Scaling fails ScalingErro
   claim never panics
   claim terminates
   claim succeeds == every channel, mean in means { can_scale(mean, deviations[channel]) }
-  claim if succeeds { identical(result.means, means) and identical(result.deviations, deviations) }
+  claim if succeeds {
+    identical(result.means, means) and identical(result.deviations, deviations)
+  }
 
   for channel, mean in means {
     if flaw_in(mean, deviations[channel]) is some(flaw) { fail ScalingError { channel, flaw } }
@@ -92,7 +94,9 @@ internal simd fn Scaling.write<Stored: Plain>(
   claim every at in 0..image.size { identical(image[at], as_stored(values[at])) }
 
   for channel in 0..shape.channels {
-    invariant every at in 0..channel * shape.pixels() { identical(image[at], as_stored(values[at])) }
+    invariant every at in 0..channel * shape.pixels() {
+      identical(image[at], as_stored(values[at]))
+    }
 
     (mean, deviation) = (@means[channel], @deviations[channel])
     for pixel in 0..shape.pixels() {
@@ -157,6 +161,7 @@ spec fn Scaling.value_at(self, bytes: [u8], shape: Shape, at: Int) -> F32 {
   require @suits(bytes, shape), 0 <= at < shape.size()
 
   proof shape.has_index(at)
+
   (channel, row, column) = shape.place_of(at)
   byte = bytes[(row * shape.width + column) * shape.channels + channel]
   plain_value(byte, @means[channel], @deviations[channel])
@@ -171,7 +176,9 @@ proof fn Scaling.has_value(self, bytes: [u8], shape: Shape, channel: Int, pixel:
   claim identical(
     @value_at(bytes, shape, at),
     plain_value(bytes[from], @means[channel], @deviations[channel]),
-  ) by { unfold @value_at(bytes, shape, at) }
+  ) by {
+    unfold @value_at(bytes, shape, at)
+  }
 
   shape.has_place(channel, pixel / shape.width, pixel % shape.width)
 }
