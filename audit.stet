@@ -72,6 +72,16 @@ pub fn Audit.add(edit self, image: [F32]) fails BufferError {
 
 // Adds the single-precision image that a camera's bytes stand for.
 pub fn Audit.add_bytes(edit self, bytes: [u8], scaling: Scaling) fails ByteImageError {
+  spec input = (old @paths).reference.trained.input_shape()
+
+  claim succeeds == scaling.suits(bytes, input)
+  claim identical(@paths, old @paths)
+  claim if succeeds {
+    identical(@images, old @images + [scaling.plain_values(bytes, input)])
+  } else {
+    identical(self, old self)
+  }
+
   shape = @paths.network.input_shape()
   scaling.admit(bytes, shape)
   var image = List.filled(shape.size(), F32(0))

@@ -5,7 +5,7 @@ import ./half_path { HalfPath }
 import ./inference { BufferError, default_interval }
 import ./multiply { Interval }
 import ./network { Network }
-import ./plain { singles_of }
+import ./plain { halves_of, singles_of }
 import ./reference
 import ./scaling { ByteImageError, Scaling }
 import ./shapes { Position, Shape }
@@ -118,10 +118,17 @@ pub fn check_bytes(
   tolerance: Tolerance,
   interval: Interval = default_interval,
 ) -> Report fails ByteImageError {
+  claim succeeds == scaling.suits(bytes, network.input_shape())
+  claim if succeeds {
+    values = halves_of(scaling.plain_values(bytes, network.input_shape()))
+    identical(result, check(network, values, tolerance, interval))
+  }
+
   shape = network.input_shape()
   scaling.admit(bytes, shape)
   var image = List.filled(shape.size(), F16.from_bits(0))
   scaling.write(bytes, shape, edit image, F16.from_f32)
+  prove image == halves_of(scaling.plain_values(bytes, shape))
   check(network, image, tolerance, interval) catch _ { panic("the image has the network's size") }
 }
 

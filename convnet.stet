@@ -16,6 +16,7 @@ import ./inference
 import ./layers
 import ./multiply
 import ./network as networks
+import ./plain { halves_of }
 import ./pooling
 import ./scaling as scalings
 import ./shapes
@@ -147,5 +148,11 @@ pub fn check_bytes(
   tolerance: Tolerance,
   interval: Interval = inference.default_interval,
 ) -> Report fails ByteImageError {
+  claim succeeds == scaling.suits(bytes, network.input_shape())
+  claim if succeeds {
+    values = halves_of(scaling.plain_values(bytes, network.input_shape()))
+    identical(result, checking.check(network, values, tolerance, interval))
+  }
+
   checking.check_bytes(network, bytes, scaling, tolerance, interval)
 }
