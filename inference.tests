@@ -110,6 +110,11 @@ test "each step of scaling is in single precision" {
   expect byte_scores(echo(shape_of(1, 1, 2)), [51, 52], narrow_scaling()) == [0.0, 0.39208984375]
 }
 
+test "a value that's halfway between two halves goes to the even one" {
+  scaling = Scaling.new([-2048.0, -2050.0], [1.0, 1.0])
+  expect byte_scores(echo(shape_of(2, 1, 1)), [255, 255], scaling) == [2048.0, 2052.0]
+}
+
 test "a convolution runs on bytes" {
   mix = Convolution {
     channels: 2,

@@ -1,5 +1,5 @@
 // Times networks of three sizes with random weights, and says how far they drift.
-import convnet { Network, Shape, Tolerance, Window, Workspace }
+import convnet { Network, Scaling, Shape, Tolerance, Window, Workspace }
 import half { F16 }
 import random
 import ./networks { Step, network_of, random_halves }
@@ -34,6 +34,34 @@ fn measure(input: Shape, filter_counts: [Int], runs: Int) {
   if report.verdict != :passed(scores) { panic("the check didn't confirm the run:\n{report}") }
   drift = report.layers[report.layers.size - 1].largest.difference()
   Console.print("  the scores are off by at most {drift.to_fixed(4)}")
+  measure_bytes(edit rng, network, runs)
+}
+
+// Times runs on bytes and on their halves in turn, as an image's values affect its time.
+fn measure_bytes(edit rng: random.Rng, network: Network, runs: Int) {
+  input = network.input_shape()
+  (means, deviations) =
+    (List.filled(input.channels, F32(0.45)), List.filled(input.channels, F32(0.225)))
+  (scaling, bytes) =
+    (Scaling.new(means, deviations), List.filled_by(input.size(), _ => u8(rng.below(256))))
+  image = List.filled_by(input.size(), at => {
+    (channel, pixel) = (at / input.pixels(), at % input.pixels())
+    F16.from_f32(scaling.value(channel, bytes[pixel * input.channels + channel]))
+  })
+
+  var workspace = Workspace.new(network, :bytes), on_halves = 0s, on_bytes = 0s
+  var scores = List.filled(10, F16.from_f32(0.0)), expected = List.filled(10, F16.from_f32(0.0))
+  for _ in 0..runs {
+    start = Clock.monotonic()
+    workspace.run(network, image, edit expected)
+    ran = Clock.monotonic()
+    workspace.run_bytes(network, bytes, scaling, edit scores)
+    (on_halves, on_bytes) = (on_halves + (ran - start), on_bytes + (Clock.monotonic() - ran))
+  }
+
+  if scores != expected { panic("the bytes didn't get their values' scores") }
+  Console.print("  {on_bytes / runs} to run on bytes, and {on_halves / runs} on their halves")
+  Console.print("  workspace for bytes {convnet.workspace_bytes(network, :bytes)} bytes")
 }
 
 fn main() {

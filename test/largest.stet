@@ -1,5 +1,8 @@
-// Takes each of the format's 16-bit sizes to its limit, through a file, a check and a run.
-import convnet { Axis, Convolution, Dense, Layer, Network, Shape, Tolerance, Window, Workspace }
+// Takes each of the format's 16-bit sizes to its limit, through a file, a check and a run, on
+// halves and on bytes.
+import convnet {
+  Axis, Convolution, Dense, Layer, Network, Scaling, Shape, Tolerance, Window, Workspace,
+}
 import half { F16 }
 
 const most = 65_535
@@ -24,6 +27,15 @@ fn expect_score(name: Str, input: Shape, layers: List<Layer>, expected: F32) {
   var workspace = Workspace.new(network), ran = filled(scores.size, 0.0)
   workspace.run(network, filled(input.size(), 1.0), edit ran)
   if ran != scores { panic("{name}: a run got {ran[0]}") }
+
+  // The byte 255 has the value 1.
+  scaling = Scaling.new(List.filled(input.channels, F32(0)), List.filled(input.channels, F32(1)))
+  bytes = List.filled(input.size(), u8(255))
+  (workspace, ran) = (Workspace.new(network, :bytes), filled(scores.size, 0.0))
+  workspace.run_bytes(network, bytes, scaling, edit ran)
+  if ran != scores { panic("{name}: a run on bytes got {ran[0]}") }
+  of_bytes = convnet.check_bytes(network, bytes, scaling, Tolerance { relative: 0.001 })
+  if of_bytes != report { panic("{name}, as bytes:\n{of_bytes}") }
 }
 
 fn main() {

@@ -1,8 +1,8 @@
 // Takes each of a trained file's 16-bit sizes to its limit, through a file, converting and an
 // audit.
 import convnet {
-  Audit, Axis, Normalization, Shape, Tolerance, TrainedConvolution, TrainedDense, TrainedLayer,
-  TrainedNetwork, Window, Workspace,
+  Audit, Axis, Normalization, Scaling, Shape, Tolerance, TrainedConvolution, TrainedDense,
+  TrainedLayer, TrainedNetwork, Window, Workspace,
 }
 import half { F16 }
 
@@ -45,6 +45,8 @@ fn expect_score(name: Str, input: Shape, layers: List<TrainedLayer>, expected: F
 
   var audit = Audit.new(trained, Tolerance { relative: 0.001 })
   audit.add(filled(input.size(), 1.0))
+  scaling = Scaling.new(filled(input.channels, 0.0), filled(input.channels, 1.0))
+  audit.add_bytes(List.filled(input.size(), u8(255)), scaling)
   if audit.report.verdict != :passed { panic("{name}:\n{audit.report}") }
 
   network = convnet.convert(trained).network
@@ -52,6 +54,11 @@ fn expect_score(name: Str, input: Shape, layers: List<TrainedLayer>, expected: F
   var scores = List.filled(network.output_shape().size(), F16.from_f32(0.0))
   workspace.run(network, List.filled(input.size(), F16.from_f32(1.0)), edit scores)
   if scores.any(score => score != F16.from_f32(expected)) { panic("{name}: got {scores[0]}") }
+}
+
+fn takes_one_byte(edit audit: Audit) -> Bool {
+  audit.add_bytes([1], Scaling.new([0.0], [1.0])) catch :wrong_byte_count(_) { return false }
+  true
 }
 
 fn main() {
@@ -82,6 +89,7 @@ fn main() {
   whole: TrainedLayer = :pool(:average, Window.square(most))
   huge = TrainedNetwork.new(Shape { channels: 1, height: most, width: most }, [whole, dense(1, 1)])
   var audit = Audit.new(convnet.load_trained(convnet.encode_trained(huge)), Tolerance {})
+  if takes_one_byte(edit audit) { panic("an image of one byte was accepted") }
   audit.add([1.0]) catch :wrong_image_size(_) { return }
   panic("an image of one value was accepted")
 }
