@@ -3,6 +3,7 @@ Runs small convolutional networks, such as digit or defect classifiers, with hal
 activations. It has convolutions with padding and stride, ReLU, max and average pooling, and dense
 layers. A checking mode runs the network in single precision too, and shows which layer loses
 accuracy. It also converts a network that was trained in single precision, and audits what that lost.
+An image can be given as halves, or as a camera's bytes.
 
 ## Using it
 Add the package with `stet add DIR local/convnet`, where DIR is this folder. Your program's first
@@ -47,7 +48,7 @@ fn main() {
 demo/main.stet is a scratch detector that uses every kind of layer. Build it with
 `stet build demo/main.stet -o tmp/demo`.
 
-- **Images** are stored by channel, then row, then column.
+- **Images** in halves or singles are stored by channel, then row, then column.
 - **The interval** is an optional last argument of `run` and `check`, and is 16 unless you pass one.
   That many products are added in half precision before their sum moves to a single-precision
   total. A shorter one drifts less, and is less likely to pass 65,504 and become infinite.
@@ -64,6 +65,52 @@ demo/main.stet is a scratch detector that uses every kind of layer. Build it wit
 - **If you don't trust a file,** look at `network.input_shape()` as well as `workspace_bytes`, which
   leaves out the image. A file of 46 bytes can ask for a 26 GB image and an 8-byte workspace. Neither
   number limits the time that pooling with a large window takes.
+
+## Running on a camera's bytes
+Cameras and image decoders give bytes row by row from the top, each row from the left, with a pixel's
+channels together. Hand them over as they are, with the means and deviations that you trained with.
+
+```stet
+import half { F16 }
+import local/convnet { Dense, Network, Scaling, Shape, Tolerance, Workspace }
+
+fn halves(numbers: [F32]) -> List<F16> { numbers.map(number => F16.from_f32(number)) }
+
+fn main() {
+  // This network's score is how much redder the left pixel is than the right one.
+  redder = Dense.new(6, 1, halves([1.0, -1.0, 0.0, 0.0, 0.0, 0.0]), halves([0.0]))
+  network = Network.new(Shape { channels: 3, height: 1, width: 2 }, [:dense(redder)])
+
+  // Make the scaling and the buffers once. With `:bytes`, a workspace has room for an image's values.
+  scaling = Scaling.new(means: [0.485, 0.456, 0.406], deviations: [0.229, 0.224, 0.225])
+  Console.print("the workspace takes {convnet.workspace_bytes(network, :bytes)} bytes")  // 14
+  var workspace = Workspace.new(network, :bytes)
+  var scores = List.filled(network.output_shape().size(), F16.from_f32(0.0))
+
+  // A red pixel, and then a blue one.
+  frame: List<u8> = [255, 0, 0, 0, 0, 255]
+  workspace.run_bytes(network, frame, scaling, edit scores)
+  Console.print("{scores}")  // [4.3671875]
+
+  report = convnet.check_bytes(network, frame, scaling, Tolerance { relative: 0.01 })
+  Console.print("{report}")
+}
+```
+
+- **A byte's value** is `(byte / 255 - mean) / deviation`, with each step in single precision.
+  `scaling.value(channel, byte)` gives it. A run and a check round it to the nearest half, with ties to
+  even. `audit.add_bytes(frame, scaling)` takes the unrounded values as an image, and one audit can
+  have both kinds. `run_bytes` and `check_bytes` take an interval too.
+- **A scaling is refused** if a mean or a deviation isn't finite, if a deviation isn't above zero, or
+  if any byte's value would round to an infinite half. The error names the first such channel.
+- **An image is refused** if the scaling doesn't have the network's channels, or else if it has the
+  wrong number of bytes. The error gives the right number, and no score or audit changes.
+- **Files don't hold a scaling,** so keep its numbers with your network.
+- **Memory.** `workspace_bytes(network, :bytes)` gives the workspace's size. It's at most 2 bytes more
+  for each of the image's bytes than one for halves, and often less, since later layers reuse that
+  room. Besides that, a run needs your own bytes and scores, its stack, and a scaling's 8 bytes for
+  each channel. A workspace for bytes runs halves too. One for halves may have no room for bytes,
+  which `fits(network, :bytes)` tells you.
 
 ## Converting a trained network
 A trained network has the same layers in single precision, and batch normalizations. Convert it, audit
@@ -194,6 +241,8 @@ for one core of a 2 GHz Xeon. bench/load.stet times a caller with three other ne
 | 3x32x32 | 16, 32, 64 | 87 KB | 0.22 ms | 0.49 ms |
 | 3x224x224 | 16, 32, 64, 64 | 750 KB | 13 ms | 28 ms |
 
+A run on bytes takes about as long as one on their halves.
+
 bench/audit.stet times an audit. An image takes as long as a check, or half as long again if a large
 dense layer is most of the work.
 
@@ -227,6 +276,14 @@ These rest on nothing else:
   folded value. The counts of lost weights are right.
 - An audit refuses an image exactly when it has the wrong size, and that changes nothing. It counts
   the others, doesn't pass with none, and has just the layers that no normalization follows.
+- A scaling is refused exactly when it has one of the faults above. Otherwise every byte's value is
+  the formula's, and is finite both as a single and as a half.
+- A run, a check and an audit refuse bytes exactly when their number or the scaling's channels are
+  wrong, or a run's buffer is. That changes no score and no audit.
+- `run_bytes` never panics, allocates or frees, and it ends. A workspace that was made for bytes has
+  room for both kinds of image.
+- `check_bytes` gives the report that `check` gives for the bytes' values, reordered and rounded by
+  `F16.from_f32`.
 
 These rest on the facts about half floats that the next section lists:
 - The paired loops of a convolution and of a dense layer have the bits of a plain loop with one
@@ -241,6 +298,8 @@ These rest on the facts about half floats that the next section lists:
 - An audit compares the converted network's plain outputs, which end with the scores that `run`
   gives, with the reference's. It passes exactly when it has an image, and every compared output of
   every image is within the tolerance. It finds each image's winners from those scores.
+- `run_bytes` gives the scores that `run` gives for the bytes' values as halves. In deciding whether
+  it passes, an audit counts bytes as the image of their unrounded values.
 
 ## Where the proofs stop
 The prover can't follow a rounding that has to be exact. So these facts aren't proved, and the claims
@@ -261,20 +320,25 @@ They're tried case by case instead.
 ## What's only tested
 - That the plain layers mean what SPEC.md does, and that a multiply-add is rounded once. Each layer,
   and whole networks, are compared bit for bit with a slow model that was written separately.
-- That the references are right, and that `check`, an audit and the two encoders don't panic.
+- That the references are right, and that a check, an audit and the two encoders don't panic.
 - That `F16.from_f64` gives the nearest half. It's tried on and beside every tie between two halves.
 - Which layer, weight and reason are named when converting is refused.
 - An audit's largest differences, counts outside, first failure and list of changed winners. They're
   compared with those of the slow models.
+- That the rest of an audit's report is the same for bytes as for their values, and that
+  `F16.from_f32` gives a value's nearest half.
+- Which channel and reason are named when a scaling is refused, and which reason and number when
+  bytes are.
 - That a damaged file is refused, for the right reason and at the right offset.
 - Which layer and reason are named when shapes don't chain, and which buffer when one is wrong.
 - A report's text, and the size that `workspace_bytes` gives.
 - That the optimized code gives the untuned package's scores on the benchmark's networks.
-- That a program which imports the package can be released. slow/importers.sh tries four, and takes
+- That a program which imports the package can be released. slow/importers.sh tries five, and takes
   too long for the gate. **Run it after you change a claim or a proof,** since a proof can pass here
   and fail there.
 
 No bound on the drift is proved. A check or an audit measures it for the images that you give it.
 
 A layer with the wrong number of weights, biases or a normalization's numbers panics where you make
-it, as does a size, an interval or a tolerance that's out of range. Those are checked at run time.
+it, as does a scaling with more or fewer deviations than means, and a size, an interval, a tolerance
+or a channel that's out of range. Those are checked at run time.

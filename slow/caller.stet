@@ -1,6 +1,6 @@
 // A program that relies on the package's claims for its own. importers.sh releases it from outside
 // the project.
-import convnet { Network, Report, Tolerance, Workspace }
+import convnet { Network, Report, Scaling, Tolerance, Workspace }
 import half { F16 }
 import io
 
@@ -11,6 +11,21 @@ fn classify(edit workspace: Workspace, network: Network, image: [F16], edit scor
   claim terminates
 
   workspace.run(network, image, edit scores)
+}
+
+fn classify_bytes(
+  edit workspace: Workspace,
+  network: Network,
+  bytes: [u8],
+  scaling: Scaling,
+  edit scores: [F16],
+) {
+  claim never allocates
+  claim never frees
+  claim never panics
+  claim terminates
+
+  workspace.run_bytes(network, bytes, scaling, edit scores)
 }
 
 fn network_in(bytes: [u8]) -> Network {
@@ -37,8 +52,13 @@ fn main() {
   file = io.read_stdin()
   network = if file.starts_with("HFCT") { converted_from(file) } else { network_in(file) }
   image = List.filled(network.input_shape().size(), F16.from_f32(1.0))
-  var workspace = Workspace.new(network)
+  var workspace = Workspace.new(network, :bytes)
   var scores = List.filled(network.output_shape().size(), F16.from_f32(0.0))
   classify(edit workspace, network, image, edit scores)
   Console.print("{scores}\n{report_on(network, image)}")
+
+  shape = network.input_shape()
+  scaling = Scaling.new(List.filled(shape.channels, F32(0)), List.filled(shape.channels, F32(1)))
+  classify_bytes(edit workspace, network, List.filled(shape.size(), u8(255)), scaling, edit scores)
+  Console.print("{scores}")
 }

@@ -26,6 +26,7 @@ example() {
 }
 
 example 1 | release readme
-example 2 | release converter
+example 2 | release camera
+example 3 | release converter
 release demo < "$package/demo/main.stet"
 release caller < "$package/slow/caller.stet"
