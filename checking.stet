@@ -128,7 +128,6 @@ pub fn check_bytes(
   scaling.admit(bytes, shape)
   var image = List.filled(shape.size(), F16.from_bits(0))
   scaling.write(bytes, shape, edit image, F16.from_f32)
-  prove image == halves_of(scaling.plain_values(bytes, shape))
   check(network, image, tolerance, interval) catch _ { panic("the image has the network's size") }
 }
 

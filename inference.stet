@@ -158,6 +158,8 @@ fn Workspace.run_from(
   while start < network.layers.size {
     invariant has_room(network, start, buffer_sizes(network))
     invariant first <= start and network.shapes[start].size() <= @values.size
+
+    // That output is the one that the plain layers give.
     invariant if arithmetic_holds() {
       size = network.shapes[start].size()
       network.plain_outputs(input, first, start, interval)

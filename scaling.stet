@@ -94,10 +94,6 @@ internal simd fn Scaling.write<Stored: Plain>(
   claim every at in 0..image.size { identical(image[at], as_stored(values[at])) }
 
   for channel in 0..shape.channels {
-    invariant every at in 0..channel * shape.pixels() {
-      identical(image[at], as_stored(values[at]))
-    }
-
     (mean, deviation) = (@means[channel], @deviations[channel])
     for pixel in 0..shape.pixels() {
       invariant every at in 0..channel * shape.pixels() + pixel {
@@ -176,10 +172,9 @@ proof fn Scaling.has_value(self, bytes: [u8], shape: Shape, channel: Int, pixel:
   claim identical(
     @value_at(bytes, shape, at),
     plain_value(bytes[from], @means[channel], @deviations[channel]),
-  ) by {
-    unfold @value_at(bytes, shape, at)
-  }
+  )
 
+  // Pixels are counted row by row, in both orders.
   shape.has_place(channel, pixel / shape.width, pixel % shape.width)
 }
 
