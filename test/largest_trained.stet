@@ -1,8 +1,8 @@
 // Takes each of a trained file's 16-bit sizes to its limit, through a file, converting and an
 // audit.
 import convnet {
-  Audit, Axis, Normalization, Scaling, Shape, Tolerance, TrainedConvolution, TrainedDense,
-  TrainedLayer, TrainedNetwork, Window, Workspace,
+  Audit, Axis, ByteImageError, Normalization, Scaling, Shape, Tolerance, TrainedConvolution,
+  TrainedDense, TrainedLayer, TrainedNetwork, Window, Workspace,
 }
 import half { F16 }
 
@@ -57,7 +57,10 @@ fn expect_score(name: Str, input: Shape, layers: List<TrainedLayer>, expected: F
 }
 
 fn takes_one_byte(edit audit: Audit) -> Bool {
-  audit.add_bytes([1], Scaling.new([0.0], [1.0])) catch :wrong_byte_count(_) { return false }
+  audit.add_bytes([1], Scaling.new([0.0], [1.0])) catch ByteImageError.wrong_byte_count(_) {
+    return false
+  }
+
   true
 }
 
