@@ -255,56 +255,67 @@ keep that cheap, and neither changes a bit of any score.
   those aren't worked out (estimates.stet). That needs an interval of at most 64.
 
 ## What's proved
-These rest on nothing else:
-- Every layer of a network has the output shape that the formula gives. A list of layers is accepted
-  exactly when its shapes chain, within the limits above, and it ends with a dense layer.
-- Each patch starts where the stride and padding put it, and unrolls to its values in order, with
-  zeros in the padding. Nothing is read from outside the image.
-- `run` never panics, allocates or frees, and it ends. It fails only if a buffer has the wrong size.
-- `load` ends without a panic on any bytes.
-- `encode` writes the format above, and `load` reads that back as the same network.
-- `check` fails only if the image has the wrong size.
-- Given a layer's outputs from both paths, the check finds the largest difference, and the first
-  output that's outside the tolerance if there is one. It passes only if no layer has one, and
-  otherwise names the first layer that does.
-- A trained network is accepted exactly when its shapes chain, each normalization has its place and
-  its channels, and it ends with a dense layer or that layer's normalization.
-- `load_trained` ends without a panic on any bytes, and so does `convert` on any trained network.
-- `encode_trained` writes the format above, and `load_trained` reads that back as the same network.
-- `convert` refuses a network exactly when it has one of the faults above. Otherwise it keeps the
-  other layers in order, and each weight and bias is finite, and is what `F16.from_f64` gives for its
-  folded value. The counts of lost weights are right.
-- An audit refuses an image exactly when it has the wrong size, and that changes nothing. It counts
-  the others, doesn't pass with none, and has just the layers that no normalization follows.
-- A scaling is refused exactly when it has one of the faults above. Otherwise every byte's value is
-  the formula's, and is finite both as a single and as a half.
-- A run, a check and an audit refuse bytes exactly when their number or the scaling's channels are
-  wrong, or a run's buffer is. That changes no score and no audit.
-- `run_bytes` never panics, allocates or frees, and it ends. A workspace that was made for bytes has
-  room for both kinds of image.
-- `check_bytes` gives the report that `check` gives for the bytes' values, reordered and rounded by
-  `F16.from_f32`.
+Networks and files:
+- A network is accepted exactly when its shapes chain, within the limits above, and it ends with a
+  dense layer. Each layer's output has the shape that the formula gives.
+- So is a trained network, except that it may end with that dense layer's normalization. Each
+  normalization has to be in its place and have the right channels.
+- `load` and `load_trained` end without a panic on any bytes.
+- `encode` and `encode_trained` write the formats above, and their files load as the same network.
 
-These rest on the facts about half floats that the next section lists:
-- The paired loops of a convolution and of a dense layer have the bits of a plain loop with one
-  multiply-add for each element (`plain_dot` in plain.stet). The method that's picked for each
-  product applies to it, and no sum overflows in a layer that's judged safe.
-- An estimate is within its margin of the plain loop's total (bound.stet), so the outputs that are
-  skipped are ones that ReLU or pooling would have discarded.
-- `run` gives the scores that the plain layers give, one after another (`plain_output` in
-  layers.stet). So they don't depend on earlier images, or on anything else in the workspace.
-- For each layer, a check compares those same outputs with the reference's. If it passes, its scores
-  are the ones that `run` gives.
-- An audit compares the converted network's plain outputs, which end with the scores that `run`
-  gives, with the reference's. It passes exactly when it has an image, and every compared output of
-  every image is within the tolerance. It finds each image's winners from those scores.
-- `run_bytes` gives the scores that `run` gives for the bytes' values as halves. In deciding whether
-  it passes, an audit counts bytes as the image of their unrounded values.
+Running and checking:
+- `run` and `run_bytes` end, and never panic, allocate or free.
+- `run` fails only if the image or the scores have the wrong size, or the workspace doesn't fit. A
+  workspace always fits the network that it was made for. One for bytes fits both kinds of image.
+- A convolution's unrolled patches start where the stride and padding put them, and have zeros in
+  the padding. Nothing is read from outside the image.
+- `check` fails only if the image has the wrong size.
+
+Converting and auditing:
+- `convert` ends without a panic, and refuses a network exactly when it has one of the faults under
+  "Converting refuses".
+- Otherwise it keeps every layer but the normalizations, in order. Each weight and bias is finite,
+  and is its folded value rounded once. The counts of lost weights are right.
+- An audit refuses an image exactly when it has the wrong size, and that changes nothing. It counts
+  the other images, and doesn't pass with none.
+- An audit reports on exactly the layers that no normalization follows.
+
+Bytes:
+- A scaling is refused exactly when it has one of the faults under "A scaling is refused". Otherwise
+  every byte's value is the formula's, and is finite both as a single and as a half.
+- Bytes are refused exactly when their number or the scaling's channels are wrong, or a run's scores
+  or workspace don't fit. That changes no score and no audit.
+- `check_bytes` gives the report that `check` gives for the bytes' values as halves.
+
+The rest is proved only if the facts about half floats in the next section are true:
+- `run` gives the same bits as running the layers one at a time, with a plain loop that does one
+  multiply-add for each element (`plain_output` in layers.stet). So pairing, and the shortcuts under
+  "Speed", change no score. Nor do earlier images, or anything else in the workspace.
+- `run_bytes` gives the scores that `run` gives for the bytes' values as halves.
+- A check compares each of those layers' outputs with the single-precision reference's. For each
+  layer, it finds the largest difference, and the first output that's outside the tolerance.
+- A check passes exactly when no output is outside, and then has the scores that `run` gives.
+  Otherwise it names the first layer that has such an output.
+- An audit compares the converted network's outputs, which end with the scores that `run` gives,
+  with the trained reference's. Bytes count as the image of their unrounded values.
+- An audit passes exactly when it has an image, and every compared output of every image is within
+  the tolerance. The details that it reports, such as which winners changed, are only tested.
 
 ## Where the proofs stop
-The prover can't follow a rounding that has to be exact. So these facts aren't proved, and the claims
-that need them begin with `if arithmetic_holds()` (arithmetic.stet):
-- The short roundings give `F16Pair.mul_add`'s sums.
+**No proof says that a score is accurate.** A run doesn't warn of drift, or of a sum that overflows,
+which ReLU can turn into an ordinary 0. A check or an audit measures those against single precision,
+and only for the images that you give it.
+
+**Running out of memory ends the program,** even in a call that's proved not to panic. Loading can
+take 70 times a file's size, so limit the size of a file that you don't trust.
+
+**Some mistakes in a call panic.** Those are a layer with the wrong number of weights, biases or a
+normalization's numbers, a scaling with more or fewer deviations than means, and a size, an interval,
+a tolerance or a channel that's out of range.
+
+**Three facts about half floats aren't proved,** since the prover can't follow a rounding that has to
+be exact. The claims that need them begin with `if arithmetic_holds()` (arithmetic.stet).
+- The fast single-precision roundings in pairs.stet give the same sums as `F16Pair.mul_add`.
 - A multiply-add moves a sum by at most twice its product's size, and is off by at most half a step.
 - Converting a half to a single is exact, and rounding keeps numbers in order.
 
@@ -318,15 +329,17 @@ They're tried case by case instead.
   residue, of which only the largest and the smallest are tried.
 
 ## What's only tested
-- That the plain layers mean what SPEC.md does, and that a multiply-add is rounded once. Each layer,
-  and whole networks, are compared bit for bit with a slow model that was written separately.
-- That the references are right, and that a check, an audit and the two encoders don't panic.
-- That `F16.from_f64` gives the nearest half. It's tried on and beside every tie between two halves.
+- That the plain loops which the proofs compare a run with mean what SPEC.md does, and that a
+  multiply-add is rounded once. Each layer, and whole networks, are compared bit for bit with a slow
+  model that was written separately.
+- That the single-precision references are right. Every check's and audit's verdict relies on them.
+- That a check, an audit and the two encoders don't panic.
+- That rounding a weight, a bias or an image's value gives the nearest half. The proofs stop at
+  `F16.from_f64` and `F16.from_f32`. The first is tried on and beside every tie between two halves.
 - Which layer, weight and reason are named when converting is refused.
 - An audit's largest differences, counts outside, first failure and list of changed winners. They're
   compared with those of the slow models.
-- That the rest of an audit's report is the same for bytes as for their values, and that
-  `F16.from_f32` gives a value's nearest half.
+- That those details of an audit are the same for bytes as for their values.
 - Which channel and reason are named when a scaling is refused, and which reason and number when
   bytes are.
 - That a damaged file is refused, for the right reason and at the right offset.
@@ -336,9 +349,3 @@ They're tried case by case instead.
 - That a program which imports the package can be released. slow/importers.sh tries five, and takes
   too long for the gate. **Run it after you change a claim or a proof,** since a proof can pass here
   and fail there.
-
-No bound on the drift is proved. A check or an audit measures it for the images that you give it.
-
-A layer with the wrong number of weights, biases or a normalization's numbers panics where you make
-it, as does a scaling with more or fewer deviations than means, and a size, an interval, a tolerance
-or a channel that's out of range. Those are checked at run time.
