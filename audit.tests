@@ -2,7 +2,7 @@ import random
 import ./audit_report { ChangedWinner, ImageOutput }
 import ./byte_helpers { model_values, photo_scaling, random_bytes, random_scaling }
 import ./checking { Output }
-import ./helpers { halves, shape_of, singles }
+import ./helpers { halves, overflowing_weights, shape_of, singles }
 import ./inference { Workspace }
 import ./model { Image, model_layer }
 import ./plain_reference { plain_trained }
@@ -97,6 +97,14 @@ test "an audit of no images doesn't pass, and an image of the wrong size changes
   // A good image doesn't undo a failure.
   audit.add([1.0, 0.0])
   expect audit.report.verdict == first_failure and audit.report.layers[0].images_outside == 2
+}
+
+test "a sum that overflowed is reported as a NaN, and leaves no winner" {
+  trained = on_row(4, [dense_of(4, 1, overflowing_weights), :relu, dense_of(1, 1, [1.0])])
+  var audit = Audit.new(trained, Tolerance { relative: 0.01 })
+  audit.add([200.0; 4])
+  expect "{audit.report}".ends_with("at layer 0: NaN against 20000 at channel 0, row 0, column 0")
+  expect audit.report.changed_winners == [ChangedWinner { image: 0, trained: 0, converted: none }]
 }
 
 test "having no winner on either side counts as a change" {

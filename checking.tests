@@ -3,7 +3,8 @@ import random
 import ./byte_helpers { model_values, narrow_scaling, photo_scaling, random_bytes, random_scaling }
 import ./convolution { Convolution }
 import ./helpers {
-  Values, even_dense, halves, random_image, random_network, random_shape, shape_of, singles,
+  Values, even_dense, halves, overflowing_weights, random_image, random_network, random_shape,
+  rectified_sum, shape_of, singles,
 }
 import ./inference { Workspace }
 import ./layers { Layer }
@@ -88,6 +89,14 @@ test "no tolerance lets an overflow or a NaN pass" {
   image = halves([60_000.0, each(60_000.0, F32.infinity(), F32.nan())])
   report = check(network, image, Tolerance { absolute: F64.max_value(), relative: 1.0 })
   expect report.verdict is :failed(0, _) and report.layers[0].largest.difference() == F64.infinity()
+}
+
+test "a sum that overflowed is reported as a NaN" {
+  network = rectified_sum(overflowing_weights)
+  report = check(network, halves([200.0; 4]), Tolerance { relative: 0.01 })
+  expect "{report}".ends_with(
+    "layer 0 is outside the tolerance: NaN against 20000 at channel 0, row 0, column 0"
+  )
 }
 
 test "the check shows what a long interval costs" {

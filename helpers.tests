@@ -81,6 +81,19 @@ pub fn even_dense(inputs: InputCount, outputs: Extent, weight: F32 = 1.0) -> Lay
   :dense(Dense.new(inputs, outputs, weights, halves(List.filled(outputs, F32(0)))))
 }
 
+// A dense layer with one output.
+pub fn weighted_sum(weights: [F32], bias: F32 = 0.0) -> Layer {
+  :dense(Dense.new(weights.size, 1, halves(weights), halves([bias])))
+}
+
+// On four values of 200, these come to 20,000 by way of -80,000, which a half can't hold.
+pub const overflowing_weights: [F32; 4] = [-200.0, -200.0, 250.0, 250.0]
+
+// A weighted sum of a row, then ReLU, and then a layer that passes the result on.
+pub fn rectified_sum(weights: [F32]) -> Network {
+  Network.new(shape_of(1, 1, weights.size), [weighted_sum(weights), :relu, even_dense(1, 1)])
+}
+
 fn random_dense(edit rng: random.Rng, shape: Shape, kind: Values) -> Layer {
   outputs = 1 + rng.below(4)
   weights = random_values(edit rng, kind, outputs * shape.size())

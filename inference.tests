@@ -3,7 +3,8 @@ import ./byte_helpers { model_values, narrow_scaling, photo_scaling, random_byte
 import ./convolution { Convolution }
 import ./dense { Dense }
 import ./helpers {
-  Values, blank_convolution, even_dense, halves, random_image, random_network, shape_of, singles,
+  Values, blank_convolution, even_dense, halves, random_image, random_network, overflowing_weights,
+  rectified_sum, shape_of, singles, weighted_sum,
 }
 import ./layers { Layer }
 import ./model { Image, model_layer }
@@ -190,4 +191,59 @@ test "an image's values share the room of the later stages" {
   var workspace = Workspace.new(network), scores = halves([9.0, 9.0, 9.0])
   workspace.run_bytes(network, [255, 255], Scaling.new([0.0], [1.0]), edit scores)
   expect singles(scores) == [16.0, 16.0, 16.0]
+}
+
+fn only_score(network: Network, image: [F32], interval: Interval = 16) -> F32 {
+  var workspace = Workspace.new(network)
+  scores_of(edit workspace, network, halves(image), interval)[0].to_f32()
+}
+
+test "ReLU doesn't hide a sum that overflowed, of either sign" {
+  network = rectified_sum(overflowing_weights)
+  negated = rectified_sum(overflowing_weights.map(weight => -weight))
+  expect only_score(network, [200.0; 4]).is_nan() and only_score(negated, [200.0; 4]).is_nan()
+  expect only_score(network, [200.0; 4], 1) == 19_968.0
+}
+
+test "nor does max pooling, on halves or on bytes" {
+  mix = Convolution {
+    channels: 4,
+    filters: 1,
+    window: Window.square(1),
+    weights: halves(overflowing_weights),
+    biases: halves([0.0]),
+  }
+
+  var layers: List<Layer> = [:convolution(mix), :pool(:max, Window.square(2, stride: 2))]
+  if each(false, true) { layers.insert(1, :relu) }
+  network = Network.new(shape_of(4, 2, 2), layers + [even_dense(1, 1)])
+  image = List.filled_by(16, at => if at % 4 == 0 { F32(200) } else { F32(1) })
+  expect only_score(network, image).is_nan() and only_score(network, image, 1) == 19_968.0
+
+  bytes = List.filled(4, u8(200)) + List.filled(12, u8(1))
+  expect byte_scores(network, bytes, Scaling.new([0.0; 4], [1.0 / 255.0; 4]))[0].is_nan()
+}
+
+test "an overflow spoils no other score, and no later image" {
+  layer = Dense.new(2, 2, halves([200.0, 200.0, 1.0, 1.0]), halves([0.0, 0.0]))
+  (network, bright) = (Network.new(shape_of(1, 1, 2), [:dense(layer)]), halves([200.0, 200.0]))
+  var workspace = Workspace.new(network)
+  expect singles(scores_of(edit workspace, network, bright, 1)) == [F32.infinity(), 400.0]
+
+  scores = singles(scores_of(edit workspace, network, bright))
+  expect scores[0].is_nan() and scores[1] == 400.0
+  expect singles(scores_of(edit workspace, network, halves([1.0, 1.0]))) == [400.0, 2.0]
+}
+
+test "a total that rounds to an infinity only makes a NaN in a later layer's sum" {
+  expect only_score(rectified_sum([-200.0, -200.0]), [200.0, 200.0], 1) == 0.0
+
+  layers: List<Layer> = [
+    weighted_sum([200.0, 200.0]),
+    weighted_sum([-1.0 / 1024.0], bias: 100.0),
+    :relu,
+    even_dense(1, 1),
+  ]
+
+  expect only_score(Network.new(shape_of(1, 1, 2), layers), [200.0, 200.0], 1).is_nan()
 }
