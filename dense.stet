@@ -9,7 +9,7 @@ import ./pairs {
   Method, Row, add_products, is_safe, lanes, method_for, plus, sums_of, zeros, sum_of,
 }
 import ./peaks { covers, is_covered, method_applies, no_bits_are_zero }
-import ./plain { interval_is_capped, plain_dot, singles_of }
+import ./plain { dot_or_nan, interval_is_capped, plain_dot, singles_of }
 import ./shapes { Extent }
 
 // A network file has 32 bits for this number.
@@ -83,7 +83,7 @@ pub proof fn Dense.is_its_weights(self, other: Dense) {
 pub spec fn Dense.plain_output(self, input: [F16], output: Size, interval: Interval) -> F16 {
   require input.size == @inputs, output < @outputs
 
-  total = plain_dot(@matrix.weights_of(output), singles_of(input), interval)
+  total = dot_or_nan(@matrix.weights_of(output), singles_of(input), interval)
   F16.from_f32(total + @biases[output].to_f32())
 }
 

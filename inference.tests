@@ -247,3 +247,42 @@ test "a total that rounds to an infinity only makes a NaN in a later layer's sum
 
   expect only_score(Network.new(shape_of(1, 1, 2), layers), [200.0, 200.0], 1).is_nan()
 }
+
+fn whole_numbers(edit rng: random.Rng, count: Size) -> List<F32> {
+  List.filled_by(count, _ => F32(rng.below(15) - 7))
+}
+
+// Has whole weights and no biases. It has one filter or output, since among many there would nearly
+// always be an infinity that nothing drops, and no score would be finite.
+fn narrow_network(edit rng: random.Rng) -> Network {
+  (input, halving) = (shape_of(1 + rng.below(20), 2, 2), Window.square(2, stride: 2))
+  mix = Convolution {
+    channels: input.channels,
+    filters: 1,
+    window: Window.square(1),
+    weights: halves(whole_numbers(edit rng, input.channels)),
+    biases: halves([0.0]),
+  }
+
+  layers: List<Layer> = match rng.below(5) {
+    0 => [weighted_sum(whole_numbers(edit rng, input.size())), :relu]
+    1 => [:convolution(mix), :relu, :pool(:average, halving)]
+    2 => [:convolution(mix), :relu, :pool(:max, halving)]
+    3 => [:convolution(mix), :pool(:max, halving)]
+    else => [:convolution(mix), :pool(:max, Window.square(2))]
+  }
+
+  Network.new(input, layers + [even_dense(1, 1)])
+}
+
+// Multiplying whole numbers by a power of two changes no rounding, so only an overflow can tell.
+test "a brighter image's score is higher in proportion, or else isn't finite" (seed: u64) {
+  var rng = random.new(seed)
+  (network, interval) = (narrow_network(edit rng), 1 + rng.below(20))
+  image = whole_numbers(edit rng, network.input_shape().size())
+  for doublings in 1..=13 {
+    gain = F32(1 << doublings)
+    score = only_score(network, image.map(value => value * gain), interval)
+    expect not score.is_finite() or score == only_score(network, image, interval) * gain
+  }
+}

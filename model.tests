@@ -8,13 +8,15 @@ import ./shapes { Shape, Window }
 pub data Image { shape: Shape, values: List<F16> }
 
 // A dot product as SPEC.md describes it, with no pairs. An F64 holds the product of two halves
-// exactly, and only rounds the sum where one term is too small to change the nearest half.
+// exactly, and only rounds the sum where one term is too small to change the nearest half. It's a
+// NaN if any half-precision sum isn't finite.
 pub fn model_dot(a: [F16], b: [F16], interval: Int) -> F32 {
   var total = F32(0)
   for start in 0..a.size by interval {
     var partial = F16.from_f32(0.0)
     for i in start..min(start + interval, a.size) {
       partial = F16.from_f64(F64(a[i].to_f32()) * F64(b[i].to_f32()) + F64(partial.to_f32()))
+      if not partial.to_f32().is_finite() { return F32.nan() }
     }
 
     total += partial.to_f32()

@@ -10,6 +10,27 @@ pub spec fn multiply_add(a: F32, b: F32, sum: F32) -> F32 {
   fused(a, b, sum)
 }
 
+// What a convolution or a dense layer adds its bias to. A sum that overflowed has lost its number,
+// and even its sign may be wrong, so it mustn't pass for an infinity that ReLU or pooling can drop.
+pub spec fn dot_or_nan(weights: [F32], values: [F32], interval: Int) -> F32 {
+  opaque
+
+  require weights.size == values.size, interval >= 1
+
+  if not sums_are_finite(weights, values, interval, 0) { return F32.nan() }
+  plain_dot(weights, values, interval)
+}
+
+// Whether each interval from `start` on ends with a finite half-precision sum.
+pub spec fn sums_are_finite(weights: [F32], values: [F32], interval: Int, start: Int) -> Bool {
+  require weights.size == values.size, interval >= 1, start >= 0
+  decreases max(0, values.size - start)
+
+  if start >= values.size { return true }
+  partial_sum(weights, values, start, min(start + interval, values.size)).is_finite()
+    and sums_are_finite(weights, values, interval, start + interval)
+}
+
 // The plain loop, which does one multiply-add for each element. Its halves are held as singles.
 pub spec fn plain_dot(weights: [F32], values: [F32], interval: Int) -> F32 {
   opaque
