@@ -25,6 +25,9 @@ None.
 14. An image given as bytes gets exactly the scores and reports that its values get.
 15. No byte has an infinite or NaN value under a scaling that was accepted.
 16. Taking images as bytes costs no time or memory to callers who keep to halves.
+17. A score that depends on a half-precision sum that overflowed is NaN.
+18. Showing overflows changes no score or report, and costs no time or memory, where every
+    half-precision sum is finite.
 
 ## Other rules
 - Layers and positions are counted from 0.
@@ -32,7 +35,10 @@ None.
 - Max pooling ignores the padding, and average pooling counts it as zeros.
 - A bias is added to the single-precision total, which is then rounded to half precision once.
 - An average is summed in single precision.
-- ReLU and pooling pass a NaN on. Weights that aren't finite are loaded, and left for a check to find.
+- ReLU and pooling pass a NaN on. An infinite output is a number to them, so ReLU makes minus infinity
+  0, and max pooling can drop it.
+- Weights and biases that aren't finite are loaded. A bias is in no half-precision sum, so an infinite
+  one makes an infinite output, and not a NaN.
 - A layer's difference in a check includes the drift from the layers before it.
 - A report shows each difference to six places, or with an exponent if it's smaller than that. Only
   an exact layer is off by 0.

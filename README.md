@@ -37,6 +37,7 @@ fn main() {
   image = halves([0.0, 1.0, 0.5, 0.0, 1.0, 0.5])
   workspace.run(network, image, edit scores)
   Console.print("{scores}")  // [2, 0]
+  if scores.any(score => not score.to_f32().is_finite()) { Log.line("don't trust these scores") }
 
   // See how far each layer is from single precision.
   report = convnet.check(network, image, Tolerance { absolute: 0.001, relative: 0.01 })
@@ -51,7 +52,11 @@ demo/main.stet is a scratch detector that uses every kind of layer. Build it wit
 - **Images** in halves or singles are stored by channel, then row, then column.
 - **The interval** is an optional last argument of `run` and `check`, and is 16 unless you pass one.
   That many products are added in half precision before their sum moves to a single-precision
-  total. A shorter one drifts less, and is less likely to pass 65,504 and become infinite.
+  total. A shorter one drifts less, and is less likely to overflow by passing 65,504.
+- **Test that your scores are finite.** If they aren't, a shorter interval or smaller inputs may help.
+  An output of a convolution or a dense layer is NaN if any of its half-precision sums is infinite or
+  NaN, whether from an overflow or from an infinite input or weight. So is every score that depends
+  on it. If its sums are all finite, but its total and bias are too large for a half, it's an infinity.
 - **An output is within the tolerance** if it's off by at most `absolute + relative * |reference|`.
   An infinity or a NaN never is. The reference starts from the same half-float weights and image, so
   it doesn't show what you lost in rounding those. An audit does.
@@ -291,6 +296,9 @@ The rest is proved only if the facts about half floats in the next section are t
 - `run` gives the same bits as running the layers one at a time, with a plain loop that does one
   multiply-add for each element (`plain_output` in layers.stet). So pairing, and the shortcuts under
   "Speed", change no score. Nor do earlier images, or anything else in the workspace.
+- In those layers, an output of a convolution or a dense layer is NaN if any of its intervals ends
+  with a sum that isn't finite. Otherwise it's its total and its bias, rounded once. That an overflow
+  lasts to the end of its interval, and that a NaN reaches the scores, is only tested.
 - `run_bytes` gives the scores that `run` gives for the bytes' values as halves.
 - A check compares each of those layers' outputs with the single-precision reference's. For each
   layer, it finds the largest difference, and the first output that's outside the tolerance.
@@ -302,9 +310,8 @@ The rest is proved only if the facts about half floats in the next section are t
   the tolerance. The details that it reports, such as which winners changed, are only tested.
 
 ## Where the proofs stop
-**No proof says that a score is accurate.** A run doesn't warn of drift, or of a sum that overflows,
-which ReLU can turn into an ordinary 0. A check or an audit measures those against single precision,
-and only for the images that you give it.
+**No proof says that a score is accurate.** A run doesn't warn of drift, or of underflow. A check or
+an audit measures those against single precision, and only for the images that you give it.
 
 **Running out of memory ends the program,** even in a call that's proved not to panic. Loading can
 take 70 times a file's size, so limit the size of a file that you don't trust.
@@ -332,6 +339,9 @@ They're tried case by case instead.
 - That the plain loops which the proofs compare a run with mean what SPEC.md does, and that a
   multiply-add is rounded once. Each layer, and whole networks, are compared bit for bit with a slow
   model that was written separately.
+- That a score is NaN if it depends on a sum that overflowed. The slow model looks at the sum after
+  every product. Images are also brightened until they overflow, and their scores have to stay in
+  proportion for as long as they're finite.
 - That the single-precision references are right. Every check's and audit's verdict relies on them.
 - That a check, an audit and the two encoders don't panic.
 - That rounding a weight, a bias or an image's value gives the nearest half. The proofs stop at

@@ -89,7 +89,7 @@ test "an audit of no images doesn't pass, and an image of the wrong size changes
   expect audit.report.changed_winners == []
 
   audit.add([70_000.0, 1.0])
-  expect audit.report.layers[0].largest == score(1, 0, F32.infinity(), 70_000.0)
+  expect audit.report.layers[0].largest.map(bits_of) == bits_of(score(1, 0, F32.nan(), 70_000.0))
   expect audit.report.layers[0].largest?.output.difference() == F64.infinity()
   expect audit.report.changed_winners == [ChangedWinner { image: 1, trained: 0, converted: none }]
   expect audit.report.verdict == first_failure

@@ -13,7 +13,7 @@ import ./matrix { peak_of }
 import ./multiply { Interval, Sums, filter_in, lane_in, methods_apply, multiply }
 import ./pairs { Method, Row, is_safe, lanes, method_for, zeros }
 import ./peaks { covers, is_under, method_suits, suited_method_applies, suits, zero_is_covered }
-import ./plain { dot_or_nan, interval_is_capped, patch_of, plain_dot, singles_of, window_value }
+import ./plain { dot_or_nan, interval_is_capped, patch_of, singles_of, window_value }
 import ./shapes { Extent, Shape, Window, max_extent }
 
 // Each filter makes one channel of the output. The weights are in PyTorch's order: by filter, then

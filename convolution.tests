@@ -125,7 +125,7 @@ test "an output that only drift lifts above zero gets through ReLU, in any block
   expect output == 1.0 / 1024.0
 }
 
-test "a sum that only drift takes past the largest half is infinite" {
+test "a sum that only drift takes past the largest half gives a NaN" {
   (ones, pixels) = (List.filled(3500, F32(1)), List.filled(3500, F32(16.25)))
-  expect last_filter(1, ones, -60_000.0, pixels, Finish {}) == F32.infinity()
+  expect last_filter(1, ones, -60_000.0, pixels, Finish {}).is_nan()
 }

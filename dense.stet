@@ -2,14 +2,15 @@ part proofs/dense
 
 import half { F16 }
 import ./arithmetic { arithmetic_holds }
-import ./dots { Dot, after }
+import ./dots { Dot, after, is_marked }
 import ./matrix { Matrix, peak_of }
 import ./multiply { Interval }
 import ./pairs {
-  Method, Row, add_products, is_safe, lanes, method_for, plus, sums_of, zeros, sum_of,
+  Method, Row, add_products, is_safe, lanes, mark_overflows, method_for, plus, sums_of, zeros,
+  sum_of,
 }
 import ./peaks { covers, is_covered, method_applies, no_bits_are_zero }
-import ./plain { dot_or_nan, interval_is_capped, plain_dot, singles_of }
+import ./plain { dot_or_nan, interval_is_capped, singles_of }
 import ./shapes { Extent }
 
 // A network file has 32 bits for this number.
@@ -134,7 +135,7 @@ simd fn multiply(
     every row in 0..rows {
       every lane in 0..min(lanes, matrix.outputs - first - row * lanes) {
         weights = matrix.weights_of(first + row * lanes + lane)
-        identical(result[row][lane], plain_dot(weights, singles_of(input), interval))
+        identical(result[row][lane], dot_or_nan(weights, singles_of(input), interval))
       }
     }
   }
@@ -242,7 +243,9 @@ simd fn multiply(
     start += at_once * interval
   }
 
-  proof work.ends(totals[..rows], start)
+  spec unmarked = totals
+  if not safe { mark_overflows(edit totals[..rows]) }
+  proof work.ends(unmarked[..rows], totals[..rows], start)
   totals
 }
 

@@ -53,7 +53,7 @@ test "a tiny sum tips a large product's tie, whatever their signs" {
 }
 
 // From 32,768 up, halves are 32 apart, so each 16.25 adds 32.
-test "a sum that only drift takes past the largest half is infinite" {
+test "a sum that only drift takes past the largest half gives a NaN" {
   (ones, input) = (List.filled(3500, F32(1)), List.filled(3500, F32(16.25)))
-  expect one_output(ones, -60_000.0, input, 3500) == F32.infinity()
+  expect one_output(ones, -60_000.0, input, 3500).is_nan()
 }

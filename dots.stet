@@ -1,8 +1,8 @@
 // Follows one lane of a paired loop, to show that it keeps the plain loop's sums. A convolution and
 // a dense layer both use these lemmas. Nothing here is part of a run.
 import ./arithmetic { arithmetic_holds, is_half, short_roundings_agree, stands_for }
-import ./pairs { Method, add_product, scale, sum_of }
-import ./plain { multiply_add, partial_sum, plain_dot, total_from }
+import ./pairs { Method, add_product, finite_or_nan, scale, sum_of }
+import ./plain { dot_or_nan, multiply_add, partial_sum, plain_dot, sums_are_finite, total_from }
 
 // The dot product that a lane works out. It's safe if none of its sums can overflow.
 pub spec data Dot { weights: List<F32>, values: List<F32>, interval: Int, is_safe: Bool }
@@ -62,6 +62,7 @@ pub spec fn Dot.has_total(self, total: F32, start: Int) -> Bool {
 
   start >= 0
     and not identical(total, -0.0)
+    and (total.is_finite() or not @is_safe)
     and identical(
       total_from(@weights, @values, @interval, start, total),
       plain_dot(@weights, @values, @interval),
@@ -128,13 +129,68 @@ pub proof fn Dot.ends_interval(self, total: F32, partial: F32, start: Int) {
   done = max(0, min(@interval, @values.size - start))
   sum = partial_sum(@weights, @values, start, start + done)
   sum_is_read(partial, sum, done, @steps(), @is_safe, total)
+  prove is_half(sum) and (sum.is_finite() or not @is_safe)
+  adding_keeps_finite(total, sum)
   prove if done == 0 { identical(total + sum, total) }
 }
 
-pub proof fn Dot.ends(self, total: F32, start: Int) {
-  require @has_total(total, start), start >= @values.size
+// Whether `marked` is what a run leaves of a total. It doesn't look for overflows in a safe layer.
+pub spec fn is_marked(marked: F32, total: F32, is_safe: Bool) -> Bool {
+  identical(marked, finite_or_nan(total)) or (is_safe and identical(marked, total))
+}
 
-  claim identical(total, plain_dot(@weights, @values, @interval))
+pub proof fn Dot.ends(self, total: F32, marked: F32, start: Int) {
+  require arithmetic_holds(), @has_total(total, start), start >= @values.size
+  require is_marked(marked, total, @is_safe)
+
+  claim identical(marked, dot_or_nan(@weights, @values, @interval))
+
+  total_shows_overflow(@weights, @values, @interval, 0, 0.0)
+}
+
+// A total ends up finite exactly when each of its sums is.
+proof fn total_shows_overflow(
+  weights: [F32],
+  values: [F32],
+  interval: Int,
+  start: Int,
+  total: F32,
+) {
+  require arithmetic_holds(), weights.size == values.size, interval >= 1, start >= 0
+  decreases max(0, values.size - start)
+
+  claim total_from(weights, values, interval, start, total).is_finite()
+    == (total.is_finite() and sums_are_finite(weights, values, interval, start))
+
+  if start < values.size {
+    sum = partial_sum(weights, values, start, min(start + interval, values.size))
+    prove is_half(sum)
+    adding_keeps_finite(total, sum)
+    total_shows_overflow(weights, values, interval, start + interval, total + sum)
+  }
+}
+
+// A finite half is too small to take even the largest single to infinity.
+proof fn adding_keeps_finite(total: F32, sum: F32) {
+  require arithmetic_holds(), is_half(sum)
+
+  claim (total + sum).is_finite() == (total.is_finite() and sum.is_finite())
+
+  prove sum.abs() <= 65_504.0 or not sum.is_finite()
+}
+
+// If the careful method applies to each product, no sum from `start` on overflows.
+pub proof fn never_overflows(weights: [F32], values: [F32], steps: Int, start: Int) {
+  require arithmetic_holds(), weights.size == values.size, 1 <= steps <= 1 << 44, start >= 0
+  require every at, value in values { applies(:careful, weights[at], value, steps, true) }
+  decreases max(0, values.size - start)
+
+  claim sums_are_finite(weights, values, steps, start)
+
+  if start < values.size {
+    stays_finite(weights, values, steps, start, min(start + steps, values.size))
+    never_overflows(weights, values, steps, start + steps)
+  }
 }
 
 // A partial sum after a method has added a product, or none has.

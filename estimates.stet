@@ -15,11 +15,12 @@ import ./bound {
   weighted_squares_of,
 }
 import ./bundles { has_lane }
+import ./dots { never_overflows }
 import ./finish { Finish }
 import ./matrix { peak_of, widen }
 import ./multiply { filter_in, lane_in }
 import ./pairs { Row, lanes, zeros }
-import ./plain { plain_dot }
+import ./plain { dot_or_nan }
 
 // Whether estimates can rule anything out, given that no sum overflows. Beyond these sizes the
 // bound would need more slack.

@@ -1,16 +1,17 @@
-// The inner loop of a convolution, which works out many dot products side by side. `plain_dot` says
-// what each of them is, and `multiply` is the fast way to get the same bits.
+// The inner loop of a convolution, which works out many dot products side by side. `dot_or_nan`
+// says what each of them is, and `multiply` is the fast way to get the same bits.
 part proofs/multiply
 
 import half { F16 }
 import ./arithmetic { arithmetic_holds }
 import ./bundles { Bundles, capacity, has_lane, is_row_of }
-import ./dots { Dot, after, applies }
+import ./dots { Dot, after, applies, is_marked }
 import ./matrix { widen }
 import ./pairs {
-  Method, Row, add_products, add_product, factors_commute, lanes, plus, sum_of, sums_of, zeros,
+  Method, Row, add_products, add_product, factors_commute, lanes, mark_overflows, plus, sum_of,
+  sums_of, zeros,
 }
-import ./plain { plain_dot }
+import ./plain { dot_or_nan }
 
 // The number of products that are added up in half precision, before their sum is moved to a total
 // in single precision. A shorter interval drifts less.
@@ -123,7 +124,7 @@ pub simd fn multiply(
           total = totals[row * lanes + lane]
           identical(
             total,
-            plain_dot(
+            dot_or_nan(
               filter_in(block, filter),
               lane_in(columns, tile * size, size, lane),
               interval,
@@ -178,6 +179,11 @@ pub simd fn multiply(
     spec done += interval
   }
 
+  // A layer that isn't safe has the general method in every row. Its totals have to be marked
+  // before they're unpacked, as that uses minus infinity for the ones that aren't wanted.
+  spec unmarked = sums.totals
+  if methods.get(0) is some(some(:general)) { mark_overflows(edit sums.totals[..count]) }
+  proof work.marks(unmarked, sums.totals, done)
   sums.bundles.unpack(sums.totals, edit totals)
   prove every tile in 0..tiles {
     every filter in 0..filters {
@@ -186,7 +192,7 @@ pub simd fn multiply(
       }
     }
   } by {
-    work.ends(sums.totals, done, totals, wanted, tile, filter, lane)
+    work.ends(sums.totals, totals, wanted, tile, filter, lane)
   }
 }
 

@@ -21,7 +21,7 @@ fn dots(factors: [F16], values: [F16], interval: Interval) -> Row {
 fn dot(factors: [F32], column: [F32], interval: Interval) -> F32 {
   values = halves(column).flat_map(value => List.filled(lanes, value))
   totals = dots(halves(factors), values, interval)
-  expect totals.all(total => total == totals[0])
+  expect totals.all(total => total.bits() == totals[0].bits())
   totals[0]
 }
 
@@ -40,7 +40,7 @@ test "a multiply-add is rounded once" {
 }
 
 test "a partial sum can overflow where the total doesn't" {
-  expect dot([40_000.0, 40_000.0], [1.0, 1.0], 2) == F32.infinity()
+  expect dot([40_000.0, 40_000.0], [1.0, 1.0], 2).is_nan()
   expect dot([40_000.0, 40_000.0], [1.0, 1.0], 1) == 80_000.0
 }
 

@@ -52,6 +52,24 @@ pub inline fn sums_of(partials: Row) -> Row {
 
 pub inline fn sum_of(partial: F32) -> F32 { with_offset(partial) - offset }
 
+// Finite halves can't overflow a single, so a total that isn't finite had a sum that wasn't. As an
+// infinity it could be dropped by ReLU or max pooling, but they pass a NaN on.
+pub inline fn mark_overflows(edit totals: [Row]) {
+  claim every row in 0..totals.size {
+    every lane in 0..lanes {
+      identical(totals[row][lane], finite_or_nan((old totals)[row][lane]))
+    }
+  }
+
+  for row in 0..totals.size {
+    for lane in 0..lanes { totals[row][lane] = finite_or_nan(totals[row][lane]) }
+  }
+}
+
+pub inline fn finite_or_nan(total: F32) -> F32 {
+  if total.is_finite() { total } else { F32.nan() }
+}
+
 // Adds `a * b` to each partial sum, and rounds it once. The factors have to be halves.
 pub inline fn add_products(method: Method, a: Row, b: Row, partials: Row) -> Row {
   claim every lane in 0..lanes {

@@ -90,7 +90,7 @@ pub proof fn interval_is_capped(weights: [F32], values: [F32], interval: Int) {
 
   require weights.size == values.size, steps >= 1
 
-  claim identical(plain_dot(weights, values, steps), plain_dot(weights, values, interval))
+  claim identical(dot_or_nan(weights, values, steps), dot_or_nan(weights, values, interval))
 }
 
 pub spec fn singles_of(halves: [F16]) -> [F32] {

@@ -463,7 +463,7 @@ spec fn Batch.is_multiplied(self, block: Int, all: [u16], bits: [u16], totals: [
             total = totals[(tile * count + filter) * lanes + lane]
             identical(
               total,
-              plain_dot(filter_in(@block(block), filter), @lane(tile, lane), @job.interval),
+              dot_or_nan(filter_in(@block(block), filter), @lane(tile, lane), @job.interval),
             ) or (total == -F32.infinity() and not has_lane(bits[tile * count + filter], lane))
           }
         }
@@ -497,7 +497,7 @@ proof fn Batch.has_total(
 
   claim identical(
     plain,
-    plain_dot(filter_in(@block(block), filter), @lane(tile, lane), @job.steps()),
+    dot_or_nan(filter_in(@block(block), filter), @lane(tile, lane), @job.steps()),
   )
   claim identical(totals[row * lanes + lane], plain)
     or (totals[row * lanes + lane] == -F32.infinity()
@@ -599,10 +599,10 @@ proof fn Batch.gives_output(
 
   (weights, bias) = (filter_in(@block(block), filter), @job.layer.biases[first + filter].to_f32())
   plain = [
-    plain_dot(weights, @lane(tile, lane), @job.steps()),
-    plain_dot(weights, @lane(below, lane), @job.steps()),
-    plain_dot(weights, @lane(tile, right), @job.steps()),
-    plain_dot(weights, @lane(below, right), @job.steps()),
+    dot_or_nan(weights, @lane(tile, lane), @job.steps()),
+    dot_or_nan(weights, @lane(below, lane), @job.steps()),
+    dot_or_nan(weights, @lane(tile, right), @job.steps()),
+    dot_or_nan(weights, @lane(below, right), @job.steps()),
   ]
 
   (upper, lower) = ((tile * count + filter) * lanes, (below * count + filter) * lanes)

@@ -195,17 +195,21 @@ proof fn Work.ends_interval(self, before: [Row], partials: [Row], totals: [Row],
   }
 }
 
-proof fn Work.ends(self, totals: [Row], start: Int) {
-  require totals.size == @rows, @has_totals(totals, start), start >= @input.size
+proof fn Work.ends(self, unmarked: [Row], totals: [Row], start: Int) {
+  require unmarked.size == @rows, totals.size == @rows
+  require @has_totals(unmarked, start), start >= @input.size
+  require every row in 0..@rows {
+    every lane in 0..lanes { is_marked(totals[row][lane], unmarked[row][lane], @is_safe) }
+  }
 
   claim every row in 0..@rows {
     every lane in 0..lanes {
       if arithmetic_holds() and @is_used(row, lane) {
         weights = @matrix.weights_of(@first + row * lanes + lane)
-        identical(totals[row][lane], plain_dot(weights, singles_of(@input), @interval))
+        identical(totals[row][lane], dot_or_nan(weights, singles_of(@input), @interval))
       }
     }
   } by {
-    @dot(row, lane).ends(totals[row][lane], start)
+    @dot(row, lane).ends(unmarked[row][lane], totals[row][lane], start)
   }
 }

@@ -247,7 +247,7 @@ pub proof fn Contest.only_drops_losers(
   require not @finish.has_pooling or (tile % 2 == 0 and lane % 2 == 0 and tile + 1 < @tiles)
   require every k in 0..4 {
     (at, pixel) = @corner(tile, lane, k)
-    identical(totals[k], plain_dot(filter_in(@block, filter), @patch(at, pixel), steps))
+    identical(totals[k], dot_or_nan(filter_in(@block, filter), @patch(at, pixel), steps))
       and (identical(kept[k], totals[k])
         or (kept[k] == -F32.infinity() and not @is_contender(at, filter, pixel)))
   }
@@ -280,8 +280,9 @@ proof fn Contest.is_in_range(self, steps: Int, tile: Int, filter: Int, lane: Int
   require arithmetic_holds(), @is_fair(filter, steps), @has(tile, filter, lane)
 
   claim @low(tile, filter, lane)
-    <= plain_dot(filter_in(@block, filter), @patch(tile, lane), steps)
+    <= dot_or_nan(filter_in(@block, filter), @patch(tile, lane), steps)
     <= @high(tile, filter, lane)
 
+  never_overflows(filter_in(@block, filter), @patch(tile, lane), steps, 0)
   bound_is_right(filter_in(@block, filter), @patch(tile, lane), steps)
 }

@@ -331,6 +331,48 @@ proof fn Work.ends_interval(
   }
 }
 
+// Whether each lane has what the plain layers add their bias to.
+spec fn Work.has_results(self, totals: [Row; capacity]) -> Bool {
+  every i in 0..@bundles.count {
+    every lane in 0..lanes {
+      dot = @dot(@bundles.place(i, lane))
+      if arithmetic_holds() {
+        identical(totals[i][lane], dot_or_nan(dot.weights, dot.values, dot.interval))
+      }
+    }
+  }
+}
+
+proof fn Work.marks(self, unmarked: [Row; capacity], totals: [Row; capacity], start: Int) {
+  is_safe = @methods.get(0) is not some(some(:general))
+
+  require @has_totals(unmarked, start), start >= @methods.size
+  require every i in 0..@bundles.count {
+    every lane in 0..lanes { is_marked(totals[i][lane], unmarked[i][lane], is_safe) }
+  }
+
+  claim @has_results(totals)
+
+  if arithmetic_holds() and @methods.size > 0 {
+    one_method_applies(self, @methods_apply(true), 0, 0, 0, 0)
+  }
+
+  prove if arithmetic_holds() and is_safe { @methods_apply(true) }
+  prove every i in 0..@bundles.count {
+    every lane in 0..lanes {
+      dot = @dot(@bundles.place(i, lane))
+      if arithmetic_holds() {
+        identical(totals[i][lane], dot_or_nan(dot.weights, dot.values, dot.interval))
+      }
+    }
+  } by {
+    @has_factors(i, lane)
+    if arithmetic_holds() {
+      @dot(@bundles.place(i, lane)).ends(unmarked[i][lane], totals[i][lane], start)
+    }
+  }
+}
+
 // What `multiply` claims of one total.
 spec fn Work.is_right(
   self,
@@ -347,14 +389,13 @@ spec fn Work.is_right(
   total = totals[row * lanes + lane]
   identical(
     total,
-    plain_dot(filter_in(@block, filter), lane_in(@columns, tile * size, size, lane), @interval),
+    dot_or_nan(filter_in(@block, filter), lane_in(@columns, tile * size, size, lane), @interval),
   ) or (total == -F32.infinity() and not has_lane(wanted[row], lane))
 }
 
 proof fn Work.ends(
   self,
   sums: [Row; capacity],
-  start: Int,
   totals: [F32],
   wanted: [u16],
   tile: Int,
@@ -366,7 +407,7 @@ proof fn Work.ends(
 
   require 0 <= tile < @tiles, 0 <= filter < @filters, 0 <= lane < lanes
   require wanted.size == @tiles * @filters, totals.size == wanted.size * lanes
-  require arithmetic_holds(), @has_totals(sums, start), start >= @methods.size
+  require arithmetic_holds(), @has_results(sums)
   require @bundles.is_unpacked(sums, totals, @bundles.count, 0)
   require if has_lane(wanted[row], lane) { @bundles.has_place(place) }
 
@@ -376,5 +417,5 @@ proof fn Work.ends(
     and place % lanes == lane
     and row / @filters == tile
     and row % @filters == filter
-  if @dot(place).has_total(totals[place], start) { @dot(place).ends(totals[place], start) }
+  unfold @dot(place)
 }
