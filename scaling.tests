@@ -46,6 +46,18 @@ test "the first channel with any flaw is named" {
   }
 }
 
+test "a channel needs both a mean and a deviation" {
+  expect Scaling.new([0.485, 0.456, 0.406], [0.229]) fails ScalingError { channel: 1, .. }
+  expect Scaling.new([0.485], [0.229, 0.224, 0.225]) fails ScalingError { channel: 1, .. }
+  expect Scaling.new([], [0.229]) fails ScalingError { channel: 0, .. }
+  expect Scaling.new([F32.nan(), 0.5, 0.5], [1.0]) fails ScalingError {
+    channel: 0,
+    flaw: :not_finite,
+  }
+
+  expect Scaling.new([], []).channels() == 0
+}
+
 expect "{ScalingError { channel: 2, flaw: :deviation_too_low }}"
   == "channel 2 can't be scaled: its deviation isn't above zero"
 
