@@ -38,11 +38,11 @@ ByteImageError is Shown {
 
 // The means and deviations are for bytes that have been divided by 255, as in training.
 pub fn Scaling.new(means: [F32], deviations: [F32]) -> Scaling fails ScalingError {
-  require deviations.size == means.size
-
   claim never panics
   claim terminates
-  claim succeeds == every channel, mean in means { can_scale(mean, deviations[channel]) }
+  claim succeeds
+    == (deviations.size == means.size
+      and every channel, mean in means { can_scale(mean, deviations[channel]) })
   claim if succeeds {
     identical(result.means, means) and identical(result.deviations, deviations)
   }

@@ -58,6 +58,31 @@ test "a channel needs both a mean and a deviation" {
   expect Scaling.new([], []).channels() == 0
 }
 
+// The first number is good as a mean and as a deviation, and the others each make some flaw.
+fn random_settings(edit rng: random.Rng) -> List<F32> {
+  numbers: [F32; 4] = [1.0, 0.0, tiny, F32.nan()]
+  List.filled_by(rng.below(5), _ => numbers[if rng.below(4) == 0 { rng.below(4) } else { 0 }])
+}
+
+test "any two lists make a scaling, or are refused at their first faulty channel" (seed: u64) {
+  var rng = random.new(seed)
+  (means, deviations) = (random_settings(edit rng), random_settings(edit rng))
+  paired = min(means.size, deviations.size)
+  for channel in 0..paired {
+    _ = Scaling.new([means[channel]], [deviations[channel]]) catch alone {
+      expect Scaling.new(means, deviations) fails ScalingError { channel: named, flaw }
+        and (named, flaw) == (channel, alone.flaw)
+      return
+    }
+  }
+
+  if means.size == deviations.size {
+    expect Scaling.new(means, deviations).channels() == paired
+  } else {
+    expect Scaling.new(means, deviations) fails ScalingError { channel, .. } and channel == paired
+  }
+}
+
 expect "{ScalingError { channel: 2, flaw: :deviation_too_low }}"
   == "channel 2 can't be scaled: its deviation isn't above zero"
 
