@@ -28,6 +28,7 @@ None.
 17. A score that depends on a half-precision sum that overflowed is NaN.
 18. Showing overflows changes no score or report, and costs no time or memory, where every
     half-precision sum is finite.
+19. Making a scaling never panics, whatever its two lists hold.
 
 ## Other rules
 - Layers and positions are counted from 0.
@@ -57,8 +58,9 @@ None.
 - A weight counts as lost only if it wasn't zero after folding, so a scale of 0 loses none. It's
   counted under its own layer, and not the normalization's. Biases aren't counted.
 - In an audit, 0 and -0 tie for the winner, and an infinite score can win.
-- Within a channel, a scaling is refused for a number that isn't finite, then for its deviation, and
-  then for a byte's value. Every byte counts, whether or not an image will have it.
+- Within a channel, a scaling is refused for a missing mean or deviation, then for a number that isn't
+  finite, then for its deviation, and then for a byte's value. Every byte counts, whether or not an
+  image will have it.
 - A scaling with no channels can be made, and suits no network.
 - A run on bytes names a wrong scaling or a wrong number of bytes before any fault in the scores or
   the workspace.

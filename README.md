@@ -106,8 +106,9 @@ fn main() {
   `scaling.value(channel, byte)` gives it. A run and a check round it to the nearest half, with ties to
   even. `audit.add_bytes(frame, scaling)` takes the unrounded values as an image, and one audit can
   have both kinds. `run_bytes` and `check_bytes` take an interval too.
-- **A scaling is refused** if a mean or a deviation isn't finite, if a deviation isn't above zero, or
-  if any byte's value would round to an infinite half. The error names the first such channel.
+- **A scaling is refused** if a channel doesn't have both a mean and a deviation, if either isn't
+  finite, if a deviation isn't above zero, or if any byte's value would round to an infinite half. The
+  error names the first such channel.
 - **An image is refused** if the scaling doesn't have the network's channels, or else if it has the
   wrong number of bytes. The error gives the right number, and no score or audit changes.
 - **Files don't hold a scaling,** so keep its numbers with your network.
@@ -286,6 +287,7 @@ Converting and auditing:
 - An audit reports on exactly the layers that no normalization follows.
 
 Bytes:
+- `Scaling.new` ends without a panic on any two lists.
 - A scaling is refused exactly when it has one of the faults under "A scaling is refused". Otherwise
   every byte's value is the formula's, and is finite both as a single and as a half.
 - Bytes are refused exactly when their number or the scaling's channels are wrong, or a run's scores
@@ -317,8 +319,7 @@ an audit measures those against single precision, and only for the images that y
 take 70 times a file's size, so limit the size of a file that you don't trust.
 
 **Some mistakes in a call panic.** Those are a layer with the wrong number of weights, biases or a
-normalization's numbers, a scaling with more or fewer deviations than means, and a size, an interval,
-a tolerance or a channel that's out of range.
+normalization's numbers, and a size, an interval, a tolerance or a channel that's out of range.
 
 **Three facts about half floats aren't proved,** since the prover can't follow a rounding that has to
 be exact. The claims that need them begin with `if arithmetic_holds()` (arithmetic.stet).

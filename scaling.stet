@@ -12,6 +12,7 @@ pub table ScalingFlaw | description: Str {
   not_finite          | "its mean or its deviation isn't finite"
   deviation_too_low   | "its deviation isn't above zero"
   value_too_large     | "a byte's value would round to an infinite half"
+  unpaired            | "it doesn't have both a mean and a deviation"
 }
 
 // Channels are counted from 0.
@@ -47,10 +48,12 @@ pub fn Scaling.new(means: [F32], deviations: [F32]) -> Scaling fails ScalingErro
     identical(result.means, means) and identical(result.deviations, deviations)
   }
 
-  for channel, mean in means {
+  paired = min(means.size, deviations.size)
+  for channel, mean in means[..paired] {
     if flaw_in(mean, deviations[channel]) is some(flaw) { fail ScalingError { channel, flaw } }
   }
 
+  if deviations.size != means.size { fail ScalingError { channel: paired, flaw: :unpaired } }
   Scaling { means, deviations }
 }
 

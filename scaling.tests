@@ -47,9 +47,17 @@ test "the first channel with any flaw is named" {
 }
 
 test "a channel needs both a mean and a deviation" {
-  expect Scaling.new([0.485, 0.456, 0.406], [0.229]) fails ScalingError { channel: 1, .. }
-  expect Scaling.new([0.485], [0.229, 0.224, 0.225]) fails ScalingError { channel: 1, .. }
-  expect Scaling.new([], [0.229]) fails ScalingError { channel: 0, .. }
+  expect Scaling.new([0.485, 0.456, 0.406], [0.229]) fails ScalingError {
+    channel: 1,
+    flaw: :unpaired,
+  }
+
+  expect Scaling.new([0.485], [0.229, 0.224, 0.225]) fails ScalingError {
+    channel: 1,
+    flaw: :unpaired,
+  }
+
+  expect Scaling.new([], [0.229]) fails ScalingError { channel: 0, flaw: :unpaired }
   expect Scaling.new([F32.nan(), 0.5, 0.5], [1.0]) fails ScalingError {
     channel: 0,
     flaw: :not_finite,
@@ -79,12 +87,16 @@ test "any two lists make a scaling, or are refused at their first faulty channel
   if means.size == deviations.size {
     expect Scaling.new(means, deviations).channels() == paired
   } else {
-    expect Scaling.new(means, deviations) fails ScalingError { channel, .. } and channel == paired
+    expect Scaling.new(means, deviations) fails ScalingError { channel, flaw: :unpaired }
+      and channel == paired
   }
 }
 
 expect "{ScalingError { channel: 2, flaw: :deviation_too_low }}"
   == "channel 2 can't be scaled: its deviation isn't above zero"
+
+expect "{ScalingError { channel: 1, flaw: :unpaired }}"
+  == "channel 1 can't be scaled: it doesn't have both a mean and a deviation"
 
 test "no byte's value is infinite or a NaN under an accepted scaling" (mean: F32, deviation: F32) {
   scaling = Scaling.new([mean], [deviation]) catch _ { return }
