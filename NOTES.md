@@ -17,7 +17,9 @@ None.
 8. A run never panics, and gives the scores that its layers would give one at a time. Nothing that
    it skips or does in one stage changes a bit of them.
 9. A check measures the scores that a run gives.
-10. A program that imports the package can be released.
+10. A program that imports the package can be released, unless it says `must not panic`. One that
+    runs or converts a network can say `must only panic explicitly` instead, and make those calls in
+    a function that says `claim never panics`.
 11. Every converted weight and bias is the finite half nearest its folded value.
 12. An audit measures the very scores that the converted network's run gives, and passes only if
     every compared output of every image is within the tolerance.

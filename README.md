@@ -211,6 +211,46 @@ the converted file has 60 bytes
 - **Memory.** An audit keeps both networks, and a second copy of the trained dense weights. Only its
   list of changed winners grows.
 
+## Ruling out panics
+**A program that says `must not panic` can't be released if it runs or converts a network.** It's told
+that the call may panic, although that's proved not to happen. Say `must only panic explicitly`
+instead, and make those calls in a function that says `claim never panics`.
+
+`must not panic` also rules out `Workspace.new`, which can go in that function too. It rules out checks,
+audits and the two encoders as well. Those aren't proved not to panic, so call them from elsewhere.
+
+```stet
+must only panic explicitly
+
+import half { F16 }
+import io
+import local/convnet { Scaling, Workspace }
+
+// The scores of a black image, given as halves and then as bytes.
+fn black_scores(file: [u8], means: [F32], deviations: [F32]) -> (List<F16>, List<F16>) {
+  claim never panics
+
+  network = if file.starts_with("HFCT") {
+    convnet.convert(convnet.load_trained(file)).network
+  } else {
+    convnet.load(file)
+  }
+
+  (inputs, outputs) = (network.input_shape().size(), network.output_shape().size())
+  (scaling, zero) = (Scaling.new(means, deviations), F16.from_f32(0.0))
+  var workspace = Workspace.new(network, :bytes)
+  var of_halves = List.filled(outputs, zero), of_bytes = List.filled(outputs, zero)
+  workspace.run(network, List.filled(inputs, zero), edit of_halves)
+  workspace.run_bytes(network, List.filled(inputs, u8(0)), scaling, edit of_bytes)
+  (of_halves, of_bytes)
+}
+
+fn main() {
+  scores = black_scores(io.read_stdin(), means: [0.0], deviations: [1.0])
+  Console.print("{scores}")
+}
+```
+
 ## The file format
 Numbers are little-endian, and are unsigned 16-bit integers unless they're marked. Weights and biases
 are IEEE half floats, in PyTorch's order. A file has the letters `HFCN`, the version (1), the input's
@@ -357,6 +397,6 @@ They're tried case by case instead.
 - Which layer and reason are named when shapes don't chain, and which buffer when one is wrong.
 - A report's text, and the size that `workspace_bytes` gives.
 - That the optimized code gives the untuned package's scores on the benchmark's networks.
-- That a program which imports the package can be released. slow/importers.sh tries five, and takes
-  too long for the gate. **Run it after you change a claim or a proof,** since a proof can pass here
-  and fail there.
+- That a program which imports the package can be released, with the exception under "Ruling out
+  panics". slow/importers.sh tries six, including each example here, and takes too long for the gate.
+  **Run it after you change a claim or a proof,** since a proof can pass here and fail there.

@@ -28,5 +28,6 @@ example() {
 example 1 | release readme
 example 2 | release camera
 example 3 | release converter
+example 4 | release no_panics
 release demo < "$package/demo/main.stet"
 release caller < "$package/slow/caller.stet"
