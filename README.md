@@ -287,6 +287,11 @@ for one core of a 2 GHz Xeon. bench/load.stet times a caller with three other ne
 | 3x32x32 | 16, 32, 64 | 87 KB | 0.22 ms | 0.49 ms |
 | 3x224x224 | 16, 32, 64, 64 | 750 KB | 13 ms | 28 ms |
 
+**An x86 processor without AVX2 takes about 100 to 200 times as long** as one with AVX-512, and many
+Atoms and Celerons in small devices have none. With the newer instructions hidden, a 3x32x32 image took
+25 ms, against 0.11 ms with AVX-512. **All the times here are for x86 alone.** No other processor has
+been timed, so time your network on a device before you pick it.
+
 A run on bytes takes about as long as one on their halves.
 
 bench/audit.stet times an audit. An image takes as long as a check, or half as long again if a large
