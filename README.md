@@ -300,10 +300,26 @@ dense layer is most of the work.
 A CPU has to emulate the half-float multiply-add, so what half precision saves is memory. Two things
 keep that cheap, and neither changes a bit of any score.
 - Where no sum can overflow, the multiply-add is rounded in a few single-precision instructions
-  (pairs.stet). A layer with an infinity, a NaN or values near the limit uses `F16Pair.mul_add`,
-  and takes about 20 times as long.
+  (pairs.stet). A layer that's over the limit below uses `F16Pair.mul_add` instead.
 - A single-precision estimate finds the outputs that ReLU or 2x2 max pooling is sure to discard, and
   those aren't worked out (estimates.stet). That needs an interval of at most 64.
+
+**One large value can make a layer take about 20 times as long.** A convolution or a dense layer is
+only fast while
+
+    largest input * largest weight * interval <= 30,000
+
+Ignore signs, and if an output has fewer products than the interval, use that number in its place. An
+infinity or a NaN is always over the limit. Each layer is judged on each image, by its own inputs, so
+a later one's are the outputs of the layer before it. Under the limit, no sum can overflow.
+
+With weights up to 0.5 and the usual interval of 16, inputs can reach 3,750. So one pixel of 4,095,
+from a 12-bit sensor, slows the whole layer. To stay under the limit:
+- Pass a shorter interval. Here 14 is short enough. It changes how the scores are rounded.
+- Or train on smaller inputs, such as pixels from 0 to 1, and clip any that are brighter. Dividing the
+  inputs is no help if you multiply the weights to make up for it.
+
+Tiny values can be slow too. A convolution whose inputs are all below 1e-7 takes up to 50 times as long.
 
 ## What's proved
 Networks and files:
@@ -400,6 +416,7 @@ They're tried case by case instead.
   bytes are.
 - That a damaged file is refused, for the right reason and at the right offset.
 - Which layer and reason are named when shapes don't chain, and which buffer when one is wrong.
+- That a convolution leaves the fast methods just where "Speed" says.
 - A report's text, and the size that `workspace_bytes` gives.
 - That the optimized code gives the untuned package's scores on the benchmark's networks.
 - That a program which imports the package can be released, with the exception under "Ruling out

@@ -129,3 +129,29 @@ test "a sum that only drift takes past the largest half gives a NaN" {
   (ones, pixels) = (List.filled(3500, F32(1)), List.filled(3500, F32(16.25)))
   expect last_filter(1, ones, -60_000.0, pixels, Finish {}).is_nan()
 }
+
+// Whether one pixel makes a layer of 3x3 filters, with weights of 0.5, use the slow method.
+fn is_slowed_by(pixel: F32, channels: Extent, interval: Interval) -> Bool {
+  layer = Convolution {
+    channels,
+    filters: 1,
+    window: Window.square(3),
+    weights: halves(List.filled(channels * 9, F32(0.5))),
+    biases: halves([0.0]),
+  }
+
+  image = halves([pixel] + List.filled(channels * 9 - 1, F32(1)))
+  (from, to) = (shape_of(channels, 3, 3), shape_of(1, 1, 1))
+  var output = halves([0.0]), scratch = Scratch.new(layer.scratch_size())
+  layer.apply(Finish {}, image, from, edit output, to, edit scratch, interval)
+  scratch.methods.has(some(:general))
+}
+
+test "a layer is fast up to the limit that README.md gives" {
+  sign = each(F32(1), -1.0)
+  expect not is_slowed_by(sign * 3750.0, 3, 16) and is_slowed_by(sign * 3752.0, 3, 16)
+  expect not is_slowed_by(sign * 4095.0, 3, 14) and is_slowed_by(sign * 4095.0, 3, 15)
+
+  // With one channel, an output only has nine products.
+  expect not is_slowed_by(sign * 6664.0, 1, 16) and is_slowed_by(sign * 6668.0, 1, 16)
+}
