@@ -38,6 +38,18 @@ fn expect_score(name: Str, input: Shape, layers: List<Layer>, expected: F32) {
   if of_bytes != report { panic("{name}, as bytes:\n{of_bytes}") }
 }
 
+// The image is all -1,000, so the first layer's sums overflow on the side that ReLU would hide.
+fn expect_overflow(name: Str, input: Shape, first: Layer, outputs: Int) {
+  network = Network.new(input, [first, :relu, dense(outputs, 1)])
+  image = filled(input.size(), -1000.0)
+  var workspace = Workspace.new(network), scores = filled(1, 0.0)
+  workspace.run(network, image, edit scores, most)
+  if not scores[0].to_f32().is_nan() { panic("{name}: an overflow scored {scores[0]}") }
+  report = convnet.check(network, image, Tolerance { relative: 0.001 }, most)
+  :failed(0, output) = report.verdict else panic("{name}:\n{report}")
+  if not output.half.is_nan() { panic("{name}:\n{report}") }
+}
+
 fn main() {
   (one, long, leap) =
     (Axis { kernel: 1 }, Axis { kernel: most }, Axis { kernel: 1, padding: most, stride: most })
@@ -81,4 +93,11 @@ fn main() {
   // Only the middle one of the nine windows lands on the image.
   sparse = Window { down: leap, across: leap }
   expect_score("padding and stride", pixel, [convolution(1, 1, sparse), dense(9, 1)], 0.25)
+
+  short = Shape { ..pixel, channels: 200 }
+  expect_overflow("channels", deep, convolution(most, 1, Window.square(1)), 1)
+  expect_overflow("kernel", wide, convolution(1, 1, row), 1)
+  expect_overflow("filters", short, convolution(200, most, Window.square(1)), most)
+  expect_overflow("inputs", wide, dense(most, 1), 1)
+  expect_overflow("outputs", short, dense(200, most), most)
 }
