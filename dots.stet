@@ -129,7 +129,6 @@ pub proof fn Dot.ends_interval(self, total: F32, partial: F32, start: Int) {
   done = max(0, min(@interval, @values.size - start))
   sum = partial_sum(@weights, @values, start, start + done)
   sum_is_read(partial, sum, done, @steps(), @is_safe, total)
-  prove is_half(sum) and (sum.is_finite() or not @is_safe)
   adding_keeps_finite(total, sum)
   prove if done == 0 { identical(total + sum, total) }
 }
@@ -175,8 +174,6 @@ proof fn adding_keeps_finite(total: F32, sum: F32) {
   require arithmetic_holds(), is_half(sum)
 
   claim (total + sum).is_finite() == (total.is_finite() and sum.is_finite())
-
-  prove sum.abs() <= 65_504.0 or not sum.is_finite()
 }
 
 // If the careful method applies to each product, no sum from `start` on overflows.

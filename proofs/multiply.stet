@@ -357,6 +357,7 @@ proof fn Work.marks(self, unmarked: [Row; capacity], totals: [Row; capacity], st
     one_method_applies(self, @methods_apply(true), 0, 0, 0, 0)
   }
 
+  // Only a safe layer can have any method but the general one, so its first row tells.
   prove if arithmetic_holds() and is_safe { @methods_apply(true) }
   prove every i in 0..@bundles.count {
     every lane in 0..lanes {
@@ -366,7 +367,6 @@ proof fn Work.marks(self, unmarked: [Row; capacity], totals: [Row; capacity], st
       }
     }
   } by {
-    @has_factors(i, lane)
     if arithmetic_holds() {
       @dot(@bundles.place(i, lane)).ends(unmarked[i][lane], totals[i][lane], start)
     }
@@ -417,5 +417,4 @@ proof fn Work.ends(
     and place % lanes == lane
     and row / @filters == tile
     and row % @filters == filter
-  unfold @dot(place)
 }
