@@ -6,31 +6,24 @@ None.
 ## Rules that must always hold
 1. Each layer's output has the shape that the usual formula gives, and a network whose shapes don't
    chain is refused when it loads.
-2. The paired inner loop gives exactly the same bits as a plain loop with one multiply-add for each
-   element.
+2. A run never panics, and gives exactly the bits that its layers would give one at a time, with a
+   plain loop that does one multiply-add for each element. Nothing that it pairs, skips or does in one
+   stage changes a score, and nor do the images that went through its buffers before.
 3. Unrolled columns read zero in the padding, and nothing is read from outside the image.
-4. A check passes only if every output of every layer is within the tolerance. Otherwise it names
-   the layer and the position that failed.
-5. Once I have my work buffers, running an image never allocates or frees memory.
-6. An image's scores don't depend on the images that went through the buffers before it.
-7. A damaged network file can't crash the loader, and a file reads back as it was written.
-8. A run never panics, and gives the scores that its layers would give one at a time. Nothing that
-   it skips or does in one stage changes a bit of them.
-9. A check measures the scores that a run gives.
-10. A program that imports the package can be released, unless it says `must not panic`. One that
+4. Once its work buffers are made, running an image never allocates or frees memory.
+5. A score that depends on a half-precision sum that overflowed is NaN.
+6. A check or an audit measures the very scores that a run gives. It passes only if every output that
+   it compares, of every image, is within the tolerance, and it names the layer and the position of
+   one that isn't. A check compares every layer.
+7. No file, however damaged, can crash loading or converting, and both kinds of file read back as they
+   were written.
+8. Every converted weight and bias is the finite half nearest its folded value.
+9. An image given as bytes gets exactly the scores and reports that its values get.
+10. Making a scaling never panics, whatever its two lists hold, and no byte has an infinite or NaN
+    value under one that was accepted.
+11. A program that imports the package can be released, unless it says `must not panic`. One that
     runs or converts a network can say `must only panic explicitly` instead, and make those calls in
     a function that says `claim never panics`.
-11. Every converted weight and bias is the finite half nearest its folded value.
-12. An audit measures the very scores that the converted network's run gives, and passes only if
-    every compared output of every image is within the tolerance.
-13. No trained file can crash loading or converting, and one reads back as written.
-14. An image given as bytes gets exactly the scores and reports that its values get.
-15. No byte has an infinite or NaN value under a scaling that was accepted.
-16. Taking images as bytes costs no time or memory to callers who keep to halves.
-17. A score that depends on a half-precision sum that overflowed is NaN.
-18. Showing overflows changes no score or report, and costs no time or memory, where every
-    half-precision sum is finite.
-19. Making a scaling never panics, whatever its two lists hold.
 
 ## Other rules
 - Layers and positions are counted from 0.
@@ -38,8 +31,6 @@ None.
 - Max pooling ignores the padding, and average pooling counts it as zeros.
 - A bias is added to the single-precision total, which is then rounded to half precision once.
 - An average is summed in single precision.
-- ReLU and pooling pass a NaN on. An infinite output is a number to them, so ReLU makes minus infinity
-  0, and max pooling can drop it.
 - Weights and biases that aren't finite are loaded. A bias is in no half-precision sum, so an infinite
   one makes an infinite output, and not a NaN.
 - A layer's difference in a check includes the drift from the layers before it.
@@ -47,9 +38,16 @@ None.
   an exact layer is off by 0.
 - A check that fails names the first output that's outside the tolerance, which needn't be the one
   with the largest difference. It still reports every layer.
+- ReLU and pooling pass a NaN on. An infinite output is a number to them, so ReLU makes minus infinity
+  0, and max pooling can drop it.
 - A workspace serves any network that each of its buffers is large enough for. `fits` says which
   those are, and comparing `workspace_bytes` doesn't.
-- A file with bytes after its last layer is refused.
+- A run on halves names a wrong number of scores first, then a wrong image size, and then a workspace
+  that doesn't fit. One on bytes names a wrong scaling or a wrong number of bytes before any fault in
+  the scores or the workspace. A run that's refused changes no score.
+- A file with bytes after its last layer is refused for those, even if its shapes don't chain either.
+- A file that's too short to have its four letters is refused as the wrong kind of file, and not as
+  cut short.
 - A normalization that's both out of place and of the wrong channels is refused as out of place.
 - A trained network with numbers that aren't finite can be made, written and loaded. Only converting
   refuses it. Loading needn't keep a NaN's sign or payload.
@@ -64,6 +62,3 @@ None.
   finite, then for its deviation, and then for a byte's value. Every byte counts, whether or not an
   image will have it.
 - A scaling with no channels can be made, and suits no network.
-- A run on bytes names a wrong scaling or a wrong number of bytes before any fault in the scores or
-  the workspace.
-- A workspace that was made for halves runs bytes too, if it happens to have the room.
