@@ -2,8 +2,7 @@ import random
 import ./audit_report { ChangedWinner, ImageOutput }
 import ./byte_helpers { model_values, photo_scaling, random_bytes, random_scaling }
 import ./checking { Output }
-import ./helpers { halves, overflowing_weights, shape_of, singles }
-import ./inference { Workspace }
+import ./helpers { halves, overflowing_weights, scores_of, shape_of, singles }
 import ./model { Image, model_layer }
 import ./plain_reference { plain_trained }
 import ./shapes { Position }
@@ -245,9 +244,7 @@ test "an audit measures the scores of the converted network's run" (seed: u64) {
   (trained, interval) = (random_trained(edit rng), 1 + rng.below(20))
   (network, image) =
     (convert(trained).network, random_singles(edit rng, trained.input_shape().size()))
-  var workspace = Workspace.new(network)
-  var scores = halves(List.filled(network.output_shape().size(), F32(0)))
-  workspace.run(network, halves(image), edit scores, interval)
+  scores = scores_of(network, halves(image), interval)
 
   found = Audit.new(trained, Tolerance {}, interval).paths.measure(image)
   largest = found.layers[found.layers.size - 1].largest

@@ -3,10 +3,9 @@ import random
 import ./byte_helpers { model_values, narrow_scaling, photo_scaling, random_bytes, random_scaling }
 import ./convolution { Convolution }
 import ./helpers {
-  Values, even_dense, halves, overflowing_weights, random_image, random_network, random_shape,
-  rectified_sum, shape_of, singles,
+  Values, channel_mix, even_dense, halves, overflowing_weights, random_image, random_network,
+  random_shape, rectified_sum, scores_of, shape_of, singles,
 }
-import ./inference { Workspace }
 import ./layers { Layer }
 import ./model { Image, model_layer }
 import ./plain_reference { plain_reference }
@@ -144,9 +143,7 @@ test "a check that passes gives the scores of a plain run" (seed: u64) {
   var rng = random.new(seed)
   network = random_network(edit rng)
   (image, interval) = (random_image(edit rng, network), 1 + rng.below(20))
-  var workspace = Workspace.new(network)
-  var scores = halves(List.filled(network.output_shape().size(), F32(0)))
-  workspace.run(network, image, edit scores, interval)
+  scores = scores_of(network, image, interval)
   tolerance = Tolerance { absolute: 0.25, relative: 0.01 }
   expect check(network, image, tolerance, interval).verdict == :passed(scores)
 }
@@ -177,15 +174,7 @@ test "each layer's report names the first output where the slow models differ" (
 expect check(lossy_network(), [], Tolerance {}) fails :wrong_image_size(6)
 
 test "a check of bytes starts both paths from their halves" {
-  mix = Convolution {
-    channels: 2,
-    filters: 1,
-    window: Window.square(1),
-    weights: halves([1.0, -2.0]),
-    biases: halves([0.0]),
-  }
-
-  network = Network.new(shape_of(2, 1, 2), [:convolution(mix), :relu, even_dense(2, 1)])
+  network = Network.new(shape_of(2, 1, 2), [channel_mix(2, [1.0, -2.0]), :relu, even_dense(2, 1)])
   scaling = Scaling.new([0.5, 0.0], [0.5, 1.0])
   report = check_bytes(network, [255, 0, 255, 51], scaling, Tolerance {})
   expect report.layers[..2].all(layer => layer.largest.difference() == 0.0)

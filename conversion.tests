@@ -1,6 +1,5 @@
 import random
-import ./helpers { halves, shape_of }
-import ./inference { Workspace }
+import ./helpers { halves, scores_of, shape_of }
 import ./shapes { Window }
 import ./trained { TrainedConvolution, TrainedDense }
 import ./trained_helpers { dense_of, on_row, plain, random_trained, sample_layers }
@@ -31,10 +30,7 @@ test "a normalization is folded into the convolution before it" {
   Conversion { network, lost_weights } = convert(on_row(2, sample_layers()))
   expect network.layers.size == 3 and lost_weights == [0, 0, 0, 0]
   expect numbers_of(network.layers[0]) == (halves([3.0]), halves([-1.0]))
-
-  var workspace = Workspace.new(network), scores = halves([9.0, 9.0])
-  workspace.run(network, halves([1.0, 0.25]), edit scores)
-  expect scores == halves([2.0, 0.0])
+  expect scores_of(network, halves([1.0, 0.25])) == halves([2.0, 0.0])
 }
 
 test "ties go to the even half, and a weight that becomes 0 is counted" {

@@ -2,7 +2,9 @@ import half { F16 }
 import random
 import ./convolution { Convolution }
 import ./dense { Dense, InputCount }
+import ./inference { Workspace }
 import ./layers { Layer }
+import ./multiply { Interval }
 import ./network { Network }
 import ./shapes { Axis, Extent, Shape, Window }
 
@@ -13,6 +15,11 @@ pub fn singles(values: [F16]) -> List<F32> { values.map(value => value.to_f32())
 // Returns values between -1 and 1.
 pub fn random_halves(edit rng: random.Rng, count: Size) -> List<F16> {
   List.filled_by(count, _ => F16.from_f64(2.0 * rng.float() - 1.0))
+}
+
+// Returns whole numbers from `-largest` to `largest`.
+pub fn whole_numbers(edit rng: random.Rng, count: Size, largest: Size) -> List<F32> {
+  List.filled_by(count, _ => F32(rng.below(2 * largest + 1) - largest))
 }
 
 // Returns a finite half of any size. It often has few bits or nearly all, which makes for ties.
@@ -75,6 +82,13 @@ pub fn blank_convolution(channels: Extent, filters: Extent, window: Window) -> L
   :convolution(Convolution { channels, filters, window, weights, biases })
 }
 
+// A 1x1 convolution whose biases are 0. Each filter has `channels` of the weights.
+pub fn channel_mix(channels: Extent, weights: [F32]) -> Layer {
+  (filters, window) = (weights.size / channels, Window.square(1))
+  biases = halves(List.filled(filters, F32(0)))
+  :convolution(Convolution { channels, filters, window, weights: halves(weights), biases })
+}
+
 // A dense layer whose weights are all the same, and whose biases are 0.
 pub fn even_dense(inputs: InputCount, outputs: Extent, weight: F32 = 1.0) -> Layer {
   weights = halves(List.filled(outputs * inputs, weight))
@@ -124,4 +138,27 @@ pub fn random_network(edit rng: random.Rng, kind: Values = :ordinary) -> Network
 
 pub fn random_image(edit rng: random.Rng, network: Network, kind: Values = :ordinary) -> List<F16> {
   random_values(edit rng, kind, network.input_shape().size())
+}
+
+// Room for a network's scores. It starts with nines, so that a score which isn't written shows.
+pub fn stale_scores(network: Network) -> List<F16> {
+  halves(List.filled(network.output_shape().size(), F32(9)))
+}
+
+// Runs a network in a workspace that may have been used before.
+pub fn scores_in(
+  edit workspace: Workspace,
+  network: Network,
+  image: [F16],
+  interval: Interval = 16,
+) -> List<F16> {
+  var scores = stale_scores(network)
+  workspace.run(network, image, edit scores, interval)
+  scores
+}
+
+// Runs a network in a new workspace.
+pub fn scores_of(network: Network, image: [F16], interval: Interval = 16) -> List<F16> {
+  var workspace = Workspace.new(network)
+  scores_in(edit workspace, network, image, interval)
 }

@@ -1,26 +1,15 @@
 import random
 import ./byte_helpers { model_values, narrow_scaling, photo_scaling, random_bytes, random_scaling }
-import ./convolution { Convolution }
 import ./dense { Dense }
 import ./helpers {
-  Values, blank_convolution, even_dense, halves, random_image, random_network, overflowing_weights,
-  rectified_sum, shape_of, singles, weighted_sum,
+  Values, blank_convolution, channel_mix, even_dense, halves, random_image, random_network,
+  overflowing_weights, rectified_sum, scores_in, scores_of, shape_of, singles, stale_scores,
+  weighted_sum, whole_numbers,
 }
 import ./layers { Layer }
 import ./model { Image, model_layer }
 import ./shapes { Shape, Window }
 import ./stages { relu }
-
-fn scores_of(
-  edit workspace: Workspace,
-  network: Network,
-  image: [F16],
-  interval: Interval = 16,
-) -> List<F16> {
-  var scores = halves(List.filled(network.output_shape().size(), F32(9)))
-  workspace.run(network, image, edit scores, interval)
-  scores
-}
 
 test "a network has the model's bits, whatever was in the workspace" (kind: Values, seed: u64) {
   var rng = random.new(seed)
@@ -33,7 +22,7 @@ test "a network has the model's bits, whatever was in the workspace" (kind: Valu
     (image, interval) = (random_image(edit rng, network, kind), 1 + rng.below(20))
     var expected = Image { shape: network.input_shape(), values: image }
     for layer in network.layers { expected = model_layer(layer, expected, interval) }
-    expect scores_of(edit workspace, network, image, interval) == expected.values
+    expect scores_in(edit workspace, network, image, interval) == expected.values
   }
 }
 
@@ -62,8 +51,8 @@ test "a workspace serves a smaller network, but not a larger one" {
   large = Network.new(shape_of(1, 1, 2), [even_dense(2, 3)])
   image = halves([1.0, 2.0])
   var roomy = Workspace.new(large), tight = Workspace.new(small)
-  expect singles(scores_of(edit roomy, small, image)) == [3.0]
-  expect scores_of(edit tight, large, image) fails :workspace_too_small
+  expect singles(scores_in(edit roomy, small, image)) == [3.0]
+  expect scores_in(edit tight, large, image) fails :workspace_too_small
 }
 
 test "a workspace holds one stage's input and output, and a few tiles of columns" {
@@ -90,7 +79,7 @@ fn echo(shape: Shape) -> Network {
 
 fn byte_scores(network: Network, bytes: [u8], scaling: Scaling) -> List<F32> {
   var workspace = Workspace.new(network, :bytes)
-  var scores = halves(List.filled(network.output_shape().size(), F32(9)))
+  var scores = stale_scores(network)
   workspace.run_bytes(network, bytes, scaling, edit scores)
   singles(scores)
 }
@@ -117,15 +106,7 @@ test "a value that's halfway between two halves goes to the even one" {
 }
 
 test "a convolution runs on bytes" {
-  mix = Convolution {
-    channels: 2,
-    filters: 1,
-    window: Window.square(1),
-    weights: halves([1.0, -2.0]),
-    biases: halves([0.0]),
-  }
-
-  network = Network.new(shape_of(2, 1, 2), [:convolution(mix), :relu, even_dense(2, 1)])
+  network = Network.new(shape_of(2, 1, 2), [channel_mix(2, [1.0, -2.0]), :relu, even_dense(2, 1)])
   scaling = Scaling.new([0.5, 0.0], [0.5, 1.0])
   expect byte_scores(network, [255, 0, 255, 51], scaling) == [1.599609375]
 }
@@ -152,13 +133,13 @@ test "bytes get their values' scores, whatever was in the workspace" (kind: Valu
   network = random_network(edit rng, kind)
   var workspace = Workspace.new(network, :bytes)
   workspace.values.fill(F16.from_f32(F32.nan()))
-  var scores = halves(List.filled(network.output_shape().size(), F32(9)))
+  var scores = stale_scores(network)
   for _ in 0..2 {
     (shape, interval) = (network.input_shape(), 1 + rng.below(20))
     (bytes, scaling) = (random_bytes(edit rng, shape), random_scaling(edit rng, shape))
     workspace.run_bytes(network, bytes, scaling, edit scores, interval)
     image = halves(model_values(bytes, scaling, shape))
-    expect scores == scores_of(edit workspace, network, image, interval)
+    expect scores == scores_in(edit workspace, network, image, interval)
   }
 }
 
@@ -194,8 +175,7 @@ test "an image's values share the room of the later stages" {
 }
 
 fn only_score(network: Network, image: [F32], interval: Interval = 16) -> F32 {
-  var workspace = Workspace.new(network)
-  scores_of(edit workspace, network, halves(image), interval)[0].to_f32()
+  scores_of(network, halves(image), interval)[0].to_f32()
 }
 
 test "ReLU doesn't hide a sum that overflowed, of either sign" {
@@ -206,15 +186,8 @@ test "ReLU doesn't hide a sum that overflowed, of either sign" {
 }
 
 test "nor does max pooling, on halves or on bytes" {
-  mix = Convolution {
-    channels: 4,
-    filters: 1,
-    window: Window.square(1),
-    weights: halves(overflowing_weights),
-    biases: halves([0.0]),
-  }
-
-  var layers: List<Layer> = [:convolution(mix), :pool(:max, Window.square(2, stride: 2))]
+  mix = channel_mix(4, overflowing_weights)
+  var layers: List<Layer> = [mix, :pool(:max, Window.square(2, stride: 2))]
   if each(false, true) { layers.insert(1, :relu) }
   network = Network.new(shape_of(4, 2, 2), layers + [even_dense(1, 1)])
   image = List.filled_by(16, at => if at % 4 == 0 { F32(200) } else { F32(1) })
@@ -228,11 +201,11 @@ test "an overflow spoils no other score, and no later image" {
   layer = Dense.new(2, 2, halves([200.0, 200.0, 1.0, 1.0]), halves([0.0, 0.0]))
   (network, bright) = (Network.new(shape_of(1, 1, 2), [:dense(layer)]), halves([200.0, 200.0]))
   var workspace = Workspace.new(network)
-  expect singles(scores_of(edit workspace, network, bright, 1)) == [F32.infinity(), 400.0]
+  expect singles(scores_in(edit workspace, network, bright, 1)) == [F32.infinity(), 400.0]
 
-  scores = singles(scores_of(edit workspace, network, bright))
+  scores = singles(scores_in(edit workspace, network, bright))
   expect scores[0].is_nan() and scores[1] == 400.0
-  expect singles(scores_of(edit workspace, network, halves([1.0, 1.0]))) == [400.0, 2.0]
+  expect singles(scores_in(edit workspace, network, halves([1.0, 1.0]))) == [400.0, 2.0]
 }
 
 test "a total that rounds to an infinity only makes a NaN in a later layer's sum" {
@@ -248,28 +221,17 @@ test "a total that rounds to an infinity only makes a NaN in a later layer's sum
   expect only_score(Network.new(shape_of(1, 1, 2), layers), [200.0, 200.0], 1).is_nan()
 }
 
-fn whole_numbers(edit rng: random.Rng, count: Size) -> List<F32> {
-  List.filled_by(count, _ => F32(rng.below(15) - 7))
-}
-
 // Has whole weights and no biases. It has one filter or output, since among many there would nearly
 // always be an infinity that nothing drops, and no score would be finite.
 fn narrow_network(edit rng: random.Rng) -> Network {
   (input, halving) = (shape_of(1 + rng.below(20), 2, 2), Window.square(2, stride: 2))
-  mix = Convolution {
-    channels: input.channels,
-    filters: 1,
-    window: Window.square(1),
-    weights: halves(whole_numbers(edit rng, input.channels)),
-    biases: halves([0.0]),
-  }
-
+  mix = channel_mix(input.channels, whole_numbers(edit rng, input.channels, 7))
   layers: List<Layer> = match rng.below(5) {
-    0 => [weighted_sum(whole_numbers(edit rng, input.size())), :relu]
-    1 => [:convolution(mix), :relu, :pool(:average, halving)]
-    2 => [:convolution(mix), :relu, :pool(:max, halving)]
-    3 => [:convolution(mix), :pool(:max, halving)]
-    else => [:convolution(mix), :pool(:max, Window.square(2))]
+    0 => [weighted_sum(whole_numbers(edit rng, input.size(), 7)), :relu]
+    1 => [mix, :relu, :pool(:average, halving)]
+    2 => [mix, :relu, :pool(:max, halving)]
+    3 => [mix, :pool(:max, halving)]
+    else => [mix, :pool(:max, Window.square(2))]
   }
 
   Network.new(input, layers + [even_dense(1, 1)])
@@ -279,7 +241,7 @@ fn narrow_network(edit rng: random.Rng) -> Network {
 test "a brighter image's score is higher in proportion, or else isn't finite" (seed: u64) {
   var rng = random.new(seed)
   (network, interval) = (narrow_network(edit rng), 1 + rng.below(20))
-  image = whole_numbers(edit rng, network.input_shape().size())
+  image = whole_numbers(edit rng, network.input_shape().size(), 7)
   for doublings in 1..=13 {
     gain = F32(1 << doublings)
     score = only_score(network, image.map(value => value * gain), interval)

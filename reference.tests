@@ -1,9 +1,8 @@
-import half { F16 }
 import random
 import ./convolution { Convolution }
 import ./helpers {
-  Values, blank_convolution, even_dense, random_values, random_convolution, random_image,
-  random_network, random_shape, shape_of, singles,
+  Values, blank_convolution, even_dense, halves, random_values, random_convolution, random_image,
+  random_network, random_shape, shape_of, singles, whole_numbers,
 }
 import ./plain_reference { plain_reference, plain_trained }
 import ./model { Image, model_layer }
@@ -39,21 +38,17 @@ test "on whole numbers, a convolution gives exactly the model's outputs" (seed: 
   var rng = random.new(seed)
   shape = random_shape(edit rng)
   var layer = random_convolution(edit rng, shape)
-  whole_weights = whole_numbers(edit rng, layer.weights.size)
+  weights = halves(whole_numbers(edit rng, layer.weights.size, 5))
   layer = Convolution {
     ..layer,
-    weights: whole_weights,
-    biases: whole_numbers(edit rng, layer.filters),
+    weights,
+    biases: halves(whole_numbers(edit rng, layer.filters, 5)),
   }
 
-  image = Image { shape, values: whole_numbers(edit rng, shape.size()) }
+  image = Image { shape, values: halves(whole_numbers(edit rng, shape.size(), 5)) }
   expected = model_layer(:convolution(layer), image, 16)
   expect apply(:convolution(layer), singles(image.values), shape, expected.shape)
     == singles(expected.values)
-}
-
-fn whole_numbers(edit rng: random.Rng, count: Size) -> List<F16> {
-  List.filled_by(count, _ => F16.from_f32(F32(rng.below(11) - 5)))
 }
 
 fn expect_plain(layer: Layer, input: List<F32>, from: Shape, to: Shape) -> List<F32> {
