@@ -182,7 +182,7 @@ test "the doubles on and beside every tie between two halves round to the neares
   }
 }
 
-// The ticket's formulas, a channel at a time.
+// The formulas that README.md gives for folding, a channel at a time.
 fn model_fold(weights: [F32], biases: [F32], next: TrainedLayer?) -> (List<F64>, List<F64>) {
   some(:normalization(layer)) = next else return (weights.map(F64), biases.map(F64))
   var folded_weights = List<F64>(), folded_biases = List<F64>()

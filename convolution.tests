@@ -47,7 +47,7 @@ test "a convolution has the model's bits" (kind: Values, seed: u64) {
   expect convolve(layer, image, expected.shape, interval) == expected.values
 }
 
-test "so does one with more filters than lanes, or a large patch" (
+test "a convolution with more filters than lanes, or a large patch, has the model's bits" (
   finish: Finish,
   kind: Values,
   seed: u64,

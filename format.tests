@@ -19,10 +19,18 @@ fn sample() -> List<u8> {
   codec.from_hex(hex.join("").replace(" ", "")) else panic("the sample is hex")
 }
 
-fn sample_with(offset: Size, field: u16) -> List<u8> {
-  var bytes = sample()
+fn with_field(take bytes: List<u8>, offset: Size, field: u16) -> List<u8> {
   bytes.store_le16(offset, field)
   bytes
+}
+
+// The damage that `load` or `load_trained` finds in a file.
+fn refusal<Loaded>(
+  loader: fn([u8]) -> Loaded fails FormatError | Misfit | NoFinalDense,
+  bytes: [u8],
+) -> FormatError? {
+  _ = loader(bytes) catch FormatError(error) { return error }
+  none
 }
 
 test "the sample is read and written as README.md says" {
@@ -54,22 +62,25 @@ test "a network reads back the same" (seed: u64) {
 }
 
 test "a file whose shapes don't chain is refused" {
-  expect load(sample_with(6, 2)) fails Misfit { layer: 0, reason: :wrong_channels, .. }
-  expect load(sample_with(8, 1)) fails Misfit { layer: 2, reason: :kernel_too_large, .. }
-  expect load(sample_with(8, 4)) fails Misfit { layer: 4, reason: :wrong_inputs, .. }
-  expect load(sample_with(12, 4)[..76]) fails NoFinalDense {}
+  expect load(with_field(sample(), 6, 2)) fails Misfit { layer: 0, reason: :wrong_channels, .. }
+  expect load(with_field(sample(), 8, 1)) fails Misfit { layer: 2, reason: :kernel_too_large, .. }
+  expect load(with_field(sample(), 8, 4)) fails Misfit { layer: 4, reason: :wrong_inputs, .. }
+  expect load(with_field(sample(), 12, 4)[..76]) fails NoFinalDense {}
 }
 
 test "damage is reported with its offset" {
-  expect load(sample_with(0, 0)) fails FormatError { offset: 0, damage: :not_a_network }
+  expect load(with_field(sample(), 0, 0)) fails FormatError { offset: 0, damage: :not_a_network }
   for other in [u16(0), 2] {
-    expect load(sample_with(4, other)) fails FormatError { offset: 4, damage: :unknown_version }
+    expect load(with_field(sample(), 4, other)) fails FormatError {
+      offset: 4,
+      damage: :unknown_version,
+    }
   }
 
-  expect load(sample_with(46, 6)) fails FormatError { offset: 46, damage: :unknown_layer }
+  expect load(with_field(sample(), 46, 6)) fails FormatError { offset: 46, damage: :unknown_layer }
   expect load(sample() + [0]) fails FormatError { offset: 96, damage: :trailing_bytes }
   for offset in [6, 8, 10, 18, 20, 22, 26, 28, 32, 50, 54, 78, 82] {
-    _ = load(sample_with(offset, 0)) catch FormatError(error) {
+    _ = load(with_field(sample(), offset, 0)) catch FormatError(error) {
       expect error == FormatError { offset, damage: :zero_size }
       continue
     }
@@ -87,13 +98,8 @@ test "a file that's cut short anywhere is refused, at the field that was cut" {
 
   for size in 4..sample().size {
     offset = starts.last_where(start => start <= size) else panic("the first field is at 4")
-    expect refusal(sample()[..size]) == FormatError { offset, damage: :truncated }
+    expect refusal(load, sample()[..size]) == FormatError { offset, damage: :truncated }
   }
-}
-
-fn refusal(bytes: [u8]) -> FormatError? {
-  _ = load(bytes) catch FormatError(error) { return error }
-  none
 }
 
 test "a file with any one byte changed is refused, or is exactly the network that's loaded" {
@@ -130,17 +136,6 @@ fn trained_sample() -> List<u8> {
   codec.from_hex(hex.join("").replace(" ", "")) else panic("the sample is hex")
 }
 
-fn trained_sample_with(offset: Size, field: u16) -> List<u8> {
-  var bytes = trained_sample()
-  bytes.store_le16(offset, field)
-  bytes
-}
-
-fn trained_refusal(bytes: [u8]) -> FormatError? {
-  _ = load_trained(bytes) catch FormatError(error) { return error }
-  none
-}
-
 test "the trained sample is read and written as README.md says" {
   trained = on_row(2, sample_layers())
   expect trained_sample().size == 100
@@ -170,7 +165,7 @@ test "a trained network reads back the same" (seed: u64) {
   expect load_trained(encode_trained(trained)) == trained
 }
 
-test "so do -0, the smallest single, an infinity and a NaN" {
+test "trained weights of -0, the smallest single, an infinity and a NaN read back the same" {
   weights: [F32; 4] = [-0.0, F32.from_bits(1), -F32.infinity(), F32.nan()]
   trained = load_trained(encode_trained(on_row(4, [dense_of(4, 1, weights)])))
   :dense(dense) = trained.layers[0] else panic("the layer is dense")
@@ -178,18 +173,18 @@ test "so do -0, the smallest single, an infinity and a NaN" {
 }
 
 test "each loader refuses the other's files" {
-  expect refusal(trained_sample()) == FormatError { offset: 0, damage: :not_a_network }
-  expect trained_refusal(sample()) == FormatError { offset: 0, damage: :not_trained }
+  expect refusal(load, trained_sample()) == FormatError { offset: 0, damage: :not_a_network }
+  expect refusal(load_trained, sample()) == FormatError { offset: 0, damage: :not_trained }
 }
 
 test "a trained file whose layers don't fit is refused" {
-  expect load_trained(trained_sample_with(10, 3)) fails Misfit {
+  expect load_trained(with_field(trained_sample(), 10, 3)) fails Misfit {
     layer: 3,
     reason: :wrong_inputs,
     ..,
   }
 
-  expect load_trained(trained_sample_with(12, 2)[..66]) fails NoFinalDense {}
+  expect load_trained(with_field(trained_sample(), 12, 2)[..66]) fails NoFinalDense {}
 
   bytes = trained_sample()
   swapped = concat([bytes[..42], bytes[66..68], bytes[42..66], bytes[68..]])
@@ -197,20 +192,20 @@ test "a trained file whose layers don't fit is refused" {
 }
 
 test "damage to a trained file is reported with its offset" {
-  expect trained_refusal(trained_sample_with(4, each(0, 2)))
+  expect refusal(load_trained, with_field(trained_sample(), 4, each(0, 2)))
     == FormatError { offset: 4, damage: :unknown_version }
-  expect trained_refusal(trained_sample_with(66, each(0, 7)))
+  expect refusal(load_trained, with_field(trained_sample(), 66, each(0, 7)))
     == FormatError { offset: 66, damage: :unknown_layer }
-  expect trained_refusal(trained_sample() + [0])
+  expect refusal(load_trained, trained_sample() + [0])
     == FormatError { offset: 100, damage: :trailing_bytes }
   for offset in [6, 8, 10, 18, 20, 22, 26, 28, 32, 44, 70, 74] {
-    expect trained_refusal(trained_sample_with(offset, 0))
+    expect refusal(load_trained, with_field(trained_sample(), offset, 0))
       == FormatError { offset, damage: :zero_size }
   }
 
   var huge = trained_sample()
   huge[18..34].fill(0xff)
-  expect trained_refusal(huge) == FormatError { offset: 34, damage: :truncated }
+  expect refusal(load_trained, huge) == FormatError { offset: 34, damage: :truncated }
 }
 
 test "a trained file that's cut short anywhere is refused, at the field that was cut" {
@@ -222,7 +217,7 @@ test "a trained file that's cut short anywhere is refused, at the field that was
   for size in 0..trained_sample().size {
     offset = starts.last_where(start => start <= size) else panic("the first field is at 0")
     damage: Damage = if offset == 0 { :not_trained } else { :truncated }
-    expect trained_refusal(trained_sample()[..size]) == FormatError { offset, damage }
+    expect refusal(load_trained, trained_sample()[..size]) == FormatError { offset, damage }
   }
 }
 

@@ -185,7 +185,7 @@ test "ReLU doesn't hide a sum that overflowed, of either sign" {
   expect only_score(network, [200.0; 4], 1) == 19_968.0
 }
 
-test "nor does max pooling, on halves or on bytes" {
+test "max pooling doesn't hide a sum that overflowed, on halves or on bytes" {
   mix = channel_mix(4, overflowing_weights)
   var layers: List<Layer> = [mix, :pool(:max, Window.square(2, stride: 2))]
   if each(false, true) { layers.insert(1, :relu) }

@@ -59,7 +59,10 @@ test "each lane has the model's bits" (seed: u64) {
   expect_model(factors, values, 1 + rng.below(20))
 }
 
-test "so do infinities, NaNs, zeros and subnormals" (bits: [u16; 3], seed: u64) {
+test "lanes with infinities, NaNs, zeros and subnormals have the model's bits" (
+  bits: [u16; 3],
+  seed: u64,
+) {
   var rng = random.new(seed)
   special: [u16; 8] = [0, 0x8000, 1, 0x83ff, 0x7bff, 0x7c00, 0xfc00, 0x7e01]
   values = List.filled_by(3 * lanes, _ => {

@@ -53,6 +53,6 @@ test "each method has F16Pair's bits" (seed: u64) {
   expect_same_sums(tricky_half(edit rng), products)
 }
 
-test "so they do on any halves" (bits: [u16; 3]) {
+test "each method has F16Pair's bits on any three halves" (bits: [u16; 3]) {
   expect_same_sums(F16.from_bits(bits[0]), [(F16.from_bits(bits[1]), F16.from_bits(bits[2]))])
 }

@@ -67,7 +67,10 @@ test "each layer has the plain reference's bits" (kind: Values, seed: u64) {
   }
 }
 
-test "so does a convolution with several groups of filters" (kind: Values, seed: u64) {
+test "a convolution with several groups of filters has the plain reference's bits" (
+  kind: Values,
+  seed: u64,
+) {
   var rng = random.new(seed)
   filters = each(group, 2 * group + 1)
   layer = Convolution {
@@ -104,7 +107,7 @@ test "each trained layer has the plain reference's bits" (seed: u64) {
   expect_plain_trained(edit rng, trained)
 }
 
-test "so do trained layers with many channels" {
+test "trained layers with many channels have the plain reference's bits" {
   var rng = random.new(1)
   channels = each(group, 2 * group + 1)
   layers: List<TrainedLayer> = [
