@@ -1,7 +1,7 @@
 import codec
 import random
 import ./conversion { convert }
-import ./helpers { halves, random_network, shape_of }
+import ./helpers { even_dense, halves, random_network, shape_of }
 import ./trained_helpers { dense_of, on_row, random_trained, sample_layers }
 
 // A file with every kind of layer, written by hand from README.md.
@@ -102,6 +102,10 @@ test "a file that's cut short anywhere is refused, at the field that was cut" {
   }
 }
 
+test "a file without all four letters is refused as no network file, and not as cut short" {
+  expect refusal(load, each("", "HFC")) == FormatError { offset: 0, damage: :not_a_network }
+}
+
 test "a file with any one byte changed is refused, or is exactly the network that's loaded" {
   for offset in 0..sample().size {
     for byte in 0..256 {
@@ -175,6 +179,17 @@ test "trained weights of -0, the smallest single, an infinity and a NaN read bac
 test "each loader refuses the other's files" {
   expect refusal(load, trained_sample()) == FormatError { offset: 0, damage: :not_a_network }
   expect refusal(load_trained, sample()) == FormatError { offset: 0, damage: :not_trained }
+}
+
+test "a byte after the last layer is named before shapes that don't chain, in both kinds of file" {
+  // The input's width is at byte 10.
+  file = with_field(encode(Network.new(shape_of(1, 1, 1), [even_dense(1, 1)])), 10, 2)
+  expect load(file) fails Misfit { layer: 0, reason: :wrong_inputs, .. }
+  expect refusal(load, file + [0]) == FormatError { offset: 28, damage: :trailing_bytes }
+
+  trained = with_field(encode_trained(on_row(1, [dense_of(1, 1, [1.0])])), 10, 2)
+  expect load_trained(trained) fails Misfit { layer: 0, reason: :wrong_inputs, .. }
+  expect refusal(load_trained, trained + [0]) == FormatError { offset: 32, damage: :trailing_bytes }
 }
 
 test "a trained file whose layers don't fit is refused" {

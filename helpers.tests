@@ -162,3 +162,7 @@ pub fn scores_of(network: Network, image: [F16], interval: Interval = 16) -> Lis
   var workspace = Workspace.new(network)
   scores_in(edit workspace, network, image, interval)
 }
+
+pub fn only_score(network: Network, image: [F32], interval: Interval = 16) -> F32 {
+  scores_of(network, halves(image), interval)[0].to_f32()
+}

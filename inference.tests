@@ -2,8 +2,8 @@ import random
 import ./byte_helpers { model_values, narrow_scaling, photo_scaling, random_bytes, random_scaling }
 import ./dense { Dense }
 import ./helpers {
-  Values, blank_convolution, channel_mix, even_dense, halves, random_image, random_network,
-  overflowing_weights, rectified_sum, scores_in, scores_of, shape_of, singles, stale_scores,
+  Values, blank_convolution, channel_mix, even_dense, halves, only_score, random_image,
+  random_network, overflowing_weights, rectified_sum, scores_in, shape_of, singles, stale_scores,
   weighted_sum, whole_numbers,
 }
 import ./layers { Layer }
@@ -172,10 +172,6 @@ test "an image's values share the room of the later stages" {
   var workspace = Workspace.new(network), scores = halves([9.0, 9.0, 9.0])
   workspace.run_bytes(network, [255, 255], Scaling.new([0.0], [1.0]), edit scores)
   expect singles(scores) == [16.0, 16.0, 16.0]
-}
-
-fn only_score(network: Network, image: [F32], interval: Interval = 16) -> F32 {
-  scores_of(network, halves(image), interval)[0].to_f32()
 }
 
 test "ReLU doesn't hide a sum that overflowed, of either sign" {

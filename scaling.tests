@@ -66,6 +66,10 @@ test "a channel needs both a mean and a deviation" {
   expect Scaling.new([], []).channels() == 0
 }
 
+test "a channel that's both unpaired and not finite is refused as unpaired" {
+  expect Scaling.new([0.5, F32.nan()], [1.0]) fails ScalingError { channel: 1, flaw: :unpaired }
+}
+
 // The first number is good as a mean and as a deviation, and the others each make some flaw.
 fn random_settings(edit rng: random.Rng) -> List<F32> {
   numbers: [F32; 4] = [1.0, 0.0, tiny, F32.nan()]
