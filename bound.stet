@@ -4,7 +4,9 @@
 part proofs/sums, proofs/drift, proofs/lengths, proofs/bound
 
 import ./arithmetic { arithmetic_holds }
-import ./dots { applies, has_finite_factors, rounds_closely, stays_finite }
+import ./dots {
+  applies, has_finite_factors, max_dot_size, product_ceiling, rounds_closely, stays_finite,
+}
 import ./plain { partial_sum, plain_dot, total_from }
 
 // The sizes that the bound was worked out for, with products too small to overflow a sum.
@@ -16,7 +18,7 @@ pub spec fn can_bound(weights: [F32], values: [F32], steps: Int) -> Bool {
 }
 
 pub spec fn is_bounded(weights: [F32], values: [F32], steps: Int) -> Bool {
-  require weights.size == values.size, values.size <= 1 << 44, 1 <= steps <= 1 << 44
+  require weights.size == values.size, values.size <= max_dot_size, 1 <= steps <= max_dot_size
 
   spread = weighted_squares_of(weights, steps, weights.size).sqrt()
   low_of(weights, values, spread)
@@ -25,14 +27,14 @@ pub spec fn is_bounded(weights: [F32], values: [F32], steps: Int) -> Bool {
 }
 
 pub spec fn low_of(weights: [F32], values: [F32], spread: F32) -> F32 {
-  require weights.size == values.size, values.size <= 1 << 44
+  require weights.size == values.size, values.size <= max_dot_size
 
   length = squares_of(values, values.size).sqrt()
   estimate_of(weights, values, values.size) - margin_of(spread, length, values.size)
 }
 
 pub spec fn high_of(weights: [F32], values: [F32], spread: F32) -> F32 {
-  require weights.size == values.size, values.size <= 1 << 44
+  require weights.size == values.size, values.size <= max_dot_size
 
   length = squares_of(values, values.size).sqrt()
   estimate_of(weights, values, values.size) + margin_of(spread, length, values.size)
@@ -60,7 +62,7 @@ pub spec fn squares_of(values: [F32], count: Int) -> F32 {
 
 // The same for weights, with each multiplied by its share of the error.
 pub spec fn weighted_squares_of(weights: [F32], steps: Int, count: Int) -> F32 {
-  require 0 <= count <= weights.size, weights.size <= 1 << 44, 1 <= steps <= 1 << 44
+  require 0 <= count <= weights.size, weights.size <= max_dot_size, 1 <= steps <= max_dot_size
 
   if count == 0 { return 0.0 }
   half_share = F32(steps - (count - 1) % steps) * (1.0 / 2048.0)

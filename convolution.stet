@@ -6,7 +6,7 @@ import ./blocks { is_moved, transpose }
 import ./bound { can_bound, weighted_squares_of }
 import ./bundles { capacity, has_lane }
 import ./columns { Tile, unroll }
-import ./dots { applies }
+import ./dots { applies, max_dot_size }
 import ./estimates { Contest, can_estimate, keeps_contenders, rule_out, spreads_of }
 import ./finish { Finish }
 import ./matrix { peak_of }
@@ -325,7 +325,7 @@ simd fn Convolution.prepare(
   claim @is_prepared(finish, base, filters, input, steps, scratch.blocks, scratch.methods, result)
 
   (size, blocks) = (@patch_size(), filters.ceil_div(lanes))
-  prove size <= 1 << 44
+  prove size <= max_dot_size
   weights = @weights[base * size..][..filters * size]
   regroup(weights, filters, size, edit scratch.blocks)
   proof @has_weights_of(base, filters, weights, scratch.blocks)

@@ -1,12 +1,24 @@
 // Follows one lane of a paired loop, to show that it keeps the plain loop's sums. A convolution and
 // a dense layer both use these lemmas. Nothing here is part of a run.
 import ./arithmetic { arithmetic_holds, is_half, short_roundings_agree, stands_for }
-import ./pairs { Method, add_product, finite_or_nan, scale, sum_of }
+import ./pairs { Method, add_product, finite_or_nan, lanes, safe_limit, scale, sum_of }
 import ./plain { dot_or_nan, multiply_add, partial_sum, plain_dot, sums_are_finite, total_from }
+
+// The most products that a dot product can have. A list has at most 2^48 items, and a convolution's
+// block has `lanes` weights for each product. A proof's own numbers have no limit, so it needs this
+// one to turn a count into a float.
+pub const max_dot_size = (1 << 48) / lanes
+
+// `is_safe` rounds as it multiplies, so the exact figure that it passes can be just over its limit.
+const unrounded_limit = safe_limit + 10.0
+
+// No product of a safe layer is larger than this. It's for proofs that only need a rough range, and
+// has room to spare so that they needn't follow the rounding in `product_limit`.
+pub const product_ceiling = safe_limit + 1000.0
 
 // The dot product that a lane works out. It's safe if none of its sums can overflow.
 pub spec data Dot { weights: List<F32>, values: List<F32>, interval: Int, is_safe: Bool }
-  where weights.size == values.size and weights.size <= 1 << 44 and interval >= 1
+  where weights.size == values.size and weights.size <= max_dot_size and interval >= 1
 
 // The most products that one partial sum has.
 pub spec fn Dot.steps(self) -> Int { max(1, min(@interval, @values.size)) }
@@ -15,16 +27,16 @@ pub spec fn Dot.steps(self) -> Int { max(1, min(@interval, @values.size)) }
 pub spec fn product_limit(steps: Int) -> F64 {
   opaque
 
-  require 1 <= steps <= 1 << 44
+  require 1 <= steps <= max_dot_size
 
-  30_010.0 / F64(steps)
+  unrounded_limit / F64(steps)
 }
 
 // Whether a method can take the product of `a` and `b`. With none, the product is skipped.
 pub spec fn applies(method: Method?, a: F32, b: F32, steps: Int, is_safe: Bool) -> Bool {
   opaque
 
-  require 1 <= steps <= 1 << 44
+  require 1 <= steps <= max_dot_size
 
   product = a.abs() * b.abs()
   is_half(a) and is_half(b) and match method {
@@ -74,7 +86,7 @@ pub spec fn Dot.has_total(self, total: F32, start: Int) -> Bool {
 spec fn holds(partial: F32, sum: F32, count: Int, steps: Int, is_safe: Bool) -> Bool {
   opaque
 
-  require 0 <= count <= steps, 1 <= steps <= 1 << 44
+  require 0 <= count <= steps, 1 <= steps <= max_dot_size
 
   is_half(sum)
     and if is_safe {
@@ -178,7 +190,7 @@ proof fn adding_keeps_finite(total: F32, sum: F32) {
 
 // If the careful method applies to each product, no sum from `start` on overflows.
 pub proof fn never_overflows(weights: [F32], values: [F32], steps: Int, start: Int) {
-  require arithmetic_holds(), weights.size == values.size, 1 <= steps <= 1 << 44, start >= 0
+  require arithmetic_holds(), weights.size == values.size, 1 <= steps <= max_dot_size, start >= 0
   require every at, value in values { applies(:careful, weights[at], value, steps, true) }
   decreases max(0, values.size - start)
 
@@ -197,7 +209,7 @@ pub spec fn after(method: Method?, a: F32, b: F32, partial: F32) -> F32 {
 
 // If the careful method applies to each product, a plain partial sum is far from overflow.
 pub proof fn stays_finite(weights: [F32], values: [F32], steps: Int, start: Int, end: Int) {
-  require arithmetic_holds(), weights.size == values.size, 1 <= steps <= 1 << 44
+  require arithmetic_holds(), weights.size == values.size, 1 <= steps <= max_dot_size
   require 0 <= start <= end <= min(start + steps, values.size)
   require every at, value in values { applies(:careful, weights[at], value, steps, true) }
   decreases end - start
@@ -225,7 +237,9 @@ pub proof fn stays_finite(weights: [F32], values: [F32], steps: Int, start: Int,
 pub proof fn rounds_closely(a: F32, b: F32, sum: F32, count: Int, steps: Int) {
   (product, next) = (a.abs() * b.abs(), multiply_add(a, b, sum))
 
-  require arithmetic_holds(), 0 <= count < steps <= 1 << 44, applies(:careful, a, b, steps, true)
+  require arithmetic_holds(),
+    0 <= count < steps <= max_dot_size,
+    applies(:careful, a, b, steps, true)
   require is_half(sum),
     sum.abs() <= 65_504.0,
     F64(sum.abs()) <= 2.1 * F64(count) * product_limit(steps)
@@ -242,16 +256,16 @@ pub proof fn rounds_closely(a: F32, b: F32, sum: F32, count: Int, steps: Int) {
 }
 
 pub proof fn has_finite_factors(a: F32, b: F32, steps: Int) {
-  require arithmetic_holds(), 1 <= steps <= 1 << 44, applies(:careful, a, b, steps, true)
+  require arithmetic_holds(), 1 <= steps <= max_dot_size, applies(:careful, a, b, steps, true)
 
-  claim a.abs() <= 65_504.0 and b.abs() <= 65_504.0 and 0.0 <= a.abs() * b.abs() <= 31_000.0
+  claim a.abs() <= 65_504.0 and b.abs() <= 65_504.0 and 0.0 <= a.abs() * b.abs() <= product_ceiling
 
-  prove a.abs() * b.abs() <= 31_000.0
+  prove a.abs() * b.abs() <= product_ceiling
   prove a.is_finite() and b.is_finite()
 }
 
 proof fn zero_holds(steps: Int, is_safe: Bool) {
-  require 1 <= steps <= 1 << 44
+  require 1 <= steps <= max_dot_size
 
   claim holds(0.0, 0.0, 0, steps, is_safe)
 }
@@ -266,7 +280,7 @@ proof fn step_holds(
   steps: Int,
   is_safe: Bool,
 ) {
-  require arithmetic_holds(), 0 <= count < steps <= 1 << 44
+  require arithmetic_holds(), 0 <= count < steps <= max_dot_size
   require applies(method, a, b, steps, is_safe), holds(partial, sum, count, steps, is_safe)
 
   claim holds(after(method, a, b, partial), multiply_add(a, b, sum), count + 1, steps, is_safe)
@@ -282,7 +296,7 @@ proof fn step_holds(
 
 // The limit on products leaves room for each of them to move a sum by twice its size.
 proof fn stays_in_range(size: F32, product: F32, count: Int, steps: Int) {
-  require 0 <= count < steps <= 1 << 44, 0.0 <= size <= 65_504.0, product >= 0.0
+  require 0 <= count < steps <= max_dot_size, 0.0 <= size <= 65_504.0, product >= 0.0
   require F64(product) <= product_limit(steps), F64(size) <= 2.1 * F64(count) * product_limit(steps)
 
   claim F64(size) + 2.0 * F64(product) <= 2.1 * F64(count + 1) * product_limit(steps)
@@ -318,7 +332,7 @@ proof fn half_converts(x: F32) {
 
 // A partial sum may lose a zero's sign, which no total shows.
 proof fn sum_is_read(partial: F32, sum: F32, count: Int, steps: Int, is_safe: Bool, total: F32) {
-  require arithmetic_holds(), 0 <= count <= steps, 1 <= steps <= 1 << 44
+  require arithmetic_holds(), 0 <= count <= steps, 1 <= steps <= max_dot_size
   require holds(partial, sum, count, steps, is_safe), not identical(total, -0.0)
 
   claim identical(total + sum_of(partial), total + sum) and not identical(total + sum, -0.0)

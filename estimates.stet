@@ -15,7 +15,7 @@ import ./bound {
   weighted_squares_of,
 }
 import ./bundles { has_lane }
-import ./dots { never_overflows }
+import ./dots { max_dot_size, never_overflows }
 import ./finish { Finish }
 import ./matrix { peak_of, widen }
 import ./multiply { filter_in, lane_in }
@@ -48,7 +48,7 @@ const slack: F32 = 1.04
 // The length of each filter in a block, with each weight multiplied by its share of the error.
 pub simd fn spreads_of(block: [F16], interval: Size) -> Row {
   require interval >= 1
-  proved require interval <= 1 << 44
+  proved require interval <= max_dot_size
 
   claim every lane in 0..lanes {
     identical(

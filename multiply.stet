@@ -5,7 +5,7 @@ part proofs/multiply
 import half { F16 }
 import ./arithmetic { arithmetic_holds }
 import ./bundles { Bundles, capacity, has_lane, is_row_of }
-import ./dots { Dot, after, applies, is_marked }
+import ./dots { Dot, after, applies, is_marked, max_dot_size }
 import ./matrix { widen }
 import ./pairs {
   Method, Row, add_products, add_product, factors_commute, lanes, mark_overflows, plus, sum_of,
@@ -55,7 +55,7 @@ pub spec fn methods_apply(
 
   size = methods.size
   block.size == size * lanes
-    and size <= 1 << 44
+    and size <= max_dot_size
     and filters <= lanes
     and columns.size == tiles * size
     and every tile in 0..tiles {

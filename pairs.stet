@@ -26,9 +26,12 @@ pub inline fn plus(a: Row, b: Row) -> Row {
 // - `general` takes anything, even infinities and NaNs.
 pub type Method = quick | careful | general
 
-// Whether any sum of `count` products stays finite, if none is larger than `product`. A product
-// moves a sum by at most twice its size, since the sum could round to where it was.
-pub fn is_safe(product: F32, count: Size) -> Bool { product * F32(count) <= 30_000.0 }
+// A product moves a sum by at most twice its size, since the sum could round to where it was. So
+// products whose sizes add up to this leave it well short of the largest half, which is 65,504.
+pub const safe_limit = 30_000.0
+
+// Whether any sum of `count` products stays finite, if none is larger than `product`.
+pub fn is_safe(product: F32, count: Size) -> Bool { product * F32(count) <= safe_limit }
 
 // The fastest method for products that are no larger than `product`.
 pub inline fn method_for(product: F32, is_safe: Bool) -> Method {

@@ -2,7 +2,7 @@
 // part of a run.
 import half { F16 }
 import ./arithmetic { arithmetic_holds, is_half }
-import ./dots { applies, product_limit }
+import ./dots { applies, max_dot_size, product_ceiling, product_limit }
 import ./pairs { Method, is_safe, method_for }
 
 // Whether `peak` is at least as large as the value, going by their bits.
@@ -35,7 +35,7 @@ pub proof fn no_bits_are_zero(value: F16) {
 pub proof fn method_applies(a: F32, b: F32, tight: (F32, F32), loose: (F32, F32), steps: Size) {
   safe = is_safe(loose.0 * loose.1, steps)
 
-  require 1 <= steps <= 1 << 44
+  require 1 <= steps <= max_dot_size
   require is_under(a, tight.0), is_under(b, tight.1), is_under(a, loose.0), is_under(b, loose.1)
 
   claim applies(method_for(tight.0 * tight.1, safe), a, b, steps, safe)
@@ -81,7 +81,7 @@ pub proof fn suited_method_applies(
 ) {
   safe = is_safe(b_peak * a_peak, steps)
 
-  require 1 <= steps <= 1 << 44, is_under(a, a_peak), is_under(b, b_peak)
+  require 1 <= steps <= max_dot_size, is_under(a, a_peak), is_under(b, b_peak)
 
   claim if safe and suits(method, a, b) { applies(method, a, b, steps, true) }
   claim applies(:general, a, b, steps, false)
@@ -96,15 +96,15 @@ pub proof fn zero_is_covered(peak: F16) {
 }
 
 proof fn is_within_limit(product: F32, steps: Size) {
-  require 1 <= steps <= 1 << 44, not (product < 0.0), is_safe(product, steps)
+  require 1 <= steps <= max_dot_size, not (product < 0.0), is_safe(product, steps)
 
-  claim product <= 31_000.0 and F64(product) <= product_limit(steps)
+  claim product <= product_ceiling and F64(product) <= product_limit(steps)
 
   prove F32(steps) >= 1.0
 }
 
 pub proof fn product_is_under(a: F32, b: F32, a_peak: F32, b_peak: F32) {
-  require is_under(a, a_peak), is_under(b, b_peak), a_peak * b_peak <= 31_000.0
+  require is_under(a, a_peak), is_under(b, b_peak), a_peak * b_peak <= product_ceiling
 
   claim a.abs() <= 65_504.0 and b.abs() <= 65_504.0 and a.abs() * b.abs() <= a_peak * b_peak
 

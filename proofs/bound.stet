@@ -38,7 +38,7 @@ proof fn share_is_enough(weight: F32, value: F32, left: Int, size: Int) {
     1 <= size <= 16_384,
     weight.abs() <= 65_504.0,
     value.abs() <= 65_504.0,
-    weight.abs() * value.abs() <= 31_000.0
+    weight.abs() * value.abs() <= product_ceiling
 
   (share, product) = (share_of(left, size), size_of_product(weight, value))
 

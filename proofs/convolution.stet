@@ -13,7 +13,7 @@ spec data Job {
   where input_shape.channels == layer.channels
     and input.size == input_shape.size()
     and output_shape.channels == layer.filters
-    and layer.patch_size() <= 1 << 44
+    and layer.patch_size() <= max_dot_size
 
 spec fn Job.size(self) -> Int { @layer.patch_size() }
 spec fn Job.steps(self) -> Int { min(@interval, @size()) }
@@ -90,7 +90,7 @@ spec fn Job.has_outputs(
 proof fn Convolution.has_room(self, scratch: Scratch) {
   require scratch.fits(@scratch_size()), scratch.blocks.size <= 1 << 48
 
-  claim @patch_size() <= 1 << 44
+  claim @patch_size() <= max_dot_size
   claim every count in 1..=min(max_blocks, @filters.ceil_div(lanes)) {
     count * @patch_size() <= min(scratch.methods.size, scratch.blocks.size / lanes)
   }

@@ -32,7 +32,7 @@ proof fn have_sizes(weights: [F32], values: [F32], steps: Int) {
   claim every at, value in values {
     weights[at].abs() <= 65_504.0
       and value.abs() <= 65_504.0
-      and 0.0 <= weights[at].abs() * value.abs() <= 31_000.0
+      and 0.0 <= weights[at].abs() * value.abs() <= product_ceiling
   } by {
     has_finite_factors(weights[at], value, steps)
   }
@@ -151,7 +151,7 @@ proof fn estimate_grows(
 proof fn room_is_used(left: Int, partial: F64, size: F64, next: F64) {
   require 1 <= left <= 64,
     0.0 <= partial <= 65_504.0,
-    0.0 <= size <= 31_000.0,
+    0.0 <= size <= product_ceiling,
     0.0 <= next <= 65_504.0
   require next <= (1.0 + 1.01 * half_error) * (partial + size) + 3.1e-8
 
@@ -173,7 +173,7 @@ proof fn gap_grows(
     estimate.abs() <= 2e15,
     next_partial.abs() <= 65_504.0,
     next_estimate.abs() <= 3e15
-  require 0.0 <= size <= 31_000.0, product.abs() <= 1.0000001 * size + 1e-30
+  require 0.0 <= size <= product_ceiling, product.abs() <= 1.0000001 * size + 1e-30
   require (F64(next_estimate) - (product + F64(estimate))).abs()
     <= 1.0001 * single_error * (size_of(estimate) + size) + 1e-30
   require (F64(next_partial) - (product + F64(partial))).abs()
@@ -315,7 +315,7 @@ proof fn adds_a_product(
   require next_partial.abs() <= 65_504.0,
     next_estimate.abs() <= 2e15,
     size_of(estimate) <= 1.001 * all + 1e-15
-  require 0.0 <= size <= 31_000.0, product.abs() <= 1.0000001 * size + 1e-30
+  require 0.0 <= size <= product_ceiling, product.abs() <= 1.0000001 * size + 1e-30
   require (F64(next_estimate) - (product + F64(estimate))).abs()
     <= 1.0001 * single_error * (size_of(estimate) + size) + 1e-30
   require (F64(next_partial) - (product + F64(partial))).abs()

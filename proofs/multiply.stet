@@ -13,7 +13,7 @@ spec type Work {
 }
   where 1 <= filters <= lanes
     and interval >= 1
-    and methods.size <= 1 << 44
+    and methods.size <= max_dot_size
     and tiles >= 1
     and block.size == methods.size * lanes
     and columns.size == tiles * methods.size

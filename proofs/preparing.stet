@@ -26,7 +26,7 @@ spec fn Convolution.is_prepared(
   (size, count) = (@patch_size(), filters.ceil_div(lanes))
   1 <= filters <= max_blocks * lanes
     and base + filters <= @filters
-    and 1 <= steps <= size <= 1 << 44
+    and 1 <= steps <= size <= max_dot_size
     and count * size <= min(methods.size, blocks.size / lanes)
     and @has_weights(base, filters, blocks)
     and (@has_methods(base, filters, input, steps, methods, true)
@@ -73,7 +73,7 @@ spec fn Convolution.has_methods(
   size = @patch_size()
   base + filters <= @filters
     and filters.ceil_div(lanes) * size <= methods.size
-    and 1 <= steps <= 1 << 44
+    and 1 <= steps <= max_dot_size
     and every filter in 0..filters {
       every at in 0..size {
         every x: F32 {
@@ -92,7 +92,7 @@ spec fn Convolution.has_methods(
 }
 
 spec fn are_spreads(block: [F16], steps: Size, spreads: Row) -> Bool {
-  1 <= steps <= 1 << 44 and block.size <= 1 << 48 and every lane in 0..lanes {
+  1 <= steps <= max_dot_size and block.size <= 1 << 48 and every lane in 0..lanes {
     identical(
       spreads[lane],
       weighted_squares_of(filter_in(block, lane), steps, block.size / lanes).sqrt(),
@@ -344,7 +344,7 @@ proof fn Convolution.methods_are_good(
   (size, count) = (@patch_size(), filters.ceil_div(lanes))
   safe = is_safe(largest * heaviest.to_f32(), steps)
 
-  require 1 <= steps <= 1 << 44,
+  require 1 <= steps <= max_dot_size,
     count * size <= min(methods.size, blocks.size / lanes),
     base + filters <= @filters
   require @has_weights(base, filters, blocks), @has_peak(input, @channels, largest)
