@@ -1,7 +1,7 @@
 part proofs/preparing, proofs/convolution
 
 import half { F16 }
-import ./arithmetic { arithmetic_holds }
+import ./arithmetic { arithmetic_holds, is_half }
 import ./blocks { is_moved, transpose }
 import ./bound { can_bound, weighted_squares_of }
 import ./bundles { capacity, has_lane }
@@ -10,9 +10,9 @@ import ./dots { applies, max_dot_size }
 import ./estimates { Contest, can_estimate, keeps_contenders, rule_out, spreads_of }
 import ./finish { Finish }
 import ./matrix { peak_of }
-import ./multiply { Interval, Sums, filter_in, lane_in, methods_apply, multiply }
-import ./pairs { Method, Row, is_safe, lanes, method_for, zeros }
-import ./peaks { covers, is_under, method_suits, suited_method_applies, suits, zero_is_covered }
+import ./multiply { Interval, Sums, filter_in, lane_in, methods_apply, multiply, row_method }
+import ./pairs { Method, Row, fast_method, is_safe, lanes, zeros }
+import ./peaks { covers, general_applies, is_covered, is_under, method_applies, zero_is_covered }
 import ./plain { dot_or_nan, interval_is_capped, patch_of, singles_of, window_value }
 import ./shapes { Extent, Shape, Window, max_extent }
 
@@ -173,8 +173,7 @@ internal simd fn Convolution.apply(
   }
 
   (pixels, size) = (output_shape.pixels(), @patch_size())
-  (tile_count, steps) = (finish.tile_count(output_shape), min(interval, size))
-  at_once = @tiles_at_once()
+  (tile_count, at_once) = (finish.tile_count(output_shape), @tiles_at_once())
   proof @has_room(scratch)
   spec job = Job { layer: self, finish, input, input_shape, output_shape, interval }
 
@@ -183,8 +182,8 @@ internal simd fn Convolution.apply(
   for base in 0..@filters by max_blocks * lanes {
     invariant job.has_channels(output, base)
 
-    filters = min(max_blocks * lanes, @filters - base)
-    spreads = @prepare(finish, base, filters, input, steps, edit scratch)
+    group = @prepare(finish, base, input, interval, edit scratch)
+    filters = group.filters
     spec (blocks, all_methods) = (scratch.blocks, scratch.methods)
     proof job.begins_filters(output, base, filters)
     for start in 0..tile_count by at_once {
@@ -209,17 +208,7 @@ internal simd fn Convolution.apply(
         }
       }
 
-      spec batch = Batch {
-        job,
-        base,
-        filters,
-        blocks,
-        methods: all_methods,
-        spreads,
-        start,
-        tiles,
-        columns,
-      }
+      spec batch = Batch { job, group, blocks, methods: all_methods, start, tiles, columns }
 
       proof job.begins_tiles(output, base, filters, start, start + tiles)
       for block in 0..filters.ceil_div(lanes) {
@@ -237,14 +226,24 @@ internal simd fn Convolution.apply(
         edit bits = wanted[..tiles * count]
         want_all(counts[..tiles], count, edit bits)
         spec all = bits
-        if spreads is some(known) {
+        if group.spreads is some(known) {
           rule_out(finish, weights, known[block], biases, columns, edit bits)
         }
 
         methods = scratch.methods.chunk(block, size)
         proof batch.has_methods(block)
         edit found = totals[..bits.size * lanes]
-        multiply(weights, count, columns, methods, interval, bits, edit sums, edit found)
+        multiply(
+          weights,
+          count,
+          columns,
+          methods,
+          group.is_safe,
+          interval,
+          bits,
+          edit sums,
+          edit found,
+        )
 
         spec earlier = output
         finish.store_tiles(
@@ -302,48 +301,48 @@ inline fn want_all(counts: [Size], filters: Size, edit bits: [u16]) {
   }
 }
 
-// Makes blocks of `filters` filters from `base` on, and picks the fastest method for each of their
-// rows. Returns each block's spreads, if estimates can rule any totals out.
+// The filters from `base` on that share one unrolling of the image. They're safe if none of their
+// sums can overflow. Each block has its spreads, if estimates can rule any totals out.
+data Group { base: Size, filters: Size, is_safe: Bool, spreads: [Row; max_blocks]? }
+  where 1 <= filters <= max_blocks * lanes
+
+// Makes blocks of the next group of filters, and picks the fastest method for each of their rows.
 simd fn Convolution.prepare(
   self,
   finish: Finish,
   base: Size,
-  filters: Size,
   input: [F16],
-  steps: Size,
+  interval: Interval,
   edit scratch: Scratch,
-) -> [Row; max_blocks]? {
-  proved require 1 <= filters <= max_blocks * lanes,
-    base + filters <= @filters,
-    1 <= steps <= @patch_size()
-  proved require input.size % @channels == 0,
-    filters.ceil_div(lanes) * @patch_size()
-      <= min(scratch.methods.size, scratch.blocks.size / lanes)
+) -> Group {
+  proved require base < @filters, input.size % @channels == 0, scratch.fits(@scratch_size())
 
   claim never panics
   claim scratch.has_sizes_of(old scratch)
-  claim @is_prepared(finish, base, filters, input, steps, scratch.blocks, scratch.methods, result)
+  claim result.base == base and result.filters == min(max_blocks * lanes, @filters - base)
+  claim @is_prepared(
+    finish,
+    result,
+    input,
+    min(interval, @patch_size()),
+    scratch.blocks,
+    scratch.methods,
+  )
 
-  (size, blocks) = (@patch_size(), filters.ceil_div(lanes))
-  prove size <= max_dot_size
+  (size, filters) = (@patch_size(), min(max_blocks * lanes, @filters - base))
+  (steps, blocks) = (min(interval, size), filters.ceil_div(lanes))
+  proof @has_room(scratch)
   weights = @weights[base * size..][..filters * size]
   regroup(weights, filters, size, edit scratch.blocks)
   proof @has_weights_of(base, filters, weights, scratch.blocks)
 
-  heaviest = peak_of(weights)
-  largest = @choose_all(blocks, input, scratch.blocks, heaviest, edit scratch.methods)
-  if not is_safe(largest * heaviest.to_f32(), steps) {
-    scratch.methods.fill(:general)
-    proof @methods_are_good(
-      base, filters, input, steps, scratch.blocks, scratch.methods, heaviest, largest,
-    )
-    return none
+  safe =
+    @choose_methods(blocks, input, scratch.blocks, peak_of(weights), steps, edit scratch.methods)
+  proof @methods_are_good(base, filters, input, steps, scratch.blocks, scratch.methods, safe)
+  if not safe or not can_estimate(finish, size, steps, @biases[base..][..filters]) {
+    return Group { base, filters, is_safe: safe, spreads: none }
   }
 
-  proof @methods_are_good(
-    base, filters, input, steps, scratch.blocks, scratch.methods, heaviest, largest,
-  )
-  if not can_estimate(finish, size, steps, @biases[base..][..filters]) { return none }
   var spreads = [zeros; max_blocks]
   for block in 0..blocks {
     invariant every done in 0..block {
@@ -353,7 +352,7 @@ simd fn Convolution.prepare(
     spreads[block] = spreads_of(scratch.blocks.chunk(block, size * lanes), steps)
   }
 
-  spreads
+  Group { base, filters, is_safe: safe, spreads }
 }
 
 inline fn regroup(weights: [F16], filters: Size, size: Size, edit blocks: [F16]) {
@@ -373,75 +372,93 @@ inline fn regroup(weights: [F16], filters: Size, size: Size, edit blocks: [F16])
   }
 }
 
-// Picks the methods of a layer that's safe, and returns the size of the input's largest value.
-inline fn Convolution.choose_all(
+// Picks the methods of `count` blocks, and returns whether they're safe. It stops at a channel
+// whose values could overflow a sum, since then no row can use a fast method.
+inline fn Convolution.choose_methods(
   self,
   count: Size,
   input: [F16],
   blocks: [F16],
   heaviest: F16,
+  steps: Size,
   edit methods: [Method?],
-) -> F32 {
+) -> Bool {
   proved require count <= max_blocks,
     input.size % @channels == 0,
+    1 <= steps <= max_dot_size,
     count * @patch_size() <= min(methods.size, blocks.size / lanes)
   proved require every at in 0..count * @patch_size() * lanes { covers(heaviest, blocks[at]) }
 
-  claim @has_peak(input, @channels, result)
-  claim every block in 0..count { @has_chosen(input, blocks, methods, block, @channels) }
+  claim if result {
+    every block in 0..count { @has_chosen(input, blocks, methods, steps, block, @channels) }
+  }
 
   (size, area) = (@patch_size(), @window.area())
-  var largest = F32(0)
-  proof @has_no_peak_yet(input)
   for channel in 0..@channels {
-    invariant @has_peak(input, channel, largest)
-    invariant every block in 0..count { @has_chosen(input, blocks, methods, block, channel) }
+    invariant every block in 0..count { @has_chosen(input, blocks, methods, steps, block, channel) }
 
-    peak = peak_of(input.chunk(channel, input.size / @channels))
-    proof @takes_in_channel(input, channel, largest, peak)
-    largest = max(largest, peak.to_f32())
+    largest = peak_of(input.chunk(channel, input.size / @channels))
+    proof @has_peak(input, channel, largest)
+    peak = largest.to_f32()
+    if not is_safe(heaviest.to_f32() * peak, steps) { return false }
     for block in 0..count {
       invariant every each in 0..count {
-        @has_chosen(input, blocks, methods, each, if each < block { channel + 1 } else { channel })
+        @has_chosen(
+          input,
+          blocks,
+          methods,
+          steps,
+          each,
+          if each < block { channel + 1 } else { channel },
+        )
       }
 
       spec before = methods
       first = block * size + channel * area
       prove first + area <= count * size
       rows = blocks[first * lanes..][..area * lanes]
-      choose_methods(rows, heaviest, peak.to_f32(), edit methods[first..][..area])
-      proof @chooses(input, blocks, before, methods, count, block, channel, peak.to_f32())
+      choose_for_channel(rows, heaviest, peak, edit methods[first..][..area], proof_only(steps))
+      proof @chooses(input, blocks, before, methods, steps, count, block, channel, peak)
     }
   }
 
-  largest
+  true
 }
 
-// Picks a method for each of one channel's rows, given the sizes of the largest weight and of the
-// channel's largest value. A channel of zeros needs none.
-inline fn choose_methods(rows: [F16], heaviest: F16, peak: F32, edit methods: [Method?]) {
+// Picks a method for each of a safe channel's rows, given the sizes of the largest weight and of
+// the channel's largest value. A channel of zeros needs none.
+inline fn choose_for_channel(
+  rows: [F16],
+  heaviest: F16,
+  peak: F32,
+  edit methods: [Method?],
+  steps: ProofOnly<Size>,
+) {
   require rows.size == methods.size * lanes
   proved require every weight in rows { covers(heaviest, weight) }
+  proved require 1 <= steps <= max_dot_size, is_safe(heaviest.to_f32() * peak, steps)
 
-  claim every at, method in methods { suits_row(method, rows.chunk(at, lanes), peak) }
+  claim every at, method in methods { suits_row(method, rows.chunk(at, lanes), peak, steps) }
 
   for at in 0..methods.size {
     methods[at] = if peak == 0.0 { none } else { :quick }
   }
 
-  if method_for(heaviest.to_f32() * peak, true) is :quick {
-    prove every at, method in methods { suits_row(method, rows.chunk(at, lanes), peak) } by {
-      picks_for_row(rows.chunk(at, lanes), heaviest, peak)
+  if fast_method(heaviest.to_f32() * peak) is :quick {
+    prove every at, method in methods { suits_row(method, rows.chunk(at, lanes), peak, steps) } by {
+      picks_for_row(rows.chunk(at, lanes), heaviest, heaviest, peak, steps)
     }
 
     return
   }
 
   for at in 0..methods.size {
-    invariant every done in 0..at { suits_row(methods[done], rows.chunk(done, lanes), peak) }
+    invariant every done in 0..at {
+      suits_row(methods[done], rows.chunk(done, lanes), peak, steps)
+    }
 
     row_peak = peak_of(rows.chunk(at, lanes))
-    methods[at] = method_for(row_peak.to_f32() * peak, true)
-    proof picks_for_row(rows.chunk(at, lanes), row_peak, peak)
+    methods[at] = fast_method(row_peak.to_f32() * peak)
+    proof picks_for_row(rows.chunk(at, lanes), row_peak, heaviest, peak, steps)
   }
 }

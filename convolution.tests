@@ -141,10 +141,8 @@ fn is_slowed_by(pixel: F32, channels: Extent, interval: Interval) -> Bool {
   }
 
   image = halves([pixel] + List.filled(channels * 9 - 1, F32(1)))
-  (from, to) = (shape_of(channels, 3, 3), shape_of(1, 1, 1))
-  var output = halves([0.0]), scratch = Scratch.new(layer.scratch_size())
-  layer.apply(Finish {}, image, from, edit output, to, edit scratch, interval)
-  scratch.methods.has(some(:general))
+  var scratch = Scratch.new(layer.scratch_size())
+  not layer.prepare(Finish {}, 0, image, interval, edit scratch).is_safe
 }
 
 test "a layer is fast up to the limit that README.md gives" {

@@ -41,6 +41,11 @@ pub spec fn lane_in(columns: [Row], start: Int, size: Int, lane: Int) -> [F32] {
   range_list(0, size).map(at => columns[start + at][lane])
 }
 
+// A row only has a method of its own where no sum can overflow.
+pub inline fn row_method(chosen: Method?, is_safe: Bool) -> Method? {
+  if is_safe { chosen } else { :general }
+}
+
 // Whether each row's method can take all of that row's products.
 pub spec fn methods_apply(
   block: [F16],
@@ -64,7 +69,7 @@ pub spec fn methods_apply(
           every lane in 0..lanes {
             weight = filter_in(block, filter)[at]
             applies(
-              method,
+              row_method(method, is_safe),
               weight,
               lane_in(columns, tile * size, size, lane)[at],
               max(1, min(interval, size)),
@@ -89,12 +94,13 @@ pub fn Sums.new() -> Sums {
 // Multiplies some tiles of columns by a block's first `filters` filters. `totals` has a row for
 // each tile and filter, in that order, and `wanted` has a bit for each of its lanes. A total that
 // isn't wanted may be minus infinity instead. `methods` has one for each row of a tile, or none if
-// that row is all zeros.
+// that row is all zeros. They're only used if `is_safe` says that no sum can overflow.
 pub simd fn multiply(
   block: [F16],
   filters: Size,
   columns: [Row],
   methods: [Method?],
+  is_safe: Bool,
   interval: Interval,
   wanted: [u16],
   edit sums: Sums,
@@ -109,8 +115,7 @@ pub simd fn multiply(
   spec tiles = wanted.size / filters
   proved require tiles >= 1
   proved require if arithmetic_holds() {
-    methods_apply(block, filters, columns, tiles, methods, interval, true)
-      or methods_apply(block, filters, columns, tiles, methods, interval, false)
+    methods_apply(block, filters, columns, tiles, methods, interval, is_safe)
   }
 
   claim never panics
@@ -137,7 +142,17 @@ pub simd fn multiply(
 
   sums.bundles.pack(wanted, filters, methods.size)
   count = sums.bundles.count
-  spec work = Work { block, filters, columns, tiles, methods, interval, bundles: sums.bundles }
+  spec work = Work {
+    block,
+    filters,
+    columns,
+    tiles,
+    methods,
+    is_safe,
+    interval,
+    bundles: sums.bundles,
+  }
+
   proof work.is_in_bounds()
 
   for i in 0..count { (sums.partials[i], sums.totals[i]) = (zeros, zeros) }
@@ -156,12 +171,14 @@ pub simd fn multiply(
 
       (weights, values) = (block[at * lanes..], columns[at..])
       spec earlier = sums.partials
-      if at + stretch <= end and methods[at..][..stretch].all(method => method == some(:quick)) {
+      if is_safe
+          and at + stretch <= end
+          and methods[at..][..stretch].all(method => method == some(:quick)) {
         sums.add<stretch>(:quick, weights, values)
         proof work.adds(earlier, sums.partials, start, at, stretch)
         at += stretch
       } else {
-        match methods[at] {
+        match row_method(methods[at], is_safe) {
           none => {}
           some(:quick) => sums.add<1>(:quick, weights, values)
           some(:careful) => sums.add<1>(:careful, weights, values)
@@ -179,10 +196,9 @@ pub simd fn multiply(
     spec done += interval
   }
 
-  // A layer that isn't safe has the general method in every row. Its totals have to be marked
-  // before they're unpacked, as that uses minus infinity for the ones that aren't wanted.
+  // This has to come before unpacking, which uses minus infinity for the totals that aren't wanted.
   spec unmarked = sums.totals
-  if methods.get(0) is some(some(:general)) { mark_overflows(edit sums.totals[..count]) }
+  if not is_safe { mark_overflows(edit sums.totals[..count]) }
   proof work.marks(unmarked, sums.totals, done)
   sums.bundles.unpack(sums.totals, edit totals)
   prove every tile in 0..tiles {

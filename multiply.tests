@@ -7,13 +7,13 @@ import ./pairs { is_safe, method_for }
 // Multiplies one tile, whose rows follow each other in `values`, by one filter.
 fn dots(factors: [F16], values: [F16], interval: Interval) -> Row {
   product = peak_of(factors).to_f32() * peak_of(values).to_f32()
-  method = method_for(product, is_safe(product, min(interval, factors.size)))
+  safe = is_safe(product, min(interval, factors.size))
   columns = values.chunks(lanes).map(row => widen(row))
   var totals = zeros
-  methods = List.filled(factors.size, some(method))
+  methods = List.filled(factors.size, some(method_for(product, safe)))
   block = factors.flat_map(factor => List.filled(lanes, factor))
   var sums = Sums.new()
-  multiply(block, 1, columns, methods, interval, [0xffff], edit sums, edit totals)
+  multiply(block, 1, columns, methods, safe, interval, [0xffff], edit sums, edit totals)
   totals
 }
 

@@ -30,12 +30,18 @@ pub type Method = quick | careful | general
 // products whose sizes add up to this leave it well short of the largest half, which is 65,504.
 pub const safe_limit = 30_000.0
 
-// Whether any sum of `count` products stays finite, if none is larger than `product`.
+// Whether any sum of `count` products stays finite, if none is larger than `product`. A layer asks
+// this before it picks any method, and passes the answer on as `is_safe`.
 pub fn is_safe(product: F32, count: Size) -> Bool { product * F32(count) <= safe_limit }
 
 // The fastest method for products that are no larger than `product`.
 pub inline fn method_for(product: F32, is_safe: Bool) -> Method {
-  if not is_safe { :general } else if product < 1.0 { :quick } else { :careful }
+  if is_safe { fast_method(product) } else { :general }
+}
+
+// The same, where no sum can overflow.
+pub inline fn fast_method(product: F32) -> Method {
+  if product < 1.0 { :quick } else { :careful }
 }
 
 // A partial sum is a half, but is held as a single that's 2^40 times as large. A new one is 0.

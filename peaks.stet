@@ -52,41 +52,11 @@ pub proof fn method_applies(a: F32, b: F32, tight: (F32, F32), loose: (F32, F32)
   }
 }
 
-// Whether a method of a safe layer can take this product, apart from its being safe.
-pub spec fn suits(method: Method?, weight: F32, value: F32) -> Bool {
-  opaque
+// The general method takes any two halves.
+pub proof fn general_applies(a: F32, b: F32, steps: Size) {
+  require 1 <= steps <= max_dot_size, is_half(a), is_half(b)
 
-  match method {
-    some(:general) => false
-    some(:careful) => true
-    some(:quick) => weight.abs() * value.abs() < 1.0
-    none => value == 0.0
-  }
-}
-
-pub proof fn method_suits(weight: F32, value: F32, weight_peak: F32, peak: F32) {
-  require is_under(weight, weight_peak), is_under(value, peak)
-
-  claim suits(method_for(weight_peak * peak, true), weight, value)
-  claim if peak == 0.0 { suits(none, weight, value) }
-}
-
-pub proof fn suited_method_applies(
-  method: Method?,
-  a: F32,
-  b: F32,
-  a_peak: F32,
-  b_peak: F32,
-  steps: Size,
-) {
-  safe = is_safe(b_peak * a_peak, steps)
-
-  require 1 <= steps <= max_dot_size, is_under(a, a_peak), is_under(b, b_peak)
-
-  claim if safe and suits(method, a, b) { applies(method, a, b, steps, true) }
   claim applies(:general, a, b, steps, false)
-
-  method_applies(a, b, (a_peak, b_peak), (a_peak, b_peak), steps)
 }
 
 pub proof fn zero_is_covered(peak: F16) {

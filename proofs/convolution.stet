@@ -249,11 +249,9 @@ proof fn Job.stores(
 // Some prepared filters, and some unrolled tiles.
 spec type Batch {
   job: Job,
-  base: Size,
-  filters: Size,
+  group: Group,
   blocks: List<F16>,
   methods: List<Method?>,
-  spreads: [Row; max_blocks]?,
   start: Size,
   tiles: Size,
   columns: List<Row>,
@@ -265,22 +263,13 @@ spec type Batch {
     and blocks.size <= 1 << 48
     and methods.size <= 1 << 48
     and columns.size <= 1 << 48
-  claim @job.layer.is_prepared(
-    @job.finish,
-    @base,
-    @filters,
-    @job.input,
-    @job.steps(),
-    @blocks,
-    @methods,
-    @spreads,
-  )
+  claim @job.layer.is_prepared(@job.finish, @group, @job.input, @job.steps(), @blocks, @methods)
   claim every index in 0..@tiles {
     @job.is_tile(@start + index, @columns.chunk(index, @job.size()))
   }
 
-spec fn Batch.has(self, block: Int) -> Bool { 0 <= block < @filters.ceil_div(lanes) }
-spec fn Batch.count(self, block: Int) -> Int { min(lanes, @filters - block * lanes) }
+spec fn Batch.has(self, block: Int) -> Bool { 0 <= block < @group.filters.ceil_div(lanes) }
+spec fn Batch.count(self, block: Int) -> Int { min(lanes, @group.filters - block * lanes) }
 
 spec fn Batch.block(self, block: Int) -> [F16] {
   require @has(block)
@@ -294,14 +283,10 @@ spec fn Batch.lane(self, tile: Int, lane: Int) -> [F32] {
   lane_in(@columns, tile * @job.size(), @job.size(), lane)
 }
 
-spec fn Batch.is_safe(self) -> Bool {
-  @job.layer.has_methods(@base, @filters, @job.input, @job.steps(), @methods, true)
-}
-
 spec fn Batch.contest(self, block: Int, spreads: Row) -> Contest {
   require @has(block)
 
-  biases = @job.layer.biases[@base + block * lanes..][..@count(block)]
+  biases = @job.layer.biases[@group.base + block * lanes..][..@count(block)]
   Contest {
     finish: @job.finish,
     block: @block(block),
@@ -317,10 +302,10 @@ proof fn Batch.has_filter(self, block: Int, filter: Int) {
 
   claim identical(
     filter_in(@block(block), filter),
-    @job.layer.weights_of(@base + block * lanes + filter),
+    @job.layer.weights_of(@group.base + block * lanes + filter),
   )
 
-  unfold @job.layer.has_weights(@base, @filters, @blocks)
+  unfold @job.layer.has_weights(@group.base, @group.filters, @blocks)
 }
 
 proof fn Batch.has_patch(self, tile: Int, lane: Int) {
@@ -368,25 +353,39 @@ proof fn Batch.method_applies(self, block: Int, tile: Int, at: Int, filter: Int,
   require 0 <= filter < @count(block), 0 <= lane < lanes
 
   claim applies(
-    @methods[block * @job.size() + at],
+    row_method(@methods[block * @job.size() + at], @group.is_safe),
     filter_in(@block(block), filter)[at],
     @lane(tile, lane)[at],
     @job.steps(),
-    @is_safe(),
+    @group.is_safe,
   )
 
   @has_filter(block, filter)
   @has_patch(tile, lane)
-  prove @job.layer.has_methods(@base, @filters, @job.input, @job.steps(), @methods, @is_safe())
-  unfold @job.layer.has_methods(@base, @filters, @job.input, @job.steps(), @methods, @is_safe())
+  prove @job.layer.has_methods(
+    @group.base,
+    @group.filters,
+    @job.input,
+    @job.steps(),
+    @methods,
+    @group.is_safe,
+  )
+  unfold @job.layer.has_methods(
+    @group.base,
+    @group.filters,
+    @job.input,
+    @job.steps(),
+    @methods,
+    @group.is_safe,
+  )
   (number, value) = (block * lanes + filter, @lane(tile, lane)[at])
   prove reads(@job.input, @job.layer.channels, at / @job.layer.window.area(), value)
   prove applies(
-    @methods[number / lanes * @job.size() + at],
-    @job.layer.weights_of(@base + number)[at],
+    row_method(@methods[number / lanes * @job.size() + at], @group.is_safe),
+    @job.layer.weights_of(@group.base + number)[at],
     value,
     @job.steps(),
-    @is_safe(),
+    @group.is_safe,
   )
 }
 
@@ -404,7 +403,7 @@ proof fn Batch.has_methods(self, block: Int) {
       @tiles,
       methods,
       @job.interval,
-      @is_safe(),
+      @group.is_safe,
     )
   }
 
@@ -414,11 +413,11 @@ proof fn Batch.has_methods(self, block: Int) {
         every filter in 0..@count(block) {
           every lane in 0..lanes {
             applies(
-              method,
+              row_method(method, @group.is_safe),
               filter_in(@block(block), filter)[at],
               @lane(tile, lane)[at],
               @job.steps(),
-              @is_safe(),
+              @group.is_safe,
             )
           }
         }
@@ -434,7 +433,7 @@ proof fn Batch.has_methods(self, block: Int) {
       @tiles,
       methods,
       @job.interval,
-      @is_safe(),
+      @group.is_safe,
     )
   }
 }
@@ -446,7 +445,7 @@ spec fn Batch.is_multiplied(self, block: Int, all: [u16], bits: [u16], totals: [
     and all.size == @tiles * count
     and bits.size == all.size
     and totals.size == all.size * lanes
-    and (if @spreads is some(known) {
+    and (if @group.spreads is some(known) {
       keeps_contenders(@contest(block, known[block]), all, bits)
     } else {
       bits == all
@@ -489,7 +488,7 @@ proof fn Batch.has_total(
   plain = @job.layer.plain_total(
     @job.input,
     @job.input_shape,
-    @base + block * lanes + filter,
+    @group.base + block * lanes + filter,
     pixel.0,
     pixel.1,
     @job.interval,
@@ -501,7 +500,7 @@ proof fn Batch.has_total(
   )
   claim identical(totals[row * lanes + lane], plain)
     or (totals[row * lanes + lane] == -F32.infinity()
-      and @spreads is some(known)
+      and @group.spreads is some(known)
       and not @contest(block, known[block]).is_contender(tile, filter, lane))
 
   @has_filter(block, filter)
@@ -513,14 +512,15 @@ proof fn Batch.has_total(
 
 proof fn Batch.is_fair(self, block: Int, known: [Row; max_blocks], filter: Int) {
   require arithmetic_holds(),
-    identical(@spreads, some(known)),
+    identical(@group.spreads, some(known)),
     @has(block),
     0 <= filter < @count(block)
 
   claim @contest(block, known[block]).is_fair(filter, @job.steps())
 
   weights = filter_in(@block(block), filter)
-  prove @job.layer.biases[@base..][..@filters][block * lanes + filter].to_f32().is_finite()
+  prove @job.layer.biases[@group.base..][..@group.filters][block * lanes + filter].to_f32()
+    .is_finite()
   prove are_spreads(@block(block), @job.steps(), known[block])
   prove every tile in 0..@tiles {
     every lane in 0..lanes {
@@ -574,7 +574,7 @@ proof fn Batch.gives_output(
   filter: Int,
   at: Int,
 ) {
-  (finish, count, first) = (@job.finish, @count(block), @base + block * lanes)
+  (finish, count, first) = (@job.finish, @count(block), @group.base + block * lanes)
   pixel = finish.outputs_before(@start) + at
 
   require arithmetic_holds(), @is_multiplied(block, all, bits, totals), 0 <= filter < count
@@ -628,7 +628,7 @@ proof fn Batch.gives_output(
     cases finish.has_pooling
   }
 
-  if @spreads is some(known) {
+  if @group.spreads is some(known) {
     @is_fair(block, known, filter)
     @contest(block, known[block]).only_drops_losers(@job.steps(), tile, filter, lane, plain, kept)
   } else {
@@ -637,7 +637,7 @@ proof fn Batch.gives_output(
 }
 
 proof fn Batch.gives_outputs(self, block: Int, all: [u16], bits: [u16], totals: [F32]) {
-  (finish, count, first) = (@job.finish, @count(block), @base + block * lanes)
+  (finish, count, first) = (@job.finish, @count(block), @group.base + block * lanes)
 
   require @is_multiplied(block, all, bits, totals)
 

@@ -8,6 +8,7 @@ spec type Work {
   columns: List<Row>,
   tiles: Int,
   methods: List<Method?>,
+  is_safe: Bool,
   interval: Int,
   bundles: Bundles,
 }
@@ -18,10 +19,16 @@ spec type Work {
     and block.size == methods.size * lanes
     and columns.size == tiles * methods.size
   claim @bundles.are_placed(@tiles * @filters, @filters, @methods.size)
-  claim if arithmetic_holds() { @methods_apply(true) or @methods_apply(false) }
+  claim if arithmetic_holds() { @methods_apply() }
 
-spec fn Work.methods_apply(self, is_safe: Bool) -> Bool {
-  methods_apply(@block, @filters, @columns, @tiles, @methods, @interval, is_safe)
+spec fn Work.methods_apply(self) -> Bool {
+  methods_apply(@block, @filters, @columns, @tiles, @methods, @interval, @is_safe)
+}
+
+spec fn Work.method(self, at: Int) -> Method? {
+  require 0 <= at < @methods.size
+
+  row_method(@methods[at], @is_safe)
 }
 
 // The dot product for the total that belongs in a place.
@@ -33,12 +40,7 @@ spec fn Work.dot(self, place: Int) -> Dot {
   (tile, filter, size) = (place / lanes / @filters, place / lanes % @filters, @methods.size)
   prove tile < @tiles and tile * size + size <= @tiles * size
   values = lane_in(@columns, tile * size, size, place % lanes)
-  Dot {
-    weights: filter_in(@block, filter),
-    values,
-    interval: @interval,
-    is_safe: @methods_apply(true),
-  }
+  Dot { weights: filter_in(@block, filter), values, interval: @interval, is_safe: @is_safe }
 }
 
 spec fn are_zeros(rows: [Row; capacity], count: Int) -> Bool {
@@ -195,7 +197,7 @@ proof fn Work.has_factors(self, i: Int, lane: Int) {
     weights: filter_in(@block, filter),
     values: lane_in(@columns, start, @methods.size, place % lanes),
     interval: @interval,
-    is_safe: @methods_apply(true),
+    is_safe: @is_safe,
   })
 
   unfold is_row_of(place / lanes, start, filter, @filters, @methods.size)
@@ -226,25 +228,25 @@ proof fn Work.begins_interval(self, partials: [Row; capacity], start: Int) {
 proof fn Work.allows(self, i: Int, lane: Int, at: Int) {
   require arithmetic_holds(), 0 <= i < @bundles.count, 0 <= lane < lanes, 0 <= at < @methods.size
 
-  claim @dot(@bundles.place(i, lane)).allows(@methods[at], at)
+  claim @dot(@bundles.place(i, lane)).allows(@method(at), at)
 
-  (place, is_safe) = (@bundles.place(i, lane), @methods_apply(true))
+  place = @bundles.place(i, lane)
   tile = place / lanes / @filters
-  one_method_applies(self, is_safe, tile, at, @bundles.filter(i, lane), place % lanes)
+  one_method_applies(self, tile, at, @bundles.filter(i, lane), place % lanes)
 }
 
-proof fn one_method_applies(work: Work, is_safe: Bool, tile: Int, at: Int, filter: Int, lane: Int) {
+proof fn one_method_applies(work: Work, tile: Int, at: Int, filter: Int, lane: Int) {
   size = work.methods.size
 
-  require work.methods_apply(is_safe), 0 <= tile < work.tiles, 0 <= at < size
+  require work.methods_apply(), 0 <= tile < work.tiles, 0 <= at < size
   require 0 <= filter < work.filters, 0 <= lane < lanes
 
   claim applies(
-    work.methods[at],
+    work.method(at),
     filter_in(work.block, filter)[at],
     lane_in(work.columns, tile * size, size, lane)[at],
     max(1, min(work.interval, size)),
-    is_safe,
+    work.is_safe,
   )
 }
 
@@ -258,11 +260,11 @@ proof fn Work.adds(
   count: Int,
 ) {
   require 0 <= start <= at, 1 <= count <= 2, at + count <= min(@methods.size, start + @interval)
-  require @methods[at + count - 1] == @methods[at], @has_partials(before, start, at - start)
-  require (@methods[at] is none and identical(partials, before))
+  require @method(at + count - 1) == @method(at), @has_partials(before, start, at - start)
+  require (@method(at) is none and identical(partials, before))
     or is_added(
       @bundles,
-      @methods[at],
+      @method(at),
       @block[at * lanes..],
       @columns[at..],
       count,
@@ -280,7 +282,7 @@ proof fn Work.adds(
       }
     }
   } by {
-    (dot, method) = (@dot(@bundles.place(i, lane)), @methods[at])
+    (dot, method) = (@dot(@bundles.place(i, lane)), @method(at))
     @has_factors(i, lane)
     dot.adds(method, before[i][lane], start, at - start)
     once = after(method, dot.weights[at], dot.values[at], before[i][lane])
@@ -344,21 +346,13 @@ spec fn Work.has_results(self, totals: [Row; capacity]) -> Bool {
 }
 
 proof fn Work.marks(self, unmarked: [Row; capacity], totals: [Row; capacity], start: Int) {
-  is_safe = @methods.get(0) is not some(some(:general))
-
   require @has_totals(unmarked, start), start >= @methods.size
   require every i in 0..@bundles.count {
-    every lane in 0..lanes { is_marked(totals[i][lane], unmarked[i][lane], is_safe) }
+    every lane in 0..lanes { is_marked(totals[i][lane], unmarked[i][lane], @is_safe) }
   }
 
   claim @has_results(totals)
 
-  if arithmetic_holds() and @methods.size > 0 {
-    one_method_applies(self, @methods_apply(true), 0, 0, 0, 0)
-  }
-
-  // Only a safe layer can have any method but the general one, so its first row tells.
-  prove if arithmetic_holds() and is_safe { @methods_apply(true) }
   prove every i in 0..@bundles.count {
     every lane in 0..lanes {
       dot = @dot(@bundles.place(i, lane))

@@ -11,28 +11,32 @@ spec fn reads(input: [F16], channels: Extent, channel: Int, x: F32) -> Bool {
   }
 }
 
-// What `prepare` leaves for `filters` filters, from `base` on.
+proof fn reads_a_half(input: [F16], channels: Extent, channel: Int, x: F32) {
+  require arithmetic_holds(), reads(input, channels, channel, x)
+
+  claim is_half(x)
+}
+
+// What `prepare` leaves for a group of filters.
 spec fn Convolution.is_prepared(
   self,
   finish: Finish,
-  base: Size,
-  filters: Size,
+  group: Group,
   input: [F16],
   steps: Size,
   blocks: [F16],
   methods: [Method?],
-  spreads: [Row; max_blocks]?,
 ) -> Bool {
+  (base, filters) = (group.base, group.filters)
   (size, count) = (@patch_size(), filters.ceil_div(lanes))
-  1 <= filters <= max_blocks * lanes
-    and base + filters <= @filters
+  base + filters <= @filters
     and 1 <= steps <= size <= max_dot_size
     and count * size <= min(methods.size, blocks.size / lanes)
     and @has_weights(base, filters, blocks)
-    and (@has_methods(base, filters, input, steps, methods, true)
-      or (spreads is none and @has_methods(base, filters, input, steps, methods, false)))
-    and if spreads is some(known) {
-      (finish.has_relu or finish.has_pooling)
+    and @has_methods(base, filters, input, steps, methods, group.is_safe)
+    and if group.spreads is some(known) {
+      group.is_safe
+        and (finish.has_relu or finish.has_pooling)
         and size <= 16_384
         and steps <= 64
         and (every block in 0..count {
@@ -79,7 +83,7 @@ spec fn Convolution.has_methods(
         every x: F32 {
           if arithmetic_holds() and reads(input, @channels, at / @window.area(), x) {
             applies(
-              methods[filter / lanes * size + at],
+              row_method(methods[filter / lanes * size + at], is_safe),
               @weights_of(base + filter)[at],
               x,
               steps,
@@ -174,57 +178,48 @@ proof fn is_in_its_block(
     == part[min(lane * size, part.size - size) + at]
 }
 
-// Whether a method suits each of a row's weights, on any value that's under the peak.
-spec fn suits_row(method: Method?, row: [F16], peak: F32) -> Bool {
+// Whether a method applies to each of a row's weights, on any value that's under the peak.
+spec fn suits_row(method: Method?, row: [F16], peak: F32, steps: Size) -> Bool {
   opaque
 
-  every weight in row {
+  1 <= steps <= max_dot_size and every weight in row {
     every x: F32 {
-      if arithmetic_holds() and is_under(x, peak) { suits(method, weight.to_f32(), x) }
+      if arithmetic_holds() and is_under(x, peak) {
+        applies(method, weight.to_f32(), x, steps, true)
+      }
     }
   }
 }
 
-proof fn picks_for_row(row: [F16], row_peak: F16, peak: F32) {
-  method = method_for(row_peak.to_f32() * peak, true)
+proof fn picks_for_row(row: [F16], row_peak: F16, heaviest: F16, peak: F32, steps: Size) {
+  method = fast_method(row_peak.to_f32() * peak)
 
-  require every weight in row { covers(row_peak, weight) }
+  require 1 <= steps <= max_dot_size, is_safe(heaviest.to_f32() * peak, steps)
+  require every weight in row { covers(row_peak, weight) and covers(heaviest, weight) }
 
-  claim suits_row(method, row, peak) and if peak == 0.0 { suits_row(none, row, peak) }
+  claim suits_row(method, row, peak, steps) and if peak == 0.0 { suits_row(none, row, peak, steps) }
 
   prove every weight in row {
     every x: F32 {
       if arithmetic_holds() and is_under(x, peak) {
-        suits(method, weight.to_f32(), x) and if peak == 0.0 { suits(none, weight.to_f32(), x) }
+        applies(method, weight.to_f32(), x, steps, true)
+          and if peak == 0.0 { applies(none, weight.to_f32(), x, steps, true) }
       }
     }
   } by {
-    method_suits(weight.to_f32(), x, row_peak.to_f32(), peak)
+    is_covered(row_peak, weight)
+    is_covered(heaviest, weight)
+    method_applies(weight.to_f32(), x, (row_peak.to_f32(), peak), (heaviest.to_f32(), peak), steps)
   }
 }
 
-// Whether the padding, and each value of the first `count` channels, is under the peak.
-spec fn Convolution.has_peak(self, input: [F16], count: Int, peak: F32) -> Bool {
-  opaque
-
-  if arithmetic_holds() {
-    is_under(0.0, peak) and every channel in 0..count {
-      every x: F32 {
-        if reads(input, @channels, channel, x) { is_under(x, peak) }
-      }
-    }
-  }
-}
-
-proof fn Convolution.has_no_peak_yet(self, input: [F16]) { claim @has_peak(input, 0, 0.0) }
-
-proof fn Convolution.takes_in_channel(self, input: [F16], channel: Size, largest: F32, peak: F16) {
+// The padding, and each value of a channel, is under that channel's peak.
+proof fn Convolution.has_peak(self, input: [F16], channel: Size, peak: F16) {
   pixels = input.size / @channels
 
-  require channel < @channels, @has_peak(input, channel, largest), peak.bits() <= 0x7fff
+  require channel < @channels, peak.bits() <= 0x7fff
   require every value in input.chunk(channel, pixels) { covers(peak, value) }
 
-  claim @has_peak(input, channel + 1, max(largest, peak.to_f32()))
   claim every x: F32 {
     if arithmetic_holds() and reads(input, @channels, channel, x) { is_under(x, peak.to_f32()) }
   }
@@ -243,6 +238,7 @@ spec fn Convolution.has_chosen(
   input: [F16],
   blocks: [F16],
   methods: [Method?],
+  steps: Size,
   block: Int,
   count: Int,
 ) -> Bool {
@@ -258,6 +254,7 @@ spec fn Convolution.has_chosen(
         input,
         @channels,
         at / @window.area(),
+        steps,
       )
     }
 }
@@ -268,13 +265,14 @@ spec fn suits_channel(
   input: [F16],
   channels: Extent,
   channel: Int,
+  steps: Size,
 ) -> Bool {
   opaque
 
-  every weight in row {
+  1 <= steps <= max_dot_size and every weight in row {
     every x: F32 {
       if arithmetic_holds() and reads(input, channels, channel, x) {
-        suits(method, weight.to_f32(), x)
+        applies(method, weight.to_f32(), x, steps, true)
       }
     }
   }
@@ -286,6 +284,7 @@ proof fn Convolution.chooses(
   blocks: [F16],
   before: [Method?],
   methods: [Method?],
+  steps: Size,
   count: Size,
   block: Size,
   channel: Size,
@@ -299,7 +298,14 @@ proof fn Convolution.chooses(
     methods.size == before.size,
     first + area <= min(methods.size, blocks.size / lanes)
   require every each in 0..count {
-    @has_chosen(input, blocks, before, each, if each < block { channel + 1 } else { channel })
+    @has_chosen(
+      input,
+      blocks,
+      before,
+      steps,
+      each,
+      if each < block { channel + 1 } else { channel },
+    )
   }
 
   require every x: F32 {
@@ -308,11 +314,23 @@ proof fn Convolution.chooses(
 
   require every at in 0..methods.size { first <= at < first + area or methods[at] == before[at] }
   require every at in 0..area {
-    suits_row(methods[first + at], blocks[first * lanes..][..area * lanes].chunk(at, lanes), peak)
+    suits_row(
+      methods[first + at],
+      blocks[first * lanes..][..area * lanes].chunk(at, lanes),
+      peak,
+      steps,
+    )
   }
 
   claim every each in 0..count {
-    @has_chosen(input, blocks, methods, each, if each <= block { channel + 1 } else { channel })
+    @has_chosen(
+      input,
+      blocks,
+      methods,
+      steps,
+      each,
+      if each <= block { channel + 1 } else { channel },
+    )
   }
 
   prove every at in channel * area..channel * area + area {
@@ -322,11 +340,12 @@ proof fn Convolution.chooses(
       input,
       @channels,
       at / area,
+      steps,
     )
   } by {
     row = blocks.chunk(block * size + at, lanes)
     prove at / area == channel
-    prove suits_row(methods[first + (at - channel * area)], row, peak)
+    prove suits_row(methods[first + (at - channel * area)], row, peak, steps)
   }
 }
 
@@ -338,21 +357,16 @@ proof fn Convolution.methods_are_good(
   steps: Size,
   blocks: [F16],
   methods: [Method?],
-  heaviest: F16,
-  largest: F32,
+  safe: Bool,
 ) {
   (size, count) = (@patch_size(), filters.ceil_div(lanes))
-  safe = is_safe(largest * heaviest.to_f32(), steps)
 
   require 1 <= steps <= max_dot_size,
     count * size <= min(methods.size, blocks.size / lanes),
     base + filters <= @filters
-  require @has_weights(base, filters, blocks), @has_peak(input, @channels, largest)
-  require every at in 0..count * size * lanes { covers(heaviest, blocks[at]) }
+  require @has_weights(base, filters, blocks)
   require if safe {
-    every block in 0..count { @has_chosen(input, blocks, methods, block, @channels) }
-  } else {
-    every method in methods { method == some(:general) }
+    every block in 0..count { @has_chosen(input, blocks, methods, steps, block, @channels) }
   }
 
   claim @has_methods(base, filters, input, steps, methods, safe)
@@ -362,7 +376,7 @@ proof fn Convolution.methods_are_good(
       every x: F32 {
         if arithmetic_holds() and reads(input, @channels, at / @window.area(), x) {
           applies(
-            methods[filter / lanes * size + at],
+            row_method(methods[filter / lanes * size + at], safe),
             @weights_of(base + filter)[at],
             x,
             steps,
@@ -380,16 +394,18 @@ proof fn Convolution.methods_are_good(
       weight.to_f32(),
     )
     if safe {
-      prove @has_chosen(input, blocks, methods, filter / lanes, @channels)
+      prove @has_chosen(input, blocks, methods, steps, filter / lanes, @channels)
       prove suits_channel(
         methods[row],
         blocks.chunk(row, lanes),
         input,
         @channels,
         at / @window.area(),
+        steps,
       )
+    } else {
+      reads_a_half(input, @channels, at / @window.area(), x)
+      general_applies(weight.to_f32(), x, steps)
     }
-
-    suited_method_applies(methods[row], weight.to_f32(), x, heaviest.to_f32(), largest, steps)
   }
 }
