@@ -3,13 +3,32 @@
 // about 1% of the time, and keeping the blocks would double a network's memory.
 import half { F16 }
 import ./pairs { lanes }
+import ./shapes { max_extent }
 
 // Weights are moved this many to a filter at a time, which fills a 64-byte vector.
 const span = 2 * lanes
 
+// Makes as many blocks as the filters need. `weights` has `size` weights for each filter.
+pub inline fn regroup(weights: [F16], filters: Size, size: Size, edit blocks: [F16]) {
+  proved require 1 <= filters <= max_extent, size >= 1, weights.size == filters * size
+  proved require filters.ceil_div(lanes) * size * lanes <= blocks.size
+
+  claim is_regrouped(weights, size, blocks, filters.ceil_div(lanes))
+
+  for block in 0..filters.ceil_div(lanes) {
+    invariant is_regrouped(weights, size, blocks, block)
+
+    transpose(
+      weights.chunk_up_to(block, size * lanes),
+      size,
+      edit blocks.chunk(block, size * lanes),
+    )
+  }
+}
+
 // `weights` has `size` weights for each of up to `lanes` filters. If there are fewer, the last one
 // fills the other lanes.
-pub simd fn transpose(weights: [F16], size: Size, edit block: [F16]) {
+simd fn transpose(weights: [F16], size: Size, edit block: [F16]) {
   require size >= 1, size <= weights.size <= size * lanes, block.size == size * lanes
 
   claim never panics
@@ -67,6 +86,19 @@ pub spec fn weight_for(weights: [F16], size: Int, lane: Int, at: Int) -> F16 {
   require 0 <= at < size <= weights.size, lane >= 0
 
   weights[min(lane * size, weights.size - size) + at]
+}
+
+// Whether the first `count` blocks have their weights.
+pub spec fn is_regrouped(weights: [F16], size: Size, blocks: [F16], count: Size) -> Bool {
+  size >= 1 and count * size * lanes <= blocks.size <= 1 << 48 and every block in 0..count {
+    block * size * lanes < weights.size
+      and is_moved(
+        weights[block * size * lanes..min(weights.size, (block + 1) * size * lanes)],
+        size,
+        blocks.chunk(block, size * lanes),
+        size,
+      )
+  }
 }
 
 // Whether the block's first `count` rows have their weights.

@@ -1,8 +1,14 @@
-part proofs/preparing, proofs/convolution
+// A convolution layer, and the loops that run it.
+//
+// Its filters are taken a group at a time (preparing.stet). For each group, the image is unrolled a
+// batch of tiles at a time (columns.stet). Each block of the group then rules out the totals that
+// can't matter (estimates.stet), works out the others (multiply.stet) and stores them
+// (finish.stet).
+part preparing, proofs/preparing, proofs/convolution
 
 import half { F16 }
 import ./arithmetic { arithmetic_holds, is_half }
-import ./blocks { is_moved, transpose }
+import ./blocks { is_moved, is_regrouped, regroup }
 import ./bound { can_bound, weighted_squares_of }
 import ./bundles { capacity, has_lane }
 import ./columns { Tile, unroll }
@@ -14,6 +20,7 @@ import ./multiply { Interval, Sums, filter_in, lane_in, methods_apply, multiply,
 import ./pairs { Method, Row, fast_method, is_safe, lanes, zeros }
 import ./peaks { covers, general_applies, is_covered, is_under, method_applies, zero_is_covered }
 import ./plain { dot_or_nan, interval_is_capped, patch_of, singles_of, window_value }
+import ./scratch { Scratch, ScratchSize }
 import ./shapes { Extent, Shape, Window, max_extent }
 
 // Each filter makes one channel of the output. The weights are in PyTorch's order: by filter, then
@@ -29,36 +36,6 @@ pub data Convolution {
 // The most blocks of filters that share one unrolling of the image.
 const max_blocks = 4
 const max_tiles = 8
-
-// A convolution's work buffers: some tiles of columns, and some blocks with each row's method.
-pub data Scratch { columns: List<Row>, blocks: List<F16>, methods: List<Method?> }
-
-// How many rows of each kind a Scratch needs.
-pub data ScratchSize { columns: Size = 0, blocks: Size = 0 }
-
-pub fn Scratch.new(size: ScratchSize) -> Scratch {
-  claim result.fits(size)
-
-  Scratch {
-    columns: List.filled(size.columns, zeros),
-    blocks: List.filled(size.blocks * lanes, F16.from_bits(0)),
-    methods: List.filled(size.blocks, none),
-  }
-}
-
-pub fn Scratch.fits(self, size: ScratchSize) -> Bool {
-  @columns.size >= size.columns
-    and @blocks.size / lanes >= size.blocks
-    and @methods.size >= size.blocks
-}
-
-pub spec fn Scratch.has_sizes_of(self, other: Scratch) -> Bool {
-  @columns.size == other.columns.size
-    and @blocks.size == other.blocks.size
-    and @methods.size == other.methods.size
-}
-
-pub fn ScratchSize.bytes(self) -> Int { 4 * lanes * @columns + (2 * lanes + 1) * @blocks }
 
 internal fn Convolution.scratch_size(self) -> ScratchSize {
   blocks = min(max_blocks, @filters.ceil_div(lanes))
@@ -298,167 +275,5 @@ inline fn want_all(counts: [Size], filters: Size, edit bits: [u16]) {
   for index, count in counts {
     mask = u16((1 << count) - 1)
     bits.chunk(index, filters).fill(mask)
-  }
-}
-
-// The filters from `base` on that share one unrolling of the image. They're safe if none of their
-// sums can overflow. Each block has its spreads, if estimates can rule any totals out.
-data Group { base: Size, filters: Size, is_safe: Bool, spreads: [Row; max_blocks]? }
-  where 1 <= filters <= max_blocks * lanes
-
-// Makes blocks of the next group of filters, and picks the fastest method for each of their rows.
-simd fn Convolution.prepare(
-  self,
-  finish: Finish,
-  base: Size,
-  input: [F16],
-  interval: Interval,
-  edit scratch: Scratch,
-) -> Group {
-  proved require base < @filters, input.size % @channels == 0, scratch.fits(@scratch_size())
-
-  claim never panics
-  claim scratch.has_sizes_of(old scratch)
-  claim result.base == base and result.filters == min(max_blocks * lanes, @filters - base)
-  claim @is_prepared(
-    finish,
-    result,
-    input,
-    min(interval, @patch_size()),
-    scratch.blocks,
-    scratch.methods,
-  )
-
-  (size, filters) = (@patch_size(), min(max_blocks * lanes, @filters - base))
-  (steps, blocks) = (min(interval, size), filters.ceil_div(lanes))
-  proof @has_room(scratch)
-  weights = @weights[base * size..][..filters * size]
-  regroup(weights, filters, size, edit scratch.blocks)
-  proof @has_weights_of(base, filters, weights, scratch.blocks)
-
-  safe =
-    @choose_methods(blocks, input, scratch.blocks, peak_of(weights), steps, edit scratch.methods)
-  proof @methods_are_good(base, filters, input, steps, scratch.blocks, scratch.methods, safe)
-  if not safe or not can_estimate(finish, size, steps, @biases[base..][..filters]) {
-    return Group { base, filters, is_safe: safe, spreads: none }
-  }
-
-  var spreads = [zeros; max_blocks]
-  for block in 0..blocks {
-    invariant every done in 0..block {
-      are_spreads(scratch.blocks.chunk(done, size * lanes), steps, spreads[done])
-    }
-
-    spreads[block] = spreads_of(scratch.blocks.chunk(block, size * lanes), steps)
-  }
-
-  Group { base, filters, is_safe: safe, spreads }
-}
-
-inline fn regroup(weights: [F16], filters: Size, size: Size, edit blocks: [F16]) {
-  proved require 1 <= filters <= max_blocks * lanes, size >= 1, weights.size == filters * size
-  proved require filters.ceil_div(lanes) * size * lanes <= blocks.size
-
-  claim is_regrouped(weights, size, blocks, filters.ceil_div(lanes))
-
-  for block in 0..filters.ceil_div(lanes) {
-    invariant is_regrouped(weights, size, blocks, block)
-
-    transpose(
-      weights.chunk_up_to(block, size * lanes),
-      size,
-      edit blocks.chunk(block, size * lanes),
-    )
-  }
-}
-
-// Picks the methods of `count` blocks, and returns whether they're safe. It stops at a channel
-// whose values could overflow a sum, since then no row can use a fast method.
-inline fn Convolution.choose_methods(
-  self,
-  count: Size,
-  input: [F16],
-  blocks: [F16],
-  heaviest: F16,
-  steps: Size,
-  edit methods: [Method?],
-) -> Bool {
-  proved require count <= max_blocks,
-    input.size % @channels == 0,
-    1 <= steps <= max_dot_size,
-    count * @patch_size() <= min(methods.size, blocks.size / lanes)
-  proved require every at in 0..count * @patch_size() * lanes { covers(heaviest, blocks[at]) }
-
-  claim if result {
-    every block in 0..count { @has_chosen(input, blocks, methods, steps, block, @channels) }
-  }
-
-  (size, area) = (@patch_size(), @window.area())
-  for channel in 0..@channels {
-    invariant every block in 0..count { @has_chosen(input, blocks, methods, steps, block, channel) }
-
-    largest = peak_of(input.chunk(channel, input.size / @channels))
-    proof @has_peak(input, channel, largest)
-    peak = largest.to_f32()
-    if not is_safe(heaviest.to_f32() * peak, steps) { return false }
-    for block in 0..count {
-      invariant every each in 0..count {
-        @has_chosen(
-          input,
-          blocks,
-          methods,
-          steps,
-          each,
-          if each < block { channel + 1 } else { channel },
-        )
-      }
-
-      spec before = methods
-      first = block * size + channel * area
-      prove first + area <= count * size
-      rows = blocks[first * lanes..][..area * lanes]
-      choose_for_channel(rows, heaviest, peak, edit methods[first..][..area], proof_only(steps))
-      proof @chooses(input, blocks, before, methods, steps, count, block, channel, peak)
-    }
-  }
-
-  true
-}
-
-// Picks a method for each of a safe channel's rows, given the sizes of the largest weight and of
-// the channel's largest value. A channel of zeros needs none.
-inline fn choose_for_channel(
-  rows: [F16],
-  heaviest: F16,
-  peak: F32,
-  edit methods: [Method?],
-  steps: ProofOnly<Size>,
-) {
-  require rows.size == methods.size * lanes
-  proved require every weight in rows { covers(heaviest, weight) }
-  proved require 1 <= steps <= max_dot_size, is_safe(heaviest.to_f32() * peak, steps)
-
-  claim every at, method in methods { suits_row(method, rows.chunk(at, lanes), peak, steps) }
-
-  for at in 0..methods.size {
-    methods[at] = if peak == 0.0 { none } else { :quick }
-  }
-
-  if fast_method(heaviest.to_f32() * peak) is :quick {
-    prove every at, method in methods { suits_row(method, rows.chunk(at, lanes), peak, steps) } by {
-      picks_for_row(rows.chunk(at, lanes), heaviest, heaviest, peak, steps)
-    }
-
-    return
-  }
-
-  for at in 0..methods.size {
-    invariant every done in 0..at {
-      suits_row(methods[done], rows.chunk(done, lanes), peak, steps)
-    }
-
-    row_peak = peak_of(rows.chunk(at, lanes))
-    methods[at] = fast_method(row_peak.to_f32() * peak)
-    proof picks_for_row(rows.chunk(at, lanes), row_peak, heaviest, peak, steps)
   }
 }

@@ -1,9 +1,9 @@
 // Runs a network in half precision a layer at a time, so that each one's outputs can be compared.
 import half { F16 }
 import ./arithmetic { arithmetic_holds }
-import ./convolution { Scratch }
 import ./multiply { Interval }
 import ./network { Network }
+import ./scratch { Scratch }
 import ./stages { Stage, scratch_size, stage_at }
 
 // `stage` is the one that has the next layer.

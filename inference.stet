@@ -1,11 +1,11 @@
 // Runs a network in half precision, in buffers that are allocated beforehand.
 import half { F16 }
 import ./arithmetic { arithmetic_holds }
-import ./convolution { Scratch, ScratchSize }
 import ./multiply { Interval }
 import ./network { Network }
 import ./plain { halves_of }
 import ./scaling { ByteImageError, Scaling }
+import ./scratch { Scratch, ScratchSize }
 import ./stages { scratch_size, stage_at }
 
 pub const default_interval = 16

@@ -3,13 +3,14 @@ part proofs/stages
 
 import half { F16 }
 import ./arithmetic { arithmetic_holds, rounded, rounding_keeps_order }
-import ./convolution { Convolution, Scratch, ScratchSize }
+import ./convolution { Convolution }
 import ./finish { Finish }
 import ./layers { Layer, expected_shape, plain_layer, plain_output }
 import ./multiply { Interval }
 import ./network { Network }
 import ./plain { padded_value }
 import ./pooling { halving_takes_the_largest, pool }
+import ./scratch { Scratch, ScratchSize }
 import ./shapes { Shape, Window }
 
 // The layers from `start` up to `end`.

@@ -104,18 +104,6 @@ spec fn are_spreads(block: [F16], steps: Size, spreads: Row) -> Bool {
   }
 }
 
-spec fn is_regrouped(weights: [F16], size: Size, blocks: [F16], count: Size) -> Bool {
-  size >= 1 and count * size * lanes <= blocks.size <= 1 << 48 and every block in 0..count {
-    block * size * lanes < weights.size
-      and is_moved(
-        weights[block * size * lanes..min(weights.size, (block + 1) * size * lanes)],
-        size,
-        blocks.chunk(block, size * lanes),
-        size,
-      )
-  }
-}
-
 proof fn Convolution.has_weights_of(
   self,
   base: Size,
