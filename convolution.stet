@@ -149,115 +149,188 @@ internal simd fn Convolution.apply(
     }
   }
 
-  (pixels, size) = (output_shape.pixels(), @patch_size())
-  (tile_count, at_once) = (finish.tile_count(output_shape), @tiles_at_once())
   proof @has_room(scratch)
-  spec job = Job { layer: self, finish, input, input_shape, output_shape, interval }
-
-  var sums = Sums.new(), totals = [F32(0); capacity * lanes], wanted = [u16(0); capacity]
+  job = Job { layer: self, finish, input, input_shape, output_shape, interval }
+  var sums = Sums.new(), totals = [F32(0); capacity * lanes]
   proof job.begins(output)
   for base in 0..@filters by max_blocks * lanes {
     invariant job.has_channels(output, base)
 
     group = @prepare(finish, base, input, interval, edit scratch)
-    filters = group.filters
-    spec (blocks, all_methods) = (scratch.blocks, scratch.methods)
-    proof job.begins_filters(output, base, filters)
-    for start in 0..tile_count by at_once {
-      invariant start % 2 == 0 and job.has_outputs(output, base, base, base + filters, start, start)
-
-      tiles = min(at_once, tile_count - start)
-      edit columns = scratch.columns[..tiles * size]
-      var counts = [Size(0); max_tiles]
-      for index in 0..tiles {
-        invariant every done in 0..index {
-          job.is_tile(start + done, columns.chunk(done, size))
-            and counts[done] == job.count(start + done)
-        }
-
-        spec before = columns
-        tile = finish.tile(output_shape, start + index)
-        unroll(input, input_shape, @window, tile, edit columns.chunk(index, size))
-        counts[index] = tile.count
-        proof job.unrolls(start + index, tile, columns.chunk(index, size))
-        prove every done in 0..index {
-          identical(columns.chunk(done, size), before.chunk(done, size))
-        }
-      }
-
-      spec batch = Batch { job, group, blocks, methods: all_methods, start, tiles, columns }
-
-      proof job.begins_tiles(output, base, filters, start, start + tiles)
-      for block in 0..filters.ceil_div(lanes) {
-        invariant job.has_outputs(
-          output,
-          base,
-          base + block * lanes,
-          base + filters,
-          start,
-          start + tiles,
-        )
-
-        (first, count) = (base + block * lanes, min(lanes, filters - block * lanes))
-        (weights, biases) = (scratch.blocks.chunk(block, size * lanes), @biases[first..][..count])
-        edit bits = wanted[..tiles * count]
-        want_all(counts[..tiles], count, edit bits)
-        spec all = bits
-        if group.spreads is some(known) {
-          rule_out(finish, weights, known[block], biases, columns, edit bits)
-        }
-
-        methods = scratch.methods.chunk(block, size)
-        proof batch.has_methods(block)
-        edit found = totals[..bits.size * lanes]
-        multiply(
-          weights,
-          count,
-          columns,
-          methods,
-          group.is_safe,
-          interval,
-          bits,
-          edit sums,
-          edit found,
-        )
-
-        spec earlier = output
-        finish.store_tiles(
-          found,
-          biases,
-          start,
-          tiles,
-          edit output[first * pixels..][..count * pixels],
-        )
-        proof batch.gives_outputs(block, all, bits, found)
-        proof job.stores(
-          earlier,
-          output,
-          found,
-          base,
-          first,
-          count,
-          base + filters,
-          start,
-          start + tiles,
-        )
-      }
-
-      proof job.ends_tiles(
-        output,
-        base,
-        filters,
-        base + filters.ceil_div(lanes) * lanes,
-        start,
-        start + tiles,
-      )
-    }
-
-    proof job.ends_filters(output, base, filters)
+    job.write_channels(group, edit scratch, edit sums, edit totals, edit output)
   }
 
   proof job.ends(output)
+}
+
+// One call of `apply`.
+type Job {
+  layer: read Convolution,
+  finish: Finish,
+  input: [F16],
+  input_shape: Shape,
+  output_shape: Shape,
+  interval: Interval,
+}
+  claim @input_shape.channels == @layer.channels and @input.size == @input_shape.size()
+  claim @output_shape.channels == @layer.filters and @layer.patch_size() <= max_dot_size
+  claim @output_shape.height * @finish.side() <= max_extent
+  claim @output_shape.width * @finish.side() <= max_extent
+
+// Writes all the outputs of a group that has been prepared.
+inline fn Job.write_channels(
+  self,
+  group: Group,
+  edit scratch: Scratch,
+  edit sums: Sums,
+  edit totals: [F32; capacity * lanes],
+  edit output: [F16],
+) {
+  proved require scratch.fits(@layer.scratch_size()), output.size == @output_shape.size()
+  proved require @is_prepared(group, scratch.blocks, scratch.methods),
+    @has_channels(output, group.base)
+
+  claim scratch.has_sizes_of(old scratch) and @has_channels(output, group.end())
+
+  (tile_count, at_once) = (@finish.tile_count(@output_shape), @layer.tiles_at_once())
+  (blocks, methods) = (scratch.blocks[..], scratch.methods[..])
+  proof @begins_group(output, group)
+  for start in 0..tile_count by at_once {
+    invariant start % 2 == 0 and @has_tiles(output, group, start)
+
+    tiles = min(at_once, tile_count - start)
+    edit columns = scratch.columns[..tiles * @layer.patch_size()]
+    counts = @unroll_tiles(start, tiles, edit columns)
+    batch = Batch {
+      job: self,
+      group,
+      blocks,
+      methods,
+      start,
+      tiles,
+      columns,
+      pixel_counts: counts[..tiles],
+    }
+
+    batch.write_outputs(edit sums, edit totals, edit output)
+  }
+
+  proof @ends_group(output, group)
+}
+
+// Unrolls `tiles` tiles from `start` on, and returns how many pixels each one has.
+inline fn Job.unroll_tiles(
+  self,
+  start: Size,
+  tiles: Size,
+  edit columns: [Row],
+) -> [Size; max_tiles] {
+  proved require tiles <= max_tiles, start + tiles <= @finish.tile_count(@output_shape)
+  proved require columns.size == tiles * @size()
+
+  claim @are_unrolled(start, tiles, columns, result)
+
+  size = @layer.patch_size()
+  var counts = [Size(0); max_tiles]
+  for index in 0..tiles {
+    invariant @are_unrolled(start, index, columns, counts)
+
+    spec before = columns
+    tile = @finish.tile(@output_shape, start + index)
+    unroll(@input, @input_shape, @layer.window, tile, edit columns.chunk(index, size))
+    counts[index] = tile.count
+    proof @unrolls(start + index, tile, columns.chunk(index, size))
+    prove every done in 0..index {
+      identical(columns.chunk(done, size), before.chunk(done, size))
+    }
+  }
+
+  counts
+}
+
+// A group's blocks and methods, and the columns of `tiles` tiles from `start` on.
+type Batch {
+  job: read Job,
+  group: read Group,
+  blocks: [F16],
+  methods: [Method?],
+  start: Size,
+  tiles: Size,
+  columns: [Row],
+  pixel_counts: [Size],
+}
+  claim 1 <= @tiles <= max_tiles and @start + @tiles <= @job.finish.tile_count(@job.output_shape)
+  claim @start % 2 == 0 and (@tiles % 2 == 0 or not @job.finish.has_pooling)
+  claim @columns.size == @tiles * @job.size() and @pixel_counts.size == @tiles
+  claim @job.is_prepared(@group, @blocks, @methods)
+  claim @job.are_unrolled(@start, @tiles, @columns, @pixel_counts)
+
+// Writes the outputs of the batch's tiles, a block of filters at a time.
+inline fn Batch.write_outputs(
+  self,
+  edit sums: Sums,
+  edit totals: [F32; capacity * lanes],
+  edit output: [F16],
+) {
+  proved require output.size == @job.output_shape.size(), @job.has_tiles(output, @group, @start)
+
+  claim @job.has_tiles(output, @group, @start + @tiles)
+
+  pixels = @job.output_shape.pixels()
+  proof @begins(output)
+  for block in 0..@group.filters.ceil_div(lanes) {
+    invariant @has_blocks(output, block)
+
+    (first, count) = (@group.base + block * lanes, min(lanes, @group.filters - block * lanes))
+    biases = @job.layer.biases[first..][..count]
+    edit found = totals[..@tiles * count * lanes]
+    @find_totals(block, biases, edit sums, edit found)
+
+    spec before = output
+    @job.finish.store_tiles(
+      found,
+      biases,
+      @start,
+      @tiles,
+      edit output[first * pixels..][..count * pixels],
+    )
+    proof @stores(block, found, before, output)
+  }
+
+  proof @ends(output)
+}
+
+// Works out a block's totals, leaving out those that estimates show can't matter.
+inline fn Batch.find_totals(self, block: Size, biases: [F16], edit sums: Sums, edit totals: [F32]) {
+  spec first = @group.base + block * lanes
+  proved require @has(block), totals.size == @tiles * @count(block) * lanes
+  proved require biases == @job.layer.biases[first..][..@count(block)]
+
+  claim @job.are_good(totals, first, @count(block), @start, @start + @tiles)
+
+  (size, count) = (@job.layer.patch_size(), biases.size)
+  (weights, methods) = (@blocks.chunk(block, size * lanes), @methods.chunk(block, size))
+  var wanted = [u16(0); capacity]
+  edit bits = wanted[..@tiles * count]
+  want_all(@pixel_counts, count, edit bits)
+  spec all = bits
+  if @group.spreads is some(spreads) {
+    rule_out(@job.finish, weights, spreads[block], biases, @columns, edit bits)
+  }
+
+  proof @has_methods(block)
+  multiply(
+    weights,
+    count,
+    @columns,
+    methods,
+    @group.is_safe,
+    @job.interval,
+    bits,
+    edit sums,
+    edit totals,
+  )
+  proof @gives_outputs(block, all, bits, totals)
 }
 
 // Sets a bit for each of each tile's pixels, for each of its filters.

@@ -1,22 +1,14 @@
 // Joins unrolling, the blocks, the estimates, the paired loop and storing into a layer's outputs.
 part of convolution
 
-// One call of `apply`.
-spec data Job {
-  layer: Convolution,
-  finish: Finish,
-  input: List<F16>,
-  input_shape: Shape,
-  output_shape: Shape,
-  interval: Interval,
-}
-  where input_shape.channels == layer.channels
-    and input.size == input_shape.size()
-    and output_shape.channels == layer.filters
-    and layer.patch_size() <= max_dot_size
+spec fn Group.end(self) -> Int { @base + @filters }
 
 spec fn Job.size(self) -> Int { @layer.patch_size() }
 spec fn Job.steps(self) -> Int { min(@interval, @size()) }
+
+spec fn Job.is_prepared(self, group: Group, blocks: [F16], methods: [Method?]) -> Bool {
+  @layer.is_prepared(@finish, group, @input, @steps(), blocks, methods)
+}
 
 // The number of a tile's lanes that have a pixel.
 spec fn Job.count(self, tile: Int) -> Int {
@@ -40,6 +32,15 @@ spec fn Job.is_tile(self, tile: Int, rows: [Row]) -> Bool {
     every lane in 0..lanes {
       identical(rows[at][lane], if lane < @count(tile) { @patch(tile, lane)[at] } else { 0.0 })
     }
+  }
+}
+
+// Whether `columns` begins with `tiles` tiles from `start` on, and `counts` with their pixel
+// counts.
+spec fn Job.are_unrolled(self, start: Int, tiles: Int, columns: [Row], counts: [Size]) -> Bool {
+  tiles <= counts.size and tiles * @size() <= columns.size <= 1 << 48 and every index in 0..tiles {
+    @is_tile(start + index, columns.chunk(index, @size()))
+      and counts[index] == @count(start + index)
   }
 }
 
@@ -87,6 +88,11 @@ spec fn Job.has_outputs(
   }
 }
 
+// Whether a group has the outputs of the tiles before `end`, and earlier groups have all theirs.
+spec fn Job.has_tiles(self, output: [F16], group: Group, end: Int) -> Bool {
+  @has_outputs(output, group.base, group.base, group.end(), end, end)
+}
+
 proof fn Convolution.has_room(self, scratch: Scratch) {
   require scratch.fits(@scratch_size()), scratch.blocks.size <= 1 << 48
 
@@ -102,38 +108,16 @@ proof fn Job.begins(self, output: [F16]) {
   claim @has_channels(output, 0)
 }
 
-proof fn Job.begins_filters(self, output: [F16], base: Int, filters: Int) {
-  require @has_channels(output, base)
+proof fn Job.begins_group(self, output: [F16], group: Group) {
+  require @has_channels(output, group.base)
 
-  claim @has_outputs(output, base, base, base + filters, 0, 0)
+  claim @has_tiles(output, group, 0)
 }
 
-proof fn Job.begins_tiles(self, output: [F16], base: Int, filters: Int, start: Int, later: Int) {
-  require @has_outputs(output, base, base, base + filters, start, start)
+proof fn Job.ends_group(self, output: [F16], group: Group) {
+  require @has_tiles(output, group, @finish.tile_count(@output_shape))
 
-  claim @has_outputs(output, base, base, base + filters, start, later)
-}
-
-proof fn Job.ends_tiles(
-  self,
-  output: [F16],
-  base: Int,
-  filters: Int,
-  next: Int,
-  start: Int,
-  later: Int,
-) {
-  require next >= base + filters, @has_outputs(output, base, next, base + filters, start, later)
-
-  claim @has_outputs(output, base, base, base + filters, later, later)
-}
-
-proof fn Job.ends_filters(self, output: [F16], base: Int, filters: Int) {
-  tiles = @finish.tile_count(@output_shape)
-
-  require @has_outputs(output, base, base, base + filters, tiles, tiles)
-
-  claim @has_channels(output, base + filters)
+  claim @has_channels(output, group.end())
 }
 
 proof fn Job.ends(self, output: [F16]) {
@@ -191,82 +175,6 @@ spec fn Job.are_good(self, totals: [F32], first: Int, count: Int, start: Int, la
     }
   }
 }
-
-proof fn Job.stores(
-  self,
-  before: [F16],
-  output: [F16],
-  totals: [F32],
-  base: Int,
-  first: Int,
-  count: Int,
-  end: Int,
-  start: Int,
-  later: Int,
-) {
-  pixels = @output_shape.pixels()
-
-  require 0 <= base <= first < end <= @layer.filters,
-    count == min(lanes, end - first),
-    0 <= start <= later
-  require before.size == @output_shape.size(), output.size == before.size
-  require @has_outputs(before, base, first, end, start, later),
-    @are_good(totals, first, count, start, later)
-  require output[..first * pixels] == before[..first * pixels],
-    output[first * pixels + count * pixels..] == before[first * pixels + count * pixels..]
-  require @finish.has_stored(
-    totals,
-    @layer.biases[first..][..count],
-    start,
-    later,
-    pixels,
-    before[first * pixels..][..count * pixels],
-    output[first * pixels..][..count * pixels],
-  )
-
-  claim @has_outputs(output, base, first + lanes, end, start, later)
-
-  unfold @are_good(totals, first, count, start, later)
-  prove every filter in 0..end {
-    every pixel in 0..pixels {
-      is_done = filter < base
-        or pixel < @finish.outputs_before(if filter < first + lanes { later } else { start })
-      if arithmetic_holds() and is_done {
-        output[filter * pixels + pixel] == @output(filter, pixel)
-      }
-    }
-  } by {
-    at = filter * pixels + pixel
-    if filter < first {
-      prove output[..first * pixels][at] == before[at]
-    } else if filter >= first + count {
-      prove output[first * pixels + count * pixels..][at - first * pixels - count * pixels]
-        == before[at]
-    }
-  }
-}
-
-// Some prepared filters, and some unrolled tiles.
-spec type Batch {
-  job: Job,
-  group: Group,
-  blocks: List<F16>,
-  methods: List<Method?>,
-  start: Size,
-  tiles: Size,
-  columns: List<Row>,
-}
-  where 1 <= tiles <= max_tiles
-    and columns.size == tiles * job.layer.patch_size()
-    and start % 2 == 0
-    and (tiles % 2 == 0 or not job.finish.has_pooling)
-    and blocks.size <= 1 << 48
-    and methods.size <= 1 << 48
-    and columns.size <= 1 << 48
-  claim @job.layer.is_prepared(@job.finish, @group, @job.input, @job.steps(), @blocks, @methods)
-  claim every index in 0..@tiles {
-    @job.is_tile(@start + index, @columns.chunk(index, @job.size()))
-  }
 
 spec fn Batch.has(self, block: Int) -> Bool { 0 <= block < @group.filters.ceil_div(lanes) }
 spec fn Batch.count(self, block: Int) -> Int { min(lanes, @group.filters - block * lanes) }
@@ -660,4 +568,62 @@ proof fn Batch.gives_outputs(self, block: Int, all: [u16], bits: [u16], totals: 
   } by {
     @gives_output(block, all, bits, totals, filter, pixel - finish.outputs_before(@start))
   }
+}
+
+// Whether the first `count` blocks have the outputs of the batch's tiles, as well as all before.
+spec fn Batch.has_blocks(self, output: [F16], count: Int) -> Bool {
+  next = @group.base + count * lanes
+  @job.has_outputs(output, @group.base, next, @group.end(), @start, @start + @tiles)
+}
+
+proof fn Batch.begins(self, output: [F16]) {
+  require @job.has_tiles(output, @group, @start)
+
+  claim @has_blocks(output, 0)
+}
+
+proof fn Batch.stores(self, block: Int, totals: [F32], before: [F16], output: [F16]) {
+  (first, count) = (@group.base + block * lanes, @count(block))
+  (pixels, later) = (@job.output_shape.pixels(), @start + @tiles)
+
+  require @has(block), before.size == @job.output_shape.size(), output.size == before.size
+  require @has_blocks(before, block), @job.are_good(totals, first, count, @start, later)
+  require output[..first * pixels] == before[..first * pixels],
+    output[first * pixels + count * pixels..] == before[first * pixels + count * pixels..]
+  require @job.finish.has_stored(
+    totals,
+    @job.layer.biases[first..][..count],
+    @start,
+    later,
+    pixels,
+    before[first * pixels..][..count * pixels],
+    output[first * pixels..][..count * pixels],
+  )
+
+  claim @has_blocks(output, block + 1)
+
+  unfold @job.are_good(totals, first, count, @start, later)
+  prove every filter in 0..@group.end() {
+    every pixel in 0..pixels {
+      is_done = filter < @group.base
+        or pixel < @job.finish.outputs_before(if filter < first + lanes { later } else { @start })
+      if arithmetic_holds() and is_done {
+        output[filter * pixels + pixel] == @job.output(filter, pixel)
+      }
+    }
+  } by {
+    at = filter * pixels + pixel
+    if filter < first {
+      prove output[..first * pixels][at] == before[at]
+    } else if filter >= first + count {
+      prove output[first * pixels + count * pixels..][at - first * pixels - count * pixels]
+        == before[at]
+    }
+  }
+}
+
+proof fn Batch.ends(self, output: [F16]) {
+  require @has_blocks(output, @group.filters.ceil_div(lanes))
+
+  claim @job.has_tiles(output, @group, @start + @tiles)
 }
