@@ -1,3 +1,4 @@
+// A dense layer, and the loops that run it.
 part proofs/dense
 
 import half { F16 }
@@ -140,113 +141,109 @@ simd fn multiply(
     }
   }
 
-  peak = peak_of(input)
-  safe = is_safe(peak.to_f32() * matrix.peak.to_f32(), interval)
-  spec work = Work { matrix, input, first, rows, interval, is_safe: safe }
-
-  at_once = chains / rows
+  safe = is_safe(peak_of(input).to_f32() * matrix.peak.to_f32(), interval)
+  work = Work { matrix, input, first, rows, slots: chains / rows, interval, is_safe: safe }
   var totals = [zeros; chains], partials = [zeros; chains]
   var start: Size = 0
   while start < input.size {
-    invariant work.has_totals(totals[..rows], start)
-    invariant every slot in 0..at_once { are_zeros(chain(partials, slot, rows)) }
+    invariant work.has_totals(totals[..rows], start) and work.are_clear(partials, work.slots)
 
-    prove every slot in 0..at_once {
-      work.has_partials(chain(partials, slot, rows), start + slot * interval, 0)
-    } by {
-      work.begins_interval(chain(partials, slot, rows), start + slot * interval)
-    }
-
-    for step in 0..interval {
-      // Each slot has the plain loop's partial sums, for an interval of its own.
-      invariant every slot in 0..at_once {
-        work.has_partials(chain(partials, slot, rows), start + slot * interval, step)
-      }
-
-      for slot in 0..at_once {
-        invariant every each in 0..at_once {
-          work.has_partials(
-            chain(partials, each, rows),
-            start + each * interval,
-            if each < slot { step + 1 } else { step },
-          )
-        }
-
-        at = start + slot * interval + step
-        if at >= input.size {
-          prove every each in slot..at_once {
-            work.has_partials(chain(partials, each, rows), start + each * interval, step + 1)
-          } by {
-            work.rests(chain(partials, each, rows), start + each * interval, step)
-          }
-
-          break
-        }
-
-        // After a ReLU, about half of the inputs are zeros, which change no sum.
-        spec before = partials
-        if safe and input[at].bits() == 0 {
-          proof work.adds(
-            peak,
-            none,
-            chain(before, slot, rows),
-            chain(before, slot, rows),
-            start + slot * interval,
-            step,
-          )
-          continue
-        }
-
-        value = input[at].to_f32()
-        edit sums = partials[slot * rows..][..rows]
-        method = method_for(value.abs() * matrix.peaks[at].to_f32(), safe)
-        match method {
-          :quick => add_input(:quick, matrix, at, first, value, edit sums)
-          :careful => add_input(:careful, matrix, at, first, value, edit sums)
-          :general => add_input(:general, matrix, at, first, value, edit sums)
-        }
-
-        proof work.adds(
-          peak,
-          method,
-          chain(before, slot, rows),
-          chain(partials, slot, rows),
-          start + slot * interval,
-          step,
-        )
-        prove every each in 0..at_once {
-          each == slot or identical(chain(partials, each, rows), chain(before, each, rows))
-        }
-      }
-    }
-
-    for slot in 0..at_once {
-      invariant work.has_totals(totals[..rows], start + slot * interval)
-      invariant every each in 0..slot { are_zeros(chain(partials, each, rows)) }
-      invariant every each in slot..at_once {
-        work.has_partials(chain(partials, each, rows), start + each * interval, interval)
-      }
-
-      spec (totals_before, before) = (totals, partials)
-      move_to_totals(edit partials[slot * rows..][..rows], edit totals[..rows])
-      proof work.ends_interval(
-        totals_before[..rows],
-        chain(before, slot, rows),
-        totals[..rows],
-        start + slot * interval,
-      )
-      prove every each in 0..at_once {
-        each == slot or identical(chain(partials, each, rows), chain(before, each, rows))
-      }
-    }
-
-    start += at_once * interval
+    work.add_intervals(start, edit partials)
+    work.end_intervals(edit partials, edit totals[..rows], proof_only(start))
+    start += work.slots * interval
   }
 
   spec unmarked = totals
   if not safe { mark_overflows(edit totals[..rows]) }
   proof work.ends(unmarked[..rows], totals[..rows], start)
   totals
+}
+
+// What one call of `multiply` works out. Its chains are shared out among slots, each of which has a
+// chain for every row, and adds up an interval of its own.
+type Work {
+  matrix: read Matrix,
+  input: [F16],
+  first: Size,
+  rows: Size,
+  slots: Size,
+  interval: InputCount,
+  is_safe: Bool,
+}
+  where input.size == matrix.inputs
+    and interval <= input.size <= 0xffff_ffff
+    and 1 <= rows <= chains
+    and slots == chains / rows
+    and first + (rows - 1) * lanes < matrix.outputs
+  claim @is_safe == is_safe(peak_of(@input).to_f32() * @matrix.peak.to_f32(), @interval)
+
+// Adds up each slot's interval, from input `start` on. The slots take turns, one input at a time.
+inline fn Work.add_intervals(self, start: Size, edit partials: [Row; chains]) {
+  proved require start < @input.size, @are_clear(partials, @slots)
+
+  claim every slot in 0..@slots { @has_added(partials, start, slot, @interval) }
+
+  proof @begins_intervals(partials, start)
+  for step in 0..@interval {
+    invariant every slot in 0..@slots { @has_added(partials, start, slot, step) }
+
+    for slot in 0..@slots {
+      invariant every each in 0..@slots {
+        @has_added(partials, start, each, if each < slot { step + 1 } else { step })
+      }
+
+      at = start + slot * @interval + step
+      if at >= @input.size {
+        proof @runs_out(partials, start, slot, step)
+        break
+      }
+
+      spec before = partials
+      @add_input(at, edit partials[slot * @rows..][..@rows])
+      proof @takes_a_step(before, partials, start, slot, step)
+    }
+  }
+}
+
+// Adds one input's products to a slot's partial sums, by the fastest method that can take them.
+inline fn Work.add_input(self, at: Size, edit partials: [Row]) {
+  proved require at < @input.size, partials.size == @rows
+
+  claim @has_input(at, old partials, partials)
+
+  // After a ReLU, about half of the inputs are zeros, which change no sum.
+  if @is_safe and @input[at].bits() == 0 { return }
+
+  // Each of these calls gets its own copy of the loop.
+  value = @input[at].to_f32()
+  match method_for(value.abs() * @matrix.peaks[at].to_f32(), @is_safe) {
+    :quick => add_by(:quick, @matrix, at, @first, value, edit partials)
+    :careful => add_by(:careful, @matrix, at, @first, value, edit partials)
+    :general => add_by(:general, @matrix, at, @first, value, edit partials)
+  }
+}
+
+// Moves each slot's partial sums to the totals, in the order of their intervals.
+inline fn Work.end_intervals(
+  self,
+  edit partials: [Row; chains],
+  edit totals: [Row],
+  start: ProofOnly<Size>,
+) {
+  proved require totals.size == @rows, @has_totals(totals, start)
+  proved require every slot in 0..@slots { @has_added(partials, start, slot, @interval) }
+
+  claim @has_totals(totals, start + @slots * @interval) and @are_clear(partials, @slots)
+
+  for slot in 0..@slots {
+    invariant @has_totals(totals, start + slot * @interval) and @are_clear(partials, slot)
+    invariant every each in slot..@slots { @has_added(partials, start, each, @interval) }
+
+    spec (earlier, before) = (totals, partials)
+    move_to_totals(edit partials[slot * @rows..][..@rows], edit totals)
+    proof @ends_interval(earlier, chain(before, slot, @rows), totals, start + slot * @interval)
+    prove @only_changes(before, partials, slot)
+  }
 }
 
 inline fn move_to_totals(edit partials: [Row], edit totals: [Row]) {
@@ -265,7 +262,7 @@ inline fn move_to_totals(edit partials: [Row], edit totals: [Row]) {
   }
 }
 
-inline fn add_input(
+inline fn add_by(
   method: Method,
   matrix: Matrix,
   at: Size,

@@ -1,16 +1,6 @@
 // Applies the lemmas of dots.stet to every lane of a dense layer's rows.
 part of dense
 
-// What one call of `multiply` works out.
-spec data Work {
-  matrix: Matrix,
-  input: List<F16>,
-  first: Size,
-  rows: Size,
-  interval: Int,
-  is_safe: Bool,
-} where input.size == matrix.inputs and 1 <= interval <= input.size <= 0xffff_ffff
-
 // Lanes past the last output hold junk.
 spec fn Work.is_used(self, row: Int, lane: Int) -> Bool {
   0 <= row < @rows and 0 <= lane < lanes and @first + row * lanes + lane < @matrix.outputs
@@ -46,6 +36,24 @@ spec fn Work.has_partials(self, partials: [Row], start: Int, count: Int) -> Bool
   }
 }
 
+// Whether the first `count` slots are ready for a new interval.
+spec fn Work.are_clear(self, partials: [Row; chains], count: Int) -> Bool {
+  every slot in 0..min(count, @slots) { are_zeros(chain(partials, slot, @rows)) }
+}
+
+// Whether a slot has the plain loop's partial sums, for the first `count` inputs of its interval.
+spec fn Work.has_added(self, partials: [Row; chains], start: Int, slot: Int, count: Int) -> Bool {
+  require 0 <= slot < @slots
+
+  @has_partials(chain(partials, slot, @rows), start + slot * @interval, count)
+}
+
+spec fn Work.only_changes(self, before: [Row; chains], partials: [Row; chains], slot: Int) -> Bool {
+  every each in 0..@slots {
+    each == slot or identical(chain(partials, each, @rows), chain(before, each, @rows))
+  }
+}
+
 spec fn Work.has_totals(self, totals: [Row], start: Int) -> Bool {
   opaque
 
@@ -76,6 +84,28 @@ spec fn is_added(
   }
 }
 
+// The method that `add_input` picks, or none if it skips the input.
+spec fn Work.method(self, at: Size) -> Method? {
+  require at < @input.size
+
+  if @is_safe and @input[at].bits() == 0 { return none }
+  method_for(@input[at].to_f32().abs() * @matrix.peaks[at].to_f32(), @is_safe)
+}
+
+// Whether an input's products have been added by that method.
+spec fn Work.has_input(self, at: Size, before: [Row], partials: [Row]) -> Bool {
+  at < @input.size
+    and is_added(@method(at), @matrix, at, @first, @input[at].to_f32(), before, partials)
+}
+
+proof fn Work.begins_intervals(self, partials: [Row; chains], start: Size) {
+  require @are_clear(partials, @slots)
+
+  claim every slot in 0..@slots { @has_added(partials, start, slot, 0) } by {
+    @begins_interval(chain(partials, slot, @rows), start + slot * @interval)
+  }
+}
+
 proof fn Work.begins_interval(self, partials: [Row], start: Int) {
   require partials.size == @rows, are_zeros(partials), start >= 0
 
@@ -87,6 +117,16 @@ proof fn Work.begins_interval(self, partials: [Row], start: Int) {
     }
   } by {
     @dot(row, lane).begins_interval(start)
+  }
+}
+
+// If a slot has no input left for this step, nor has any later slot.
+proof fn Work.runs_out(self, partials: [Row; chains], start: Size, slot: Size, step: Size) {
+  require start + slot * @interval + step >= @input.size
+  require every each in slot..@slots { @has_added(partials, start, each, step) }
+
+  claim every each in slot..@slots { @has_added(partials, start, each, step + 1) } by {
+    @rests(chain(partials, each, @rows), start + each * @interval, step)
   }
 }
 
@@ -106,11 +146,11 @@ proof fn Work.rests(self, partials: [Row], start: Int, count: Int) {
   }
 }
 
-// The method that `multiply` picks for an input applies to each of its products.
-proof fn Work.picks_well(self, peak: F16, method: Method?, at: Size, row: Int, lane: Int) {
-  require arithmetic_holds(), @is_used(row, lane), @is_picked(peak, method, at)
+// The method that's picked for an input applies to each of its products.
+proof fn Work.picks_well(self, at: Size, row: Int, lane: Int) {
+  require arithmetic_holds(), @is_used(row, lane), at < @input.size
 
-  claim @dot(row, lane).allows(method, at)
+  claim @dot(row, lane).allows(@method(at), at)
 
   output = @first + row * lanes + lane
   (weight, value) = (@matrix.weight(output, at), @input[at])
@@ -119,45 +159,48 @@ proof fn Work.picks_well(self, peak: F16, method: Method?, at: Size, row: Int, l
   @matrix.has_peaks(output, at)
   is_covered(@matrix.peaks[at], weight)
   is_covered(@matrix.peak, weight)
-  is_covered(peak, value)
+  is_covered(peak_of(@input), value)
   tight = (@matrix.peaks[at].to_f32(), value.to_f32().abs())
   method_applies(
     weight.to_f32(),
     value.to_f32(),
     tight,
-    (@matrix.peak.to_f32(), peak.to_f32()),
+    (@matrix.peak.to_f32(), peak_of(@input).to_f32()),
     @interval,
   )
   if value.bits() == 0 { no_bits_are_zero(value) }
 }
 
-spec fn Work.is_picked(self, peak: F16, method: Method?, at: Size) -> Bool {
-  at < @input.size
-    and covers(peak, @input[at])
-    and @is_safe == is_safe(peak.to_f32() * @matrix.peak.to_f32(), @interval)
-    and match method {
-      none => @is_safe and @input[at].bits() == 0
-      some(picked) =>
-        picked == method_for(@input[at].to_f32().abs() * @matrix.peaks[at].to_f32(), @is_safe)
-    }
+proof fn Work.takes_a_step(
+  self,
+  before: [Row; chains],
+  partials: [Row; chains],
+  start: Size,
+  slot: Size,
+  step: Size,
+) {
+  require slot < @slots, step < @interval, @only_changes(before, partials, slot)
+
+  (from, earlier, sums) =
+    (start + slot * @interval, chain(before, slot, @rows), chain(partials, slot, @rows))
+
+  require from + step < @input.size, @has_input(from + step, earlier, sums)
+  require every each in 0..@slots {
+    @has_added(before, start, each, if each < slot { step + 1 } else { step })
+  }
+
+  claim every each in 0..@slots {
+    @has_added(partials, start, each, if each <= slot { step + 1 } else { step })
+  }
+
+  @adds(earlier, sums, from, step)
 }
 
-proof fn Work.adds(
-  self,
-  peak: F16,
-  method: Method?,
-  before: [Row],
-  partials: [Row],
-  start: Size,
-  count: Size,
-) {
+proof fn Work.adds(self, before: [Row], partials: [Row], start: Size, count: Size) {
   at = start + count
 
-  require count < @interval,
-    at < @input.size,
-    @is_picked(peak, method, at),
-    @has_partials(before, start, count)
-  require is_added(method, @matrix, at, @first, @input[at].to_f32(), before, partials)
+  require count < @interval, at < @input.size
+  require @has_partials(before, start, count), @has_input(at, before, partials)
 
   claim @has_partials(partials, start, count + 1)
 
@@ -168,8 +211,8 @@ proof fn Work.adds(
       }
     }
   } by {
-    @picks_well(peak, method, at, row, lane)
-    @dot(row, lane).adds(method, before[row][lane], start, count)
+    @picks_well(at, row, lane)
+    @dot(row, lane).adds(@method(at), before[row][lane], start, count)
   }
 }
 
