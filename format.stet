@@ -10,7 +10,7 @@ import ./network { Misfit, Network, NoFinalDense }
 import ./shapes { Axis, Extent, Shape, Window }
 import ./trained { Normalization, TrainedConvolution, TrainedDense, TrainedLayer, TrainedNetwork }
 
-const magic = "HFCN"
+const network_magic = "HFCN"
 const version = 1
 
 table LayerKind | code: u16 {
@@ -48,7 +48,6 @@ pub fn load(bytes: [u8]) -> Network fails FormatError | Misfit | NoFinalDense {
     }
   }
 
-  if not bytes.starts_with(magic) { fail FormatError { offset: 0, damage: :not_a_network } }
   var file = cursor.new(bytes)
   read_network(edit file) catch cursor.Error(e) {
     fail FormatError { offset: e.offset, damage: :truncated }
@@ -62,18 +61,33 @@ fn read_network(edit file: Cursor) -> Network {
     }
   }
 
+  input = read_header(edit file, network_magic, :not_a_network)
+  layers = read_layers(edit file)
+  refuse_trailing_bytes(file)
+  Network.new(input, layers)
+}
+
+// Returns the input's shape. A file that doesn't begin with `magic` is refused as `wrong_kind`.
+fn read_header(edit file: Cursor, magic: [u8], wrong_kind: Damage) -> Shape {
+  claim every input: Shape {
+    if (old file.rest).starts_with(header_bytes(magic, input)) {
+      succeeds and result == input and old file.rest == header_bytes(magic, input) + file.rest
+    }
+  }
+
+  if not file.rest.starts_with(magic) { fail FormatError { offset: 0, damage: wrong_kind } }
   _ = file.bytes(magic.size)
   if read_field(edit file) != version {
     fail FormatError { offset: magic.size, damage: :unknown_version }
   }
 
-  input = read_shape(edit file)
-  layers = read_layers(edit file)
+  read_shape(edit file)
+}
+
+fn refuse_trailing_bytes(file: Cursor) {
   if not file.is_at_end() {
     fail FormatError { offset: file.position(), damage: :trailing_bytes }
   }
-
-  Network.new(input, layers)
 }
 
 fn read_shape(edit file: Cursor) -> Shape {
@@ -131,11 +145,7 @@ fn read_layer(edit file: Cursor) -> Layer {
   }
 
   offset = file.position()
-  code = read_field(edit file)
-  kind = LayerKind.all.first_where(kind => kind.code == code)
-    else fail FormatError { offset, damage: :unknown_layer }
-
-  match kind {
+  match read_kind(edit file) {
     :convolution => :convolution(read_convolution(edit file))
     :relu => :relu
     :max_pool => :pool(:max, read_window(edit file))
@@ -143,6 +153,19 @@ fn read_layer(edit file: Cursor) -> Layer {
     :dense => :dense(read_dense(edit file))
     :normalization => fail FormatError { offset, damage: :unknown_layer }
   }
+}
+
+fn read_kind(edit file: Cursor) -> LayerKind {
+  claim every kind: LayerKind {
+    if (old file.rest).starts_with(field_bytes(kind.code)) {
+      succeeds and result == kind and old file.rest == field_bytes(kind.code) + file.rest
+    }
+  }
+
+  offset = file.position()
+  code = read_field(edit file)
+  LayerKind.all.first_where(kind => kind.code == code)
+    else fail FormatError { offset, damage: :unknown_layer }
 }
 
 fn read_convolution(edit file: Cursor) -> Convolution {
@@ -261,12 +284,7 @@ fn read_halves(edit file: Cursor, rows: Extent, row_size: Size) -> List<F16> {
 pub fn encode(network: Network) -> List<u8> {
   claim network.layers.size < 1 << 32 and result == file_bytes(network)
 
-  var out = copy magic.bytes
-  input = network.input_shape()
-  put_field(edit out, version)
-  put_field(edit out, input.channels)
-  put_field(edit out, input.height)
-  put_field(edit out, input.width)
+  var out = header(network_magic, network.input_shape())
   put_layers(edit out, network.layers)
   out
 }
@@ -274,6 +292,17 @@ pub fn encode(network: Network) -> List<u8> {
 // A file reads back as the network that was written. `encode` panics on 2^32 layers or more.
 pub proof fn reads_back(network: Network) {
   claim if encode(network) returns bytes { load(bytes) == network }
+}
+
+fn header(magic: [u8], input: Shape) -> List<u8> {
+  claim result == header_bytes(magic, input)
+
+  var out = copy magic
+  put_field(edit out, version)
+  put_field(edit out, input.channels)
+  put_field(edit out, input.height)
+  put_field(edit out, input.width)
+  out
 }
 
 fn put_layers(edit out: List<u8>, layers: [Layer]) {

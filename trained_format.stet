@@ -13,7 +13,6 @@ pub fn load_trained(bytes: [u8]) -> TrainedNetwork fails FormatError | Misfit | 
     }
   }
 
-  if not bytes.starts_with(trained_magic) { fail FormatError { offset: 0, damage: :not_trained } }
   var file = cursor.new(bytes)
   read_trained(edit file) catch cursor.Error(e) {
     fail FormatError { offset: e.offset, damage: :truncated }
@@ -27,17 +26,9 @@ fn read_trained(edit file: Cursor) -> TrainedNetwork {
     }
   }
 
-  _ = file.bytes(trained_magic.size)
-  if read_field(edit file) != version {
-    fail FormatError { offset: trained_magic.size, damage: :unknown_version }
-  }
-
-  input = read_shape(edit file)
+  input = read_header(edit file, trained_magic, :not_trained)
   layers = read_trained_layers(edit file)
-  if not file.is_at_end() {
-    fail FormatError { offset: file.position(), damage: :trailing_bytes }
-  }
-
+  refuse_trailing_bytes(file)
   TrainedNetwork.new(input, layers)
 }
 
@@ -86,12 +77,7 @@ fn read_trained_layer(edit file: Cursor) -> TrainedLayer {
     }
   }
 
-  offset = file.position()
-  code = read_field(edit file)
-  kind = LayerKind.all.first_where(kind => kind.code == code)
-    else fail FormatError { offset, damage: :unknown_layer }
-
-  match kind {
+  match read_kind(edit file) {
     :convolution => :convolution(read_trained_convolution(edit file))
     :relu => :relu
     :max_pool => :pool(:max, read_window(edit file))
@@ -162,7 +148,7 @@ fn read_single(edit file: Cursor) -> F32 {
     }
   }
 
-  F32.from_bits(read_count(edit file))
+  F32.from_bits(file.le32())
 }
 
 fn read_singles(edit file: Cursor, rows: Extent, row_size: Size) -> List<F32> {
@@ -185,12 +171,7 @@ fn read_singles(edit file: Cursor, rows: Extent, row_size: Size) -> List<F32> {
 pub fn encode_trained(trained: TrainedNetwork) -> List<u8> {
   claim trained.layers.size < 1 << 32 and result == trained_file_bytes(trained)
 
-  var out = copy trained_magic.bytes
-  input = trained.input_shape()
-  put_field(edit out, version)
-  put_field(edit out, input.channels)
-  put_field(edit out, input.height)
-  put_field(edit out, input.width)
+  var out = header(trained_magic, trained.input_shape())
   put_trained_layers(edit out, trained.layers)
   out
 }
@@ -235,7 +216,7 @@ fn put_trained_layer(edit out: List<u8>, layer: TrainedLayer) {
     :normalization(normalization) => {
       put_field(edit out, LayerKind.normalization.code)
       put_field(edit out, normalization.channels)
-      put_count(edit out, normalization.epsilon.bits())
+      put_single(edit out, normalization.epsilon)
       put_singles(edit out, normalization.scales)
       put_singles(edit out, normalization.shifts)
       put_singles(edit out, normalization.means)
@@ -247,5 +228,11 @@ fn put_trained_layer(edit out: List<u8>, layer: TrainedLayer) {
 fn put_singles(edit out: List<u8>, values: [F32]) {
   claim out == old out + singles_bytes(values)
 
-  for value in values { put_count(edit out, value.bits()) }
+  for value in values { put_single(edit out, value) }
+}
+
+fn put_single(edit out: List<u8>, value: F32) {
+  claim out == old out + single_bytes(value)
+
+  out.put_le32(value.bits())
 }

@@ -3,7 +3,11 @@
 part of format
 
 spec fn file_bytes(network: Network) -> List<u8> {
-  "HFCN".bytes + field_bytes(1) + shape_bytes(network.shapes[0]) + layers_bytes(network.layers)
+  header_bytes("HFCN", network.shapes[0]) + layers_bytes(network.layers)
+}
+
+spec fn header_bytes(magic: [u8], input: Shape) -> List<u8> {
+  magic + field_bytes(1) + shape_bytes(input)
 }
 
 spec fn shape_bytes(shape: Shape) -> List<u8> {

@@ -2,10 +2,7 @@
 part of format
 
 spec fn trained_file_bytes(trained: TrainedNetwork) -> List<u8> {
-  "HFCT".bytes
-    + field_bytes(1)
-    + shape_bytes(trained.shapes[0])
-    + trained_layers_bytes(trained.layers)
+  header_bytes("HFCT", trained.shapes[0]) + trained_layers_bytes(trained.layers)
 }
 
 spec fn trained_layers_bytes(layers: [TrainedLayer]) -> List<u8> {
