@@ -1,7 +1,7 @@
 // The kinds of layer, and the shape that each one makes of its input.
 import half { F16 }
 import ./convolution { Convolution }
-import ./dense { Dense }
+import ./dense { Dense, InputCount }
 import ./multiply { Interval }
 import ./plain { padded_value }
 import ./pooling { Pooling }
@@ -23,10 +23,7 @@ internal fn Layer.output_shape(self, input: Shape) -> Shape fails MisfitReason {
   claim expected_shape(self, input) == if succeeds { some(result) } else { none }
 
   match self {
-    :convolution(layer) => {
-      if layer.channels != input.channels { fail :wrong_channels }
-      slide(layer.window, input, layer.filters)
-    }
+    :convolution(layer) => convolution_shape(layer.channels, layer.filters, layer.window, input)
     :relu => input
     :pool(pooling, window) => {
       // A window that's all padding would have no largest value.
@@ -36,16 +33,30 @@ internal fn Layer.output_shape(self, input: Shape) -> Shape fails MisfitReason {
 
       slide(window, input, input.channels)
     }
-    :dense(layer) => {
-      if layer.inputs != input.size() { fail :wrong_inputs }
-      Shape { channels: layer.outputs, height: 1, width: 1 }
-    }
+    :dense(layer) => dense_shape(layer.inputs, layer.outputs, input)
   }
+}
+
+// This and `dense_shape` take only a layer's sizes, so that trained layers can use them too.
+internal fn convolution_shape(
+  channels: Extent,
+  filters: Extent,
+  window: Window,
+  input: Shape,
+) -> Shape fails MisfitReason {
+  if channels != input.channels { fail :wrong_channels }
+  slide(window, input, filters)
+}
+
+internal fn dense_shape(inputs: InputCount, outputs: Extent, input: Shape) -> Shape
+    fails MisfitReason {
+  if inputs != input.size() { fail :wrong_inputs }
+  Shape { channels: outputs, height: 1, width: 1 }
 }
 
 fn reaches_image(axis: Axis) -> Bool { axis.padding < axis.kernel }
 
-internal fn slide(window: Window, input: Shape, channels: Extent) -> Shape fails MisfitReason {
+fn slide(window: Window, input: Shape, channels: Extent) -> Shape fails MisfitReason {
   (height, width) = (window.down.places(input.height), window.across.places(input.width))
   if height == 0 or width == 0 { fail :kernel_too_large }
   if height > max_extent or width > max_extent { fail :output_too_large }

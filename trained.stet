@@ -1,6 +1,6 @@
 // A network as it was trained: in single precision, and with its batch normalizations.
 import ./dense { InputCount }
-import ./layers { Layer, MisfitReason, expected_shape, slide, usual_shape }
+import ./layers { Layer, MisfitReason, convolution_shape, dense_shape, expected_shape, usual_shape }
 import ./network { Misfit, NoFinalDense }
 import ./pooling { Pooling }
 import ./shapes { Extent, Shape, Window }
@@ -105,16 +105,10 @@ fn shape_out_of(layers: [TrainedLayer], index: Size, input: Shape) -> Shape fail
   claim if succeeds { trained_shape(layers[index], input) == result }
 
   match layers[index] {
-    :convolution(layer) => {
-      if layer.channels != input.channels { fail :wrong_channels }
-      slide(layer.window, input, layer.filters)
-    }
+    :convolution(layer) => convolution_shape(layer.channels, layer.filters, layer.window, input)
     :relu => input
     :pool(pooling, window) => Layer.pool(pooling, window).output_shape(input)
-    :dense(layer) => {
-      if layer.inputs != input.size() { fail :wrong_inputs }
-      Shape { channels: layer.outputs, height: 1, width: 1 }
-    }
+    :dense(layer) => dense_shape(layer.inputs, layer.outputs, input)
     :normalization(layer) => {
       if index == 0 or layers[index - 1] is not (:convolution(_) | :dense(_)) { fail :misplaced }
       if layer.channels != input.channels { fail :wrong_channels }
