@@ -14,47 +14,20 @@ const group = 16
 // Returns a layer's outputs. `from` and `to` are the shapes of its input and its output.
 pub simd fn apply(layer: Layer, take input: List<F32>, from: Shape, to: Shape) -> List<F32> {
   require input.size == from.size(), layer is not :relu or from == to
+  require if layer is :dense(dense) { dense.outputs == to.size() }
 
   claim result.size == to.size()
 
-  if layer is :relu {
-    for edit value in input { value = max(value, 0.0) }
-    return input
-  }
-
-  var output = List.filled(to.size(), F32(0))
   match layer {
-    :convolution(filters) => {
-      for first in 0..filters.filters by group {
-        convolve(
-          filters.window,
-          filters.weights,
-          filters.biases,
-          F16.to_f32,
-          first,
-          input,
-          from,
-          edit output,
-          to,
-        )
-      }
+    :convolution(filters) =>
+      convolve(filters.window, filters.weights, filters.biases, F16.to_f32, input, from, to)
+    :relu => {
+      for edit value in input { value = max(value, 0.0) }
+      input
     }
-    :relu => {}
-    :pool(pooling, window) => {
-      for channel in 0..to.channels {
-        edit plane = output.chunk(channel, to.pixels())
-        for row in 0..to.height {
-          for column in 0..to.width {
-            plane[row * to.width + column] =
-              pooled(pooling, window, input, from, Position { channel, row, column })
-          }
-        }
-      }
-    }
-    :dense(dense) => weighted_sums(dense, input, edit output)
+    :pool(pooling, window) => pool(pooling, window, input, from, to)
+    :dense(dense) => weighted_sums(dense, input)
   }
-
-  output
 }
 
 // A trained network that's ready to be run. `by_input` has each dense layer's weights with a row
@@ -83,24 +56,8 @@ pub simd fn TrainedReference.apply(self, index: Size, take input: List<F32>) -> 
 
   (from, to) = (@trained.shapes[index], @trained.shapes[index + 1])
   match @trained.layers[index] {
-    :convolution(layer) => {
-      var output = List.filled(to.size(), F32(0))
-      for first in 0..layer.filters by group {
-        convolve(
-          layer.window,
-          layer.weights,
-          layer.biases,
-          x => x,
-          first,
-          input,
-          from,
-          edit output,
-          to,
-        )
-      }
-
-      output
-    }
+    :convolution(layer) =>
+      convolve(layer.window, layer.weights, layer.biases, x => x, input, from, to)
     :relu => apply(:relu, input, from, to)
     :pool(pooling, window) => apply(:pool(pooling, window), input, from, to)
     :dense(layer) => trained_sums(@by_input[index], layer.biases, input)
@@ -131,45 +88,77 @@ simd fn normalize(layer: Normalization, edit values: [F32], shape: Shape) {
   }
 }
 
-// Writes the channels of one group of filters, from `first` on. Their numbers are halves or
-// singles.
+// The filters' numbers are halves or singles.
 simd fn convolve<Stored: Plain>(
   window: Window,
   all_weights: [Stored],
   biases: [Stored],
   as_single: fn(Stored) -> F32,
-  first: Size,
   input: [F32],
   from: Shape,
-  edit output: [F32],
   to: Shape,
-) {
-  (count, size) = (min(group, biases.size - first), from.channels * window.area())
-  var weights = List.filled(size, [F32(0); group])
-  for filter in 0..count {
-    for at, weight in all_weights.chunk(first + filter, size) {
-      weights[at][filter] = as_single(weight)
-    }
-  }
-
-  for row in 0..to.height {
-    for column in 0..to.width {
-      var sums = [F32(0); group], next: Size = 0
-      for channel in 0..from.channels {
-        each_in_window(window, input, from, Position { channel, row, column }, value => {
-          factors = weights[next]
-          for filter in 0..group { sums[filter] += factors[filter] * value }
-          next += 1
-        })
+) -> List<F32> {
+  size = from.channels * window.area()
+  var output = List.filled(to.size(), F32(0))
+  for first in 0..biases.size by group {
+    count = min(group, biases.size - first)
+    var weights = List.filled(size, [F32(0); group])
+    for filter in 0..count {
+      for at, weight in all_weights.chunk(first + filter, size) {
+        weights[at][filter] = as_single(weight)
       }
+    }
 
-      done = sums
-      for filter in 0..count {
-        at = (first + filter) * to.pixels() + row * to.width + column
-        output[at] = done[filter] + as_single(biases[first + filter])
+    for row in 0..to.height {
+      for column in 0..to.width {
+        sums = patch_sums(window, weights, input, from, row, column)
+        for filter in 0..count {
+          at = (first + filter) * to.pixels() + row * to.width + column
+          output[at] = sums[filter] + as_single(biases[first + filter])
+        }
       }
     }
   }
+
+  output
+}
+
+// A group of filters' sums, for the output in this row and column.
+inline fn patch_sums(
+  window: Window,
+  weights: [[F32; group]],
+  input: [F32],
+  from: Shape,
+  row: Size,
+  column: Size,
+) -> [F32; group] {
+  var sums = [F32(0); group], next: Size = 0
+  for channel in 0..from.channels {
+    each_in_window(window, input, from, Position { channel, row, column }, value => {
+      factors = weights[next]
+      for filter in 0..group { sums[filter] += factors[filter] * value }
+      next += 1
+    })
+  }
+
+  sums
+}
+
+simd fn pool(pooling: Pooling, window: Window, input: [F32], from: Shape, to: Shape) -> List<F32> {
+  require input.size == from.size()
+
+  var output = List.filled(to.size(), F32(0))
+  for channel in 0..to.channels {
+    edit plane = output.chunk(channel, to.pixels())
+    for row in 0..to.height {
+      for column in 0..to.width {
+        plane[row * to.width + column] =
+          pooled(pooling, window, input, from, Position { channel, row, column })
+      }
+    }
+  }
+
+  output
 }
 
 inline fn pooled(
@@ -195,14 +184,16 @@ inline fn pooled(
   }
 }
 
-simd fn weighted_sums(layer: Dense, input: [F32], edit sums: [F32]) {
-  require input.size == layer.inputs, sums.size == layer.outputs
+simd fn weighted_sums(layer: Dense, input: [F32]) -> List<F32> {
+  require input.size == layer.inputs
 
+  var sums = List.filled(layer.outputs, F32(0))
   for index, value in input {
     for output in 0..sums.size { sums[output] += layer.weight(output, index).to_f32() * value }
   }
 
   for output, bias in layer.biases { sums[output] += bias.to_f32() }
+  sums
 }
 
 // Visits the values that the window covers for an output's position, with zeros for the padding.
