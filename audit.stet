@@ -4,7 +4,7 @@ import ./arithmetic { arithmetic_holds }
 import ./audit_report { AuditReport, AuditedLayer }
 import ./checking { LayerReport, Tolerance, are_within, compare, is_report_of, report_decides }
 import ./conversion { ConversionError, convert }
-import ./folded { can_convert, is_conversion, place }
+import ./folded { can_convert, is_conversion, converted_count }
 import ./half_path { HalfPath }
 import ./inference { BufferError, default_interval }
 import ./multiply { Interval }
@@ -108,7 +108,9 @@ spec fn are_compared(compared: [Size], trained: TrainedNetwork, end: Int) -> Boo
   require 0 <= end <= trained.layers.size
 
   (every at, index in compared {
-    index < end and place(trained, index + 1) == at + 1 and (at == 0 or compared[at - 1] < index)
+    index < end
+      and converted_count(trained, index + 1) == at + 1
+      and (at == 0 or compared[at - 1] < index)
   })
     and every index in 0..end {
       compared.has(index) == (trained.layers.get(index + 1) is not some(:normalization(_)))
@@ -117,7 +119,7 @@ spec fn are_compared(compared: [Size], trained: TrainedNetwork, end: Int) -> Boo
 
 fn compared_layers(trained: TrainedNetwork) -> List<Size> {
   claim are_compared(result, trained, trained.layers.size)
-  claim result.size == place(trained, trained.layers.size)
+  claim result.size == converted_count(trained, trained.layers.size)
     and result.last() == trained.layers.size - 1
 
   var compared = List<Size>()
@@ -125,9 +127,10 @@ fn compared_layers(trained: TrainedNetwork) -> List<Size> {
     // This is the claim, for the layers so far.
     invariant are_compared(compared, trained, index)
     invariant if trained.layers.get(index) is some(:normalization(_)) {
-      compared.size == place(trained, index) - 1
+      compared.size == converted_count(trained, index) - 1
     } else {
-      compared.size == place(trained, index) and (index == 0 or compared.last() == index - 1)
+      compared.size == converted_count(trained, index)
+        and (index == 0 or compared.last() == index - 1)
     }
 
     if trained.normalization_after(index) is none { compared.push(index) }

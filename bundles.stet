@@ -13,21 +13,21 @@ pub type Bundles {
   pub readonly count: Size,
   // Where each bundle's tile begins in the columns.
   pub readonly starts: [Size; capacity],
-  // Where each lane's total belongs: `lanes` times its row, plus its pixel.
-  pub readonly places: [[u32; lanes]; capacity],
+  // A lane's target is the index of its total: `lanes` times its row, plus its pixel.
+  pub readonly targets: [[u32; lanes]; capacity],
   pub readonly filters: [[u32; lanes]; capacity],
 } where whole <= count <= capacity
 
 pub fn Bundles.new() -> Bundles {
   none_yet = [[u32(0); lanes]; capacity]
-  Bundles { whole: 0, count: 0, starts: [0; capacity], places: none_yet, filters: none_yet }
+  Bundles { whole: 0, count: 0, starts: [0; capacity], targets: none_yet, filters: none_yet }
 }
 
-// Where a lane's total belongs, and its filter.
-pub spec fn Bundles.place(self, i: Int, lane: Int) -> Int {
+// A lane's target, and its filter.
+pub spec fn Bundles.target(self, i: Int, lane: Int) -> Int {
   require 0 <= i < @count, 0 <= lane < lanes
 
-  if i < @whole { @places[i][0] + lane } else { @places[i][lane] }
+  if i < @whole { @targets[i][0] + lane } else { @targets[i][lane] }
 }
 
 pub spec fn Bundles.filter(self, i: Int, lane: Int) -> Int {
@@ -36,11 +36,11 @@ pub spec fn Bundles.filter(self, i: Int, lane: Int) -> Int {
   @filters[i][if i < @whole { 0 } else { lane }]
 }
 
-// Whether each lane has the tile and the filter of its place, which is in one of `rows` rows.
-pub spec fn Bundles.are_placed(self, rows: Int, filters: Int, tile_size: Int) -> Bool {
-  (every i in 0..@whole { @places[i][0] % lanes == 0 }) and every i in 0..@count {
+// Whether each lane has the tile and the filter of its target, which is in one of `rows` rows.
+pub spec fn Bundles.suit_targets(self, rows: Int, filters: Int, tile_size: Int) -> Bool {
+  (every i in 0..@whole { @targets[i][0] % lanes == 0 }) and every i in 0..@count {
     every lane in 0..lanes {
-      row = @place(i, lane) / lanes
+      row = @target(i, lane) / lanes
       row < rows and is_row_of(row, @starts[i], @filter(i, lane), filters, tile_size)
     }
   }
@@ -53,10 +53,10 @@ pub spec fn is_row_of(row: Int, start: Int, filter: Int, filters: Int, tile_size
   filters >= 1 and start == row / filters * tile_size and filter == row % filters
 }
 
-// Whether some lane works out the total that belongs in this place.
-pub spec fn Bundles.has_place(self, place: Int) -> Bool {
+// Whether some lane has this target.
+pub spec fn Bundles.has_target(self, target: Int) -> Bool {
   any i in 0..@count {
-    any lane in 0..lanes { @place(i, lane) == place }
+    any lane in 0..lanes { @target(i, lane) == target }
   }
 }
 
@@ -83,10 +83,10 @@ pub simd fn Bundles.pack(edit self, wanted: [u16], filters: Size, tile_size: Siz
   proved require wanted.size % filters == 0, tile_size <= 1 << 48
 
   claim never panics
-  claim @are_placed(wanted.size, filters, tile_size)
+  claim @suit_targets(wanted.size, filters, tile_size)
   claim every row, bits in wanted {
     every lane in 0..lanes {
-      if has_lane(bits, lane) { @has_place(row * lanes + lane) }
+      if has_lane(bits, lane) { @has_target(row * lanes + lane) }
     }
   }
 
@@ -99,7 +99,7 @@ pub simd fn Bundles.pack(edit self, wanted: [u16], filters: Size, tile_size: Siz
     invariant every row, bits in wanted {
       every lane in 0..lanes {
         if is_whole(bits) or (row < tile * filters and has_lane(bits, lane)) {
-          @has_place(row * lanes + lane)
+          @has_target(row * lanes + lane)
         }
       }
     }
@@ -117,10 +117,10 @@ inline fn Bundles.pack_whole_rows(edit self, wanted: [u16], filters: Size, tile_
   proved require 1 <= filters <= lanes, wanted.size <= capacity
   proved require wanted.size % filters == 0, tile_size <= 1 << 48
 
-  claim @count == wanted.count(is_whole) and @are_placed(wanted.size, filters, tile_size)
+  claim @count == wanted.count(is_whole) and @suit_targets(wanted.size, filters, tile_size)
   claim every row, bits in wanted {
     every lane in 0..lanes {
-      if is_whole(bits) { @has_place(row * lanes + lane) }
+      if is_whole(bits) { @has_target(row * lanes + lane) }
     }
   }
 
@@ -132,7 +132,7 @@ inline fn Bundles.pack_whole_rows(edit self, wanted: [u16], filters: Size, tile_
       invariant @has_whole_rows(wanted, tile * filters + filter, whole, filters, tile_size)
 
       @starts[whole] = tile * tile_size
-      @places[whole][0] = u32((tile * filters + filter) * lanes)
+      @targets[whole][0] = u32((tile * filters + filter) * lanes)
       @filters[whole][0] = u32(filter)
       whole += Int(bits.count_ones() >= nearly_all)
     }
@@ -141,11 +141,11 @@ inline fn Bundles.pack_whole_rows(edit self, wanted: [u16], filters: Size, tile_
   (@whole, @count) = (whole, whole)
   prove every row, bits in wanted {
     every lane in 0..lanes {
-      if is_whole(bits) { @has_place(row * lanes + lane) }
+      if is_whole(bits) { @has_target(row * lanes + lane) }
     }
   } by {
     i = wanted[..row].count(is_whole)
-    prove i < whole and @place(i, lane) == row * lanes + lane
+    prove i < whole and @target(i, lane) == row * lanes + lane
   }
 }
 
@@ -241,20 +241,21 @@ inline fn Bundles.push_all(
     tile_size <= 1 << 48
   proved require size <= lanes * lanes,
     @count * lanes + size <= capacity * lanes,
-    @are_placed(rows, filters, tile_size)
+    @suit_targets(rows, filters, tile_size)
   proved require size == 0 or every at in 0..size + lanes { codes[at] < filters * lanes }
 
-  claim @are_placed(rows, filters, tile_size) and @count == old @count + size.ceil_div(lanes)
-  claim every place in 0..capacity * lanes {
-    if (old self).has_place(place) or has_code(codes, size, place - tile * filters * lanes) {
-      @has_place(place)
+  claim @suit_targets(rows, filters, tile_size) and @count == old @count + size.ceil_div(lanes)
+  claim every target in 0..capacity * lanes {
+    if (old self).has_target(target) or has_code(codes, size, target - tile * filters * lanes) {
+      @has_target(target)
     }
   }
 
   for i in 0..size.ceil_div(lanes) {
-    invariant every place in 0..capacity * lanes {
-      if (old self).has_place(place) or has_code(codes, i * lanes, place - tile * filters * lanes) {
-        @has_place(place)
+    invariant every target in 0..capacity * lanes {
+      if (old self).has_target(target)
+          or has_code(codes, i * lanes, target - tile * filters * lanes) {
+        @has_target(target)
       }
     }
 
@@ -262,7 +263,7 @@ inline fn Bundles.push_all(
     @push(codes[i * lanes..][..lanes], tile * tile_size, u8(tile * filters))
     prove every lane in 0..lanes {
       is_row_of(
-        @place(before.count, lane) / lanes,
+        @target(before.count, lane) / lanes,
         @starts[before.count],
         @filter(before.count, lane),
         filters,
@@ -277,21 +278,21 @@ inline fn Bundles.push(edit self, codes: [u8], start: Size, first_row: u8) {
 
   claim @whole == old @whole and @count == old @count + 1 and @starts[old @count] == start
   claim every lane in 0..lanes {
-    @places[old @count][lane] == codes[lane] + first_row * lanes
+    @targets[old @count][lane] == codes[lane] + first_row * lanes
       and @filters[old @count][lane] == codes[lane] / lanes
   }
 
   claim every i in 0..old @count {
     @starts[i] == (old @starts)[i]
-      and @places[i] == (old @places)[i]
+      and @targets[i] == (old @targets)[i]
       and @filters[i] == (old @filters)[i]
   }
 
-  var places = [u32(0); lanes], filters = [u32(0); lanes]
-  for lane in 0..lanes { places[lane] = u32(codes[lane]) + u32(first_row) * lanes }
+  var targets = [u32(0); lanes], filters = [u32(0); lanes]
+  for lane in 0..lanes { targets[lane] = u32(codes[lane]) + u32(first_row) * lanes }
   for lane in 0..lanes { filters[lane] = u32(codes[lane]) / lanes }
   @starts[@count] = start
-  @places[@count] = places
+  @targets[@count] = targets
   @filters[@count] = filters
   @count += 1
 }
@@ -299,26 +300,26 @@ inline fn Bundles.push(edit self, codes: [u8], start: Size, first_row: u8) {
 // Moves each bundle's sums to where they belong, and makes the other totals minus infinity.
 pub simd fn Bundles.unpack(self, sums: [Row; capacity], edit totals: [F32]) {
   proved require every i in 0..@count {
-    every lane in 0..lanes { @place(i, lane) < totals.size }
+    every lane in 0..lanes { @target(i, lane) < totals.size }
   }
 
   claim never panics
   claim @is_unpacked(sums, totals, @count, 0)
 
   for edit total in totals { total = -F32.infinity() }
-  for i in 0..@whole { totals[@places[i][0]..][..lanes].copy_from(sums[i]) }
+  for i in 0..@whole { totals[@targets[i][0]..][..lanes].copy_from(sums[i]) }
 
   for i in @whole..@count {
     for lane in 0..lanes {
       invariant @is_unpacked(sums, totals, i, lane)
 
-      totals[@places[i][lane]] = sums[i][lane]
+      totals[@targets[i][lane]] = sums[i][lane]
     }
   }
 }
 
-// Whether each total is the sum of a lane that has its place, or is minus infinity as no lane does.
-// That's of the first `count` bundles, and `extra` lanes of the next.
+// Whether each total is the sum of a lane that has its target, or is minus infinity as no lane
+// does. That's of the first `count` bundles, and `extra` lanes of the next.
 pub spec fn Bundles.is_unpacked(
   self,
   sums: [Row; capacity],
@@ -326,13 +327,15 @@ pub spec fn Bundles.is_unpacked(
   count: Int,
   extra: Int,
 ) -> Bool {
-  every place, total in totals {
+  every target, total in totals {
     (any i in 0..@count {
-      any lane in 0..lanes { @place(i, lane) == place and identical(total, sums[i][lane]) }
+      any lane in 0..lanes {
+        @target(i, lane) == target and identical(total, sums[i][lane])
+      }
     })
       or (total == -F32.infinity() and every i in 0..@count {
         every lane in 0..lanes {
-          @place(i, lane) != place or i > count or (i == count and lane >= extra)
+          @target(i, lane) != target or i > count or (i == count and lane >= extra)
         }
       })
   }

@@ -15,7 +15,7 @@ test "each wanted total is in a bundle, with its own tile, filter and pixel" (se
   var sums = [[F32(0); lanes]; capacity], totals = List.filled(wanted.size * lanes, F32(0))
   for i in 0..bundles.count {
     for lane in 0..lanes {
-      pixel = if i < bundles.whole { lane } else { bundles.places[i][lane] % lanes }
+      pixel = if i < bundles.whole { lane } else { bundles.targets[i][lane] % lanes }
       filter = bundles.filters[i][if i < bundles.whole { 0 } else { lane }]
       sums[i][lane] = F32((bundles.starts[i] / 100 * filters + filter) * lanes + pixel)
     }

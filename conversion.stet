@@ -4,7 +4,7 @@ import ./convolution { Convolution }
 import ./dense { Dense }
 import ./folded {
   biases_in, can_convert, folded_biases, folded_weights, has_bad_normalization, has_channels,
-  has_finite_numbers, is_conversion, is_converted, is_good, lost_count, place, weights_in,
+  has_finite_numbers, is_conversion, is_converted, is_good, lost_count, converted_count, weights_in,
 }
 import ./layers { Layer, expected_shape }
 import ./network { Network }
@@ -15,7 +15,7 @@ import ./trained { Normalization, TrainedLayer, TrainedNetwork }
 // rounding made zero.
 pub data Conversion { network: Network, lost_weights: List<Size> }
 
-// Why a layer can't be converted. A weight or a bias is numbered by its place in the layer's list.
+// Why a layer can't be converted. A weight or a bias is numbered by its index in the layer's list.
 pub type Flaw = not_finite | variance_too_low | weight_too_large(Size) | bias_too_large(Size)
 
 // Layers are counted as in the trained network.
@@ -58,15 +58,17 @@ pub fn convert(trained: TrainedNetwork) -> Conversion fails ConversionError {
       or every done in layers { has_finite_numbers(done) }
     invariant lost_weights.size == index
       and every i, lost in lost_weights { lost == lost_count(trained, i) }
-    invariant layers.size == place(trained, index) and shapes.size == layers.size + 1
+    invariant layers.size == converted_count(trained, index) and shapes.size == layers.size + 1
     invariant every i in 0..index + 1 {
-      place(trained, i) <= layers.size and shapes[place(trained, i)] == trained.shapes[i]
+      converted_count(trained, i) <= layers.size
+        and shapes[converted_count(trained, i)] == trained.shapes[i]
     }
 
     invariant every i, done in layers { expected_shape(done, shapes[i]) == shapes[i + 1] }
     invariant every i in 0..index {
       if trained.layers[i] is not :normalization(_) {
-        place(trained, i) < layers.size and is_converted(layers[place(trained, i)], trained, i)
+        converted_count(trained, i) < layers.size
+          and is_converted(layers[converted_count(trained, i)], trained, i)
       }
     }
 
@@ -79,9 +81,12 @@ pub fn convert(trained: TrainedNetwork) -> Conversion fails ConversionError {
 
   // The trained network's final dense layer is still the last one.
   spec last = trained.layers.size - if trained.layers.last() is some(:dense(_)) { 1 } else { 2 }
-  prove place(trained, last) + 1 == layers.size by { unfold place(trained, trained.layers.size) 3 }
-  prove layers[place(trained, last)] is :dense(_) by {
-    unfold is_converted(layers[place(trained, last)], trained, last)
+  prove converted_count(trained, last) + 1 == layers.size by {
+    unfold converted_count(trained, trained.layers.size) 3
+  }
+
+  prove layers[converted_count(trained, last)] is :dense(_) by {
+    unfold is_converted(layers[converted_count(trained, last)], trained, last)
   }
 
   Conversion { network: Network.of_chain(layers, shapes), lost_weights }

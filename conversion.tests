@@ -203,7 +203,7 @@ test "every weight and bias is the half nearest its folded value" (seed: u64) {
   network = convert(trained).network
   expect network == Network.new(trained.input_shape(), network.layers)
 
-  var place = 0
+  var done = 0
   for index, layer in trained.layers {
     (weights, biases) = match layer {
       :convolution(filters) =>
@@ -213,14 +213,14 @@ test "every weight and bias is the half nearest its folded value" (seed: u64) {
       :normalization(_) => continue
     }
 
-    (half_weights, half_biases) = numbers_of(network.layers[place])
+    (half_weights, half_biases) = numbers_of(network.layers[done])
     expect half_weights.size == weights.size and half_biases.size == biases.size
     for at, value in weights { expect is_nearest(half_weights[at], value) }
     for at, value in biases { expect is_nearest(half_biases[at], value) }
-    place += 1
+    done += 1
   }
 
-  expect place == network.layers.size
+  expect done == network.layers.size
 }
 
 test "a layer that isn't folded keeps the sign of a zero" {

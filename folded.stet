@@ -6,26 +6,28 @@ import ./trained { Normalization, TrainedLayer, TrainedNetwork }
 
 // Whether the network has the trained one's layers in order, converted, and no others.
 pub spec fn is_conversion(network: Network, trained: TrainedNetwork) -> Bool {
-  network.layers.size == place(trained, trained.layers.size)
+  network.layers.size == converted_count(trained, trained.layers.size)
     and (every index, shape in trained.shapes {
-      place(trained, index) < network.shapes.size and network.shapes[place(trained, index)] == shape
+      converted_count(trained, index) < network.shapes.size
+        and network.shapes[converted_count(trained, index)] == shape
     })
     and every index, layer in trained.layers {
       if layer is not :normalization(_) {
-        place(trained, index) < network.layers.size
-          and is_converted(network.layers[place(trained, index)], trained, index)
+        converted_count(trained, index) < network.layers.size
+          and is_converted(network.layers[converted_count(trained, index)], trained, index)
       }
     }
 }
 
 // How many converted layers come from the first `count` trained ones.
-pub spec fn place(trained: TrainedNetwork, count: Int) -> Int {
+pub spec fn converted_count(trained: TrainedNetwork, count: Int) -> Int {
   require 0 <= count <= trained.layers.size
 
   claim 0 <= result <= count
 
   if count == 0 { return 0 }
-  place(trained, count - 1) + if trained.layers[count - 1] is :normalization(_) { 0 } else { 1 }
+  converted_count(trained, count - 1)
+    + if trained.layers[count - 1] is :normalization(_) { 0 } else { 1 }
 }
 
 pub spec fn is_converted(layer: Layer, trained: TrainedNetwork, index: Int) -> Bool {

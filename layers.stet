@@ -77,10 +77,11 @@ pub spec fn plain_layer(
 
   claim result.size == to.size()
   claim every at in 0..to.size() {
-    result[at] == plain_output(layer, input, from, to.place_of(at), interval)
+    result[at] == plain_output(layer, input, from, to.coordinates_of(at), interval)
   }
 
-  range_list(0, to.size()).map(at => plain_output(layer, input, from, to.place_of(at), interval))
+  range_list(0, to.size())
+    .map(at => plain_output(layer, input, from, to.coordinates_of(at), interval))
 }
 
 // The output in one channel, row and column.
@@ -88,10 +89,10 @@ pub spec fn plain_output(
   layer: Layer,
   input: [F16],
   from: Shape,
-  place: (Int, Int, Int),
+  coordinates: (Int, Int, Int),
   interval: Interval,
 ) -> F16 {
-  (channel, row, column) = place
+  (channel, row, column) = coordinates
   match layer {
     :convolution(filters)
         if filters.channels == from.channels and 0 <= channel < filters.filters => {

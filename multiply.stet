@@ -262,7 +262,7 @@ inline fn Sums.add<n>(edit self, method: Method, block: [F16], columns: [Row]) {
     invariant is_added(@bundles, method, block, columns, n, old @partials, @partials, i)
 
     (rows, pixels, filters) =
-      (columns[@bundles.starts[i]..][..n], @bundles.places[i], @bundles.filters[i])
+      (columns[@bundles.starts[i]..][..n], @bundles.targets[i], @bundles.filters[i])
     var partial = copy @partials[i]
     for at in 0..n {
       invariant is_added_to(@bundles, i, method, block, columns, at, @partials[i], partial)

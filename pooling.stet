@@ -115,7 +115,7 @@ pub spec fn Pooling.has_outputs(
   count: Int,
 ) -> Bool {
   count <= output.size and every at in 0..count {
-    (channel, row, column) = to.place_of(at)
+    (channel, row, column) = to.coordinates_of(at)
     output[at] == @plain_output(window, input, from, channel, row, column)
   }
 }
@@ -147,7 +147,7 @@ pub simd fn pool(
           channel * pixels + y * width + x,
         )
 
-        proof output_shape.has_place(channel, y, x)
+        proof output_shape.has_coordinates(channel, y, x)
         output[channel * pixels + y * width + x] =
           pooled(pooling, window, input, input_shape, channel, u16(y), u16(x))
       }

@@ -161,7 +161,7 @@ spec fn Scaling.value_at(self, bytes: [u8], shape: Shape, at: Int) -> F32 {
 
   proof shape.has_index(at)
 
-  (channel, row, column) = shape.place_of(at)
+  (channel, row, column) = shape.coordinates_of(at)
   byte = bytes[(row * shape.width + column) * shape.channels + channel]
   plain_value(byte, @means[channel], @deviations[channel])
 }
@@ -178,7 +178,7 @@ proof fn Scaling.has_value(self, bytes: [u8], shape: Shape, channel: Int, pixel:
   )
 
   // Pixels are counted row by row, in both orders.
-  shape.has_place(channel, pixel / shape.width, pixel % shape.width)
+  shape.has_coordinates(channel, pixel / shape.width, pixel % shape.width)
 }
 
 // An infinity or a NaN doesn't round to a finite half.

@@ -37,9 +37,30 @@ pub fn Shape.position(self, index: Size) -> Position {
 }
 
 // The channel, the row and the column of a value, for claims.
-pub spec fn Shape.place_of(self, at: Int) -> (Int, Int, Int) {
+pub spec fn Shape.coordinates_of(self, at: Int) -> (Int, Int, Int) {
   (at / @pixels(), at % @pixels() / @width, at % @pixels() % @width)
 }
+
+pub proof fn Shape.has_coordinates(self, channel: Int, row: Int, column: Int) {
+  at = channel * @pixels() + row * @width + column
+
+  require 0 <= channel < @channels, 0 <= row < @height, 0 <= column < @width
+
+  claim 0 <= at < @size() and @coordinates_of(at) == (channel, row, column)
+}
+
+pub proof fn Shape.has_index(self, at: Int) {
+  (channel, row, column) = (@coordinates_of(at).0, @coordinates_of(at).1, @coordinates_of(at).2)
+
+  require 0 <= at < @size()
+
+  claim 0 <= channel < @channels and 0 <= row < @height and 0 <= column < @width
+  claim (channel * @height + row) * @width + column == at
+}
+
+// Importers' claims can use these two names, so they're kept. Everywhere else, a place is a stop of
+// a sliding window.
+pub spec fn Shape.place_of(self, at: Int) -> (Int, Int, Int) { @coordinates_of(at) }
 
 pub proof fn Shape.has_place(self, channel: Int, row: Int, column: Int) {
   at = channel * @pixels() + row * @width + column
@@ -47,15 +68,6 @@ pub proof fn Shape.has_place(self, channel: Int, row: Int, column: Int) {
   require 0 <= channel < @channels, 0 <= row < @height, 0 <= column < @width
 
   claim 0 <= at < @size() and @place_of(at) == (channel, row, column)
-}
-
-pub proof fn Shape.has_index(self, at: Int) {
-  (channel, row, column) = (@place_of(at).0, @place_of(at).1, @place_of(at).2)
-
-  require 0 <= at < @size()
-
-  claim 0 <= channel < @channels and 0 <= row < @height and 0 <= column < @width
-  claim (channel * @height + row) * @width + column == at
 }
 
 // How a window moves in one direction. The padding is added at both ends.

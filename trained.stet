@@ -98,10 +98,10 @@ internal fn TrainedNetwork.normalization_after(self, index: Size) -> read Normal
 fn shape_out_of(layers: [TrainedLayer], index: Size, input: Shape) -> Shape fails MisfitReason {
   require index < layers.size
 
-  spec is_placed = layers[index] is not :normalization(_)
+  spec is_in_order = layers[index] is not :normalization(_)
     or (index > 0 and layers[index - 1] is (:convolution(_) | :dense(_)))
 
-  claim succeeds == (is_placed and trained_shape(layers[index], input) is not none)
+  claim succeeds == (is_in_order and trained_shape(layers[index], input) is not none)
   claim if succeeds { trained_shape(layers[index], input) == result }
 
   match layers[index] {

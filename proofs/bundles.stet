@@ -21,14 +21,14 @@ spec fn Bundles.has_whole_rows(
   0 <= whole <= end <= wanted.size <= capacity
     and whole == wanted[..end].count(is_whole)
     and (every i in 0..whole {
-      row = @places[i][0] / lanes
-      @places[i][0] % lanes == 0
+      row = @targets[i][0] / lanes
+      @targets[i][0] % lanes == 0
         and row < end
         and is_row_of(row, @starts[i], @filters[i][0], filters, tile_size)
     })
     and every row in 0..end {
       i = wanted[..row].count(is_whole)
-      if is_whole(wanted[row]) { i < whole and @places[i][0] == row * lanes }
+      if is_whole(wanted[row]) { i < whole and @targets[i][0] == row * lanes }
     }
 }
 

@@ -18,7 +18,7 @@ spec type Work {
     and tiles >= 1
     and block.size == methods.size * lanes
     and columns.size == tiles * methods.size
-  claim @bundles.are_placed(@tiles * @filters, @filters, @methods.size)
+  claim @bundles.suit_targets(@tiles * @filters, @filters, @methods.size)
   claim if arithmetic_holds() { @methods_apply() }
 
 spec fn Work.methods_apply(self) -> Bool {
@@ -31,15 +31,15 @@ spec fn Work.method(self, at: Int) -> Method? {
   row_method(@methods[at], @is_safe)
 }
 
-// The dot product for the total that belongs in a place.
-spec fn Work.dot(self, place: Int) -> Dot {
+// The dot product of a lane that has this target.
+spec fn Work.dot(self, target: Int) -> Dot {
   opaque
 
-  require 0 <= place < @tiles * @filters * lanes
+  require 0 <= target < @tiles * @filters * lanes
 
-  (tile, filter, size) = (place / lanes / @filters, place / lanes % @filters, @methods.size)
+  (tile, filter, size) = (target / lanes / @filters, target / lanes % @filters, @methods.size)
   prove tile < @tiles and tile * size + size <= @tiles * size
-  values = lane_in(@columns, tile * size, size, place % lanes)
+  values = lane_in(@columns, tile * size, size, target % lanes)
   Dot { weights: filter_in(@block, filter), values, interval: @interval, is_safe: @is_safe }
 }
 
@@ -52,7 +52,7 @@ spec fn are_in_bounds(bundles: Bundles, last: Int) -> Bool {
   every i in 0..bundles.count {
     bundles.starts[i] <= last and every lane in 0..lanes {
       bundles.filter(i, lane) < lanes
-        and (i >= bundles.whole or bundles.place(i, lane) % lanes == lane)
+        and (i >= bundles.whole or bundles.target(i, lane) % lanes == lane)
     }
   }
 }
@@ -63,7 +63,7 @@ spec fn Work.has_partials(self, partials: [Row; capacity], start: Int, count: In
   every i in 0..@bundles.count {
     every lane in 0..lanes {
       if arithmetic_holds() {
-        @dot(@bundles.place(i, lane)).has_partial(partials[i][lane], start, count)
+        @dot(@bundles.target(i, lane)).has_partial(partials[i][lane], start, count)
       }
     }
   }
@@ -75,7 +75,7 @@ spec fn Work.has_totals(self, totals: [Row; capacity], start: Int) -> Bool {
   every i in 0..@bundles.count {
     every lane in 0..lanes {
       if arithmetic_holds() {
-        @dot(@bundles.place(i, lane)).has_total(totals[i][lane], start)
+        @dot(@bundles.target(i, lane)).has_total(totals[i][lane], start)
       }
     }
   }
@@ -120,7 +120,7 @@ spec fn is_added_to(
   partials: Row,
 ) -> Bool {
   0 <= i < bundles.count and every lane in 0..lanes {
-    (filter, pixel) = (bundles.filter(i, lane), bundles.place(i, lane) % lanes)
+    (filter, pixel) = (bundles.filter(i, lane), bundles.target(i, lane) % lanes)
     identical(
       partials[lane],
       after_rows(method, block, filter, columns, bundles.starts[i], pixel, count, before[lane]),
@@ -162,7 +162,7 @@ proof fn adds_a_row(
   require at >= 0, (at + 1) * lanes <= block.size, are_in_bounds(bundles, columns.size - at - 1)
   require is_added_to(bundles, i, method, block, columns, at, first, before)
   require every lane in 0..lanes {
-    value = columns[bundles.starts[i] + at][bundles.place(i, lane) % lanes]
+    value = columns[bundles.starts[i] + at][bundles.target(i, lane) % lanes]
     weight = block[at * lanes + bundles.filter(i, lane)].to_f32()
     identical(partials[lane], add_product(method, value, weight, before[lane]))
   }
@@ -170,37 +170,37 @@ proof fn adds_a_row(
   claim is_added_to(bundles, i, method, block, columns, at + 1, first, partials)
 
   prove every lane in 0..lanes {
-    value = columns[bundles.starts[i] + at][bundles.place(i, lane) % lanes]
+    value = columns[bundles.starts[i] + at][bundles.target(i, lane) % lanes]
     weight = block[at * lanes + bundles.filter(i, lane)].to_f32()
     identical(partials[lane], add_product(method, weight, value, before[lane]))
   } by {
     factors_commute(
       method,
-      columns[bundles.starts[i] + at][bundles.place(i, lane) % lanes],
+      columns[bundles.starts[i] + at][bundles.target(i, lane) % lanes],
       block[at * lanes + bundles.filter(i, lane)].to_f32(),
       before[lane],
     )
   }
 }
 
-// A lane has the factors of its place's dot product.
+// A lane has the factors of its target's dot product.
 proof fn Work.has_factors(self, i: Int, lane: Int) {
   require 0 <= i < @bundles.count, 0 <= lane < lanes
 
-  (place, filter, start) = (@bundles.place(i, lane), @bundles.filter(i, lane), @bundles.starts[i])
+  (target, filter, start) = (@bundles.target(i, lane), @bundles.filter(i, lane), @bundles.starts[i])
 
   claim filter < @filters
-    and place / lanes / @filters < @tiles
-    and start == place / lanes / @filters * @methods.size
+    and target / lanes / @filters < @tiles
+    and start == target / lanes / @filters * @methods.size
   claim start + @methods.size <= @columns.size
-  claim identical(@dot(place), Dot {
+  claim identical(@dot(target), Dot {
     weights: filter_in(@block, filter),
-    values: lane_in(@columns, start, @methods.size, place % lanes),
+    values: lane_in(@columns, start, @methods.size, target % lanes),
     interval: @interval,
     is_safe: @is_safe,
   })
 
-  unfold is_row_of(place / lanes, start, filter, @filters, @methods.size)
+  unfold is_row_of(target / lanes, start, filter, @filters, @methods.size)
 }
 
 proof fn Work.is_in_bounds(self) {
@@ -218,21 +218,21 @@ proof fn Work.begins_interval(self, partials: [Row; capacity], start: Int) {
 
   prove every i in 0..@bundles.count {
     every lane in 0..lanes {
-      @dot(@bundles.place(i, lane)).has_partial(partials[i][lane], start, 0)
+      @dot(@bundles.target(i, lane)).has_partial(partials[i][lane], start, 0)
     }
   } by {
-    @dot(@bundles.place(i, lane)).begins_interval(start)
+    @dot(@bundles.target(i, lane)).begins_interval(start)
   }
 }
 
 proof fn Work.allows(self, i: Int, lane: Int, at: Int) {
   require arithmetic_holds(), 0 <= i < @bundles.count, 0 <= lane < lanes, 0 <= at < @methods.size
 
-  claim @dot(@bundles.place(i, lane)).allows(@method(at), at)
+  claim @dot(@bundles.target(i, lane)).allows(@method(at), at)
 
-  place = @bundles.place(i, lane)
-  tile = place / lanes / @filters
-  one_method_applies(self, tile, at, @bundles.filter(i, lane), place % lanes)
+  target = @bundles.target(i, lane)
+  tile = target / lanes / @filters
+  one_method_applies(self, tile, at, @bundles.filter(i, lane), target % lanes)
 }
 
 proof fn one_method_applies(work: Work, tile: Int, at: Int, filter: Int, lane: Int) {
@@ -278,11 +278,11 @@ proof fn Work.adds(
   prove every i in 0..@bundles.count {
     every lane in 0..lanes {
       if arithmetic_holds() {
-        @dot(@bundles.place(i, lane)).has_partial(partials[i][lane], start, at - start + count)
+        @dot(@bundles.target(i, lane)).has_partial(partials[i][lane], start, at - start + count)
       }
     }
   } by {
-    (dot, method) = (@dot(@bundles.place(i, lane)), @method(at))
+    (dot, method) = (@dot(@bundles.target(i, lane)), @method(at))
     @has_factors(i, lane)
     dot.adds(method, before[i][lane], start, at - start)
     once = after(method, dot.weights[at], dot.values[at], before[i][lane])
@@ -292,7 +292,7 @@ proof fn Work.adds(
       @bundles.filter(i, lane),
       @columns[at..],
       @bundles.starts[i],
-      @bundles.place(i, lane) % lanes,
+      @bundles.target(i, lane) % lanes,
       count,
       before[i][lane],
     ) 3
@@ -324,11 +324,11 @@ proof fn Work.ends_interval(
   prove every i in 0..@bundles.count {
     every lane in 0..lanes {
       if arithmetic_holds() {
-        @dot(@bundles.place(i, lane)).has_total(totals[i][lane], start + @interval)
+        @dot(@bundles.target(i, lane)).has_total(totals[i][lane], start + @interval)
       }
     }
   } by {
-    dot = @dot(@bundles.place(i, lane))
+    dot = @dot(@bundles.target(i, lane))
     dot.ends_interval(before[i][lane], partials[i][lane], start)
   }
 }
@@ -337,7 +337,7 @@ proof fn Work.ends_interval(
 spec fn Work.has_results(self, totals: [Row; capacity]) -> Bool {
   every i in 0..@bundles.count {
     every lane in 0..lanes {
-      dot = @dot(@bundles.place(i, lane))
+      dot = @dot(@bundles.target(i, lane))
       if arithmetic_holds() {
         identical(totals[i][lane], dot_or_nan(dot.weights, dot.values, dot.interval))
       }
@@ -355,14 +355,14 @@ proof fn Work.marks(self, unmarked: [Row; capacity], totals: [Row; capacity], st
 
   prove every i in 0..@bundles.count {
     every lane in 0..lanes {
-      dot = @dot(@bundles.place(i, lane))
+      dot = @dot(@bundles.target(i, lane))
       if arithmetic_holds() {
         identical(totals[i][lane], dot_or_nan(dot.weights, dot.values, dot.interval))
       }
     }
   } by {
     if arithmetic_holds() {
-      @dot(@bundles.place(i, lane)).ends(unmarked[i][lane], totals[i][lane], start)
+      @dot(@bundles.target(i, lane)).ends(unmarked[i][lane], totals[i][lane], start)
     }
   }
 }
@@ -397,18 +397,18 @@ proof fn Work.ends(
   lane: Int,
 ) {
   row = tile * @filters + filter
-  place = row * lanes + lane
+  target = row * lanes + lane
 
   require 0 <= tile < @tiles, 0 <= filter < @filters, 0 <= lane < lanes
   require wanted.size == @tiles * @filters, totals.size == wanted.size * lanes
   require arithmetic_holds(), @has_results(sums)
   require @bundles.is_unpacked(sums, totals, @bundles.count, 0)
-  require if has_lane(wanted[row], lane) { @bundles.has_place(place) }
+  require if has_lane(wanted[row], lane) { @bundles.has_target(target) }
 
   claim @is_right(totals, wanted, tile, filter, lane)
 
-  prove place / lanes == row
-    and place % lanes == lane
+  prove target / lanes == row
+    and target % lanes == lane
     and row / @filters == tile
     and row % @filters == filter
 }

@@ -42,7 +42,7 @@ proof fn is_its_layer(
   claim output == network.plain_outputs(input, start, start + 1, interval)
 
   prove every at in 0..to.size() {
-    output[at] == plain_output(layer, input, from, to.place_of(at), interval)
+    output[at] == plain_output(layer, input, from, to.coordinates_of(at), interval)
   } by {
     to.has_index(at)
   }
@@ -62,7 +62,7 @@ spec fn is_finished(
     and to.channels == layer.filters
     and output.size == to.size()
     and every at in 0..to.size() {
-      (filter, row, column) = to.place_of(at)
+      (filter, row, column) = to.coordinates_of(at)
       0 <= filter < layer.filters
         and output[at] == layer.plain_output(finish, input, from, filter, row, column, interval)
     }
@@ -194,15 +194,17 @@ proof fn adds_relu(
   )
 
   prove every at in 0..to.size() {
-    (filter, row, column) = to.place_of(at)
-    plain_output(:relu, before, to, to.place_of(at), interval)
+    (filter, row, column) = to.coordinates_of(at)
+    plain_output(:relu, before, to, to.coordinates_of(at), interval)
       == layer.plain_output(with_relu, input, from, filter, row, column, interval)
   } by {
-    place = to.place_of(at)
+    coordinates = to.coordinates_of(at)
     relu_can_come_first(
       finish,
-      layer.plain_totals(finish, input, from, place.0, place.1, place.2, interval),
-      layer.biases[place.0].to_f32(),
+      layer.plain_totals(
+        finish, input, from, coordinates.0, coordinates.1, coordinates.2, interval,
+      ),
+      layer.biases[coordinates.0].to_f32(),
     )
   }
 }
@@ -234,22 +236,22 @@ proof fn adds_pooling(
   )
 
   prove every at in 0..to.size() {
-    (filter, row, column) = to.place_of(at)
+    (filter, row, column) = to.coordinates_of(at)
     0 <= filter < layer.filters
-      and plain_output(pooling, before, shape, to.place_of(at), interval)
+      and plain_output(pooling, before, shape, to.coordinates_of(at), interval)
         == layer.plain_output(with_pooling, input, from, filter, row, column, interval)
   } by {
     to.has_index(at)
-    place = to.place_of(at)
-    (filter, top, left) = (place.0, 2 * place.1, 2 * place.2)
-    halving_takes_the_largest(before, shape, filter, place.1, place.2)
+    coordinates = to.coordinates_of(at)
+    (filter, top, left) = (coordinates.0, 2 * coordinates.1, 2 * coordinates.2)
+    halving_takes_the_largest(before, shape, filter, coordinates.1, coordinates.2)
     reads_one_total(layer, finish, input, from, before, shape, filter, top, left, interval)
     reads_one_total(layer, finish, input, from, before, shape, filter, top, left + 1, interval)
     reads_one_total(layer, finish, input, from, before, shape, filter, top + 1, left, interval)
     reads_one_total(layer, finish, input, from, before, shape, filter, top + 1, left + 1, interval)
     pooling_can_come_first(
       with_pooling,
-      layer.plain_totals(with_pooling, input, from, filter, place.1, place.2, interval),
+      layer.plain_totals(with_pooling, input, from, filter, coordinates.1, coordinates.2, interval),
       layer.biases[filter].to_f32(),
     )
   }
@@ -301,7 +303,7 @@ proof fn reads_one_total(
     rounded(floored(finish, total, layer.biases[filter].to_f32())),
   )
 
-  to.has_place(filter, row, column)
+  to.has_coordinates(filter, row, column)
   is_one_total(layer, finish, input, from, filter, row, column, interval)
 }
 

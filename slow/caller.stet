@@ -1,6 +1,6 @@
 // A program that relies on the package's claims for its own. importers.sh releases it from outside
 // the project.
-import convnet { Network, Report, Scaling, Tolerance, Workspace }
+import convnet { Network, Report, Scaling, Shape, Tolerance, Workspace }
 import half { F16 }
 import io
 
@@ -46,6 +46,13 @@ fn report_on(network: Network, image: [F16]) -> Report {
   claim if succeeds { result.layers.size == network.layers.size }
 
   convnet.check(network, image, Tolerance { absolute: 0.01 })
+}
+
+// The package has other names for these, but has to keep them for its importers.
+pub proof fn begins_at_the_corner(shape: Shape) {
+  claim shape.place_of(0) == (0, 0, 0)
+
+  shape.has_place(0, 0, 0)  // The proof doesn't need this, which is here to use the name.
 }
 
 fn main() {
