@@ -6,7 +6,9 @@ import ./helpers { halves, overflowing_weights, scores_of, shape_of, singles }
 import ./model { Image, model_layer }
 import ./plain_reference { plain_trained }
 import ./shapes { Position }
-import ./trained_helpers { dense_of, on_row, plain, random_singles, random_trained, sample_layers }
+import ./trained_helpers {
+  dense_of, on_row, normalization_of, random_singles, random_trained, sample_layers,
+}
 
 // This rounds to the half 1.
 const above_one: F32 = 1.0 + 1.0 / 4096.0
@@ -59,7 +61,8 @@ test "a report's text has all that its data has" {
 }
 
 test "the text shows an empty audit, a tiny difference and a missing winner" {
-  var audit = Audit.new(on_row(1, [dense_of(1, 1, [1.0]), plain()]), Tolerance { absolute: 0.1 })
+  var audit =
+    Audit.new(on_row(1, [dense_of(1, 1, [1.0]), normalization_of()]), Tolerance { absolute: 0.1 })
   expect "{audit.report}"
     == "0 images\nlayer 1 (1x1x1): not measured\nnot passed: there are no images"
 
@@ -119,7 +122,7 @@ expect winner([1.0, F32.infinity()]) == 1 and winner([-F32.infinity()]) == 0
 expect winner([F32.nan(), 1.0]) is none and winner([F32.infinity(), F32.nan()]) is none
 
 test "a network that doesn't convert can't be audited" {
-  trained = on_row(1, [dense_of(1, 1, [1.0]), plain(variance: 0.0)])
+  trained = on_row(1, [dense_of(1, 1, [1.0]), normalization_of(variance: 0.0)])
   expect Audit.new(trained, Tolerance {}) fails ConversionError {
     layer: 1,
     flaw: :variance_too_low,
@@ -128,7 +131,7 @@ test "a network that doesn't convert can't be audited" {
 
 test "the interval is a run's, unless one is given" {
   ones = List.filled(3000, F32(1))
-  trained = on_row(3000, [dense_of(3000, 1, ones), plain()])
+  trained = on_row(3000, [dense_of(3000, 1, ones), normalization_of()])
   var usual = Audit.new(trained, Tolerance {}), long = Audit.new(trained, Tolerance {}, 3000)
   usual.add(ones)
   long.add(ones)

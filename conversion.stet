@@ -74,7 +74,7 @@ pub fn convert(trained: TrainedNetwork) -> Conversion fails ConversionError {
 
     folded = fold(trained, index)
     if flaw_in(trained, index, folded) is some(flaw) { fail ConversionError { layer: index, flaw } }
-    lost_weights.push(folded.weights.count(weight => weight != 0.0 and rounded(weight) == 0.0))
+    lost_weights.push(folded.weights.count(weight => weight != 0.0 and nearest_half(weight) == 0.0))
     layers.push(converted(trained, index, folded) else continue)
     shapes.push(trained.shapes[index + 1])
   }
@@ -133,10 +133,10 @@ fn numbers_in(layer: TrainedLayer) -> ([F32], [F32]) {
 }
 
 fn factor(layer: Normalization, channel: Size) -> F64 {
-  F64(layer.scales[channel]) / spread(layer, channel).sqrt()
+  F64(layer.scales[channel]) / variance_plus_epsilon(layer, channel).sqrt()
 }
 
-fn spread(layer: Normalization, channel: Size) -> F64 {
+fn variance_plus_epsilon(layer: Normalization, channel: Size) -> F64 {
   F64(layer.variances[channel]) + F64(layer.epsilon)
 }
 
@@ -186,7 +186,7 @@ fn flaw_in(trained: TrainedNetwork, index: Size, folded: Folded) -> Flaw? {
     invariant has_bad_normalization(trained, index)
       or every i in 0..at { not overflows(folded.weights[i]) }
 
-    if overflows(weight) and can_scale(next, at / (weights.size / biases.size)) {
+    if overflows(weight) and can_fold_weights(next, at / (weights.size / biases.size)) {
       return :weight_too_large(at)
     }
   }
@@ -195,7 +195,7 @@ fn flaw_in(trained: TrainedNetwork, index: Size, folded: Folded) -> Flaw? {
     invariant has_bad_normalization(trained, index)
       or every i in 0..at { not overflows(folded.biases[i]) }
 
-    if overflows(bias) and can_shift(next, at) { return :bias_too_large(at) }
+    if overflows(bias) and can_fold_bias(next, at) { return :bias_too_large(at) }
   }
 
   none
@@ -211,31 +211,31 @@ fn normalization_flaw(layer: Normalization) -> Flaw? {
     and are_finite(layer.variances)
   if not is_finite { return :not_finite }
   for channel in 0..layer.channels {
-    if not (spread(layer, channel) > 0.0) { return :variance_too_low }
+    if not (variance_plus_epsilon(layer, channel) > 0.0) { return :variance_too_low }
   }
 
   none
 }
 
 // Whether the numbers that a channel's weights are folded with are good.
-fn can_scale(normalization: read Normalization?, channel: Size) -> Bool {
+fn can_fold_weights(normalization: read Normalization?, channel: Size) -> Bool {
   layer = normalization else return true
   layer.scales[channel].is_finite()
     and layer.variances[channel].is_finite()
     and layer.epsilon.is_finite()
-    and spread(layer, channel) > 0.0
+    and variance_plus_epsilon(layer, channel) > 0.0
 }
 
 // The same for its bias.
-fn can_shift(normalization: read Normalization?, channel: Size) -> Bool {
+fn can_fold_bias(normalization: read Normalization?, channel: Size) -> Bool {
   layer = normalization else return true
-  can_scale(layer, channel)
+  can_fold_weights(layer, channel)
     and layer.means[channel].is_finite()
     and layer.shifts[channel].is_finite()
 }
 
 fn are_finite(numbers: [F32]) -> Bool { numbers.all(number => number.is_finite()) }
 
-fn overflows(value: F64) -> Bool { not rounded(value).is_finite() }
+fn overflows(value: F64) -> Bool { not nearest_half(value).is_finite() }
 
-fn rounded(value: F64) -> F32 { F16.from_f64(value).to_f32() }
+fn nearest_half(value: F64) -> F32 { F16.from_f64(value).to_f32() }

@@ -2,7 +2,7 @@ import random
 import ./helpers { halves, scores_of, shape_of }
 import ./shapes { Window }
 import ./trained { TrainedConvolution, TrainedDense }
-import ./trained_helpers { dense_of, on_row, plain, random_trained, sample_layers }
+import ./trained_helpers { dense_of, on_row, normalization_of, random_trained, sample_layers }
 
 // A layer's weights in PyTorch's order, and its biases.
 fn numbers_of(layer: Layer) -> (List<F16>, List<F16>) {
@@ -41,27 +41,30 @@ test "ties go to the even half, and a weight that becomes 0 is counted" {
 
 test "a folded weight is only rounded once" {
   (weight, scale) = (F32(1.0 + 1.0 / 2048.0 + 1.0 / 8_388_608.0), F32(1.0 - 1.0 / 16_777_216.0))
-  expect convert_row([weight], [plain(scale: scale)]).first_weights() == halves([1.0009765625])
+  expect convert_row([weight], [normalization_of(scale: scale)]).first_weights()
+    == halves([1.0009765625])
 }
 
 test "only what rounding made zero is lost, and it's counted under its trained layer" {
   expect convert_row([0.0, -0.0, -1e-8, 3e-8]).lost_weights == [1]
-  expect convert_row([1.0, 1e-8], [plain(scale: 0.0)]).lost_weights == [0, 0]
-  expect convert_row([1e-8], [plain(scale: 1000.0)]).lost_weights == [0, 0]
+  expect convert_row([1.0, 1e-8], [normalization_of(scale: 0.0)]).lost_weights == [0, 0]
+  expect convert_row([1e-8], [normalization_of(scale: 1000.0)]).lost_weights == [0, 0]
 
-  after = [plain(scale: 1e-8, shift: 1e-9), :relu, dense_of(1, 2, [1e-9, 1e-9])]
+  after = [normalization_of(scale: 1e-8, shift: 1e-9), :relu, dense_of(1, 2, [1e-9, 1e-9])]
   expect convert_row([1.0, 100.0], after).lost_weights == [1, 0, 0, 2]
 }
 
 test "a weight is refused if it would round to infinity once it's folded" {
   expect convert_row([1.0, 65_519.0]).first_weights() == halves([1.0, 65_504.0])
-  expect convert_row([1.0, 100_000.0], [plain(scale: 0.5)]).first_weights()
+  expect convert_row([1.0, 100_000.0], [normalization_of(scale: 0.5)]).first_weights()
     == halves([0.5, 49_984.0])
 
   refusal = ConversionError { layer: 0, flaw: :weight_too_large(1) }
   expect refusal_of([dense_of(2, 1, [1.0, each(65_520.0, -65_520.0)])]) == refusal
-  expect refusal_of([dense_of(2, 1, [1.0, 1000.0]), plain(1.0 / 16_384.0, variance: 0.0)])
-    == refusal
+  expect refusal_of([
+    dense_of(2, 1, [1.0, 1000.0]),
+    normalization_of(1.0 / 16_384.0, variance: 0.0),
+  ]) == refusal
 }
 
 // For an image of two values.
@@ -72,14 +75,21 @@ fn refusal_of(layers: [TrainedLayer]) -> ConversionError? {
 
 test "a variance plus epsilon has to be above zero, though either may be negative" {
   dense = dense_of(2, 1, [1.0, 1.0])
-  for layer in [plain(variance: 0.0), plain(variance: -1.0), plain(epsilon: -1.0)] {
+  for layer in [
+    normalization_of(variance: 0.0),
+    normalization_of(variance: -1.0),
+    normalization_of(epsilon: -1.0),
+  ] {
     expect refusal_of([dense, layer]) == ConversionError { layer: 1, flaw: :variance_too_low }
   }
 
-  expect refusal_of([dense, each(plain(2.0, variance: -1.0), plain(-1.0, variance: 2.0))]) is none
+  expect refusal_of([
+    dense,
+    each(normalization_of(2.0, variance: -1.0), normalization_of(-1.0, variance: 2.0)),
+  ]) is none
 
   // Their sum would overflow in single precision.
-  huge = plain(epsilon: 2e38, scale: 2e19, variance: 2e38)
+  huge = normalization_of(epsilon: 2e38, scale: 2e19, variance: 2e38)
   expect convert_row([1.0], [huge]).first_weights() == halves([1.0])
 }
 
@@ -90,11 +100,11 @@ fn square_dense(weights: [F32], biases: [F32]) -> TrainedLayer {
 test "any number that isn't finite is refused, naming its own layer" {
   (bad, dense) = (each(F32.nan(), F32.infinity(), -F32.infinity()), dense_of(2, 1, [1.0, 1.0]))
   for layer in [
-    plain(bad),
-    plain(scale: bad),
-    plain(shift: bad),
-    plain(mean: bad),
-    plain(variance: bad),
+    normalization_of(bad),
+    normalization_of(scale: bad),
+    normalization_of(shift: bad),
+    normalization_of(mean: bad),
+    normalization_of(variance: bad),
   ] {
     expect refusal_of([dense, layer]) == ConversionError { layer: 1, flaw: :not_finite }
   }
@@ -131,8 +141,11 @@ test "the earliest layer is named, and its first weight before any bias" {
     == ConversionError { layer: 0, flaw: :weight_too_large(2) }
   expect refusal_of([square_dense([1.0, 1.0, 1.0, 1.0], [0.0, 1e9]), later])
     == ConversionError { layer: 0, flaw: :bias_too_large(1) }
-  expect refusal_of([dense_of(2, 1, [1.0, 1.0]), plain(mean: 1e9), dense_of(1, 1, [F32.nan()])])
-    == ConversionError { layer: 0, flaw: :bias_too_large(0) }
+  expect refusal_of([
+    dense_of(2, 1, [1.0, 1.0]),
+    normalization_of(mean: 1e9),
+    dense_of(1, 1, [F32.nan()]),
+  ]) == ConversionError { layer: 0, flaw: :bias_too_large(0) }
 }
 
 test "a weight that's too large comes before a bad number that it isn't folded with" {
@@ -149,7 +162,7 @@ test "a weight that's too large comes before a bad number that it isn't folded w
     == ConversionError { layer: 0, flaw: :weight_too_large(3) }
   expect refusal_of([square_dense([1e9, 1.0, 1.0, 1.0], [1e9, 0.0]), first_is_bad])
     == ConversionError { layer: 1, flaw: :variance_too_low }
-  expect refusal_of([dense_of(2, 1, [1.0, 1e9]), plain(mean: F32.nan())])
+  expect refusal_of([dense_of(2, 1, [1.0, 1e9]), normalization_of(mean: F32.nan())])
     == ConversionError { layer: 0, flaw: :weight_too_large(1) }
 }
 

@@ -11,7 +11,7 @@ fn verdict_on(network: Network, image: [F32], interval: Interval = 16) -> Text {
   "{report}".lines()[network.layers.size]
 }
 
-// A convolution prepares 64 filters at a time, so only one of its two groups is over the limit.
+// A convolution prepares 64 filters at a time, so only one of its two banks is over the limit.
 test "a run and a check show one filter's overflow, whether it's the first of 65 or the last" {
   odd = each(0, 64)
   weights = List.filled_by(65 * 3, at => if at / 3 == odd { F32(-200) } else { F32(1) })

@@ -1,7 +1,7 @@
 // A convolution layer, and the loops that run it.
 //
-// Its filters are taken a group at a time (preparing.stet). For each group, the image is unrolled a
-// batch of tiles at a time (columns.stet). Each block of the group then rules out the totals that
+// Its filters are taken a bank at a time (preparing.stet). For each bank, the image is unrolled a
+// batch of tiles at a time (columns.stet). Each block of the bank then rules out the totals that
 // can't matter (estimates.stet), works out the others (multiply.stet) and stores them
 // (finish.stet).
 part preparing, proofs/preparing, proofs/convolution
@@ -156,8 +156,8 @@ internal simd fn Convolution.apply(
   for base in 0..@filters by max_blocks * lanes {
     invariant job.has_channels(output, base)
 
-    group = @prepare(finish, base, input, interval, edit scratch)
-    job.write_channels(group, edit scratch, edit sums, edit totals, edit output)
+    bank = @prepare(finish, base, input, interval, edit scratch)
+    job.write_channels(bank, edit scratch, edit sums, edit totals, edit output)
   }
 
   proof job.ends(output)
@@ -177,33 +177,33 @@ type Job {
   claim @output_shape.height * @finish.side() <= max_extent
   claim @output_shape.width * @finish.side() <= max_extent
 
-// Writes all the outputs of a group that has been prepared.
+// Writes all the outputs of a bank that has been prepared.
 inline fn Job.write_channels(
   self,
-  group: Group,
+  bank: Bank,
   edit scratch: Scratch,
   edit sums: Sums,
   edit totals: [F32; capacity * lanes],
   edit output: [F16],
 ) {
   proved require scratch.fits(@layer.scratch_size()), output.size == @output_shape.size()
-  proved require @is_prepared(group, scratch.blocks, scratch.methods),
-    @has_channels(output, group.base)
+  proved require @is_prepared(bank, scratch.blocks, scratch.methods),
+    @has_channels(output, bank.base)
 
-  claim scratch.has_sizes_of(old scratch) and @has_channels(output, group.end())
+  claim scratch.has_sizes_of(old scratch) and @has_channels(output, bank.end())
 
   (tile_count, at_once) = (@finish.tile_count(@output_shape), @layer.tiles_at_once())
   (blocks, methods) = (scratch.blocks[..], scratch.methods[..])
-  proof @begins_group(output, group)
+  proof @begins_bank(output, bank)
   for start in 0..tile_count by at_once {
-    invariant start % 2 == 0 and @has_tiles(output, group, start)
+    invariant start % 2 == 0 and @has_tiles(output, bank, start)
 
     tiles = min(at_once, tile_count - start)
     edit columns = scratch.columns[..tiles * @layer.patch_size()]
     counts = @unroll_tiles(start, tiles, edit columns)
     batch = Batch {
       job: self,
-      group,
+      bank,
       blocks,
       methods,
       start,
@@ -215,7 +215,7 @@ inline fn Job.write_channels(
     batch.write_outputs(edit sums, edit totals, edit output)
   }
 
-  proof @ends_group(output, group)
+  proof @ends_bank(output, bank)
 }
 
 // Unrolls `tiles` tiles from `start` on, and returns how many pixels each one has.
@@ -248,10 +248,10 @@ inline fn Job.unroll_tiles(
   counts
 }
 
-// A group's blocks and methods, and the columns of `tiles` tiles from `start` on.
+// A bank's blocks and methods, and the columns of `tiles` tiles from `start` on.
 type Batch {
   job: read Job,
-  group: read Group,
+  bank: read Bank,
   blocks: [F16],
   methods: [Method?],
   start: Size,
@@ -262,7 +262,7 @@ type Batch {
   claim 1 <= @tiles <= max_tiles and @start + @tiles <= @job.finish.tile_count(@job.output_shape)
   claim @start % 2 == 0 and (@tiles % 2 == 0 or not @job.finish.has_pooling)
   claim @columns.size == @tiles * @job.size() and @pixel_counts.size == @tiles
-  claim @job.is_prepared(@group, @blocks, @methods)
+  claim @job.is_prepared(@bank, @blocks, @methods)
   claim @job.are_unrolled(@start, @tiles, @columns, @pixel_counts)
 
 // Writes the outputs of the batch's tiles, a block of filters at a time.
@@ -272,16 +272,16 @@ inline fn Batch.write_outputs(
   edit totals: [F32; capacity * lanes],
   edit output: [F16],
 ) {
-  proved require output.size == @job.output_shape.size(), @job.has_tiles(output, @group, @start)
+  proved require output.size == @job.output_shape.size(), @job.has_tiles(output, @bank, @start)
 
-  claim @job.has_tiles(output, @group, @start + @tiles)
+  claim @job.has_tiles(output, @bank, @start + @tiles)
 
   pixels = @job.output_shape.pixels()
   proof @begins(output)
-  for block in 0..@group.filters.ceil_div(lanes) {
+  for block in 0..@bank.filters.ceil_div(lanes) {
     invariant @has_blocks(output, block)
 
-    (first, count) = (@group.base + block * lanes, min(lanes, @group.filters - block * lanes))
+    (first, count) = (@bank.base + block * lanes, min(lanes, @bank.filters - block * lanes))
     biases = @job.layer.biases[first..][..count]
     edit found = totals[..@tiles * count * lanes]
     @find_totals(block, biases, edit sums, edit found)
@@ -302,7 +302,7 @@ inline fn Batch.write_outputs(
 
 // Works out a block's totals, leaving out those that estimates show can't matter.
 inline fn Batch.find_totals(self, block: Size, biases: [F16], edit sums: Sums, edit totals: [F32]) {
-  spec first = @group.base + block * lanes
+  spec first = @bank.base + block * lanes
   proved require @has(block), totals.size == @tiles * @count(block) * lanes
   proved require biases == @job.layer.biases[first..][..@count(block)]
 
@@ -314,7 +314,7 @@ inline fn Batch.find_totals(self, block: Size, biases: [F16], edit sums: Sums, e
   edit bits = wanted[..@tiles * count]
   want_all(@pixel_counts, count, edit bits)
   spec all = bits
-  if @group.spreads is some(spreads) {
+  if @bank.spreads is some(spreads) {
     rule_out(@job.finish, weights, spreads[block], biases, @columns, edit bits)
   }
 
@@ -324,7 +324,7 @@ inline fn Batch.find_totals(self, block: Size, biases: [F16], edit sums: Sums, e
     count,
     @columns,
     methods,
-    @group.is_safe,
+    @bank.is_safe,
     @job.interval,
     bits,
     edit sums,

@@ -1,13 +1,13 @@
-// Gets a group of a convolution's filters ready for one image. It regroups their weights, finds out
+// Gets a bank of a convolution's filters ready for one image. It regroups their weights, finds out
 // whether a sum could overflow, and picks a method for each row.
 part of convolution
 
 // The filters from `base` on that share one unrolling of the image. They're safe if none of their
 // sums can overflow. Each block has its spreads, if estimates can rule any totals out.
-data Group { base: Size, filters: Size, is_safe: Bool, spreads: [Row; max_blocks]? }
+data Bank { base: Size, filters: Size, is_safe: Bool, spreads: [Row; max_blocks]? }
   where 1 <= filters <= max_blocks * lanes
 
-// Makes blocks of the next group of filters, and picks the fastest method for each of their rows.
+// Makes blocks of the next bank of filters, and picks the fastest method for each of their rows.
 simd fn Convolution.prepare(
   self,
   finish: Finish,
@@ -15,7 +15,7 @@ simd fn Convolution.prepare(
   input: [F16],
   interval: Interval,
   edit scratch: Scratch,
-) -> Group {
+) -> Bank {
   proved require base < @filters, input.size % @channels == 0, scratch.fits(@scratch_size())
 
   claim never panics
@@ -41,7 +41,7 @@ simd fn Convolution.prepare(
     @choose_methods(blocks, input, scratch.blocks, peak_of(weights), steps, edit scratch.methods)
   proof @methods_are_good(base, filters, input, steps, scratch.blocks, scratch.methods, safe)
   if not safe or not can_estimate(finish, size, steps, @biases[base..][..filters]) {
-    return Group { base, filters, is_safe: safe, spreads: none }
+    return Bank { base, filters, is_safe: safe, spreads: none }
   }
 
   var spreads = [zeros; max_blocks]
@@ -53,7 +53,7 @@ simd fn Convolution.prepare(
     spreads[block] = spreads_of(scratch.blocks.chunk(block, size * lanes), steps)
   }
 
-  Group { base, filters, is_safe: safe, spreads }
+  Bank { base, filters, is_safe: safe, spreads }
 }
 
 // Picks the methods of `count` blocks, and returns whether they're safe. It stops at a channel

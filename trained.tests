@@ -1,7 +1,7 @@
 import random
 import ./helpers { random_network, random_shape, shape_of }
 import ./network { Network }
-import ./trained_helpers { dense_of, on_row, plain, retrained, sample_layers }
+import ./trained_helpers { dense_of, on_row, normalization_of, retrained, sample_layers }
 
 test "a normalization keeps its input's shape" {
   expect on_row(2, sample_layers()).shapes.map(shape => "{shape}").join(" ")
@@ -19,7 +19,11 @@ test "a normalization has to directly follow a convolution or a dense layer" {
   }
 
   expect on_row(2, [normalization, dense]) fails Misfit { layer: 0, reason: :misplaced, .. }
-  expect on_row(2, [dense, :relu, plain()]) fails Misfit { layer: 2, reason: :misplaced, .. }
+  expect on_row(2, [dense, :relu, normalization_of()]) fails Misfit {
+    layer: 2,
+    reason: :misplaced,
+    ..,
+  }
 }
 
 test "a layer that doesn't fit is named, counting the normalizations" {
@@ -29,7 +33,7 @@ test "a layer that doesn't fit is named, counting the normalizations" {
     ..,
   }
 
-  expect on_row(2, sample_layers() + [plain()]) fails Misfit {
+  expect on_row(2, sample_layers() + [normalization_of()]) fails Misfit {
     layer: 4,
     input: Shape { channels: 2, height: 1, width: 1 },
     reason: :wrong_channels,
@@ -38,8 +42,8 @@ test "a layer that doesn't fit is named, counting the normalizations" {
 
 test "a trained network ends with a dense layer, or with that layer's normalization" {
   dense = dense_of(2, 1, [1.0, 1.0])
-  expect on_row(2, [dense, plain()]).output_shape() == shape_of(1, 1, 1)
-  expect on_row(2, [dense, plain(), :relu]) fails NoFinalDense {}
+  expect on_row(2, [dense, normalization_of()]).output_shape() == shape_of(1, 1, 1)
+  expect on_row(2, [dense, normalization_of(), :relu]) fails NoFinalDense {}
   expect on_row(2, sample_layers()[..each(0..4)]) fails NoFinalDense {}
 }
 

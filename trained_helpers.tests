@@ -6,7 +6,7 @@ import ./shapes { Extent, Window }
 import ./trained { Normalization, TrainedConvolution, TrainedDense, TrainedLayer, TrainedNetwork }
 
 // A normalization of one channel, which changes nothing unless it's given other numbers.
-pub fn plain(
+pub fn normalization_of(
   epsilon: F32 = 0.0,
   scale: F32 = 1.0,
   shift: F32 = 0.0,
@@ -44,7 +44,7 @@ pub fn sample_layers() -> List<TrainedLayer> {
       weights: [2.0],
       biases: [1.0],
     }),
-    plain(epsilon: 0.25, scale: 3.0, shift: 0.5, mean: 2.0, variance: 3.75),
+    normalization_of(epsilon: 0.25, scale: 3.0, shift: 0.5, mean: 2.0, variance: 3.75),
     :relu,
     dense_of(2, 2, [1.0, 0.0, 0.0, 1.0]),
   ]

@@ -1,13 +1,13 @@
 // Joins unrolling, the blocks, the estimates, the paired loop and storing into a layer's outputs.
 part of convolution
 
-spec fn Group.end(self) -> Int { @base + @filters }
+spec fn Bank.end(self) -> Int { @base + @filters }
 
 spec fn Job.size(self) -> Int { @layer.patch_size() }
 spec fn Job.steps(self) -> Int { min(@interval, @size()) }
 
-spec fn Job.is_prepared(self, group: Group, blocks: [F16], methods: [Method?]) -> Bool {
-  @layer.is_prepared(@finish, group, @input, @steps(), blocks, methods)
+spec fn Job.is_prepared(self, bank: Bank, blocks: [F16], methods: [Method?]) -> Bool {
+  @layer.is_prepared(@finish, bank, @input, @steps(), blocks, methods)
 }
 
 // The number of a tile's lanes that have a pixel.
@@ -88,9 +88,9 @@ spec fn Job.has_outputs(
   }
 }
 
-// Whether a group has the outputs of the tiles before `end`, and earlier groups have all theirs.
-spec fn Job.has_tiles(self, output: [F16], group: Group, end: Int) -> Bool {
-  @has_outputs(output, group.base, group.base, group.end(), end, end)
+// Whether a bank has the outputs of the tiles before `end`, and earlier banks have all theirs.
+spec fn Job.has_tiles(self, output: [F16], bank: Bank, end: Int) -> Bool {
+  @has_outputs(output, bank.base, bank.base, bank.end(), end, end)
 }
 
 proof fn Convolution.has_room(self, scratch: Scratch) {
@@ -108,16 +108,16 @@ proof fn Job.begins(self, output: [F16]) {
   claim @has_channels(output, 0)
 }
 
-proof fn Job.begins_group(self, output: [F16], group: Group) {
-  require @has_channels(output, group.base)
+proof fn Job.begins_bank(self, output: [F16], bank: Bank) {
+  require @has_channels(output, bank.base)
 
-  claim @has_tiles(output, group, 0)
+  claim @has_tiles(output, bank, 0)
 }
 
-proof fn Job.ends_group(self, output: [F16], group: Group) {
-  require @has_tiles(output, group, @finish.tile_count(@output_shape))
+proof fn Job.ends_bank(self, output: [F16], bank: Bank) {
+  require @has_tiles(output, bank, @finish.tile_count(@output_shape))
 
-  claim @has_channels(output, group.end())
+  claim @has_channels(output, bank.end())
 }
 
 proof fn Job.ends(self, output: [F16]) {
@@ -176,8 +176,8 @@ spec fn Job.are_good(self, totals: [F32], first: Int, count: Int, start: Int, la
   }
 }
 
-spec fn Batch.has(self, block: Int) -> Bool { 0 <= block < @group.filters.ceil_div(lanes) }
-spec fn Batch.count(self, block: Int) -> Int { min(lanes, @group.filters - block * lanes) }
+spec fn Batch.has(self, block: Int) -> Bool { 0 <= block < @bank.filters.ceil_div(lanes) }
+spec fn Batch.count(self, block: Int) -> Int { min(lanes, @bank.filters - block * lanes) }
 
 spec fn Batch.block(self, block: Int) -> [F16] {
   require @has(block)
@@ -194,7 +194,7 @@ spec fn Batch.lane(self, tile: Int, lane: Int) -> [F32] {
 spec fn Batch.contest(self, block: Int, spreads: Row) -> Contest {
   require @has(block)
 
-  biases = @job.layer.biases[@group.base + block * lanes..][..@count(block)]
+  biases = @job.layer.biases[@bank.base + block * lanes..][..@count(block)]
   Contest {
     finish: @job.finish,
     block: @block(block),
@@ -210,10 +210,10 @@ proof fn Batch.has_filter(self, block: Int, filter: Int) {
 
   claim identical(
     filter_in(@block(block), filter),
-    @job.layer.weights_of(@group.base + block * lanes + filter),
+    @job.layer.weights_of(@bank.base + block * lanes + filter),
   )
 
-  unfold @job.layer.has_weights(@group.base, @group.filters, @blocks)
+  unfold @job.layer.has_weights(@bank.base, @bank.filters, @blocks)
 }
 
 proof fn Batch.has_patch(self, tile: Int, lane: Int) {
@@ -261,39 +261,39 @@ proof fn Batch.method_applies(self, block: Int, tile: Int, at: Int, filter: Int,
   require 0 <= filter < @count(block), 0 <= lane < lanes
 
   claim applies(
-    row_method(@methods[block * @job.size() + at], @group.is_safe),
+    row_method(@methods[block * @job.size() + at], @bank.is_safe),
     filter_in(@block(block), filter)[at],
     @lane(tile, lane)[at],
     @job.steps(),
-    @group.is_safe,
+    @bank.is_safe,
   )
 
   @has_filter(block, filter)
   @has_patch(tile, lane)
   prove @job.layer.has_methods(
-    @group.base,
-    @group.filters,
+    @bank.base,
+    @bank.filters,
     @job.input,
     @job.steps(),
     @methods,
-    @group.is_safe,
+    @bank.is_safe,
   )
   unfold @job.layer.has_methods(
-    @group.base,
-    @group.filters,
+    @bank.base,
+    @bank.filters,
     @job.input,
     @job.steps(),
     @methods,
-    @group.is_safe,
+    @bank.is_safe,
   )
   (number, value) = (block * lanes + filter, @lane(tile, lane)[at])
   prove reads(@job.input, @job.layer.channels, at / @job.layer.window.area(), value)
   prove applies(
-    row_method(@methods[number / lanes * @job.size() + at], @group.is_safe),
-    @job.layer.weights_of(@group.base + number)[at],
+    row_method(@methods[number / lanes * @job.size() + at], @bank.is_safe),
+    @job.layer.weights_of(@bank.base + number)[at],
     value,
     @job.steps(),
-    @group.is_safe,
+    @bank.is_safe,
   )
 }
 
@@ -311,7 +311,7 @@ proof fn Batch.has_methods(self, block: Int) {
       @tiles,
       methods,
       @job.interval,
-      @group.is_safe,
+      @bank.is_safe,
     )
   }
 
@@ -321,11 +321,11 @@ proof fn Batch.has_methods(self, block: Int) {
         every filter in 0..@count(block) {
           every lane in 0..lanes {
             applies(
-              row_method(method, @group.is_safe),
+              row_method(method, @bank.is_safe),
               filter_in(@block(block), filter)[at],
               @lane(tile, lane)[at],
               @job.steps(),
-              @group.is_safe,
+              @bank.is_safe,
             )
           }
         }
@@ -341,7 +341,7 @@ proof fn Batch.has_methods(self, block: Int) {
       @tiles,
       methods,
       @job.interval,
-      @group.is_safe,
+      @bank.is_safe,
     )
   }
 }
@@ -353,7 +353,7 @@ spec fn Batch.is_multiplied(self, block: Int, all: [u16], bits: [u16], totals: [
     and all.size == @tiles * count
     and bits.size == all.size
     and totals.size == all.size * lanes
-    and (if @group.spreads is some(known) {
+    and (if @bank.spreads is some(known) {
       keeps_contenders(@contest(block, known[block]), all, bits)
     } else {
       bits == all
@@ -396,7 +396,7 @@ proof fn Batch.has_total(
   plain = @job.layer.plain_total(
     @job.input,
     @job.input_shape,
-    @group.base + block * lanes + filter,
+    @bank.base + block * lanes + filter,
     pixel.0,
     pixel.1,
     @job.interval,
@@ -408,7 +408,7 @@ proof fn Batch.has_total(
   )
   claim identical(totals[row * lanes + lane], plain)
     or (totals[row * lanes + lane] == -F32.infinity()
-      and @group.spreads is some(known)
+      and @bank.spreads is some(known)
       and not @contest(block, known[block]).is_contender(tile, filter, lane))
 
   @has_filter(block, filter)
@@ -420,14 +420,14 @@ proof fn Batch.has_total(
 
 proof fn Batch.is_fair(self, block: Int, known: [Row; max_blocks], filter: Int) {
   require arithmetic_holds(),
-    identical(@group.spreads, some(known)),
+    identical(@bank.spreads, some(known)),
     @has(block),
     0 <= filter < @count(block)
 
   claim @contest(block, known[block]).is_fair(filter, @job.steps())
 
   weights = filter_in(@block(block), filter)
-  prove @job.layer.biases[@group.base..][..@group.filters][block * lanes + filter].to_f32()
+  prove @job.layer.biases[@bank.base..][..@bank.filters][block * lanes + filter].to_f32()
     .is_finite()
   prove are_spreads(@block(block), @job.steps(), known[block])
   prove every tile in 0..@tiles {
@@ -482,7 +482,7 @@ proof fn Batch.gives_output(
   filter: Int,
   at: Int,
 ) {
-  (finish, count, first) = (@job.finish, @count(block), @group.base + block * lanes)
+  (finish, count, first) = (@job.finish, @count(block), @bank.base + block * lanes)
   pixel = finish.outputs_before(@start) + at
 
   require arithmetic_holds(), @is_multiplied(block, all, bits, totals), 0 <= filter < count
@@ -536,7 +536,7 @@ proof fn Batch.gives_output(
     cases finish.has_pooling
   }
 
-  if @group.spreads is some(known) {
+  if @bank.spreads is some(known) {
     @is_fair(block, known, filter)
     @contest(block, known[block]).only_drops_losers(@job.steps(), tile, filter, lane, plain, kept)
   } else {
@@ -545,7 +545,7 @@ proof fn Batch.gives_output(
 }
 
 proof fn Batch.gives_outputs(self, block: Int, all: [u16], bits: [u16], totals: [F32]) {
-  (finish, count, first) = (@job.finish, @count(block), @group.base + block * lanes)
+  (finish, count, first) = (@job.finish, @count(block), @bank.base + block * lanes)
 
   require @is_multiplied(block, all, bits, totals)
 
@@ -572,18 +572,18 @@ proof fn Batch.gives_outputs(self, block: Int, all: [u16], bits: [u16], totals: 
 
 // Whether the first `count` blocks have the outputs of the batch's tiles, as well as all before.
 spec fn Batch.has_blocks(self, output: [F16], count: Int) -> Bool {
-  next = @group.base + count * lanes
-  @job.has_outputs(output, @group.base, next, @group.end(), @start, @start + @tiles)
+  next = @bank.base + count * lanes
+  @job.has_outputs(output, @bank.base, next, @bank.end(), @start, @start + @tiles)
 }
 
 proof fn Batch.begins(self, output: [F16]) {
-  require @job.has_tiles(output, @group, @start)
+  require @job.has_tiles(output, @bank, @start)
 
   claim @has_blocks(output, 0)
 }
 
 proof fn Batch.stores(self, block: Int, totals: [F32], before: [F16], output: [F16]) {
-  (first, count) = (@group.base + block * lanes, @count(block))
+  (first, count) = (@bank.base + block * lanes, @count(block))
   (pixels, later) = (@job.output_shape.pixels(), @start + @tiles)
 
   require @has(block), before.size == @job.output_shape.size(), output.size == before.size
@@ -603,9 +603,9 @@ proof fn Batch.stores(self, block: Int, totals: [F32], before: [F16], output: [F
   claim @has_blocks(output, block + 1)
 
   unfold @job.are_good(totals, first, count, @start, later)
-  prove every filter in 0..@group.end() {
+  prove every filter in 0..@bank.end() {
     every pixel in 0..pixels {
-      is_done = filter < @group.base
+      is_done = filter < @bank.base
         or pixel < @job.finish.outputs_before(if filter < first + lanes { later } else { @start })
       if arithmetic_holds() and is_done {
         output[filter * pixels + pixel] == @job.output(filter, pixel)
@@ -623,7 +623,7 @@ proof fn Batch.stores(self, block: Int, totals: [F32], before: [F16], output: [F
 }
 
 proof fn Batch.ends(self, output: [F16]) {
-  require @has_blocks(output, @group.filters.ceil_div(lanes))
+  require @has_blocks(output, @bank.filters.ceil_div(lanes))
 
-  claim @job.has_tiles(output, @group, @start + @tiles)
+  claim @job.has_tiles(output, @bank, @start + @tiles)
 }

@@ -17,25 +17,25 @@ proof fn reads_a_half(input: [F16], channels: Extent, channel: Int, x: F32) {
   claim is_half(x)
 }
 
-// What `prepare` leaves for a group of filters.
+// What `prepare` leaves for a bank of filters.
 spec fn Convolution.is_prepared(
   self,
   finish: Finish,
-  group: Group,
+  bank: Bank,
   input: [F16],
   steps: Size,
   blocks: [F16],
   methods: [Method?],
 ) -> Bool {
-  (base, filters) = (group.base, group.filters)
+  (base, filters) = (bank.base, bank.filters)
   (size, count) = (@patch_size(), filters.ceil_div(lanes))
   base + filters <= @filters
     and 1 <= steps <= size <= max_dot_size
     and count * size <= min(methods.size, blocks.size / lanes)
     and @has_weights(base, filters, blocks)
-    and @has_methods(base, filters, input, steps, methods, group.is_safe)
-    and if group.spreads is some(known) {
-      group.is_safe
+    and @has_methods(base, filters, input, steps, methods, bank.is_safe)
+    and if bank.spreads is some(known) {
+      bank.is_safe
         and (finish.has_relu or finish.has_pooling)
         and size <= 16_384
         and steps <= 64
