@@ -29,17 +29,12 @@ None.
 - Layers and positions are counted from 0.
 - Dense layers may come before the last one.
 - Max pooling ignores the padding, and average pooling counts it as zeros.
-- A bias is added to the single-precision total, which is then rounded to half precision once.
 - An average is summed in single precision.
 - Weights and biases that aren't finite are loaded. A bias is in no half-precision sum, so an infinite
   one makes an infinite output, and not a NaN.
 - A layer's difference in a check includes the drift from the layers before it.
 - A report shows each difference to six places, or with an exponent if it's smaller than that. Only
   an exact layer is off by 0.
-- A check that fails names the first output that's outside the tolerance, which needn't be the one
-  with the largest difference. It still reports every layer.
-- ReLU and pooling pass a NaN on. An infinite output is a number to them, so ReLU makes minus infinity
-  0, and max pooling can drop it.
 - A workspace serves any network that each of its buffers is large enough for. `fits` says which
   those are, and comparing `workspace_bytes` doesn't.
 - A run on halves names a wrong number of scores first, then a wrong image size, and then a workspace

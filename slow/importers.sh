@@ -25,9 +25,9 @@ example() {
     "$package/README.md"
 }
 
-example 1 | release readme
-example 2 | release camera
-example 3 | release converter
+example 1 | release converter
+example 2 | release checker
+example 3 | release camera
 example 4 | release no_panics
 release demo < "$package/demo/main.stet"
 release caller < "$package/slow/caller.stet"
