@@ -16,8 +16,6 @@ pub inline fn regroup(weights: [F16], filters: Size, size: Size, edit blocks: [F
   claim is_regrouped(weights, size, blocks, filters.ceil_div(lanes))
 
   for block in 0..filters.ceil_div(lanes) {
-    invariant is_regrouped(weights, size, blocks, block)
-
     transpose(
       weights.chunk_up_to(block, size * lanes),
       size,

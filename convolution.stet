@@ -18,7 +18,7 @@ import ./finish { Finish }
 import ./matrix { peak_of }
 import ./multiply { Interval, Sums, filter_in, lane_in, methods_apply, multiply, row_method }
 import ./pairs { Method, Row, fast_method, is_safe, lanes, zeros }
-import ./peaks { covers, general_applies, is_covered, is_under, method_applies, zero_is_covered }
+import ./peaks { covers, is_covered, is_under, method_applies, zero_is_covered }
 import ./plain { dot_or_nan, interval_is_capped, patch_of, singles_of, window_value }
 import ./scratch { Scratch, ScratchSize }
 import ./shapes { Extent, Shape, Window, max_extent }
@@ -152,8 +152,8 @@ internal simd fn Convolution.apply(
   proof @has_room(scratch)
   job = Job { layer: self, finish, input, input_shape, output_shape, interval }
   var sums = Sums.new(), totals = [F32(0); capacity * lanes]
-  proof job.begins(output)
   for base in 0..@filters by max_blocks * lanes {
+    // The earlier banks have all their outputs.
     invariant job.has_channels(output, base)
 
     bank = @prepare(finish, base, input, interval, edit scratch)
@@ -233,16 +233,10 @@ inline fn Job.unroll_tiles(
   size = @layer.patch_size()
   var counts = [Size(0); max_tiles]
   for index in 0..tiles {
-    invariant @are_unrolled(start, index, columns, counts)
-
-    spec before = columns
     tile = @finish.tile(@output_shape, start + index)
     unroll(@input, @input_shape, @layer.window, tile, edit columns.chunk(index, size))
     counts[index] = tile.count
     proof @unrolls(start + index, tile, columns.chunk(index, size))
-    prove every done in 0..index {
-      identical(columns.chunk(done, size), before.chunk(done, size))
-    }
   }
 
   counts

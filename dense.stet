@@ -185,6 +185,7 @@ inline fn Work.add_intervals(self, start: Size, edit partials: [Row; chains]) {
 
   proof @begins_intervals(partials, start)
   for step in 0..@interval {
+    // Each slot has the plain loop's partial sums, for an interval of its own.
     invariant every slot in 0..@slots { @has_added(partials, start, slot, step) }
 
     for slot in 0..@slots {
@@ -236,6 +237,7 @@ inline fn Work.end_intervals(
   claim @has_totals(totals, start + @slots * @interval) and @are_clear(partials, @slots)
 
   for slot in 0..@slots {
+    // The totals have taken in the earlier slots' intervals.
     invariant @has_totals(totals, start + slot * @interval) and @are_clear(partials, slot)
     invariant every each in slot..@slots { @has_added(partials, start, each, @interval) }
 

@@ -52,13 +52,6 @@ pub proof fn method_applies(a: F32, b: F32, tight: (F32, F32), loose: (F32, F32)
   }
 }
 
-// The general method takes any two halves.
-pub proof fn general_applies(a: F32, b: F32, steps: Size) {
-  require 1 <= steps <= max_dot_size, is_half(a), is_half(b)
-
-  claim applies(:general, a, b, steps, false)
-}
-
 pub proof fn zero_is_covered(peak: F16) {
   require arithmetic_holds(), peak.bits() <= 0x7fff
 

@@ -79,6 +79,7 @@ inline fn Convolution.choose_methods(
 
   (size, area) = (@patch_size(), @window.area())
   for channel in 0..@channels {
+    // The earlier channels were safe, and their rows have methods that apply.
     invariant every block in 0..count { @has_chosen(input, blocks, methods, steps, block, channel) }
 
     largest = peak_of(input.chunk(channel, input.size / @channels))
@@ -86,20 +87,8 @@ inline fn Convolution.choose_methods(
     peak = largest.to_f32()
     if not is_safe(heaviest.to_f32() * peak, steps) { return false }
     for block in 0..count {
-      invariant every each in 0..count {
-        @has_chosen(
-          input,
-          blocks,
-          methods,
-          steps,
-          each,
-          if each < block { channel + 1 } else { channel },
-        )
-      }
-
       spec before = methods
       first = block * size + channel * area
-      prove first + area <= count * size
       rows = blocks[first * lanes..][..area * lanes]
       choose_for_channel(rows, heaviest, peak, edit methods[first..][..area], proof_only(steps))
       proof @chooses(input, blocks, before, methods, steps, count, block, channel, peak)

@@ -102,12 +102,6 @@ proof fn Convolution.has_room(self, scratch: Scratch) {
   }
 }
 
-proof fn Job.begins(self, output: [F16]) {
-  require output.size == @output_shape.size()
-
-  claim @has_channels(output, 0)
-}
-
 proof fn Job.begins_bank(self, output: [F16], bank: Bank) {
   require @has_channels(output, bank.base)
 
@@ -333,16 +327,6 @@ proof fn Batch.has_methods(self, block: Int) {
     } by {
       @method_applies(block, tile, at, filter, lane)
     }
-
-    unfold methods_apply(
-      @block(block),
-      @count(block),
-      @columns,
-      @tiles,
-      methods,
-      @job.interval,
-      @bank.is_safe,
-    )
   }
 }
 

@@ -331,9 +331,7 @@ proof fn Convolution.chooses(
       steps,
     )
   } by {
-    row = blocks.chunk(block * size + at, lanes)
     prove at / area == channel
-    prove suits_row(methods[first + (at - channel * area)], row, peak, steps)
   }
 }
 
@@ -375,7 +373,6 @@ proof fn Convolution.methods_are_good(
     }
   } by {
     row = filter / lanes * size + at
-    prove row < count * size and at / @window.area() < @channels
     weight = blocks[row * lanes + filter % lanes]
     prove identical(
       filter_in(blocks.chunk(filter / lanes, size * lanes), filter % lanes)[at],
@@ -393,7 +390,6 @@ proof fn Convolution.methods_are_good(
       )
     } else {
       reads_a_half(input, @channels, at / @window.area(), x)
-      general_applies(weight.to_f32(), x, steps)
     }
   }
 }
