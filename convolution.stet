@@ -18,7 +18,7 @@ import ./finish { Finish }
 import ./matrix { peak_of }
 import ./multiply { Interval, Sums, filter_in, lane_in, methods_apply, multiply, row_method }
 import ./pairs { Method, Row, fast_method, is_safe, lanes, zeros }
-import ./peaks { covers, is_covered, is_under, method_applies, zero_is_covered }
+import ./peaks { are_halves, covers, is_covered, is_under, method_applies, zero_is_covered }
 import ./plain { dot_or_nan, interval_is_capped, patch_of, singles_of, window_value }
 import ./scratch { Scratch, ScratchSize }
 import ./shapes { Extent, Shape, Window, max_extent }

@@ -1,7 +1,7 @@
 // Why the method that's picked from some peaks applies to each product under them. Nothing here is
 // part of a run.
 import half { F16 }
-import ./arithmetic { arithmetic_holds, is_half }
+import ./arithmetic { arithmetic_holds, converts_exactly, is_half }
 import ./dots { applies, max_dot_size, product_ceiling, product_limit }
 import ./pairs { Method, is_safe, method_for }
 
@@ -50,6 +50,15 @@ pub proof fn method_applies(a: F32, b: F32, tight: (F32, F32), loose: (F32, F32)
     if tight.0 * tight.1 < 1.0 { product_is_under(a, b, tight.0, tight.1) }
     prove if a == 0.0 or b == 0.0 { a.abs() * b.abs() == 0.0 }
   }
+}
+
+pub proof fn are_halves(values: [F16]) {
+  require arithmetic_holds()
+
+  claim every value in values { is_half(value.to_f32()) }
+
+  // This picks out the one fact that's needed, which keeps the search short.
+  prove every value in values { converts_exactly(value) }
 }
 
 pub proof fn zero_is_covered(peak: F16) {

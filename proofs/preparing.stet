@@ -15,6 +15,11 @@ proof fn reads_a_half(input: [F16], channels: Extent, channel: Int, x: F32) {
   require arithmetic_holds(), reads(input, channels, channel, x)
 
   claim is_half(x)
+
+  // Without these steps, the search is too long for an importer's release.
+  unfold reads(input, channels, channel, x)
+  prove is_half(0.0)  // This is the padding.
+  are_halves(input)   // These are the image's values.
 }
 
 // What `prepare` leaves for a bank of filters.
