@@ -2,9 +2,10 @@ import random
 import ./audit_report { ChangedWinner, ImageOutput }
 import ./byte_helpers { model_values, photo_scaling, random_bytes, random_scaling }
 import ./checking { Output }
-import ./helpers { halves, overflowing_weights, scores_of, shape_of, singles }
+import ./helpers { halves, overflowing_weights, shape_of, singles }
 import ./model { Image, model_layer }
 import ./plain_reference { plain_trained }
+import ./run_helpers { scores_of }
 import ./shapes { Position }
 import ./trained_helpers {
   dense_of, on_row, normalization_of, random_singles, random_trained, sample_layers,

@@ -4,12 +4,13 @@ import ./byte_helpers { model_values, narrow_scaling, photo_scaling, random_byte
 import ./convolution { Convolution }
 import ./helpers {
   Values, channel_mix, even_dense, halves, overflowing_weights, random_image, random_network,
-  random_shape, rectified_sum, scores_of, shape_of, singles,
+  random_shape, rectified_sum, shape_of, singles,
 }
 import ./layers { Layer }
 import ./model { Image, model_layer }
 import ./plain_reference { plain_reference }
 import ./pooling { Pooling }
+import ./run_helpers { scores_of }
 import ./shapes { Axis, Extent, Window, max_extent }
 
 // Layer 1 copies the image to its first channel, and adds 1 to it in the second. That's lost from

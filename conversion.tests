@@ -1,5 +1,6 @@
 import random
-import ./helpers { halves, scores_of, shape_of }
+import ./helpers { halves, shape_of }
+import ./run_helpers { scores_of }
 import ./shapes { Window }
 import ./trained { TrainedConvolution, TrainedDense }
 import ./trained_helpers { dense_of, on_row, normalization_of, random_trained, sample_layers }

@@ -1,4 +1,5 @@
-import ./helpers { channel_mix, even_dense, halves, only_score, shape_of, singles, weighted_sum }
+import ./helpers { channel_mix, even_dense, halves, shape_of, singles, weighted_sum }
+import ./run_helpers { only_score }
 
 test "a workspace's size is the one for halves, unless bytes are asked for" {
   network = Network.new(shape_of(3, 1, 2), [even_dense(6, 1)])

@@ -2,12 +2,12 @@ import random
 import ./byte_helpers { model_values, narrow_scaling, photo_scaling, random_bytes, random_scaling }
 import ./dense { Dense }
 import ./helpers {
-  Values, blank_convolution, channel_mix, even_dense, halves, only_score, random_image,
-  random_network, overflowing_weights, rectified_sum, scores_in, shape_of, singles, stale_scores,
-  weighted_sum, whole_numbers,
+  Values, blank_convolution, channel_mix, even_dense, halves, random_image, random_network,
+  overflowing_weights, rectified_sum, shape_of, singles, weighted_sum, whole_numbers,
 }
 import ./layers { Layer }
 import ./model { Image, model_layer }
+import ./run_helpers { only_score, scores_in, stale_scores }
 import ./shapes { Shape, Window }
 import ./stages { relu }
 
